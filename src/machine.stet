@@ -1,0 +1,161 @@
+// Runs bytecode against one test case. To fork a Machine, copy it.
+//
+// A step has two halves. `effect_of` works out what an instruction would do, and `apply` does it.
+// That lets a caller compare what several mutants would do, before it forks anything.
+import ./bytecode { Address, Instruction, Operand, Program, Register }
+import ./cases { Case }
+import ./memory { Location, Memory }
+
+pub const max_call_depth = 1 << 16
+
+pub type StepLimit = Int where it >= 1
+
+pub table Fault    | message: Str {
+  overflow         | "overflow"
+  division_by_zero | "division by zero"
+  bad_location     | "address out of range"
+  no_input         | "no input left"
+  no_caller        | "ret without a call"
+  calls_too_deep   | "calls nested too deeply"
+  no_instruction   | "ran past the last instruction"
+}
+
+// A run ends at its first wrong output, since nothing after that could make the test pass.
+pub type Ending =
+  | passed
+  | wrong_output(printed: Int, expected: Int)
+  | extra_output(printed: Int)
+  | missing_output(expected: Int)
+  | crashed(Fault)
+  | out_of_steps
+
+pub type Effect =
+  | proceed
+  | jump(Address)
+  | set(Register, Int)
+  | store(Location, Int)
+  | input(Register)
+  | output(Int)
+  | call(Address)
+  | ret
+  | halt
+  | crash(Fault)
+
+pub type Machine {
+  pub readonly at: Address = 0,
+  pub readonly steps: Int = 0,
+  registers: List<Int>,
+  memory: Memory = Memory.new(),
+  returns: List<Address> = [],
+  inputs_read: Size = 0,
+  outputs_printed: Size = 0,
+}
+
+pub fn Machine.new(program: Program) -> Machine {
+  Machine { registers: List.filled(program.register_names.size, 0) }
+}
+
+// Says why the machine can't take another step, if it can't.
+pub inline fn Machine.obstacle(self, code: [Instruction], step_limit: StepLimit) -> Ending? {
+  if @steps >= step_limit { return :out_of_steps }
+  if @at >= code.size { return :crashed(:no_instruction) }
+  none
+}
+
+// Runs until the test ends, or returns none when it's about to run the instruction at `stop`.
+pub fn Machine.run_to(
+  edit self,
+  stop: Address,
+  code: [Instruction],
+  case: Case,
+  step_limit: StepLimit,
+) -> Ending? {
+  loop {
+    if @obstacle(code, step_limit) is some(ending) { return ending }
+    if @at == stop { return none }
+    if @step(code[@at], case) is some(ending) { return ending }
+  }
+}
+
+// Runs an instruction as if it were the one at the machine's address.
+pub inline fn Machine.step(edit self, instruction: Instruction, case: Case) -> Ending? {
+  @apply(@effect_of(instruction), case)
+}
+
+inline fn Machine.value(self, operand: Operand) -> Int {
+  @registers[operand.register] | operand.constant
+}
+
+inline fn Machine.effect_of(self, instruction: Instruction) -> Effect {
+  Instruction { opcode, destination, first, second, target } = instruction
+  (a, b) = (@value(first), @value(second))
+  match opcode {
+    :nop => :proceed
+    :set => :set(destination, a)
+    :add => set_or_overflow(destination, a.checked_add(b))
+    :sub => set_or_overflow(destination, a.checked_sub(b))
+    :mul => set_or_overflow(destination, a.checked_mul(b))
+    :div if b == 0 => :crash(:division_by_zero)
+    :div => set_or_overflow(destination, a.checked_div(b))
+    :rem if b == 0 => :crash(:division_by_zero)
+    :rem => :set(destination, if b == -1 { 0 } else { a % b })  // The lowest word / -1 overflows.
+    :min => :set(destination, min(a, b))
+    :max => :set(destination, max(a, b))
+    :beq => jump_if(a == b, target)
+    :bne => jump_if(a != b, target)
+    :blt => jump_if(a < b, target)
+    :ble => jump_if(a <= b, target)
+    :bgt => jump_if(a > b, target)
+    :bge => jump_if(a >= b, target)
+    :jump => :jump(target)
+    :call => :call(target)
+    :ret => :ret
+    :load if Location.of(a) is some(location) => :set(destination, @memory.read(location))
+    :store if Location.of(a) is some(location) => :store(location, b)
+    :load | :store => :crash(:bad_location)
+    :input => :input(destination)
+    :output => :output(a)
+    :halt => :halt
+  }
+}
+
+inline fn set_or_overflow(destination: Register, value: Int?) -> Effect {
+  if value is some(word) { :set(destination, word) } else { :crash(:overflow) }
+}
+
+inline fn jump_if(is_taken: Bool, target: Address) -> Effect {
+  if is_taken { :jump(target) } else { :proceed }
+}
+
+inline fn Machine.apply(edit self, effect: Effect, case: Case) -> Ending? {
+  @steps += 1
+  @at += 1
+  match effect {
+    :proceed => {}
+    :jump(target) => @at = target
+    :set(register, value) => @registers[register] = value
+    :store(location, value) => @memory.write(location, value)
+    :input(register) => {
+      @registers[register] = case.inputs.get(@inputs_read) else return :crashed(:no_input)
+      @inputs_read += 1
+    }
+    :output(printed) => {
+      expected = case.outputs.get(@outputs_printed) else return :extra_output(printed)
+      if printed != expected { return :wrong_output(printed, expected) }
+      @outputs_printed += 1
+    }
+    :call(target) => {
+      if @returns.size == max_call_depth { return :crashed(:calls_too_deep) }
+      @returns.push(@at)
+      @at = target
+    }
+    :ret => @at = @returns.pop() else return :crashed(:no_caller)
+    :halt => {
+      expected = case.outputs.get(@outputs_printed) else return :passed
+      return :missing_output(expected)
+    }
+    :crash(fault) => return :crashed(fault)
+  }
+
+  none
+}

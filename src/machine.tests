@@ -1,0 +1,72 @@
+import ./listing
+
+const nowhere = Address.max_value()
+
+fn ending_of(text: Str, test_case: Str, step_limit: StepLimit = 100) -> Ending? {
+  program = listing.parse(text.replace(";", "\n"))
+  var machine = Machine.new(program)
+  machine.run_to(nowhere, program.code, cases.parse("case: {test_case}")[0], step_limit)
+}
+
+fn calculate(opcode: Str, a: Int, b: Int) -> Text {
+  match ending_of("{opcode} x, {a}, {b}; output x", "->") {
+    some(:extra_output(printed)) => "{printed}"
+    some(:crashed(fault)) => fault.message
+    else => "no answer"
+  }
+}
+
+test calculate {
+  "add", 2, 3                => "5"
+  "sub", 2, 3                => "-1"
+  "mul", -2, 3               => "-6"
+  "div", -7, 2               => "-3"
+  "rem", -7, 2               => "-1"
+  "min", 2, -3               => "-3"
+  "max", 2, -3               => "2"
+  "add", Int.max_value(), 1  => "overflow"
+  "sub", Int.min_value(), 1  => "overflow"
+  "mul", Int.min_value(), -1 => "overflow"
+  "div", Int.min_value(), -1 => "overflow"
+  "rem", Int.min_value(), -1 => "0"
+  "div", 1, 0                => "division by zero"
+  "rem", 1, 0                => "division by zero"
+}
+
+// Which of 1, 2 and 3 take the branch, when they're compared with 2.
+fn taken_by(opcode: Str) -> List<Int> {
+  [1, 2, 3].filter(a => ending_of("{opcode} {a}, 2, yes; output 0; yes: halt", "->") == :passed)
+}
+
+test taken_by {
+  "beq" => [2]
+  "bne" => [1, 3]
+  "blt" => [1]
+  "ble" => [1, 2]
+  "bgt" => [3]
+  "bge" => [2, 3]
+}
+
+test ending_of {
+  "input a; input b; output b; output a; halt", "1 2 3 -> 2 1" => :passed
+  "store 1048575, 4; load a, 1048575; load b, 9; output a; output b; halt", "-> 4 0" => :passed
+  "call f; output 2; halt; f: call g; ret; g: output 1; ret", "-> 1 2" => :passed
+  "output 1; forever: jump forever", "-> 2" => :wrong_output(1, 2)
+  "output 1; output 2", "-> 1"              => :extra_output(2)
+  "output 1; halt", "-> 1 2"                => :missing_output(2)
+  "input a; input a", "1 ->"                => :crashed(:no_input)
+  "load a, -1", "->"                        => :crashed(:bad_location)
+  "store 1048576, 0", "->"                  => :crashed(:bad_location)
+  "ret", "->"                               => :crashed(:no_caller)
+  "nop", "->"                               => :crashed(:no_instruction)
+}
+
+test "a run may use every step of its limit, and no more" {
+  expect ending_of("nop; nop; halt", "->", 3) == :passed
+  expect ending_of("nop; nop; halt", "->", 2) == :out_of_steps
+}
+
+test "calls nest 65,536 deep, and no deeper" {
+  expect ending_of("again: call again", "->", 65_536) == :out_of_steps
+  expect ending_of("again: call again", "->", 65_537) == :crashed(:calls_too_deep)
+}
