@@ -1,4 +1,7 @@
+import random
+import ./generated
 import ./listing
+import ./plain
 
 const nowhere = Address.max_value()
 
@@ -69,4 +72,16 @@ test "a run may use every step of its limit, and no more" {
 test "calls nest 65,536 deep, and no deeper" {
   expect ending_of("again: call again", "->", 65_536) == :out_of_steps
   expect ending_of("again: call again", "->", 65_537) == :crashed(:calls_too_deep)
+}
+
+test "a run ends as the plain machine's does, after as many steps" (seed: u64) {
+  var rng = random.new(seed)
+  program = generated.program(edit rng)
+  step_limit = StepLimit(rng.between(1, 80))
+  case = generated.case(edit rng, program, step_limit)
+  (history, ending) = plain.run(program.code, case, step_limit)
+
+  var machine = Machine.new(program)
+  expect machine.run_to(nowhere, program.code, case, step_limit) == ending
+  expect machine.steps == history.size
 }
