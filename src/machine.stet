@@ -82,6 +82,17 @@ pub inline fn Machine.step(edit self, instruction: Instruction, case: Case) -> E
   @apply(@effect_of(instruction), case)
 }
 
+// Says what an instruction would change, without running it. An instruction that would write what's
+// already there, or jump to where it would go anyway, changes no more than a nop does.
+pub inline fn Machine.preview(self, instruction: Instruction) -> Effect {
+  match @effect_of(instruction) {
+    :set(register, value) if @registers[register] == value => :proceed
+    :store(location, value) if @memory.read(location) == value => :proceed
+    :jump(target) if target == Int(@at) + 1 => :proceed
+    effect => effect
+  }
+}
+
 inline fn Machine.value(self, operand: Operand) -> Int {
   @registers[operand.register] | operand.constant
 }

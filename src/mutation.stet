@@ -4,6 +4,9 @@ import ./bytecode { Address, Instruction, Opcode, Operand }
 // The program with one instruction replaced.
 pub data Mutant { address: Address, instruction: Instruction }
 
+// A position in the list that `invent` returns.
+pub type MutantId = Size
+
 // Returns the mutants in order of their addresses.
 pub fn invent(code: [Instruction]) -> List<Mutant> {
   var mutants = List<Mutant>()

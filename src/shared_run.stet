@@ -1,0 +1,104 @@
+// Runs one test once, for the original program and all of its mutants together.
+//
+// A machine runs the code of one *leader*, and carries *riders*: mutants that would have been in
+// exactly its state if they'd run alone. The first machine's leader is the original. Before a
+// machine runs an instruction, it previews what each rider would do there. Those that would do
+// something else leave together on a copy of the machine, where one of them leads and the rest
+// ride. The copy is made before the step, so any that disagree with their new leader leave again at
+// once.
+import ./bytecode { Instruction }
+import ./cases { Case }
+import ./machine { Ending, Machine, StepLimit }
+import ./mutation { Mutant, MutantId }
+
+pub data Setup { code: [Instruction], mutants: [Mutant], case: read Case, step_limit: StepLimit }
+
+// How a machine that split off ended. Its steps count from the start of the test.
+pub data Split { mutants: List<MutantId>, ending: Ending, steps: Int }
+
+// The work that was really done. A preview is not a step, so it's counted apart.
+pub data Work { steps: Int = 0, previews: Int = 0, forks: Int = 0 }
+
+pub fn Work.add(edit self, other: Work) {
+  @steps += other.steps
+  @previews += other.previews
+  @forks += other.forks
+}
+
+pub data Findings { splits: List<Split> = [], work: Work = Work {} }
+
+// The mutants that no split names did just what the original did.
+pub data SharedRun { ending: Ending, steps: Int, findings: Findings }
+
+// An address's riders are the mutants of its instruction that the first machine carries.
+pub data Site { riders: List<MutantId> = [], was_reached: Bool = false }
+
+// A machine that's about to run the instruction which all of these mutants replace.
+type Fork { machine: Machine, mutants: List<MutantId> }
+
+// Marks each site that the original reaches, and removes the riders that split off.
+pub fn run(setup: Setup, take machine: Machine, edit sites: [Site]) -> SharedRun {
+  var findings = Findings {}
+  ending = run_original(setup, edit machine, edit sites, edit findings)
+  findings.work.steps += machine.steps
+  SharedRun { ending, steps: machine.steps, findings }
+}
+
+fn run_original(
+  setup: Setup,
+  edit machine: Machine,
+  edit sites: [Site],
+  edit findings: Findings,
+) -> Ending {
+  loop {
+    if machine.obstacle(setup.code, setup.step_limit) is some(ending) { return ending }
+    original = setup.code[machine.at]
+    edit site = sites[machine.at]
+    site.was_reached = true
+    findings.work.previews += site.riders.size
+    if split_off(machine, original, edit site.riders, setup.mutants) is some(fork) {
+      run_fork(setup, fork, edit findings)
+    }
+
+    if machine.step(original, setup.case) is some(ending) { return ending }
+  }
+}
+
+// All of a fork's mutants replace the same instruction, so it runs at full speed everywhere else.
+// Each level of the recursion has fewer of that instruction's dozen or so mutants.
+fn run_fork(setup: Setup, take fork: Fork, edit findings: Findings) {
+  var machine = take fork.machine, riders = take fork.mutants
+  leader_id = riders.remove(0)
+  leader = setup.mutants[leader_id]
+  inherited_steps = machine.steps
+  loop {
+    findings.work.previews += riders.size
+    if split_off(machine, leader.instruction, edit riders, setup.mutants) is some(next) {
+      run_fork(setup, next, edit findings)
+    }
+
+    ending = machine.step(leader.instruction, setup.case)
+      else machine.run_to(leader.address, setup.code, setup.case, setup.step_limit)
+      else continue
+
+    riders.push(leader_id)
+    findings.splits.push(Split { mutants: riders, ending, steps: machine.steps })
+    findings.work.add(Work { steps: machine.steps - inherited_steps, forks: 1 })
+    return
+  }
+}
+
+// Moves the riders that wouldn't do what the leader does to a new machine, if there are any.
+inline fn split_off(
+  machine: Machine,
+  leader: Instruction,
+  edit riders: List<MutantId>,
+  mutants: [Mutant],
+) -> Fork? {
+  if riders.is_empty() { return none }
+  change = machine.preview(leader)
+  if riders.all(id => machine.preview(mutants[id].instruction) == change) { return none }
+  leaving = riders.filter(id => machine.preview(mutants[id].instruction) != change)
+  riders.retain(id => not leaving.has(id))
+  Fork { machine, mutants: leaving }
+}

@@ -1,0 +1,59 @@
+import ./listing
+import ./mutation
+
+// Runs a program with some of its mutants, and lists the machines that split off.
+fn splits_of(text: Str, replacements: [Str], test_case: Str) -> (List<Text>, Work) {
+  program = listing.parse(text.replace(";", "\n"))
+  all = mutation.invent(program.code)
+  mutants = replacements.map(wanted => {
+    all.first_where(mutant => program.show(mutant.address, mutant.instruction) == wanted)
+      else panic("there's no such mutant")
+  })
+
+  var sites = List.filled(program.code.size, Site {})
+  for id, mutant in mutants { sites[mutant.address].riders.push(id) }
+  case = cases.parse("case: {test_case}")[0]
+  setup = Setup { code: program.code, mutants, case, step_limit: 50 }
+  shared = run(setup, Machine.new(program), edit sites)
+  expect shared.ending == :passed
+  splits = shared.findings.splits.map(split => "{split.mutants.sorted()} {split.ending}")
+  (splits.sorted(), shared.findings.work)
+}
+
+test "mutants that agree with the original never split off, and those that agree share a machine" {
+  (splits, work) = splits_of(
+    "input a; add b, a, 2; output b; halt",
+    ["mul b, a, 2", "min b, a, 2", "max b, a, 2", "sub b, a, 2"],
+    "2 -> 4",
+  )
+
+  expect splits == ["[1, 2] wrong_output(2, 4)", "[3] wrong_output(0, 4)"]
+  expect work.forks == 2 and work.steps == 4 + 2 + 2
+}
+
+test "mutants that left together part when they first disagree" {
+  (splits, work) = splits_of(
+    "top: add n, n, 1; blt n, 3, top; output n; halt",
+    ["ble n, 3, top", "jump top"],
+    "-> 3",
+  )
+
+  expect splits == ["[0] wrong_output(4, 3)", "[1] out_of_steps"]
+  expect work.steps == 8 + (9 - 5) + (50 - 7)
+}
+
+test "writing what's already there, or jumping to the next instruction, changes nothing" {
+  expect splits_of("set a, 0; halt", ["nop"], "->").0.is_empty()
+  expect splits_of("store 5, 0; halt", ["store 6, 0", "nop"], "->").0.is_empty()
+  expect splits_of("blt 1, 2, next; next: halt", ["bgt 1, 2, next"], "->").0.is_empty()
+}
+
+test "a fork's writes reach neither the original nor another fork" {
+  (splits, _) = splits_of(
+    "store 0, 7; store 2, 9; load a, 1; load b, 3; add a, a, b; output a; halt",
+    ["store 1, 9", "store 3, 9", "store 2, 8"],
+    "-> 0",
+  )
+
+  expect splits == ["[0] wrong_output(9, 0)", "[1] wrong_output(9, 0)", "[2] passed"]
+}
