@@ -1,0 +1,136 @@
+import random
+import ./bytecode { Instruction }
+import ./generated
+import ./listing
+import ./plain { State }
+
+fn patched(code: [Instruction], mutant: Mutant) -> List<Instruction> {
+  var result = copy code
+  result[mutant.address] = mutant.instruction
+  result
+}
+
+// Judges a mutant by the words of the spec, by running a patched copy of the program by itself.
+fn plain_verdict(code: [Instruction], mutant: Mutant, cases: [Case], step_limit: Int) -> Verdict {
+  var first_change: Size? = none, was_reached = false
+  for index, case in cases {
+    (history, ending) = plain.run(patched(code, mutant), case, step_limit)
+    if ending != :passed { return :caught(index, ending) }
+    if first_change is none and history != plain.run(code, case, step_limit).0 {
+      first_change = index
+    }
+
+    was_reached = was_reached
+      or mutant.address == 0
+      or history.any(state => state.ending is none and state.at == mutant.address)
+  }
+
+  if first_change is some(index) { return :unnoticed(index) }
+  if was_reached { :never_changed } else { :never_reached }
+}
+
+fn common_steps(a: [State], b: [State]) -> Int {
+  var steps = 0
+  while steps < a.size and steps < b.size and a[steps] == b[steps] { steps += 1 }
+  steps
+}
+
+data Cost { steps_alone: Int = 0, steps_shared: Int = 0, forks: Int = 0 }
+
+// With perfect sharing, a run costs only the steps after it last agrees with any earlier run of the
+// same test, and needs a machine of its own only if there are some.
+fn plain_cost(code: [Instruction], cases: [Case], step_limit: Int) -> Cost {
+  var cost = Cost {}, alive: List<List<Instruction>> = [copy code]
+  for mutant in mutation.invent(code) { alive.push(patched(code, mutant)) }
+  for case in cases {
+    var histories = List<List<State>>(), survivors = List<List<Instruction>>()
+    for version in alive {
+      (history, ending) = plain.run(version, case, step_limit)
+      cost.steps_alone += history.size
+      if ending == :passed { survivors.push(version) }
+      if histories.has(history) { continue }
+      inherited = histories.map(other => common_steps(history, other)).max()
+      cost.steps_shared += history.size - (inherited else 0)
+      if inherited is not none { cost.forks += 1 }
+      histories.push(history)
+    }
+
+    alive = survivors
+  }
+
+  cost
+}
+
+data Example { program: Program, cases: List<Case>, step_limit: StepLimit }
+
+// The limit is at or just above what the longest test needs, so that many mutants end close to it.
+fn passing_example(seed: u64) -> Example {
+  var rng = random.new(seed)
+  loop {
+    program = generated.program(edit rng)
+    cases = List
+      .filled_by(3, _ => generated.case(edit rng, program, 40))
+      .filter(case => plain.run(program.code, case, 40).1 == :passed)
+    longest = cases.map(case => plain.run(program.code, case, 40).0.size).max() else continue
+    return Example { program, cases, step_limit: longest + rng.below(3) * rng.below(12) }
+  }
+}
+
+test "every verdict is that of running the mutant alone" (seed: u64) {
+  Example { program, cases, step_limit } = passing_example(seed)
+  analysis = analyze(program, cases, step_limit)
+  expect analysis.mutants == mutation.invent(program.code)
+  for id, mutant in analysis.mutants {
+    expect analysis.verdicts[id] == plain_verdict(program.code, mutant, cases, step_limit)
+  }
+}
+
+test "no step runs twice, no fork is needless, and the saving is real" (seed: u64) {
+  Example { program, cases, step_limit } = passing_example(seed)
+  Analysis { work, steps_alone, .. } = analyze(program, cases, step_limit)
+  expect Cost { steps_alone, steps_shared: work.steps, forks: work.forks }
+    == plain_cost(program.code, cases, step_limit)
+}
+
+test "there are no verdicts if the original fails a test" (seed: u64) {
+  var rng = random.new(seed)
+  program = generated.program(edit rng)
+  cases = List.filled_by(3, _ => generated.case(edit rng, program, 30))
+  endings = cases.map(case => plain.run(program.code, case, 30).1)
+  if endings.find_where(ending => ending != :passed) is some(first) {
+    expect analyze(program, cases, 30) fails OriginalFails { case, ending }
+      and case == first
+      and ending == endings[first]
+  } else {
+    expect analyze(program, cases, 30) succeeds
+  }
+}
+
+const threshold = """
+  input amount
+  set spare, 1
+  blt amount, 100, small
+  output 5
+  halt
+  small: output 0
+  halt
+  """
+
+fn verdict_of(wanted: Str, test_cases: Str) -> Verdict {
+  program = listing.parse(threshold)
+  analysis = analyze(program, cases.parse(test_cases), 100)
+  id = analysis.mutants.find_where(mutant => {
+    program.show(mutant.address, mutant.instruction) == wanted
+  })
+
+  analysis.verdicts[id else panic("there's no such mutant")]
+}
+
+test verdict_of {
+  "output 4", ""                                     => :never_reached
+  "output 4", "a: 7 -> 0"                            => :never_reached
+  "output 4", "a: 7 -> 0\nb: 200 -> 5\nc: 300 -> 5"  => :caught(1, :wrong_output(4, 5))
+  "ble amount, 100, small", "a: 7 -> 0\nb: 200 -> 5" => :never_changed
+  "ble amount, 100, small", "a: 7 -> 0\nb: 100 -> 5" => :caught(1, :wrong_output(0, 5))
+  "set spare, 2", "a: 7 -> 0\nb: 200 -> 5"           => :unnoticed(0)
+}
