@@ -5,6 +5,7 @@ import cli
 import io
 import system
 import ./analysis
+import ./audit
 import ./cases
 import ./listing
 import ./machine { StepLimit }
@@ -17,6 +18,7 @@ data Options {
   cases: cli.File,             // the test cases, each a line such as "name: 1 2 -> 3"
   steps: StepLimit = 100_000,  // the most steps that a program may take in one test
   survivors: Bool,             // don't list the mutants that were caught
+  verify: Bool,                // check the result by also running each mutant alone, which is slow
 }
 
 Options is cli.Cli { program as "PROGRAM", cases as "CASES", steps as "--steps N" }
@@ -25,6 +27,7 @@ table Problem    | exit_code: u8 {
   original_fails | 1
   bad_input      | 2
   lost_output    | 3
+  not_verified   | 4
 }
 
 type Failure { problem: Problem, message: Text }
@@ -51,7 +54,16 @@ fn run(options: Options) {
     }
   }
 
-  text = Report { program, cases: tests, analysis: results }.text(options.survivors)
+  findings = Report { program, cases: tests, analysis: results }
+  var text = findings.text(options.survivors)
+  if options.verify {
+    audit.check(program, tests, options.steps, results) catch mismatch {
+      fail Failure { problem: :not_verified, message: findings.describe_mismatch(mismatch) }
+    }
+
+    text.add("\nVerified by running each mutant alone.\n")
+  }
+
   io.with_stdout(print => print(text)) catch e {
     fail Failure { problem: :lost_output, message: "the report is incomplete: {e.text()}" }
   }

@@ -56,6 +56,8 @@ test "the report has every mutant, and the steps that were saved" with scenarios
     expect run_command("a.asm a.cases") == CommandResult { stdout: small_report }
     expect run_command("a.asm a.cases --survivors").stdout
       == small_report[small_report.find_bytes("Survived") else 0..]
+    expect run_command("a.asm a.cases --verify")
+      == CommandResult { stdout: small_report + "\nVerified by running each mutant alone.\n" }
   })
 }
 

@@ -1,9 +1,11 @@
 // Words the results for a person to read.
 import unicode
 import ./analysis { Analysis, Verdict }
+import ./audit { Mismatch }
 import ./bytecode { Program }
 import ./cases { Case }
 import ./machine { Ending }
+import ./mutation { Mutant }
 
 table Class     | title: Str                            | columns: [Str] {
   caught        | "Caught"                              | ["test", "how"]
@@ -39,6 +41,17 @@ pub fn describe(ending: Ending) -> Text {
     :missing_output(expected) => "halted before printing {expected}"
     :crashed(fault) => "crashed: {fault.message}"
     :out_of_steps => "ran out of steps"
+  }
+}
+
+pub fn Report.describe_mismatch(self, mismatch: Mismatch) -> Text {
+  match mismatch {
+    :verdict(id) => {
+      Mutant { address, instruction } = @analysis.mutants[id]
+      "the mutant '{@program.show(address, instruction)}' on line "
+        + "{@program.sources[address].line} gets another verdict when it runs alone"
+    }
+    :steps_alone(steps) => "running alone took {steps} steps, not {@analysis.steps_alone}"
   }
 }
 

@@ -6,7 +6,7 @@ samples=$(dirname "$0")/../samples
 "$PROGRAM" "$samples/fee.asm" "$samples/fee.cases" > report
 grep -Eq '^ +10 +min fee, fee, 2500 +min fee, fee, 2501 +capped +printed 2501, not 2500$' report
 
-"$PROGRAM" "$samples/statement.asm" "$samples/statement.cases" > report
+"$PROGRAM" "$samples/statement.asm" "$samples/statement.cases" --verify > report
 grep -Eq '^Mutants +1,308$' report
 grep -Eq '^Caught +1,142 ' report
 

@@ -1,0 +1,52 @@
+// Checks an analysis the slow way, by running each mutant alone from the start of each test.
+import parallel
+import ./analysis { Analysis, Verdict }
+import ./bytecode { Instruction, Program }
+import ./cases { Case }
+import ./machine { Ending, Machine, StepLimit }
+import ./mutation { Mutant, MutantId }
+
+pub type Mismatch = verdict(MutantId) | steps_alone(Int)
+
+data SoloRun { caught: Verdict?, steps: Int }
+
+// It checks which test catches each mutant and how, but not the classes of the survivors.
+pub fn check(program: Program, cases: [Case], step_limit: StepLimit, analysis: Analysis) {
+  runs = parallel.map(analysis.mutants, mutant => run_alone(program, mutant, cases, step_limit))
+  for id, run in runs {
+    verdict = analysis.verdicts[id]
+    agrees = if verdict is :caught(_, _) { run.caught == verdict } else { run.caught is none }
+    if not agrees { fail Mismatch.verdict(id) }
+  }
+
+  steps = run_alone(program, none, cases, step_limit).steps + runs.sum(run => run.steps)
+  if steps != analysis.steps_alone { fail Mismatch.steps_alone(steps) }
+}
+
+// With no mutant, it runs the original.
+fn run_alone(program: Program, mutant: Mutant?, cases: [Case], step_limit: StepLimit) -> SoloRun {
+  var steps = 0
+  for index, case in cases {
+    var machine = Machine.new(program)
+    ending = finish(edit machine, program.code, mutant, case, step_limit)
+    steps += machine.steps
+    if ending != :passed { return SoloRun { caught: :caught(index, ending), steps } }
+  }
+
+  SoloRun { caught: none, steps }
+}
+
+fn finish(
+  edit machine: Machine,
+  code: [Instruction],
+  mutant: Mutant?,
+  case: Case,
+  step_limit: StepLimit,
+) -> Ending {
+  stop = mutant?.address else 0
+  loop {
+    if machine.run_to(stop, code, case, step_limit) is some(ending) { return ending }
+    instruction = mutant?.instruction else code[stop]
+    if machine.step(instruction, case) is some(ending) { return ending }
+  }
+}
