@@ -1,4 +1,4 @@
-// Runs bytecode against one test case. To fork a Machine, copy it.
+// Runs bytecode against one test case.
 //
 // A step has two halves. `effect_of` works out what an instruction would do, and `apply` does it.
 // That lets a caller compare what several mutants would do, before it forks anything.
@@ -53,6 +53,20 @@ pub type Machine {
 
 pub fn Machine.new(program: Program) -> Machine {
   Machine { registers: List.filled(program.register_names.size, 0) }
+}
+
+// Returns a machine in the same state, which shares this one's memory until either writes to it.
+pub fn Machine.fork(edit self) -> Machine {
+  // With `..self`, it would make a second copy of the list of pages.
+  Machine {
+    at: @at,
+    steps: @steps,
+    registers: @registers,
+    memory: @memory.fork(),
+    returns: @returns,
+    inputs_read: @inputs_read,
+    outputs_printed: @outputs_printed,
+  }
 }
 
 // Says why the machine can't take another step, if it can't.

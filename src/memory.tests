@@ -15,7 +15,8 @@ test "every copy has just what it inherited and what it wrote" (steps: List<Step
     match step {
       :fork(choice) => {
         parent = Int(choice) % memories.size
-        memories.push(memories[parent])
+        child = memories[parent].fork()
+        memories.push(child)
         models.push(models[parent])
       }
       :write(choice, spot, value) => {
@@ -38,4 +39,13 @@ test "the blank pages in a gap don't share what's later written to one of them" 
   memory.write(3 * page_words, 1)
   memory.write(page_words, 2)
   expect [0, 1, 2, 3].map(page => memory.read(page * page_words)) == [0, 2, 0, 1]
+}
+
+test "a fork copies no page until it writes, and then only that one" {
+  var parent = Memory.new()
+  parent.write(0, 1)
+  parent.write(page_words, 2)
+  var child = parent.fork()
+  child.write(page_words, 3)
+  expect parent.pages is [:shared(_), :shared(_)] and child.pages is [:shared(_), :own(_)]
 }

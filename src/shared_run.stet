@@ -56,7 +56,7 @@ fn run_original(
     edit site = sites[machine.at]
     site.was_reached = true
     findings.work.previews += site.riders.size
-    if split_off(machine, original, edit site.riders, setup.mutants) is some(fork) {
+    if split_off(edit machine, original, edit site.riders, setup.mutants) is some(fork) {
       run_fork(setup, fork, edit findings)
     }
 
@@ -73,7 +73,7 @@ fn run_fork(setup: Setup, take fork: Fork, edit findings: Findings) {
   inherited_steps = machine.steps
   loop {
     findings.work.previews += riders.size
-    if split_off(machine, leader.instruction, edit riders, setup.mutants) is some(next) {
+    if split_off(edit machine, leader.instruction, edit riders, setup.mutants) is some(next) {
       run_fork(setup, next, edit findings)
     }
 
@@ -90,7 +90,7 @@ fn run_fork(setup: Setup, take fork: Fork, edit findings: Findings) {
 
 // Moves the riders that wouldn't do what the leader does to a new machine, if there are any.
 inline fn split_off(
-  machine: Machine,
+  edit machine: Machine,
   leader: Instruction,
   edit riders: List<MutantId>,
   mutants: [Mutant],
@@ -100,5 +100,5 @@ inline fn split_off(
   if riders.all(id => machine.preview(mutants[id].instruction) == change) { return none }
   leaving = riders.filter(id => machine.preview(mutants[id].instruction) != change)
   riders.retain(id => not leaving.has(id))
-  Fork { machine, mutants: leaving }
+  Fork { machine: machine.fork(), mutants: leaving }
 }
