@@ -46,6 +46,7 @@ test "a fork copies no page until it writes, and then only that one" {
   parent.write(0, 1)
   parent.write(page_words, 2)
   var child = parent.fork()
+  expect child.own.is_empty()
   child.write(page_words, 3)
-  expect parent.pages is [:shared(_), :shared(_)] and child.pages is [:shared(_), :own(_)]
+  expect parent.own.is_empty() and child.own is [none, some(_)]
 }
