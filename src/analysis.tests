@@ -92,6 +92,17 @@ test "no step runs twice, no fork is needless, and the saving is real" (seed: u6
     == plain_cost(program.code, cases, step_limit)
 }
 
+test "a test that makes more than one batch of forks gets the same verdicts" {
+  program = listing.parse(
+    "input a\n" + "store 600, a\nadd a, a, 1\n".repeat(35) + "load a, 600\noutput a\nhalt"
+  )
+  tests = cases.parse("from five: 5 -> 39")
+  analysis = analyze(program, tests, 100)
+  for id, mutant in analysis.mutants {
+    expect analysis.verdicts[id] == plain_verdict(program.code, mutant, tests, 100)
+  }
+}
+
 test "there are no verdicts if the original fails a test" (seed: u64) {
   var rng = random.new(seed)
   program = generated.program(edit rng)

@@ -6,6 +6,7 @@
 // something else leave together on a copy of the machine, where one of them leads and the rest
 // ride. The copy is made before the step, so any that disagree with their new leader leave again at
 // once.
+import parallel
 import ./bytecode { Instruction }
 import ./cases { Case }
 import ./machine { Ending, Machine, StepLimit }
@@ -27,6 +28,11 @@ pub fn Work.add(edit self, other: Work) {
 
 pub data Findings { splits: List<Split> = [], work: Work = Work {} }
 
+fn Findings.add(edit self, take other: Findings) {
+  @work.add(other.work)
+  @splits.append(take other.splits)
+}
+
 // The mutants that no split names did just what the original did.
 pub data SharedRun { ending: Ending, steps: Int, findings: Findings }
 
@@ -36,45 +42,59 @@ pub data Site { riders: List<MutantId> = [], was_reached: Bool = false }
 // A machine that's about to run the instruction which all of these mutants replace.
 type Fork { machine: Machine, mutants: List<MutantId> }
 
+// Forks wait until there are enough to keep every core busy. They keep the original's old pages
+// alive meanwhile, so they can't all wait for the end of the test.
+const batch_size = 64
+
 // Marks each site that the original reaches, and removes the riders that split off.
 pub fn run(setup: Setup, take machine: Machine, edit sites: [Site]) -> SharedRun {
-  var findings = Findings {}
-  ending = run_original(setup, edit machine, edit sites, edit findings)
-  findings.work.steps += machine.steps
-  SharedRun { ending, steps: machine.steps, findings }
+  var findings = Findings {}, waiting = List<Fork>()
+  loop {
+    ending = run_original(setup, edit machine, edit sites, edit waiting, edit findings.work)
+    for more in take parallel.map(waiting, fork => run_fork(setup, fork)) { findings.add(more) }
+    waiting.clear()
+    if ending is some(last) {
+      findings.work.steps += machine.steps
+      return SharedRun { ending: last, steps: machine.steps, findings }
+    }
+  }
 }
 
+// Runs until the test ends, or returns none when a whole batch of forks is waiting.
 fn run_original(
   setup: Setup,
   edit machine: Machine,
   edit sites: [Site],
-  edit findings: Findings,
-) -> Ending {
-  loop {
+  edit waiting: List<Fork>,
+  edit work: Work,
+) -> Ending? {
+  while waiting.size < batch_size {
     if machine.obstacle(setup.code, setup.step_limit) is some(ending) { return ending }
     original = setup.code[machine.at]
     edit site = sites[machine.at]
     site.was_reached = true
-    findings.work.previews += site.riders.size
+    work.previews += site.riders.size
     if split_off(edit machine, original, edit site.riders, setup.mutants) is some(fork) {
-      run_fork(setup, fork, edit findings)
+      waiting.push(fork)
     }
 
     if machine.step(original, setup.case) is some(ending) { return ending }
   }
+
+  none
 }
 
 // All of a fork's mutants replace the same instruction, so it runs at full speed everywhere else.
 // Each level of the recursion has fewer of that instruction's dozen or so mutants.
-fn run_fork(setup: Setup, take fork: Fork, edit findings: Findings) {
-  var machine = take fork.machine, riders = take fork.mutants
+fn run_fork(setup: Setup, take fork: Fork) -> Findings {
+  var machine = take fork.machine, riders = take fork.mutants, findings = Findings {}
   leader_id = riders.remove(0)
   leader = setup.mutants[leader_id]
   inherited_steps = machine.steps
   loop {
     findings.work.previews += riders.size
     if split_off(edit machine, leader.instruction, edit riders, setup.mutants) is some(next) {
-      run_fork(setup, next, edit findings)
+      findings.add(run_fork(setup, next))
     }
 
     ending = machine.step(leader.instruction, setup.case)
@@ -84,7 +104,7 @@ fn run_fork(setup: Setup, take fork: Fork, edit findings: Findings) {
     riders.push(leader_id)
     findings.splits.push(Split { mutants: riders, ending, steps: machine.steps })
     findings.work.add(Work { steps: machine.steps - inherited_steps, forks: 1 })
-    return
+    return findings
   }
 }
 
