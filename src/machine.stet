@@ -57,6 +57,8 @@ pub fn Machine.new(program: Program) -> Machine {
 
 // Returns a machine in the same state, which shares this one's memory until either writes to it.
 pub fn Machine.fork(edit self) -> Machine {
+  claim same_state(self, old self) and same_state(result, old self)
+
   // With `..self`, it would make a second copy of the list of pages.
   Machine {
     at: @at,
@@ -183,4 +185,26 @@ inline fn Machine.apply(edit self, effect: Effect, case: Case) -> Ending? {
   }
 
   none
+}
+
+// All that can affect the rest of a run. It leaves out only which pages are shared.
+pub spec fn same_state(a: Machine, b: Machine) -> Bool {
+  identical(a, Machine { ..b, memory: a.memory })
+    and every location: Location { a.memory.read(location) == b.memory.read(location) }
+}
+
+// Why a mutant may ride on another's machine: if two instructions have the same preview, running
+// either one ends the test in the same way, or leaves the same state. Nothing calls this.
+pub fn same_preview_same_step(
+  machine: Machine,
+  leader: Instruction,
+  rider: Instruction,
+  case: Case,
+) -> ProofOnly<Bool> {
+  require machine.preview(leader) == machine.preview(rider)
+  claim result
+
+  var led = copy machine, alone = copy machine
+  same_ending = led.step(leader, case) == alone.step(rider, case)
+  proof_only(same_ending and same_state(led, alone))
 }

@@ -9,7 +9,7 @@
 import parallel
 import ./bytecode { Instruction }
 import ./cases { Case }
-import ./machine { Ending, Machine, StepLimit }
+import ./machine { Ending, Machine, StepLimit, same_state }
 import ./mutation { Mutant, MutantId }
 
 pub data Setup { code: [Instruction], mutants: [Mutant], case: read Case, step_limit: StepLimit }
@@ -115,10 +115,35 @@ inline fn split_off(
   edit riders: List<MutantId>,
   mutants: [Mutant],
 ) -> Fork? {
+  spec before = old machine
+  spec wanted = before.preview(leader)
+  claim same_state(machine, before)
+
+  // Every rider that stays agrees with the leader, and every one that leaves doesn't.
+  claim every id in riders { before.preview(mutants[id].instruction) == wanted }
+  claim if result is some(fork) {
+    every id in fork.mutants { before.preview(mutants[id].instruction) != wanted }
+  }
+
+  // No rider is lost, and those that leave take the state that they were in.
+  claim match result {
+    some(fork) =>
+      same_state(fork.machine, before) and is_permutation(riders + fork.mutants, old riders)
+    none => riders == old riders
+  }
+
   if riders.is_empty() { return none }
   change = machine.preview(leader)
   if riders.all(id => machine.preview(mutants[id].instruction) == change) { return none }
-  leaving = riders.filter(id => machine.preview(mutants[id].instruction) != change)
-  riders.retain(id => not leaving.has(id))
+  var staying = List<MutantId>(), leaving = List<MutantId>()
+  for id in riders {
+    if machine.preview(mutants[id].instruction) == change {
+      staying.push(id)
+    } else {
+      leaving.push(id)
+    }
+  }
+
+  riders = staying
   Fork { machine: machine.fork(), mutants: leaving }
 }
