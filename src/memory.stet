@@ -1,6 +1,5 @@
 // A machine's memory. A fork shares all of its pages with its parent, and each of the two copies a
 // page when it first writes to it.
-import hint
 
 pub const word_count = 1 << 20
 const page_words = 512
@@ -45,7 +44,6 @@ pub inline fn Memory.write(edit self, location: Location, value: Int) {
 }
 
 fn Memory.write_to_copy(edit self, number: PageNumber, offset: Offset, value: Int) {
-  hint.no_inline()
   pages = @inherited.value
   var page = if number < pages.size and pages[number] is some(original) {
     Box.of(original.value)
