@@ -18,3 +18,18 @@
    that agree stay together.
 5. The steps that the report says were saved really were saved.
 6. No mutant gets a verdict from a test that my unchanged program fails.
+
+## Other rules
+- A run ends at its first wrong or extra output, whether it's shared or alone.
+- Each instruction is one step, including `halt` and one that crashes. A run may use its whole limit,
+  and a fork counts the steps that it inherited.
+- A mutant changes a value when it leaves a register, a word of memory, the next instruction, the
+  calls, the input or the output different from the original's, or crashes. Writing what's already
+  there, or jumping to the next instruction, is no change.
+- Machines that have split never join again, even if their states come to agree.
+- Previews aren't counted as steps, so the report gives their number beside the saving.
+- Percentages round down.
+- A listing that reads a register which no instruction writes is refused, and so are two tests with
+  one name. A test may leave inputs unread, and can't expect a crash.
+- With no tests, every mutant is never reached.
+- If the unchanged program fails several tests, only the first is named.
