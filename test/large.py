@@ -1,16 +1,15 @@
 #!/usr/bin/env python3
 """Runs the built program, $PROGRAM, on large generated programs."""
 import os
-import random
 import re
 import subprocess
+
+import loads
 
 
 def run(name, code, cases, *options):
     """Returns the numbers at the end of the report, by their titles."""
-    for suffix, lines in [("asm", code), ("cases", cases)]:
-        with open(f"{name}.{suffix}", "w") as file:
-            file.write("\n".join(lines) + "\n")
+    loads.save(name, code, cases)
     command = [os.environ["PROGRAM"], f"{name}.asm", f"{name}.cases", *options]
     report = subprocess.run(command, check=True, stdout=subprocess.PIPE, text=True).stdout
     rows = re.findall(r"^([A-Z].*?)  +([\d,]+)", report, re.MULTILINE)
@@ -18,27 +17,11 @@ def run(name, code, cases, *options):
 
 
 def many_rules(name, rule_count, case_count, *options):
-    """Adds up the fees that many rules charge on one amount."""
-    rng = random.Random(1)
-    rules = [
-        (rng.randrange(1_000_000), rng.randrange(50, 900), rng.randrange(100, 9000))
-        for _ in range(rule_count)
-    ]
-    code = ["input amount"]
-    for n, (threshold, divisor, cap) in enumerate(rules):
-        code += [f"blt amount, {threshold}, skip{n}", f"div fee, amount, {divisor}"]
-        code += [f"min fee, fee, {cap}", f"store {n}, fee", "add total, total, fee", f"skip{n}:"]
-    code += ["output total", "halt"]
-
-    cases = []
-    for n in range(case_count):
-        amount = rng.randrange(900_000)
-        total = sum(min(amount // d, cap) for threshold, d, cap in rules if amount >= threshold)
-        cases.append(f"case {n}: {amount} -> {total}")
-
+    code, cases = loads.chain(rule_count, case_count)
     totals = run(name, code, cases, *options)
     assert totals["Mutants"] == 38 * rule_count + 3, totals
-    unreached = sum(threshold > max(int(c.split()[2]) for c in cases) for threshold, _, _ in rules)
+    highest = max(int(case.split()[2]) for case in cases)
+    unreached = sum(int(line.split(",")[1]) > highest for line in code if line.startswith("blt"))
     assert totals["Survived, never reached"] == 29 * unreached, totals
 
 
@@ -57,6 +40,8 @@ def full_memory():
     assert totals["Machines split off"] > 5 * blocks, totals
 
 
-many_rules("verified", 200, 50, "--verify")
-many_rules("rules", 2_000, 100)
-full_memory()
+if __name__ == "__main__":
+    many_rules("verified", 200, 50, "--verify")
+    many_rules("rules", 2_000, 100)
+    run("bank", *loads.bank(2, 24, own_registers=True), "--verify")
+    full_memory()
