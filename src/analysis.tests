@@ -3,6 +3,7 @@ import ./bytecode { Instruction }
 import ./generated
 import ./listing
 import ./plain { State }
+import ./plain_sharing { Totals }
 
 fn patched(code: [Instruction], mutant: Mutant) -> List<Instruction> {
   var result = copy code
@@ -90,6 +91,38 @@ test "no step runs twice, no fork is needless, and the saving is real" (seed: u6
   Analysis { work, steps_alone, .. } = analyze(program, cases, step_limit)
   expect Cost { steps_alone, steps_shared: work.steps, forks: work.forks }
     == plain_cost(program.code, cases, step_limit)
+}
+
+fn long_example(seed: u64) -> Example {
+  var rng = random.new(seed)
+  loop {
+    program = generated.long_program(edit rng)
+    var cases = List<Case>(), longest = 0
+    for _ in 0..4 {
+      var case = generated.unrecorded_case(edit rng)
+      longest = max(longest, plain.record_halting(program.code, edit case, 300) else continue)
+      cases.push(case)
+    }
+
+    if cases.is_empty() { continue }
+    return Example { program, cases, step_limit: longest + rng.below(3) * rng.below(60) }
+  }
+}
+
+fn expect_plain_totals(example: Example) {
+  Example { program, cases, step_limit } = example
+  Analysis { verdicts, work, steps_alone, .. } = analyze(program, cases, step_limit)
+  Work { steps, previews, forks } = work
+  expect Totals { verdicts, steps_alone, steps, previews, forks }
+    == plain_sharing.analyze(program.code, mutation.invent(program.code), cases, step_limit)
+}
+
+test "every verdict and count is that of sharing the plain way" (seed: u64) {
+  expect_plain_totals(passing_example(seed))
+}
+
+test "so is every verdict and count of a long program" (seed: u64) {
+  expect_plain_totals(long_example(seed))
 }
 
 test "a test that makes more than one batch of forks gets the same verdicts" {

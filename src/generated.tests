@@ -54,6 +54,54 @@ pub fn program(edit rng: Rng) -> Program {
 
 // The case expects what the program prints, but the program may still crash or run out of steps.
 pub fn case(edit rng: Rng, program: Program, step_limit: Int) -> Case {
+  plain.record(program.code, unrecorded_case(edit rng), step_limit)
+}
+
+// Most of a long program's lines are like those of a fee routine, and leave the rest of it alone.
+fn long_line(edit rng: Rng, label: Str) -> Text {
+  register = one_of(edit rng, "a b c fee rate")
+  value = one_of(edit rng, "a b c fee rate turn 1 2 7")
+  location = one_of(edit rng, "0 7 8 15 16 40 1048575 turn")
+  match rng.below(12) {
+    0 => "{one_of(edit rng, "add sub")} {one_of(edit rng, "sum unused")}, sum, {value}"
+    1 => "{one_of(edit rng, "add sub")} sum, sum, {value}"
+    2 => "add sum, {number(edit rng)}, sum"
+    3..=4 => "store {location}, {value}"
+    5 => "load {register}, {location}"
+    6 => "{one_of(edit rng, "min max add sub")} {register}, {value}, {rng.below(9)}"
+    7 => "set {register}, {value}"
+    8..=9 => "{one_of(edit rng, "beq bne blt ble bgt bge")} {value}, {rng.below(4)}, {label}"
+    else => instruction(edit rng, label)
+  }
+}
+
+// Several stages, some of which loop, so that a fault in one may not matter until much later.
+pub fn long_program(edit rng: Rng) -> Program {
+  var lines: List<Text> = ["input a", "input b"]
+  for stage in 0..rng.between(2, 5) {
+    size = rng.between(1, 4)
+    lines.push("set turn, 0")
+    for at in 0..size {
+      lines.push("s{stage}_{at}: {long_line(edit rng, "s{stage}_{rng.between(at + 1, size)}")}")
+    }
+
+    turns = one_of(edit rng, "1 1 3 14")
+    lines.push("s{stage}_{size}: add turn, turn, 1\nblt turn, {turns}, s{stage}_0")
+  }
+
+  lines.push("{long_line(edit rng, "end")}\noutput {one_of(edit rng, "sum sum fee a")}\nend: halt")
+  lines.push("helper: {long_line(edit rng, "return")}\nreturn: ret")
+
+  // Unreached registers push the others apart, as those of other routines do.
+  for name in "c fee rate sum".words() {
+    for spare in 0..rng.below(2) * rng.below(70) { lines.push("input {name}{spare}") }
+    lines.push("input {name}")
+  }
+
+  listing.parse(lines.join("\n"))
+}
+
+pub fn unrecorded_case(edit rng: Rng) -> Case {
   inputs = List.filled_by(rng.between(2, 5), _ => number(edit rng))
-  plain.record(program.code, Case { name: "{inputs}", inputs, outputs: [] }, step_limit)
+  Case { name: "{inputs}", inputs, outputs: [] }
 }

@@ -36,7 +36,7 @@ fn State.value(self, operand: Operand) -> Int {
   if operand.register == 0 { operand.constant } else { @registers.get(operand.register) else 0 }
 }
 
-fn State.step(edit self, instruction: Instruction, case: Case) -> Ending? {
+pub fn State.step(edit self, instruction: Instruction, case: Case) -> Ending? {
   (a, b) = (@value(instruction.first), @value(instruction.second))
   opcode = instruction.opcode
   @at += 1
@@ -102,4 +102,20 @@ fn is_taken(opcode: Opcode, a: Int, b: Int) -> Bool {
 pub fn record(code: [Instruction], take case: Case, step_limit: Int) -> Case {
   while run(code, case, step_limit).1 is :extra_output(printed) { case.outputs.push(printed) }
   case
+}
+
+// Says how many steps the code takes to halt, and adds what it prints to the case. It keeps no
+// history, so it suits longer runs.
+pub fn record_halting(code: [Instruction], edit case: Case, step_limit: Int) -> Int? {
+  var state = State {}
+  for steps in 1..=step_limit {
+    match state.step(try code.get(state.at), case) {
+      none => {}
+      some(:extra_output(printed)) => case.outputs.push(printed)
+      some(:passed) => return steps
+      some(_) => return none
+    }
+  }
+
+  none
 }
