@@ -19,7 +19,7 @@ pub data Analysis { mutants: List<Mutant>, verdicts: List<Verdict>, work: Work, 
 pub data OriginalFails { case: Size, ending: Ending }
 
 pub fn analyze(program: Program, cases: [Case], step_limit: StepLimit) -> Analysis {
-  mutants = mutation.invent(program.code)
+  mutants = mutation.invent(program.code).list(program.code)
   var sites = List.filled(program.code.size, Site {})
   for id, mutant in mutants { sites[mutant.address].riders.push(id) }
 

@@ -3,6 +3,7 @@ import ./bytecode { Instruction }
 import ./generated
 import ./listing
 import ./plain { State }
+import ./plain_mutation
 import ./plain_sharing { Totals }
 
 fn patched(code: [Instruction], mutant: Mutant) -> List<Instruction> {
@@ -42,7 +43,7 @@ data Cost { steps_alone: Int = 0, steps_shared: Int = 0, forks: Int = 0 }
 // same test, and needs a machine of its own only if there are some.
 fn plain_cost(code: [Instruction], cases: [Case], step_limit: Int) -> Cost {
   var cost = Cost {}, alive: List<List<Instruction>> = [copy code]
-  for mutant in mutation.invent(code) { alive.push(patched(code, mutant)) }
+  for mutant in plain_mutation.invent(code) { alive.push(patched(code, mutant)) }
   for case in cases {
     var histories = List<List<State>>(), survivors = List<List<Instruction>>()
     for version in alive {
@@ -80,7 +81,7 @@ fn passing_example(seed: u64) -> Example {
 test "every verdict is that of running the mutant alone" (seed: u64) {
   Example { program, cases, step_limit } = passing_example(seed)
   analysis = analyze(program, cases, step_limit)
-  expect analysis.mutants == mutation.invent(program.code)
+  expect analysis.mutants == plain_mutation.invent(program.code)
   for id, mutant in analysis.mutants {
     expect analysis.verdicts[id] == plain_verdict(program.code, mutant, cases, step_limit)
   }
@@ -114,7 +115,7 @@ fn expect_plain_totals(example: Example) {
   Analysis { verdicts, work, steps_alone, .. } = analyze(program, cases, step_limit)
   Work { steps, previews, forks } = work
   expect Totals { verdicts, steps_alone, steps, previews, forks }
-    == plain_sharing.analyze(program.code, mutation.invent(program.code), cases, step_limit)
+    == plain_sharing.analyze(program.code, plain_mutation.invent(program.code), cases, step_limit)
 }
 
 test "every verdict and count is that of sharing the plain way" (seed: u64) {

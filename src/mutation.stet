@@ -4,66 +4,106 @@ import ./bytecode { Address, Instruction, Opcode, Operand }
 // The program with one instruction replaced.
 pub data Mutant { address: Address, instruction: Instruction }
 
-// A position in the list that `invent` returns.
+// A mutant's position among all of a program's, which are in order of their addresses.
 pub type MutantId = Size
 
-// Returns the mutants in order of their addresses.
-pub fn invent(code: [Instruction]) -> List<Mutant> {
+// A subtraction of two constants has the most: six operators, four neighbors, a swap and a skip.
+pub const most_per_instruction = 12
+
+pub type Nudge = i8 where -1 <= it <= 1
+
+// How a mutant differs from its original. It takes 4 bytes, where an instruction takes 48.
+pub data Change { opcode: Opcode, first: Nudge = 0, second: Nudge = 0, swaps: Bool = false }
+
+pub fn Change.apply(self, original: Instruction) -> Instruction {
+  if @opcode == :nop { return Instruction { opcode: :nop } }
+  if @opcode == :jump {
+    return Instruction { opcode: :jump, target: original.target }
+  }
+
+  (first, second) = (nudged(original.first, @first), nudged(original.second, @second))
+  if @swaps {
+    Instruction { ..original, opcode: @opcode, first: second, second: first }
+  } else {
+    Instruction { ..original, opcode: @opcode, first, second }
+  }
+}
+
+fn nudged(operand: Operand, nudge: Nudge) -> Operand {
+  Operand { ..operand, constant: operand.constant + nudge }
+}
+
+// `starts` has the id of each address's first mutant, and then the number of mutants.
+pub type Mutants { changes: List<Change>, starts: List<MutantId> }
+
+pub fn Mutants.count(self) -> Size { @changes.size }
+
+pub inline fn Mutants.first_id(self, address: Int) -> MutantId { @starts[address] }
+
+pub inline fn Mutants.at(self, address: Int) -> [Change] {
+  @changes[@starts[address]..@starts[address + 1]]
+}
+
+pub fn Mutants.list(self, code: [Instruction]) -> List<Mutant> {
   var mutants = List<Mutant>()
   for address, original in code {
-    for instruction in faults_in(original) {
-      mutants.push(Mutant { address: Address(address), instruction })
+    for change in @at(address) {
+      mutants.push(Mutant { address: Address(address), instruction: change.apply(original) })
     }
   }
 
   mutants
 }
 
-fn faults_in(original: Instruction) -> List<Instruction> {
-  candidates =
-    wrong_operators(original) + off_by_one(original) + swapped_operands(original) + forced(original)
-  candidates.filter(candidate => candidate != original)
-}
-
-fn wrong_operators(original: Instruction) -> List<Instruction> {
-  shape = original.opcode.shape
-  if shape is not :arithmetic | :branch { return [] }
-  Opcode.all
-    .filter(opcode => opcode.shape == shape)
-    .map(opcode => Instruction { ..original, opcode })
-}
-
-fn off_by_one(original: Instruction) -> List<Instruction> {
-  fields = original.opcode.shape.fields
-  var faults = List<Instruction>()
-  if fields.has(:first) {
-    for first in neighbors(original.first) { faults.push(Instruction { ..original, first }) }
+pub fn invent(code: [Instruction]) -> Mutants {
+  var changes = List<Change>(), starts: List<MutantId> = [0]
+  for original in code {
+    add_wrong_operators(edit changes, original.opcode)
+    add_off_by_one(edit changes, original)
+    add_swapped_operands(edit changes, original)
+    add_forced(edit changes, original.opcode)
+    starts.push(changes.size)
   }
 
-  if fields.has(:second) {
-    for second in neighbors(original.second) { faults.push(Instruction { ..original, second }) }
+  Mutants { changes, starts }
+}
+
+fn add_wrong_operators(edit changes: List<Change>, original: Opcode) {
+  if original.shape is not :arithmetic | :branch { return }
+  for opcode in Opcode.all {
+    if opcode.shape == original.shape and opcode != original { changes.push(Change { opcode }) }
+  }
+}
+
+fn add_off_by_one(edit changes: List<Change>, original: Instruction) {
+  opcode = original.opcode
+  if opcode.shape.fields.has(:first) {
+    for first in nudges(original.first) { changes.push(Change { opcode, first }) }
   }
 
-  faults
+  if opcode.shape.fields.has(:second) {
+    for second in nudges(original.second) { changes.push(Change { opcode, second }) }
+  }
 }
+
+const both_ways: [Nudge] = [-1, 1]
 
 // The lowest and the highest word have only one neighbor each.
-fn neighbors(operand: Operand) -> List<Operand> {
-  if not operand.is_constant() { return [] }
-  [-1, 1]
-    .filter_map(change => operand.constant.checked_add(change))
-    .map(constant => Operand { constant })
+fn nudges(operand: Operand) -> [Nudge] {
+  if not operand.is_constant() { return both_ways[..0] }
+  if operand.constant == Int.min_value() { return both_ways[1..] }
+  if operand.constant == Int.max_value() { both_ways[..1] } else { both_ways }
 }
 
 // Swapping a comparison's operands would only repeat one of its wrong operators.
-fn swapped_operands(original: Instruction) -> List<Instruction> {
-  if original.opcode is not :sub | :div | :rem { return [] }
-  [Instruction { ..original, first: original.second, second: original.first }]
+fn add_swapped_operands(edit changes: List<Change>, original: Instruction) {
+  if original.opcode is :sub | :div | :rem and original.first != original.second {
+    changes.push(Change { opcode: original.opcode, swaps: true })
+  }
 }
 
 // Any instruction can be skipped, and a branch can also be taken every time.
-fn forced(original: Instruction) -> List<Instruction> {
-  skipped = Instruction { opcode: :nop }
-  if original.opcode.shape != :branch { return [skipped] }
-  [skipped, Instruction { opcode: :jump, target: original.target }]
+fn add_forced(edit changes: List<Change>, original: Opcode) {
+  if original != :nop { changes.push(Change { opcode: :nop }) }
+  if original.shape == :branch { changes.push(Change { opcode: :jump }) }
 }

@@ -1,8 +1,10 @@
 import ./listing
+import ./plain_mutation
 
 fn mutants_of(line: Str) -> Text {
   program = listing.parse("{line}\nend: input x\ninput y")
   invent(program.code)
+    .list(program.code)
     .filter(mutant => mutant.address == 0)
     .map(mutant => program.show(0, mutant.instruction))
     .join("; ")
@@ -30,7 +32,19 @@ test mutants_of {
 }
 
 test "no mutant is the original, or is there twice" (original: Instruction) {
-  faults = faults_in(original)
+  faults = invent([original]).list([original]).map(mutant => mutant.instruction)
+  expect faults.size <= most_per_instruction
   expect not faults.has(original)
   expect faults.all(fault => faults.count(other => other == fault) == 1)
+}
+
+test "the mutants are those that the plain way invents" (code: List<Instruction>) {
+  // A listing never gives a nop any operands.
+  listed = code.map(original => if original.opcode == :nop {
+    Instruction { opcode: :nop }
+  } else {
+    original
+  })
+
+  expect invent(listed).list(listed) == plain_mutation.invent(listed)
 }

@@ -4,7 +4,7 @@ import ./mutation
 // Runs a program with some of its mutants, and lists the machines that split off.
 fn splits_of(text: Str, replacements: [Str], test_case: Str) -> (List<Text>, Work) {
   program = listing.parse(text.replace(";", "\n"))
-  all = mutation.invent(program.code)
+  all = mutation.invent(program.code).list(program.code)
   mutants = replacements.map(wanted => {
     all.first_where(mutant => program.show(mutant.address, mutant.instruction) == wanted)
       else panic("there's no such mutant")
