@@ -10,25 +10,43 @@ pub type Mismatch = verdict(MutantId) | steps_alone(Int)
 
 data SoloRun { caught: Verdict?, steps: Int }
 
+// A machine is costly to make, so each runs this many mutants, one after another.
+const batch_size = 64
+
 // It checks which test catches each mutant and how, but not the classes of the survivors.
 pub fn check(program: Program, cases: [Case], step_limit: StepLimit, analysis: Analysis) {
-  runs = parallel.map(analysis.mutants, mutant => run_alone(program, mutant, cases, step_limit))
+  batches = analysis.mutants.chunks(batch_size).list()
+  runs = parallel
+    .map(batches, batch => {
+      var machine = Machine.new(program)
+      batch.map(mutant => run_alone(edit machine, program.code, mutant, cases, step_limit))
+    })
+    .flatten()
+
   for id, run in runs {
     verdict = analysis.verdicts[id]
     agrees = if verdict is :caught(_, _) { run.caught == verdict } else { run.caught is none }
     if not agrees { fail Mismatch.verdict(id) }
   }
 
-  steps = run_alone(program, none, cases, step_limit).steps + runs.sum(run => run.steps)
+  var machine = Machine.new(program)
+  steps = run_alone(edit machine, program.code, none, cases, step_limit).steps
+    + runs.sum(run => run.steps)
   if steps != analysis.steps_alone { fail Mismatch.steps_alone(steps) }
 }
 
 // With no mutant, it runs the original.
-fn run_alone(program: Program, mutant: Mutant?, cases: [Case], step_limit: StepLimit) -> SoloRun {
+fn run_alone(
+  edit machine: Machine,
+  code: [Instruction],
+  mutant: Mutant?,
+  cases: [Case],
+  step_limit: StepLimit,
+) -> SoloRun {
   var steps = 0
   for index, case in cases {
-    var machine = Machine.new(program)
-    ending = finish(edit machine, program.code, mutant, case, step_limit)
+    machine.restart()
+    ending = finish(edit machine, code, mutant, case, step_limit)
     steps += machine.steps
     if ending != :passed { return SoloRun { caught: :caught(index, ending), steps } }
   }

@@ -4,7 +4,10 @@
 // That lets a caller compare what several mutants would do, before it forks anything.
 import ./bytecode { Address, Instruction, Operand, Program, Register }
 import ./cases { Case }
+import ./lineup { RiderSet }
 import ./memory { Location, Memory }
+import ./mutation { Change }
+import ./registers { Banks, Registers }
 
 pub const max_call_depth = 1 << 16
 
@@ -44,31 +47,59 @@ pub type Effect =
 pub type Machine {
   pub readonly at: Address = 0,
   pub readonly steps: Int = 0,
-  registers: List<Int>,
-  memory: Memory = Memory.new(),
+  pub registers: Registers,
+  pub memory: Memory = Memory.new(),
   returns: List<Address> = [],
   inputs_read: Size = 0,
   outputs_printed: Size = 0,
 }
 
 pub fn Machine.new(program: Program) -> Machine {
-  Machine { registers: List.filled(program.register_names.size, 0) }
+  Machine { registers: Registers.new(program.register_names.size) }
 }
 
-// Returns a machine in the same state, which shares this one's memory until either writes to it.
-pub fn Machine.fork(edit self) -> Machine {
-  claim same_state(self, old self) and same_state(result, old self)
+// A machine's state, apart from its memory. Its returns and registers are in a list of words that
+// many snapshots share, from `first_word` on.
+pub type Snapshot {
+  pub readonly at: Address = 0,
+  pub readonly steps: Int = 0,
+  inputs_read: Size = 0,
+  outputs_printed: Size = 0,
+  depth: u32 = 0,
+  written: Banks = 0,
+  first_word: Size = 0,
+}
 
-  // With `..self`, it would make a second copy of the list of pages.
-  Machine {
+pub fn Machine.snapshot_size(self) -> Int { @returns.size + @registers.saved_size() }
+
+pub inline fn Machine.save(self, edit words: List<Int>) -> Snapshot {
+  first_word = words.size
+  for address in @returns { words.push(address) }
+  @registers.save(edit words)
+  Snapshot {
     at: @at,
     steps: @steps,
-    registers: @registers,
-    memory: @memory.fork(),
-    returns: @returns,
     inputs_read: @inputs_read,
     outputs_printed: @outputs_printed,
+    depth: u32(@returns.size),
+    written: @registers.written,
+    first_word,
   }
+}
+
+pub fn Machine.restore(edit self, snapshot: Snapshot, words: [Int]) {
+  (@at, @steps) = (snapshot.at, snapshot.steps)
+  (@inputs_read, @outputs_printed) = (snapshot.inputs_read, snapshot.outputs_printed)
+  saved = words[snapshot.first_word..]
+  @returns.clear()
+  for address in saved[..snapshot.depth] { @returns.push(Address(address)) }
+  @registers.restore(snapshot.written, saved[snapshot.depth..])
+}
+
+// Goes back to the start of a test.
+pub fn Machine.restart(edit self) {
+  @restore(Snapshot {}, [])
+  @memory.rewind(0)
 }
 
 // Says why the machine can't take another step, if it can't.
@@ -95,28 +126,63 @@ pub fn Machine.run_to(
 
 // Runs an instruction as if it were the one at the machine's address.
 pub inline fn Machine.step(edit self, instruction: Instruction, case: Case) -> Ending? {
-  @apply(@effect_of(instruction), case)
+  @step_changed(instruction, Change.unchanged(instruction), case)
+}
+
+pub fn Machine.step_changed(
+  edit self,
+  instruction: Instruction,
+  change: Change,
+  case: Case,
+) -> Ending? {
+  if change.opcode == :load and Location.of(@operands(instruction, change).0) is some(location) {
+    @memory.note_read(location)
+  }
+
+  @apply(@effect_of(instruction, change), case)
 }
 
 // Says what an instruction would change, without running it. An instruction that would write what's
 // already there, or jump to where it would go anyway, changes no more than a nop does.
-pub inline fn Machine.preview(self, instruction: Instruction) -> Effect {
-  match @effect_of(instruction) {
-    :set(register, value) if @registers[register] == value => :proceed
+pub inline fn Machine.preview(self, instruction: Instruction, change: Change) -> Effect {
+  match @effect_of(instruction, change) {
+    :set(register, value) if @registers.get(register) == value => :proceed
     :store(location, value) if @memory.read(location) == value => :proceed
     :jump(target) if target == Int(@at) + 1 => :proceed
     effect => effect
   }
 }
 
-inline fn Machine.value(self, operand: Operand) -> Int {
-  @registers[operand.register] | operand.constant
+// Returns the riders that wouldn't do what the leader does. Each is a position in `changes`.
+pub fn Machine.dissenters(
+  self,
+  instruction: Instruction,
+  leader: Change,
+  changes: [Change],
+  riders: RiderSet,
+) -> RiderSet {
+  wanted = @preview(instruction, leader)
+  var rest = riders, found: RiderSet = 0
+  while lineup.pop_lowest(edit rest) is some(rider) {
+    if @preview(instruction, changes[rider]) != wanted { found |= lineup.only(rider) }
+  }
+
+  found
 }
 
-inline fn Machine.effect_of(self, instruction: Instruction) -> Effect {
-  Instruction { opcode, destination, first, second, target } = instruction
-  (a, b) = (@value(first), @value(second))
-  match opcode {
+inline fn Machine.value(self, operand: Operand) -> Int {
+  @registers.get(operand.register) | operand.constant
+}
+
+inline fn Machine.operands(self, instruction: Instruction, change: Change) -> (Int, Int) {
+  (a, b) = (@value(instruction.first) + change.first, @value(instruction.second) + change.second)
+  if change.swaps { (b, a) } else { (a, b) }
+}
+
+inline fn Machine.effect_of(self, instruction: Instruction, change: Change) -> Effect {
+  Instruction { destination, target, .. } = instruction
+  (a, b) = @operands(instruction, change)
+  match change.opcode {
     :nop => :proceed
     :set => :set(destination, a)
     :add => set_or_overflow(destination, a.checked_add(b))
@@ -160,10 +226,10 @@ inline fn Machine.apply(edit self, effect: Effect, case: Case) -> Ending? {
   match effect {
     :proceed => {}
     :jump(target) => @at = target
-    :set(register, value) => @registers[register] = value
+    :set(register, value) => @registers.set(register, value)
     :store(location, value) => @memory.write(location, value)
     :input(register) => {
-      @registers[register] = case.inputs.get(@inputs_read) else return :crashed(:no_input)
+      @registers.set(register, case.inputs.get(@inputs_read) else return :crashed(:no_input))
       @inputs_read += 1
     }
     :output(printed) => {
@@ -187,9 +253,10 @@ inline fn Machine.apply(edit self, effect: Effect, case: Case) -> Ending? {
   none
 }
 
-// All that can affect the rest of a run. It leaves out only which pages are shared.
+// All that can affect the rest of a run. It leaves out only which pages and banks are marked.
 pub spec fn same_state(a: Machine, b: Machine) -> Bool {
-  identical(a, Machine { ..b, memory: a.memory })
+  identical(a, Machine { ..b, registers: a.registers, memory: a.memory })
+    and registers.same_values(a.registers, b.registers)
     and every location: Location { a.memory.read(location) == b.memory.read(location) }
 }
 
@@ -197,14 +264,16 @@ pub spec fn same_state(a: Machine, b: Machine) -> Bool {
 // either one ends the test in the same way, or leaves the same state. Nothing calls this.
 pub fn same_preview_same_step(
   machine: Machine,
-  leader: Instruction,
-  rider: Instruction,
+  instruction: Instruction,
+  leader: Change,
+  rider: Change,
   case: Case,
 ) -> ProofOnly<Bool> {
-  require machine.preview(leader) == machine.preview(rider)
-  claim result
+  require machine.preview(instruction, leader) == machine.preview(instruction, rider)
+  tested claim result
 
   var led = copy machine, alone = copy machine
-  same_ending = led.step(leader, case) == alone.step(rider, case)
+  same_ending =
+    led.step_changed(instruction, leader, case) == alone.step_changed(instruction, rider, case)
   proof_only(same_ending and same_state(led, alone))
 }

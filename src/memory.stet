@@ -1,77 +1,107 @@
-// A machine's memory. A fork shares all of its pages with its parent, and each of the two copies a
-// page when it first writes to it.
-
-pub const word_count = 1 << 20
-const page_words = 512
+// A machine's memory. It reads the original's pages as they were at some checkpoint, and copies a
+// page when it first uses it. The history is frozen, so nothing that it writes can reach another.
+import ./history { History, Page, PageNumber, Stretch, page_count, page_words, word_count }
 
 pub type Location = Int where 0 <= it < word_count
-type PageNumber = Int where 0 <= it < word_count / page_words
-type Offset = Int where 0 <= it < page_words
 
-type Page = [Int; page_words]
+// The bits of a page's mark. The last two are cleared at each of the original's checkpoints.
+const is_held: u8 = 1
+const was_read: u8 = 2
+const was_written: u8 = 4
 
-// Each list reaches only as far as its highest page. A page that's in neither is all zeros.
+// One Memory serves one machine after another, so that starting a machine allocates nothing.
 pub type Memory {
-  // The pages as they were at the last fork. The list is shared too, so a fork copies one pointer.
-  inherited: Frozen<List<Frozen<Page>?>> = Frozen.of([]),
-  // The pages that were written since. Frozen.edit_value alone would also copy on write, but it
-  // allocates at every write, which made whole runs seven times slower.
-  own: List<Box<Page>?> = [],
-}
+  // Only the held pages mean anything. The system doesn't back the rest until they're used.
+  words: List<Int> = List.filled(word_count, 0),
+  marks: List<u8> = List.filled(page_count, 0),
+  held: List<PageNumber> = [],
+  used: List<PageNumber> = [],  // The pages that are marked as read or written.
+  history: Frozen<History> = Frozen.of(History.new()),
+  pub readonly checkpoint: Stretch = 0,
+} where words.size == word_count and marks.size == page_count
 
 pub fn Memory.new() -> Memory { Memory {} }
 
+// Forgets everything, and starts at the history's first checkpoint, where every word is zero.
+pub fn Memory.inherit(edit self, take history: Frozen<History>) {
+  @history = history
+  @rewind(0)
+}
+
+// Forgets its own pages, and becomes what the original's memory was at the checkpoint.
+pub inline fn Memory.rewind(edit self, checkpoint: Stretch) {
+  for page in @held { @marks[page] = 0 }
+  @held.clear()
+  @used.clear()
+  @checkpoint = checkpoint
+}
+
 pub inline fn Memory.read(self, location: Location) -> Int {
-  (number, offset) = (location / page_words, location % page_words)
-  if number < @own.size and @own[number] is some(page) { return page.value[offset] }
-  pages = @inherited.value
-  if number < pages.size and pages[number] is some(page) { page.value[offset] } else { 0 }
+  page = location / page_words
+  if @marks[page] != 0 { return @words[location] }
+  @history.value.page_before(page, @checkpoint)[location % page_words]
+}
+
+pub inline fn Memory.note_read(edit self, location: Location) {
+  @mark(location / page_words, was_read)
 }
 
 pub inline fn Memory.write(edit self, location: Location, value: Int) {
   // A write changes its own word and no other.
-  claim @read(location) == value
-  claim every other: Location {
+  tested claim @read(location) == value
+  tested claim every other: Location {
     if other != location { @read(other) == (old self).read(other) }
   }
 
-  (number, offset) = (location / page_words, location % page_words)
-  if number < @own.size and edit @own[number] is some(page) {
-    page[offset] = value
-  } else {
-    @write_to_copy(number, offset, value)
-  }
+  @mark(location / page_words, was_written)
+  @words[location] = value
 }
 
-fn Memory.write_to_copy(edit self, number: PageNumber, offset: Offset, value: Int) {
-  pages = @inherited.value
-  var page = if number < pages.size and pages[number] is some(original) {
-    Box.of(original.value)
-  } else {
-    Box.of([0; page_words])
+fn Memory.mark(edit self, page: PageNumber, use: u8) {
+  if @marks[page] == 0 {
+    @words.chunk(page, page_words).copy_from(@history.value.page_before(page, @checkpoint))
+    @held.push(page)
   }
 
-  page[offset] = value
-  @own.grow_to(number + 1, none)
-  @own[number] = page
+  if @marks[page] & (was_read | was_written) == 0 { @used.push(page) }
+  @marks[page] |= is_held | use
 }
 
-pub fn Memory.fork(edit self) -> Memory {
-  // Forking changes nothing, and the fork starts with the same words.
-  claim every location: Location {
-    @read(location) == (old self).read(location) and result.read(location) == @read(location)
+// Records what the original has done to its memory since the last call.
+pub fn Memory.end_stretch(edit self, stretch: Stretch, edit history: History) {
+  for page in @used {
+    if @marks[page] & was_written == 0 {
+      history.add_read(stretch, page)
+    } else {
+      is_read = @marks[page] & was_read != 0
+      history.add_write(stretch, page, @words.chunk(page, page_words), is_read)
+    }
+
+    @marks[page] = is_held
   }
 
-  if not @own.is_empty() {
-    @inherited.edit_value(pages => {
-      pages.grow_to(@own.size, none)
-      for number, written in @own {
-        if written is some(page) { pages[number] = Frozen.of(page.value) }
-      }
-    })
+  @used.clear()
+}
 
-    @own.clear()
+// A fork's memory, as the pages that it has written since it left a checkpoint.
+pub type SavedMemory { checkpoint: Stretch, pages: List<(PageNumber, Page)> }
+
+pub fn Memory.save(self) -> SavedMemory {
+  var pages = List<(PageNumber, Page)>()
+  for number in @held {
+    if @marks[number] & was_written == 0 { continue }
+    var page = [0; page_words]
+    page[..].copy_from(@words.chunk(number, page_words))
+    pages.push((number, page))
   }
 
-  self
+  SavedMemory { checkpoint: @checkpoint, pages }
+}
+
+pub fn Memory.restore(edit self, saved: SavedMemory) {
+  @rewind(saved.checkpoint)
+  for (number, page) in saved.pages {
+    @mark(number, was_written)
+    @words.chunk(number, page_words).copy_from(page)
+  }
 }

@@ -7,30 +7,60 @@ table Spot      | location: Location {
   last          | word_count - 1
 }
 
-type Step = fork(u8) | write(u8, Spot, Int)
+type Step = checkpoint | write(Spot, Int)
 
-test "every copy has just what it inherited and what it wrote" (steps: List<Step>) {
-  var memories: List<Memory> = [Memory.new()], models: List<Map<Int, Int>> = [Map()]
+fn expect_words(memory: Memory, model: Map<Int, Int>) {
+  for spot in Spot.all {
+    expect memory.read(spot.location) == (model.get(spot.location) else 0)
+  }
+}
+
+// Returns the history of these steps, and the words at each checkpoint.
+fn record(steps: [Step]) -> (Frozen<History>, List<Map<Int, Int>>) {
+  var memory = Memory.new(), history = History.new(), model = Map<Int, Int>()
+  var models: List<Map<Int, Int>> = [Map()]
   for step in steps {
     match step {
-      :fork(choice) => {
-        parent = Int(choice) % memories.size
-        child = memories[parent].fork()
-        memories.push(child)
-        models.push(models[parent])
+      :checkpoint => {
+        memory.end_stretch(Stretch(models.size - 1), edit history)
+        models.push(model)
       }
-      :write(choice, spot, value) => {
-        owner = Int(choice) % memories.size
-        memories[owner].write(spot.location, value)
-        models[owner][spot.location] = value
+      :write(spot, value) => {
+        memory.write(spot.location, value)
+        model[spot.location] = value
       }
     }
+
+    expect_words(memory, model)
   }
 
-  for owner, memory in memories {
-    for spot in Spot.all {
-      expect memory.read(spot.location) == (models[owner].get(spot.location) else 0)
+  history.finish()
+  (Frozen.of(history), models)
+}
+
+test "every copy has just what it inherited and what it wrote" (
+  steps: List<Step>,
+  forks: List<(u8, Spot, Int)>,
+) {
+  (history, models) = record(steps)
+  var memory = Memory.new(), saved = List<(SavedMemory, Map<Int, Int>)>()
+  memory.inherit(history)
+  for (choice, spot, value) in forks {
+    // Its parent is a checkpoint, or an earlier fork.
+    parent = Int(choice) % (models.size + saved.size)
+    var model = if parent < models.size {
+      memory.rewind(Stretch(parent))
+      models[parent]
+    } else {
+      memory.restore(saved[parent - models.size].0)
+      saved[parent - models.size].1
     }
+
+    expect_words(memory, model)
+    memory.write(spot.location, value)
+    model[spot.location] = value
+    expect_words(memory, model)
+    saved.push((memory.save(), model))
   }
 }
 
@@ -42,11 +72,10 @@ test "the blank pages in a gap don't share what's later written to one of them" 
 }
 
 test "a fork copies no page until it writes, and then only that one" {
-  var parent = Memory.new()
-  parent.write(0, 1)
-  parent.write(page_words, 2)
-  var child = parent.fork()
-  expect child.own.is_empty()
+  var child = Memory.new()
+  child.inherit(record([:write(:first, 1), :write(:start_of_page, 2), :checkpoint]).0)
+  child.rewind(1)
+  expect child.read(0) == 1 and child.held.is_empty()
   child.write(page_words, 3)
-  expect parent.own.is_empty() and child.own is [none, some(_)]
+  expect child.held == [1]
 }

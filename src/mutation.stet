@@ -15,6 +15,10 @@ pub type Nudge = i8 where -1 <= it <= 1
 // How a mutant differs from its original. It takes 4 bytes, where an instruction takes 48.
 pub data Change { opcode: Opcode, first: Nudge = 0, second: Nudge = 0, swaps: Bool = false }
 
+pub inline fn Change.unchanged(original: Instruction) -> Change {
+  Change { opcode: original.opcode }
+}
+
 pub fn Change.apply(self, original: Instruction) -> Instruction {
   if @opcode == :nop { return Instruction { opcode: :nop } }
   if @opcode == :jump {

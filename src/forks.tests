@@ -1,23 +1,47 @@
+import ./cases
+import ./lineup
 import ./listing
 import ./mutation
+import ./recording { Recorder }
 
 // Runs a program with some of its mutants, and lists the machines that split off.
 fn splits_of(text: Str, replacements: [Str], test_case: Str) -> (List<Text>, Work) {
   program = listing.parse(text.replace(";", "\n"))
-  all = mutation.invent(program.code).list(program.code)
-  mutants = replacements.map(wanted => {
-    all.first_where(mutant => program.show(mutant.address, mutant.instruction) == wanted)
+  mutants = mutation.invent(program.code)
+  all = mutants.list(program.code)
+  chosen = replacements.map(wanted => {
+    all.find_where(mutant => program.show(mutant.address, mutant.instruction) == wanted)
       else panic("there's no such mutant")
   })
 
-  var sites = List.filled(program.code.size, Site {})
-  for id, mutant in mutants { sites[mutant.address].riders.push(id) }
+  setup = Setup { code: program.code, mutants, step_limit: 50 }
+  var machine = Machine.new(program), recorder = Recorder.new(setup)
+  for id, mutant in all {
+    rider = id - mutants.first_id(mutant.address)
+    if not chosen.has(id) { recorder.retire(mutant.address, lineup.only(rider)) }
+  }
+
   case = cases.parse("case: {test_case}")[0]
-  setup = Setup { code: program.code, mutants, case, step_limit: 50 }
-  shared = run(setup, Machine.new(program), edit sites)
-  expect shared.ending == :passed
-  splits = shared.findings.splits.map(split => "{split.mutants.sorted()} {split.ending}")
-  (splits.sorted(), shared.findings.work)
+  recording = recorder.record(setup, edit machine, case)
+  var findings = Findings { work: Work { steps: recording.steps } }
+  machine.memory.inherit(recording.history)
+  for departure in recording.logs.flat_map(log => log.departures) {
+    var everyone = Lineup.of_first(mutants.at(departure.address).size)
+    riders = everyone.split_off(departure.riders)
+    Trial { setup, case, recording }.run(edit machine, departure, riders, edit findings)
+  }
+
+  splits = findings.splits.map(split => {
+    positions = List.filled_by(chosen.size, position => position).filter(position => {
+      all[chosen[position]].address == split.address
+        and split.mutants.members & lineup.only(chosen[position] - mutants.first_id(split.address))
+          != 0
+    })
+
+    "{positions} {split.ending}"
+  })
+
+  (splits.sorted(), findings.work)
 }
 
 test "mutants that agree with the original never split off, and those that agree share a machine" {

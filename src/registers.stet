@@ -1,0 +1,58 @@
+// A machine's registers. A large program has many that any one test leaves at zero, so they're
+// divided into 64 banks, and only the banks that have been written are saved or cleared.
+import ./bytecode { Register }
+
+// A bit for each bank.
+pub type Banks = u64
+
+pub type Registers {
+  values: List<Int>,
+  bank_size: u32 where it > 0,
+  pub readonly written: Banks = 0,
+}
+
+pub fn Registers.new(count: Size) -> Registers {
+  bank_size = count / 64 + 1
+  Registers { values: List.filled(64 * bank_size, 0), bank_size: u32(bank_size) }
+}
+
+pub inline fn Registers.get(self, register: Register) -> Int { @values[register] }
+
+pub inline fn Registers.bank_of(self, register: Register) -> Banks {
+  u64(1) << (register / @bank_size)
+}
+
+pub inline fn Registers.set(edit self, register: Register, value: Int) {
+  @values[register] = value
+  @written |= @bank_of(register)
+}
+
+// Removes the lowest run of neighboring banks, and returns where its registers start and end.
+inline fn Registers.pop_range(self, edit banks: Banks) -> (Int, Int)? {
+  if banks == 0 { return none }
+  first = Int(banks.trailing_zeros())
+  carried = banks +% (banks & (0 -% banks))  // The carry clears the run, and sets the bit above.
+  banks &= carried
+  (first * @bank_size, Int(carried.trailing_zeros()) * @bank_size)
+}
+
+pub fn Registers.saved_size(self) -> Int { Int(@written.count_ones()) * @bank_size }
+
+pub inline fn Registers.save(self, edit saved: List<Int>) {
+  var banks = @written
+  while @pop_range(edit banks) is some((start, end)) { saved.extend(@values[start..end]) }
+}
+
+// `saved` begins with what `save` added when these banks had been written.
+pub inline fn Registers.restore(edit self, written: Banks, saved: [Int]) {
+  var stale = @written & ~written, banks = written, at = 0
+  while @pop_range(edit stale) is some((start, end)) { @values[start..end].fill(0) }
+  while @pop_range(edit banks) is some((start, end)) {
+    @values[start..end].copy_from(saved[at..at + end - start])
+    at += end - start
+  }
+
+  @written = written
+}
+
+pub spec fn same_values(a: Registers, b: Registers) -> Bool { a.values == b.values }

@@ -1,0 +1,26 @@
+test "restoring undoes every later write" (
+  count: u8,
+  before: List<(u8, Int)>,
+  after: List<(u8, Int)>,
+) {
+  size = Int(count) + 1
+  var registers = Registers.new(size), model = List.filled(size, 0), saved = List<Int>()
+  for (choice, value) in before {
+    registers.set(Register(Int(choice) % size), value)
+    model[Int(choice) % size] = value
+  }
+
+  registers.save(edit saved)
+  expect saved.size == registers.saved_size()
+  written = registers.written
+  for (choice, value) in after { registers.set(Register(Int(choice) % size), value) }
+  registers.restore(written, saved)
+  expect List.filled_by(size, register => registers.get(Register(register))) == model
+}
+
+test "the last bank is saved too" {
+  var registers = Registers.new(63), saved = List<Int>()
+  for register in 0..64 { registers.set(Register(register), register) }
+  registers.save(edit saved)
+  expect saved == List.filled_by(64, register => register)
+}
