@@ -1,4 +1,5 @@
 import random
+import ./agenda { Job, OriginalFails }
 import ./bytecode { Instruction }
 import ./generated
 import ./listing
@@ -126,7 +127,37 @@ test "so is every verdict and count of a long program" (seed: u64) {
   expect_plain_totals(long_example(seed))
 }
 
-test "a test that makes more than one batch of forks gets the same verdicts" {
+// Does what several cores might: it takes jobs ahead, and runs and finishes them in any order.
+fn analyze_shuffled(program: Program, cases: [Case], step_limit: StepLimit, seed: u64) -> Analysis {
+  mutants = mutation.invent(program.code)
+  setup = Setup.new(program, mutants, step_limit)
+  var rng = random.new(seed), jobs = List<Job>()
+  pace = Pace { bytes: rng.below(3) * 2000, waiting: rng.between(1, 6) }
+  var agenda = Agenda.new(setup, cases.size, pace)
+  loop {
+    if (jobs.is_empty() or rng.below(3) > 0) and agenda.next() is some(job) {
+      jobs.push(job)
+    } else if jobs.is_empty() {
+      return conclude(agenda, setup)
+    } else {
+      agenda.finish(jobs.swap_remove(rng.below(jobs.size)).run(setup, cases), setup)
+    }
+  }
+}
+
+test "jobs that are under way together may finish in any order" (seed: u64) {
+  Example { program, cases, step_limit } = passing_example(seed)
+  many = cases.repeat(3)
+  expect analyze_shuffled(program, many, step_limit, seed) == analyze(program, many, step_limit)
+}
+
+test "the first test that the original fails is named, whichever job finds one first" (seed: u64) {
+  program = listing.parse("input a\noutput a\nhalt")
+  tests = cases.parse("a: 1 -> 1\nb: 2 -> 2\nc: 3 -> 0\nd: 4 -> 0\ne: 5 -> 5\nf: 6 -> 0")
+  expect analyze_shuffled(program, tests, 9, seed) fails OriginalFails { case: 2, .. }
+}
+
+test "a test that makes many forks gets the same verdicts" {
   program = listing.parse(
     "input a\n" + "store 600, a\nadd a, a, 1\n".repeat(35) + "load a, 600\noutput a\nhalt"
   )

@@ -1,9 +1,10 @@
 // Checks an analysis the slow way, by running each mutant alone from the start of each test.
 import parallel
-import ./analysis { Analysis, Verdict }
+import ./analysis { Analysis }
 import ./bytecode { Instruction, Program }
 import ./cases { Case }
 import ./machine { Ending, Machine, StepLimit }
+import ./verdicts { Verdict }
 import ./mutation { Mutant, MutantId }
 
 pub type Mismatch = verdict(MutantId) | steps_alone(Int)
@@ -18,7 +19,7 @@ pub fn check(program: Program, cases: [Case], step_limit: StepLimit, analysis: A
   batches = analysis.mutants.chunks(batch_size).list()
   runs = parallel
     .map(batches, batch => {
-      var machine = Machine.new(program)
+      var machine = Machine.new(program.register_names.size)
       batch.map(mutant => run_alone(edit machine, program.code, mutant, cases, step_limit))
     })
     .flatten()
@@ -29,7 +30,7 @@ pub fn check(program: Program, cases: [Case], step_limit: StepLimit, analysis: A
     if not agrees { fail Mismatch.verdict(id) }
   }
 
-  var machine = Machine.new(program)
+  var machine = Machine.new(program.register_names.size)
   steps = run_alone(edit machine, program.code, none, cases, step_limit).steps
     + runs.sum(run => run.steps)
   if steps != analysis.steps_alone { fail Mismatch.steps_alone(steps) }

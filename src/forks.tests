@@ -14,8 +14,8 @@ fn splits_of(text: Str, replacements: [Str], test_case: Str) -> (List<Text>, Wor
       else panic("there's no such mutant")
   })
 
-  setup = Setup { code: program.code, mutants, step_limit: 50 }
-  var machine = Machine.new(program), recorder = Recorder.new(setup)
+  setup = Setup.new(program, mutants, 50)
+  var machine = Machine.new(program.register_names.size), recorder = Recorder.new(setup)
   for id, mutant in all {
     rider = id - mutants.first_id(mutant.address)
     if not chosen.has(id) { recorder.retire(mutant.address, lineup.only(rider)) }

@@ -25,6 +25,8 @@ pub type History {
 
 pub fn History.new() -> History { History {} }
 
+pub fn History.bytes(self) -> Int { 16 * @uses.size + 8 * page_words * @versions.size }
+
 // Stretches have to be added in order, and each may name a page once.
 pub fn History.add_read(edit self, stretch: Stretch, page: PageNumber) {
   @uses.push(Use { key: key_of(page, stretch), version: 0, is_read_from_here_on: true })

@@ -2,7 +2,7 @@
 //
 // A step has two halves. `effect_of` works out what an instruction would do, and `apply` does it.
 // That lets a caller compare what several mutants would do, before it forks anything.
-import ./bytecode { Address, Instruction, Operand, Program, Register }
+import ./bytecode { Address, Instruction, Operand, Register }
 import ./cases { Case }
 import ./lineup { RiderSet }
 import ./memory { Location, Memory }
@@ -54,8 +54,8 @@ pub type Machine {
   outputs_printed: Size = 0,
 }
 
-pub fn Machine.new(program: Program) -> Machine {
-  Machine { registers: Registers.new(program.register_names.size) }
+pub fn Machine.new(register_count: Size) -> Machine {
+  Machine { registers: Registers.new(register_count) }
 }
 
 // A machine's state, apart from its memory. Its returns and registers are in a list of words that

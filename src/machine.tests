@@ -7,7 +7,7 @@ const nowhere = Address.max_value()
 
 fn ending_of(text: Str, test_case: Str, step_limit: StepLimit = 100) -> Ending? {
   program = listing.parse(text.replace(";", "\n"))
-  var machine = Machine.new(program)
+  var machine = Machine.new(program.register_names.size)
   machine.run_to(nowhere, program.code, cases.parse("case: {test_case}")[0], step_limit)
 }
 
@@ -81,7 +81,7 @@ test "a run ends as the plain machine's does, after as many steps" (seed: u64) {
   case = generated.case(edit rng, program, step_limit)
   (history, ending) = plain.run(program.code, case, step_limit)
 
-  var machine = Machine.new(program)
+  var machine = Machine.new(program.register_names.size)
   expect machine.run_to(nowhere, program.code, case, step_limit) == ending
   expect machine.steps == history.size
 }

@@ -1,6 +1,6 @@
 // The plain way to share a run, for other tests to compare with. A fork is a whole copy of a plain
 // machine, it runs every one of its steps, and it ends before its parent goes on.
-import ./analysis { Verdict }
+import ./verdicts { Verdict }
 import ./bytecode { Instruction }
 import ./cases { Case }
 import ./machine { Ending }

@@ -11,7 +11,16 @@ import ./lineup { Lineup, RiderSet }
 import ./machine { Ending, Machine, Snapshot, StepLimit }
 import ./mutation { Change, Mutants }
 
-pub data Setup { code: [Instruction], mutants: read Mutants, step_limit: StepLimit }
+pub data Setup {
+  code: [Instruction],
+  mutants: read Mutants,
+  register_count: Size,
+  step_limit: StepLimit,
+}
+
+pub fn Setup.new(program: Program, mutants: Mutants, step_limit: StepLimit) -> Setup {
+  Setup { code: program.code, mutants, register_count: program.register_names.size, step_limit }
+}
 
 // Mutants of different instructions never meet, so the addresses are dealt into groups that can be
 // judged apart. The count is prime, so that code which repeats itself is still spread evenly.
@@ -40,6 +49,12 @@ pub data Recording {
   checkpoints: List<Snapshot> = [],
   words: List<Int> = [],  // The checkpoints' returns and registers.
   history: Frozen<History> = Frozen.of(History.new()),
+}
+
+// Roughly how much memory it takes.
+pub fn Recording.bytes(self) -> Int {
+  logs = @logs.sum(log => 48 + 32 * log.departures.size + 16 * log.stays.size)
+  logs + 64 * @checkpoints.size + 8 * @words.size + @history.value.bytes()
 }
 
 // `riders` are those of the living that are still on the original's machine in this test.

@@ -1,10 +1,11 @@
 // Words the results for a person to read.
 import unicode
-import ./analysis { Analysis, Verdict }
+import ./analysis { Analysis }
 import ./audit { Mismatch }
 import ./bytecode { Program }
 import ./cases { Case }
 import ./machine { Ending }
+import ./verdicts { Verdict }
 import ./mutation { Mutant }
 
 table Class     | title: Str                            | columns: [Str] {
