@@ -7,8 +7,8 @@ import ./cases { Case }
 import ./forks { Trial }
 import ./group { Group, News }
 import ./lineup { RiderSet }
-import ./machine { Ending, Machine }
-import ./recording { Recorder, Recording, Setup, group_count }
+import ./machine { Ending }
+import ./recording { Recorder, Recording, Rig, Setup, group_count }
 import ./verdicts { Verdicts }
 
 pub data OriginalFails { case: Size, ending: Ending }
@@ -23,7 +23,13 @@ type Batch { number: Size, first_case: Size, recordings: List<Recording> }
 type Catch = (Address, RiderSet)
 
 // What a job needs that's too costly to make each time. It has been told of `catches_known`.
-type Worker { machine: Machine, recorder: Recorder, catches_known: Size = 0 }
+type Worker { rig: Rig, recorder: Recorder, catches_known: Size = 0 }
+
+fn Worker.new(setup: Setup) -> Worker {
+  var rig = Rig.new(setup)
+  recorder = Recorder.new(setup, edit rig)
+  Worker { rig, recorder }
+}
 
 type Task =
   | record(number: Size, first_case: Size, count: Size, catches: List<Catch>)
@@ -97,11 +103,13 @@ fn Agenda.next_to_judge(edit self) -> Task? {
 }
 
 pub fn Job.run(take self, setup: Setup, cases: [Case]) -> Done {
-  var worker = take @worker
-    else Worker { machine: Machine.new(setup.register_count), recorder: Recorder.new(setup) }
+  var worker = take @worker else Worker.new(setup)
   outcome = match take @task {
     :record(number, first_case, count, catches) => {
-      for (address, caught) in catches { worker.recorder.retire(address, caught) }
+      for (address, caught) in catches {
+        worker.recorder.retire(setup, edit worker.rig, address, caught)
+      }
+
       worker.catches_known += catches.size
       worker.record(setup, cases[first_case..first_case + count], Batch {
         number,
@@ -117,7 +125,7 @@ pub fn Job.run(take self, setup: Setup, cases: [Case]) -> Done {
 
 fn Worker.record(edit self, setup: Setup, cases: [Case], take batch: Batch) -> Outcome {
   for at, case in cases {
-    recording = @recorder.record(setup, edit @machine, case) catch ending {
+    recording = @recorder.record(setup, edit @rig, case) catch ending {
       failure = OriginalFails { case: batch.first_case + at, ending }
       return :recorded(batch, failure)
     }
@@ -139,7 +147,7 @@ fn Worker.judge(
   for batch in batches {
     for at, recording in batch.recordings {
       case = batch.first_case + at
-      group.judge(Trial { setup, case: cases[case], recording }, case, edit @machine, edit news)
+      group.judge(Trial { setup, case: cases[case], recording }, case, edit @rig, edit news)
     }
   }
 

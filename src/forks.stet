@@ -9,7 +9,8 @@ import ./lineup { Lineup }
 import ./machine { Ending, Machine, Snapshot }
 import ./memory { SavedMemory }
 import ./mutation { Change }
-import ./recording { Departure, Recording, Setup }
+import ./ops { Op }
+import ./recording { Departure, Recording, Rig, Setup }
 
 // How a machine that split off ended. Its steps count from the start of the test.
 pub data Split { address: Address, mutants: Lineup, ending: Ending, steps: Int }
@@ -36,50 +37,51 @@ type Branching { riders: Lineup, saved: Saved }
 // its own forks. The machine's memory has to have inherited the recording's history.
 pub fn Trial.run(
   self,
-  edit machine: Machine,
+  edit rig: Rig,
   departure: Departure,
   riders: Lineup,
   edit findings: Findings,
 ) {
-  @run_fork(edit machine, departure, none, riders, edit findings)
+  @run_fork(edit rig, departure, none, riders, edit findings)
 }
 
 // Each level of the recursion has fewer of the instruction's dozen or so mutants.
 fn Trial.run_fork(
   self,
-  edit machine: Machine,
+  edit rig: Rig,
   departure: Departure,
   start: read Saved?,
   take riders: Lineup,
   edit findings: Findings,
 ) {
   if start is some(saved) {
-    machine.restore(saved.snapshot, saved.words)
-    machine.memory.restore(saved.memory)
+    rig.machine.restore(saved.snapshot, saved.words)
+    rig.machine.memory.restore(saved.memory)
   } else {
-    @go_to(edit machine, departure)
+    @go_to(edit rig.machine, departure)
   }
 
   address = departure.address
-  inherited_steps = machine.steps
+  (original, inherited_steps) = (rig.code.ops[address], rig.machine.steps)
   leader = riders.pop_first()
-  change = @setup.mutants.at(address)[leader]
-  left_at_once = @split_off(machine, change, edit riders, edit findings.work)
-  var later = List<Branching>()
-  ending = @run_to_end(edit machine, change, edit riders, edit later, edit findings.work)
-  riders.push(leader)
-  split = Split { address, mutants: riders, ending, steps: machine.steps }
-  findings.work.add(Work { steps: split.steps - inherited_steps, forks: 1 })
+  var fork = Fork { address, original, leader: @setup.mutants.at(address)[leader], riders }
+  left_at_once = fork.split_off(@setup, rig.machine)
+  ending = fork.run(self, edit rig)
+  rig.code.unmutate(address, original)
 
+  // A sprint may overshoot the limit.
+  steps = min(rig.machine.steps, @setup.step_limit)
+  findings.work.add(Work { steps: steps - inherited_steps, previews: fork.previews, forks: 1 })
   if left_at_once.size > 0 {
-    @run_fork(edit machine, departure, start, left_at_once, edit findings)
+    @run_fork(edit rig, departure, start, left_at_once, edit findings)
   }
 
-  for branching in later {
-    @run_fork(edit machine, departure, branching.saved, branching.riders, edit findings)
+  for branching in fork.later {
+    @run_fork(edit rig, departure, branching.saved, branching.riders, edit findings)
   }
 
-  findings.splits.push(split)
+  fork.riders.push(leader)
+  findings.splits.push(Split { address, mutants: fork.riders, ending, steps })
 }
 
 fn Trial.go_to(self, edit machine: Machine, departure: Departure) {
@@ -88,39 +90,53 @@ fn Trial.go_to(self, edit machine: Machine, departure: Departure) {
   while machine.steps < departure.steps { _ = machine.step(@setup.code[machine.at], @case) }
 }
 
-// The machine starts at the leader's instruction, where its riders have already been previewed.
-fn Trial.run_to_end(
-  self,
-  edit machine: Machine,
+// All of a fork's mutants replace the same instruction, so it runs at full speed everywhere else.
+type Fork {
+  address: Address,
+  original: Op,
   leader: Change,
-  edit riders: Lineup,
-  edit later: List<Branching>,
-  edit work: Work,
-) -> Ending {
-  Setup { code, step_limit, .. } = @setup
-  address = machine.at
+  riders: Lineup,
+  previews: Int = 0,
+  later: List<Branching> = [],
+}
+
+// The machine starts at the leader's instruction, where its riders have already been previewed.
+fn Fork.run(edit self, trial: Trial, edit rig: Rig) -> Ending {
+  Trial { setup, case, .. } = trial
+  if rig.machine.step_changed(setup.code[@address], @leader, case) is some(ending) { return ending }
+  @patch(setup, edit rig)
   loop {
-    if machine.step_changed(code[address], leader, @case) is some(ending) { return ending }
-    if machine.run_to(address, code, @case, step_limit) is some(ending) { return ending }
-    leaving = @split_off(machine, leader, edit riders, edit work)
-    if leaving.size > 0 {
-      later.push(Branching { riders: leaving, saved: save(machine) })
-    }
+    rig.machine.sprint(edit rig.code, case, setup.step_limit)
+    @previews += @riders.size * rig.code.take_visits(@address)
+    if rig.machine.obstacle(setup.code, setup.step_limit) is some(ending) { return ending }
+    if @step(trial, edit rig) is some(ending) { return ending }
   }
 }
 
+fn Fork.step(edit self, trial: Trial, edit rig: Rig) -> Ending? {
+  instruction = trial.setup.code[rig.machine.at]
+  if rig.machine.at != @address { return rig.machine.step(instruction, trial.case) }
+  leaving = @split_off(trial.setup, rig.machine)
+  if leaving.size > 0 {
+    @later.push(Branching { riders: leaving, saved: save(rig.machine) })
+    rig.code.unmutate(@address, @original)
+    @patch(trial.setup, edit rig)
+  }
+
+  rig.machine.step_changed(instruction, @leader, trial.case)
+}
+
+fn Fork.patch(self, setup: Setup, edit rig: Rig) {
+  (opcode, changes) = (setup.code[@address].opcode, setup.mutants.at(@address))
+  rig.code.mutate(@address, opcode, @leader, changes, @riders.members, edit rig.machine.registers)
+}
+
 // Removes and returns the riders that wouldn't do what the leader does.
-inline fn Trial.split_off(
-  self,
-  machine: Machine,
-  leader: Change,
-  edit riders: Lineup,
-  edit work: Work,
-) -> Lineup {
-  if riders.size == 0 { return Lineup.empty() }
-  work.previews += riders.size
-  changes = @setup.mutants.at(machine.at)
-  riders.split_off(machine.dissenters(@setup.code[machine.at], leader, changes, riders.members))
+inline fn Fork.split_off(edit self, setup: Setup, machine: Machine) -> Lineup {
+  if @riders.size == 0 { return Lineup.empty() }
+  @previews += @riders.size
+  changes = setup.mutants.at(@address)
+  @riders.split_off(machine.dissenters(setup.code[@address], @leader, changes, @riders.members))
 }
 
 fn save(machine: Machine) -> Saved {

@@ -15,20 +15,22 @@ fn splits_of(text: Str, replacements: [Str], test_case: Str) -> (List<Text>, Wor
   })
 
   setup = Setup.new(program, mutants, 50)
-  var machine = Machine.new(program.register_names.size), recorder = Recorder.new(setup)
+  var rig = Rig.new(setup), recorder = Recorder.new(setup, edit rig)
   for id, mutant in all {
     rider = id - mutants.first_id(mutant.address)
-    if not chosen.has(id) { recorder.retire(mutant.address, lineup.only(rider)) }
+    if not chosen.has(id) {
+      recorder.retire(setup, edit rig, mutant.address, lineup.only(rider))
+    }
   }
 
   case = cases.parse("case: {test_case}")[0]
-  recording = recorder.record(setup, edit machine, case)
+  recording = recorder.record(setup, edit rig, case)
   var findings = Findings { work: Work { steps: recording.steps } }
-  machine.memory.inherit(recording.history)
+  rig.machine.memory.inherit(recording.history)
   for departure in recording.logs.flat_map(log => log.departures) {
     var everyone = Lineup.of_first(mutants.at(departure.address).size)
     riders = everyone.split_off(departure.riders)
-    Trial { setup, case, recording }.run(edit machine, departure, riders, edit findings)
+    Trial { setup, case, recording }.run(edit rig, departure, riders, edit findings)
   }
 
   splits = findings.splits.map(split => {

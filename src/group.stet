@@ -2,8 +2,8 @@
 import ./bytecode { Address }
 import ./forks { Findings, Split, Trial, Work }
 import ./lineup { Lineup, RiderSet }
-import ./machine { Ending, Machine }
-import ./recording { Setup, group_count }
+import ./machine { Ending }
+import ./recording { Rig, Setup, group_count }
 
 // `changed` has the mutants that have split off in some test.
 data Site { living: Lineup, changed: RiderSet = 0, was_reached: Bool = false }
@@ -36,13 +36,7 @@ pub fn Group.was_reached(self, address: Address) -> Bool {
 }
 
 // The recording may have mutants that an earlier test has caught since it was made.
-pub fn Group.judge(
-  edit self,
-  trial: Trial,
-  case: Size,
-  edit machine: Machine,
-  edit news: List<News>,
-) {
+pub fn Group.judge(edit self, trial: Trial, case: Size, edit rig: Rig, edit news: List<News>) {
   recording = trial.recording
   log = recording.logs[@number]
   @steps_alone += @living_count * recording.steps
@@ -53,13 +47,13 @@ pub fn Group.judge(
   }
 
   if log.departures.is_empty() { return }
-  machine.memory.inherit(recording.history)
+  rig.machine.memory.inherit(recording.history)
   for departure in log.departures {
     edit site = @sites[departure.address / group_count]
     riders = site.living.split_off(departure.riders)
     if riders.size == 0 { continue }
     @findings.work.previews += riders.size * departure.visit
-    trial.run(edit machine, departure, riders, edit @findings)
+    trial.run(edit rig, departure, riders, edit @findings)
     for split in @findings.splits {
       @steps_alone += split.mutants.size * (split.steps - recording.steps)
       if split.ending != :passed { @living_count -= split.mutants.size }

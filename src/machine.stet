@@ -2,11 +2,15 @@
 //
 // A step has two halves. `effect_of` works out what an instruction would do, and `apply` does it.
 // That lets a caller compare what several mutants would do, before it forks anything.
+part sprint
+
 import ./bytecode { Address, Instruction, Operand, Register }
 import ./cases { Case }
+import ./comparisons
 import ./lineup { RiderSet }
 import ./memory { Location, Memory }
 import ./mutation { Change }
+import ./ops { Code, Op }
 import ./registers { Banks, Registers }
 
 pub const max_call_depth = 1 << 16

@@ -57,6 +57,20 @@ pub inline fn Memory.write(edit self, location: Location, value: Int) {
   @words[location] = value
 }
 
+// A read that needs no bookkeeping, since the page is marked as read already.
+pub inline fn Memory.read_again(self, address: Int) -> Int? {
+  location = try Location.of(address)
+  if @marks[location / page_words] & was_read == 0 { none } else { @words[location] }
+}
+
+// The same for a write. It returns whether it wrote.
+pub inline fn Memory.write_again(edit self, address: Int, value: Int) -> Bool {
+  location = Location.of(address) else return false
+  if @marks[location / page_words] & was_written == 0 { return false }
+  @words[location] = value
+  true
+}
+
 fn Memory.mark(edit self, page: PageNumber, use: u8) {
   if @marks[page] == 0 {
     @words.chunk(page, page_words).copy_from(@history.value.page_before(page, @checkpoint))

@@ -10,6 +10,7 @@ import ./history { History, Stretch }
 import ./lineup { Lineup, RiderSet }
 import ./machine { Ending, Machine, Snapshot, StepLimit }
 import ./mutation { Change, Mutants }
+import ./ops { Code }
 
 pub data Setup {
   code: [Instruction],
@@ -57,90 +58,101 @@ pub fn Recording.bytes(self) -> Int {
   logs + 64 * @checkpoints.size + 8 * @words.size + @history.value.bytes()
 }
 
+// What a core needs to run the original or a fork.
+pub data Rig { machine: Machine, code: Code }
+
+pub fn Rig.new(setup: Setup) -> Rig {
+  var machine = Machine.new(setup.register_count)
+  code = Code.new(setup.code, edit machine.registers)
+  Rig { machine, code }
+}
+
+inline fn Rig.set_riders(edit self, setup: Setup, address: Address, riders: RiderSet) {
+  @code.set_riders(address, setup.code[address].opcode, setup.mutants.at(address), riders)
+}
+
 // `riders` are those of the living that are still on the original's machine in this test.
-data Watch { living: RiderSet, riders: RiderSet, visits: Int = 0 }
+data Site { living: RiderSet, riders: RiderSet, is_visited: Bool = false }
 
-pub type Recorder { watches: List<Watch>, visited: List<Address> = [] }
+pub type Recorder { sites: List<Site>, visited: List<Address> = [] }
 
-pub fn Recorder.new(setup: Setup) -> Recorder {
-  watches = List.filled_by(setup.code.size, address => {
+pub fn Recorder.new(setup: Setup, edit rig: Rig) -> Recorder {
+  var sites = List<Site>()
+  for address in 0..setup.code.size {
     living = Lineup.of_first(setup.mutants.at(address).size).members
-    Watch { living, riders: living }
-  })
+    sites.push(Site { living, riders: living })
+    rig.set_riders(setup, Address(address), living)
+  }
 
-  Recorder { watches }
+  Recorder { sites }
 }
 
 // Leaves these mutants out of later recordings. It's only a saving, as judging skips them anyway.
-pub fn Recorder.retire(edit self, address: Address, caught: RiderSet) {
-  edit watch = @watches[address]
-  watch.living &= ~caught
-  watch.riders = watch.living
+pub fn Recorder.retire(edit self, setup: Setup, edit rig: Rig, address: Address, caught: RiderSet) {
+  living = @sites[address].living & ~caught
+  @sites[address] = Site { living, riders: living }
+  rig.set_riders(setup, address, living)
 }
 
 // A recording that's still being made.
 type Draft { recording: Recording = Recording {}, history: History = History.new() }
 
 // Fails with the ending, unless the original passes.
-pub fn Recorder.record(edit self, setup: Setup, edit machine: Machine, case: Case) -> Recording {
+pub fn Recorder.record(edit self, setup: Setup, edit rig: Rig, case: Case) -> Recording {
   var draft = Draft {}
-  machine.memory.inherit(draft.recording.history)
-  machine.restart()
-  draft.recording.checkpoints.push(machine.save(edit draft.recording.words))
-  ending = @run(setup, edit machine, case, edit draft)
-  @log_stays(edit draft.recording.logs)
+  rig.machine.memory.inherit(draft.recording.history)
+  rig.machine.restart()
+  draft.recording.checkpoints.push(rig.machine.save(edit draft.recording.words))
+  ending = @run(setup, edit rig, case, edit draft)
+  @log_stays(setup, edit rig, edit draft.recording.logs)
   if ending != :passed { fail ending }
 
-  machine.memory.end_stretch(draft.stretch(), edit draft.history)
+  rig.machine.memory.end_stretch(draft.stretch(), edit draft.history)
   draft.history.finish()
   Draft { recording, history } = take draft
-  Recording { ..recording, steps: machine.steps, history: Frozen.of(history) }
+  Recording { ..recording, steps: rig.machine.steps, history: Frozen.of(history) }
 }
 
-fn Recorder.run(
-  edit self,
-  setup: Setup,
-  edit machine: Machine,
-  case: Case,
-  edit draft: Draft,
-) -> Ending {
+fn Recorder.run(edit self, setup: Setup, edit rig: Rig, case: Case, edit draft: Draft) -> Ending {
   loop {
-    if machine.obstacle(setup.code, setup.step_limit) is some(ending) { return ending }
-    if @watches[machine.at].riders != 0 { @visit(setup, edit machine, edit draft) }
-    if machine.step(setup.code[machine.at], case) is some(ending) { return ending }
+    rig.machine.sprint_original(edit rig.code, case, setup.step_limit)
+    if rig.machine.obstacle(setup.code, setup.step_limit) is some(ending) { return ending }
+    address = rig.machine.at
+    edit site = @sites[address]
+    if not site.is_visited { @visited.push(address) }
+    site.is_visited = true
+    if site.riders != 0 { site.preview(setup, edit rig, edit draft) }
+    if rig.machine.step(setup.code[address], case) is some(ending) { return ending }
   }
 }
 
-fn Recorder.visit(edit self, setup: Setup, edit machine: Machine, edit draft: Draft) {
-  address = machine.at
-  edit watch = @watches[address]
-  if watch.visits == 0 { @visited.push(address) }
-  watch.visits += 1
-
+fn Site.preview(edit self, setup: Setup, edit rig: Rig, edit draft: Draft) {
+  (address, steps) = (rig.machine.at, rig.machine.steps)
+  rig.code.ops[address].visits += 1
   original = setup.code[address]
   changes = setup.mutants.at(address)
-  riders = machine.dissenters(original, Change.unchanged(original), changes, watch.riders)
+  riders = rig.machine.dissenters(original, Change.unchanged(original), changes, @riders)
   if riders == 0 { return }
-  watch.riders &= ~riders
-  draft.offer_checkpoint(edit machine)
-  draft.recording.logs[group_of(address)].departures.push(Departure {
-    address,
-    riders,
-    checkpoint: draft.stretch(),
-    visit: watch.visits,
-    steps: machine.steps,
-  })
+
+  @riders &= ~riders
+  rig.set_riders(setup, address, @riders)
+  draft.offer_checkpoint(edit rig.machine)
+  visit = rig.code.ops[address].visits
+  departure = Departure { address, riders, checkpoint: draft.stretch(), visit, steps }
+  draft.recording.logs[group_of(address)].departures.push(departure)
 }
 
-// Also gets the watches ready for the next test.
-fn Recorder.log_stays(edit self, edit logs: [GroupLog]) {
+// Also gets the sites ready for the next test.
+fn Recorder.log_stays(edit self, setup: Setup, edit rig: Rig, edit logs: [GroupLog]) {
   for address in @visited {
-    Watch { living, riders, visits } = @watches[address]
+    Site { living, riders, .. } = @sites[address]
+    visits = rig.code.take_visits(address)
     if riders != 0 {
       logs[group_of(address)].stays.push(Stay { address, riders, visits })
     }
 
-    @watches[address] = Watch { living, riders: living }
+    if riders != living { rig.set_riders(setup, address, living) }
+    @sites[address] = Site { living, riders: living }
   }
 
   @visited.clear()

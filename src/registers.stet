@@ -27,6 +27,21 @@ pub inline fn Registers.set(edit self, register: Register, value: Int) {
   @written |= @bank_of(register)
 }
 
+// For a sprint, which then has to say which banks it may have written.
+pub inline fn Registers.all(self) -> edit [Int] { @values[..] }
+
+pub inline fn Registers.note_written(edit self, banks: Banks) { @written |= banks }
+
+// Constants come after the banks, so they're never saved or restored.
+pub fn Registers.add_constant(edit self, value: Int) -> Register {
+  @values.push(value)
+  Register(@values.size - 1)
+}
+
+pub inline fn Registers.set_constant(edit self, register: Register, value: Int) {
+  @values[register] = value
+}
+
 // Removes the lowest run of neighboring banks, and returns where its registers start and end.
 inline fn Registers.pop_range(self, edit banks: Banks) -> (Int, Int)? {
   if banks == 0 { return none }

@@ -1,0 +1,30 @@
+// Whether a branch or any of its mutants jumps depends only on the *gap* between its operands: less
+// than -1, -1, 0, 1 or more than 1. So one test of a bit previews all of a branch's riders.
+import ./mutation { Change }
+
+// A bit for each gap, with the lowest gap in the lowest bit.
+pub type Gaps = u8
+
+pub inline fn has_gap(gaps: Gaps, difference: Int) -> Bool {
+  (u32(gaps) >> (difference.clamp(-2, 2) + 2)) & 1 != 0
+}
+
+// The gaps of the original's operands at which this mutant of a branch jumps.
+pub fn taken_at(change: Change) -> Gaps {
+  equal_at = 2 + Int(change.second) - Int(change.first)
+  equal: Gaps = 1 << equal_at
+  (less, all) = (equal - 1, Gaps(0b11111))
+  match change.opcode {
+    :beq => equal
+    :bne => all ^ equal
+    :blt => less
+    :ble => less | equal
+    :bgt => all ^ (less | equal)
+    :bge => all ^ less
+    :jump => all
+    else => 0
+  }
+}
+
+// The same gaps, if the operands are swapped.
+pub fn mirrored(gaps: Gaps) -> Gaps { gaps.reverse_bits() >> 3 }
