@@ -210,3 +210,29 @@ test verdict_of {
   "ble amount, 100, small", "a: 7 -> 0\nb: 100 -> 5" => :caught(1, :wrong_output(0, 5))
   "set spare, 2", "a: 7 -> 0\nb: 200 -> 5"           => :unnoticed(0)
 }
+
+// Each program has a fault that a fork carries past a long loop, or that it mustn't.
+test "a fork that skips steps ends as it would have" {
+  wait = "set i, 0\nwait: add i, i, 1\nblt i, 20, wait\n"
+  (before, after) = each(
+    ("set a, 5", "output a"),
+    ("set a, 5", "set a, 1\noutput a"),
+    ("store 3, 5", "load a, 3\noutput a"),
+    ("store 3, 5", "store 4, 1\njump next\nnext: load a, 3\noutput a"),
+    ("store 3, 5", "store 3, 1\njump next\nnext: load a, 3\noutput a"),
+    ("store 15, 5\nstore 16, 5", "load a, 16\noutput a"),
+    ("beq 1, 1, past\nnop\nnop\npast: nop", "output 1"),
+    ("beq 1, 1, past\ninput a\npast: nop", "input a\noutput a"),
+    ("beq 1, 1, past\noutput 1\npast: nop", "output 1"),
+    ("call past\nhalt\npast: nop", "output 1\nret"),
+  )
+
+  expect_plain_totals_at_limit("{before}\n{wait}{after}\nhalt")
+}
+
+fn expect_plain_totals_at_limit(text: Str) {
+  program = listing.parse(text)
+  var case = Case { name: "", inputs: [7, 8], outputs: [] }
+  steps = plain.record_halting(program.code, edit case, 500) else panic("it doesn't halt")
+  expect_plain_totals(Example { program, cases: [case], step_limit: steps + each(0, 1, 2, 99) })
+}

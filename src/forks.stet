@@ -11,6 +11,7 @@ import ./memory { SavedMemory }
 import ./mutation { Change }
 import ./ops { Op }
 import ./recording { Departure, Recording, Rig, Setup }
+import ./shortcuts { Seeker }
 
 // How a machine that split off ended. Its steps count from the start of the test.
 pub data Split { address: Address, mutants: Lineup, ending: Ending, steps: Int }
@@ -29,7 +30,7 @@ pub data Findings { splits: List<Split> = [], work: Work = Work {} }
 pub data Trial { setup: read Setup, case: read Case, recording: read Recording }
 
 // The state in which riders left a fork.
-type Saved { snapshot: Snapshot, words: List<Int>, memory: SavedMemory }
+type Saved { snapshot: Snapshot, words: List<Int>, memory: SavedMemory, seeker: Seeker }
 
 type Branching { riders: Lineup, saved: Saved }
 
@@ -54,23 +55,22 @@ fn Trial.run_fork(
   take riders: Lineup,
   edit findings: Findings,
 ) {
-  if start is some(saved) {
+  seeker = if start is some(saved) {
     rig.machine.restore(saved.snapshot, saved.words)
     rig.machine.memory.restore(saved.memory)
+    saved.seeker
   } else {
     @go_to(edit rig.machine, departure)
+    Seeker.new(@recording, departure)
   }
 
   address = departure.address
   (original, inherited_steps) = (rig.code.ops[address], rig.machine.steps)
   leader = riders.pop_first()
-  var fork = Fork { address, original, leader: @setup.mutants.at(address)[leader], riders }
+  var fork = Fork { address, original, leader: @setup.mutants.at(address)[leader], riders, seeker }
   left_at_once = fork.split_off(@setup, rig.machine)
-  ending = fork.run(self, edit rig)
+  (ending, steps) = fork.run(self, edit rig)
   rig.code.unmutate(address, original)
-
-  // A sprint may overshoot the limit.
-  steps = min(rig.machine.steps, @setup.step_limit)
   findings.work.add(Work { steps: steps - inherited_steps, previews: fork.previews, forks: 1 })
   if left_at_once.size > 0 {
     @run_fork(edit rig, departure, start, left_at_once, edit findings)
@@ -96,20 +96,29 @@ type Fork {
   original: Op,
   leader: Change,
   riders: Lineup,
+  seeker: Seeker,
   previews: Int = 0,
   later: List<Branching> = [],
 }
 
 // The machine starts at the leader's instruction, where its riders have already been previewed.
-fn Fork.run(edit self, trial: Trial, edit rig: Rig) -> Ending {
-  Trial { setup, case, .. } = trial
-  if rig.machine.step_changed(setup.code[@address], @leader, case) is some(ending) { return ending }
-  @patch(setup, edit rig)
+// Returns how it ended, and after how many steps.
+fn Fork.run(edit self, trial: Trial, edit rig: Rig) -> (Ending, Int) {
+  Trial { setup, case, recording } = trial
+  limit = setup.step_limit
+  var ending = rig.machine.step_changed(setup.code[@address], @leader, case)
+  if ending is none { @patch(setup, edit rig) }
   loop {
-    rig.machine.sprint(edit rig.code, case, setup.step_limit)
+    if ending is some(last) { return (last, min(rig.machine.steps, limit)) }  // Sprints overshoot.
+    due = min(@seeker.due(recording) else limit, limit)
+    rig.machine.sprint(edit rig.code, case, due)
     @previews += @riders.size * rig.code.take_visits(@address)
-    if rig.machine.obstacle(setup.code, setup.step_limit) is some(ending) { return ending }
-    if @step(trial, edit rig) is some(ending) { return ending }
+    if due <= rig.machine.steps < limit
+        and @seeker.try_to_skip(recording, edit rig.machine, edit rig.differences) is some(steps) {
+      return if steps <= limit { (:passed, steps) } else { (:out_of_steps, limit) }
+    }
+
+    ending = rig.machine.obstacle(setup.code, limit) else @step(trial, edit rig)
   }
 }
 
@@ -118,7 +127,7 @@ fn Fork.step(edit self, trial: Trial, edit rig: Rig) -> Ending? {
   if rig.machine.at != @address { return rig.machine.step(instruction, trial.case) }
   leaving = @split_off(trial.setup, rig.machine)
   if leaving.size > 0 {
-    @later.push(Branching { riders: leaving, saved: save(rig.machine) })
+    @later.push(Branching { riders: leaving, saved: save(rig.machine, @seeker) })
     rig.code.unmutate(@address, @original)
     @patch(trial.setup, edit rig)
   }
@@ -139,8 +148,8 @@ inline fn Fork.split_off(edit self, setup: Setup, machine: Machine) -> Lineup {
   @riders.split_off(machine.dissenters(setup.code[@address], @leader, changes, @riders.members))
 }
 
-fn save(machine: Machine) -> Saved {
+fn save(machine: Machine, seeker: Seeker) -> Saved {
   var words = List<Int>()
   snapshot = machine.save(edit words)
-  Saved { snapshot, words, memory: machine.memory.save() }
+  Saved { snapshot, words, memory: machine.memory.save(), seeker }
 }

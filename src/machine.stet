@@ -11,7 +11,7 @@ import ./lineup { RiderSet }
 import ./memory { Location, Memory }
 import ./mutation { Change }
 import ./ops { Code, Op }
-import ./registers { Banks, Registers }
+import ./registers { Banks, Difference, Registers, Touch }
 
 pub const max_call_depth = 1 << 16
 
@@ -98,6 +98,44 @@ pub fn Machine.restore(edit self, snapshot: Snapshot, words: [Int]) {
   @returns.clear()
   for address in saved[..snapshot.depth] { @returns.push(Address(address)) }
   @registers.restore(snapshot.written, saved[snapshot.depth..])
+}
+
+// Whether the two could differ only in their registers, memory and steps.
+pub inline fn Machine.is_in_place_of(self, snapshot: Snapshot, words: [Int]) -> Bool {
+  if @at != snapshot.at or @returns.size != snapshot.depth { return false }
+  for depth, address in @returns {
+    if words[snapshot.first_word + depth] != address { return false }
+  }
+
+  @inputs_read == snapshot.inputs_read and @outputs_printed == snapshot.outputs_printed
+}
+
+pub fn Machine.compare_registers(
+  self,
+  snapshot: Snapshot,
+  words: [Int],
+  edit differences: List<Difference>,
+) -> Bool {
+  @registers.compare(
+    snapshot.written,
+    words[snapshot.first_word + snapshot.depth..],
+    edit differences,
+  )
+}
+
+// Takes the snapshot's state, but stays `lead` steps ahead of it, and keeps these differences.
+pub fn Machine.skip_to(
+  edit self,
+  snapshot: Snapshot,
+  words: [Int],
+  lead: Int,
+  differences: [Difference],
+) {
+  @restore(snapshot, words)
+  @steps += lead
+  for difference in differences {
+    @registers.set(difference.register, @registers.get(difference.register) + difference.amount)
+  }
 }
 
 // Goes back to the start of a test.

@@ -1,6 +1,6 @@
 // A machine's memory. It reads the original's pages as they were at some checkpoint, and copies a
 // page when it first uses it. The history is frozen, so nothing that it writes can reach another.
-import ./history { History, Page, PageNumber, Stretch, page_count, page_words, word_count }
+import ./history { History, NextUse, Page, PageNumber, Stretch, page_count, page_words, word_count }
 
 pub type Location = Int where 0 <= it < word_count
 
@@ -71,9 +71,13 @@ pub inline fn Memory.write_again(edit self, address: Int, value: Int) -> Bool {
   true
 }
 
+inline fn fetch(edit words: [Int], history: History, page: PageNumber, checkpoint: Stretch) {
+  words.chunk(page, page_words).copy_from(history.page_before(page, checkpoint))
+}
+
 fn Memory.mark(edit self, page: PageNumber, use: u8) {
   if @marks[page] == 0 {
-    @words.chunk(page, page_words).copy_from(@history.value.page_before(page, @checkpoint))
+    fetch(edit @words, @history.value, page, @checkpoint)
     @held.push(page)
   }
 
@@ -96,6 +100,48 @@ pub fn Memory.end_stretch(edit self, stretch: Stretch, edit history: History) {
 
   @used.clear()
 }
+
+// Moves on to a later checkpoint without changing a word. It then holds just the pages that differ
+// from the original's there.
+pub fn Memory.catch_up(edit self, checkpoint: Stretch) {
+  for (_, page) in @history.value.writes_between(@checkpoint, checkpoint) {
+    if @marks[page] == 0 {
+      fetch(edit @words, @history.value, page, @checkpoint)
+      @held.push(page)
+    }
+
+    @marks[page] |= is_held | was_written
+  }
+
+  @checkpoint = checkpoint
+  @used.clear()
+  for page in @held {
+    differs = @marks[page] & was_written != 0
+      and @words.chunk(page, page_words) != @history.value.page_before(page, checkpoint)
+    if differs { @used.push(page) } else { @marks[page] = 0 }
+  }
+
+  @held.clear()
+  @held.extend(@used)
+}
+
+// When the original next uses any of the pages that it holds, and whether it ever reads one.
+pub fn Memory.next_use(self) -> NextUse? {
+  var first: NextUse? = none
+  for page in @held {
+    use = @history.value.next_use(page, @checkpoint) else continue
+    other = first else use
+    first = NextUse {
+      stretch: min(use.stretch, other.stretch),
+      is_ever_read: use.is_ever_read or other.is_ever_read,
+    }
+  }
+
+  first
+}
+
+// Takes on what the original wrote up to a later checkpoint, which mustn't be past `next_use`.
+pub fn Memory.skip_to(edit self, checkpoint: Stretch) { @checkpoint = checkpoint }
 
 // A fork's memory, as the pages that it has written since it left a checkpoint.
 pub type SavedMemory { checkpoint: Stretch, pages: List<(PageNumber, Page)> }

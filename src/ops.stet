@@ -5,7 +5,7 @@ import ./bytecode { Address, Instruction, Opcode, Operand, Register }
 import ./comparisons { Gaps }
 import ./lineup { RiderSet }
 import ./mutation { Change }
-import ./registers { Banks, Registers }
+import ./registers { Banks, Registers, Touch, touch_of }
 
 // A sprint stops at `slow`, and leaves the step to its caller. `watch` is any branch that has
 // riders, and only stops a sprint if one of them would go the other way.
@@ -42,8 +42,11 @@ pub data Op {
   destination: u32 = 0,         // A register, or an address to jump to.
   first: Register = 0,
   second: Register = 0,
-  banks: Banks = 0,  // Those that its run writes.
-  visits: Int = 0,   // How often a sprint has passed a watch.
+  run_end: Address = 0,  // The last instruction of its run.
+  banks: Banks = 0,      // Those that its run writes.
+  touch: Touch = 0,      // The registers that its run reads or writes.
+  visits: Int = 0,       // How often a sprint has passed a watch.
+  ended_after: Int = 0,  // The original's steps when it last ended a run here, or 0 if it hasn't.
 }
 
 // The list ends with an extra slow op. `spare` is a register for a mutant's constant.
@@ -59,15 +62,19 @@ pub fn Code.new(code: [Instruction], edit registers: Registers) -> Code {
     op.destination = destination | target
   }
 
-  var start = 0, banks: Banks = 0
+  var start = 0, banks: Banks = 0, touch: Touch = 0
   for address, instruction in code {
     if instruction.destination != bytecode.zero_register {
       banks |= registers.bank_of(instruction.destination)
     }
 
+    touch |= touched_by(instruction)
     if not ends_run(instruction.opcode) and address + 1 < code.size { continue }
-    for edit op in ops[start..address + 1] { op.banks = banks }
-    (start, banks) = (address + 1, 0)
+    for edit op in ops[start..address + 1] {
+      (op.run_end, op.banks, op.touch) = (Address(address), banks, touch)
+    }
+
+    (start, banks, touch) = (address + 1, 0, 0)
   }
 
   // A machine that runs off the end stops at the extra op, so that belongs to the last run.
@@ -77,6 +84,16 @@ pub fn Code.new(code: [Instruction], edit registers: Registers) -> Code {
 
 pub fn ends_run(opcode: Opcode) -> Bool {
   opcode.shape is :branch | :jump or opcode is :ret | :halt
+}
+
+fn touched_by(instruction: Instruction) -> Touch {
+  Instruction { destination, first, second, .. } = instruction
+  var touch: Touch = 0
+  for register in [destination, first.register, second.register] {
+    if register != bytecode.zero_register { touch |= touch_of(register) }
+  }
+
+  touch
 }
 
 fn register_for(operand: Operand, edit registers: Registers) -> Register {

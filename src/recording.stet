@@ -11,6 +11,8 @@ import ./lineup { Lineup, RiderSet }
 import ./machine { Ending, Machine, Snapshot, StepLimit }
 import ./mutation { Change, Mutants }
 import ./ops { Code }
+import ./registers { Difference, Touch }
+import ./touches { Touches }
 
 pub data Setup {
   code: [Instruction],
@@ -37,6 +39,7 @@ pub data Departure {
   checkpoint: Stretch,
   visit: Int,
   steps: Int,
+  last_visit: Int = 0,  // After this many steps, the original never ran the instruction again.
 }
 
 // The riders agreed with the original at every one of its visits to their instruction.
@@ -49,7 +52,20 @@ pub data Recording {
   logs: List<GroupLog> = List.filled(group_count, GroupLog {}),
   checkpoints: List<Snapshot> = [],
   words: List<Int> = [],  // The checkpoints' returns and registers.
+  touches: Touches = Touches.new(),
   history: Frozen<History> = Frozen.of(History.new()),
+}
+
+// Finds the first checkpoint from `start` on that has at least these steps. It's usually near.
+pub fn Recording.checkpoint_from(self, start: Int, steps: Int) -> Int {
+  var low = start, stride = 1
+  while @checkpoints.get(low + stride - 1) is some(snapshot) and snapshot.steps < steps {
+    low += stride
+    stride *= 2
+  }
+
+  near = @checkpoints[low..min(low + stride - 1, @checkpoints.size)]
+  low + near.partition_point(snapshot => snapshot.steps < steps)
 }
 
 // Roughly how much memory it takes.
@@ -59,7 +75,7 @@ pub fn Recording.bytes(self) -> Int {
 }
 
 // What a core needs to run the original or a fork.
-pub data Rig { machine: Machine, code: Code }
+pub data Rig { machine: Machine, code: Code, differences: List<Difference> = [] }
 
 pub fn Rig.new(setup: Setup) -> Rig {
   var machine = Machine.new(setup.register_count)
@@ -95,7 +111,12 @@ pub fn Recorder.retire(edit self, setup: Setup, edit rig: Rig, address: Address,
 }
 
 // A recording that's still being made.
-type Draft { recording: Recording = Recording {}, history: History = History.new() }
+type Draft {
+  recording: Recording = Recording {},
+  history: History = History.new(),
+  touch: Touch = 0,  // That of the current stretch.
+  has_departures: Bool = false,
+}
 
 // Fails with the ending, unless the original passes.
 pub fn Recorder.record(edit self, setup: Setup, edit rig: Rig, case: Case) -> Recording {
@@ -104,25 +125,38 @@ pub fn Recorder.record(edit self, setup: Setup, edit rig: Rig, case: Case) -> Re
   rig.machine.restart()
   draft.recording.checkpoints.push(rig.machine.save(edit draft.recording.words))
   ending = @run(setup, edit rig, case, edit draft)
+  note_last_visits(rig.code, edit draft.recording.logs)
   @log_stays(setup, edit rig, edit draft.recording.logs)
   if ending != :passed { fail ending }
 
-  rig.machine.memory.end_stretch(draft.stretch(), edit draft.history)
+  draft.end_stretch(edit rig.machine)
   draft.history.finish()
-  Draft { recording, history } = take draft
+  Draft { recording, history, .. } = take draft
   Recording { ..recording, steps: rig.machine.steps, history: Frozen.of(history) }
 }
 
 fn Recorder.run(edit self, setup: Setup, edit rig: Rig, case: Case, edit draft: Draft) -> Ending {
   loop {
-    rig.machine.sprint_original(edit rig.code, case, setup.step_limit)
+    draft.touch |= rig.machine.sprint_original(edit rig.code, case, setup.step_limit)
     if rig.machine.obstacle(setup.code, setup.step_limit) is some(ending) { return ending }
     address = rig.machine.at
     edit site = @sites[address]
     if not site.is_visited { @visited.push(address) }
     site.is_visited = true
+
+    // If a checkpoint comes in the middle of a run, both stretches get the whole run's registers.
+    touch = rig.code.ops[address].touch
+    draft.touch |= touch
     if site.riders != 0 { site.preview(setup, edit rig, edit draft) }
+    draft.touch |= touch
+
+    edit op = rig.code.ops[address]
+    ends_new_run =
+      op.run_end == address and replace(edit op.ended_after, rig.machine.steps + 1) == 0
     if rig.machine.step(setup.code[address], case) is some(ending) { return ending }
+
+    // New code often begins a new phase of the program, which a fork may be able to skip.
+    if ends_new_run and draft.has_departures { draft.offer_checkpoint(edit rig.machine) }
   }
 }
 
@@ -136,10 +170,20 @@ fn Site.preview(edit self, setup: Setup, edit rig: Rig, edit draft: Draft) {
 
   @riders &= ~riders
   rig.set_riders(setup, address, @riders)
+  draft.has_departures = true
   draft.offer_checkpoint(edit rig.machine)
   visit = rig.code.ops[address].visits
   departure = Departure { address, riders, checkpoint: draft.stretch(), visit, steps }
   draft.recording.logs[group_of(address)].departures.push(departure)
+}
+
+fn note_last_visits(code: Code, edit logs: [GroupLog]) {
+  for edit log in logs {
+    for edit departure in log.departures {
+      run_end = code.ops[departure.address].run_end
+      departure.last_visit = code.ops[run_end].ended_after - Int(run_end - departure.address)
+    }
+  }
 }
 
 // Also gets the sites ready for the next test.
@@ -147,6 +191,7 @@ fn Recorder.log_stays(edit self, setup: Setup, edit rig: Rig, edit logs: [GroupL
   for address in @visited {
     Site { living, riders, .. } = @sites[address]
     visits = rig.code.take_visits(address)
+    rig.code.ops[address].ended_after = 0
     if riders != 0 {
       logs[group_of(address)].stays.push(Stay { address, riders, visits })
     }
@@ -165,9 +210,13 @@ fn Draft.stretch(self) -> Stretch { Stretch(@recording.checkpoints.size - 1) }
 fn word_budget(steps: Int) -> Int { 16_384 + 16 * steps }
 
 fn Draft.offer_checkpoint(edit self, edit machine: Machine) {
-  stretch = @stretch()
-  if @recording.checkpoints[stretch].steps == machine.steps { return }
+  if @recording.checkpoints[@stretch()].steps == machine.steps { return }
   if @recording.words.size + machine.snapshot_size() > word_budget(machine.steps) { return }
-  machine.memory.end_stretch(stretch, edit @history)
+  @end_stretch(edit machine)
   @recording.checkpoints.push(machine.save(edit @recording.words))
+}
+
+inline fn Draft.end_stretch(edit self, edit machine: Machine) {
+  machine.memory.end_stretch(@stretch(), edit @history)
+  @recording.touches.push(replace(edit @touch, 0))
 }

@@ -5,6 +5,14 @@ import ./bytecode { Register }
 // A bit for each bank.
 pub type Banks = u64
 
+// A set of registers. Those that are 64 apart share a bit, which can only cost a fork a shortcut.
+pub type Touch = u64
+
+pub inline fn touch_of(register: Register) -> Touch { u64(1) << (register % 64) }
+
+// How much more a fork's register holds than the original's.
+pub data Difference { register: Register, amount: Int }
+
 pub type Registers {
   values: List<Int>,
   bank_size: u32 where it > 0,
@@ -68,6 +76,49 @@ pub inline fn Registers.restore(edit self, written: Banks, saved: [Int]) {
   }
 
   @written = written
+}
+
+// Lists the differences from saved registers, or returns false if one is too large for that.
+pub inline fn Registers.compare(
+  self,
+  written: Banks,
+  saved: [Int],
+  edit differences: List<Difference>,
+) -> Bool {
+  differences.clear()
+  var only_mine = @written & ~written, banks = written, at = 0
+  while @pop_range(edit only_mine) is some((start, end)) {
+    for offset, value in @values[start..end] {
+      if value != 0 and not add_difference(edit differences, start + offset, value, 0) {
+        return false
+      }
+    }
+  }
+
+  while @pop_range(edit banks) is some((start, end)) {
+    theirs = saved[at..at + end - start]
+    for offset, value in @values[start..end] {
+      if value != theirs[offset]
+          and not add_difference(edit differences, start + offset, value, theirs[offset]) {
+        return false
+      }
+    }
+
+    at += end - start
+  }
+
+  true
+}
+
+fn add_difference(
+  edit differences: List<Difference>,
+  register: Int,
+  mine: Int,
+  theirs: Int,
+) -> Bool {
+  amount = mine.checked_sub(theirs) else return false
+  differences.push(Difference { register: Register(register), amount })
+  true
 }
 
 pub spec fn same_values(a: Registers, b: Registers) -> Bool { a.values == b.values }

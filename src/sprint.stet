@@ -5,23 +5,35 @@ part of machine
 // Runs a fork until it comes to a step that it can't take, or ends a run at or after the deadline.
 // So it may overshoot by the length of a run, but it never passes a watch that late.
 pub fn Machine.sprint(edit self, edit code: Code, case: Case, deadline: Int) {
-  @sprint_as(false, edit code.ops, case, deadline)
+  @registers.note_written(@sprint_as(false, edit code.ops, case, deadline) | code.ops[@at].banks)
 }
 
-pub fn Machine.sprint_original(edit self, edit code: Code, case: Case, deadline: Int) {
-  @sprint_as(true, edit code.ops, case, deadline)
+// It also stops before it ends any run for the first time. It returns the registers of the runs
+// that it ended.
+pub fn Machine.sprint_original(edit self, edit code: Code, case: Case, deadline: Int) -> Touch {
+  touch = @sprint_as(true, edit code.ops, case, deadline)
+  @registers.note_written(code.ops[@at].banks)  // It has stopped in each of the other runs before.
+  touch
 }
 
-// Within a run, only `at` changes, since the steps so far are `at + offset`.
-type Position { at: Int, offset: Int, banks: Banks = 0 }
+// Within a run, only `at` changes, since the steps so far are `at + offset`. `seen` gathers the
+// original's Touch, or a fork's Banks.
+type Position { at: Int, offset: Int, seen: u64 = 0, deadline: Int, is_original: Bool }
+
+inline fn Position.is_new(self, op: Op) -> Bool { @is_original and op.ended_after == 0 }
 
 // Returns whether to go on.
-inline fn Position.end_run(edit self, op: Op, is_taken: Bool, target: Int, deadline: Int) -> Bool {
-  @banks |= op.banks
+inline fn Position.end_run(edit self, edit op: Op, is_taken: Bool, target: Int) -> Bool {
   @at += 1
   steps = @at + @offset
+  @seen |= if @is_original { op.touch } else { op.banks }
+  if @is_original { op.ended_after = steps }
   if is_taken { (@at, @offset) = (target, steps - target) }
-  steps < deadline
+  steps < @deadline
+}
+
+inline fn Position.branch(edit self, edit op: Op, is_taken: Bool) -> Bool {
+  not @is_new(op) and @end_run(edit op, is_taken, op.destination)
 }
 
 inline fn Machine.sprint_as(
@@ -30,9 +42,9 @@ inline fn Machine.sprint_as(
   edit ops: [Op],
   case: Case,
   deadline: Int,
-) {
+) -> u64 {
   edit values = @registers.all()
-  var now = Position { at: @at, offset: @steps - @at }
+  var now = Position { at: @at, offset: @steps - @at, deadline, is_original }
   loop {
     edit op = ops[now.at]
     match if is_original { op.original_kind } else { op.kind } {
@@ -90,57 +102,29 @@ inline fn Machine.sprint_as(
         @outputs_printed += 1
         now.at += 1
       }
-      :beq => if not now.end_run(
-        op,
-        values[op.first] == values[op.second],
-        op.destination,
-        deadline,
-      ) {
-        break
-      }
-      :bne => if not now.end_run(
-        op,
-        values[op.first] != values[op.second],
-        op.destination,
-        deadline,
-      ) {
-        break
-      }
-      :blt => if not now.end_run(
-        op,
-        values[op.first] < values[op.second],
-        op.destination,
-        deadline,
-      ) {
-        break
-      }
-      :ble => if not now.end_run(
-        op,
-        values[op.first] <= values[op.second],
-        op.destination,
-        deadline,
-      ) {
-        break
-      }
+      :beq => if not now.branch(edit op, values[op.first] == values[op.second]) { break }
+      :bne => if not now.branch(edit op, values[op.first] != values[op.second]) { break }
+      :blt => if not now.branch(edit op, values[op.first] < values[op.second]) { break }
+      :ble => if not now.branch(edit op, values[op.first] <= values[op.second]) { break }
+      :jump => if not now.branch(edit op, true) { break }
       :watch => {
         gap = values[op.first].checked_sub(values[op.second]) else break
-        if comparisons.has_gap(op.alarms, gap) or now.at + now.offset >= deadline { break }
-        if is_original and op.visits == 0 { break }  // Its caller lists the sites that it visits.
+        if now.is_new(op) or now.at + now.offset >= deadline { break }
+        if comparisons.has_gap(op.alarms, gap) { break }
         op.visits += 1
-        if not now.end_run(op, comparisons.has_gap(op.taken, gap), op.destination, deadline) {
-          break
-        }
+        if not now.end_run(edit op, comparisons.has_gap(op.taken, gap), op.destination) { break }
       }
-      :jump => if not now.end_run(op, true, op.destination, deadline) { break }
       :call => {
-        if @returns.size == max_call_depth { break }
+        if now.is_new(op) or @returns.size == max_call_depth { break }
         @returns.push(Address(now.at + 1))
-        if not now.end_run(op, true, op.destination, deadline) { break }
+        if not now.end_run(edit op, true, op.destination) { break }
       }
-      :ret => if not now.end_run(op, true, @returns.pop() else break, deadline) { break }
+      :ret => if now.is_new(op) or not now.end_run(edit op, true, @returns.pop() else break) {
+        break
+      }
     }
   }
 
   (@at, @steps) = (Address(now.at), now.at + now.offset)
-  @registers.note_written(now.banks | ops[now.at].banks)
+  now.seen
 }
