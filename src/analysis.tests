@@ -236,3 +236,26 @@ fn expect_plain_totals_at_limit(text: Str) {
   steps = plain.record_halting(program.code, edit case, 500) else panic("it doesn't halt")
   expect_plain_totals(Example { program, cases: [case], step_limit: steps + each(0, 1, 2, 99) })
 }
+
+test "a fork's running total overflows just where it would have" {
+  (start, addend) = each(
+    (5, 3),
+    (Int.max_value() - 20, 1),
+    (Int.min_value() + 20, -1),
+    (0, Int.max_value() / 20),
+    (Int.max_value() / 4, Int.max_value() / 80),
+  )
+
+  sum = each("add total, total, step", "add total, step, total", "sub total, total, back")
+  expect_plain_totals_at_limit(
+    "set step, {addend}\nsub back, 0, step\nadd total, {start / 2}, {start - start / 2}\nset i, 0\n"
+      + "jump again\nagain: {sum}\nadd i, i, 1\nblt i, 20, again\n{each("", "output total")}\nhalt"
+  )
+}
+
+test "a total that's added to itself isn't a running total" {
+  double = each("add total, total, total", "sub total, total, total", "sub total, 1, total")
+  expect_plain_totals_at_limit(
+    "set total, 1\njump again\nagain: {double}\nadd i, i, 1\nblt i, 9, again\noutput total\nhalt"
+  )
+}

@@ -11,7 +11,7 @@ import ./lineup { RiderSet }
 import ./memory { Location, Memory }
 import ./mutation { Change }
 import ./ops { Code, Op }
-import ./registers { Banks, Difference, Registers, Touch }
+import ./registers { Banks, Difference, Registers, Touch, is_modest }
 
 pub const max_call_depth = 1 << 16
 

@@ -86,10 +86,18 @@ pub fn ends_run(opcode: Opcode) -> Bool {
   opcode.shape is :branch | :jump or opcode is :ret | :halt
 }
 
+// Adding to a running total doesn't touch it, since a fork's total stays the same distance from the
+// original's. That only fails at an overflow, so the recorder looks out for immodest sums.
 fn touched_by(instruction: Instruction) -> Touch {
-  Instruction { destination, first, second, .. } = instruction
+  Instruction { opcode, destination, first, second, .. } = instruction
+  used = match opcode {
+    :add | :sub if destination == first.register => [second.register; 3]
+    :add if destination == second.register => [first.register; 3]
+    else => [destination, first.register, second.register]
+  }
+
   var touch: Touch = 0
-  for register in [destination, first.register, second.register] {
+  for register in used {
     if register != bytecode.zero_register { touch |= touch_of(register) }
   }
 

@@ -11,7 +11,7 @@ import ./lineup { Lineup, RiderSet }
 import ./machine { Ending, Machine, Snapshot, StepLimit }
 import ./mutation { Change, Mutants }
 import ./ops { Code }
-import ./registers { Difference, Touch }
+import ./registers { Difference, Touch, is_modest, touch_of }
 import ./touches { Touches }
 
 pub data Setup {
@@ -153,7 +153,12 @@ fn Recorder.run(edit self, setup: Setup, edit rig: Rig, case: Case, edit draft: 
     edit op = rig.code.ops[address]
     ends_new_run =
       op.run_end == address and replace(edit op.ended_after, rig.machine.steps + 1) == 0
-    if rig.machine.step(setup.code[address], case) is some(ending) { return ending }
+    instruction = setup.code[address]
+    if rig.machine.step(instruction, case) is some(ending) { return ending }
+    if instruction.opcode is :add | :sub
+        and not is_modest(rig.machine.registers.get(instruction.destination)) {
+      draft.touch |= touch_of(instruction.destination)
+    }
 
     // New code often begins a new phase of the program, which a fork may be able to skip.
     if ends_new_run and draft.has_departures { draft.offer_checkpoint(edit rig.machine) }

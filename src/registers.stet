@@ -13,6 +13,9 @@ pub inline fn touch_of(register: Register) -> Touch { u64(1) << (register % 64) 
 // How much more a fork's register holds than the original's.
 pub data Difference { register: Register, amount: Int }
 
+// Whether it's within half of a word's range. The sum of two such numbers can't overflow.
+pub inline fn is_modest(value: Int) -> Bool { value.checked_add(value) is not none }
+
 pub type Registers {
   values: List<Int>,
   bank_size: u32 where it > 0,
@@ -117,6 +120,7 @@ fn add_difference(
   theirs: Int,
 ) -> Bool {
   amount = mine.checked_sub(theirs) else return false
+  if not is_modest(amount) { return false }
   differences.push(Difference { register: Register(register), amount })
   true
 }

@@ -8,8 +8,8 @@ pub fn Machine.sprint(edit self, edit code: Code, case: Case, deadline: Int) {
   @registers.note_written(@sprint_as(false, edit code.ops, case, deadline) | code.ops[@at].banks)
 }
 
-// It also stops before it ends any run for the first time. It returns the registers of the runs
-// that it ended.
+// It also stops before it ends any run for the first time, or makes an immodest sum. It returns the
+// registers of the runs that it ended.
 pub fn Machine.sprint_original(edit self, edit code: Code, case: Case, deadline: Int) -> Touch {
   touch = @sprint_as(true, edit code.ops, case, deadline)
   @registers.note_written(code.ops[@at].banks)  // It has stopped in each of the other runs before.
@@ -55,11 +55,15 @@ inline fn Machine.sprint_as(
         now.at += 1
       }
       :add => {
-        values[op.destination] = values[op.first].checked_add(values[op.second]) else break
+        result = values[op.first].checked_add(values[op.second]) else break
+        if is_original and not is_modest(result) { break }
+        values[op.destination] = result
         now.at += 1
       }
       :sub => {
-        values[op.destination] = values[op.first].checked_sub(values[op.second]) else break
+        result = values[op.first].checked_sub(values[op.second]) else break
+        if is_original and not is_modest(result) { break }
+        values[op.destination] = result
         now.at += 1
       }
       :mul => {

@@ -1,4 +1,5 @@
-// Which registers the original read or wrote in each stretch of a test.
+// Which registers the original read or wrote in each stretch of a test, other than by adding to
+// them.
 import ./history { Stretch }
 import ./registers { Touch }
 
