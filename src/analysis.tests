@@ -259,3 +259,12 @@ test "a total that's added to itself isn't a running total" {
     "set total, 1\njump again\nagain: {double}\nadd i, i, 1\nblt i, 9, again\noutput total\nhalt"
   )
 }
+
+test "the mutants of a store split and end as they would have, whether or not it's read" {
+  location = each(0, 15, 16, 1_048_575)
+  value = each(0, 1)
+  read_back = each("", "load a, 14\noutput a", "load a, 17\nload b, 16\noutput b")
+  expect_plain_totals_at_limit(
+    "store 15, 1\nstore 16, 1\njump next\nnext: store {location}, {value}\n{read_back}\nhalt"
+  )
+}

@@ -43,7 +43,29 @@ pub fn Trial.run(
   riders: Lineup,
   edit findings: Findings,
 ) {
-  @run_fork(edit rig, departure, none, riders, edit findings)
+  if shortcuts.is_dead_store(@recording, departure) {
+    @pass_dead_store(departure, riders, edit findings)
+  } else {
+    @run_fork(edit rig, departure, none, riders, edit findings)
+  }
+}
+
+// Splits the riders as `run_fork` would, where each fork is sure to end as the original did. Two
+// mutants of a store only agree if neither changes anything.
+fn Trial.pass_dead_store(self, departure: Departure, take riders: Lineup, edit findings: Findings) {
+  leader = riders.pop_first()
+  steps = @recording.steps
+  findings.work.add(Work { steps: steps - departure.steps, previews: riders.size, forks: 1 })
+  agreeing = if departure.idle & lineup.only(leader) == 0 { 0 } else { departure.idle }
+  leaving = riders.split_off(~agreeing)
+  if leaving.size > 0 { @pass_dead_store(departure, leaving, edit findings) }
+  riders.push(leader)
+  findings.splits.push(Split {
+    address: departure.address,
+    mutants: riders,
+    ending: :passed,
+    steps,
+  })
 }
 
 // Each level of the recursion has fewer of the instruction's dozen or so mutants.
@@ -145,7 +167,7 @@ inline fn Fork.split_off(edit self, setup: Setup, machine: Machine) -> Lineup {
   if @riders.size == 0 { return Lineup.empty() }
   @previews += @riders.size
   changes = setup.mutants.at(@address)
-  @riders.split_off(machine.dissenters(setup.code[@address], @leader, changes, @riders.members))
+  @riders.split_off(machine.dissent(setup.code[@address], @leader, changes, @riders.members).riders)
 }
 
 fn save(machine: Machine, seeker: Seeker) -> Saved {

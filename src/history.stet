@@ -21,6 +21,7 @@ pub type History {
   uses: List<Use> = [],  // Once it's finished, they're in order of page, and then of stretch.
   versions: List<Page> = [[0; page_words]],
   writes: List<(Stretch, u16)> = [],  // In order of stretch.
+  reads_end: Stretch = 0,             // No page is read from this stretch on.
 }
 
 pub fn History.new() -> History { History {} }
@@ -30,6 +31,7 @@ pub fn History.bytes(self) -> Int { 16 * @uses.size + 8 * page_words * @versions
 // Stretches have to be added in order, and each may name a page once.
 pub fn History.add_read(edit self, stretch: Stretch, page: PageNumber) {
   @uses.push(Use { key: key_of(page, stretch), version: 0, is_read_from_here_on: true })
+  @reads_end = stretch + 1
 }
 
 pub fn History.add_write(
@@ -46,6 +48,7 @@ pub fn History.add_write(
   @versions.push([0; page_words])
   @versions[version][..].copy_from(words)
   @writes.push((stretch, u16(page)))
+  if was_read { @reads_end = stretch + 1 }
 }
 
 // Gets it ready for the lookups below.
@@ -85,6 +88,10 @@ pub fn History.next_use(self, page: PageNumber, stretch: Stretch) -> NextUse? {
   use = try @uses.get(@find(page, stretch))
   if use.page() != u64(page) { return none }
   NextUse { stretch: u32.wrap(use.key), is_ever_read: use.is_read_from_here_on }
+}
+
+pub inline fn History.is_ever_read(self, page: PageNumber, stretch: Stretch) -> Bool {
+  stretch < @reads_end and @next_use(page, stretch)?.is_ever_read == true
 }
 
 // The stretches from `first` up to `end` that wrote to a page, each with the page's number.

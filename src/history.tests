@@ -23,6 +23,7 @@ test "it finds what a search through the stretches would" (stretches: List<[Acce
       stretch = Stretch(at)
       expect history.page_before(page, stretch) == [word; page_words]
       is_ever_read = accesses[at..].any(access => access is :only_read | :written(_, true))
+      expect history.is_ever_read(page, stretch) == is_ever_read
       next = accesses[at..].find_where(access => access != :untouched)
       expect history.next_use(page, stretch)
         == next.map(ahead => NextUse { stretch: Stretch(at + ahead), is_ever_read })

@@ -195,24 +195,30 @@ pub inline fn Machine.preview(self, instruction: Instruction, change: Change) ->
   }
 }
 
-// Returns the riders that wouldn't do what the leader does. Each is a position in `changes`.
-pub fn Machine.dissenters(
+// `idle` has those of the dissenters that would change nothing.
+pub data Dissent { riders: RiderSet = 0, idle: RiderSet = 0 }
+
+// Finds the riders that wouldn't do what the leader does. Each is a position in `changes`.
+pub fn Machine.dissent(
   self,
   instruction: Instruction,
   leader: Change,
   changes: [Change],
   riders: RiderSet,
-) -> RiderSet {
+) -> Dissent {
   wanted = @preview(instruction, leader)
-  var rest = riders, found: RiderSet = 0
+  var rest = riders, found = Dissent {}
   while lineup.pop_lowest(edit rest) is some(rider) {
-    if @preview(instruction, changes[rider]) != wanted { found |= lineup.only(rider) }
+    effect = @preview(instruction, changes[rider])
+    if effect == wanted { continue }
+    found.riders |= lineup.only(rider)
+    if effect is :proceed { found.idle |= lineup.only(rider) }
   }
 
   found
 }
 
-inline fn Machine.value(self, operand: Operand) -> Int {
+pub inline fn Machine.value(self, operand: Operand) -> Int {
   @registers.get(operand.register) | operand.constant
 }
 

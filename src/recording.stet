@@ -8,7 +8,7 @@ import ./bytecode { Address, Instruction, Program }
 import ./cases { Case }
 import ./history { History, Stretch }
 import ./lineup { Lineup, RiderSet }
-import ./machine { Ending, Machine, Snapshot, StepLimit }
+import ./machine { Dissent, Ending, Machine, Snapshot, StepLimit }
 import ./mutation { Change, Mutants }
 import ./ops { Code }
 import ./registers { Difference, Touch, is_modest, touch_of }
@@ -36,6 +36,8 @@ pub inline fn group_of(address: Address) -> Int { Int(address) % group_count }
 pub data Departure {
   address: Address,
   riders: RiderSet,
+  idle: RiderSet,   // Those of them that would change nothing.
+  stored_at: u32?,  // Where the original stores, if that's what it does.
   checkpoint: Stretch,
   visit: Int,
   steps: Int,
@@ -70,7 +72,7 @@ pub fn Recording.checkpoint_from(self, start: Int, steps: Int) -> Int {
 
 // Roughly how much memory it takes.
 pub fn Recording.bytes(self) -> Int {
-  logs = @logs.sum(log => 48 + 32 * log.departures.size + 16 * log.stays.size)
+  logs = @logs.sum(log => 48 + 48 * log.departures.size + 16 * log.stays.size)
   logs + 64 * @checkpoints.size + 8 * @words.size + @history.value.bytes()
 }
 
@@ -170,7 +172,8 @@ fn Site.preview(edit self, setup: Setup, edit rig: Rig, edit draft: Draft) {
   rig.code.ops[address].visits += 1
   original = setup.code[address]
   changes = setup.mutants.at(address)
-  riders = rig.machine.dissenters(original, Change.unchanged(original), changes, @riders)
+  Dissent { riders, idle } =
+    rig.machine.dissent(original, Change.unchanged(original), changes, @riders)
   if riders == 0 { return }
 
   @riders &= ~riders
@@ -178,7 +181,22 @@ fn Site.preview(edit self, setup: Setup, edit rig: Rig, edit draft: Draft) {
   draft.has_departures = true
   draft.offer_checkpoint(edit rig.machine)
   visit = rig.code.ops[address].visits
-  departure = Departure { address, riders, checkpoint: draft.stretch(), visit, steps }
+  stored_at = if original.opcode == :store {
+    u32.of(rig.machine.value(original.first))
+  } else {
+    none
+  }
+
+  departure = Departure {
+    address,
+    riders,
+    idle,
+    stored_at,
+    checkpoint: draft.stretch(),
+    visit,
+    steps,
+  }
+
   draft.recording.logs[group_of(address)].departures.push(departure)
 }
 

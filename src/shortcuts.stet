@@ -5,7 +5,7 @@
 // touches a register or a page in which the two differ. So it can go straight to the checkpoint
 // before that, taking its differences along. If there's no such touch, it passes as the original
 // did. Nothing here has to guess right: a fork that misses a checkpoint simply runs its steps.
-import ./history { Stretch }
+import ./history { Stretch, page_words, word_count }
 import ./machine { Machine }
 import ./recording { Departure, Recording }
 import ./registers { Difference }
@@ -97,4 +97,18 @@ fn first_touch(
   by_memory = machine.memory.next_use() else return by_register
   if by_register is some(stretch) { return min(stretch, by_memory.stretch) }
   if by_memory.is_ever_read { by_memory.stretch } else { none }
+}
+
+// Whether the riders left at the last visit to a store, and nothing reads what any of them writes.
+// Each writes at most one word away from the original, and none of those words is out of range.
+pub inline fn is_dead_store(recording: Recording, departure: Departure) -> Bool {
+  location = Int(departure.stored_at else return false)
+  if departure.last_visit > departure.steps + 1 or not 0 < location < word_count - 1 {
+    return false
+  }
+
+  (below, above) = ((location - 1) / page_words, (location + 1) / page_words)
+  history = recording.history.value
+  not history.is_ever_read(below, departure.checkpoint)
+    and not history.is_ever_read(above, departure.checkpoint)
 }
