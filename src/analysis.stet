@@ -6,13 +6,13 @@ import ./bytecode { Address, Program }
 import ./cases { Case }
 import ./forks { Work }
 import ./machine { StepLimit }
-import ./mutation { Mutant }
+import ./mutation { Mutants }
 import ./recording { Setup }
 import ./verdicts { Verdict }
 
 // `steps_alone` is what it would take to run the original on every test, and each mutant by itself
 // on each test until one caught it.
-pub data Analysis { mutants: List<Mutant>, verdicts: List<Verdict>, work: Work, steps_alone: Int }
+pub data Analysis { mutants: Mutants, verdicts: List<Verdict>, work: Work, steps_alone: Int }
 
 pub fn analyze(program: Program, cases: [Case], step_limit: StepLimit) -> Analysis {
   mutants = mutation.invent(program.code)
@@ -41,8 +41,8 @@ fn conclude(take agenda: Agenda, setup: Setup) -> Analysis {
   var work = Work { steps: agenda.original_steps }
   for group in groups { work.add(group.work()) }
   Analysis {
-    mutants: setup.mutants.list(setup.code),
-    verdicts: agenda.verdicts.list(),
+    mutants: setup.mutants,
+    verdicts: (take agenda.verdicts).into_list(),
     work,
     steps_alone: agenda.original_steps + groups.sum(group => group.steps_alone),
   }

@@ -7,14 +7,19 @@ import ./plain { State }
 import ./plain_mutation
 import ./plain_sharing { Totals }
 
-fn patched(code: [Instruction], mutant: Mutant) -> List<Instruction> {
+fn patched(code: [Instruction], mutant: mutation.Mutant) -> List<Instruction> {
   var result = copy code
   result[mutant.address] = mutant.instruction
   result
 }
 
 // Judges a mutant by the words of the spec, by running a patched copy of the program by itself.
-fn plain_verdict(code: [Instruction], mutant: Mutant, cases: [Case], step_limit: Int) -> Verdict {
+fn plain_verdict(
+  code: [Instruction],
+  mutant: mutation.Mutant,
+  cases: [Case],
+  step_limit: Int,
+) -> Verdict {
   var first_change: Size? = none, was_reached = false
   for index, case in cases {
     (history, ending) = plain.run(patched(code, mutant), case, step_limit)
@@ -82,8 +87,8 @@ fn passing_example(seed: u64) -> Example {
 test "every verdict is that of running the mutant alone" (seed: u64) {
   Example { program, cases, step_limit } = passing_example(seed)
   analysis = analyze(program, cases, step_limit)
-  expect analysis.mutants == plain_mutation.invent(program.code)
-  for id, mutant in analysis.mutants {
+  expect analysis.mutants.list(program.code) == plain_mutation.invent(program.code)
+  for id, mutant in analysis.mutants.list(program.code) {
     expect analysis.verdicts[id] == plain_verdict(program.code, mutant, cases, step_limit)
   }
 }
@@ -163,7 +168,7 @@ test "a test that makes many forks gets the same verdicts" {
   )
   tests = cases.parse("from five: 5 -> 39")
   analysis = analyze(program, tests, 100)
-  for id, mutant in analysis.mutants {
+  for id, mutant in analysis.mutants.list(program.code) {
     expect analysis.verdicts[id] == plain_verdict(program.code, mutant, tests, 100)
   }
 }
@@ -195,9 +200,8 @@ const threshold = """
 fn verdict_of(wanted: Str, test_cases: Str) -> Verdict {
   program = listing.parse(threshold)
   analysis = analyze(program, cases.parse(test_cases), 100)
-  id = analysis.mutants.find_where(mutant => {
-    program.show(mutant.address, mutant.instruction) == wanted
-  })
+  id = analysis.mutants.list(program.code)
+    .find_where(mutant => { program.show(mutant.address, mutant.instruction) == wanted })
 
   analysis.verdicts[id else panic("there's no such mutant")]
 }

@@ -16,7 +16,8 @@ const batch_size = 64
 
 // It checks which test catches each mutant and how, but not the classes of the survivors.
 pub fn check(program: Program, cases: [Case], step_limit: StepLimit, analysis: Analysis) {
-  batches = analysis.mutants.chunks(batch_size).list()
+  mutants = analysis.mutants.list(program.code)
+  batches = mutants.chunks(batch_size).list()
   runs = parallel
     .map(batches, batch => {
       var machine = Machine.new(program.register_names.size)

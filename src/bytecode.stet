@@ -75,16 +75,29 @@ pub data Program { code: List<Instruction>, sources: List<Source>, register_name
 
 // Writes the instruction at this address, or a mutant of it, as a listing would.
 pub fn Program.show(self, address: Address, instruction: Instruction) -> Text {
-  fields = instruction.opcode.shape.fields.map(field => match field {
-    :destination => copy @register_names[instruction.destination]
-    :first => @show_operand(instruction.first)
-    :second => @show_operand(instruction.second)
-    :label => copy @sources[address].label
-  })
-
-  "{instruction.opcode.name} {fields.join(", ")}".trim()
+  var text: Text = instruction.opcode.name
+  @add_fields(edit text, address, instruction)
+  text
 }
 
-fn Program.show_operand(self, operand: Operand) -> Text {
-  if operand.is_constant() { "{operand.constant}" } else { @register_names[operand.register] }
+// Adds all that comes after the opcode.
+pub fn Program.add_fields(self, edit text: Text, address: Address, instruction: Instruction) {
+  for position, field in instruction.opcode.shape.fields {
+    if position > 0 { text.push(',') }
+    text.push(' ')
+    match field {
+      :destination => text.add(@register_names[instruction.destination])
+      :first => @add_operand(edit text, instruction.first)
+      :second => @add_operand(edit text, instruction.second)
+      :label => text.add(@sources[address].label)
+    }
+  }
+}
+
+fn Program.add_operand(self, edit text: Text, operand: Operand) {
+  if operand.is_constant() {
+    text.add_int(operand.constant)
+  } else {
+    text.add(@register_names[operand.register])
+  }
 }

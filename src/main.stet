@@ -55,16 +55,16 @@ fn run(options: Options) {
   }
 
   findings = Report { program, cases: tests, analysis: results }
-  var text = findings.text(options.survivors)
   if options.verify {
     audit.check(program, tests, options.steps, results) catch mismatch {
       fail Failure { problem: :not_verified, message: findings.describe_mismatch(mismatch) }
     }
-
-    text.add("\nVerified by running each mutant alone.\n")
   }
 
-  io.with_stdout(print => print(text)) catch e {
+  io.with_stdout(print => {
+    findings.write(options.survivors, print)
+    if options.verify { print("\nVerified by running each mutant alone.\n") }
+  }) catch e {
     fail Failure { problem: :lost_output, message: "the report is incomplete: {e.text()}" }
   }
 }

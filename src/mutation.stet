@@ -33,6 +33,11 @@ pub fn Change.apply(self, original: Instruction) -> Instruction {
   }
 }
 
+// Whether it has the original's operands and label.
+pub inline fn Change.keeps_fields(self) -> Bool {
+  @first == 0 and @second == 0 and not @swaps and @opcode is not :nop | :jump
+}
+
 fn nudged(operand: Operand, nudge: Nudge) -> Operand {
   Operand { ..operand, constant: operand.constant + nudge }
 }

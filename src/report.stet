@@ -5,50 +5,30 @@ import ./audit { Mismatch }
 import ./bytecode { Program }
 import ./cases { Case }
 import ./machine { Ending }
-import ./verdicts { Verdict }
 import ./mutation { Mutant }
-
-table Class     | title: Str                            | columns: [Str] {
-  caught        | "Caught"                              | ["test", "how"]
-  unnoticed     | "Survived, changed a value unnoticed" | ["first changed in"]
-  never_changed | "Survived, never changed a value"     | []
-  never_reached | "Survived, never reached"             | []
-}
-
-table class_of(verdict: Verdict) -> Class {
-  :caught(_, _)  => :caught
-  :unnoticed(_)  => :unnoticed
-  :never_changed => :never_changed
-  :never_reached => :never_reached
-}
+import ./tables { Class, Tables }
 
 pub data Report { program: read Program, cases: [Case], analysis: read Analysis }
 
-pub fn Report.text(self, survivors_only: Bool) -> Text {
-  var text = ""
+pub fn Report.write<E>(self, survivors_only: Bool, print: fn([u8]) fails E) {
+  listed = Tables.new(@program, @cases, @analysis)
   for class in Class.all {
-    if survivors_only and class == :caught { continue }
-    if @count(class) > 0 { text.add("{class.title}\n{@mutant_table(class)}\n") }
+    if not (survivors_only and class == :caught) { listed.write(class, print) }
   }
 
-  text + @totals() + "\n" + @savings()
+  print("{@totals(listed)}\n{@savings()}")
 }
 
 pub fn describe(ending: Ending) -> Text {
-  match ending {
-    :passed => "passed"
-    :wrong_output(printed, expected) => "printed {printed}, not {expected}"
-    :extra_output(printed) => "printed an extra {printed}"
-    :missing_output(expected) => "halted before printing {expected}"
-    :crashed(fault) => "crashed: {fault.message}"
-    :out_of_steps => "ran out of steps"
-  }
+  var text = ""
+  tables.add_description(edit text, ending)
+  text
 }
 
 pub fn Report.describe_mismatch(self, mismatch: Mismatch) -> Text {
   match mismatch {
     :verdict(id) => {
-      Mutant { address, instruction } = @analysis.mutants[id]
+      Mutant { address, instruction } = @analysis.mutants.list(@program.code)[id]
       "the mutant '{@program.show(address, instruction)}' on line "
         + "{@program.sources[address].line} gets another verdict when it runs alone"
     }
@@ -56,40 +36,13 @@ pub fn Report.describe_mismatch(self, mismatch: Mismatch) -> Text {
   }
 }
 
-fn Report.count(self, class: Class) -> Int {
-  @analysis.verdicts.count(verdict => class_of(verdict) == class)
-}
-
-fn Report.mutant_table(self, class: Class) -> Text {
-  var heading: List<Text> = ["line", "original", "mutant"]
-  for column in class.columns { heading.push(column) }
-  var rows: List<List<Text>> = [heading]
-  for id, verdict in @analysis.verdicts {
-    if class_of(verdict) != class { continue }
-    mutant = @analysis.mutants[id]
-    cells: List<Text> = [
-      "{@program.sources[mutant.address].line}",
-      @program.show(mutant.address, @program.code[mutant.address]),
-      @program.show(mutant.address, mutant.instruction),
-    ]
-    rows.push(cells + @evidence(verdict))
-  }
-
-  unicode.format_table(rows, [:right])
-}
-
-fn Report.evidence(self, verdict: Verdict) -> List<Text> {
-  match verdict {
-    :caught(case, ending) => [@cases[case].name, describe(ending)]
-    :unnoticed(case) => [@cases[case].name]
-    :never_changed | :never_reached => []
-  }
-}
-
-fn Report.totals(self) -> Text {
-  total = @analysis.mutants.size
+fn Report.totals(self, listed: Tables) -> Text {
+  total = @analysis.mutants.count()
   var rows: List<List<Text>> = [count_row("Tests", @cases.size), count_row("Mutants", total)]
-  for class in Class.all { rows.push(share_row(class.title, @count(class), total)) }
+  for class in Class.all {
+    rows.push(share_row(class.title, listed.count(class), total))
+  }
+
   unicode.format_table(rows, [:left, :right, :right])
 }
 

@@ -17,7 +17,7 @@ pub fn Verdicts.new(mutants: Mutants) -> Verdicts {
   Verdicts { all: List.filled(mutants.count(), Verdict.never_reached) }
 }
 
-pub fn Verdicts.list(self) -> List<Verdict> { @all }
+pub fn Verdicts.into_list(take self) -> List<Verdict> { @all }
 
 pub fn Verdicts.note(edit self, mutants: Mutants, news: News) {
   News { address, case, ending, .. } = news
