@@ -3,23 +3,20 @@ import ./agenda { Job, OriginalFails }
 import ./bytecode { Instruction }
 import ./generated
 import ./listing
+import ./mutation { Mutant }
+import ./numbers { Numbers }
 import ./plain { State }
 import ./plain_mutation
 import ./plain_sharing { Totals }
 
-fn patched(code: [Instruction], mutant: mutation.Mutant) -> List<Instruction> {
+fn patched(code: [Instruction], mutant: Mutant) -> List<Instruction> {
   var result = copy code
   result[mutant.address] = mutant.instruction
   result
 }
 
 // Judges a mutant by the words of the spec, by running a patched copy of the program by itself.
-fn plain_verdict(
-  code: [Instruction],
-  mutant: mutation.Mutant,
-  cases: [Case],
-  step_limit: Int,
-) -> Verdict {
+fn plain_verdict(code: [Instruction], mutant: Mutant, cases: [Case], step_limit: Int) -> Verdict {
   var first_change: Size? = none, was_reached = false
   for index, case in cases {
     (history, ending) = plain.run(patched(code, mutant), case, step_limit)
@@ -236,7 +233,7 @@ test "a fork that skips steps ends as it would have" {
 
 fn expect_plain_totals_at_limit(text: Str) {
   program = listing.parse(text)
-  var case = Case { name: "", inputs: [7, 8], outputs: [] }
+  var case = Case { name: "", inputs: Numbers.of([7, 8]), outputs: [] }
   steps = plain.record_halting(program.code, edit case, 500) else panic("it doesn't halt")
   expect_plain_totals(Example { program, cases: [case], step_limit: steps + each(0, 1, 2, 99) })
 }

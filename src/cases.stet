@@ -1,13 +1,23 @@
 // Reads test cases, each of which is a line such as "small transfer: 1500 2 -> 25".
+import parallel
+import ./numbers { Numbers }
 import ./syntax { Line }
 
 // A program passes if, given these inputs, it prints exactly these outputs and halts.
-pub data Case { name: Text, inputs: List<Int>, outputs: List<Int> }
+pub data Case { name: Text, inputs: Numbers, outputs: List<Int> }
+
+const lines_per_batch = 64
 
 pub fn parse(file: Str) -> List<Case> {
+  lines = syntax.meaningful_lines(file)
+  var batches = parallel.map(lines.chunks(lines_per_batch).list(), batch => {
+    var words = List<Int>()
+    batch.map(line => parse_quickly(line, edit words))
+  })
+
   var cases = List<Case>(), names = Set<Text>()
-  for line in syntax.meaningful_lines(file) {
-    case = parse_case(line)
+  for at, line in lines {
+    case = batches[at / lines_per_batch][at % lines_per_batch].take() else parse_case(line)
     if names.has(case.name) {
       fail line.error("there's already a test named '{case.name}'")
     }
@@ -19,15 +29,28 @@ pub fn parse(file: Str) -> List<Case> {
   cases
 }
 
+// Leaves a line that has a mistake, or odd spacing, to `parse_case`. `words` is scratch space.
+fn parse_quickly(line: Line, edit words: List<Int>) -> Case? {
+  (name, rest) = line.text.cut(':')
+  (before, after) = (try rest).cut('>')
+  if name.is_blank() or not numbers.read_into(edit words, try before.strip_suffix("-")) {
+    return none
+  }
+
+  inputs = Numbers.of(words)
+  if not numbers.read_into(edit words, try after) { return none }
+  Case { name: name.trim(), inputs, outputs: words }
+}
+
 const usage = "expected 'NAME: INPUTS -> OUTPUTS'"
 
 fn parse_case(line: Line) -> Case {
-  (name, some(numbers)) = line.text.cut_last(':') else fail line.error(usage)
-  (inputs, some(outputs)) = numbers.cut_text("->") else fail line.error(usage)
+  (name, some(rest)) = line.text.cut_last(':') else fail line.error(usage)
+  (inputs, some(outputs)) = rest.cut_text("->") else fail line.error(usage)
   if name.is_blank() { fail line.error(usage) }
   Case {
     name: name.trim(),
-    inputs: inputs.words().map(word => line.integer(word)),
+    inputs: Numbers.of(inputs.words().map(word => line.integer(word))),
     outputs: outputs.words().map(word => line.integer(word)),
   }
 }

@@ -3,6 +3,7 @@ import random { Rng }
 import ./bytecode { Program }
 import ./cases { Case }
 import ./listing
+import ./numbers { Numbers }
 import ./plain
 
 // Small numbers make mutants agree often. The others lie at the edges of a page, of memory and of a
@@ -103,5 +104,5 @@ pub fn long_program(edit rng: Rng) -> Program {
 
 pub fn unrecorded_case(edit rng: Rng) -> Case {
   inputs = List.filled_by(rng.between(2, 5), _ => number(edit rng))
-  Case { name: "{inputs}", inputs, outputs: [] }
+  Case { name: "{inputs}", inputs: Numbers.of(inputs), outputs: [] }
 }

@@ -61,8 +61,8 @@ pub fn State.step(edit self, instruction: Instruction, case: Case) -> Ending? {
     :load => put(edit @registers, instruction.destination, @words.get(a) else 0)
     :store => put(edit @words, a, b)
     :input => {
-      if @inputs_read == case.inputs.size { return :crashed(:no_input) }
-      put(edit @registers, instruction.destination, case.inputs[@inputs_read])
+      value = case.inputs.get(@inputs_read) else return :crashed(:no_input)
+      put(edit @registers, instruction.destination, value)
       @inputs_read += 1
     }
     :output => {

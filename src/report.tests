@@ -2,6 +2,7 @@ import random
 import ./cases
 import ./generated
 import ./listing
+import ./numbers { Numbers }
 import ./plain_report
 import ./verdicts { Verdict }
 
@@ -23,7 +24,7 @@ test "a mismatch says what disagreed" {
 
 // The verdicts are made up, so that any name can be in any table.
 fn expect_plain_tables(program: Program, names: [Text], choices: [(u8, u8, Ending)]) {
-  tests = names.map(name => Case { name, inputs: [], outputs: [] })
+  tests = names.map(name => Case { name, inputs: Numbers.of([]), outputs: [] })
   var results = analysis.analyze(program, [], 9)
   for id, edit verdict in results.verdicts {
     (class, case, ending) = choices[id % choices.size]
