@@ -65,11 +65,19 @@ pub fn Seeker.try_to_skip(
 // In a loop, several checkpoints may be at one place. The nearest in steps is likeliest to match.
 fn Seeker.find(self, recording: Recording, machine: Machine) -> Stretch? {
   var best: Stretch? = none, least_error = Int.max_value()
-  for at in @target..min(@target + search_width, recording.checkpoints.size) {
+  expected = recording.checkpoint_from(@target, machine.steps - @lead)
+  if recording.checkpoints.get(expected) is some(snapshot)
+      and machine.is_in_place_of(snapshot, recording.words) {
+    return Stretch(expected)
+  }
+
+  for at in max(@target, expected - search_width)..min(
+    expected + search_width,
+    recording.checkpoints.size,
+  ) {
     snapshot = recording.checkpoints[at]
     error = (machine.steps - @lead - snapshot.steps).abs()
     if error < least_error and machine.is_in_place_of(snapshot, recording.words) {
-      if error == 0 { return Stretch(at) }
       (best, least_error) = (Stretch(at), error)
     }
   }
