@@ -269,3 +269,12 @@ test "the mutants of a store split and end as they would have, whether or not it
     "store 15, 1\nstore 16, 1\njump next\nnext: store {location}, {value}\n{read_back}\nhalt"
   )
 }
+
+test "a program with more registers than there are slots gets the same verdicts" (seed: u64) {
+  Example { program, cases, step_limit } = passing_example(seed)
+
+  // The registers leave no slot for a constant.
+  var vast = copy program
+  vast.register_names.grow_to(65_536, "unused")
+  expect analyze(vast, cases, step_limit) == analyze(program, cases, step_limit)
+}

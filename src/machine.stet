@@ -7,6 +7,7 @@ part sprint
 import ./bytecode { Address, Instruction, Operand, Register }
 import ./cases { Case }
 import ./comparisons
+import ./kinds { Kind }
 import ./lineup { RiderSet }
 import ./memory { Location, Memory }
 import ./mutation { Change }

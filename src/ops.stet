@@ -1,65 +1,39 @@
 // The program in the form that Machine.sprint runs. Each core has a copy, and patches it.
 //
 // A *run* is the instructions up to and including the next one that may jump or halt.
-import ./bytecode { Address, Instruction, Opcode, Operand, Register }
+import ./bytecode { Address, Instruction, Opcode, Operand }
 import ./comparisons { Gaps }
+import ./kinds { Kind }
 import ./lineup { RiderSet }
 import ./mutation { Change }
-import ./registers { Banks, Registers, Touch, touch_of }
+import ./registers { Banks, Registers, Slot, Touch, touch_of }
 
-// A sprint stops at `slow`, and leaves the step to its caller. `watch` is any branch that has
-// riders, and only stops a sprint if one of them would go the other way.
-pub type Kind =
-  | slow
-  | nop
-  | set
-  | add
-  | sub
-  | mul
-  | div
-  | rem
-  | min
-  | max
-  | load
-  | store
-  | input
-  | output
-  | beq
-  | bne
-  | blt
-  | ble
-  | watch
-  | jump
-  | call
-  | ret
-
-// Constants have registers of their own here. bgt and bge become blt and ble, by swapping.
+// Constants have slots of their own here. bgt and bge become blt and ble, by swapping.
 pub data Op {
+  plain_kind: Kind = :slow,     // That of the instruction by itself, with no riders.
   kind: Kind = :slow,           // For a fork.
   original_kind: Kind = :slow,  // For the original, whose riders are everywhere.
   taken: Gaps = 0,              // Where a watch jumps,
   alarms: Gaps = 0,             // and where it stops.
-  destination: u32 = 0,         // A register, or an address to jump to.
-  first: Register = 0,
-  second: Register = 0,
-  run_end: Address = 0,  // The last instruction of its run.
+  destination: Slot = 0,
+  first: Slot = 0,
+  second: Slot = 0,
+  target: Address = 0,
   banks: Banks = 0,      // Those that its run writes.
   touch: Touch = 0,      // The registers that its run reads or writes.
   visits: Int = 0,       // How often a sprint has passed a watch.
   ended_after: Int = 0,  // The original's steps when it last ended a run here, or 0 if it hasn't.
 }
 
-// The list ends with an extra slow op. `spare` is a register for a mutant's constant.
-pub type Code { pub ops: List<Op>, spare: Register }
+// The ops end with an extra slow one. `spare` is a slot for a mutant's constant.
+pub type Code { pub ops: List<Op>, spare: Slot? }
 
 pub fn Code.new(code: [Instruction], edit registers: Registers) -> Code {
-  var ops = List.filled(code.size + 1, Op {})
+  var made = Code { ops: List.filled(code.size + 1, Op {}), spare: registers.add_constant(0) }
   for address, instruction in code {
-    Instruction { opcode, destination, first, second, target } = instruction
-    edit op = ops[address]
-    op.decode(opcode, register_for(first, edit registers), register_for(second, edit registers))
-    op.original_kind = op.kind
-    op.destination = destination | target
+    made.ops[address] = decode(instruction, edit registers) else Op { target: instruction.target }
+    made.set_kind(address, made.ops[address].plain_kind)
+    made.set_original_kind(address, made.ops[address].plain_kind)
   }
 
   var start = 0, banks: Banks = 0, touch: Touch = 0
@@ -70,16 +44,43 @@ pub fn Code.new(code: [Instruction], edit registers: Registers) -> Code {
 
     touch |= touched_by(instruction)
     if not ends_run(instruction.opcode) and address + 1 < code.size { continue }
-    for edit op in ops[start..address + 1] {
-      (op.run_end, op.banks, op.touch) = (Address(address), banks, touch)
-    }
 
+    // A machine that runs off the end stops at the extra op, so that belongs to the last run.
+    end = if address + 1 == code.size { code.size + 1 } else { address + 1 }
+    for edit op in made.ops[start..end] { (op.banks, op.touch) = (banks, touch) }
     (start, banks, touch) = (address + 1, 0, 0)
   }
 
-  // A machine that runs off the end stops at the extra op, so that belongs to the last run.
-  if code.size > 0 { ops[code.size].banks = ops[code.size - 1].banks }
-  Code { ops, spare: registers.add_constant(0) }
+  made
+}
+
+// A vast program can run out of slots. An instruction that lacks one is left slow.
+fn decode(instruction: Instruction, edit registers: Registers) -> Op? {
+  Instruction { opcode, destination, first, second, target } = instruction
+  var op = Op { plain_kind: kind_of(opcode), destination: try Slot.of(destination), target }
+  op.set_operands(opcode, try slot_for(first, edit registers), try slot_for(second, edit registers))
+  op
+}
+
+fn slot_for(operand: Operand, edit registers: Registers) -> Slot? {
+  if operand.constant == 0 {
+    Slot.of(operand.register)
+  } else {
+    registers.add_constant(operand.constant)
+  }
+}
+
+// Pairs the op with the next one, and the one before with it, where they make a pair.
+inline fn Code.set_kind(edit self, address: Int, kind: Kind) {
+  @ops[address].kind = kind.before(@ops[address + 1].kind)
+  if address > 0 { @ops[address - 1].kind = @ops[address - 1].kind.before(kind) }
+}
+
+inline fn Code.set_original_kind(edit self, address: Int, kind: Kind) {
+  @ops[address].original_kind = kind.before(@ops[address + 1].original_kind)
+  if address > 0 {
+    @ops[address - 1].original_kind = @ops[address - 1].original_kind.before(kind)
+  }
 }
 
 pub fn ends_run(opcode: Opcode) -> Bool {
@@ -102,10 +103,6 @@ fn touched_by(instruction: Instruction) -> Touch {
   }
 
   touch
-}
-
-fn register_for(operand: Operand, edit registers: Registers) -> Register {
-  if operand.constant == 0 { operand.register } else { registers.add_constant(operand.constant) }
 }
 
 table kind_of(opcode: Opcode) -> Kind {
@@ -134,8 +131,7 @@ table kind_of(opcode: Opcode) -> Kind {
 
 inline fn is_swapped(opcode: Opcode) -> Bool { opcode is :bgt | :bge }
 
-inline fn Op.decode(edit self, opcode: Opcode, first: Register, second: Register) {
-  @kind = kind_of(opcode)
+inline fn Op.set_operands(edit self, opcode: Opcode, first: Slot, second: Slot) {
   (@first, @second) = if is_swapped(opcode) { (second, first) } else { (first, second) }
 }
 
@@ -147,7 +143,7 @@ fn Op.watch(
   changes: [Change],
   riders: RiderSet,
 ) -> Kind {
-  if original.shape != :branch { return :slow }
+  if original.shape != :branch or @plain_kind == :slow { return :slow }
   taken = comparisons.taken_at(leader)
   var rest = riders, alarms: Gaps = 0
   while lineup.pop_lowest(edit rest) is some(rider) {
@@ -173,12 +169,12 @@ pub fn Code.set_riders(
 ) {
   edit op = @ops[address]
   kind = if riders == 0 {
-    kind_of(original)
+    op.plain_kind
   } else {
     op.watch(original, Change { opcode: original }, changes, riders)
   }
 
-  op.original_kind = kind
+  @set_original_kind(address, kind)
 }
 
 // Turns the op, which has to be the original's, into that of a fork's leader.
@@ -192,27 +188,45 @@ pub fn Code.mutate(
   edit registers: Registers,
 ) {
   edit op = @ops[address]
-  if riders != 0 {
-    kind = op.watch(original, leader, changes, riders)
-    op.kind = kind
+  kind: Kind = if riders != 0 {
+    op.watch(original, leader, changes, riders)
   } else if leader.opcode == :nop and ends_run(original) {
-    (op.kind, op.destination) = (:jump, address + 1)  // It still has to end its run.
+    op.target = address + 1
+    :jump  // It still has to end its run.
+  } else if op.plain_kind != :slow and @spare is some(spare) {
+    op.change(original, leader, spare, edit registers)
+    kind_of(leader.opcode)
   } else {
-    var first = op.first, second = op.second
-    if is_swapped(original) != leader.swaps { (first, second) = (second, first) }
-    if leader.first != 0 {
-      registers.set_constant(@spare, registers.get(first) + leader.first)
-      first = @spare
-    } else if leader.second != 0 {
-      registers.set_constant(@spare, registers.get(second) + leader.second)
-      second = @spare
-    }
-
-    op.decode(leader.opcode, first, second)
+    :slow
   }
+
+  @set_kind(address, kind)
 }
 
-pub inline fn Code.unmutate(edit self, address: Address, original: Op) { @ops[address] = original }
+inline fn Op.change(
+  edit self,
+  original: Opcode,
+  change: Change,
+  spare: Slot,
+  edit registers: Registers,
+) {
+  var first = @first, second = @second
+  if is_swapped(original) != change.swaps { (first, second) = (second, first) }
+  if change.first != 0 {
+    registers.set_constant(spare, registers.get(first) + change.first)
+    first = spare
+  } else if change.second != 0 {
+    registers.set_constant(spare, registers.get(second) + change.second)
+    second = spare
+  }
+
+  @set_operands(change.opcode, first, second)
+}
+
+pub inline fn Code.unmutate(edit self, address: Address, original: Op) {
+  @ops[address] = original
+  @set_kind(address, original.plain_kind)
+}
 
 pub inline fn Code.take_visits(edit self, address: Address) -> Int {
   replace(edit @ops[address].visits, 0)

@@ -90,15 +90,18 @@ inline fn Rig.set_riders(edit self, setup: Setup, address: Address, riders: Ride
 }
 
 // `riders` are those of the living that are still on the original's machine in this test.
-data Site { living: RiderSet, riders: RiderSet, is_visited: Bool = false }
+// `run_end` is the last instruction of its run.
+data Site { living: RiderSet, riders: RiderSet, run_end: Address, is_visited: Bool = false }
 
 pub type Recorder { sites: List<Site>, visited: List<Address> = [] }
 
 pub fn Recorder.new(setup: Setup, edit rig: Rig) -> Recorder {
-  var sites = List<Site>()
-  for address in 0..setup.code.size {
+  var sites = List.filled(setup.code.size, Site { living: 0, riders: 0, run_end: 0 })
+  var run_end = setup.code.size - 1
+  for address in reverse 0..setup.code.size {
+    if ops.ends_run(setup.code[address].opcode) { run_end = address }
     living = Lineup.of_first(setup.mutants.at(address).size).members
-    sites.push(Site { living, riders: living })
+    sites[address] = Site { living, riders: living, run_end: Address(run_end) }
     rig.set_riders(setup, Address(address), living)
   }
 
@@ -107,9 +110,10 @@ pub fn Recorder.new(setup: Setup, edit rig: Rig) -> Recorder {
 
 // Leaves these mutants out of later recordings. It's only a saving, as judging skips them anyway.
 pub fn Recorder.retire(edit self, setup: Setup, edit rig: Rig, address: Address, caught: RiderSet) {
-  living = @sites[address].living & ~caught
-  @sites[address] = Site { living, riders: living }
-  rig.set_riders(setup, address, living)
+  edit site = @sites[address]
+  site.living &= ~caught
+  site.riders = site.living
+  rig.set_riders(setup, address, site.living)
 }
 
 // A recording that's still being made.
@@ -127,7 +131,7 @@ pub fn Recorder.record(edit self, setup: Setup, edit rig: Rig, case: Case) -> Re
   rig.machine.restart()
   draft.recording.checkpoints.push(rig.machine.save(edit draft.recording.words))
   ending = @run(setup, edit rig, case, edit draft)
-  note_last_visits(rig.code, edit draft.recording.logs)
+  @note_last_visits(rig.code, edit draft.recording.logs)
   @log_stays(setup, edit rig, edit draft.recording.logs)
   if ending != :passed { fail ending }
 
@@ -154,7 +158,7 @@ fn Recorder.run(edit self, setup: Setup, edit rig: Rig, case: Case, edit draft: 
 
     edit op = rig.code.ops[address]
     ends_new_run =
-      op.run_end == address and replace(edit op.ended_after, rig.machine.steps + 1) == 0
+      site.run_end == address and replace(edit op.ended_after, rig.machine.steps + 1) == 0
     instruction = setup.code[address]
     if rig.machine.step(instruction, case) is some(ending) { return ending }
     if instruction.opcode is :add | :sub
@@ -200,10 +204,10 @@ fn Site.preview(edit self, setup: Setup, edit rig: Rig, edit draft: Draft) {
   draft.recording.logs[group_of(address)].departures.push(departure)
 }
 
-fn note_last_visits(code: Code, edit logs: [GroupLog]) {
+fn Recorder.note_last_visits(self, code: Code, edit logs: [GroupLog]) {
   for edit log in logs {
     for edit departure in log.departures {
-      run_end = code.ops[departure.address].run_end
+      run_end = @sites[departure.address].run_end
       departure.last_visit = code.ops[run_end].ended_after - Int(run_end - departure.address)
     }
   }
@@ -220,7 +224,7 @@ fn Recorder.log_stays(edit self, setup: Setup, edit rig: Rig, edit logs: [GroupL
     }
 
     if riders != living { rig.set_riders(setup, address, living) }
-    @sites[address] = Site { living, riders: living }
+    (@sites[address].riders, @sites[address].is_visited) = (living, false)
   }
 
   @visited.clear()

@@ -16,15 +16,21 @@ pub data Difference { register: Register, amount: Int }
 // Whether it's within half of a word's range. The sum of two such numbers can't overflow.
 pub inline fn is_modest(value: Int) -> Bool { value.checked_add(value) is not none }
 
+// The first 65,536 registers and constants, which a sprint can reach without checking an index.
+pub type Slot = u16
+const slot_count = 1 << 16
+
 pub type Registers {
-  values: List<Int>,
+  values: List<Int>,  // The system doesn't back the slots that are never used.
   bank_size: u32 where it > 0,
+  next_constant: Size,
   pub readonly written: Banks = 0,
-}
+} where values.size >= slot_count
 
 pub fn Registers.new(count: Size) -> Registers {
   bank_size = count / 64 + 1
-  Registers { values: List.filled(64 * bank_size, 0), bank_size: u32(bank_size) }
+  values = List.filled(max(64 * bank_size, slot_count), 0)
+  Registers { values, bank_size: u32(bank_size), next_constant: 64 * bank_size }
 }
 
 pub inline fn Registers.get(self, register: Register) -> Int { @values[register] }
@@ -39,19 +45,19 @@ pub inline fn Registers.set(edit self, register: Register, value: Int) {
 }
 
 // For a sprint, which then has to say which banks it may have written.
-pub inline fn Registers.all(self) -> edit [Int] { @values[..] }
+pub inline fn Registers.slots(self) -> edit [Int] { @values[..slot_count] }
 
 pub inline fn Registers.note_written(edit self, banks: Banks) { @written |= banks }
 
 // Constants come after the banks, so they're never saved or restored.
-pub fn Registers.add_constant(edit self, value: Int) -> Register {
-  @values.push(value)
-  Register(@values.size - 1)
+pub fn Registers.add_constant(edit self, value: Int) -> Slot? {
+  slot = try Slot.of(@next_constant)
+  @values[slot] = value
+  @next_constant += 1
+  slot
 }
 
-pub inline fn Registers.set_constant(edit self, register: Register, value: Int) {
-  @values[register] = value
-}
+pub inline fn Registers.set_constant(edit self, slot: Slot, value: Int) { @values[slot] = value }
 
 // Removes the lowest run of neighboring banks, and returns where its registers start and end.
 inline fn Registers.pop_range(self, edit banks: Banks) -> (Int, Int)? {

@@ -2,8 +2,8 @@
 // ending and first use of a page to Machine.step.
 part of machine
 
-// Runs a fork until it comes to a step that it can't take, or ends a run at or after the deadline.
-// So it may overshoot by the length of a run, but it never passes a watch that late.
+// Runs a fork until it comes to a step that it can't take, or jumps at or after the deadline.
+// So it may overshoot by up to the length of the code, but it never passes a watch that late.
 pub fn Machine.sprint(edit self, edit code: Code, case: Case, deadline: Int) {
   @registers.note_written(@sprint_as(false, edit code.ops, case, deadline) | code.ops[@at].banks)
 }
@@ -24,16 +24,19 @@ inline fn Position.is_new(self, op: Op) -> Bool { @is_original and op.ended_afte
 
 // Returns whether to go on.
 inline fn Position.end_run(edit self, edit op: Op, is_taken: Bool, target: Int) -> Bool {
-  @at += 1
-  steps = @at + @offset
   @seen |= if @is_original { op.touch } else { op.banks }
-  if @is_original { op.ended_after = steps }
-  if is_taken { (@at, @offset) = (target, steps - target) }
-  steps < @deadline
+  @at += 1
+  if @is_original { op.ended_after = @at + @offset }
+  if not is_taken { return true }
+  steps = @at + @offset
+  (@at, @offset) = (target, steps - target)
+  if steps >= @deadline { return false }
+  true
 }
 
 inline fn Position.branch(edit self, edit op: Op, is_taken: Bool) -> Bool {
-  not @is_new(op) and @end_run(edit op, is_taken, op.destination)
+  if @is_new(op) { return false }
+  @end_run(edit op, is_taken, op.target)
 }
 
 inline fn Machine.sprint_as(
@@ -43,92 +46,72 @@ inline fn Machine.sprint_as(
   case: Case,
   deadline: Int,
 ) -> u64 {
-  edit values = @registers.all()
   var now = Position { at: @at, offset: @steps - @at, deadline, is_original }
   loop {
-    edit op = ops[now.at]
-    match if is_original { op.original_kind } else { op.kind } {
-      :slow => break
-      :nop => now.at += 1
-      :set => {
-        values[op.destination] = values[op.first]
-        now.at += 1
-      }
-      :add => {
-        result = values[op.first].checked_add(values[op.second]) else break
-        if is_original and not is_modest(result) { break }
-        values[op.destination] = result
-        now.at += 1
-      }
-      :sub => {
-        result = values[op.first].checked_sub(values[op.second]) else break
-        if is_original and not is_modest(result) { break }
-        values[op.destination] = result
-        now.at += 1
-      }
-      :mul => {
-        values[op.destination] = values[op.first].checked_mul(values[op.second]) else break
-        now.at += 1
-      }
-      :div => {
-        values[op.destination] = values[op.first].checked_div(values[op.second]) else break
-        now.at += 1
-      }
-      :rem => {
-        divisor = values[op.second]
-        if divisor is -1..=0 { break }
-        values[op.destination] = values[op.first] % divisor
-        now.at += 1
-      }
-      :min => {
-        values[op.destination] = min(values[op.first], values[op.second])
-        now.at += 1
-      }
-      :max => {
-        values[op.destination] = max(values[op.first], values[op.second])
-        now.at += 1
-      }
-      :load => {
-        values[op.destination] = @memory.read_again(values[op.first]) else break
-        now.at += 1
-      }
-      :store => {
-        if not @memory.write_again(values[op.first], values[op.second]) { break }
-        now.at += 1
-      }
-      :input => {
-        values[op.destination] = case.inputs.get(@inputs_read) else break
-        @inputs_read += 1
-        now.at += 1
-      }
-      :output => {
-        if case.outputs.get(@outputs_printed) != values[op.first] { break }
-        @outputs_printed += 1
-        now.at += 1
-      }
-      :beq => if not now.branch(edit op, values[op.first] == values[op.second]) { break }
-      :bne => if not now.branch(edit op, values[op.first] != values[op.second]) { break }
-      :blt => if not now.branch(edit op, values[op.first] < values[op.second]) { break }
-      :ble => if not now.branch(edit op, values[op.first] <= values[op.second]) { break }
-      :jump => if not now.branch(edit op, true) { break }
-      :watch => {
-        gap = values[op.first].checked_sub(values[op.second]) else break
-        if now.is_new(op) or now.at + now.offset >= deadline { break }
-        if comparisons.has_gap(op.alarms, gap) { break }
-        op.visits += 1
-        if not now.end_run(edit op, comparisons.has_gap(op.taken, gap), op.destination) { break }
-      }
-      :call => {
-        if now.is_new(op) or @returns.size == max_call_depth { break }
-        @returns.push(Address(now.at + 1))
-        if not now.end_run(edit op, true, op.destination) { break }
-      }
-      :ret => if now.is_new(op) or not now.end_run(edit op, true, @returns.pop() else break) {
-        break
-      }
-    }
+    kind = if is_original { ops[now.at].original_kind } else { ops[now.at].kind }
+    if not kind.each_step(part => now.step(part, edit ops, edit self, case)) { break }
   }
 
   (@at, @steps) = (Address(now.at), now.at + now.offset)
   now.seen
+}
+
+// Takes one step if it can, and returns whether to go on.
+inline fn Position.step(
+  edit self,
+  kind: Kind,
+  edit ops: [Op],
+  edit machine: Machine,
+  case: Case,
+) -> Bool {
+  edit op = ops[@at]
+  edit slots = machine.registers.slots()
+  (a, b) = (slots[op.first], slots[op.second])
+  match kind {
+    :nop => {}
+    :set => slots[op.destination] = a
+    :add => slots[op.destination] = @allowed_sum(a.checked_add(b)) else return false
+    :sub => slots[op.destination] = @allowed_sum(a.checked_sub(b)) else return false
+    :mul => slots[op.destination] = a.checked_mul(b) else return false
+    :div => slots[op.destination] = a.checked_div(b) else return false
+    :rem if b is not -1..=0 => slots[op.destination] = a % b
+    :min => slots[op.destination] = min(a, b)
+    :max => slots[op.destination] = max(a, b)
+    :load => slots[op.destination] = machine.memory.read_again(a) else return false
+    :store => if not machine.memory.write_again(a, b) { return false }
+    :input => {
+      slots[op.destination] = case.inputs.get(machine.inputs_read) else return false
+      machine.inputs_read += 1
+    }
+    :output if case.outputs.get(machine.outputs_printed) == a => machine.outputs_printed += 1
+    :beq => return @branch(edit op, a == b)
+    :bne => return @branch(edit op, a != b)
+    :blt => return @branch(edit op, a < b)
+    :ble => return @branch(edit op, a <= b)
+    :jump => return @branch(edit op, true)
+    :watch => return @watch(edit op, a.checked_sub(b) else return false)
+    :call if not @is_new(op) and machine.returns.size < max_call_depth => {
+      machine.returns.push(Address(@at + 1))
+      return @end_run(edit op, true, op.target)
+    }
+    :ret if not @is_new(op) =>
+      return @end_run(edit op, true, machine.returns.pop() else return false)
+    else => return false
+  }
+
+  @at += 1
+  true
+}
+
+inline fn Position.allowed_sum(self, sum: Int?) -> Int? {
+  if @is_original and not is_modest(try sum) { none } else { sum }
+}
+
+inline fn Position.watch(edit self, edit op: Op, gap: Int) -> Bool {
+  if @is_new(op) or @at + @offset >= @deadline or comparisons.has_gap(op.alarms, gap) {
+    return false
+  }
+
+  op.visits += 1
+  @end_run(edit op, comparisons.has_gap(op.taken, gap), op.target)
 }
