@@ -1,37 +1,51 @@
-type Access = untouched | only_read | written(Int, was_read: Bool)
+// A stretch writes `word` to the words of a page that are in `written`.
+data Access { was_read: Bool, written: Words, word: Int }
 
-const pages: [PageNumber] = [page_count - 1, 0, 1]
-
-test "it finds what a search through the stretches would" (stretches: List<[Access; 3]>) {
-  var history = History.new()
-  for stretch, accesses in stretches {
-    for which, access in accesses {
-      match access {
-        :untouched => {}
-        :only_read => history.add_read(Stretch(stretch), pages[which])
-        :written(word, was_read) =>
-          history.add_write(Stretch(stretch), pages[which], [word; page_words], was_read)
-      }
+fn after(take words: Page, accesses: [Access?]) -> Page {
+  for access in accesses.filter_map(access => access) {
+    for offset in 0..page_words {
+      if (access.written >> offset) & 1 != 0 { words[offset] = access.word }
     }
   }
 
-  history.finish()
-  for which, page in pages {
-    accesses = stretches.map(all => all[which])
-    var word = 0
-    for at in 0..=stretches.size {
-      stretch = Stretch(at)
-      expect history.page_before(page, stretch) == [word; page_words]
-      is_ever_read = accesses[at..].any(access => access is :only_read | :written(_, true))
-      expect history.is_ever_read(page, stretch) == is_ever_read
-      next = accesses[at..].find_where(access => access != :untouched)
-      expect history.next_use(page, stretch)
-        == next.map(ahead => NextUse { stretch: Stretch(at + ahead), is_ever_read })
+  words
+}
 
-      is_written = accesses.get(at) is some(:written(_, _))
-      expect history.writes_between(stretch, stretch + 1).any(write => write.1 == page)
-        == is_written
-      if accesses.get(at) is some(:written(new_word, _)) { word = new_word }
+test "it finds what a search through the stretches would" (
+  pages: [u16; 3],
+  stretches: List<[Access?; 3]>,
+) {
+  var history = History.new()
+  numbers: List<PageNumber> = [pages[0] % 7 + 8, pages[1] % 7, max(pages[2], 16)]
+  by_page = List.filled_by(3, which => stretches.map(all => all[which]))
+  for stretch, accesses in stretches {
+    for which, page in numbers {
+      Access { was_read, written, .. } = accesses[which] else continue
+      history.add_use(
+        page,
+        was_read,
+        written,
+        after([0; page_words], by_page[which][..stretch + 1]),
+      )
+    }
+
+    history.end_stretch()
+  }
+
+  history.finish()
+  for which, page in numbers {
+    accesses = by_page[which]
+    for at in 0..=stretches.size {
+      (first, end) = (Stretch(at), Stretch(min(at + 3, stretches.size)))
+      expect history.page_before(page, first) == after([0; page_words], accesses[..at])
+      next = accesses[at..].find_where(access => access?.was_read == true)
+      expect history.next_read(page, first) == next.map(ahead => Stretch(at + ahead))
+
+      is_written = accesses[first..end].any(access => (access?.written else 0) != 0)
+      expect history.pages_written(first, end).has(u16(page)) == is_written
+      var forked = [-7; page_words]
+      history.replay_writes(page, first, end, edit forked[..])
+      expect forked == after([-7; page_words], accesses[first..end])
     }
   }
 }

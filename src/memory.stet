@@ -1,6 +1,6 @@
 // A machine's memory. It reads the original's pages as they were at some checkpoint, and copies a
 // page when it first uses it. The history is frozen, so nothing that it writes can reach another.
-import ./history { History, NextUse, Page, PageNumber, Stretch, page_count, page_words, word_count }
+import ./history { History, Page, PageNumber, Stretch, Words, page_count, page_words, word_count }
 
 pub type Location = Int where 0 <= it < word_count
 
@@ -14,11 +14,12 @@ pub type Memory {
   // Only the held pages mean anything. The system doesn't back the rest until they're used.
   words: List<Int> = List.filled(word_count, 0),
   marks: List<u8> = List.filled(page_count, 0),
+  written: List<Words> = List.filled(page_count, 0),  // By the original, in this stretch.
   held: List<PageNumber> = [],
   used: List<PageNumber> = [],  // The pages that are marked as read or written.
   history: Frozen<History> = Frozen.of(History.new()),
   pub readonly checkpoint: Stretch = 0,
-} where words.size == word_count and marks.size == page_count
+} where words.size == word_count and marks.size == page_count and written.size == page_count
 
 pub fn Memory.new() -> Memory { Memory {} }
 
@@ -30,7 +31,7 @@ pub fn Memory.inherit(edit self, take history: Frozen<History>) {
 
 // Forgets its own pages, and becomes what the original's memory was at the checkpoint.
 pub inline fn Memory.rewind(edit self, checkpoint: Stretch) {
-  for page in @held { @marks[page] = 0 }
+  for page in @held { (@marks[page], @written[page]) = (0, 0) }
   @held.clear()
   @used.clear()
   @checkpoint = checkpoint
@@ -55,6 +56,7 @@ pub inline fn Memory.write(edit self, location: Location, value: Int) {
 
   @mark(location / page_words, was_written)
   @words[location] = value
+  @note_written(location)
 }
 
 // A read that needs no bookkeeping, since the page is marked as read already.
@@ -64,11 +66,16 @@ pub inline fn Memory.read_again(self, address: Int) -> Int? {
 }
 
 // The same for a write. It returns whether it wrote.
-pub inline fn Memory.write_again(edit self, address: Int, value: Int) -> Bool {
+pub inline fn Memory.write_again(edit self, address: Int, value: Int, is_original: Bool) -> Bool {
   location = Location.of(address) else return false
   if @marks[location / page_words] & was_written == 0 { return false }
   @words[location] = value
+  if is_original { @note_written(location) }
   true
+}
+
+inline fn Memory.note_written(edit self, location: Location) {
+  @written[location / page_words] |= u16(1) << (location % page_words)
 }
 
 inline fn fetch(edit words: [Int], history: History, page: PageNumber, checkpoint: Stretch) {
@@ -86,25 +93,25 @@ fn Memory.mark(edit self, page: PageNumber, use: u8) {
 }
 
 // Records what the original has done to its memory since the last call.
-pub fn Memory.end_stretch(edit self, stretch: Stretch, edit history: History) {
+pub fn Memory.end_stretch(edit self, edit history: History) {
   for page in @used {
-    if @marks[page] & was_written == 0 {
-      history.add_read(stretch, page)
-    } else {
-      is_read = @marks[page] & was_read != 0
-      history.add_write(stretch, page, @words.chunk(page, page_words), is_read)
-    }
-
-    @marks[page] = is_held
+    history.add_use(
+      page,
+      @marks[page] & was_read != 0,
+      @written[page],
+      @words.chunk(page, page_words),
+    )
+    (@marks[page], @written[page]) = (is_held, 0)
   }
 
   @used.clear()
+  history.end_stretch()
 }
 
 // Moves on to a later checkpoint without changing a word. It then holds just the pages that differ
 // from the original's there.
 pub fn Memory.catch_up(edit self, checkpoint: Stretch) {
-  for (_, page) in @history.value.writes_between(@checkpoint, checkpoint) {
+  for page in @history.value.pages_written(@checkpoint, checkpoint) {
     if @marks[page] == 0 {
       fetch(edit @words, @history.value, page, @checkpoint)
       @held.push(page)
@@ -118,30 +125,32 @@ pub fn Memory.catch_up(edit self, checkpoint: Stretch) {
   for page in @held {
     differs = @marks[page] & was_written != 0
       and @words.chunk(page, page_words) != @history.value.page_before(page, checkpoint)
-    if differs { @used.push(page) } else { @marks[page] = 0 }
+    if differs { @used.push(page) } else { (@marks[page], @written[page]) = (0, 0) }
   }
 
   @held.clear()
   @held.extend(@used)
 }
 
-// When the original next uses any of the pages that it holds, and whether it ever reads one.
-pub fn Memory.next_use(self) -> NextUse? {
-  var first: NextUse? = none
+// The first stretch in which the original reads any of the pages that it holds.
+pub fn Memory.next_read(self) -> Stretch? {
+  var first: Stretch? = none
   for page in @held {
-    use = @history.value.next_use(page, @checkpoint) else continue
-    other = first else use
-    first = NextUse {
-      stretch: min(use.stretch, other.stretch),
-      is_ever_read: use.is_ever_read or other.is_ever_read,
-    }
+    stretch = @history.value.next_read(page, @checkpoint) else continue
+    first = min(stretch, first else stretch)
   }
 
   first
 }
 
-// Takes on what the original wrote up to a later checkpoint, which mustn't be past `next_use`.
-pub fn Memory.skip_to(edit self, checkpoint: Stretch) { @checkpoint = checkpoint }
+// Takes on what the original wrote up to a later checkpoint. It has to have just caught up.
+pub fn Memory.skip_to(edit self, checkpoint: Stretch) {
+  for page in @held {
+    @history.value.replay_writes(page, @checkpoint, checkpoint, edit @words.chunk(page, page_words))
+  }
+
+  @checkpoint = checkpoint
+}
 
 // A fork's memory, as the pages that it has written since it left a checkpoint.
 pub type SavedMemory { checkpoint: Stretch, pages: List<(PageNumber, Page)> }

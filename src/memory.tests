@@ -22,7 +22,7 @@ fn record(steps: [Step]) -> (Frozen<History>, List<Map<Int, Int>>) {
   for step in steps {
     match step {
       :checkpoint => {
-        memory.end_stretch(Stretch(models.size - 1), edit history)
+        memory.end_stretch(edit history)
         models.push(model)
       }
       :write(spot, value) => {

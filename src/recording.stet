@@ -244,6 +244,6 @@ fn Draft.offer_checkpoint(edit self, edit machine: Machine) {
 }
 
 inline fn Draft.end_stretch(edit self, edit machine: Machine) {
-  machine.memory.end_stretch(@stretch(), edit @history)
+  machine.memory.end_stretch(edit @history)
   @recording.touches.push(replace(edit @touch, 0))
 }

@@ -2,9 +2,10 @@
 //
 // Suppose that a fork comes to the same place as a checkpoint, after the original's last visit to
 // the mutated instruction. The fork then does just what the original did, until the original
-// touches a register or a page in which the two differ. So it can go straight to the checkpoint
-// before that, taking its differences along. If there's no such touch, it passes as the original
-// did. Nothing here has to guess right: a fork that misses a checkpoint simply runs its steps.
+// touches a register or reads a page in which the two differ. So it can go straight to the
+// checkpoint before that, taking its differences along. If there's no such touch, it passes as the
+// original did. Nothing here has to guess right: a fork that misses a checkpoint simply runs its
+// steps.
 import ./history { Stretch, page_words, word_count }
 import ./machine { Machine }
 import ./recording { Departure, Recording }
@@ -102,9 +103,8 @@ fn first_touch(
   if by_register == here { return here }
 
   machine.memory.catch_up(here)
-  by_memory = machine.memory.next_use() else return by_register
-  if by_register is some(stretch) { return min(stretch, by_memory.stretch) }
-  if by_memory.is_ever_read { by_memory.stretch } else { none }
+  by_memory = machine.memory.next_read() else return by_register
+  min(by_memory, by_register else by_memory)
 }
 
 // Whether the riders left at the last visit to a store, and nothing reads what any of them writes.
@@ -117,6 +117,6 @@ pub inline fn is_dead_store(recording: Recording, departure: Departure) -> Bool 
 
   (below, above) = ((location - 1) / page_words, (location + 1) / page_words)
   history = recording.history.value
-  not history.is_ever_read(below, departure.checkpoint)
-    and not history.is_ever_read(above, departure.checkpoint)
+  history.next_read(below, departure.checkpoint) is none
+    and history.next_read(above, departure.checkpoint) is none
 }

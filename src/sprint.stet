@@ -78,7 +78,7 @@ inline fn Position.step(
     :min => slots[op.destination] = min(a, b)
     :max => slots[op.destination] = max(a, b)
     :load => slots[op.destination] = machine.memory.read_again(a) else return false
-    :store => if not machine.memory.write_again(a, b) { return false }
+    :store => if not machine.memory.write_again(a, b, @is_original) { return false }
     :input => {
       slots[op.destination] = case.inputs.get(machine.inputs_read) else return false
       machine.inputs_read += 1
