@@ -221,7 +221,7 @@ test "a fork that skips steps ends as it would have" {
     ("store 3, 5", "load a, 3\noutput a"),
     ("store 3, 5", "store 4, 1\njump next\nnext: load a, 3\noutput a"),
     ("store 3, 5", "store 3, 1\njump next\nnext: load a, 3\noutput a"),
-    ("store 15, 5\nstore 16, 5", "load a, 16\noutput a"),
+    ("store 31, 5\nstore 32, 5", "load a, 32\noutput a"),
     ("beq 1, 1, past\nnop\nnop\npast: nop", "output 1"),
     ("beq 1, 1, past\ninput a\npast: nop", "input a\noutput a"),
     ("beq 1, 1, past\noutput 1\npast: nop", "output 1"),
@@ -262,11 +262,11 @@ test "a total that's added to itself isn't a running total" {
 }
 
 test "the mutants of a store split and end as they would have, whether or not it's read" {
-  location = each(0, 15, 16, 1_048_575)
+  location = each(0, 31, 32, 1_048_575)
   value = each(0, 1)
-  read_back = each("", "load a, 14\noutput a", "load a, 17\nload b, 16\noutput b")
+  read_back = each("", "load a, 30\noutput a", "load a, 33\nload b, 32\noutput b")
   expect_plain_totals_at_limit(
-    "store 15, 1\nstore 16, 1\njump next\nnext: store {location}, {value}\n{read_back}\nhalt"
+    "store 31, 1\nstore 32, 1\njump next\nnext: store {location}, {value}\n{read_back}\nhalt"
   )
 }
 

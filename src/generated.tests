@@ -62,7 +62,7 @@ pub fn case(edit rng: Rng, program: Program, step_limit: Int) -> Case {
 fn long_line(edit rng: Rng, label: Str) -> Text {
   register = one_of(edit rng, "a b c fee rate")
   value = one_of(edit rng, "a b c fee rate turn 1 2 7")
-  location = one_of(edit rng, "0 7 8 15 16 40 1048575 turn")
+  location = one_of(edit rng, "0 7 8 31 32 70 1048575 turn")
   match rng.below(12) {
     0 => "{one_of(edit rng, "add sub")} {one_of(edit rng, "sum unused")}, sum, {value}"
     1 => "{one_of(edit rng, "add sub")} sum, sum, {value}"

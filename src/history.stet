@@ -3,7 +3,7 @@
 // Checkpoints are numbered in order. *Stretch* n is the steps from checkpoint n to the next.
 
 pub const word_count = 1 << 20
-pub const page_words = 16
+pub const page_words = 32
 pub const page_count = word_count / page_words
 
 pub type PageNumber = Int where 0 <= it < page_count
@@ -11,7 +11,7 @@ pub type Page = [Int; page_words]
 pub type Stretch = u32
 
 // A bit for each word of a page.
-pub type Words = u16
+pub type Words = u32
 
 const never_read = Stretch.max_value()
 

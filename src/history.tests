@@ -16,7 +16,7 @@ test "it finds what a search through the stretches would" (
   stretches: List<[Access?; 3]>,
 ) {
   var history = History.new()
-  numbers: List<PageNumber> = [pages[0] % 7 + 8, pages[1] % 7, max(pages[2], 16)]
+  numbers: List<PageNumber> = [pages[0] % 7 + 8, pages[1] % 7, max(Int(pages[2]) % page_count, 16)]
   by_page = List.filled_by(3, which => stretches.map(all => all[which]))
   for stretch, accesses in stretches {
     for which, page in numbers {

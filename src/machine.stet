@@ -178,17 +178,27 @@ pub fn Machine.step_changed(
   change: Change,
   case: Case,
 ) -> Ending? {
-  if change.opcode == :load and Location.of(@operands(instruction, change).0) is some(location) {
+  values = @values(instruction)
+  if change.opcode == :load and Location.of(operands(values, change).0) is some(location) {
     @memory.note_read(location)
   }
 
-  @apply(@effect_of(instruction, change), case)
+  @apply(@effect_of(instruction, values, change), case)
 }
 
 // Says what an instruction would change, without running it. An instruction that would write what's
 // already there, or jump to where it would go anyway, changes no more than a nop does.
 pub inline fn Machine.preview(self, instruction: Instruction, change: Change) -> Effect {
-  match @effect_of(instruction, change) {
+  @preview_with(instruction, @values(instruction), change)
+}
+
+inline fn Machine.preview_with(
+  self,
+  instruction: Instruction,
+  values: (Int, Int),
+  change: Change,
+) -> Effect {
+  match @effect_of(instruction, values, change) {
     :set(register, value) if @registers.get(register) == value => :proceed
     :store(location, value) if @memory.read(location) == value => :proceed
     :jump(target) if target == Int(@at) + 1 => :proceed
@@ -207,10 +217,11 @@ pub fn Machine.dissent(
   changes: [Change],
   riders: RiderSet,
 ) -> Dissent {
-  wanted = @preview(instruction, leader)
+  values = @values(instruction)
+  wanted = @preview_with(instruction, values, leader)
   var rest = riders, found = Dissent {}
   while lineup.pop_lowest(edit rest) is some(rider) {
-    effect = @preview(instruction, changes[rider])
+    effect = @preview_with(instruction, values, changes[rider])
     if effect == wanted { continue }
     found.riders |= lineup.only(rider)
     if effect is :proceed { found.idle |= lineup.only(rider) }
@@ -223,14 +234,24 @@ pub inline fn Machine.value(self, operand: Operand) -> Int {
   @registers.get(operand.register) | operand.constant
 }
 
-inline fn Machine.operands(self, instruction: Instruction, change: Change) -> (Int, Int) {
-  (a, b) = (@value(instruction.first) + change.first, @value(instruction.second) + change.second)
+inline fn Machine.values(self, instruction: Instruction) -> (Int, Int) {
+  (@value(instruction.first), @value(instruction.second))
+}
+
+// A mutant's operands, given the original's.
+inline fn operands(values: (Int, Int), change: Change) -> (Int, Int) {
+  (a, b) = (values.0 + change.first, values.1 + change.second)
   if change.swaps { (b, a) } else { (a, b) }
 }
 
-inline fn Machine.effect_of(self, instruction: Instruction, change: Change) -> Effect {
+inline fn Machine.effect_of(
+  self,
+  instruction: Instruction,
+  values: (Int, Int),
+  change: Change,
+) -> Effect {
   Instruction { destination, target, .. } = instruction
-  (a, b) = @operands(instruction, change)
+  (a, b) = operands(values, change)
   match change.opcode {
     :nop => :proceed
     :set => :set(destination, a)

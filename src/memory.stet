@@ -75,7 +75,7 @@ pub inline fn Memory.write_again(edit self, address: Int, value: Int, is_origina
 }
 
 inline fn Memory.note_written(edit self, location: Location) {
-  @written[location / page_words] |= u16(1) << (location % page_words)
+  @written[location / page_words] |= u32(1) << (location % page_words)
 }
 
 inline fn fetch(edit words: [Int], history: History, page: PageNumber, checkpoint: Stretch) {

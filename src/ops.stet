@@ -177,6 +177,14 @@ pub fn Code.set_riders(
   @set_original_kind(address, kind)
 }
 
+// Whether it's a watch at which all of the original's riders agree with it just now.
+pub inline fn Code.is_quiet(self, address: Address, registers: Registers) -> Bool {
+  op = @ops[address]
+  op.original_kind == :watch
+    and registers.get(op.first).checked_sub(registers.get(op.second)) is some(gap)
+    and not comparisons.has_gap(op.alarms, gap)
+}
+
 // Turns the op, which has to be the original's, into that of a fork's leader.
 pub fn Code.mutate(
   edit self,

@@ -54,7 +54,7 @@ pub data Recording {
   logs: List<GroupLog> = List.filled(group_count, GroupLog {}),
   checkpoints: List<Snapshot> = [],
   words: List<Int> = [],  // The checkpoints' returns and registers.
-  touches: Touches = Touches.new(),
+  touches: Touches = Touches.of([]),
   history: Frozen<History> = Frozen.of(History.new()),
 }
 
@@ -120,6 +120,7 @@ pub fn Recorder.retire(edit self, setup: Setup, edit rig: Rig, address: Address,
 type Draft {
   recording: Recording = Recording {},
   history: History = History.new(),
+  touches: List<Touch> = [],
   touch: Touch = 0,  // That of the current stretch.
   has_departures: Bool = false,
 }
@@ -137,8 +138,13 @@ pub fn Recorder.record(edit self, setup: Setup, edit rig: Rig, case: Case) -> Re
 
   draft.end_stretch(edit rig.machine)
   draft.history.finish()
-  Draft { recording, history, .. } = take draft
-  Recording { ..recording, steps: rig.machine.steps, history: Frozen.of(history) }
+  Draft { recording, history, touches, .. } = take draft
+  Recording {
+    ..recording,
+    steps: rig.machine.steps,
+    touches: Touches.of(touches),
+    history: Frozen.of(history),
+  }
 }
 
 fn Recorder.run(edit self, setup: Setup, edit rig: Rig, case: Case, edit draft: Draft) -> Ending {
@@ -174,6 +180,7 @@ fn Recorder.run(edit self, setup: Setup, edit rig: Rig, case: Case, edit draft: 
 fn Site.preview(edit self, setup: Setup, edit rig: Rig, edit draft: Draft) {
   (address, steps) = (rig.machine.at, rig.machine.steps)
   rig.code.ops[address].visits += 1
+  if rig.code.is_quiet(address, rig.machine.registers) { return }
   original = setup.code[address]
   changes = setup.mutants.at(address)
   Dissent { riders, idle } =
@@ -245,5 +252,5 @@ fn Draft.offer_checkpoint(edit self, edit machine: Machine) {
 
 inline fn Draft.end_stretch(edit self, edit machine: Machine) {
   machine.memory.end_stretch(edit @history)
-  @recording.touches.push(replace(edit @touch, 0))
+  @touches.push(replace(edit @touch, 0))
 }

@@ -3,28 +3,42 @@
 import ./history { Stretch }
 import ./registers { Touch }
 
-const block_size = 32
+const block_size = 16
 
-// A block has all that its stretches touched, so that a search can pass over them together.
-pub type Touches { stretches: List<Touch> = [], blocks: List<Touch> = [] }
+// The first level has an item for each stretch. Each later one has all that a block of the level
+// below touched, so that a search can pass over the whole block.
+pub type Touches { levels: List<List<Touch>> }
 
-pub fn Touches.new() -> Touches { Touches {} }
+pub fn Touches.of(take stretches: List<Touch>) -> Touches {
+  var levels: List<List<Touch>> = [stretches]
+  while levels.last() is some(top) and top.size > block_size {
+    levels.push(top.chunks(block_size).map(block => joined(block)))
+  }
 
-pub inline fn Touches.push(edit self, touch: Touch) {
-  block = @stretches.size / block_size
-  if block == @blocks.size { @blocks.push(0) }
-  @blocks[block] |= touch
-  @stretches.push(touch)
+  Touches { levels }
+}
+
+fn joined(block: [Touch]) -> Touch {
+  var all: Touch = 0
+  for touch in block { all |= touch }
+  all
 }
 
 // Finds the first stretch that touched any of these registers, from `start` on.
-pub fn Touches.first_from(self, start: Stretch, wanted: Touch) -> Stretch? {
-  if wanted == 0 { return none }
-  for block in Int(start) / block_size..@blocks.size {
-    if @blocks[block] & wanted == 0 { continue }
-    for at in max(block * block_size, start)..min((block + 1) * block_size, @stretches.size) {
-      if @stretches[at] & wanted != 0 { return Stretch(at) }
-    }
+pub inline fn Touches.first_from(self, start: Stretch, wanted: Touch) -> Stretch? {
+  if wanted == 0 { none } else { Stretch(try search(@levels, start, wanted)) }
+}
+
+fn search(levels: [List<Touch>], start: Int, wanted: Touch) -> Int? {
+  if search_block(levels[0], start, wanted) is some(found) { return found }
+  if levels.size == 1 { return none }
+  block = try search(levels[1..], start / block_size + 1, wanted)
+  search_block(levels[0], block * block_size, wanted)
+}
+
+inline fn search_block(level: [Touch], start: Int, wanted: Touch) -> Int? {
+  for at in start..min((start / block_size + 1) * block_size, level.size) {
+    if level[at] & wanted != 0 { return at }
   }
 
   none
