@@ -14,7 +14,8 @@ import ./verdicts { Verdicts }
 pub data OriginalFails { case: Size, ending: Ending }
 
 // Larger batches need fewer jobs, but take more memory and carry more mutants that are already
-// caught. `bytes` is what a batch aims for, and `waiting` is how many may be under way.
+// caught. `bytes` is what a batch aims for, and `waiting` is how many may be under way. Half as
+// many will do if they're far larger than that, since each then keeps the cores busy for longer.
 pub data Pace { bytes: Int = 200_000, waiting: Int = 10 }
 
 // The recordings of some tests in a row. They stop short if the original fails one.
@@ -48,6 +49,7 @@ pub type Agenda {
   case_count: Size,
   next_case: Size = 0,
   batch_size: Size = 1,
+  most_waiting: Int,
   // From the oldest that some group still needs. A batch is none while it's being recorded.
   batches: Deque<Frozen<Batch>?> = Deque(),
   batches_dropped: Size = 0,
@@ -61,7 +63,13 @@ pub type Agenda {
 
 pub fn Agenda.new(setup: Setup, case_count: Size, pace: Pace) -> Agenda {
   turns = List.filled_by(group_count, number => Turn { group: Group.new(setup, number) })
-  Agenda { pace, case_count, turns, verdicts: Verdicts.new(setup.mutants) }
+  Agenda {
+    pace,
+    case_count,
+    most_waiting: pace.waiting.ceil_div(2),
+    turns,
+    verdicts: Verdicts.new(setup.mutants.count()),
+  }
 }
 
 // Call it when no job is under way.
@@ -78,7 +86,7 @@ pub fn Agenda.take_groups(edit self) -> List<Group> {
 pub fn Agenda.next(edit self) -> Job? {
   if @failure is not none { return none }
   if @next_to_judge() is some(task) { return Job { worker: @idle.pop(), task } }
-  if @next_case == @case_count or @batches.size >= @pace.waiting { return none }
+  if @next_case == @case_count or @batches.size >= @most_waiting { return none }
 
   worker = @idle.pop()
   catches = copy @catches[worker?.catches_known else 0..]
@@ -183,6 +191,7 @@ fn Agenda.add_batch(edit self, take batch: Batch) {
   @original_steps += batch.recordings.sum(recording => recording.steps)
   bytes = batch.recordings.sum(recording => recording.bytes())
   @batch_size = (@pace.bytes * batch.recordings.size / bytes).clamp(1, @batch_size + 1)
+  @most_waiting = if bytes > 4 * @pace.bytes { @pace.waiting.ceil_div(2) } else { @pace.waiting }
   at = batch.number - @batches_dropped
   @batches[at] = Frozen.of(batch)
 }

@@ -8,11 +8,11 @@ import ./forks { Work }
 import ./machine { StepLimit }
 import ./mutation { Mutants }
 import ./recording { Setup }
-import ./verdicts { Verdict }
+import ./verdicts { Verdicts }
 
 // `steps_alone` is what it would take to run the original on every test, and each mutant by itself
 // on each test until one caught it.
-pub data Analysis { mutants: Mutants, verdicts: List<Verdict>, work: Work, steps_alone: Int }
+pub data Analysis { mutants: Mutants, verdicts: Verdicts, work: Work, steps_alone: Int }
 
 pub fn analyze(program: Program, cases: [Case], step_limit: StepLimit) -> Analysis {
   mutants = mutation.invent(program.code)
@@ -42,7 +42,7 @@ fn conclude(take agenda: Agenda, setup: Setup) -> Analysis {
   for group in groups { work.add(group.work()) }
   Analysis {
     mutants: setup.mutants,
-    verdicts: (take agenda.verdicts).into_list(),
+    verdicts: take agenda.verdicts,
     work,
     steps_alone: agenda.original_steps + groups.sum(group => group.steps_alone),
   }

@@ -8,6 +8,7 @@ import ./numbers { Numbers }
 import ./plain { State }
 import ./plain_mutation
 import ./plain_sharing { Totals }
+import ./verdicts { Verdict }
 
 fn patched(code: [Instruction], mutant: Mutant) -> List<Instruction> {
   var result = copy code
@@ -86,7 +87,7 @@ test "every verdict is that of running the mutant alone" (seed: u64) {
   analysis = analyze(program, cases, step_limit)
   expect analysis.mutants.list(program.code) == plain_mutation.invent(program.code)
   for id, mutant in analysis.mutants.list(program.code) {
-    expect analysis.verdicts[id] == plain_verdict(program.code, mutant, cases, step_limit)
+    expect analysis.verdicts.get(id) == plain_verdict(program.code, mutant, cases, step_limit)
   }
 }
 
@@ -113,11 +114,20 @@ fn long_example(seed: u64) -> Example {
   }
 }
 
+fn totals(analysis: Analysis) -> Totals {
+  Work { steps, previews, forks } = analysis.work
+  Totals {
+    verdicts: analysis.verdicts.list(),
+    steps_alone: analysis.steps_alone,
+    steps,
+    previews,
+    forks,
+  }
+}
+
 fn expect_plain_totals(example: Example) {
   Example { program, cases, step_limit } = example
-  Analysis { verdicts, work, steps_alone, .. } = analyze(program, cases, step_limit)
-  Work { steps, previews, forks } = work
-  expect Totals { verdicts, steps_alone, steps, previews, forks }
+  expect totals(analyze(program, cases, step_limit))
     == plain_sharing.analyze(program.code, plain_mutation.invent(program.code), cases, step_limit)
 }
 
@@ -150,7 +160,8 @@ fn analyze_shuffled(program: Program, cases: [Case], step_limit: StepLimit, seed
 test "jobs that are under way together may finish in any order" (seed: u64) {
   Example { program, cases, step_limit } = passing_example(seed)
   many = cases.repeat(3)
-  expect analyze_shuffled(program, many, step_limit, seed) == analyze(program, many, step_limit)
+  expect totals(analyze_shuffled(program, many, step_limit, seed))
+    == totals(analyze(program, many, step_limit))
 }
 
 test "the first test that the original fails is named, whichever job finds one first" (seed: u64) {
@@ -166,7 +177,7 @@ test "a test that makes many forks gets the same verdicts" {
   tests = cases.parse("from five: 5 -> 39")
   analysis = analyze(program, tests, 100)
   for id, mutant in analysis.mutants.list(program.code) {
-    expect analysis.verdicts[id] == plain_verdict(program.code, mutant, tests, 100)
+    expect analysis.verdicts.get(id) == plain_verdict(program.code, mutant, tests, 100)
   }
 }
 
@@ -200,7 +211,7 @@ fn verdict_of(wanted: Str, test_cases: Str) -> Verdict {
   id = analysis.mutants.list(program.code)
     .find_where(mutant => { program.show(mutant.address, mutant.instruction) == wanted })
 
-  analysis.verdicts[id else panic("there's no such mutant")]
+  analysis.verdicts.get(id else panic("there's no such mutant"))
 }
 
 test verdict_of {
@@ -276,5 +287,5 @@ test "a program with more registers than there are slots gets the same verdicts"
   // The registers leave no slot for a constant.
   var vast = copy program
   vast.register_names.grow_to(65_536, "unused")
-  expect analyze(vast, cases, step_limit) == analyze(program, cases, step_limit)
+  expect totals(analyze(vast, cases, step_limit)) == totals(analyze(program, cases, step_limit))
 }

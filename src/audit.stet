@@ -26,7 +26,7 @@ pub fn check(program: Program, cases: [Case], step_limit: StepLimit, analysis: A
     .flatten()
 
   for id, run in runs {
-    verdict = analysis.verdicts[id]
+    verdict = analysis.verdicts.get(id)
     agrees = if verdict is :caught(_, _) { run.caught == verdict } else { run.caught is none }
     if not agrees { fail Mismatch.verdict(id) }
   }

@@ -9,17 +9,17 @@ test "a true analysis passes" {
 
 test "a wrong verdict is found" {
   var results = analysis.analyze(echo, echo_cases, 9)
-  expect results.verdicts[0] == :caught(1, :wrong_output(0, 5))
-  expect results.verdicts[3] == :never_reached
+  expect results.verdicts.get(0) == :caught(1, :wrong_output(0, 5))
+  expect results.verdicts.get(3) == :never_reached
 
   wrong: Verdict = each(:caught(0, :wrong_output(0, 5)), :caught(1, :out_of_steps), :never_changed)
-  results.verdicts[0] = wrong
+  results.verdicts.set(0, wrong)
   expect check(echo, echo_cases, 9, results) fails :verdict(0)
 }
 
 test "a survivor that's reported as caught is found" {
   var results = analysis.analyze(echo, echo_cases, 9)
-  results.verdicts[3] = :caught(0, :out_of_steps)
+  results.verdicts.set(3, :caught(0, :out_of_steps))
   expect check(echo, echo_cases, 9, results) fails :verdict(3)
 }
 

@@ -4,6 +4,8 @@ table Spot      | location: Location {
   end_of_page   | page_words - 1
   start_of_page | page_words
   after_gap     | 3 * page_words
+  end_of_near   | near_words - 1
+  start_of_far  | near_words
   last          | word_count - 1
 }
 

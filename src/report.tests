@@ -26,7 +26,7 @@ test "a mismatch says what disagreed" {
 fn expect_plain_tables(program: Program, names: [Text], choices: [(u8, u8, Ending)]) {
   tests = names.map(name => Case { name, inputs: Numbers.of([]), outputs: [] })
   var results = analysis.analyze(program, [], 9)
-  for id, edit verdict in results.verdicts {
+  for id in 0..results.mutants.count() {
     (class, case, ending) = choices[id % choices.size]
     kinds: List<Verdict> = [
       :caught(Int(case) % names.size, ending),
@@ -34,13 +34,13 @@ fn expect_plain_tables(program: Program, names: [Text], choices: [(u8, u8, Endin
       :never_changed,
       :never_reached,
     ]
-    verdict = kinds[class % 4]
+    results.verdicts.set(id, kinds[class % 4])
   }
 
   var text = List<u8>()
   Report { program, cases: tests, analysis: results }.write(false, bytes => text.extend(bytes))
   expect text.utf8_lossy()
-    .starts_with(plain_report.tables(program, tests, results.verdicts) + "Tests ")
+    .starts_with(plain_report.tables(program, tests, results.verdicts.list()) + "Tests ")
 }
 
 test "the tables are the plain ones" (

@@ -92,10 +92,11 @@ inline fn Tables.each_row(self, number: Int, class: Class?, visit: fn(Shared, Ch
   mutants = @analysis.mutants
   var cells = Shared {}
   for address in number * part_size..min((number + 1) * part_size, @program.code.size) {
-    verdicts = @analysis.verdicts[mutants.first_id(address)..]
+    first_id = mutants.first_id(address)
     var is_ready = false
     for rider, change in mutants.at(address) {
-      if class is some(wanted) and class_of(verdicts[rider]) != wanted { continue }
+      verdict = @analysis.verdicts.get(first_id + rider)
+      if class is some(wanted) and class_of(verdict) != wanted { continue }
       if not is_ready {
         (cells.address, cells.opcode) = (Address(address), @program.code[address].opcode.name)
         cells.line.clear()
@@ -105,7 +106,7 @@ inline fn Tables.each_row(self, number: Int, class: Class?, visit: fn(Shared, Ch
         is_ready = true
       }
 
-      visit(cells, change, verdicts[rider])
+      visit(cells, change, verdict)
     }
   }
 }
