@@ -10,20 +10,25 @@ const lines_per_batch = 64
 
 pub fn parse(file: Str) -> List<Case> {
   lines = syntax.meaningful_lines(file)
-  var batches = parallel.map(lines.chunks(lines_per_batch).list(), batch => {
+  batches = lines.chunks(lines_per_batch).list()
+  parsed = parallel.map(batches, batch => {
     var words = List<Int>()
     batch.map(line => parse_quickly(line, edit words))
   })
 
   var cases = List<Case>(), names = Set<Text>()
-  for at, line in lines {
-    case = batches[at / lines_per_batch][at % lines_per_batch].take() else parse_case(line)
-    if names.has(case.name) {
-      fail line.error("there's already a test named '{case.name}'")
-    }
+  cases.reserve_exact(lines.size)
+  for batch in take parsed {
+    for quick in take batch {
+      line = lines[cases.size]
+      case = take quick else parse_case(line)
+      if names.has(case.name) {
+        fail line.error("there's already a test named '{case.name}'")
+      }
 
-    names.add(case.name)
-    cases.push(case)
+      names.add(case.name)
+      cases.push(case)
+    }
   }
 
   cases

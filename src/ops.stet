@@ -30,8 +30,10 @@ pub type Code { pub ops: List<Op>, spare: Slot? }
 
 pub fn Code.new(code: [Instruction], edit registers: Registers) -> Code {
   var made = Code { ops: List.filled(code.size + 1, Op {}), spare: registers.add_constant(0) }
+  var constants = Map<Int, Slot>()
   for address, instruction in code {
-    made.ops[address] = decode(instruction, edit registers) else Op { target: instruction.target }
+    made.ops[address] = decode(instruction, edit registers, edit constants)
+      else Op { target: instruction.target }
     made.set_kind(address, made.ops[address].plain_kind)
     made.set_original_kind(address, made.ops[address].plain_kind)
   }
@@ -55,19 +57,27 @@ pub fn Code.new(code: [Instruction], edit registers: Registers) -> Code {
 }
 
 // A vast program can run out of slots. An instruction that lacks one is left slow.
-fn decode(instruction: Instruction, edit registers: Registers) -> Op? {
+fn decode(
+  instruction: Instruction,
+  edit registers: Registers,
+  edit constants: Map<Int, Slot>,
+) -> Op? {
   Instruction { opcode, destination, first, second, target } = instruction
   var op = Op { plain_kind: kind_of(opcode), destination: try Slot.of(destination), target }
-  op.set_operands(opcode, try slot_for(first, edit registers), try slot_for(second, edit registers))
+  op.set_operands(
+    opcode,
+    try slot_for(first, edit registers, edit constants),
+    try slot_for(second, edit registers, edit constants),
+  )
   op
 }
 
-fn slot_for(operand: Operand, edit registers: Registers) -> Slot? {
-  if operand.constant == 0 {
-    Slot.of(operand.register)
-  } else {
-    registers.add_constant(operand.constant)
-  }
+fn slot_for(operand: Operand, edit registers: Registers, edit constants: Map<Int, Slot>) -> Slot? {
+  if operand.constant == 0 { return Slot.of(operand.register) }
+  if constants.get(operand.constant) is some(known) { return known }
+  slot = try registers.add_constant(operand.constant)
+  constants[operand.constant] = slot
+  slot
 }
 
 // Pairs the op with the next one, and the one before with it, where they make a pair.

@@ -241,7 +241,7 @@ fn Draft.stretch(self) -> Stretch { Stretch(@recording.checkpoints.size - 1) }
 
 // With thousands of registers or nested calls, a checkpoint at every departure would fill the
 // memory. So they may only take this many words, and a fork replays the steps since the last one.
-fn word_budget(steps: Int) -> Int { 16_384 + 16 * steps }
+fn word_budget(steps: Int) -> Int { 16_384 + 8 * steps }
 
 fn Draft.offer_checkpoint(edit self, edit machine: Machine) {
   if @recording.checkpoints[@stretch()].steps == machine.steps { return }
