@@ -289,3 +289,37 @@ test "a program with more registers than there are slots gets the same verdicts"
   vast.register_names.grow_to(65_536, "unused")
   expect totals(analyze(vast, cases, step_limit)) == totals(analyze(program, cases, step_limit))
 }
+
+// A mutant's first step is taken by itself, and its second in a sprint.
+test "a sprint does what a step does at the edges of a word" {
+  opcode = each("add", "sub", "mul", "div", "rem", "min", "max", "blt", "bge", "beq")
+  (a, b) = each(
+    (Int.min_value(), 1),
+    (Int.max_value() - 1, 1),
+    (Int.min_value() + 1, -1),
+    (-7, -2),
+    (-1, Int.max_value()),
+  )
+  line = if opcode.starts_with("b") {
+    "{opcode} a, {b}, next\nadd x, x, 1"
+  } else {
+    "{opcode} x, a, {b}"
+  }
+
+  program = listing.parse(
+    "set a, {a}\nagain: {line}\nnext: set last, x\nadd i, i, 1\nblt i, 2, again\noutput last\nhalt"
+  )
+
+  var case = Case { name: "", inputs: Numbers.of([]), outputs: [] }
+  if plain.record_halting(program.code, edit case, 20) is not none {
+    expect_plain_totals(Example { program, cases: [case], step_limit: 40 })
+  }
+}
+
+test "a fork's calls nest 65,536 deep, and no deeper" {
+  program = listing.parse("again: jump end\ncall again\nend: halt")
+  tests = cases.parse("quiet: ->")
+  expect analyze(program, tests, 2 * 65_537 - 1).verdicts.get(0) == :caught(0, :out_of_steps)
+  expect analyze(program, tests, 2 * 65_537).verdicts.get(0)
+    == :caught(0, :crashed(:calls_too_deep))
+}

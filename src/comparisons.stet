@@ -1,5 +1,6 @@
 // Whether a branch or any of its mutants jumps depends only on the *gap* between its operands: less
 // than -1, -1, 0, 1 or more than 1. So one test of a bit previews all of a branch's riders.
+import ./bytecode { Opcode }
 import ./mutation { Change }
 
 // A bit for each gap, with the lowest gap in the lowest bit.
@@ -28,3 +29,17 @@ pub fn taken_at(change: Change) -> Gaps {
 
 // The same gaps, if the operands are swapped.
 pub fn mirrored(gaps: Gaps) -> Gaps { gaps.reverse_bits() >> 3 }
+
+spec fn jumps(opcode: Opcode, a: i128, b: i128) -> Bool {
+  (a < b and opcode is :jump | :bne | :blt | :ble)
+    or (a == b and opcode is :jump | :beq | :ble | :bge)
+    or (a > b and opcode is :jump | :bne | :bgt | :bge)
+}
+
+// A mutant moves at most one of its operands.
+claim every change: Change, a: Int, b: Int {
+  if (change.first == 0 or change.second == 0) and a.checked_sub(b) is some(gap) {
+    has_gap(taken_at(change), gap)
+      == jumps(change.opcode, i128(a) + change.first, i128(b) + change.second)
+  }
+}

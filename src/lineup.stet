@@ -9,6 +9,8 @@ pub type RiderSet = u16
 
 pub inline fn only(rider: Rider) -> RiderSet { u16(1) << rider }
 
+pub inline fn has(set: RiderSet, rider: Int) -> Bool { 0 <= rider < 16 and (set >> rider) & 1 != 0 }
+
 // Returns the set's lowest rider, and removes it.
 pub inline fn pop_lowest(edit set: RiderSet) -> Rider? {
   if set == 0 { return none }

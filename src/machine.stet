@@ -217,6 +217,13 @@ pub fn Machine.dissent(
   changes: [Change],
   riders: RiderSet,
 ) -> Dissent {
+  // Every rider that stays agrees with the leader, and every one that leaves doesn't.
+  tested claim every rider in 0..changes.size {
+    lineup.has(result.riders, rider)
+      == (lineup.has(riders, rider)
+        and @preview(instruction, changes[rider]) != @preview(instruction, leader))
+  }
+
   values = @values(instruction)
   wanted = @preview_with(instruction, values, leader)
   var rest = riders, found = Dissent {}
@@ -321,29 +328,4 @@ inline fn Machine.apply(edit self, effect: Effect, case: Case) -> Ending? {
   }
 
   none
-}
-
-// All that can affect the rest of a run. It leaves out only which pages and banks are marked.
-pub spec fn same_state(a: Machine, b: Machine) -> Bool {
-  identical(a, Machine { ..b, registers: a.registers, memory: a.memory })
-    and registers.same_values(a.registers, b.registers)
-    and every location: Location { a.memory.read(location) == b.memory.read(location) }
-}
-
-// Why a mutant may ride on another's machine: if two instructions have the same preview, running
-// either one ends the test in the same way, or leaves the same state. Nothing calls this.
-pub fn same_preview_same_step(
-  machine: Machine,
-  instruction: Instruction,
-  leader: Change,
-  rider: Change,
-  case: Case,
-) -> ProofOnly<Bool> {
-  require machine.preview(instruction, leader) == machine.preview(instruction, rider)
-  tested claim result
-
-  var led = copy machine, alone = copy machine
-  same_ending =
-    led.step_changed(instruction, leader, case) == alone.step_changed(instruction, rider, case)
-  proof_only(same_ending and same_state(led, alone))
 }

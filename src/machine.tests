@@ -1,7 +1,7 @@
 import random
 import ./generated
 import ./listing
-import ./plain
+import ./plain { State }
 
 const nowhere = Address.max_value()
 
@@ -84,4 +84,55 @@ test "a run ends as the plain machine's does, after as many steps" (seed: u64) {
   var machine = Machine.new(program.register_names.size)
   expect machine.run_to(nowhere, program.code, case, step_limit) == ending
   expect machine.steps == history.size
+}
+
+fn after_step(
+  take machine: Machine,
+  instruction: Instruction,
+  change: Change,
+  case: Case,
+) -> (Ending?, List<Int>) {
+  location = machine.value(instruction.first)
+  ending = machine.step_changed(instruction, change, case)
+  var state: List<Int> = [machine.at, machine.steps, machine.inputs_read, machine.outputs_printed]
+  for address in machine.returns { state.push(address) }
+  for register in 0..8 { state.push(machine.registers.get(Register(register))) }
+  for nudge in -1..=1 {
+    if location.checked_add(nudge) is some(near) and Location.of(near) is some(word) {
+      state.push(machine.memory.read(word))
+    }
+  }
+
+  (ending, state)
+}
+
+// Why a mutant may ride on another's machine, and why one that leaves has to.
+test "two instructions have the same preview just when they have the same result" (seed: u64) {
+  var rng = random.new(seed)
+  program = generated.program(edit rng)
+  case = generated.case(edit rng, program, 20)
+  var machine = Machine.new(program.register_names.size), state = State {}
+  for _ in 0..rng.below(20) {
+    next = program.code.get(state.at) else return
+    if state.step(next, case) is not none { return }
+    expect machine.step(next, case) is none
+  }
+
+  instruction = program.code.get(state.at) else return
+  changes = [Change.unchanged(instruction)] + mutation.invent([instruction]).at(0)
+  results = changes.map(change => after_step(machine, instruction, change, case))
+  plain_results = changes.map(change => {
+    var alone = copy state
+    alone.ending = alone.step(change.apply(instruction), case)
+    alone
+  })
+
+  for leader in 0..changes.size {
+    for rider in 0..leader {
+      agree = machine.preview(instruction, changes[leader])
+        == machine.preview(instruction, changes[rider])
+      expect agree == (results[leader] == results[rider])
+      expect agree == (plain_results[leader] == plain_results[rider])
+    }
+  }
 }

@@ -69,7 +69,7 @@ pub inline fn Memory.note_read(edit self, location: Location) {
 
 pub inline fn Memory.write(edit self, location: Location, value: Int) {
   // A write changes its own word and no other.
-  tested claim @read(location) == value
+  claim @read(location) == value
   tested claim every other: Location {
     if other != location { @read(other) == (old self).read(other) }
   }

@@ -130,5 +130,3 @@ fn add_difference(
   differences.push(Difference { register: Register(register), amount })
   true
 }
-
-pub spec fn same_values(a: Registers, b: Registers) -> Bool { a.values == b.values }
