@@ -23,6 +23,14 @@ def many_rules(name, rule_count, case_count, *options):
     highest = max(int(case.split()[2]) for case in cases)
     unreached = sum(int(line.split(",")[1]) > highest for line in code if line.startswith("blt"))
     assert totals["Survived, never reached"] == 29 * unreached, totals
+    return totals
+
+
+def expect_counts(totals, *counts):
+    """The counts are those of the plain design, in which every fork ran all of its steps."""
+    titles = ["Caught", "Survived, changed a value unnoticed", "Survived, never changed a value"]
+    titles += ["Steps if each mutant ran alone", "Steps run", "Previews of a mutant's instruction"]
+    assert tuple(totals[title] for title in titles + ["Machines split off"]) == counts, totals
 
 
 def full_memory():
@@ -42,6 +50,9 @@ def full_memory():
 
 if __name__ == "__main__":
     many_rules("verified", 200, 50, "--verify")
-    many_rules("rules", 2_000, 100)
+    totals = many_rules("rules", 5_000, 100)
+    expect_counts(totals, 128_355, 18_287, 28_484, 95_528_207_209, 9_182_528_815, 5_073_695, 1_034_959)
+    totals = run("products", *loads.bank(40, 5_000))
+    expect_counts(totals, 46_450, 1_256, 3_787, 649_068_090_586, 2_018_555_312, 36_700_376, 186_904)
     run("bank", *loads.bank(2, 24, own_registers=True), "--verify")
     full_memory()
