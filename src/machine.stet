@@ -172,7 +172,7 @@ pub inline fn Machine.step(edit self, instruction: Instruction, case: Case) -> E
   @step_changed(instruction, Change.unchanged(instruction), case)
 }
 
-pub fn Machine.step_changed(
+pub inline fn Machine.step_changed(
   edit self,
   instruction: Instruction,
   change: Change,

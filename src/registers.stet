@@ -21,22 +21,22 @@ pub type Slot = u16
 const slot_count = 1 << 16
 
 pub type Registers {
-  values: List<Int>,  // The system doesn't back the slots that are never used.
-  bank_size: u32 where it > 0,
+  values: List<Int>,                   // The system doesn't back the slots that are never used.
+  bank_bits: Int where 0 <= it <= 26,  // A bank has 1 << bank_bits registers.
   next_constant: Size,
   pub readonly written: Banks = 0,
 } where values.size >= slot_count
 
 pub fn Registers.new(count: Size) -> Registers {
-  bank_size = count / 64 + 1
-  values = List.filled(max(64 * bank_size, slot_count), 0)
-  Registers { values, bank_size: u32(bank_size), next_constant: 64 * bank_size }
+  bank_bits = (max(count - 1, 0) / 64).bit_width()
+  values = List.filled(max(64 << bank_bits, slot_count), 0)
+  Registers { values, bank_bits, next_constant: 64 << bank_bits }
 }
 
 pub inline fn Registers.get(self, register: Register) -> Int { @values[register] }
 
 pub inline fn Registers.bank_of(self, register: Register) -> Banks {
-  u64(1) << (register / @bank_size)
+  u64(1) << (register >> @bank_bits)
 }
 
 pub inline fn Registers.set(edit self, register: Register, value: Int) {
@@ -65,10 +65,10 @@ inline fn Registers.pop_range(self, edit banks: Banks) -> (Int, Int)? {
   first = Int(banks.trailing_zeros())
   carried = banks +% (banks & (0 -% banks))  // The carry clears the run, and sets the bit above.
   banks &= carried
-  (first * @bank_size, Int(carried.trailing_zeros()) * @bank_size)
+  (first << @bank_bits, Int(carried.trailing_zeros()) << @bank_bits)
 }
 
-pub fn Registers.saved_size(self) -> Int { Int(@written.count_ones()) * @bank_size }
+pub fn Registers.saved_size(self) -> Int { Int(@written.count_ones()) << @bank_bits }
 
 pub inline fn Registers.save(self, edit saved: List<Int>) {
   var banks = @written
