@@ -8,6 +8,8 @@
   tests don't run that mutant.
 - **Saved compared with what?** With running the original on every test, and each mutant alone from
   the start of each test, until one catches it.
+- **Do the steps that a fork skips count as run?** Here they do, so the report gives what sharing
+  alone saves, and doesn't depend on the shortcuts or the number of cores.
 
 ## Rules that must always hold
 1. Every verdict is the one that I'd get by running that mutant alone, under the same step limit.
@@ -16,7 +18,8 @@
    test noticed.
 4. Each test runs once. A mutant splits off only when it computes something different, and mutants
    that agree stay together.
-5. The steps that the report says were saved really were saved.
+5. The steps that the report says were saved really were saved. Making a fork's starting state
+   isn't counted as steps, even where it's rebuilt by replaying from a checkpoint, to save memory.
 6. No mutant gets a verdict from a test that my unchanged program fails.
 
 ## Other rules
@@ -26,8 +29,9 @@
 - A mutant changes a value when it leaves a register, a word of memory, the next instruction, the
   calls, the input or the output different from the original's, or crashes. Writing what's already
   there, or jumping to the next instruction, is no change.
-- Machines that have split never join again, even if their states come to agree.
-- Previews aren't counted as steps, so the report gives their number beside the saving.
+- Machines that have split are counted apart to the end, even if their states come to agree.
+- Previews aren't counted as steps, so the report gives their number beside the saving. That's one
+  for each rider at each visit to its instruction, however the program works them out.
 - Percentages round down.
 - A listing that reads a register which no instruction writes is refused, and so are two tests with
   one name. A test may leave inputs unread, and can't expect a crash.

@@ -4,7 +4,8 @@ Would your tests notice a wrong comparison or an off-by-one constant? This comma
 small faults, called mutants, in a bytecode program, and reports which test catches each one.
 
 It runs each test once for all the mutants. A copy-on-write machine splits off only where a mutant
-computes something different, and mutants that agree stay on one machine.
+computes something different, and mutants that agree stay on one machine. A machine that has split
+off also skips any stretch in which it would only repeat the original.
 
     stet build -o tmp/mutants
     tmp/mutants samples/fee.asm samples/fee.cases
@@ -35,6 +36,9 @@ The first run prints this, with most of the rows left out here:
 A mutant that was never reached needs a test that runs its line. One that never changed a value
 usually needs a test at a boundary, and one that went unnoticed needs a test whose output depends on
 the value. Some survivors do just what the original does, and no test can catch those.
+
+"Steps run" counts every step of each machine from where it split off, including those that it
+skipped. So the real saving is usually larger than the report says.
 
 | Option | |
 |-|-|
@@ -72,23 +76,36 @@ instruction.
 
 ## What's proved, and what's tested
 Proved:
-- A write changes its own word of memory and no other. A fork starts in its parent's state, and
-  forking leaves that state as it was. (Each machine is a separate value, so the language itself
-  keeps a write to one from reaching another.)
-- Two instructions with the same preview, which is what the machine expects them to do, really have
-  the same result. So a mutant that shares one step gets what it would have got alone.
-- At a split, the mutants that stay have the same preview as the machine's own code, those that leave
-  have another, and none is lost or doubled.
+- After a machine's ordinary write, that word of its memory has the value written. The fast loop
+  writes by a path of its own, which is only tested.
+- The table that previews a mutant of a branch says that it jumps just when its comparison holds.
+  Combining those tables for a branch's riders, and using them in the fast loop, is only tested.
+
+The language itself keeps a machine from changing the recording of the original's run, which is all
+that machines share.
 
 Only tested:
-- That whole runs give each mutant the verdict that it gets alone, that survivors are in the right
-  class, and that no step or fork is needless. Random programs are compared with a separate, plain
-  machine that runs every mutant by itself, and the counts of steps and forks have to match exactly.
+- That a write changes no other word, and that a fork starts in its parent's state, with nothing
+  left over from the last machine that ran on its core.
+- That two instructions have the same preview, which is what the machine expects them to do, just
+  when they have the same result. At a split, the mutants that leave are those whose preview differs
+  from the machine's own code, and none is lost or doubled.
+- That whole runs give each mutant the verdict that it gets alone, whatever steps it skips, that
+  survivors are in the right class, and that no counted step or fork is needless. Random programs
+  are compared with a separate, plain machine, which runs every mutant by itself and also shares
+  runs with no shortcuts. Every count has to match exactly.
+- That the report is the same in whatever order the cores finish their work.
 - What each instruction does, which mutants are invented, reading the files, and the report.
 
 Checked on every run: the unchanged program passes every test.
 
 ## Speed
-On four cores, the 1,308 mutants of the statement sample take a few hundredths of a second. A
-generated program with 76,003 mutants and 100 tests takes 2.5 s and 36 MB, where running each mutant
-alone takes about 24 s. One with 380,003 mutants takes a minute and 145 MB.
+These are for the full report, on four cores. `slow/timings.py` generates the loads and times them.
+
+| Load | Mutants | Tests | Time | Memory |
+|-|-|-|-|-|
+| A bank's listing, with 40 routines like the statement sample | 52,685 | 5,000 | 0.4 s | 29 MB |
+| A chain of 5,000 fee rules | 190,003 | 100 | 0.14 s | 47 MB |
+
+A mutant that loops forever still runs for its whole step limit. `--verify` takes no shortcuts, so
+it's far too slow for loads of this size.
