@@ -44,7 +44,7 @@ skipped. So the real saving is usually larger than the report says.
 |-|-|
 | `--steps N` | The most steps that the program or a mutant may take in one test. The default is 100,000. |
 | `--survivors` | Leaves out the list of mutants that were caught. |
-| `--verify` | Also runs each mutant alone, and checks which test catches it, how, and the steps that takes. |
+| `--verify` | Also runs each mutant alone, on a separate, simple machine. It checks which test catches it and how, each survivor's class, and the steps that running alone takes. |
 
 The exit code is 0 with a report, even if mutants survive. It's 1 if the unchanged program fails a
 test, 2 for bad input, 3 if the report couldn't be written, and 4 if `--verify` disagrees.

@@ -1,5 +1,6 @@
 import random
 import ./agenda { Job, OriginalFails }
+import ./audit
 import ./bytecode { Instruction }
 import ./generated
 import ./listing
@@ -127,8 +128,10 @@ fn totals(analysis: Analysis) -> Totals {
 
 fn expect_plain_totals(example: Example) {
   Example { program, cases, step_limit } = example
-  expect totals(analyze(program, cases, step_limit))
+  analysis = analyze(program, cases, step_limit)
+  expect totals(analysis)
     == plain_sharing.analyze(program.code, plain_mutation.invent(program.code), cases, step_limit)
+  expect audit.check(program, cases, step_limit, analysis) succeeds
 }
 
 test "every verdict and count is that of sharing the plain way" (seed: u64) {

@@ -1,72 +1,90 @@
 // Checks an analysis the slow way, by running each mutant alone from the start of each test.
 import parallel
 import ./analysis { Analysis }
-import ./bytecode { Instruction, Program }
+import ./bytecode { Program }
 import ./cases { Case }
-import ./machine { Ending, Machine, StepLimit }
-import ./verdicts { Verdict }
+import ./machine { Ending, StepLimit }
 import ./mutation { Mutant, MutantId }
+import ./solo { Solo }
+import ./verdicts { Verdict }
 
-pub type Mismatch = verdict(MutantId) | steps_alone(Int)
+pub type Mismatch = original_fails(case: Size) | verdict(MutantId) | steps_alone(Int)
 
-data SoloRun { caught: Verdict?, steps: Int }
+data Judged { verdict: Verdict = :never_reached, steps: Int = 0 }
 
-// A machine is costly to make, so each runs this many mutants, one after another.
-const batch_size = 64
-
-// It checks which test catches each mutant and how, but not the classes of the survivors.
+// It checks every part of each verdict, and the steps that running alone takes.
 pub fn check(program: Program, cases: [Case], step_limit: StepLimit, analysis: Analysis) {
-  mutants = analysis.mutants.list(program.code)
-  batches = mutants.chunks(batch_size).list()
-  runs = parallel
-    .map(batches, batch => {
-      var machine = Machine.new(program.register_names.size)
-      batch.map(mutant => run_alone(edit machine, program.code, mutant, cases, step_limit))
-    })
-    .flatten()
+  var steps = 0
+  for index, case in cases {
+    var machine = Solo.new(program.register_names.size)
+    if machine.run_to(none, program.code, case, step_limit) != :passed {
+      fail Mismatch.original_fails(index)
+    }
 
-  for id, run in runs {
-    verdict = analysis.verdicts.get(id)
-    agrees = if verdict is :caught(_, _) { run.caught == verdict } else { run.caught is none }
-    if not agrees { fail Mismatch.verdict(id) }
+    steps += machine.steps
   }
 
-  var machine = Machine.new(program.register_names.size)
-  steps = run_alone(edit machine, program.code, none, cases, step_limit).steps
-    + runs.sum(run => run.steps)
+  mutants = analysis.mutants.list(program.code)
+  for id, judged in parallel.map(mutants, mutant => judge(program, mutant, cases, step_limit)) {
+    if judged.verdict != analysis.verdicts.get(id) { fail Mismatch.verdict(id) }
+    steps += judged.steps
+  }
+
   if steps != analysis.steps_alone { fail Mismatch.steps_alone(steps) }
 }
 
-// With no mutant, it runs the original.
-fn run_alone(
-  edit machine: Machine,
-  code: [Instruction],
-  mutant: Mutant?,
-  cases: [Case],
-  step_limit: StepLimit,
-) -> SoloRun {
-  var steps = 0
+fn judge(program: Program, mutant: Mutant, cases: [Case], step_limit: StepLimit) -> Judged {
+  var judged = Judged {}
   for index, case in cases {
-    machine.restart()
-    ending = finish(edit machine, code, mutant, case, step_limit)
-    steps += machine.steps
-    if ending != :passed { return SoloRun { caught: :caught(index, ending), steps } }
+    var run = Run { program, mutant, case, step_limit }
+    var machine = Solo.new(program.register_names.size)
+    ending = run.finish(edit machine, has_changed: judged.verdict is :unnoticed(_))
+    judged.steps += machine.steps
+    if ending != :passed { return Judged { ..judged, verdict: :caught(index, ending) } }
+    if run.changed_a_value {
+      judged.verdict = :unnoticed(index)
+    } else if run.was_reached and judged.verdict == :never_reached {
+      judged.verdict = :never_changed
+    }
   }
 
-  SoloRun { caught: none, steps }
+  judged
 }
 
-fn finish(
-  edit machine: Machine,
-  code: [Instruction],
-  mutant: Mutant?,
-  case: Case,
+// One mutant on one test.
+type Run {
+  program: read Program,
+  mutant: read Mutant,
+  case: read Case,
   step_limit: StepLimit,
-) -> Ending {
-  stop = mutant?.address else 0
+  was_reached: Bool = false,
+  changed_a_value: Bool = false,
+}
+
+// It doesn't look for a change if an earlier test has seen one.
+fn Run.finish(edit self, edit machine: Solo, has_changed: Bool) -> Ending {
+  if @run_to_mutant(edit machine) is some(ending) { return ending }
+  @was_reached = true
+  if not has_changed and @run_beside_original(edit machine) is some(ending) { return ending }
   loop {
-    if machine.run_to(stop, code, case, step_limit) is some(ending) { return ending }
-    instruction = mutant?.instruction else code[stop]
-    if machine.step(instruction, case) is some(ending) { return ending }
+    if @run_to_mutant(edit machine) is some(ending) { return ending }
+    if machine.step(@mutant.instruction, @case) is some(ending) { return ending }
   }
+}
+
+// Runs until the test ends, or returns none as soon as the mutant has changed a value.
+fn Run.run_beside_original(edit self, edit machine: Solo) -> Ending? {
+  var twin = copy machine
+  original = @program.code[@mutant.address]
+  loop {
+    (ending, differs) = machine.step_beside(@mutant.instruction, edit twin, original, @case)
+    @changed_a_value = differs
+    if differs or ending is not none { return ending }
+    if @run_to_mutant(edit machine) is some(last) { return last }
+    _ = @run_to_mutant(edit twin)
+  }
+}
+
+fn Run.run_to_mutant(self, edit machine: Solo) -> Ending? {
+  machine.run_to(Int(@mutant.address), @program.code, @case, @step_limit)
 }

@@ -152,21 +152,6 @@ pub inline fn Machine.obstacle(self, code: [Instruction], step_limit: StepLimit)
   none
 }
 
-// Runs until the test ends, or returns none when it's about to run the instruction at `stop`.
-pub fn Machine.run_to(
-  edit self,
-  stop: Address,
-  code: [Instruction],
-  case: Case,
-  step_limit: StepLimit,
-) -> Ending? {
-  loop {
-    if @obstacle(code, step_limit) is some(ending) { return ending }
-    if @at == stop { return none }
-    if @step(code[@at], case) is some(ending) { return ending }
-  }
-}
-
 // Runs an instruction as if it were the one at the machine's address.
 pub inline fn Machine.step(edit self, instruction: Instruction, case: Case) -> Ending? {
   @step_changed(instruction, Change.unchanged(instruction), case)

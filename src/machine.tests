@@ -3,12 +3,16 @@ import ./generated
 import ./listing
 import ./plain { State }
 
-const nowhere = Address.max_value()
+fn Machine.finish(edit self, code: [Instruction], case: Case, step_limit: StepLimit) -> Ending {
+  loop {
+    if (@obstacle(code, step_limit) else @step(code[@at], case)) is some(ending) { return ending }
+  }
+}
 
 fn ending_of(text: Str, test_case: Str, step_limit: StepLimit = 100) -> Ending? {
   program = listing.parse(text.replace(";", "\n"))
   var machine = Machine.new(program.register_names.size)
-  machine.run_to(nowhere, program.code, cases.parse("case: {test_case}")[0], step_limit)
+  machine.finish(program.code, cases.parse("case: {test_case}")[0], step_limit)
 }
 
 fn calculate(opcode: Str, a: Int, b: Int) -> Text {
@@ -82,7 +86,7 @@ test "a run ends as the plain machine's does, after as many steps" (seed: u64) {
   (history, ending) = plain.run(program.code, case, step_limit)
 
   var machine = Machine.new(program.register_names.size)
-  expect machine.run_to(nowhere, program.code, case, step_limit) == ending
+  expect machine.finish(program.code, case, step_limit) == ending
   expect machine.steps == history.size
 }
 

@@ -27,6 +27,8 @@ pub fn describe(ending: Ending) -> Text {
 
 pub fn Report.describe_mismatch(self, mismatch: Mismatch) -> Text {
   match mismatch {
+    :original_fails(case) =>
+      "the unchanged program fails the test '{@cases[case].name}' when it runs alone"
     :verdict(id) => {
       Mutant { address, instruction } = @analysis.mutants.list(@program.code)[id]
       "the mutant '{@program.show(address, instruction)}' on line "
