@@ -1,4 +1,5 @@
 """Generates large programs and their cases, each as a list of lines."""
+import itertools
 import multiprocessing
 import operator
 import pathlib
@@ -11,6 +12,10 @@ STATEMENT = pathlib.Path(__file__).parent.parent / "samples" / "statement.asm"
 def save(name, code, cases):
     for suffix, lines in [("asm", code), ("cases", cases)]:
         pathlib.Path(f"{name}.{suffix}").write_text("\n".join(lines) + "\n")
+
+
+def words(numbers):
+    return " ".join(map(str, numbers))
 
 
 def chain(rule_count, case_count):
@@ -44,7 +49,6 @@ def bank(product_count, case_count, own_registers=False):
     months = [month(n, n % product_count) for n in range(case_count)]
     with multiprocessing.Pool() as pool:
         outputs = pool.map(Interpreter(code).run, months)
-    words = lambda numbers: " ".join(map(str, numbers))
     return code, [f"account {n}: {words(months[n])} -> {words(outputs[n])}" for n in range(case_count)]
 
 
@@ -103,7 +107,7 @@ class Interpreter:
     def run(self, inputs):
         values, memory, returns, outputs, at = dict(self.start), {}, [], [], 0
         inputs = iter(inputs)
-        while True:
+        for steps in itertools.count(1):
             opcode, x, y, z = self.code[at]
             at += 1
             if opcode in ARITHMETIC:
@@ -124,4 +128,5 @@ class Interpreter:
             elif opcode == "output":
                 outputs.append(values[x])
             elif opcode == "halt":
+                self.steps = steps
                 return outputs
