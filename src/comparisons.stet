@@ -43,3 +43,9 @@ claim every change: Change, a: Int, b: Int {
       == jumps(change.opcode, i128(a) + change.first, i128(b) + change.second)
   }
 }
+
+claim every gaps: Gaps, a: Int, b: Int {
+  if a.checked_sub(b) is some(gap) and b.checked_sub(a) is some(opposite) {
+    has_gap(mirrored(gaps), opposite) == has_gap(gaps, gap)
+  }
+}

@@ -19,6 +19,33 @@ pub inline fn Change.unchanged(original: Instruction) -> Change {
   Change { opcode: original.opcode }
 }
 
+// Whether it leaves the instruction as it is, or makes one small fault in it.
+pub spec fn Change.suits(self, original: Instruction) -> Bool {
+  shape = original.opcode.shape
+  if @opcode != original.opcode {
+    return @first == 0
+      and @second == 0
+      and not @swaps
+      and (@opcode == :nop
+        or (shape == :branch and @opcode == :jump)
+        or (shape is :arithmetic | :branch and @opcode.shape == shape))
+  }
+
+  if @swaps { return @first == 0 and @second == 0 and @opcode is :sub | :div | :rem }
+  (@first == 0 or @second == 0)
+    and can_nudge(original.first, @first)
+    and can_nudge(original.second, @second)
+}
+
+spec fn can_nudge(operand: Operand, nudge: Nudge) -> Bool {
+  nudge == 0
+    or (operand.is_constant() and Int.min_value() <= operand.constant + nudge <= Int.max_value())
+}
+
+pub spec fn all_suit(changes: [Change], original: Instruction) -> Bool {
+  every change in changes { change.suits(original) }
+}
+
 pub fn Change.apply(self, original: Instruction) -> Instruction {
   if @opcode == :nop { return Instruction { opcode: :nop } }
   if @opcode == :jump {
@@ -45,11 +72,23 @@ fn nudged(operand: Operand, nudge: Nudge) -> Operand {
 // `starts` has the id of each address's first mutant, and then the number of mutants.
 pub type Mutants { changes: List<Change>, starts: List<MutantId> }
 
+pub spec fn Mutants.suit(self, code: [Instruction]) -> Bool {
+  @starts.size == code.size + 1
+    and every address, original in code {
+      @starts[address] <= @starts[address + 1] <= @changes.size
+        and every id in @starts[address]..@starts[address + 1] { @changes[id].suits(original) }
+    }
+}
+
 pub fn Mutants.count(self) -> Size { @changes.size }
 
 pub inline fn Mutants.first_id(self, address: Int) -> MutantId { @starts[address] }
 
 pub inline fn Mutants.at(self, address: Int) -> [Change] {
+  claim every code: List<Instruction> {
+    if @suit(code) and 0 <= address < code.size { all_suit(result, code[address]) }
+  }
+
   @changes[@starts[address]..@starts[address + 1]]
 }
 
@@ -65,9 +104,14 @@ pub fn Mutants.list(self, code: [Instruction]) -> List<Mutant> {
 }
 
 pub fn invent(code: [Instruction]) -> Mutants {
+  // Each mutant makes one small fault, so it moves at most one operand, and only a constant.
+  claim result.suit(code)
+
   var changes = List<Change>(), starts: List<MutantId> = [0]
-  for original in code {
-    add_wrong_operators(edit changes, original.opcode)
+  for done, original in code {
+    invariant Mutants { changes, starts }.suit(code[..done]) and starts[done] == changes.size
+
+    add_wrong_operators(edit changes, original)
     add_off_by_one(edit changes, original)
     add_swapped_operands(edit changes, original)
     add_forced(edit changes, original.opcode)
@@ -77,14 +121,23 @@ pub fn invent(code: [Instruction]) -> Mutants {
   Mutants { changes, starts }
 }
 
-fn add_wrong_operators(edit changes: List<Change>, original: Opcode) {
-  if original.shape is not :arithmetic | :branch { return }
+spec fn adds_to(before: [Change], after: [Change], original: Instruction) -> Bool {
+  before.is_prefix_of(after) and every id in before.size..after.size { after[id].suits(original) }
+}
+
+fn add_wrong_operators(edit changes: List<Change>, original: Instruction) {
+  claim adds_to(old changes, changes, original)
+
+  shape = original.opcode.shape
+  if shape is not :arithmetic | :branch { return }
   for opcode in Opcode.all {
-    if opcode.shape == original.shape and opcode != original { changes.push(Change { opcode }) }
+    if opcode.shape == shape and opcode != original.opcode { changes.push(Change { opcode }) }
   }
 }
 
 fn add_off_by_one(edit changes: List<Change>, original: Instruction) {
+  claim adds_to(old changes, changes, original)
+
   opcode = original.opcode
   if opcode.shape.fields.has(:first) {
     for first in nudges(original.first) { changes.push(Change { opcode, first }) }
@@ -99,6 +152,8 @@ const both_ways: [Nudge] = [-1, 1]
 
 // The lowest and the highest word have only one neighbor each.
 fn nudges(operand: Operand) -> [Nudge] {
+  claim every nudge in result { can_nudge(operand, nudge) }
+
   if not operand.is_constant() { return both_ways[..0] }
   if operand.constant == Int.min_value() { return both_ways[1..] }
   if operand.constant == Int.max_value() { both_ways[..1] } else { both_ways }
