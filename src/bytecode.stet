@@ -68,6 +68,16 @@ pub data Instruction {
   target: Address = 0,
 }
 
+// Whether it names only the first `count` registers, and doesn't write the zero register.
+pub fn Instruction.fits(self, count: Size) -> Bool {
+  @destination < count
+    and @first.register < count
+    and @second.register < count
+    and (@destination != zero_register or not @opcode.has_destination())
+}
+
+pub fn Opcode.has_destination(self) -> Bool { @shape is :input | :unary | :arithmetic }
+
 // Where an instruction came from, and the label that it jumps to, if it has one.
 pub data Source { line: Int, label: Text }
 

@@ -15,24 +15,19 @@ test "it finds what a search through the stretches would" (
   pages: [u16; 3],
   stretches: List<[Access?; 3]>,
 ) {
-  var history = History.new()
+  var log = Log.new()
   numbers: List<PageNumber> = [pages[0] % 7 + 8, pages[1] % 7, max(Int(pages[2]) % page_count, 16)]
   by_page = List.filled_by(3, which => stretches.map(all => all[which]))
   for stretch, accesses in stretches {
     for which, page in numbers {
       Access { was_read, written, .. } = accesses[which] else continue
-      history.add_use(
-        page,
-        was_read,
-        written,
-        after([0; page_words], by_page[which][..stretch + 1]),
-      )
+      log.add_use(page, was_read, written, after([0; page_words], by_page[which][..stretch + 1]))
     }
 
-    history.end_stretch()
+    log.end_stretch()
   }
 
-  history.finish()
+  history = log.finish()
   for which, page in numbers {
     accesses = by_page[which]
     for at in 0..=stretches.size {

@@ -2,17 +2,19 @@
 //
 // A step has two halves. `effect_of` works out what an instruction would do, and `apply` does it.
 // That lets a caller compare what several mutants would do, before it forks anything.
-part sprint
+part effects, sprint
 
 import ./bytecode { Address, Instruction, Operand, Register }
 import ./cases { Case }
 import ./comparisons
+import ./frames { Location }
 import ./kinds { Kind }
 import ./lineup { RiderSet }
-import ./memory { Location, Memory }
+import ./memory { Memory }
+import ./model { State }
 import ./mutation { Change }
 import ./ops { Code, Op }
-import ./registers { Banks, Difference, Registers, Touch, is_modest }
+import ./registers { Banks, Difference, Layout, Registers, Touch, is_modest }
 
 pub const max_call_depth = 1 << 16
 
@@ -59,7 +61,37 @@ pub type Machine {
   outputs_printed: Size = 0,
 }
 
+// The state of the model's machine that this one stands for.
+pub spec fn Machine.state(self) -> State {
+  State {
+    at: @at,
+    steps: @steps,
+    registers: @registers.contents(),
+    memory: @memory.contents(),
+    returns: @returns,
+    inputs_read: @inputs_read,
+    outputs_printed: @outputs_printed,
+  }
+}
+
+// Whether it knows which of its registers to save and clear, and the zero register holds zero.
+pub spec fn Machine.is_sound(self) -> Bool {
+  @registers.is_within(@registers.written) and @registers.slot(0) == 0
+}
+
+pub spec fn Machine.can_run(self, instruction: Instruction) -> Bool {
+  @is_sound() and instruction.fits(@registers.count())
+}
+
+// Whether it has the other's constants, and reads the same pages of the original's.
+pub spec fn Machine.is_like(self, other: Machine) -> Bool {
+  @registers.is_like(other.registers) and @memory.has_base_of(other.memory)
+}
+
 pub fn Machine.new(register_count: Size) -> Machine {
+  claim result.is_sound() and result.registers.count() >= register_count
+  claim result.registers.constants().is_empty()
+
   Machine { registers: Registers.new(register_count) }
 }
 
@@ -75,11 +107,38 @@ pub type Snapshot {
   first_word: Size = 0,
 }
 
+// Whether it has all of the state but the memory.
+pub spec fn Snapshot.holds(self, words: [Int], layout: Layout, state: State) -> Bool {
+  (state.at, state.steps, state.inputs_read, state.outputs_printed)
+      == (@at, @steps, @inputs_read, @outputs_printed)
+    and state.ending is none
+    and state.returns.size == @depth
+    and (every depth, address in state.returns { words.get(@first_word + depth) == address })
+    and state.registers.size == model.register_count
+    and state.register(0) == 0
+    and every register, value in state.registers {
+      if layout.has(@written, register) {
+        words.get(@first_word + @depth + layout.position(@written, register)) == value
+      } else {
+        value == 0
+      }
+    }
+}
+
 pub fn Machine.snapshot_size(self) -> Int { @returns.size + @registers.saved_size() }
 
 pub inline fn Machine.save(self, edit words: List<Int>) -> Snapshot {
+  claim (old words).is_prefix_of(words) and result.steps == @steps
+  claim if @is_sound() { result.holds(words, @registers.layout(), @state()) }
+
   first_word = words.size
-  for address in @returns { words.push(address) }
+  for done, address in @returns {
+    invariant words.size == first_word + done and (old words).is_prefix_of(words)
+    invariant every depth in 0..done { words[first_word + depth] == @returns[depth] }
+
+    words.push(address)
+  }
+
   @registers.save(edit words)
   Snapshot {
     at: @at,
@@ -93,11 +152,25 @@ pub inline fn Machine.save(self, edit words: List<Int>) -> Snapshot {
 }
 
 pub fn Machine.restore(edit self, snapshot: Snapshot, words: [Int]) {
+  claim identical(@memory, old @memory) and @registers.is_like(old @registers)
+
+  // It has just the state that was saved, whatever ran on it since.
+  claim every state: State {
+    if (old self).is_sound() and snapshot.holds(words, @registers.layout(), state) {
+      @is_sound() and @state() == State { ..state, memory: @memory.contents() }
+    }
+  }
+
   (@at, @steps) = (snapshot.at, snapshot.steps)
   (@inputs_read, @outputs_printed) = (snapshot.inputs_read, snapshot.outputs_printed)
   saved = words[snapshot.first_word..]
   @returns.clear()
-  for address in saved[..snapshot.depth] { @returns.push(Address(address)) }
+  for done, address in saved[..snapshot.depth] {
+    invariant @returns.size == done and every depth in 0..done { @returns[depth] == saved[depth] }
+
+    @returns.push(Address(address))
+  }
+
   @registers.restore(snapshot.written, saved[snapshot.depth..])
 }
 
@@ -141,6 +214,10 @@ pub fn Machine.skip_to(
 
 // Goes back to the start of a test.
 pub fn Machine.restart(edit self) {
+  claim @registers.is_like(old @registers) and @memory.has_no_notes()
+  claim if (old self).is_sound() { @is_sound() and @state() == model.start() }
+
+  prove Snapshot {}.holds([], @registers.layout(), model.start())
   @restore(Snapshot {}, [])
   @memory.rewind(0)
 }
@@ -152,8 +229,22 @@ pub inline fn Machine.obstacle(self, code: [Instruction], step_limit: StepLimit)
   none
 }
 
+// Whether it's where the model's machine gets by this step from the other's state.
+pub spec fn Machine.has_taken(
+  self,
+  instruction: Instruction,
+  before: Machine,
+  case: Case,
+  ending: Ending?,
+) -> Bool {
+  @is_sound() and State { ..@state(), ending } == before.state().step(instruction, case)
+}
+
 // Runs an instruction as if it were the one at the machine's address.
 pub inline fn Machine.step(edit self, instruction: Instruction, case: Case) -> Ending? {
+  claim @is_like(old self)
+  claim if (old self).can_run(instruction) { @has_taken(instruction, old self, case, result) }
+
   @step_changed(instruction, Change.unchanged(instruction), case)
 }
 
@@ -163,6 +254,11 @@ pub inline fn Machine.step_changed(
   change: Change,
   case: Case,
 ) -> Ending? {
+  claim @is_like(old self)
+  claim if (old self).can_run(instruction) and change.suits(instruction) {
+    @has_taken(change.of(instruction), old self, case, result)
+  }
+
   values = @values(instruction)
   if change.opcode == :load and Location.of(operands(values, change).0) is some(location) {
     @memory.note_read(location)
@@ -183,6 +279,12 @@ inline fn Machine.preview_with(
   values: (Int, Int),
   change: Change,
 ) -> Effect {
+  claim if @can_predict(instruction, values, change) {
+    result.is_allowed(instruction)
+      and not result.is_needless(@state())
+      and result.is_step(@state(), change.of(instruction))
+  }
+
   match @effect_of(instruction, values, change) {
     :set(register, value) if @registers.get(register) == value => :proceed
     :store(location, value) if @memory.read(location) == value => :proceed
@@ -194,6 +296,21 @@ inline fn Machine.preview_with(
 // `idle` has those of the dissenters that would change nothing.
 pub data Dissent { riders: RiderSet = 0, idle: RiderSet = 0 }
 
+pub spec fn Dissent.is_right_about(
+  self,
+  rider: Int,
+  state: State,
+  instruction: Instruction,
+  leader: Change,
+  change: Change,
+) -> Bool {
+  every case: Case {
+    alone = state.step(change.of(instruction), case)
+    lineup.has(@riders, rider) == (alone != state.step(leader.of(instruction), case))
+      and lineup.has(@idle, rider) == (lineup.has(@riders, rider) and alone == state.moved_on())
+  }
+}
+
 // Finds the riders that wouldn't do what the leader does. Each is a position in `changes`.
 pub fn Machine.dissent(
   self,
@@ -202,18 +319,48 @@ pub fn Machine.dissent(
   changes: [Change],
   riders: RiderSet,
 ) -> Dissent {
-  // Every rider that stays agrees with the leader, and every one that leaves doesn't.
-  tested claim every rider in 0..changes.size {
-    lineup.has(result.riders, rider)
-      == (lineup.has(riders, rider)
-        and @preview(instruction, changes[rider]) != @preview(instruction, leader))
+  spec state = @state()
+  spec is_valid =
+    @can_run(instruction) and leader.suits(instruction) and mutation.all_suit(changes, instruction)
+  claim result.riders & ~riders == 0 and result.idle & ~result.riders == 0
+
+  // A rider stays just when its step has the same result as the leader's.
+  claim if is_valid {
+    every rider in 0..16 {
+      if lineup.has(riders, rider) {
+        rider < changes.size
+          and result.is_right_about(rider, state, instruction, leader, changes[rider])
+      }
+    }
   }
 
   values = @values(instruction)
   wanted = @preview_with(instruction, values, leader)
   var rest = riders, found = Dissent {}
   while lineup.pop_lowest(edit rest) is some(rider) {
+    invariant rest & ~riders == 0
+      and found.riders & (rest | ~riders) == 0
+      and found.idle & ~found.riders == 0
+    invariant if is_valid {
+      every done in 0..16 {
+        if lineup.has(riders, done) and not lineup.has(rest, done) {
+          done < changes.size
+            and found.is_right_about(done, state, instruction, leader, changes[done])
+        }
+      }
+    }
+
     effect = @preview_with(instruction, values, changes[rider])
+    prove if is_valid {
+      every case: Case {
+        (effect == wanted) == (effect.on(state, case) == wanted.on(state, case))
+          and (effect is :proceed) == (effect.on(state, case) == state.moved_on())
+      }
+    } by {
+      effects_differ(self, instruction, effect, wanted)
+      effects_differ(self, instruction, effect, :proceed)
+    }
+
     if effect == wanted { continue }
     found.riders |= lineup.only(rider)
     if effect is :proceed { found.idle |= lineup.only(rider) }
@@ -223,6 +370,10 @@ pub fn Machine.dissent(
 }
 
 pub inline fn Machine.value(self, operand: Operand) -> Int {
+  claim if @is_sound() and operand.register < @registers.count() {
+    result == @state().value(operand)
+  }
+
   @registers.get(operand.register) | operand.constant
 }
 
@@ -242,6 +393,12 @@ inline fn Machine.effect_of(
   values: (Int, Int),
   change: Change,
 ) -> Effect {
+  claim if @can_predict(instruction, values, change) {
+    result.is_allowed(instruction) and result.is_step(@state(), change.of(instruction))
+  } by {
+    cases change.opcode
+  }
+
   Instruction { destination, target, .. } = instruction
   (a, b) = operands(values, change)
   match change.opcode {
@@ -283,6 +440,11 @@ inline fn jump_if(is_taken: Bool, target: Address) -> Effect {
 }
 
 inline fn Machine.apply(edit self, effect: Effect, case: Case) -> Ending? {
+  claim @is_like(old self)
+  claim if (old self).is_sound() and not effect.writes_zero_register() {
+    @is_sound() and State { ..@state(), ending: result } == effect.on((old self).state(), case)
+  }
+
   @steps += 1
   @at += 1
   match effect {

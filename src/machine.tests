@@ -1,7 +1,7 @@
 import random
 import ./generated
 import ./listing
-import ./plain { State }
+import ./plain
 
 fn Machine.finish(edit self, code: [Instruction], case: Case, step_limit: StepLimit) -> Ending {
   loop {
@@ -115,7 +115,7 @@ test "two instructions have the same preview just when they have the same result
   var rng = random.new(seed)
   program = generated.program(edit rng)
   case = generated.case(edit rng, program, 20)
-  var machine = Machine.new(program.register_names.size), state = State {}
+  var machine = Machine.new(program.register_names.size), state = plain.State {}
   for _ in 0..rng.below(20) {
     next = program.code.get(state.at) else return
     if state.step(next, case) is not none { return }

@@ -1,105 +1,205 @@
 // A machine's memory. It reads the original's pages as they were at some checkpoint, and copies a
 // page when it first uses it. The history is frozen, so nothing that it writes can reach another.
-import ./history { History, Page, PageNumber, Stretch, Words, page_count, page_words, word_count }
+import ./frames { Frames, Location, near_words }
+import ./history {
+  History, Log, Page, PageNumber, Stretch, Words, page_count, page_words, word_count,
+}
+import ./past { PageUse, Past, has_word }
 
-pub type Location = Int where 0 <= it < word_count
+// The bits of a page's mark. At each of the original's checkpoints, the last replaces the others.
+const was_read: u8 = 1
+const was_written: u8 = 2
+const was_recorded: u8 = 4
 
-// The bits of a page's mark. The last two are cleared at each of the original's checkpoints.
-const is_held: u8 = 1
-const was_read: u8 = 2
-const was_written: u8 = 4
-
-// Low addresses are the most used, so their words are kept at their own positions. A higher page is
-// given room after those when it's first held, so that a stray address takes little memory.
-const near_words = 1 << 14
+type Use = u8 where it == was_read or it == was_written
 
 // One Memory serves one machine after another, so that starting a machine allocates nothing.
 pub type Memory {
-  words: List<Int> = List.filled(near_words, 0),   // Only those of the held pages mean anything.
-  frames: List<u16> = List.filled(page_count, 0),  // Where each higher page is, in pages, or 0.
+  frames: Frames = Frames.new(),  // Only the words of the held pages mean anything.
   marks: List<u8> = List.filled(page_count, 0),
   written: List<Words> = List.filled(page_count, 0),  // By the original, in this stretch.
   held: List<PageNumber> = [],
   used: List<PageNumber> = [],  // The pages that are marked as read or written.
-  history: Frozen<History> = Frozen.of(History.new()),
+  pub readonly history: Frozen<History> = Frozen.of(History.new()),
   pub readonly checkpoint: Stretch = 0,
+} where marks.size == page_count and written.size == page_count
+  claim are_distinct(@held) and are_distinct(@used)
+  claim every page: PageNumber { @held.has(page) == (@marks[page] != 0) }
+  claim every page: PageNumber { @used.has(page) == is_used(@marks[page]) }
+  claim every page: PageNumber {
+    if @marks[page] != 0 { @frames.has_room(page) }
+  }
+  claim every page: PageNumber { @written[page] == 0 or @marks[page] & was_written != 0 }
+
+  // A page that has only been read is still the original's.
+  claim every location: Location {
+    mark = @marks[location / page_words]
+    if mark != 0 and not may_differ(mark) {
+      @frames.word(location) == @history.past.word(location, @checkpoint)
+    }
+  }
+
+spec fn are_distinct(pages: [PageNumber]) -> Bool {
+  every later in 0..pages.size {
+    every at in 0..later { pages[at] != pages[later] }
+  }
 }
-  where words.size >= near_words
-    and frames.size == page_count
-    and marks.size == page_count
-    and written.size == page_count
+
+inline fn is_used(mark: u8) -> Bool { mark & (was_read | was_written) != 0 }
+
+inline fn may_differ(mark: u8) -> Bool { mark & (was_written | was_recorded) != 0 }
+
+// The word that a program would find there.
+pub spec fn Memory.word(self, location: Location) -> Int {
+  if @marks[location / page_words] != 0 {
+    @frames.word(location)
+  } else {
+    @history.past.word(location, @checkpoint)
+  }
+}
+
+pub spec fn Memory.contents(self) -> [Int] {
+  opaque
+
+  claim result.size == word_count
+    and every location: Location { result[location] == @word(location) }
+
+  range_list(0, word_count).map(location => @word(location))
+}
+
+pub spec fn Memory.has_words_of(self, other: Memory) -> Bool {
+  every location: Location { @word(location) == other.word(location) }
+}
+
+// Whether it has just the words that the original had at its checkpoint.
+pub spec fn Memory.is_at_checkpoint(self) -> Bool {
+  every location: Location { @word(location) == @history.past.word(location, @checkpoint) }
+}
+
+pub spec fn Memory.has_base_of(self, other: Memory) -> Bool {
+  identical(@history, other.history) and @checkpoint == other.checkpoint
+}
+
+// What it will tell the log about the current stretch.
+pub spec fn Memory.has_read(self, page: PageNumber) -> Bool { @marks[page] & was_read != 0 }
+
+pub spec fn Memory.has_written(self, location: Location) -> Bool {
+  has_word(@written[location / page_words], location % page_words)
+}
+
+pub spec fn Memory.has_no_notes(self) -> Bool {
+  (every page: PageNumber { not @has_read(page) })
+    and every location: Location { not @has_written(location) }
+}
+
+pub spec fn Memory.keeps_reads_of(self, other: Memory) -> Bool {
+  every page: PageNumber {
+    if other.has_read(page) { @has_read(page) }
+  }
+}
+
+// Whether it differs from the other just by this write.
+pub spec fn Memory.is_after_write(self, other: Memory, address: Int, value: Int) -> Bool {
+  @has_base_of(other) and @keeps_reads_of(other) and every location: Location {
+    @word(location) == if location == address { value } else { other.word(location) }
+  }
+}
+
+pub spec fn Memory.notes_write(self, other: Memory, address: Int) -> Bool {
+  every location: Location {
+    @has_written(location) == (location == address or other.has_written(location))
+  }
+}
 
 pub fn Memory.new() -> Memory { Memory {} }
 
 // Forgets everything, and starts at the history's first checkpoint, where every word is zero.
 pub fn Memory.inherit(edit self, take history: Frozen<History>) {
-  @history = history
+  claim identical(@history, history) and @has_no_notes()
+  claim every location: Location { @word(location) == 0 }
+
   @rewind(0)
+  @history = history
 }
 
 // Forgets its own pages, and becomes what the original's memory was at the checkpoint.
 pub inline fn Memory.rewind(edit self, checkpoint: Stretch) {
-  for page in @held { (@marks[page], @written[page]) = (0, 0) }
+  claim identical(@history, old @history) and @checkpoint == checkpoint
+  claim @is_at_checkpoint() and @has_no_notes() and @held.is_empty()
+
+  for done, page in @held {
+    invariant every other: PageNumber {
+      @held[done..].has(other) or (@marks[other] == 0 and @written[other] == 0)
+    }
+
+    (@marks[page], @written[page]) = (0, 0)
+  }
+
   @held.clear()
   @used.clear()
   @checkpoint = checkpoint
 }
 
-inline fn Memory.frame_of(self, page: PageNumber) -> Int {
-  if page < near_words / page_words { page } else { @frames[page] }
-}
-
-inline fn Memory.position_of(self, location: Location) -> Int {
-  @frame_of(location / page_words) * page_words + location % page_words
-}
-
-inline fn Memory.words_of(self, page: PageNumber) -> edit [Int] {
-  @words.chunk(@frame_of(page), page_words)
-}
-
 pub inline fn Memory.read(self, location: Location) -> Int {
+  claim result == @word(location)
+
   page = location / page_words
-  if @marks[page] != 0 { return @words[@position_of(location)] }
+  if @marks[page] != 0 { return @frames.get(location) }
   @history.value.page_before(page, @checkpoint)[location % page_words]
 }
 
 pub inline fn Memory.note_read(edit self, location: Location) {
+  claim @has_words_of(old self) and @has_base_of(old self) and @written == old @written
+  claim @contents() == (old self).contents()
+  claim @has_read(location / page_words) and @keeps_reads_of(old self)
+
   @mark(location / page_words, was_read)
 }
 
 pub inline fn Memory.write(edit self, location: Location, value: Int) {
   // A write changes its own word and no other.
-  claim @read(location) == value
-  tested claim every other: Location {
-    if other != location { @read(other) == (old self).read(other) }
-  }
+  claim @contents() == (old self).contents().with_item_at(location, value)
+  claim @is_after_write(old self, location, value) and @notes_write(old self, location)
 
   @mark(location / page_words, was_written)
-  position = @position_of(location)
-  @words[position] = value
+  @frames.set(location, value)
   @note_written(location)
 }
 
 // A read that needs no bookkeeping, since the page is marked as read already.
 pub inline fn Memory.read_again(self, address: Int) -> Int? {
+  claim (result is not none)
+    == (Location.of(address) is some(location) and @has_read(location / page_words))
+  claim if result is some(value) { value == @word(Location(address)) }
+
   if 0 <= address < near_words {
-    return if @marks[address / page_words] & was_read == 0 { none } else { @words[address] }
+    return if @marks[address / page_words] & was_read == 0 { none } else { @frames.get(address) }
   }
 
   location = try Location.of(address)
-  if @marks[location / page_words] & was_read == 0 { none } else { @words[@position_of(location)] }
+  if @marks[location / page_words] & was_read == 0 { none } else { @frames.get(location) }
 }
 
 // The same for a write. It returns whether it wrote.
 pub inline fn Memory.write_again(edit self, address: Int, value: Int, is_original: Bool) -> Bool {
+  claim if result {
+    Location.of(address) is not none and @is_after_write(old self, address, value)
+  }
+
+  claim if result {
+    @contents() == (old self).contents().with_item_at(address, value)
+  }
+
+  claim if result and is_original { @notes_write(old self, address) }
+  claim if not result { identical(self, old self) }
+
   if 0 <= address < near_words {
     if @marks[address / page_words] & was_written == 0 { return false }
-    @words[address] = value
+    @frames.set(address, value)
   } else {
     location = Location.of(address) else return false
     if @marks[location / page_words] & was_written == 0 { return false }
-    position = @position_of(location)
-    @words[position] = value
+    @frames.set(location, value)
   }
 
   if is_original { @note_written(address) }
@@ -107,52 +207,135 @@ pub inline fn Memory.write_again(edit self, address: Int, value: Int, is_origina
 }
 
 inline fn Memory.note_written(edit self, location: Location) {
+  proved require @marks[location / page_words] & was_written != 0
+  claim @notes_write(old self, location)
+
   @written[location / page_words] |= u32(1) << (location % page_words)
 }
 
-fn Memory.hold(edit self, page: PageNumber) {
-  if page >= near_words / page_words and @frames[page] == 0 {
-    @frames[page] = u16(@words.size / page_words)
-    @words.grow_by(page_words, 0)
-  }
+fn Memory.hold(edit self, page: PageNumber, use: Use) {
+  proved require @marks[page] == 0
+  claim @has_words_of(old self) and @marks == (old @marks).with_item_at(page, use)
 
-  frame = @frame_of(page)
-  @words.chunk(frame, page_words).copy_from(@history.value.page_before(page, @checkpoint))
+  @frames.fill(page, @history.value.page_before(page, @checkpoint))
   @held.push(page)
+  @used.push(page)
+  @marks[page] = use
 }
 
-inline fn Memory.mark(edit self, page: PageNumber, use: u8) {
-  if @marks[page] == 0 { @hold(page) }
-  if @marks[page] & (was_read | was_written) == 0 { @used.push(page) }
-  @marks[page] |= is_held | use
+inline fn Memory.mark(edit self, page: PageNumber, use: Use) {
+  claim @has_words_of(old self)
+    and @marks == (old @marks).with_item_at(page, (old @marks)[page] | use)
+
+  if @marks[page] == 0 {
+    @hold(page, use)
+  } else {
+    if not is_used(@marks[page]) { @used.push(page) }
+    @marks[page] |= use
+  }
 }
 
 // Records what the original has done to its memory since the last call.
-pub fn Memory.end_stretch(edit self, edit history: History) {
-  for page in @used {
-    history.add_use(page, @marks[page] & was_read != 0, @written[page], @words_of(page))
-    (@marks[page], @written[page]) = (is_held, 0)
+pub fn Memory.end_stretch(edit self, edit log: Log) {
+  proved require log.is_between_stretches()
+  spec before = old self
+  spec now = (old log).stretch()
+  claim @has_words_of(before) and @has_base_of(before) and @has_no_notes()
+  claim log.stretch() == now + 1
+    and log.is_between_stretches()
+    and log.past.adds_to(old log.past, now)
+  claim every page: PageNumber { before.is_told_in(log.past.use(page, now), page) }
+
+  for done, page in @used {
+    invariant log.stretch() == now and log.past.adds_to(old log.past, now)
+    invariant every other: PageNumber { log.past.has(other, now) == @used[..done].has(other) }
+    invariant every other: PageNumber {
+      if @used[..done].has(other) {
+        @marks[other] == was_recorded
+          and @written[other] == 0
+          and before.is_told_in(log.past.use(other, now), other)
+      } else {
+        @marks[other] == before.marks[other] and @written[other] == before.written[other]
+      }
+    }
+
+    log.add_use(page, @marks[page] & was_read != 0, @written[page], @frames.page(page))
+    (@marks[page], @written[page]) = (was_recorded, 0)
   }
 
   @used.clear()
-  history.end_stretch()
+  log.end_stretch()
+}
+
+pub spec fn Memory.is_told_in(self, use: PageUse, page: PageNumber) -> Bool {
+  use.was_read == @has_read(page) and every location: Location {
+    if location / page_words == page {
+      has_word(use.written, location % page_words) == @has_written(location)
+        and (use.written == 0 or use.words.get(location % page_words) == @word(location))
+    }
+  }
+}
+
+// Whether it holds only pages that it has written.
+pub spec fn Memory.is_caught_up(self) -> Bool {
+  every page: PageNumber { @marks[page] == 0 or may_differ(@marks[page]) }
 }
 
 // Moves on to a later checkpoint without changing a word. It then holds just the pages that differ
 // from the original's there.
 pub fn Memory.catch_up(edit self, checkpoint: Stretch) {
+  require @checkpoint <= checkpoint
+  spec first = old @checkpoint
+  claim identical(@history, old @history) and @checkpoint == checkpoint and @is_caught_up()
+  claim @has_words_of(old self)
+
+  spec pages = @history.pages_written(first, checkpoint)
   for at in 0..@history.value.pages_written(@checkpoint, checkpoint).size {
-    page = Int(@history.value.pages_written(@checkpoint, checkpoint)[at])
-    if @marks[page] == 0 { @hold(page) }
-    @marks[page] |= is_held | was_written
+    invariant @has_words_of(old self) and @has_base_of(old self)
+    invariant every page in pages[..at] { page < page_count and may_differ(@marks[page]) }
+
+    @mark(Int(@history.value.pages_written(@checkpoint, checkpoint)[at]), was_written)
   }
 
+  prove every page: PageNumber {
+    may_differ(@marks[page])
+      or @history.past.page(page, checkpoint) == @history.past.page(page, first)
+  } by {
+    if not may_differ(@marks[page]) { @history.past.unwritten_page_stays(page, first, checkpoint) }
+  }
+
+  spec before = self
   @checkpoint = checkpoint
   @used.clear()
-  for page in @held {
-    differs = @marks[page] & was_written != 0
-      and @words_of(page) != @history.value.page_before(page, checkpoint)
-    if differs { @used.push(page) } else { (@marks[page], @written[page]) = (0, 0) }
+  for done, page in @held {
+    invariant are_distinct(@used)
+    invariant every other: PageNumber {
+      if @used.has(other) {
+        @held[..done].has(other) and @marks[other] & was_written != 0
+      }
+    }
+
+    invariant every other: PageNumber {
+      if not @held[..done].has(other) {
+        @marks[other] == before.marks[other] and @written[other] == before.written[other]
+      } else {
+        @used.has(other) or (@marks[other] == 0 and @written[other] == 0)
+      }
+    }
+
+    invariant every location: Location {
+      @marks[location / page_words] != 0
+        or before.word(location) == @history.past.word(location, checkpoint)
+    }
+
+    differs = may_differ(@marks[page])
+      and @frames.page(page) != @history.value.page_before(page, checkpoint)
+    if differs {
+      @used.push(page)
+      @marks[page] |= was_written
+    } else {
+      (@marks[page], @written[page]) = (0, 0)
+    }
   }
 
   @held.clear()
@@ -161,8 +344,15 @@ pub fn Memory.catch_up(edit self, checkpoint: Stretch) {
 
 // The first stretch in which the original reads any of the pages that it holds.
 pub fn Memory.next_read(self) -> Stretch? {
+  claim @checkpoint <= (result else @checkpoint) and @differs_unread(result else (1 << 32))
+
   var first: Stretch? = none
-  for page in @held {
+  for done, page in @held {
+    invariant @checkpoint <= (first else @checkpoint)
+    invariant every other in @held[..done] {
+      @history.past.is_unread(other, @checkpoint, first else (1 << 32))
+    }
+
     stretch = @history.value.next_read(page, @checkpoint) else continue
     first = min(stretch, first else stretch)
   }
@@ -170,30 +360,78 @@ pub fn Memory.next_read(self) -> Stretch? {
   first
 }
 
-// Takes on what the original wrote up to a later checkpoint. It has to have just caught up.
+// Whether the original reads none of the words that differ from its own, up to this checkpoint.
+pub spec fn Memory.differs_unread(self, end: Int) -> Bool {
+  every location: Location {
+    @word(location) == @history.past.word(location, @checkpoint)
+      or @history.past.is_unread(location / page_words, @checkpoint, end)
+  }
+}
+
+// Takes on what the original wrote up to a later checkpoint.
 pub fn Memory.skip_to(edit self, checkpoint: Stretch) {
-  for page in @held {
-    frame = @frame_of(page)
-    @history.value.replay_writes(
-      page,
-      @checkpoint,
-      checkpoint,
-      edit @words.chunk(frame, page_words),
-    )
+  proved require @is_caught_up()
+  spec before = old self
+  spec first = old @checkpoint
+  claim identical(@history, before.history) and @checkpoint == checkpoint
+  claim every location: Location {
+    was = before.word(location)
+    @word(location) == @history.past.replayed(location, was, first, checkpoint)
+      or (was == @history.past.word(location, first)
+        and @word(location) == @history.past.word(location, checkpoint))
+  }
+
+  for done, page in @held {
+    invariant every other in @held { @frames.has_room(other) }
+    invariant every location: Location {
+      was = before.word(location)
+      if @marks[location / page_words] != 0 {
+        @frames.word(location)
+          == if @held[..done].has(location / page_words) {
+            @history.past.replayed(location, was, first, checkpoint)
+          } else {
+            was
+          }
+      }
+    }
+
+    @frames.replay_writes(@history.value, page, @checkpoint, checkpoint)
   }
 
   @checkpoint = checkpoint
 }
 
 // A fork's memory, as the pages that it has written since it left a checkpoint.
-pub type SavedMemory { checkpoint: Stretch, pages: List<(PageNumber, Page)> }
+pub type SavedMemory { pub readonly checkpoint: Stretch, pages: List<(PageNumber, Page)> }
+
+pub spec fn SavedMemory.word(self, past: Past, location: Location) -> Int {
+  saved_word(@pages, location) else past.word(location, @checkpoint)
+}
+
+spec fn saved_word(pages: [(PageNumber, Page)], location: Location) -> Int? {
+  (number, page) = try pages.last()
+  if number == location / page_words { return page[location % page_words] }
+  saved_word(pages[..pages.size - 1], location)
+}
 
 pub fn Memory.save(self) -> SavedMemory {
+  claim result.checkpoint == @checkpoint
+  claim every location: Location { result.word(@history.past, location) == @word(location) }
+
   var pages = List<(PageNumber, Page)>()
-  for number in @held {
-    if @marks[number] & was_written == 0 { continue }
+  for done, number in @held {
+    invariant every location: Location {
+      own = location / page_words
+      if @held[..done].has(own) and may_differ(@marks[own]) {
+        saved_word(pages, location) == @word(location)
+      } else {
+        saved_word(pages, location) is none
+      }
+    }
+
+    if not may_differ(@marks[number]) { continue }
     var page = [0; page_words]
-    page[..].copy_from(@words_of(number))
+    page[..].copy_from(@frames.page(number))
     pages.push((number, page))
   }
 
@@ -201,9 +439,21 @@ pub fn Memory.save(self) -> SavedMemory {
 }
 
 pub fn Memory.restore(edit self, saved: SavedMemory) {
+  claim identical(@history, old @history) and @checkpoint == saved.checkpoint
+
+  // Nothing is left over from before.
+  claim every location: Location { @word(location) == saved.word(@history.past, location) }
+
   @rewind(saved.checkpoint)
-  for (number, page) in saved.pages {
+  for done, (number, page) in saved.pages {
+    invariant identical(@history, old @history) and @checkpoint == saved.checkpoint
+    invariant every location: Location {
+      @word(location)
+        == (saved_word(saved.pages[..done], location)
+          else @history.past.word(location, @checkpoint))
+    }
+
     @mark(number, was_written)
-    @words_of(number).copy_from(page)
+    @frames.fill(number, page)
   }
 }

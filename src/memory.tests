@@ -19,12 +19,12 @@ fn expect_words(memory: Memory, model: Map<Int, Int>) {
 
 // Returns the history of these steps, and the words at each checkpoint.
 fn record(steps: [Step]) -> (Frozen<History>, List<Map<Int, Int>>) {
-  var memory = Memory.new(), history = History.new(), model = Map<Int, Int>()
+  var memory = Memory.new(), log = Log.new(), model = Map<Int, Int>()
   var models: List<Map<Int, Int>> = [Map()]
   for step in steps {
     match step {
       :checkpoint => {
-        memory.end_stretch(edit history)
+        memory.end_stretch(edit log)
         models.push(model)
       }
       :write(spot, value) => {
@@ -36,8 +36,7 @@ fn record(steps: [Step]) -> (Frozen<History>, List<Map<Int, Int>>) {
     expect_words(memory, model)
   }
 
-  history.finish()
-  (Frozen.of(history), models)
+  (Frozen.of(log.finish()), models)
 }
 
 test "every copy has just what it inherited and what it wrote" (

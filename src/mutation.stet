@@ -31,7 +31,10 @@ pub spec fn Change.suits(self, original: Instruction) -> Bool {
         or (shape is :arithmetic | :branch and @opcode.shape == shape))
   }
 
-  if @swaps { return @first == 0 and @second == 0 and @opcode is :sub | :div | :rem }
+  if @swaps {
+    return @first == 0 and @second == 0 and @opcode is :sub | :div | :rem
+  }
+
   (@first == 0 or @second == 0)
     and can_nudge(original.first, @first)
     and can_nudge(original.second, @second)
@@ -44,6 +47,11 @@ spec fn can_nudge(operand: Operand, nudge: Nudge) -> Bool {
 
 pub spec fn all_suit(changes: [Change], original: Instruction) -> Bool {
   every change in changes { change.suits(original) }
+}
+
+// The mutant's instruction, which is the one that the report shows.
+pub spec fn Change.of(self, original: Instruction) -> Instruction {
+  if @suits(original) { @apply(original) } else { original }
 }
 
 pub fn Change.apply(self, original: Instruction) -> Instruction {
@@ -73,11 +81,10 @@ fn nudged(operand: Operand, nudge: Nudge) -> Operand {
 pub type Mutants { changes: List<Change>, starts: List<MutantId> }
 
 pub spec fn Mutants.suit(self, code: [Instruction]) -> Bool {
-  @starts.size == code.size + 1
-    and every address, original in code {
-      @starts[address] <= @starts[address + 1] <= @changes.size
-        and every id in @starts[address]..@starts[address + 1] { @changes[id].suits(original) }
-    }
+  @starts.size == code.size + 1 and every address, original in code {
+    @starts[address] <= @starts[address + 1] <= @changes.size
+      and every id in @starts[address]..@starts[address + 1] { @changes[id].suits(original) }
+  }
 }
 
 pub fn Mutants.count(self) -> Size { @changes.size }

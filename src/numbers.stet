@@ -10,7 +10,16 @@ pub fn Numbers.of(words: [Int]) -> Numbers {
   }
 }
 
+pub spec fn Numbers.item(self, at: Int) -> Int? {
+  match self {
+    :narrow(words) => Int(try words.get(at))
+    :wide(words) => try words.get(at)
+  }
+}
+
 pub inline fn Numbers.get(self, at: Int) -> Int? {
+  claim result == @item(at)
+
   match self {
     :narrow(words) => Int(try words.get(at))
     :wide(words) => try words.get(at)

@@ -6,7 +6,7 @@
 // the machine for them to start from, once the original has ended.
 import ./bytecode { Address, Instruction, Program }
 import ./cases { Case }
-import ./history { History, Stretch }
+import ./history { History, Log, Stretch }
 import ./lineup { Lineup, RiderSet }
 import ./machine { Dissent, Ending, Machine, Snapshot, StepLimit }
 import ./mutation { Change, Mutants }
@@ -119,11 +119,12 @@ pub fn Recorder.retire(edit self, setup: Setup, edit rig: Rig, address: Address,
 // A recording that's still being made.
 type Draft {
   recording: Recording = Recording {},
-  history: History = History.new(),
+  history: Log = Log.new(),
   touches: List<Touch> = [],
   touch: Touch = 0,  // That of the current stretch.
   has_departures: Bool = false,
 }
+  claim @history.is_between_stretches()
 
 // Fails with the ending, unless the original passes.
 pub fn Recorder.record(edit self, setup: Setup, edit rig: Rig, case: Case) -> Recording {
@@ -137,13 +138,12 @@ pub fn Recorder.record(edit self, setup: Setup, edit rig: Rig, case: Case) -> Re
   if ending != :passed { fail ending }
 
   draft.end_stretch(edit rig.machine)
-  draft.history.finish()
   Draft { recording, history, touches, .. } = take draft
   Recording {
     ..recording,
     steps: rig.machine.steps,
     touches: Touches.of(touches),
-    history: Frozen.of(history),
+    history: Frozen.of(history.finish()),
   }
 }
 

@@ -1,6 +1,7 @@
 // A machine's registers. A large program has many that any one test leaves at zero, so they're
 // divided into 64 banks, and only the banks that have been written are saved or cleared.
 import ./bytecode { Register }
+import ./model
 
 // A bit for each bank.
 pub type Banks = u64
@@ -26,8 +27,118 @@ pub type Registers {
   next_constant: Size,
   pub readonly written: Banks = 0,
 } where values.size >= slot_count
+  claim 64 << @bank_bits <= @next_constant <= @values.size
+
+// How many registers the banks have. The constants come after them.
+pub spec fn Registers.count(self) -> Int { 64 << @bank_bits }
+
+pub spec fn Registers.layout(self) -> Layout { Layout { bank_bits: @bank_bits } }
+
+pub spec fn Registers.slot(self, at: Int) -> Int { @values.get(at) else 0 }
+
+pub spec fn Registers.value(self, register: Int) -> Int {
+  if register < @count() { @slot(register) } else { 0 }
+}
+
+pub spec fn Registers.contents(self) -> [Int] {
+  opaque
+
+  claim result.size == model.register_count
+  claim every register in 0..model.register_count { result[register] == @value(register) }
+
+  range_list(0, model.register_count).map(register => @value(register))
+}
+
+// Whether every register outside these banks holds zero.
+pub spec fn Registers.is_within(self, banks: Banks) -> Bool {
+  every register in 0..@count() { @layout().has(banks, register) or @slot(register) == 0 }
+}
+
+pub spec fn Registers.constants(self) -> [Int] { @values[@count()..@next_constant] }
+
+// Whether only the registers' values could differ.
+pub spec fn Registers.is_like(self, other: Registers) -> Bool {
+  @layout() == other.layout() and @constants() == other.constants()
+}
+
+// How registers are divided into banks, and where they're put when some of the banks are saved.
+pub spec data Layout { bank_bits: Int where 0 <= it <= 26 }
+
+pub spec fn Layout.count(self) -> Int { 64 << @bank_bits }
+
+pub spec fn Layout.has(self, banks: Banks, register: Int) -> Bool {
+  0 <= register < @count() and has_bank(banks, register >> @bank_bits)
+}
+
+pub spec fn Layout.position(self, banks: Banks, register: Int) -> Int {
+  claim result >= 0
+
+  if register <= 0 { return 0 }
+  @position(banks, register - 1) + if @has(banks, register - 1) { 1 } else { 0 }
+}
+
+pub spec fn Layout.saved_value(self, banks: Banks, saved: [Int], register: Int) -> Int {
+  if @has(banks, register) { saved.get(@position(banks, register)) else 0 } else { 0 }
+}
+
+// Whether `rest` is what's left of the banks, once those of the registers below `done` are removed.
+spec fn Layout.remains(self, rest: Banks, banks: Banks, done: Int) -> Bool {
+  0 <= done <= @count() and every register in 0..@count() {
+    @has(rest, register) == (@has(banks, register) and register >= done)
+  }
+}
+
+// Whether the registers from `start` up to `end` are the next that the banks have, from `done` on.
+spec fn Layout.is_next(self, banks: Banks, done: Int, start: Int, end: Int) -> Bool {
+  0 <= done <= start < end <= @count()
+    and every register in done..end { @has(banks, register) == (register >= start) }
+}
+
+spec fn has_bank(banks: Banks, bank: Int) -> Bool { 0 <= bank < 64 and (banks >> bank) & 1 != 0 }
+
+spec fn is_lowest_run(banks: Banks, rest: Banks, first: Int, end: Int) -> Bool {
+  0 <= first < end <= 64
+    and (every bank in 0..64 {
+      if bank < end { has_bank(banks, bank) == (bank >= first) }
+    })
+    and (every bank in 0..64 {
+      has_bank(rest, bank) == (has_bank(banks, bank) and bank >= end)
+    })
+}
+
+proof fn lowest_run(banks: Banks, carried: Banks, first: Int, end: Int) {
+  require banks != 0, carried == banks +% (banks & (0 -% banks))
+  require first == banks.trailing_zeros(), end == carried.trailing_zeros()
+  claim is_lowest_run(banks, banks & carried, first, end) by bits
+}
+
+proof fn run_of_registers(layout: Layout, banks: Banks, rest: Banks, first: Int, end: Int) {
+  require is_lowest_run(banks, rest, first, end)
+  claim layout.is_next(banks, 0, first << layout.bank_bits, end << layout.bank_bits)
+  claim layout.remains(rest, banks, end << layout.bank_bits)
+
+  bits = layout.bank_bits
+  prove every register in 0..layout.count() {
+    0 <= register >> bits < 64
+      and (register >> bits >= first) == (register >= first << bits)
+      and (register >> bits >= end) == (register >= end << bits)
+  }
+}
+
+proof fn next_positions(layout: Layout, banks: Banks, done: Int, start: Int, end: Int) {
+  require layout.is_next(banks, done, start, end)
+  claim every register in start..=end {
+    layout.position(banks, register) == layout.position(banks, done) + register - start
+  }
+
+  prove every register in done..=end {
+    layout.position(banks, register) == layout.position(banks, done) + max(register - start, 0)
+  }
+}
 
 pub fn Registers.new(count: Size) -> Registers {
+  claim result.count() >= count and result.is_within(0) and result.constants().is_empty()
+
   bank_bits = (max(count - 1, 0) / 64).bit_width()
   values = List.filled(max(64 << bank_bits, slot_count), 0)
   Registers { values, bank_bits, next_constant: 64 << bank_bits }
@@ -36,10 +147,20 @@ pub fn Registers.new(count: Size) -> Registers {
 pub inline fn Registers.get(self, register: Register) -> Int { @values[register] }
 
 pub inline fn Registers.bank_of(self, register: Register) -> Banks {
+  claim @layout().has(result, register)
+
   u64(1) << (register >> @bank_bits)
 }
 
 pub inline fn Registers.set(edit self, register: Register, value: Int) {
+  claim @contents() == (old self).contents().with_item_at(register, value)
+  claim every other in 0..@count() {
+    @slot(other) == if other == register { value } else { (old self).slot(other) }
+  }
+
+  claim @is_like(old self) and register < @count()
+  claim if (old self).is_within(old @written) { @is_within(@written) }
+
   @values[register] = value
   @written |= @bank_of(register)
 }
@@ -61,9 +182,17 @@ pub inline fn Registers.set_constant(edit self, slot: Slot, value: Int) { @value
 
 // Removes the lowest run of neighboring banks, and returns where its registers start and end.
 inline fn Registers.pop_range(self, edit banks: Banks) -> (Int, Int)? {
+  claim if result is none { old banks == 0 and banks == 0 }
+  claim if result is some((start, end)) {
+    @layout().is_next(old banks, 0, start, end) and @layout().remains(banks, old banks, end)
+  }
+
   if banks == 0 { return none }
   first = Int(banks.trailing_zeros())
   carried = banks +% (banks & (0 -% banks))  // The carry clears the run, and sets the bit above.
+  spec end = Int(carried.trailing_zeros())
+  proof lowest_run(banks, carried, first, end)
+  proof run_of_registers(@layout(), banks, banks & carried, first, end)
   banks &= carried
   (first << @bank_bits, Int(carried.trailing_zeros()) << @bank_bits)
 }
@@ -71,21 +200,86 @@ inline fn Registers.pop_range(self, edit banks: Banks) -> (Int, Int)? {
 pub fn Registers.saved_size(self) -> Int { Int(@written.count_ones()) << @bank_bits }
 
 pub inline fn Registers.save(self, edit saved: List<Int>) {
+  spec first = old saved.size
+  claim (old saved).is_prefix_of(saved)
+  claim every register in 0..@count() {
+    if @layout().has(@written, register) {
+      saved.get(first + @layout().position(@written, register)) == @slot(register)
+    }
+  }
+
   var banks = @written
-  while @pop_range(edit banks) is some((start, end)) { saved.extend(@values[start..end]) }
+  spec var done = 0
+  while @pop_range(edit banks) is some((start, end)) {
+    invariant @layout().remains(banks, @written, done) and (old saved).is_prefix_of(saved)
+    invariant saved.size == first + @layout().position(@written, done)
+    invariant every register in 0..done {
+      if @layout().has(@written, register) {
+        saved.get(first + @layout().position(@written, register)) == @slot(register)
+      }
+    }
+
+    proof next_positions(@layout(), @written, done, start, end)
+    saved.extend(@values[start..end])
+    spec done = end
+  }
 }
 
 // `saved` begins with what `save` added when these banks had been written.
 pub inline fn Registers.restore(edit self, written: Banks, saved: [Int]) {
+  spec layout = (old self).layout()
+  spec was_tidy = (old self).is_within(old @written)
+  claim @is_like(old self) and @written == written
+
+  // Nothing is left over from before.
+  claim if was_tidy {
+    every register in 0..@count() {
+      @slot(register) == layout.saved_value(written, saved, register)
+    }
+  }
+
   var stale = @written & ~written, banks = written, at = 0
-  while @pop_range(edit stale) is some((start, end)) { @values[start..end].fill(0) }
+  while @pop_range(edit stale) is some((start, end)) {
+    invariant @is_like(old self)
+    invariant if was_tidy {
+      every register in 0..@count() {
+        layout.has(stale, register) or layout.has(written, register) or @slot(register) == 0
+      }
+    }
+
+    @values[start..end].fill(0)
+  }
+
+  spec var done = 0
   while @pop_range(edit banks) is some((start, end)) {
+    invariant @is_like(old self) and layout.remains(banks, written, done)
+    invariant at == layout.position(written, done)
+    invariant if was_tidy {
+      every register in 0..@count() {
+        layout.has(banks, register)
+          or @slot(register) == layout.saved_value(written, saved, register)
+      }
+    }
+
+    proof next_positions(layout, written, done, start, end)
     @values[start..end].copy_from(saved[at..at + end - start])
     at += end - start
+    spec done = end
   }
 
   @written = written
 }
+
+// How much more the register holds, by this list.
+pub spec fn amount_of(differences: [Difference], register: Int) -> Int {
+  claim result == 0 or any difference in differences { difference.register == register }
+
+  last = differences.last() else return 0
+  amount_of(differences[..differences.size - 1], register)
+    + if last.register == register { last.amount } else { 0 }
+}
+
+pub spec fn is_small(value: Int) -> Bool { model.fits(2 * value) }
 
 // Lists the differences from saved registers, or returns false if one is too large for that.
 pub inline fn Registers.compare(
@@ -94,26 +288,87 @@ pub inline fn Registers.compare(
   saved: [Int],
   edit differences: List<Difference>,
 ) -> Bool {
-  differences.clear()
-  var only_mine = @written & ~written, banks = written, at = 0
-  while @pop_range(edit only_mine) is some((start, end)) {
-    for offset, value in @values[start..end] {
-      if value != 0 and not add_difference(edit differences, start + offset, value, 0) {
-        return false
-      }
+  spec layout = @layout()
+  claim if result and @is_within(@written) {
+    every register: Register {
+      amount = amount_of(differences, register)
+      is_small(amount) and amount == @value(register) - layout.saved_value(written, saved, register)
     }
   }
 
-  while @pop_range(edit banks) is some((start, end)) {
-    theirs = saved[at..at + end - start]
-    for offset, value in @values[start..end] {
-      if value != theirs[offset]
-          and not add_difference(edit differences, start + offset, value, theirs[offset]) {
-        return false
+  differences.clear()
+  var only_mine = @written & ~written, banks = written, at = 0
+  while @pop_range(edit only_mine) is some((start, end)) {
+    invariant every register: Register {
+      not (layout.has(only_mine, register) and layout.has(written, register))
+    }
+
+    invariant if @is_within(@written) {
+      every register: Register {
+        amount = amount_of(differences, register)
+        is_small(amount)
+          and amount
+            == if layout.has(only_mine, register) or layout.has(written, register) {
+              0
+            } else {
+              @value(register)
+            }
       }
     }
 
+    if not @add_differences(start, end, _ => 0, edit differences) { return false }
+  }
+
+  spec var done = 0
+  while @pop_range(edit banks) is some((start, end)) {
+    invariant layout.remains(banks, written, done) and at == layout.position(written, done)
+    invariant if @is_within(@written) {
+      every register: Register {
+        amount = amount_of(differences, register)
+        is_small(amount)
+          and amount
+            == if layout.has(banks, register) {
+              0
+            } else {
+              @value(register) - layout.saved_value(written, saved, register)
+            }
+      }
+    }
+
+    proof next_positions(layout, written, done, start, end)
+    theirs = saved[at..at + end - start]
+    if not @add_differences(start, end, offset => theirs[offset], edit differences) { return false }
     at += end - start
+    spec done = end
+  }
+
+  true
+}
+
+// `theirs` gives the other value of each register from `start` up to `end`, by its offset.
+inline fn Registers.add_differences(
+  self,
+  start: Int,
+  end: Int,
+  theirs: fn(Int) -> Int,
+  edit differences: List<Difference>,
+) -> Bool {
+  for offset, value in @values[start..end] {
+    invariant every register: Register {
+      added = amount_of(differences, register) - amount_of(old differences, register)
+      is_small(added)
+        and added
+          == if start <= register < start + offset {
+            @slot(register) - theirs(register - start)
+          } else {
+            0
+          }
+    }
+
+    if value != theirs(offset)
+        and not add_difference(edit differences, start + offset, value, theirs(offset)) {
+      return false
+    }
   }
 
   true
@@ -125,6 +380,13 @@ fn add_difference(
   mine: Int,
   theirs: Int,
 ) -> Bool {
+  claim if result {
+    is_small(mine - theirs) and every other: Register {
+      amount_of(differences, other)
+        == amount_of(old differences, other) + if other == register { mine - theirs } else { 0 }
+    }
+  }
+
   amount = mine.checked_sub(theirs) else return false
   if not is_modest(amount) { return false }
   differences.push(Difference { register: Register(register), amount })
