@@ -27,6 +27,17 @@ pub fn Work.add(edit self, other: Work) {
 
 pub data Findings { splits: List<Split> = [], work: Work = Work {} }
 
+pub spec fn times_in(splits: [Split], rider: Int) -> Int {
+  splits.sum(split => split.mutants.times(rider))
+}
+
+// Whether each of the riders is in just one of the splits that have been added, and no other is.
+pub spec fn Findings.adds_once(self, before: Findings, riders: Lineup) -> Bool {
+  every rider in 0..16 {
+    times_in(@splits, rider) == times_in(before.splits, rider) + riders.times(rider)
+  }
+}
+
 pub data Trial { setup: read Setup, case: read Case, recording: read Recording }
 
 // The state in which riders left a fork.
@@ -43,6 +54,9 @@ pub fn Trial.run(
   riders: Lineup,
   edit findings: Findings,
 ) {
+  // No rider is lost or doubled, however often they split.
+  claim findings.adds_once(old findings, riders)
+
   if shortcuts.is_dead_store(@recording, departure) {
     @pass_dead_store(departure, riders, edit findings)
   } else {
@@ -53,6 +67,8 @@ pub fn Trial.run(
 // Splits the riders as `run_fork` would, where each fork is sure to end as the original did. Two
 // mutants of a store only agree if neither changes anything.
 fn Trial.pass_dead_store(self, departure: Departure, take riders: Lineup, edit findings: Findings) {
+  claim findings.adds_once(old findings, riders)
+
   leader = riders.pop_first()
   steps = @recording.steps
   findings.work.add(Work { steps: steps - departure.steps, previews: riders.size, forks: 1 })
@@ -77,6 +93,9 @@ fn Trial.run_fork(
   take riders: Lineup,
   edit findings: Findings,
 ) {
+  claim findings.adds_once(old findings, riders)
+
+  spec everyone = riders
   seeker = if start is some(saved) {
     rig.machine.restore(saved.snapshot, saved.words)
     rig.machine.memory.restore(saved.memory)
@@ -98,10 +117,18 @@ fn Trial.run_fork(
     @run_fork(edit rig, departure, start, left_at_once, edit findings)
   }
 
-  for branching in fork.later {
+  for done, branching in fork.later {
+    invariant every rider in 0..16 {
+      times_in(findings.splits, rider)
+        == times_in(old findings.splits, rider)
+          + left_at_once.times(rider)
+          + times_later(fork.later[..done], rider)
+    }
+
     @run_fork(edit rig, departure, branching.saved, branching.riders, edit findings)
   }
 
+  prove times_later(fork.later, leader) >= 0 and fork.times(leader) == 0
   fork.riders.push(leader)
   findings.splits.push(Split { address, mutants: fork.riders, ending, steps })
 }
@@ -123,14 +150,31 @@ type Fork {
   later: List<Branching> = [],
 }
 
+spec fn times_later(later: [Branching], rider: Int) -> Int {
+  later.sum(each => each.riders.times(rider))
+}
+
+spec fn Fork.times(self, rider: Int) -> Int { @riders.times(rider) + times_later(@later, rider) }
+
+spec fn Fork.is_sequel_of(self, before: Fork) -> Bool {
+  @address == before.address
+    and @leader == before.leader
+    and @original == before.original
+    and every rider in 0..16 { @times(rider) == before.times(rider) }
+}
+
 // The machine starts at the leader's instruction, where its riders have already been previewed.
 // Returns how it ended, and after how many steps.
 fn Fork.run(edit self, trial: Trial, edit rig: Rig) -> (Ending, Int) {
+  claim @is_sequel_of(old self)
+
   Trial { setup, case, recording } = trial
   limit = setup.step_limit
   var ending = rig.machine.step_changed(setup.code[@address], @leader, case)
   if ending is none { @patch(setup, edit rig) }
   loop {
+    invariant @is_sequel_of(old self)
+
     if ending is some(last) { return (last, min(rig.machine.steps, limit)) }  // Sprints overshoot.
     due = min(@seeker.due(recording) else limit, limit)
     rig.machine.sprint(edit rig.code, case, due)
@@ -145,6 +189,8 @@ fn Fork.run(edit self, trial: Trial, edit rig: Rig) -> (Ending, Int) {
 }
 
 fn Fork.step(edit self, trial: Trial, edit rig: Rig) -> Ending? {
+  claim @is_sequel_of(old self)
+
   instruction = trial.setup.code[rig.machine.at]
   if rig.machine.at != @address { return rig.machine.step(instruction, trial.case) }
   leaving = @split_off(trial.setup, rig.machine)
@@ -164,6 +210,10 @@ fn Fork.patch(self, setup: Setup, edit rig: Rig) {
 
 // Removes and returns the riders that wouldn't do what the leader does.
 inline fn Fork.split_off(edit self, setup: Setup, machine: Machine) -> Lineup {
+  claim every rider in 0..16 {
+    result.times(rider) + @riders.times(rider) == (old @riders).times(rider)
+  }
+
   if @riders.size == 0 { return Lineup.empty() }
   @previews += @riders.size
   changes = setup.mutants.at(@address)

@@ -19,6 +19,7 @@ pub type Group {
   // The steps that it would take to run each mutant by itself, on each test until one caught it.
   pub readonly steps_alone: Int = 0,
 }
+  claim @findings.splits.is_empty()
 
 pub fn Group.new(setup: Setup, number: Int) -> Group {
   var sites = List<Site>()
@@ -49,12 +50,19 @@ pub fn Group.judge(edit self, trial: Trial, case: Size, edit rig: Rig, edit news
   if log.departures.is_empty() { return }
   rig.machine.memory.inherit(recording.history)
   for departure in log.departures {
+    invariant @findings.splits.is_empty()
+
     edit site = @sites[departure.address / group_count]
     riders = site.living.split_off(departure.riders)
     if riders.size == 0 { continue }
     @findings.work.previews += riders.size * departure.visit
     trial.run(edit rig, departure, riders, edit @findings)
-    for split in @findings.splits {
+    for done, split in @findings.splits {
+      invariant every rider in 0..16 {
+        site.living.times(rider) + forks.times_in(@findings.splits[done..], rider) <= 1
+      }
+
+      prove every rider in 0..16 { forks.times_in(@findings.splits[done + 1..], rider) >= 0 }
       @steps_alone += split.mutants.size * (split.steps - recording.steps)
       if split.ending != :passed { @living_count -= split.mutants.size }
       mutants = site.take_back(split)
@@ -69,6 +77,13 @@ pub fn Group.judge(edit self, trial: Trial, case: Size, edit rig: Rig, edit news
 
 // Lets the mutants ride again if they passed, and returns those whose verdict has changed.
 inline fn Site.take_back(edit self, split: Split) -> RiderSet {
+  proved require every rider in 0..16 { @living.times(rider) + split.mutants.times(rider) <= 1 }
+  claim every rider in 0..16 {
+    @living.times(rider)
+      == (old @living).times(rider)
+        + if split.ending == :passed { split.mutants.times(rider) } else { 0 }
+  }
+
   mutants = split.mutants.members
   if split.ending != :passed { return mutants }
   @living.append(split.mutants)

@@ -57,6 +57,11 @@ proof fn joined_orders(order: u64, size: Count, others: u64) {
   }
 }
 
+// How many times it has the rider.
+pub spec fn Lineup.times(self, rider: Int) -> Int {
+  if has(@members, rider) { 1 } else { 0 }
+}
+
 pub fn Lineup.of_first(count: Int) -> Lineup {
   claim every rider in 0..16 { has(result.members, rider) == (rider < count) }
 
@@ -121,6 +126,9 @@ pub inline fn Lineup.split_off(edit self, set: RiderSet) -> Lineup {
   // It takes just those, and none is lost or doubled.
   claim result.members == old @members & set and @members == old @members & ~set
   claim result.size + @size == old @size
+  claim every rider in 0..16 {
+    result.times(rider) + @times(rider) == (old self).times(rider)
+  }
 
   if @members & set == 0 { return Lineup {} }
   var all = replace(edit self, Lineup {}), leaving = Lineup {}
