@@ -1,12 +1,19 @@
 // Whether a branch or any of its mutants jumps depends only on the *gap* between its operands: less
 // than -1, -1, 0, 1 or more than 1. So one test of a bit previews all of a branch's riders.
-import ./bytecode { Opcode }
+import ./model
 import ./mutation { Change }
 
 // A bit for each gap, with the lowest gap in the lowest bit.
 pub type Gaps = u8
 
+pub spec fn includes(gaps: Gaps, gap: Int) -> Bool {
+  bit = if gap < -1 { 0 } else if gap > 1 { 4 } else { gap + 2 }
+  (gaps >> bit) & 1 != 0
+}
+
 pub inline fn has_gap(gaps: Gaps, difference: Int) -> Bool {
+  claim result == includes(gaps, difference)
+
   (u32(gaps) >> (difference.clamp(-2, 2) + 2)) & 1 != 0
 }
 
@@ -30,22 +37,13 @@ pub fn taken_at(change: Change) -> Gaps {
 // The same gaps, if the operands are swapped.
 pub fn mirrored(gaps: Gaps) -> Gaps { gaps.reverse_bits() >> 3 }
 
-spec fn jumps(opcode: Opcode, a: i128, b: i128) -> Bool {
-  (a < b and opcode is :jump | :bne | :blt | :ble)
-    or (a == b and opcode is :jump | :beq | :ble | :bge)
-    or (a > b and opcode is :jump | :bne | :bgt | :bge)
+pub proof fn mirrored_is_right(gaps: Gaps, gap: Int) {
+  claim includes(mirrored(gaps), -gap) == includes(gaps, gap)
 }
 
-// A mutant moves at most one of its operands.
-claim every change: Change, a: Int, b: Int {
-  if (change.first == 0 or change.second == 0) and a.checked_sub(b) is some(gap) {
-    has_gap(taken_at(change), gap)
-      == jumps(change.opcode, i128(a) + change.first, i128(b) + change.second)
-  }
-}
-
-claim every gaps: Gaps, a: Int, b: Int {
-  if a.checked_sub(b) is some(gap) and b.checked_sub(a) is some(opposite) {
-    has_gap(mirrored(gaps), opposite) == has_gap(gaps, gap)
-  }
+// A mutant moves at most one of its operands, as Change.suits says of all that are invented.
+pub proof fn taken_at_is_right(change: Change, a: Int, b: Int) {
+  require change.first == 0 or change.second == 0
+  claim includes(taken_at(change), a - b)
+    == model.jumps(change.opcode, a + change.first, b + change.second)
 }

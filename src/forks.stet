@@ -204,8 +204,8 @@ fn Fork.step(edit self, trial: Trial, edit rig: Rig) -> Ending? {
 }
 
 fn Fork.patch(self, setup: Setup, edit rig: Rig) {
-  (opcode, changes) = (setup.code[@address].opcode, setup.mutants.at(@address))
-  rig.code.mutate(@address, opcode, @leader, changes, @riders.members, edit rig.machine.registers)
+  (original, changes) = (setup.code[@address], setup.mutants.at(@address))
+  rig.code.mutate(@address, original, @leader, changes, @riders.members, edit rig.machine.registers)
 }
 
 // Removes and returns the riders that wouldn't do what the leader does.

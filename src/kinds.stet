@@ -131,6 +131,51 @@ pub inline fn Kind.each_step(self, step: fn(Kind) -> Bool) -> Bool {
   }
 }
 
+// The kind of its first instruction.
+pub fn Kind.first(self) -> Kind {
+  claim result.second() is none
+  claim @second() is not none or result == self
+  claim @second() is none or (result != :slow and not result.ends_run())
+
+  match self {
+    :add_add | :add_sub | :add_load | :add_store | :add_ret => :add
+    :add_blt | :add_ble | :add_watch | :add_jump => :add
+    :sub_add | :sub_sub | :sub_load | :sub_store => :sub
+    :sub_blt | :sub_ble | :sub_watch | :sub_jump => :sub
+    :load_add | :load_sub | :load_load | :load_store => :load
+    :load_blt | :load_ble | :load_watch | :load_jump => :load
+    :store_add | :store_sub | :store_load | :store_store => :store
+    :store_blt | :store_ble | :store_watch | :store_jump => :store
+    :mul_add => :mul
+    :set_add | :set_call => :set
+    :input_blt | :input_watch => :input
+    else => self
+  }
+}
+
+pub fn Kind.second(self) -> Kind? {
+  match self {
+    :add_add | :sub_add | :load_add | :store_add | :mul_add | :set_add => :add
+    :add_sub | :sub_sub | :load_sub | :store_sub => :sub
+    :add_load | :sub_load | :load_load | :store_load => :load
+    :add_store | :sub_store | :load_store | :store_store => :store
+    :add_blt | :sub_blt | :load_blt | :store_blt | :input_blt => :blt
+    :add_ble | :sub_ble | :load_ble | :store_ble => :ble
+    :add_watch | :sub_watch | :load_watch | :store_watch | :input_watch => :watch
+    :add_jump | :sub_jump | :load_jump | :store_jump => :jump
+    :add_ret => :ret
+    :set_call => :call
+    else => none
+  }
+}
+
+pub fn Kind.ends_run(self) -> Bool {
+  self is :beq | :bne | :blt | :ble | :watch | :jump | :call | :ret
+}
+
+// Whether it may come before an op of that kind.
+pub fn Kind.leads_to(self, next: Kind) -> Bool { @second() is none or @second() == next.first() }
+
 fn parts(kind: Kind) -> List<Kind> {
   var found = List<Kind>()
   _ = kind.each_step(part => {
@@ -148,7 +193,18 @@ fn tabulate_pairs() -> List<Kind> {
   }))
 }
 
-const pairs: List<Kind> = tabulate_pairs()
+// The build checks every entry.
+type Pairs { kinds: List<Kind> }
+  where kinds.size == Kind.all.size * Kind.all.size and every at, kind in kinds {
+    kind.first() == Kind.all[at / Kind.all.size].first()
+      and kind.leads_to(Kind.all[at % Kind.all.size])
+  }
+
+const pairs = Pairs { kinds: tabulate_pairs() }
 
 // The best kind for an op that begins as this kind does, if the next op begins as that one does.
-pub inline fn Kind.before(self, next: Kind) -> Kind { pairs[Int(self) * Kind.all.size + Int(next)] }
+pub inline fn Kind.before(self, next: Kind) -> Kind {
+  claim result.first() == @first() and result.leads_to(next)
+
+  pairs.kinds[Int(self) * Kind.all.size + Int(next)]
+}

@@ -95,6 +95,7 @@ pub spec fn State.step(self, instruction: Instruction, case: Case) -> State {
   opaque
 
   claim result.steps == @steps + 1
+  claim result.registers.size == @registers.size and result.memory.size == @memory.size
 
   Instruction { opcode, destination, target, .. } = instruction
   (a, b, next) = (@value(instruction.first), @value(instruction.second), @moved_on())
@@ -123,4 +124,32 @@ pub spec fn State.step(self, instruction: Instruction, case: Case) -> State {
     :output => next.output(a, case)
     :halt => next.halt(case)
   }
+}
+
+// One program, running alone on one test.
+pub spec data Run { code: List<Instruction>, case: Case }
+
+// It stays as it is once the run has ended, or has gone past the last instruction.
+pub spec fn Run.next(self, state: State) -> State {
+  instruction = @code.get(state.at) else return state
+  if state.ending is none { state.step(instruction, @case) } else { state }
+}
+
+pub spec fn Run.after(self, steps: Int) -> State {
+  claim 0 <= result.steps <= max(steps, 0)
+  claim result.registers.size == register_count and result.memory.size == word_count
+
+  if steps <= 0 { start() } else { @next(@after(steps - 1)) }
+}
+
+// Whether the run comes to just this state.
+pub spec fn Run.has(self, state: State) -> Bool { @after(state.steps) == state }
+
+// How the run ends under a step limit, and after how many steps.
+pub spec fn Run.outcome(self, limit: Int) -> (Ending, Int) {
+  last = @after(limit)
+  (
+    last.ending else if last.steps < limit { :crashed(:no_instruction) } else { :out_of_steps },
+    last.steps,
+  )
 }

@@ -1,12 +1,15 @@
 // The program in the form that Machine.sprint runs. Each core has a copy, and patches it.
 //
 // A *run* is the instructions up to and including the next one that may jump or halt.
-import ./bytecode { Address, Instruction, Opcode, Operand }
-import ./comparisons { Gaps }
+part plans
+
+import ./bytecode { Address, Instruction, Opcode, Operand, Register }
+import ./comparisons { Gaps, includes }
 import ./kinds { Kind }
 import ./lineup { RiderSet }
+import ./model { State }
 import ./mutation { Change }
-import ./registers { Banks, Registers, Slot, Touch, touch_of }
+import ./registers { Banks, Layout, Pool, Registers, Slot, Touch, has_touch, touch_of }
 
 // Constants have slots of their own here. bgt and bge become blt and ble, by swapping.
 pub data Op {
@@ -29,31 +32,89 @@ pub data Op {
 pub type Code { pub ops: List<Op>, spare: Slot? }
 
 pub fn Code.new(code: [Instruction], edit registers: Registers) -> Code {
+  spec is_valid = (old registers).constants().is_empty() and all_fit(code, (old registers).layout())
+  claim registers.has_values_of(old registers) and registers.written == old registers.written
+  claim if is_valid { result.is_made_of(code, registers) }
+  claim every op in result.ops {
+    op.ended_after == 0 and op.original_kind.first() == op.plain_kind
+  }
+
   var made = Code { ops: List.filled(code.size + 1, Op {}), spare: registers.add_constant(0) }
   var constants = Map<Int, Slot>()
   for address, instruction in code {
-    made.ops[address] = decode(instruction, edit registers, edit constants)
-      else Op { target: instruction.target }
-    made.set_kind(address, made.ops[address].plain_kind)
-    made.set_original_kind(address, made.ops[address].plain_kind)
+    invariant registers.has_values_of(old registers) and registers.written == old registers.written
+    invariant made.ops.size == code.size + 1 and are_paired(made.ops)
+    invariant every at, op in made.ops {
+      op.is_plain() and (at < address or op.plain_kind == :slow)
+    }
+
+    invariant if is_valid {
+      made.has_spare(registers) and are_pooled(constants, registers)
+    }
+
+    invariant if is_valid {
+      every at in 0..address { made.ops[at].decodes(code[at], registers.pool()) }
+    }
+
+    op = decode(instruction, edit registers, edit constants) else Op { target: instruction.target }
+    made.replace(address, Op { ..op, kind: op.plain_kind, original_kind: op.plain_kind })
+  }
+
+  made.mark_runs(code, registers)
+  made
+}
+
+fn Code.mark_runs(edit self, code: [Instruction], registers: Registers) {
+  require @ops.size == code.size + 1
+  claim @spare == old @spare and @ops.size == code.size + 1
+  claim every at, op in @ops {
+    op == Op { ..(old @ops)[at], banks: op.banks, touch: op.touch }
+  }
+
+  claim every at in 0..code.size {
+    is_marked(@ops[at], @ops[at + 1], code[at], registers.layout())
   }
 
   var start = 0, banks: Banks = 0, touch: Touch = 0
   for address, instruction in code {
+    invariant @ops.size == code.size + 1
+      and 0 <= start <= address
+      and (address < code.size or start == address)
+    invariant every at, op in @ops {
+      op == Op { ..(old @ops)[at], banks: op.banks, touch: op.touch }
+    }
+
+    invariant every at in 0..start {
+      is_marked(@ops[at], @ops[at + 1], code[at], registers.layout())
+    }
+
+    invariant start == 0 or start == code.size or ends_run(code[start - 1].opcode)
+    invariant every at in start..address {
+      not ends_run(code[at].opcode) and covers(banks, touch, code[at], registers.layout())
+    }
+
     if instruction.destination != bytecode.zero_register {
       banks |= registers.bank_of(instruction.destination)
     }
 
     touch |= touched_by(instruction)
+    prove every at in start..=address { covers(banks, touch, code[at], registers.layout()) }
     if not ends_run(instruction.opcode) and address + 1 < code.size { continue }
 
     // A machine that runs off the end stops at the extra op, so that belongs to the last run.
     end = if address + 1 == code.size { code.size + 1 } else { address + 1 }
-    for edit op in made.ops[start..end] { (op.banks, op.touch) = (banks, touch) }
+    spec before = @ops
+    for at in start..end {
+      invariant @ops.size == before.size
+      invariant every other, op in @ops {
+        op == if start <= other < at { Op { ..before[other], banks, touch } } else { before[other] }
+      }
+
+      (@ops[at].banks, @ops[at].touch) = (banks, touch)
+    }
+
     (start, banks, touch) = (address + 1, 0, 0)
   }
-
-  made
 }
 
 // A vast program can run out of slots. An instruction that lacks one is left slow.
@@ -62,6 +123,16 @@ fn decode(
   edit registers: Registers,
   edit constants: Map<Int, Slot>,
 ) -> Op? {
+  claim adds_constants(old registers, old constants, registers, constants)
+  claim if result is some(op) {
+    op.ended_after == 0
+      and op.plain_kind.second() is none
+      and op.plain_kind != :watch
+      and if are_pooled(old constants, old registers) and instruction.fits(registers.count()) {
+        op.decodes(instruction, registers.pool())
+      }
+  }
+
   Instruction { opcode, destination, first, second, target } = instruction
   var op = Op { plain_kind: kind_of(opcode), destination: try Slot.of(destination), target }
   op.set_operands(
@@ -73,6 +144,13 @@ fn decode(
 }
 
 fn slot_for(operand: Operand, edit registers: Registers, edit constants: Map<Int, Slot>) -> Slot? {
+  claim adds_constants(old registers, old constants, registers, constants)
+  claim if result is some(slot)
+      and are_pooled(old constants, old registers)
+      and operand.register < registers.count() {
+    holds(slot, operand, registers.pool(), none)
+  }
+
   if operand.constant == 0 { return Slot.of(operand.register) }
   if constants.get(operand.constant) is some(known) { return known }
   slot = try registers.add_constant(operand.constant)
@@ -80,16 +158,21 @@ fn slot_for(operand: Operand, edit registers: Registers, edit constants: Map<Int
   slot
 }
 
-// Pairs the op with the next one, and the one before with it, where they make a pair.
-inline fn Code.set_kind(edit self, address: Int, kind: Kind) {
-  @ops[address].kind = kind.before(@ops[address + 1].kind)
-  if address > 0 { @ops[address - 1].kind = @ops[address - 1].kind.before(kind) }
-}
+// Pairs the new op with the next one, and the one before with it, where they make a pair.
+inline fn Code.replace(edit self, address: Int, op: Op) {
+  claim @replaces(old self, address, op)
 
-inline fn Code.set_original_kind(edit self, address: Int, kind: Kind) {
-  @ops[address].original_kind = kind.before(@ops[address + 1].original_kind)
+  Op { kind, original_kind, .. } = op
+  @ops[address] = Op {
+    ..op,
+    kind: kind.before(@ops[address + 1].kind),
+    original_kind: original_kind.before(@ops[address + 1].original_kind),
+  }
+
   if address > 0 {
-    @ops[address - 1].original_kind = @ops[address - 1].original_kind.before(kind)
+    edit last = @ops[address - 1]
+    (last.kind, last.original_kind) =
+      (last.kind.before(kind), last.original_kind.before(original_kind))
   }
 }
 
@@ -100,6 +183,10 @@ pub fn ends_run(opcode: Opcode) -> Bool {
 // Adding to a running total doesn't touch it, since a fork's total stays the same distance from the
 // original's. That only fails at an overflow, so the recorder looks out for immodest sums.
 fn touched_by(instruction: Instruction) -> Touch {
+  claim every register: Register {
+    if needs(instruction, register) { has_touch(result, register) }
+  }
+
   Instruction { opcode, destination, first, second, .. } = instruction
   used = match opcode {
     :add | :sub if destination == first.register => [second.register; 3]
@@ -107,12 +194,11 @@ fn touched_by(instruction: Instruction) -> Touch {
     else => [destination, first.register, second.register]
   }
 
-  var touch: Touch = 0
-  for register in used {
-    if register != bytecode.zero_register { touch |= touch_of(register) }
-  }
+  touch_unless_zero(used[0]) | touch_unless_zero(used[1]) | touch_unless_zero(used[2])
+}
 
-  touch
+fn touch_unless_zero(register: Register) -> Touch {
+  if register == bytecode.zero_register { 0 } else { touch_of(register) }
 }
 
 table kind_of(opcode: Opcode) -> Kind {
@@ -148,22 +234,58 @@ inline fn Op.set_operands(edit self, opcode: Opcode, first: Slot, second: Slot) 
 // Returns the kind that stops a sprint wherever a rider might not do what the leader does.
 fn Op.watch(
   edit self,
-  original: Opcode,
+  original: Instruction,
   leader: Change,
   changes: [Change],
   riders: RiderSet,
 ) -> Kind {
-  if original.shape != :branch or @plain_kind == :slow { return :slow }
+  claim self == Op { ..old self, taken: @taken, alarms: @alarms }
+  claim result == :slow or (result == :watch and original.opcode.shape == :branch)
+
+  // Wherever no alarm stops it, a watch jumps just when the leader and each of the riders would.
+  claim every pool: Pool, change: Change {
+    if result == :watch
+        and (old self).decodes(original, pool)
+        and leader.suits(original)
+        and change.suits(original)
+        and is_aboard(change, leader, changes, riders) {
+      @watches(change.of(original), pool)
+    }
+  }
+
+  if original.opcode.shape != :branch or @plain_kind == :slow { return :slow }
   taken = comparisons.taken_at(leader)
   var rest = riders, alarms: Gaps = 0
   while lineup.pop_lowest(edit rest) is some(rider) {
+    invariant every done, change in changes {
+      if lineup.has(riders, done) and not lineup.has(rest, done) {
+        (comparisons.taken_at(change) ^ taken) & ~alarms == 0
+      }
+    }
+
     alarms |= comparisons.taken_at(changes[rider]) ^ taken
   }
 
-  (@taken, @alarms) = if is_swapped(original) {
+  prove every change: Change {
+    if is_aboard(change, leader, changes, riders) {
+      (comparisons.taken_at(change) ^ taken) & ~alarms == 0
+    }
+  }
+
+  (@taken, @alarms) = if is_swapped(original.opcode) {
     (comparisons.mirrored(taken), comparisons.mirrored(alarms))
   } else {
     (taken, alarms)
+  }
+
+  prove every pool: Pool, change: Change {
+    if (old self).decodes(original, pool)
+        and change.suits(original)
+        and is_aboard(change, leader, changes, riders) {
+      @watches(change.of(original), pool)
+    }
+  } by {
+    watch_is_right(self, original, change, taken, alarms, pool)
   }
 
   :watch
@@ -173,25 +295,40 @@ fn Op.watch(
 pub fn Code.set_riders(
   edit self,
   address: Int,
-  original: Opcode,
+  original: Instruction,
   changes: [Change],
   riders: RiderSet,
 ) {
-  edit op = @ops[address]
-  kind = if riders == 0 {
-    op.plain_kind
-  } else {
-    op.watch(original, Change { opcode: original }, changes, riders)
+  spec was = (old @ops)[address]
+  claim 0 <= address < @ops.size - 1
+  claim @replaces(old self, address, Op {
+    ..was,
+    original_kind: @ops[address].original_kind,
+    taken: @ops[address].taken,
+    alarms: @ops[address].alarms,
+  })
+
+  claim every pool: Pool {
+    if was.decodes(original, pool) and mutation.all_suit(changes, original) {
+      @ops[address].plan().carries(original, changes, riders, pool)
+    }
   }
 
-  @set_original_kind(address, kind)
+  var op = copy @ops[address]
+  op.original_kind = if riders == 0 {
+    op.plain_kind
+  } else {
+    op.watch(original, Change.unchanged(original), changes, riders)
+  }
+
+  @replace(address, op)
 }
 
 // Whether it's a watch at which all of the original's riders agree with it just now.
 pub inline fn Code.is_quiet(self, address: Address, registers: Registers) -> Bool {
   op = @ops[address]
   op.original_kind == :watch
-    and registers.get(op.first).checked_sub(registers.get(op.second)) is some(gap)
+    and registers.get_slot(op.first).checked_sub(registers.get_slot(op.second)) is some(gap)
     and not comparisons.has_gap(op.alarms, gap)
 }
 
@@ -199,26 +336,52 @@ pub inline fn Code.is_quiet(self, address: Address, registers: Registers) -> Boo
 pub fn Code.mutate(
   edit self,
   address: Address,
-  original: Opcode,
+  original: Instruction,
   leader: Change,
   changes: [Change],
   riders: RiderSet,
   edit registers: Registers,
 ) {
-  edit op = @ops[address]
-  kind: Kind = if riders != 0 {
+  spec was = (old @ops)[address]
+  spec pool = (old registers).pool()
+  claim address < @ops.size - 1 and @replaces(old self, address, @ops[address])
+  claim registers.written == old registers.written
+  claim if (old self).has_spare(old registers) {
+    registers.has_values_of(old registers) and registers.pool() == pool and @has_spare(registers)
+  }
+
+  claim if (old self).has_spare(old registers)
+      and (old registers).slot(0) == 0
+      and was.decodes(original, pool)
+      and leader.suits(original)
+      and mutation.all_suit(changes, original) {
+    @ops[address].is_patch_of(was, original) and every change: Change {
+      if is_aboard(change, leader, changes, riders) {
+        @ops[address].runs(
+          @ops[address].kind.first(),
+          address,
+          change.of(original),
+          pool,
+          registers.spare(),
+        )
+      }
+    }
+  }
+
+  var op = copy @ops[address]
+  op.kind = if riders != 0 {
     op.watch(original, leader, changes, riders)
-  } else if leader.opcode == :nop and ends_run(original) {
+  } else if leader.opcode == :nop and ends_run(original.opcode) {
     op.target = address + 1
     :jump  // It still has to end its run.
   } else if op.plain_kind != :slow and @spare is some(spare) {
-    op.change(original, leader, spare, edit registers)
+    op.change(original.opcode, leader, spare, edit registers)
     kind_of(leader.opcode)
   } else {
     :slow
   }
 
-  @set_kind(address, kind)
+  @replace(address, op)
 }
 
 inline fn Op.change(
@@ -231,10 +394,10 @@ inline fn Op.change(
   var first = @first, second = @second
   if is_swapped(original) != change.swaps { (first, second) = (second, first) }
   if change.first != 0 {
-    registers.set_constant(spare, registers.get(first) + change.first)
+    registers.set_spare(spare, registers.get_slot(first) + change.first)
     first = spare
   } else if change.second != 0 {
-    registers.set_constant(spare, registers.get(second) + change.second)
+    registers.set_spare(spare, registers.get_slot(second) + change.second)
     second = spare
   }
 
@@ -242,10 +405,13 @@ inline fn Op.change(
 }
 
 pub inline fn Code.unmutate(edit self, address: Address, original: Op) {
-  @ops[address] = original
-  @set_kind(address, original.plain_kind)
+  claim @replaces(old self, address, original)
+
+  @replace(address, original)
 }
 
 pub inline fn Code.take_visits(edit self, address: Address) -> Int {
+  claim @is_like(old self)
+
   replace(edit @ops[address].visits, 0)
 }

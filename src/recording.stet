@@ -86,7 +86,7 @@ pub fn Rig.new(setup: Setup) -> Rig {
 }
 
 inline fn Rig.set_riders(edit self, setup: Setup, address: Address, riders: RiderSet) {
-  @code.set_riders(address, setup.code[address].opcode, setup.mutants.at(address), riders)
+  @code.set_riders(address, setup.code[address], setup.mutants.at(address), riders)
 }
 
 // `riders` are those of the living that are still on the original's machine in this test.

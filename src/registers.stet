@@ -9,6 +9,10 @@ pub type Banks = u64
 // A set of registers. Those that are 64 apart share a bit, which can only cost a fork a shortcut.
 pub type Touch = u64
 
+pub spec fn has_touch(touch: Touch, register: Register) -> Bool {
+  (touch >> (register % 64)) & 1 != 0
+}
+
 pub inline fn touch_of(register: Register) -> Touch { u64(1) << (register % 64) }
 
 // How much more a fork's register holds than the original's.
@@ -56,10 +60,21 @@ pub spec fn Registers.is_within(self, banks: Banks) -> Bool {
 
 pub spec fn Registers.constants(self) -> [Int] { @values[@count()..@next_constant] }
 
+// The first constant is a spare, which each fork may set. The pool has all of the others.
+pub spec fn Registers.pool(self) -> Pool {
+  Pool { layout: @layout(), constants: @constants()[min(1, @constants().size)..] }
+}
+
+pub spec fn Registers.spare(self) -> Int? { @constants().first() }
+
 // Whether only the registers' values could differ.
 pub spec fn Registers.is_like(self, other: Registers) -> Bool {
   @layout() == other.layout() and @constants() == other.constants()
 }
+
+pub spec data Pool { layout: Layout, constants: List<Int> }
+
+pub spec fn Pool.constant(self, slot: Slot) -> Int? { @constants.get(slot - @layout.count() - 1) }
 
 // How registers are divided into banks, and where they're put when some of the banks are saved.
 pub spec data Layout { bank_bits: Int where 0 <= it <= 26 }
@@ -165,20 +180,68 @@ pub inline fn Registers.set(edit self, register: Register, value: Int) {
   @written |= @bank_of(register)
 }
 
-// For a sprint, which then has to say which banks it may have written.
-pub inline fn Registers.slots(self) -> edit [Int] { @values[..slot_count] }
+pub inline fn Registers.get_slot(self, slot: Slot) -> Int {
+  claim result == @slot(slot)
+  claim if slot < @count() { result == @contents()[slot] }
+  claim if @pool().constant(slot) is some(constant) { result == constant }
+  claim if slot == @count() and @spare() is some(spare) { result == spare }
 
-pub inline fn Registers.note_written(edit self, banks: Banks) { @written |= banks }
+  @values[slot]
+}
+
+// For a sprint, which then has to say which banks it may have written.
+pub inline fn Registers.set_slot(edit self, slot: Slot, value: Int) {
+  claim @written == old @written and @layout() == (old self).layout()
+  claim if slot < @count() {
+    @is_like(old self)
+      and @contents() == (old self).contents().with_item_at(slot, value)
+      and (slot == 0 or @slot(0) == (old self).slot(0))
+      and every banks: Banks {
+        if (old self).is_within(banks) and @layout().has(banks, slot) { @is_within(banks) }
+      }
+  }
+
+  @values[slot] = value
+}
+
+pub spec fn Registers.has_values_of(self, other: Registers) -> Bool {
+  @layout() == other.layout()
+    and @contents() == other.contents()
+    and @slot(0) == other.slot(0)
+    and every banks: Banks { @is_within(banks) == other.is_within(banks) }
+}
+
+pub inline fn Registers.note_written(edit self, banks: Banks) {
+  claim @has_values_of(old self) and @is_like(old self) and @written == old @written | banks
+
+  @written |= banks
+}
 
 // Constants come after the banks, so they're never saved or restored.
 pub fn Registers.add_constant(edit self, value: Int) -> Slot? {
+  spec before = (old self).constants()
+  claim @has_values_of(old self) and @written == old @written
+  claim (result is none) == (@count() + before.size >= slot_count)
+  claim if result is some(slot) {
+    slot == @count() + before.size and @constants() == before + [value]
+  }
+
+  claim if result is none { @constants() == before }
+
   slot = try Slot.of(@next_constant)
   @values[slot] = value
   @next_constant += 1
   slot
 }
 
-pub inline fn Registers.set_constant(edit self, slot: Slot, value: Int) { @values[slot] = value }
+pub inline fn Registers.set_spare(edit self, slot: Slot, value: Int) {
+  claim @written == old @written and @layout() == (old self).layout()
+  claim if slot == @count() and (old self).spare() is not none {
+    @has_values_of(old self) and @pool() == (old self).pool() and @spare() == value
+  }
+
+  @values[slot] = value
+}
 
 // Removes the lowest run of neighboring banks, and returns where its registers start and end.
 inline fn Registers.pop_range(self, edit banks: Banks) -> (Int, Int)? {

@@ -65,22 +65,22 @@ inline fn Position.step(
   case: Case,
 ) -> Bool {
   edit op = ops[@at]
-  edit slots = machine.registers.slots()
-  (a, b) = (slots[op.first], slots[op.second])
+  edit slots = machine.registers
+  (a, b) = (slots.get_slot(op.first), slots.get_slot(op.second))
   match kind {
     :nop => {}
-    :set => slots[op.destination] = a
-    :add => slots[op.destination] = @allowed_sum(a.checked_add(b)) else return false
-    :sub => slots[op.destination] = @allowed_sum(a.checked_sub(b)) else return false
-    :mul => slots[op.destination] = a.checked_mul(b) else return false
-    :div => slots[op.destination] = a.checked_div(b) else return false
-    :rem if b is not -1..=0 => slots[op.destination] = a % b
-    :min => slots[op.destination] = min(a, b)
-    :max => slots[op.destination] = max(a, b)
-    :load => slots[op.destination] = machine.memory.read_again(a) else return false
+    :set => slots.set_slot(op.destination, a)
+    :add => slots.set_slot(op.destination, @allowed_sum(a.checked_add(b)) else return false)
+    :sub => slots.set_slot(op.destination, @allowed_sum(a.checked_sub(b)) else return false)
+    :mul => slots.set_slot(op.destination, a.checked_mul(b) else return false)
+    :div => slots.set_slot(op.destination, a.checked_div(b) else return false)
+    :rem if b is not -1..=0 => slots.set_slot(op.destination, a % b)
+    :min => slots.set_slot(op.destination, min(a, b))
+    :max => slots.set_slot(op.destination, max(a, b))
+    :load => slots.set_slot(op.destination, machine.memory.read_again(a) else return false)
     :store => if not machine.memory.write_again(a, b, @is_original) { return false }
     :input => {
-      slots[op.destination] = case.inputs.get(machine.inputs_read) else return false
+      slots.set_slot(op.destination, case.inputs.get(machine.inputs_read) else return false)
       machine.inputs_read += 1
     }
     :output if case.outputs.get(machine.outputs_printed) == a => machine.outputs_printed += 1
