@@ -2,7 +2,7 @@
 //
 // A step has two halves. `effect_of` works out what an instruction would do, and `apply` does it.
 // That lets a caller compare what several mutants would do, before it forks anything.
-part effects, sprint
+part effects, laps, sprint
 
 import ./bytecode { Address, Instruction, Operand, Register }
 import ./cases { Case }
@@ -11,10 +11,11 @@ import ./frames { Location }
 import ./kinds { Kind }
 import ./lineup { RiderSet }
 import ./memory { Memory }
-import ./model { State }
+import ./model { Run, State }
 import ./mutation { Change }
 import ./ops { Code, Op }
-import ./registers { Banks, Difference, Layout, Registers, Touch, is_modest }
+import ./registers { Banks, Difference, Layout, Pool, Registers, Slot, Touch, is_modest }
+import ./traces
 
 pub const max_call_depth = 1 << 16
 
@@ -85,7 +86,9 @@ pub spec fn Machine.can_run(self, instruction: Instruction) -> Bool {
 
 // Whether it has the other's constants, and reads the same pages of the original's.
 pub spec fn Machine.is_like(self, other: Machine) -> Bool {
-  @registers.is_like(other.registers) and @memory.has_base_of(other.memory)
+  @registers.is_like(other.registers)
+    and other.registers.written & ~@registers.written == 0
+    and @memory.has_base_of(other.memory)
 }
 
 pub fn Machine.new(register_count: Size) -> Machine {
@@ -237,7 +240,9 @@ pub spec fn Machine.has_taken(
   case: Case,
   ending: Ending?,
 ) -> Bool {
-  @is_sound() and State { ..@state(), ending } == before.state().step(instruction, case)
+  @is_sound()
+    and State { ..@state(), ending } == before.state().step(instruction, case)
+    and @memory.notes_step(before.memory, before.state(), instruction)
 }
 
 // Runs an instruction as if it were the one at the machine's address.
@@ -394,7 +399,10 @@ inline fn Machine.effect_of(
   change: Change,
 ) -> Effect {
   claim if @can_predict(instruction, values, change) {
-    result.is_allowed(instruction) and result.is_step(@state(), change.of(instruction))
+    result.is_allowed(instruction)
+      and result.is_step(@state(), change.of(instruction))
+      and traces.location_in(@state(), change.of(instruction), :store)
+        == if result is :store(location, _) { location } else { none }
   } by {
     cases change.opcode
   }
@@ -440,7 +448,8 @@ inline fn jump_if(is_taken: Bool, target: Address) -> Effect {
 }
 
 inline fn Machine.apply(edit self, effect: Effect, case: Case) -> Ending? {
-  claim @is_like(old self)
+  claim @is_like(old self) and @memory.keeps_reads_of(old @memory)
+  claim @memory.notes_write(old @memory, if effect is :store(location, _) { location } else { -1 })
   claim if (old self).is_sound() and not effect.writes_zero_register() {
     @is_sound() and State { ..@state(), ending: result } == effect.on((old self).state(), case)
   }

@@ -1,10 +1,13 @@
 // A machine's memory. It reads the original's pages as they were at some checkpoint, and copies a
 // page when it first uses it. The history is frozen, so nothing that it writes can reach another.
+import ./bytecode { Instruction }
 import ./frames { Frames, Location, near_words }
 import ./history {
   History, Log, Page, PageNumber, Stretch, Words, page_count, page_words, word_count,
 }
+import ./model { Run, State }
 import ./past { PageUse, Past, has_word }
+import ./traces
 
 // The bits of a page's mark. At each of the original's checkpoints, the last replaces the others.
 const was_read: u8 = 1
@@ -109,6 +112,32 @@ pub spec fn Memory.notes_write(self, other: Memory, address: Int) -> Bool {
   every location: Location {
     @has_written(location) == (location == address or other.has_written(location))
   }
+}
+
+// Whether it has added just this step's use of memory to the other's notes.
+pub spec fn Memory.notes_step(self, other: Memory, state: State, instruction: Instruction) -> Bool {
+  @keeps_reads_of(other)
+    and (traces.location_in(state, instruction, :load) is not some(location)
+      or @has_read(location / page_words))
+    and @notes_write(other, traces.location_in(state, instruction, :store) else -1)
+}
+
+// Whether it has noted every read of these steps, and just their writes.
+pub spec fn Memory.has_notes_of(self, run: Run, first: Int, end: Int) -> Bool {
+  opaque
+
+  (every step in first..end {
+    if traces.loaded(run, step) is some(location) { @has_read(location / page_words) }
+  })
+    and every location: Location {
+      @has_written(location) == traces.stores_to(run, location, first, end)
+    }
+}
+
+pub proof fn Memory.notes_one_more(self, before: Memory, run: Run, first: Int, step: Int) {
+  require first <= step, before.has_notes_of(run, first, step)
+  require @notes_step(before, run.after(step), traces.instruction_of(run, step))
+  claim @has_notes_of(run, first, step + 1)
 }
 
 pub fn Memory.new() -> Memory { Memory {} }

@@ -29,7 +29,7 @@ pub data Op {
 }
 
 // The ops end with an extra slow one. `spare` is a slot for a mutant's constant.
-pub type Code { pub ops: List<Op>, spare: Slot? }
+pub type Code { pub ops: List<Op>, pub readonly spare: Slot? }
 
 pub fn Code.new(code: [Instruction], edit registers: Registers) -> Code {
   spec is_valid = (old registers).constants().is_empty() and all_fit(code, (old registers).layout())

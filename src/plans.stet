@@ -159,6 +159,10 @@ pub spec fn writes(kind: Kind) -> Bool {
   kind is :set | :add | :sub | :mul | :div | :rem | :min | :max | :load | :input
 }
 
+pub spec fn Op.keeps_to_banks(self, kind: Kind, layout: Layout) -> Bool {
+  not writes(kind) or (@destination != 0 and layout.has(@banks, @destination))
+}
+
 // Whether the instruction adds to the register or subtracts from it, and has no other use for it.
 pub spec fn is_total(instruction: Instruction, register: Register) -> Bool {
   Instruction { opcode, destination, first, second, .. } = instruction

@@ -58,6 +58,11 @@ pub spec fn Registers.is_within(self, banks: Banks) -> Bool {
   every register in 0..@count() { @layout().has(banks, register) or @slot(register) == 0 }
 }
 
+pub proof fn Registers.within_more(self, banks: Banks, more: Banks) {
+  require @is_within(banks), banks & ~more == 0
+  claim @is_within(more)
+}
+
 pub spec fn Registers.constants(self) -> [Int] { @values[@count()..@next_constant] }
 
 // The first constant is a spare, which each fork may set. The pool has all of the others.
@@ -173,7 +178,7 @@ pub inline fn Registers.set(edit self, register: Register, value: Int) {
     @slot(other) == if other == register { value } else { (old self).slot(other) }
   }
 
-  claim @is_like(old self) and register < @count()
+  claim @is_like(old self) and register < @count() and old @written & ~@written == 0
   claim if (old self).is_within(old @written) { @is_within(@written) }
 
   @values[register] = value

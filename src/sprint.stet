@@ -5,14 +5,78 @@ part of machine
 // Runs a fork until it comes to a step that it can't take, or jumps at or after the deadline.
 // So it may overshoot by up to the length of the code, but it never passes a watch that late.
 pub fn Machine.sprint(edit self, edit code: Code, case: Case, deadline: Int) {
-  @registers.note_written(@sprint_as(false, edit code.ops, case, deadline) | code.ops[@at].banks)
+  spec can_sprint = (old self).can_sprint(old code.ops, false)
+  claim if can_sprint {
+    @is_sound() and @is_like(old self) and code.is_like(old code) and @steps >= old @steps
+  }
+
+  // It takes just the steps of any program that the ops stand for.
+  claim every run: Run {
+    if can_sprint and (old self).follows(run, ops.plan_of(old code.ops), false, case) {
+      run.has(@state())
+    }
+  }
+
+  banks = @sprint_as(false, edit code.ops, case, deadline)
+  @registers.note_written(banks | code.ops[@at].banks)
 }
 
 // It also stops before it ends any run for the first time, or makes an immodest sum. It returns the
 // registers of the runs that it ended.
 pub fn Machine.sprint_original(edit self, edit code: Code, case: Case, deadline: Int) -> Touch {
+  spec start = old self
+  spec plan = ops.plan_of(old code.ops)
+  spec can_sprint = start.can_sprint(old code.ops, true)
+  claim code.spare == old code.spare and @at < code.ops.size
+  claim if can_sprint {
+    @is_sound()
+      and @is_like(start)
+      and @steps >= start.steps
+      and ops.plan_of(code.ops) == plan
+      and ops.are_paired(code.ops)
+      and ends_later(ops.ends_of(code.ops), ops.ends_of(old code.ops), @steps)
+      and code.ops[@at].banks & ~@registers.written == 0
+  }
+
+  // It takes just the steps of any program that the ops stand for, and notes what each one uses.
+  claim every run: Run {
+    if can_sprint and start.follows(run, plan, true, case) {
+      run.has(@state())
+        and has_passed(
+          run,
+          start.steps,
+          @steps,
+          plan,
+          ops.ends_of(code.ops),
+          result | code.ops[@at].touch,
+        )
+        and every since in 0..=start.steps {
+          if start.memory.has_notes_of(run, since, start.steps) {
+            @memory.has_notes_of(run, since, @steps)
+          }
+        }
+    }
+  }
+
   touch = @sprint_as(true, edit code.ops, case, deadline)
+  spec lap = Lap {
+    at: @at,
+    steps: @steps,
+    seen: touch,
+    is_original: true,
+    ops: code.ops,
+    machine: self,
+  }
+
+  prove if can_sprint {
+    lap.is_tidy()
+      and lap.state() == @state()
+      and ends_later(ops.ends_of(code.ops), ops.ends_of(old code.ops), @steps)
+  }
+
   @registers.note_written(code.ops[@at].banks)  // It has stopped in each of the other runs before.
+  prove code.ops[@at].banks & ~@registers.written == 0 and code.ops[@at].banks == lap.op().banks
+  prove if can_sprint { @is_like(start) and @is_sound() }
   touch
 }
 
@@ -42,31 +106,112 @@ inline fn Position.branch(edit self, edit op: Op, is_taken: Bool) -> Bool {
 inline fn Machine.sprint_as(
   edit self,
   is_original: Bool,
-  edit ops: [Op],
+  edit code: [Op],
   case: Case,
   deadline: Int,
 ) -> u64 {
-  var now = Position { at: @at, offset: @steps - @at, deadline, is_original }
-  loop {
-    kind = if is_original { ops[now.at].original_kind } else { ops[now.at].kind }
-    if not kind.each_step(part => now.step(part, edit ops, edit self, case)) { break }
+  spec start = old self
+  spec can_sprint = start.can_sprint(old code, is_original)
+  claim if can_sprint {
+    Lap { at: @at, steps: @steps, seen: result, is_original, ops: code, machine: self }.comes_from(
+      start,
+      old code,
+      case,
+    )
   }
 
+  origin: ProofOnly<(Machine, List<Op>)> = proof_only((self, code))
+  var now = Position { at: @at, offset: @steps - @at, deadline, is_original }
+  prove if can_sprint { now.lap(code, self).comes_from(start, code, case) } by {
+    @registers.within_more(
+      @registers.written,
+      @registers.written | (ops.plan_of(code).get(@at) else Op {}).banks,
+    )
+  }
+
+  loop {
+    invariant now.is_original == is_original
+    invariant if can_sprint { now.lap(code, self).comes_from(start, old code, case) }
+
+    kind = if is_original { code[now.at].original_kind } else { code[now.at].kind }
+    if not kind.each_step(part => now.step(part, edit code, edit self, case, origin)) { break }
+  }
+
+  spec last = now.lap(code, self)
   (@at, @steps) = (Address(now.at), now.at + now.offset)
+  prove if can_sprint { now.lap(code, self).comes_from(start, old code, case) } by {
+    unfold last.comes_from(start, old code, case)
+    unfold now.lap(code, self).comes_from(start, old code, case)
+    prove now.lap(code, self).state() == last.state()
+  }
+
   now.seen
 }
 
-// Takes one step if it can, and returns whether to go on.
+// Takes one step if it can, and returns whether to go on. The sprint began at `start`.
 inline fn Position.step(
   edit self,
   kind: Kind,
-  edit ops: [Op],
+  edit code: [Op],
+  edit machine: Machine,
+  case: Case,
+  start: ProofOnly<(Machine, List<Op>)>,
+) -> Bool {
+  spec before = (old self).lap(old code, old machine)
+  spec is_valid = start.0.can_sprint(start.1, old @is_original)
+    and before.comes_from(start.0, start.1, case)
+    and kind == before.kind()
+  claim @is_original == old @is_original
+  claim if is_valid {
+    now = @lap(code, machine)
+    now.comes_from(start.0, start.1, case)
+      and now.is_like(before)
+      and (not result or kind.ends_run() or @at == old @at + 1)
+  }
+
+  goes_on = if kind.ends_run() {
+    @transfer(kind, edit code, edit machine)
+  } else {
+    @compute(kind, code, edit machine, case)
+  }
+
+  spec now = @lap(code, machine)
+  proof if is_valid and now.steps != before.steps {
+    one_more_step(now, before, start.0, start.1, case)
+  }
+
+  goes_on
+}
+
+// Takes a step within a run, and returns whether it could.
+inline fn Position.compute(
+  edit self,
+  kind: Kind,
+  code: [Op],
   edit machine: Machine,
   case: Case,
 ) -> Bool {
-  edit op = ops[@at]
+  spec before = (old self).lap(code, old machine)
+  spec is_valid = before.can_step(kind)
+  claim self == Position { ..old self, at: old @at + if result { 1 } else { 0 } }
+  claim if result { not kind.ends_run() and kind != :slow } else { identical(machine, old machine) }
+  claim if is_valid and result {
+    @lap(code, machine).is_like(before) and @lap(code, machine).keeps_to_banks(before)
+  }
+
+  claim if is_valid and result { @lap(code, machine).has_run(kind, before, case) } by { cases kind }
+
+  op = code[@at]
+  (a, b) = (machine.registers.get_slot(op.first), machine.registers.get_slot(op.second))
+  prove before.op() == op.plan()
+  prove before.op().banks == op.banks and every banks: Banks {
+    if op.banks & ~banks == 0 and before.machine.registers.layout().has(op.banks, op.destination) {
+      before.machine.registers.layout().has(banks, op.destination)
+    }
+  }
+
+  proof if before.can_step(kind) { before.slots_are_operands() }
   edit slots = machine.registers
-  (a, b) = (slots.get_slot(op.first), slots.get_slot(op.second))
   match kind {
     :nop => {}
     :set => slots.set_slot(op.destination, a)
@@ -84,23 +229,45 @@ inline fn Position.step(
       machine.inputs_read += 1
     }
     :output if case.outputs.get(machine.outputs_printed) == a => machine.outputs_printed += 1
-    :beq => return @branch(edit op, a == b)
-    :bne => return @branch(edit op, a != b)
-    :blt => return @branch(edit op, a < b)
-    :ble => return @branch(edit op, a <= b)
-    :jump => return @branch(edit op, true)
-    :watch => return @watch(edit op, a.checked_sub(b) else return false)
-    :call if not @is_new(op) and machine.returns.size < max_call_depth => {
-      machine.returns.push(Address(@at + 1))
-      return @end_run(edit op, true, op.target)
-    }
-    :ret if not @is_new(op) =>
-      return @end_run(edit op, true, machine.returns.pop() else return false)
     else => return false
   }
 
   @at += 1
   true
+}
+
+// Takes the step that ends a run if it can, and returns whether to go on.
+inline fn Position.transfer(edit self, kind: Kind, edit code: [Op], edit machine: Machine) -> Bool {
+  spec before = (old self).lap(old code, old machine)
+  spec is_valid = before.can_step(kind)
+  claim @is_original == old @is_original
+  claim identical(machine.registers, old machine.registers)
+  claim @has_left(before) or (not result and identical(@lap(code, machine), before))
+  claim if is_valid and @has_left(before) { @lap(code, machine).is_like(before) }
+  claim if is_valid and @has_left(before) { @lap(code, machine).has_ended_run(before) }
+  claim every case: Case {
+    if is_valid and @has_left(before) { @lap(code, machine).has_run(kind, before, case) }
+  } by {
+    cases kind
+  }
+
+  edit op = code[@at]
+  (a, b) = (machine.registers.get_slot(op.first), machine.registers.get_slot(op.second))
+  proof if before.can_step(kind) { before.slots_are_operands() }
+  match kind {
+    :beq => @branch(edit op, a == b)
+    :bne => @branch(edit op, a != b)
+    :blt => @branch(edit op, a < b)
+    :ble => @branch(edit op, a <= b)
+    :jump => @branch(edit op, true)
+    :watch => @watch(edit op, a.checked_sub(b) else return false)
+    :call if not @is_new(op) and machine.returns.size < max_call_depth => {
+      machine.returns.push(Address(@at + 1))
+      @end_run(edit op, true, op.target)
+    }
+    :ret if not @is_new(op) => @end_run(edit op, true, machine.returns.pop() else return false)
+    else => false
+  }
 }
 
 inline fn Position.allowed_sum(self, sum: Int?) -> Int? {
