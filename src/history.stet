@@ -1,7 +1,7 @@
 // What the original's memory held at each checkpoint of a test, and when it used each page.
 //
 // Checkpoints are numbered in order. *Stretch* n is the steps from checkpoint n to the next.
-import ./past { PageUse, Past, has_word }
+import ./past { PageUse, Past, has_word, no_end }
 
 pub const word_count = 1 << 20
 pub const page_words = 32
@@ -334,7 +334,7 @@ pub fn History.page_before(self, page: PageNumber, stretch: Stretch) -> [Int] {
 
 // Finds the first stretch that reads the page, from this one on.
 pub inline fn History.next_read(self, page: PageNumber, stretch: Stretch) -> Stretch? {
-  claim stretch <= (result else stretch) and @past.is_unread(page, stretch, result else (1 << 32))
+  claim stretch <= (result else stretch) and @past.is_unread(page, stretch, result else no_end)
 
   if stretch >= @reads_end { return none }
   at = @find(page, stretch)

@@ -7,6 +7,7 @@ part effects, laps, sprint
 import ./bytecode { Address, Instruction, Operand, Register }
 import ./cases { Case }
 import ./comparisons
+import ./detours
 import ./frames { Location }
 import ./kinds { Kind }
 import ./lineup { RiderSet }
@@ -14,7 +15,9 @@ import ./memory { Memory }
 import ./model { Run, State }
 import ./mutation { Change }
 import ./ops { Code, Op }
-import ./registers { Banks, Difference, Layout, Pool, Registers, Slot, Touch, is_modest }
+import ./registers {
+  Banks, Difference, Layout, Pool, Registers, Slot, Touch, amount_of, is_modest, is_small,
+}
 import ./traces
 
 pub const max_call_depth = 1 << 16
@@ -179,6 +182,10 @@ pub fn Machine.restore(edit self, snapshot: Snapshot, words: [Int]) {
 
 // Whether the two could differ only in their registers, memory and steps.
 pub inline fn Machine.is_in_place_of(self, snapshot: Snapshot, words: [Int]) -> Bool {
+  claim every layout: Layout, state: State {
+    if result and snapshot.holds(words, layout, state) { detours.is_in_place(@state(), state) }
+  }
+
   if @at != snapshot.at or @returns.size != snapshot.depth { return false }
   for depth, address in @returns {
     if words[snapshot.first_word + depth] != address { return false }
@@ -187,12 +194,25 @@ pub inline fn Machine.is_in_place_of(self, snapshot: Snapshot, words: [Int]) -> 
   @inputs_read == snapshot.inputs_read and @outputs_printed == snapshot.outputs_printed
 }
 
+pub spec fn Machine.differs_by(self, differences: [Difference], other: State) -> Bool {
+  every register: Register {
+    amount = amount_of(differences, register)
+    is_small(amount) and detours.lead_in(register, @state(), other) == amount
+  }
+}
+
 pub fn Machine.compare_registers(
   self,
   snapshot: Snapshot,
   words: [Int],
   edit differences: List<Difference>,
 ) -> Bool {
+  claim every state: State {
+    if result and @is_sound() and snapshot.holds(words, @registers.layout(), state) {
+      @differs_by(differences, state)
+    }
+  }
+
   @registers.compare(
     snapshot.written,
     words[snapshot.first_word + snapshot.depth..],
@@ -208,9 +228,30 @@ pub fn Machine.skip_to(
   lead: Int,
   differences: [Difference],
 ) {
+  claim identical(@memory, old @memory)
+    and @registers.is_like(old @registers)
+    and @steps == snapshot.steps + lead
+  claim every state: State {
+    if (old self).is_sound() and snapshot.holds(words, @registers.layout(), state) {
+      detours.is_in_place(@state(), state)
+        and (@is_sound() or amount_of(differences, 0) != 0)
+        and every register: Register {
+          detours.lead_in(register, @state(), state) == amount_of(differences, register)
+        }
+    }
+  }
+
   @restore(snapshot, words)
   @steps += lead
-  for difference in differences {
+  spec restored = @registers
+  for done, difference in differences {
+    invariant @registers.is_like(restored)
+      and (@registers.is_within(@registers.written) or not restored.is_within(restored.written))
+    invariant every register: Register {
+      @registers.value(register)
+        == restored.value(register) + amount_of(differences[..done], register)
+    }
+
     @registers.set(difference.register, @registers.get(difference.register) + difference.amount)
   }
 }

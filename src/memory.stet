@@ -6,7 +6,7 @@ import ./history {
   History, Log, Page, PageNumber, Stretch, Words, page_count, page_words, word_count,
 }
 import ./model { Run, State }
-import ./past { PageUse, Past, has_word }
+import ./past { PageUse, Past, has_word, no_end }
 import ./traces
 
 // The bits of a page's mark. At each of the original's checkpoints, the last replaces the others.
@@ -373,13 +373,13 @@ pub fn Memory.catch_up(edit self, checkpoint: Stretch) {
 
 // The first stretch in which the original reads any of the pages that it holds.
 pub fn Memory.next_read(self) -> Stretch? {
-  claim @checkpoint <= (result else @checkpoint) and @differs_unread(result else (1 << 32))
+  claim @checkpoint <= (result else @checkpoint) and @differs_unread(result else no_end)
 
   var first: Stretch? = none
   for done, page in @held {
     invariant @checkpoint <= (first else @checkpoint)
     invariant every other in @held[..done] {
-      @history.past.is_unread(other, @checkpoint, first else (1 << 32))
+      @history.past.is_unread(other, @checkpoint, first else no_end)
     }
 
     stretch = @history.value.next_read(page, @checkpoint) else continue

@@ -1,6 +1,9 @@
 // What a history stands for, in words for claims to use. None of this is built.
 import ./history { Words, page_words }
 
+// No run has this many stretches.
+pub const no_end = 1 << 62
+
 // What one stretch did to one page. `words` is the page after it, if it wrote any.
 pub spec data PageUse { was_read: Bool = false, written: Words = 0, words: List<Int> = [] }
 

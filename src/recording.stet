@@ -4,15 +4,22 @@
 // they'd run alone. Before it runs an instruction, it previews what each rider would do there.
 // Those that would do something else *depart*. The recording says where, and has checkpoints of
 // the machine for them to start from, once the original has ended.
-import ./bytecode { Address, Instruction, Program }
+part recorded
+
+import ./bytecode { Address, Instruction, Program, Register }
 import ./cases { Case }
-import ./history { History, Log, Stretch }
+import ./detours
+import ./frames { Location }
+import ./history { History, Log, Stretch, page_words }
 import ./lineup { Lineup, RiderSet }
 import ./machine { Dissent, Ending, Machine, Snapshot, StepLimit }
+import ./model { Run }
 import ./mutation { Change, Mutants }
 import ./ops { Code }
-import ./registers { Difference, Touch, is_modest, touch_of }
+import ./past { Past, has_word }
+import ./registers { Difference, Layout, Touch, has_touch, is_modest, touch_of }
 import ./touches { Touches }
+import ./traces
 
 pub data Setup {
   code: [Instruction],
@@ -50,6 +57,7 @@ pub data Stay { address: Address, riders: RiderSet, visits: Int }
 pub data GroupLog { departures: List<Departure> = [], stays: List<Stay> = [] }
 
 pub data Recording {
+  run: ProofOnly<Run>,
   steps: Int = 0,
   logs: List<GroupLog> = List.filled(group_count, GroupLog {}),
   checkpoints: List<Snapshot> = [],
@@ -59,9 +67,16 @@ pub data Recording {
 }
 
 // Finds the first checkpoint from `start` on that has at least these steps. It's usually near.
-pub fn Recording.checkpoint_from(self, start: Int, steps: Int) -> Int {
+pub fn Recording.checkpoint_from(self, start: Size, steps: Int) -> Size {
+  claim start <= result
+  claim if are_in_order(@checkpoints) and @checkpoints.get(result) is some(found) {
+    found.steps >= steps
+  }
+
   var low = start, stride = 1
   while @checkpoints.get(low + stride - 1) is some(snapshot) and snapshot.steps < steps {
+    invariant low >= start and stride >= 1
+
     low += stride
     stride *= 2
   }
@@ -118,7 +133,7 @@ pub fn Recorder.retire(edit self, setup: Setup, edit rig: Rig, address: Address,
 
 // A recording that's still being made.
 type Draft {
-  recording: Recording = Recording {},
+  recording: Recording,
   history: Log = Log.new(),
   touches: List<Touch> = [],
   touch: Touch = 0,  // That of the current stretch.
@@ -128,7 +143,7 @@ type Draft {
 
 // Fails with the ending, unless the original passes.
 pub fn Recorder.record(edit self, setup: Setup, edit rig: Rig, case: Case) -> Recording {
-  var draft = Draft {}
+  var draft = Draft { recording: Recording { run: proof_only(setup.original(case)) } }
   rig.machine.memory.inherit(draft.recording.history)
   rig.machine.restart()
   draft.recording.checkpoints.push(rig.machine.save(edit draft.recording.words))

@@ -6,10 +6,19 @@
 // checkpoint before that, taking its differences along. If there's no such touch, it passes as the
 // original did. Nothing here has to guess right: a fork that misses a checkpoint simply runs its
 // steps.
+import ./bytecode { Address, Instruction, Register }
+import ./cases { Case }
+import ./detours { is_variant, passes }
+import ./frames { Location }
 import ./history { Stretch, page_words, word_count }
 import ./machine { Machine }
-import ./recording { Departure, Recording }
-import ./registers { Difference }
+import ./model { Run, State }
+import ./mutation { Change }
+import ./past { no_end }
+import ./recording { Departure, Recording, Setup, are_in_order }
+import ./registers { Difference, Layout, amount_of, has_touch }
+import ./touches
+import ./traces
 
 // A fork that took a detour may be a few runs from a checkpoint, or a few checkpoints further on.
 const most_misses = 12
@@ -19,13 +28,29 @@ const search_width = 12
 const least_gain = 24
 
 pub type Seeker {
-  target: Int,    // The next checkpoint to look for. Past the last, the fork has stopped looking.
+  target: Size,   // The next checkpoint to look for. Past the last, the fork has stopped looking.
   lead: Int = 0,  // How many more steps than the original the fork has taken.
   misses: Int = 0,
   patience: Int = 0,  // How many steps to run between tries. It grows while they gain little.
 }
 
+// Whether it looks only for checkpoints after the original's last visit to this address.
+pub spec fn Seeker.is_past(self, recording: Recording, address: Int) -> Bool {
+  detours.avoids(recording.run, address, recording.steps_at(@target), recording.steps)
+}
+
+// Whether the machine can start from the recording's checkpoints.
+pub spec fn can_use(machine: Machine, recording: Recording) -> Bool {
+  machine.is_sound()
+    and recording.is_true(machine.registers.layout())
+    and identical(machine.memory.history, recording.history)
+}
+
 pub inline fn Seeker.new(recording: Recording, departure: Departure) -> Seeker {
+  claim if are_in_order(recording.checkpoints) and departure.is_in(recording) {
+    result.is_past(recording, departure.address)
+  }
+
   Seeker { target: recording.checkpoint_from(departure.checkpoint, departure.last_visit) }
 }
 
@@ -42,6 +67,27 @@ pub fn Seeker.try_to_skip(
   edit machine: Machine,
   edit differences: List<Difference>,
 ) -> Int? {
+  spec start = old machine
+  spec is_valid = can_use(start, recording)
+  claim machine.registers.is_like(start.registers)
+  claim if is_valid { can_use(machine, recording) }
+  claim every address: Address {
+    if is_valid and (old self).is_past(recording, address) { @is_past(recording, address) }
+  }
+
+  // Whatever it skips, it's where each of its mutants would be after running every step.
+  claim every mutant: Run, address: Address {
+    if is_valid
+        and (old self).is_past(recording, address)
+        and is_variant(mutant, recording.run, address)
+        and mutant.has(start.state()) {
+      if result is some(steps) { passes(mutant, steps) } else { mutant.has(machine.state()) }
+    }
+  }
+
+  spec layout = machine.registers.layout()
+  spec target = @target
+  proof if is_valid { recording.is_in_order(layout) }
   here = @find(recording, machine) else {
     @misses += 1
     if @misses == most_misses { @target = recording.checkpoints.size }
@@ -50,12 +96,65 @@ pub fn Seeker.try_to_skip(
 
   snapshot = recording.checkpoints[here]
   (@lead, @misses) = (machine.steps - snapshot.steps, 0)
-  there =
-    first_touch(recording, here, edit machine, edit differences) else return recording.steps + @lead
+  proof if is_valid { recording.has_checkpoint(layout, here) }
+  there = first_touch(recording, here, edit machine, edit differences) else {
+    prove every mutant: Run, address: Address {
+      if is_valid
+          and (old self).is_past(recording, address)
+          and is_variant(mutant, recording.run, address)
+          and mutant.has(start.state()) {
+        passes(mutant, recording.steps + @lead)
+      }
+    } by {
+      detours.skipping_is_running(
+        mutant,
+        recording.run,
+        address,
+        start.state(),
+        snapshot.steps,
+        recording.steps,
+      )
+    }
+
+    return recording.steps + @lead
+  }
+
   resumed = recording.checkpoints[there]
   if there > here {
+    spec before = machine
+    proof if is_valid { recording.has_checkpoint(layout, there) }
     machine.skip_to(resumed, recording.words, @lead, differences)
     machine.memory.skip_to(there)
+    prove every mutant: Run, address: Address {
+      if is_valid
+          and (old self).is_past(recording, address)
+          and is_variant(mutant, recording.run, address)
+          and mutant.has(start.state()) {
+        mutant.has(machine.state())
+      }
+    } by {
+      detours.skipping_is_running(
+        mutant,
+        recording.run,
+        address,
+        start.state(),
+        snapshot.steps,
+        resumed.steps,
+      )
+      recording.has_stretches(layout, here, there, 0)
+      alone = mutant.after(machine.steps)
+      prove every register: Register {
+        alone.register(register) == machine.state().register(register)
+      }
+
+      prove every location: Location {
+        before.memory.word(location) == start.state().word(location)
+      }
+
+      prove every location: Location { alone.word(location) == machine.memory.word(location) }
+      prove alone.registers == machine.registers.contents()
+        and alone.memory == machine.memory.contents()
+    }
   }
 
   @patience = if resumed.steps - snapshot.steps < least_gain { 2 * @patience + 2 } else { 0 }
@@ -65,6 +164,12 @@ pub fn Seeker.try_to_skip(
 
 // In a loop, several checkpoints may be at one place. The nearest in steps is likeliest to match.
 fn Seeker.find(self, recording: Recording, machine: Machine) -> Stretch? {
+  claim if result is some(found) {
+    found >= @target
+      and recording.checkpoints.get(found) is some(snapshot)
+      and machine.is_in_place_of(snapshot, recording.words)
+  }
+
   var best: Stretch? = none, least_error = Int.max_value()
   expected = recording.checkpoint_from(@target, machine.steps - @lead)
   if recording.checkpoints.get(expected) is some(snapshot)
@@ -93,23 +198,127 @@ fn first_touch(
   edit machine: Machine,
   edit differences: List<Difference>,
 ) -> Stretch? {
+  spec start = old machine
+  spec is_valid = can_use(start, recording)
+    and detours.is_in_place(start.state(), recording.run.after(recording.steps_at(here)))
+  claim machine.state() == start.state() and identical(machine.registers, start.registers)
+  claim identical(machine.memory.history, start.memory.history) and here <= (result else here)
+  claim result == here or (machine.memory.is_caught_up() and machine.memory.checkpoint == here)
+  claim if is_valid and result != here and (result else 0) < recording.checkpoints.size {
+    first = recording.steps_at(here)
+    start.differs_by(differences, recording.run.after(first))
+      and detours.ignores(
+        recording.run,
+        start.state(),
+        first,
+        recording.steps_at(result else recording.checkpoints.size),
+      )
+  }
+
+  spec layout = machine.registers.layout()
+  proof if is_valid and here < recording.checkpoints.size { recording.has_checkpoint(layout, here) }
   if not machine.compare_registers(recording.checkpoints[here], recording.words, edit differences) {
     return here
   }
 
   var different: u64 = 0
-  for difference in differences { different |= registers.touch_of(difference.register) }
+  for done, difference in differences {
+    invariant every earlier in differences[..done] { has_touch(different, earlier.register) }
+
+    different |= registers.touch_of(difference.register)
+  }
+
   by_register = recording.touches.first_from(here, different)
   if by_register == here { return here }
 
   machine.memory.catch_up(here)
-  by_memory = machine.memory.next_read() else return by_register
-  min(by_memory, by_register else by_memory)
+  first: Stretch? = if machine.memory.next_read() is some(by_memory) {
+    min(by_memory, by_register else by_memory)
+  } else {
+    by_register
+  }
+
+  spec end = first else recording.checkpoints.size
+  prove machine.memory.contents() == start.memory.contents()
+  proof if is_valid and end <= recording.checkpoints.size {
+    recording.is_in_order(layout)
+    recording.has_stretches(layout, here, end, different)
+    prove touches.misses(recording.touches.stretches(), here, end, different)
+    prove every register: Register {
+      amount_of(differences, register) == 0 or has_touch(different, register)
+    }
+
+    prove machine.memory.differs_unread(end)
+  }
+
+  first
+}
+
+// A mutant of a store that nothing reads passes as the original does, after as many steps.
+pub proof fn dead_store_passes(
+  setup: Setup,
+  recording: Recording,
+  layout: Layout,
+  departure: Departure,
+  change: Change,
+) {
+  spec original = recording.run
+  spec mutant = setup.alone(departure.address, change, original.case)
+
+  require recording.is_true(layout),
+    original == setup.original(original.case),
+    departure.is_in(recording)
+  require is_dead(recording, departure),
+    mutant.after(departure.steps) == original.after(departure.steps)
+
+  claim passes(mutant, recording.steps)
+
+  (steps, address) = (departure.steps, departure.address)
+  (state, store) = (original.after(steps), setup.code[address])
+  location = state.value(store.first)
+  recording.is_in_order(layout)
+  traces.came_this_far(original, recording.steps)
+  (fork, next) = (mutant.after(steps + 1), original.after(steps + 1))
+  prove fork == state.step(mutant.code[address], original.case)
+    and next == state.step(store, original.case)
+  stores_nearby(state, store, change, original.case)
+  recording.has_stretches(layout, departure.checkpoint, recording.checkpoints.size, 0)
+  prove every step in steps + 1..recording.steps {
+    if traces.loaded(original, step) is some(read) { read < location - 1 or read > location + 1 }
+  }
+
+  detours.skipping_is_running(mutant, original, address, fork, steps + 1, recording.steps)
+}
+
+proof fn stores_nearby(state: State, store: Instruction, change: Change, case: Case) {
+  spec location = state.value(store.first)
+  spec fork = state.step(change.of(store), case)
+  spec next = state.step(store, case)
+
+  require store.opcode == :store, 0 < location < word_count - 1
+
+  claim detours.is_in_place(fork, next) and fork.registers == next.registers
+  claim every other: Location {
+    location - 1 <= other <= location + 1 or fork.word(other) == next.word(other)
+  }
+
+  unfold state.step(change.of(store), case)
+  unfold state.step(store, case)
+}
+
+pub spec fn is_dead(recording: Recording, departure: Departure) -> Bool {
+  departure.stored_at is some(location)
+    and 0 < location < word_count - 1
+    and departure.last_visit <= departure.steps + 1
+    and recording.history.past.is_unread((location - 1) / page_words, departure.checkpoint, no_end)
+    and recording.history.past.is_unread((location + 1) / page_words, departure.checkpoint, no_end)
 }
 
 // Whether the riders left at the last visit to a store, and nothing reads what any of them writes.
 // Each writes at most one word away from the original, and none of those words is out of range.
 pub inline fn is_dead_store(recording: Recording, departure: Departure) -> Bool {
+  claim if result { is_dead(recording, departure) }
+
   location = Int(departure.stored_at else return false)
   if departure.last_visit > departure.steps + 1 or not 0 < location < word_count - 1 {
     return false

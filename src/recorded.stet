@@ -1,0 +1,150 @@
+// What it means for a recording to be true, for claims to use. None of this is built.
+part of recording
+
+pub spec fn Setup.original(self, case: Case) -> Run { Run { code: @code, case } }
+
+// The run of the program with one instruction changed.
+pub spec fn Setup.alone(self, address: Address, change: Change, case: Case) -> Run {
+  claim detours.is_variant(result, @original(case), address)
+
+  original = @code.get(address) else return @original(case)
+  Run { code: @code.with_item_at(address, change.of(original)), case }
+}
+
+// The steps before the checkpoint. The last stretch ends with the run.
+pub spec fn Recording.steps_at(self, checkpoint: Int) -> Int {
+  @checkpoints.get(checkpoint)?.steps else @steps
+}
+
+// Whether the checkpoint has the state that the run had.
+spec fn is_checkpoint(
+  snapshot: Snapshot,
+  number: Int,
+  words: [Int],
+  past: Past,
+  run: Run,
+  layout: Layout,
+) -> Bool {
+  state = run.after(snapshot.steps)
+  snapshot.holds(words, layout, state)
+    and every location: Location { past.word(location, number) == state.word(location) }
+}
+
+// Whether the stretch's notes have every read of these steps, and just their writes.
+spec fn is_stretch(number: Int, touch: Touch, past: Past, run: Run, first: Int, end: Int) -> Bool {
+  has_touches(touch, run, first, end)
+    and (every step in first..end {
+      if traces.loaded(run, step) is some(location) {
+        past.use(location / page_words, number).was_read
+      }
+    })
+    and every location: Location {
+      has_word(past.use(location / page_words, number).written, location % page_words)
+        == traces.stores_to(run, location, first, end)
+    }
+}
+
+spec fn has_touches(touch: Touch, run: Run, first: Int, end: Int) -> Bool {
+  every step in first..end {
+    every register: Register {
+      if traces.touches(run, step, register) { has_touch(touch, register) }
+    }
+  }
+}
+
+pub spec fn are_in_order(checkpoints: [Snapshot]) -> Bool {
+  every later in 0..checkpoints.size {
+    every at in 0..later { checkpoints[at].steps <= checkpoints[later].steps }
+  }
+}
+
+// Whether its checkpoints, touches and history are those of its run, which passes.
+pub spec fn Recording.is_true(self, layout: Layout) -> Bool {
+  opaque
+
+  detours.passes(@run, @steps)
+    and are_in_order(@checkpoints)
+    and @touches.stretches().size == @checkpoints.size
+    and every number, snapshot in @checkpoints {
+      0 <= snapshot.steps < @steps
+        and is_checkpoint(snapshot, number, @words, @history.past, @run, layout)
+        and is_stretch(
+          number,
+          @touches.stretches()[number],
+          @history.past,
+          @run,
+          snapshot.steps,
+          @steps_at(number + 1),
+        )
+    }
+}
+
+pub proof fn Recording.is_in_order(self, layout: Layout) {
+  require @is_true(layout)
+  claim detours.passes(@run, @steps)
+    and are_in_order(@checkpoints)
+    and @touches.stretches().size == @checkpoints.size
+  claim every snapshot in @checkpoints { 0 <= snapshot.steps < @steps }
+}
+
+pub proof fn Recording.has_checkpoint(self, layout: Layout, number: Int) {
+  spec state = @run.after(@steps_at(number))
+
+  require @is_true(layout), 0 <= number < @checkpoints.size
+
+  claim @checkpoints[number].holds(@words, layout, state)
+  claim every location: Location { @history.past.word(location, number) == state.word(location) }
+}
+
+// What several stretches in a row say of their steps.
+pub proof fn Recording.has_stretches(self, layout: Layout, first: Int, end: Int, wanted: Touch) {
+  spec past = @history.past
+
+  require @is_true(layout), 0 <= first <= end <= @checkpoints.size
+
+  claim if touches.misses(@touches.stretches(), first, end, wanted) {
+    every step in @steps_at(first)..@steps_at(end) {
+      every register: Register {
+        if traces.touches(@run, step, register) { not has_touch(wanted, register) }
+      }
+    }
+  }
+
+  claim every step in @steps_at(first)..@steps_at(end) {
+    if traces.loaded(@run, step) is some(location) {
+      not past.is_unread(location / page_words, first, end)
+    }
+  }
+
+  claim every location: Location {
+    past.wrote(location / page_words, location % page_words, first, end)
+      == traces.stores_to(@run, location, @steps_at(first), @steps_at(end))
+  }
+
+  decreases end - first
+
+  @is_in_order(layout)
+  if first < end {
+    @has_stretches(layout, first, end - 1, wanted)
+    touch = @touches.stretches()[end - 1]
+    prove is_stretch(end - 1, touch, past, @run, @steps_at(end - 1), @steps_at(end))
+    prove @steps_at(first) <= @steps_at(end - 1) <= @steps_at(end)
+    prove every register: Register {
+      touch & wanted != 0 or not (has_touch(touch, register) and has_touch(wanted, register))
+    }
+  }
+}
+
+// Whether it's right about the original, whoever its riders are.
+pub spec fn Departure.is_in(self, recording: Recording) -> Bool {
+  (run, state) = (recording.run, recording.run.after(@steps))
+  0 <= @steps < recording.steps
+    and state.at == @address
+    and @checkpoint < recording.checkpoints.size
+    and recording.steps_at(@checkpoint) <= @steps
+    and detours.avoids(run, @address, @last_visit, recording.steps)
+    and (@stored_at is not some(location)
+      or (run.code.get(@address) is some(store)
+        and store.opcode == :store
+        and state.value(store.first) == location))
+}
