@@ -3,15 +3,23 @@
 // Those that left together share a machine, where one of them *leads* and the rest ride. The
 // machine starts just before the step where they left, so any that disagree with their new leader
 // leave again at once.
-import ./bytecode { Address }
+part trials
+
+import ./bytecode { Address, Instruction }
 import ./cases { Case }
-import ./lineup { Lineup }
+import ./detours
+import ./frames { Location }
+import ./history { word_count }
+import ./lineup { Lineup, RiderSet, has }
 import ./machine { Ending, Machine, Snapshot }
 import ./memory { SavedMemory }
+import ./model { Run, State }
 import ./mutation { Change }
-import ./ops { Op }
+import ./ops { Code, Op }
 import ./recording { Departure, Recording, Rig, Setup }
+import ./registers { Layout, Pool }
 import ./shortcuts { Seeker }
+import ./traces
 
 // How a machine that split off ended. Its steps count from the start of the test.
 pub data Split { address: Address, mutants: Lineup, ending: Ending, steps: Int }
@@ -41,7 +49,13 @@ pub spec fn Findings.adds_once(self, before: Findings, riders: Lineup) -> Bool {
 pub data Trial { setup: read Setup, case: read Case, recording: read Recording }
 
 // The state in which riders left a fork.
-type Saved { snapshot: Snapshot, words: List<Int>, memory: SavedMemory, seeker: Seeker }
+type Saved {
+  snapshot: Snapshot,
+  words: List<Int>,
+  memory: SavedMemory,
+  seeker: Seeker,
+  state: ProofOnly<State>,
+}
 
 type Branching { riders: Lineup, saved: Saved }
 
@@ -54,10 +68,33 @@ pub fn Trial.run(
   riders: Lineup,
   edit findings: Findings,
 ) {
+  spec is_valid = @can_start(old rig, departure, none, riders)
+
   // No rider is lost or doubled, however often they split.
   claim findings.adds_once(old findings, riders)
 
+  // Each of them ends as it would alone, and after as many steps.
+  claim if is_valid and @are_right(departure.address, old findings.splits) {
+    @are_right(departure.address, findings.splits)
+  }
+
+  // The next machine finds no patch in its ops.
+  claim if is_valid { rig.is_made_of(@setup) and rig.is_like(old rig) }
+
   if shortcuts.is_dead_store(@recording, departure) {
+    prove every change: Change {
+      run = @alone(departure.address, change)
+      if is_valid and run.has(@recording.run.after(departure.steps)) {
+        run.outcome(@setup.step_limit) == (Ending.passed, @recording.steps)
+      }
+    } by {
+      layout = rig.machine.registers.layout()
+      @recording.is_in_order(layout)
+      traces.came_this_far(@recording.run, @recording.steps)
+      shortcuts.dead_store_passes(@setup, @recording, layout, departure, change)
+      outcome_of_pass(@alone(departure.address, change), @recording.steps, @setup.step_limit)
+    }
+
     @pass_dead_store(departure, riders, edit findings)
   } else {
     @run_fork(edit rig, departure, none, riders, edit findings)
@@ -68,6 +105,10 @@ pub fn Trial.run(
 // mutants of a store only agree if neither changes anything.
 fn Trial.pass_dead_store(self, departure: Departure, take riders: Lineup, edit findings: Findings) {
   claim findings.adds_once(old findings, riders)
+  claim if @all_end(departure.address, riders.members, (:passed, @recording.steps))
+      and @are_right(departure.address, old findings.splits) {
+    @are_right(departure.address, findings.splits)
+  }
 
   leader = riders.pop_first()
   steps = @recording.steps
@@ -93,25 +134,37 @@ fn Trial.run_fork(
   take riders: Lineup,
   edit findings: Findings,
 ) {
+  spec is_valid = @can_start(old rig, departure, start, old riders)
+  spec was_right = @are_right(departure.address, old findings.splits)
   claim findings.adds_once(old findings, riders)
+  claim if is_valid and was_right { @are_right(departure.address, findings.splits) }
+  claim if is_valid { rig.is_made_of(@setup) and rig.is_like(old rig) }
 
-  spec everyone = riders
-  seeker = if start is some(saved) {
-    rig.machine.restore(saved.snapshot, saved.words)
-    rig.machine.memory.restore(saved.memory)
-    saved.seeker
-  } else {
-    @go_to(edit rig.machine, departure)
-    Seeker.new(@recording, departure)
-  }
-
+  seeker = @start_fork(edit rig.machine, departure, start)
   address = departure.address
   (original, inherited_steps) = (rig.code.ops[address], rig.machine.steps)
   leader = riders.pop_first()
   var fork = Fork { address, original, leader: @setup.mutants.at(address)[leader], riders, seeker }
+  prove if is_valid { fork.unpatched(rig.code) == ops.plan_of(rig.code.ops) }
+  prove if is_valid {
+    fork.is_true(self, rig) and fork.has(self, rig.machine.state())
+  }
+
   left_at_once = fork.split_off(@setup, rig.machine)
+  prove if is_valid {
+    @all_have(address, left_at_once.members, @starting_state(departure, start))
+  }
+
+  prove if is_valid {
+    fork.is_true(self, rig) and fork.has(self, rig.machine.state())
+  }
+
   (ending, steps) = fork.run(self, edit rig)
   rig.code.unmutate(address, original)
+  prove if is_valid {
+    rig.is_like(old rig) and rig.is_made_of(@setup) and @can_use(rig.machine)
+  }
+
   findings.work.add(Work { steps: steps - inherited_steps, previews: fork.previews, forks: 1 })
   if left_at_once.size > 0 {
     @run_fork(edit rig, departure, start, left_at_once, edit findings)
@@ -125,18 +178,68 @@ fn Trial.run_fork(
           + times_later(fork.later[..done], rider)
     }
 
+    invariant if is_valid { rig.is_made_of(@setup) and rig.is_like(old rig) }
+    invariant if is_valid and was_right { @are_right(address, findings.splits) }
+
+    prove if is_valid {
+      @can_start(rig, departure, branching.saved, branching.riders)
+    }
+
     @run_fork(edit rig, departure, branching.saved, branching.riders, edit findings)
   }
 
   prove times_later(fork.later, leader) >= 0 and fork.times(leader) == 0
   fork.riders.push(leader)
+  prove if is_valid { @all_end(address, fork.riders.members, (ending, steps)) }
   findings.splits.push(Split { address, mutants: fork.riders, ending, steps })
 }
 
-fn Trial.go_to(self, edit machine: Machine, departure: Departure) {
+inline fn Trial.start_fork(
+  self,
+  edit machine: Machine,
+  departure: Departure,
+  start: read Saved?,
+) -> Seeker {
+  claim machine.registers.is_like(old machine.registers)
+
+  // A fork starts in its parent's state, whatever last ran on the machine.
+  claim if @can_use(old machine) and @can_leave(departure, start, machine.registers.layout()) {
+    @can_use(machine)
+      and machine.state() == @starting_state(departure, start)
+      and machine.at == departure.address
+      and machine.steps < @setup.step_limit
+      and result.is_past(@recording, departure.address)
+  }
+
+  spec layout = machine.registers.layout()
+  spec is_valid = @can_use(machine) and @can_leave(departure, start, layout)
+  if start is some(saved) {
+    machine.restore(saved.snapshot, saved.words)
+    machine.memory.restore(saved.memory)
+    prove if is_valid { machine.memory.contents() == saved.state.memory }
+    return saved.seeker
+  }
+
+  spec run = @recording.run
+  proof if is_valid {
+    @recording.is_in_order(layout)
+    @recording.has_checkpoint(layout, departure.checkpoint)
+    traces.came_this_far(run, @recording.steps)
+  }
+
   machine.restore(@recording.checkpoints[departure.checkpoint], @recording.words)
   machine.memory.rewind(departure.checkpoint)
-  while machine.steps < departure.steps { _ = machine.step(@setup.code[machine.at], @case) }
+  prove if is_valid { machine.memory.contents() == run.after(machine.steps).memory }
+  while machine.steps < departure.steps {
+    invariant machine.registers.is_like(old machine.registers)
+    invariant if is_valid {
+      @can_use(machine) and run.has(machine.state()) and machine.steps <= departure.steps
+    }
+
+    _ = machine.step(@setup.code[machine.at], @case)
+  }
+
+  Seeker.new(@recording, departure)
 }
 
 // All of a fork's mutants replace the same instruction, so it runs at full speed everywhere else.
@@ -166,52 +269,197 @@ spec fn Fork.is_sequel_of(self, before: Fork) -> Bool {
 // The machine starts at the leader's instruction, where its riders have already been previewed.
 // Returns how it ended, and after how many steps.
 fn Fork.run(edit self, trial: Trial, edit rig: Rig) -> (Ending, Int) {
+  spec start = (old rig).machine.state()
+  spec is_valid = (old self).is_true(trial, old rig)
+    and (old self).unpatched(old rig.code) == ops.plan_of(old rig.code.ops)
+    and (old self).has(trial, start)
+    and (old self).agrees(trial.setup, start)
+    and start.at == old @address
+    and start.steps < trial.setup.step_limit
   claim @is_sequel_of(old self)
+  claim if is_valid {
+    @is_true(trial, rig) and @can_undo(rig, old rig) and @ends(trial, result)
+  }
 
   Trial { setup, case, recording } = trial
   limit = setup.step_limit
   var ending = rig.machine.step_changed(setup.code[@address], @leader, case)
-  if ending is none { @patch(setup, edit rig) }
+  proof if is_valid { @goes_on(trial, start, rig.machine, ending) }
+  if ending is none { @patch(trial, edit rig) }
   loop {
     invariant @is_sequel_of(old self)
+    invariant if is_valid { @is_true(trial, rig) and @can_undo(rig, old rig) }
+    invariant if is_valid {
+      @is_at(trial, rig.machine, ending) and (ending is not none or @is_ready(trial, rig))
+    }
 
     if ending is some(last) { return (last, min(rig.machine.steps, limit)) }  // Sprints overshoot.
     due = min(@seeker.due(recording) else limit, limit)
-    rig.machine.sprint(edit rig.code, case, due)
-    @previews += @riders.size * rig.code.take_visits(@address)
-    if due <= rig.machine.steps < limit
-        and @seeker.try_to_skip(recording, edit rig.machine, edit rig.differences) is some(steps) {
-      return if steps <= limit { (:passed, steps) } else { (:out_of_steps, limit) }
+    @sprint(trial, edit rig, due)
+    if due <= rig.machine.steps < limit and @try_to_skip(trial, edit rig) is some(last) {
+      return last
     }
 
+    proof if is_valid { @has_ended(trial, rig.machine.state()) }
     ending = rig.machine.obstacle(setup.code, limit) else @step(trial, edit rig)
   }
 }
 
-fn Fork.step(edit self, trial: Trial, edit rig: Rig) -> Ending? {
+inline fn Fork.sprint(edit self, trial: Trial, edit rig: Rig, deadline: Int) {
+  spec is_valid = (old self).can_go_on(trial, old rig)
   claim @is_sequel_of(old self)
+  claim if is_valid { @can_go_on(trial, rig) and @can_undo(rig, old rig) }
 
-  instruction = trial.setup.code[rig.machine.at]
-  if rig.machine.at != @address { return rig.machine.step(instruction, trial.case) }
-  leaving = @split_off(trial.setup, rig.machine)
-  if leaving.size > 0 {
-    @later.push(Branching { riders: leaving, saved: save(rig.machine, @seeker) })
-    rig.code.unmutate(@address, @original)
-    @patch(trial.setup, edit rig)
-  }
-
-  rig.machine.step_changed(instruction, @leader, trial.case)
+  rig.machine.sprint(edit rig.code, trial.case, deadline)
+  prove if is_valid { @has(trial, rig.machine.state()) }
+  @previews += @riders.size * rig.code.take_visits(@address)
 }
 
-fn Fork.patch(self, setup: Setup, edit rig: Rig) {
-  (original, changes) = (setup.code[@address], setup.mutants.at(@address))
+// Returns how the fork ends, if that's sure.
+inline fn Fork.try_to_skip(edit self, trial: Trial, edit rig: Rig) -> (Ending, Int)? {
+  spec is_valid = (old self).can_go_on(trial, old rig)
+  claim @is_sequel_of(old self)
+  claim if is_valid { @is_true(trial, rig) and @can_undo(rig, old rig) }
+  claim if is_valid {
+    if result is some(outcome) { @ends(trial, outcome) } else { @can_go_on(trial, rig) }
+  }
+
+  steps = try @seeker.try_to_skip(trial.recording, edit rig.machine, edit rig.differences)
+  limit = trial.setup.step_limit
+  outcome: (Ending, Int) = if steps <= limit { (:passed, steps) } else { (:out_of_steps, limit) }
+  prove every change: Change {
+    run = trial.alone(@address, change)
+    if detours.passes(run, steps) { run.outcome(limit) == outcome }
+  } by {
+    outcome_of_pass(trial.alone(@address, change), steps, limit)
+  }
+
+  outcome
+}
+
+fn Fork.step(edit self, trial: Trial, edit rig: Rig) -> Ending? {
+  spec start = (old rig).machine.state()
+  spec is_valid = (old self).can_go_on(trial, old rig) and start.steps < trial.setup.step_limit
+  claim @is_sequel_of(old self)
+  claim if is_valid {
+    @is_true(trial, rig) and @can_undo(rig, old rig) and @is_ready(trial, rig)
+  }
+
+  claim if is_valid { @is_at(trial, rig.machine, result) }
+
+  instruction = trial.setup.code[rig.machine.at]
+  ending = if rig.machine.at == @address {
+    @branch(trial, edit rig)
+    rig.machine.step_changed(instruction, @leader, trial.case)
+  } else {
+    rig.machine.step(instruction, trial.case)
+  }
+
+  proof if is_valid { @goes_on(trial, start, rig.machine, ending) }
+  ending
+}
+
+// Leaves the riders that disagree at this visit for later, with the state that they left in.
+inline fn Fork.branch(edit self, trial: Trial, edit rig: Rig) {
+  spec start = (old rig).machine.state()
+  spec is_valid = (old self).can_go_on(trial, old rig)
+    and start.at == old @address
+    and start.steps < trial.setup.step_limit
+  claim @is_sequel_of(old self)
+  claim if is_valid {
+    @can_go_on(trial, rig) and @can_undo(rig, old rig) and @agrees(trial.setup, start)
+  }
+
+  // A split leaves the parent as it was.
+  claim if is_valid { rig.machine.state() == start }
+
+  leaving = @split_off(trial.setup, rig.machine)
+  if leaving.size == 0 { return }
+  branching = Branching { riders: leaving, saved: save(rig.machine, @seeker) }
+  prove if is_valid {
+    branching.is_true(trial, @address, rig.machine.registers.layout())
+  }
+
+  @later.push(branching)
+  rig.code.unmutate(@address, @original)
+  prove if is_valid {
+    @unpatched(rig.code) == ops.plan_of(rig.code.ops) and @can_undo(rig, old rig)
+  }
+
+  prove if is_valid { @is_true(trial, rig) }
+  @patch(trial, edit rig)
+}
+
+fn Fork.patch(self, trial: Trial, edit rig: Rig) {
+  spec base = ops.plan_of(old rig.code.ops)
+  spec is_valid = @is_true(trial, old rig) and @unpatched(old rig.code) == base
+  claim if is_valid {
+    @is_true(trial, rig) and @can_undo(rig, old rig) and @is_ready(trial, rig)
+  }
+
+  claim if is_valid { rig.machine.state() == (old rig).machine.state() }
+
+  (original, changes) = (trial.setup.code[@address], trial.setup.mutants.at(@address))
+  prove if is_valid {
+    base[@address] == @original.plan()
+      and rig.code.ops[@address].decodes(original, rig.machine.registers.pool())
+  }
+
   rig.code.mutate(@address, original, @leader, changes, @riders.members, edit rig.machine.registers)
+  spec registers = rig.machine.registers
+  spec plan = ops.plan_of(rig.code.ops)
+  prove if is_valid {
+    @unpatched(rig.code) == base and ops.ends_of(rig.code.ops) == ops.ends_of(old rig.code.ops)
+  }
+
+  prove every change: Change {
+    if is_valid and ops.is_aboard(change, @leader, changes, @riders.members) {
+      machine.keeps_to_runs(plan, false, registers.layout())
+        and machine.stands_for(
+          plan,
+          false,
+          trial.alone(@address, change).code,
+          registers.pool(),
+          registers.spare(),
+        )
+    }
+  } by {
+    patch_stands_for(
+      base,
+      trial.setup.code,
+      registers.pool(),
+      registers.spare(),
+      @address,
+      plan[@address],
+      change.of(original),
+    )
+  }
+
+  prove ops.is_aboard(@leader, @leader, changes, @riders.members)
 }
 
 // Removes and returns the riders that wouldn't do what the leader does.
 inline fn Fork.split_off(edit self, setup: Setup, machine: Machine) -> Lineup {
+  spec state = machine.state()
+  claim identical(self, Fork { ..old self, riders: @riders, previews: @previews })
   claim every rider in 0..16 {
     result.times(rider) + @riders.times(rider) == (old @riders).times(rider)
+  }
+
+  claim result.size > 0 or @riders.members == old @riders.members
+
+  // Those that stay take the leader's step, and those that leave don't.
+  claim if machine.is_sound()
+      and setup.is_valid(machine.registers.layout())
+      and setup.code.get(@address) is some(original)
+      and @leader.suits(original) {
+    @agrees(setup, state) and every rider, change in setup.mutants.changes_at(@address) {
+      every case: Case {
+        if has(result.members, rider) {
+          state.step(change.of(original), case) != state.step(@leader.of(original), case)
+        }
+      }
+    }
   }
 
   if @riders.size == 0 { return Lineup.empty() }
@@ -223,5 +471,11 @@ inline fn Fork.split_off(edit self, setup: Setup, machine: Machine) -> Lineup {
 fn save(machine: Machine, seeker: Seeker) -> Saved {
   var words = List<Int>()
   snapshot = machine.save(edit words)
-  Saved { snapshot, words, memory: machine.memory.save(), seeker }
+  Saved {
+    snapshot,
+    words,
+    memory: machine.memory.save(),
+    seeker,
+    state: proof_only(machine.state()),
+  }
 }

@@ -81,20 +81,21 @@ fn nudged(operand: Operand, nudge: Nudge) -> Operand {
 pub type Mutants { changes: List<Change>, starts: List<MutantId> }
 
 pub spec fn Mutants.suit(self, code: [Instruction]) -> Bool {
-  @starts.size == code.size + 1 and every address, original in code {
-    @starts[address] <= @starts[address + 1] <= @changes.size
-      and every id in @starts[address]..@starts[address + 1] { @changes[id].suits(original) }
-  }
+  every address, original in code { all_suit(@changes_at(address), original) }
 }
 
 pub fn Mutants.count(self) -> Size { @changes.size }
 
 pub inline fn Mutants.first_id(self, address: Int) -> MutantId { @starts[address] }
 
+pub spec fn Mutants.changes_at(self, address: Int) -> [Change] {
+  start = @starts.get(address) else return []
+  end = @starts.get(address + 1) else return []
+  if start <= end <= @changes.size { @changes[start..end] } else { [] }
+}
+
 pub inline fn Mutants.at(self, address: Int) -> [Change] {
-  claim every code: List<Instruction> {
-    if @suit(code) and 0 <= address < code.size { all_suit(result, code[address]) }
-  }
+  claim result == @changes_at(address)
 
   @changes[@starts[address]..@starts[address + 1]]
 }
@@ -116,7 +117,11 @@ pub fn invent(code: [Instruction]) -> Mutants {
 
   var changes = List<Change>(), starts: List<MutantId> = [0]
   for done, original in code {
-    invariant Mutants { changes, starts }.suit(code[..done]) and starts[done] == changes.size
+    invariant starts.size == done + 1 and starts[done] == changes.size
+    invariant every address in 0..done {
+      starts[address] <= starts[address + 1] <= changes.size
+        and every id in starts[address]..starts[address + 1] { changes[id].suits(code[address]) }
+    }
 
     add_wrong_operators(edit changes, original)
     add_off_by_one(edit changes, original)

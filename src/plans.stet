@@ -192,6 +192,32 @@ pub spec fn is_marked(op: Op, next: Op, instruction: Instruction, layout: Layout
     and (ends_run(instruction.opcode) or (next.banks == op.banks and next.touch == op.touch))
 }
 
+// Whether a step of this kind does what the instruction does, and keeps to the instruction's run.
+pub spec fn Op.is_safe_as(
+  self,
+  kind: Kind,
+  address: Int,
+  instruction: Instruction,
+  pool: Pool,
+  spare: Int?,
+) -> Bool {
+  @runs(kind, address, instruction, pool, spare)
+    and @keeps_to_banks(kind, pool.layout)
+    and (kind == :slow or kind.ends_run() == ends_run(instruction.opcode))
+}
+
+pub proof fn Op.plain_is_safe(
+  self,
+  next: Op,
+  address: Int,
+  instruction: Instruction,
+  pool: Pool,
+  spare: Int?,
+) {
+  require @decodes(instruction, pool), is_marked(self, next, instruction, pool.layout)
+  claim @is_safe_as(@plain_kind, address, instruction, pool, spare)
+}
+
 // Whether these are the program's own ops, with no fork's patch among them.
 pub spec fn is_plan_of(plan: [Op], code: [Instruction], pool: Pool) -> Bool {
   plan.size == code.size + 1

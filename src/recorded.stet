@@ -1,6 +1,22 @@
 // What it means for a recording to be true, for claims to use. None of this is built.
 part of recording
 
+pub spec fn Setup.is_valid(self, layout: Layout) -> Bool {
+  ops.all_fit(@code, layout) and @mutants.suit(@code)
+}
+
+// Whether it has the program's own ops, and nothing that a machine left could outlast a restore.
+pub spec fn Rig.is_made_of(self, setup: Setup) -> Bool {
+  @machine.is_sound() and @code.is_made_of(setup.code, @machine.registers)
+}
+
+// Whether its ops and constants are the other's, and its memory has the same history.
+pub spec fn Rig.is_like(self, other: Rig) -> Bool {
+  @code.is_like(other.code)
+    and @machine.registers.pool() == other.machine.registers.pool()
+    and identical(@machine.memory.history, other.machine.memory.history)
+}
+
 pub spec fn Setup.original(self, case: Case) -> Run { Run { code: @code, case } }
 
 // The run of the program with one instruction changed.
@@ -140,6 +156,7 @@ pub spec fn Departure.is_in(self, recording: Recording) -> Bool {
   (run, state) = (recording.run, recording.run.after(@steps))
   0 <= @steps < recording.steps
     and state.at == @address
+    and @address < run.code.size
     and @checkpoint < recording.checkpoints.size
     and recording.steps_at(@checkpoint) <= @steps
     and detours.avoids(run, @address, @last_visit, recording.steps)
