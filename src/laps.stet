@@ -55,6 +55,21 @@ pub spec fn Machine.follows(self, run: Run, plan: [Op], is_original: Bool, case:
     and stands_for(plan, is_original, run.code, @registers.pool(), @registers.spare())
 }
 
+// Whether all of the runs that it follows have the same states up to here.
+pub spec fn Machine.keeps_together(
+  self,
+  plan: [Op],
+  is_original: Bool,
+  case: Case,
+  steps: Int,
+) -> Bool {
+  every run: Run, other: Run {
+    if @follows(run, plan, is_original, case) and @follows(other, plan, is_original, case) {
+      traces.agree(run, other, @steps, steps)
+    }
+  }
+}
+
 // Whether the original's ops have noted just the same runs, and none as having ended sooner.
 pub spec fn ends_later(ends: [Int], before: [Int], steps: Int) -> Bool {
   ends.size == before.size and every at, end in ends {
@@ -198,6 +213,7 @@ spec fn Lap.comes_from(self, start: Machine, code: [Op], case: Case) -> Bool {
   @is_like(Lap { ..self, ops: code, machine: start })
     and @is_tidy()
     and @steps >= start.steps
+    and start.keeps_together(plan, is_original, case, @steps)
     and (if is_original {
       ends_later(ops.ends_of(@ops), ends, @steps)
     } else {
@@ -296,4 +312,30 @@ proof fn one_more_step(now: Lap, before: Lap, start: Machine, code: [Op], case: 
       }
     }
   }
+}
+
+// Where a watch is quiet, all of the instructions that it stands for take the same step.
+pub proof fn Machine.quiet_steps_agree(self, op: Op, a: Instruction, b: Instruction, case: Case) {
+  spec pool = @registers.pool()
+
+  require @is_sound(), op.watches(a, pool), op.watches(b, pool)
+  require not comparisons.includes(
+    op.alarms,
+    @registers.slot(op.first) - @registers.slot(op.second),
+  )
+
+  claim @state().step(a, case) == @state().step(b, case)
+
+  Lap {
+    at: @at,
+    steps: @steps,
+    seen: 0,
+    is_original: true,
+    ops: [],
+    machine: self,
+  }.slots_are_operands()
+
+  prove op.is_right_in(@state(), a, pool) and op.is_right_in(@state(), b, pool)
+  unfold @state().step(a, case)
+  unfold @state().step(b, case)
 }

@@ -269,7 +269,7 @@ pub fn Memory.end_stretch(edit self, edit log: Log) {
   proved require log.is_between_stretches()
   spec before = old self
   spec now = (old log).stretch()
-  claim @has_words_of(before) and @has_base_of(before) and @has_no_notes()
+  claim @contents() == before.contents() and @has_base_of(before) and @has_no_notes()
   claim log.stretch() == now + 1
     and log.is_between_stretches()
     and log.past.adds_to(old log.past, now)

@@ -153,3 +153,13 @@ pub spec fn Run.outcome(self, limit: Int) -> (Ending, Int) {
     last.steps,
   )
 }
+
+// Whether it runs the instruction at this address.
+pub spec fn Run.reaches(self, address: Int, limit: Int) -> Bool {
+  any step in 0..limit { @after(step).at == address and @after(step).ending is none }
+}
+
+// Whether its state ever differs from the other's.
+pub spec fn Run.differs_from(self, other: Run, limit: Int) -> Bool {
+  any steps in 0..=limit { @after(steps) != other.after(steps) }
+}

@@ -326,6 +326,12 @@ pub fn Code.set_riders(
 
 // Whether it's a watch at which all of the original's riders agree with it just now.
 pub inline fn Code.is_quiet(self, address: Address, registers: Registers) -> Bool {
+  claim if result {
+    @ops.get(address) is some(op)
+      and op.original_kind == :watch
+      and not includes(op.alarms, registers.slot(op.first) - registers.slot(op.second))
+  }
+
   op = @ops[address]
   op.original_kind == :watch
     and registers.get_slot(op.first).checked_sub(registers.get_slot(op.second)) is some(gap)
@@ -408,6 +414,21 @@ pub inline fn Code.unmutate(edit self, address: Address, original: Op) {
   claim @replaces(old self, address, original)
 
   @replace(address, original)
+}
+
+pub inline fn Code.add_visit(edit self, address: Address) -> Int {
+  claim @is_like(old self)
+
+  @ops[address].visits += 1
+  @ops[address].visits
+}
+
+pub inline fn Code.set_ended_after(edit self, address: Address, steps: Int) {
+  claim address < @ops.size and @spare == old @spare and plan_of(@ops) == plan_of(old @ops)
+  claim ends_of(@ops) == ends_of(old @ops).with_item_at(address, steps)
+    and (are_paired(@ops) or not are_paired(old @ops))
+
+  @ops[address].ended_after = steps
 }
 
 pub inline fn Code.take_visits(edit self, address: Address) -> Int {

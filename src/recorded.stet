@@ -1,6 +1,8 @@
 // What it means for a recording to be true, for claims to use. None of this is built.
 part of recording
 
+pub spec fn Setup.layout(self) -> Layout { registers.layout_for(@register_count) }
+
 pub spec fn Setup.is_valid(self, layout: Layout) -> Bool {
   ops.all_fit(@code, layout) and @mutants.suit(@code)
 }
@@ -164,4 +166,51 @@ pub spec fn Departure.is_in(self, recording: Recording) -> Bool {
       or (run.code.get(@address) is some(store)
         and store.opcode == :store
         and state.value(store.first) == location))
+}
+
+// Whether its riders were in the original's state up to here, and then took another step.
+pub spec fn Departure.has_riders(self, setup: Setup, case: Case) -> Bool {
+  original = setup.original(case)
+  every rider in 0..16 {
+    if has(@riders, rider) {
+      setup.mutants.changes_at(@address).get(rider) is some(change)
+        and setup.alone(@address, change, case).after(@steps) == original.after(@steps)
+        and setup.alone(@address, change, case).after(@steps + 1) != original.after(@steps + 1)
+    }
+  }
+}
+
+pub spec fn has_departed(logs: [GroupLog], address: Address, rider: Int) -> Bool {
+  logs.get(group_of(address)) is some(log) and any departure in log.departures {
+    departure.address == address and has(departure.riders, rider)
+  }
+}
+
+pub spec fn has_stayed(logs: [GroupLog], address: Address) -> Bool {
+  logs.get(group_of(address)) is some(log) and any stay in log.stays { stay.address == address }
+}
+
+// Whether it's the original's run on this test, and all that its logs say is true.
+pub spec fn Recording.is_of(self, setup: Setup, case: Case, layout: Layout) -> Bool {
+  @run == setup.original(case)
+    and @is_true(layout)
+    and @steps <= setup.step_limit
+    and every group, log in @logs {
+      (every departure in log.departures {
+        group_of(departure.address) == group
+          and departure.is_in(self)
+          and departure.has_riders(setup, case)
+      })
+        and every stay in log.stays {
+          group_of(stay.address) == group and @run.reaches(stay.address, setup.step_limit)
+        }
+    }
+}
+
+// Whether its logs leave out nothing about this mutant.
+pub spec fn Recording.accounts_for(self, setup: Setup, address: Address, rider: Int) -> Bool {
+  has_departed(@logs, address, rider)
+    or (setup.mutants.changes_at(address).get(rider) is some(change)
+      and not setup.alone(address, change, @run.case).differs_from(@run, setup.step_limit)
+      and (has_stayed(@logs, address) or not @run.reaches(address, setup.step_limit)))
 }

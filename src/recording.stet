@@ -4,20 +4,21 @@
 // they'd run alone. Before it runs an instruction, it previews what each rider would do there.
 // Those that would do something else *depart*. The recording says where, and has checkpoints of
 // the machine for them to start from, once the original has ended.
-part recorded
+part drafts, recorded
 
 import ./bytecode { Address, Instruction, Program, Register }
 import ./cases { Case }
 import ./detours
 import ./frames { Location }
-import ./history { History, Log, Stretch, page_words }
-import ./lineup { Lineup, RiderSet }
+import ./history { History, Log, PageNumber, Stretch, page_words }
+import ./lineup { Lineup, RiderSet, has }
 import ./machine { Dissent, Ending, Machine, Snapshot, StepLimit }
-import ./model { Run }
+import ./memory { Memory }
+import ./model { Run, State }
 import ./mutation { Change, Mutants }
-import ./ops { Code }
-import ./past { Past, has_word }
-import ./registers { Difference, Layout, Touch, has_touch, is_modest, touch_of }
+import ./ops { Code, Op }
+import ./past { Past, has_word, no_end }
+import ./registers { Banks, Difference, Layout, Pool, Touch, has_touch, is_modest, touch_of }
 import ./touches { Touches }
 import ./traces
 
@@ -95,12 +96,32 @@ pub fn Recording.bytes(self) -> Int {
 pub data Rig { machine: Machine, code: Code, differences: List<Difference> = [] }
 
 pub fn Rig.new(setup: Setup) -> Rig {
+  require setup.code.all(instruction => instruction.fits(setup.register_count))
+  claim result.is_made_of(setup) and result.machine.registers.layout() == setup.layout()
+  claim every op in result.code.ops { op.ended_after == 0 }
+
   var machine = Machine.new(setup.register_count)
   code = Code.new(setup.code, edit machine.registers)
   Rig { machine, code }
 }
 
 inline fn Rig.set_riders(edit self, setup: Setup, address: Address, riders: RiderSet) {
+  spec plan = ops.plan_of(old @code.ops)
+  claim identical(@machine, old @machine) and ops.ends_of(@code.ops) == ops.ends_of(old @code.ops)
+  claim address < plan.size
+  claim ops.plan_of(@code.ops) == plan.with_item_at(address, ops.plan_of(@code.ops)[address])
+  claim ops.plan_of(@code.ops)[address].banks == plan[address].banks
+    and ops.plan_of(@code.ops)[address].touch == plan[address].touch
+  claim if (old self).is_made_of(setup) and setup.mutants.suit(setup.code) {
+    @is_made_of(setup)
+      and ops.plan_of(@code.ops)[address].carries(
+        setup.code[address],
+        setup.mutants.changes_at(address),
+        riders,
+        @machine.registers.pool(),
+      )
+  }
+
   @code.set_riders(address, setup.code[address], setup.mutants.at(address), riders)
 }
 
@@ -111,9 +132,39 @@ data Site { living: RiderSet, riders: RiderSet, run_end: Address, is_visited: Bo
 pub type Recorder { sites: List<Site>, visited: List<Address> = [] }
 
 pub fn Recorder.new(setup: Setup, edit rig: Rig) -> Recorder {
+  spec is_valid = (old rig).is_made_of(setup)
+    and setup.mutants.suit(setup.code)
+    and every op in old rig.code.ops { op.ended_after == 0 }
+  claim identical(rig.machine, old rig.machine)
+  claim if is_valid { result.is_ready(setup, rig) }
+  claim every address: Address, rider: Int {
+    if address < setup.code.size and 0 <= rider < setup.mutants.changes_at(address).size {
+      result.carries(address, rider)
+    }
+  }
+
   var sites = List.filled(setup.code.size, Site { living: 0, riders: 0, run_end: 0 })
   var run_end = setup.code.size - 1
   for address in reverse 0..setup.code.size {
+    invariant sites.size == setup.code.size and identical(rig.machine, old rig.machine)
+    invariant ops.ends_of(rig.code.ops) == ops.ends_of(old rig.code.ops)
+    invariant if address == sites.size {
+      run_end == address - 1
+    } else {
+      is_run_end(setup.code, address, run_end)
+    }
+
+    invariant every at in address..sites.size {
+      not sites[at].is_visited
+        and every rider in 0..setup.mutants.changes_at(at).size { has(sites[at].living, rider) }
+    }
+
+    invariant if is_valid {
+      rig.is_made_of(setup) and every at in address..sites.size {
+        sites[at].is_true(setup, at, ops.plan_of(rig.code.ops)[at], 0, rig.machine.registers.pool())
+      }
+    }
+
     if ops.ends_run(setup.code[address].opcode) { run_end = address }
     living = Lineup.of_first(setup.mutants.at(address).size).members
     sites[address] = Site { living, riders: living, run_end: Address(run_end) }
@@ -125,6 +176,13 @@ pub fn Recorder.new(setup: Setup, edit rig: Rig) -> Recorder {
 
 // Leaves these mutants out of later recordings. It's only a saving, as judging skips them anyway.
 pub fn Recorder.retire(edit self, setup: Setup, edit rig: Rig, address: Address, caught: RiderSet) {
+  claim identical(rig.machine, old rig.machine)
+  claim if (old self).is_ready(setup, old rig) { @is_ready(setup, rig) }
+  claim every at: Address, rider: Int {
+    @carries(at, rider)
+      == ((old self).carries(at, rider) and not (at == address and has(caught, rider)))
+  }
+
   edit site = @sites[address]
   site.living &= ~caught
   site.riders = site.living
@@ -143,70 +201,272 @@ type Draft {
 
 // Fails with the ending, unless the original passes.
 pub fn Recorder.record(edit self, setup: Setup, edit rig: Rig, case: Case) -> Recording {
+  spec is_valid = (old self).is_ready(setup, old rig)
+  spec layout = (old rig).machine.registers.layout()
+  spec outcome = setup.original(case).outcome(setup.step_limit)
+  claim if is_valid {
+    @is_ready(setup, rig) and rig.machine.registers.layout() == layout and @has_living_of(old self)
+  }
+
+  claim if is_valid { succeeds == (outcome.0 == :passed) }
+  claim if is_valid and fails ending { ending == outcome.0 }
+  claim if is_valid and succeeds {
+    result.is_of(setup, case, layout) and result.steps == outcome.1
+  }
+
+  claim every address: Address, rider: Int {
+    if is_valid and succeeds and @carries(address, rider) {
+      result.accounts_for(setup, address, rider)
+    }
+  }
+
+  var draft = @begin(setup, edit rig, case)
+  ending = @run(setup, edit rig, case, edit draft)
+  spec last = self
+  spec ends = ops.ends_of(rig.code.ops)
+  spec logs = draft.recording.logs
+  spec run = setup.original(case)
+  spec steps = rig.machine.steps
+  spec has_passed = is_valid and ending == :passed
+  prove if has_passed { detours.passes(run, steps) and steps <= setup.step_limit }
+  @note_last_visits(rig.code, edit draft.recording.logs)
+  spec noted = draft.recording.logs
+  @log_stays(setup, edit rig, edit draft.recording.logs)
+  if ending != :passed { fail ending }
+
+  recording = draft.finish(edit rig.machine)
+  proof if is_valid {
+    last.logs_are_true(setup, case, ends, logs, noted, recording, layout)
+  }
+
+  recording
+}
+
+fn Recorder.begin(self, setup: Setup, edit rig: Rig, case: Case) -> Draft {
+  claim rig.machine.registers.layout() == (old rig).machine.registers.layout()
+  claim if @is_ready(setup, old rig) { @is_at(setup, rig, case, result, none) }
+
   var draft = Draft { recording: Recording { run: proof_only(setup.original(case)) } }
   rig.machine.memory.inherit(draft.recording.history)
   rig.machine.restart()
   draft.recording.checkpoints.push(rig.machine.save(edit draft.recording.words))
-  ending = @run(setup, edit rig, case, edit draft)
-  @note_last_visits(rig.code, edit draft.recording.logs)
-  @log_stays(setup, edit rig, edit draft.recording.logs)
-  if ending != :passed { fail ending }
-
-  draft.end_stretch(edit rig.machine)
-  Draft { recording, history, touches, .. } = take draft
-  Recording {
-    ..recording,
-    steps: rig.machine.steps,
-    touches: Touches.of(touches),
-    history: Frozen.of(history.finish()),
-  }
+  prove if @is_ready(setup, old rig) { draft.is_true(rig.machine) }
+  draft
 }
 
+// Runs the original to its end.
 fn Recorder.run(edit self, setup: Setup, edit rig: Rig, case: Case, edit draft: Draft) -> Ending {
+  spec is_valid = (old self).is_at(setup, old rig, case, old draft, none)
+  spec layout = (old rig).machine.registers.layout()
+  claim if is_valid {
+    @has_rig(setup, rig) and rig.machine.registers.layout() == layout and @has_living_of(old self)
+  }
+
+  claim if is_valid {
+    setup.original(case).outcome(setup.step_limit)
+      == (result, min(rig.machine.steps, setup.step_limit))
+  }
+
+  claim if is_valid and result == :passed {
+    @is_at(setup, rig, case, draft, result) and rig.machine.steps <= setup.step_limit
+  }
+
   loop {
-    draft.touch |= rig.machine.sprint_original(edit rig.code, case, setup.step_limit)
-    if rig.machine.obstacle(setup.code, setup.step_limit) is some(ending) { return ending }
+    invariant if is_valid { @is_at(setup, rig, case, draft, none) }
+    invariant if is_valid {
+      rig.machine.registers.layout() == layout and @has_living_of(old self)
+    }
+
+    @sprint(setup, edit rig, case, edit draft)
+    if rig.machine.obstacle(setup.code, setup.step_limit) is some(ending) {
+      proof if is_valid and ending == :out_of_steps {
+        traces.outcome_is_late(draft.recording.run, rig.machine.state(), setup.step_limit)
+      }
+
+      proof if is_valid and ending != :out_of_steps {
+        traces.outcome_is_ending(draft.recording.run, rig.machine.state(), setup.step_limit)
+      }
+
+      return ending
+    }
+
+    @visit(setup, rig, case, draft)
+    @preview(setup, edit rig, case, edit draft)
     address = rig.machine.at
-    edit site = @sites[address]
-    if not site.is_visited { @visited.push(address) }
-    site.is_visited = true
+    ends_new_run = @sites[address].run_end == address and rig.code.ops[address].ended_after == 0
+    if @step(setup, edit rig, case, edit draft) is some(ending) {
+      proof if is_valid {
+        traces.outcome_is_ending(
+          draft.recording.run,
+          State { ..rig.machine.state(), ending },
+          setup.step_limit,
+        )
+      }
 
-    // If a checkpoint comes in the middle of a run, both stretches get the whole run's registers.
-    touch = rig.code.ops[address].touch
-    draft.touch |= touch
-    if site.riders != 0 { site.preview(setup, edit rig, edit draft) }
-    draft.touch |= touch
-
-    edit op = rig.code.ops[address]
-    ends_new_run =
-      site.run_end == address and replace(edit op.ended_after, rig.machine.steps + 1) == 0
-    instruction = setup.code[address]
-    if rig.machine.step(instruction, case) is some(ending) { return ending }
-    if instruction.opcode is :add | :sub
-        and not is_modest(rig.machine.registers.get(instruction.destination)) {
-      draft.touch |= touch_of(instruction.destination)
+      return ending
     }
 
     // New code often begins a new phase of the program, which a fork may be able to skip.
-    if ends_new_run and draft.has_departures { draft.offer_checkpoint(edit rig.machine) }
+    if ends_new_run and draft.has_departures {
+      @offer_checkpoint(setup, edit rig, case, edit draft)
+    }
   }
 }
 
-fn Site.preview(edit self, setup: Setup, edit rig: Rig, edit draft: Draft) {
-  (address, steps) = (rig.machine.at, rig.machine.steps)
-  rig.code.ops[address].visits += 1
-  if rig.code.is_quiet(address, rig.machine.registers) { return }
-  original = setup.code[address]
-  changes = setup.mutants.at(address)
-  Dissent { riders, idle } =
-    rig.machine.dissent(original, Change.unchanged(original), changes, @riders)
-  if riders == 0 { return }
+inline fn Recorder.sprint(self, setup: Setup, edit rig: Rig, case: Case, edit draft: Draft) {
+  spec start = old rig.machine
+  spec is_valid = @is_at(setup, old rig, case, old draft, none)
+  claim if is_valid {
+    @is_at(setup, rig, case, draft, none) and rig.machine.is_like(start)
+  }
 
-  @riders &= ~riders
-  rig.set_riders(setup, address, @riders)
-  draft.has_departures = true
-  draft.offer_checkpoint(edit rig.machine)
-  visit = rig.code.ops[address].visits
+  claim if is_valid {
+    rig.code.ops.get(rig.machine.at) is some(op) and op.banks & ~rig.machine.registers.written == 0
+  }
+
+  spec plan = ops.plan_of(rig.code.ops)
+  spec run = draft.recording.run
+  spec was = draft.touch
+  proof if is_valid {
+    ops_stand_for(
+      @sites,
+      setup,
+      case,
+      plan,
+      ops.ends_of(rig.code.ops),
+      start.registers.pool(),
+      start.registers.spare(),
+    )
+  }
+
+  prove if is_valid {
+    start.can_sprint(rig.code.ops, true) and start.follows(run, plan, true, case)
+  }
+
+  seen = rig.machine.sprint_original(edit rig.code, case, setup.step_limit)
+
+  // If a checkpoint comes in the middle of a run, both stretches get the whole run's registers.
+  touch = seen | rig.code.ops[rig.machine.at].touch
+  draft.touch |= touch
+  spec steps = rig.machine.steps
+  spec ends = ops.ends_of(rig.code.ops)
+  proof if is_valid {
+    prove run.has(rig.machine.state())
+      and machine.has_passed(run, start.steps, steps, plan, ends, touch)
+    prove @has_rig(setup, rig)
+    riders_follow(@sites, setup, case, start, plan, steps)
+    sprint_is_noted(
+      @sites,
+      setup,
+      case,
+      plan,
+      ops.ends_of(old rig.code.ops),
+      ends,
+      start.registers.pool(),
+      touch,
+      start.steps,
+      steps,
+    )
+    has_more_touches(was, draft.touch, run, draft.since(), start.steps)
+    has_more_touches(touch, draft.touch, run, start.steps, steps)
+    prove draft.is_true(rig.machine)
+    prove every banks: Banks {
+      banks & ~start.registers.written != 0 or banks & ~rig.machine.registers.written == 0
+    }
+
+    prove machine.has_noted_banks(plan, ends, rig.machine.registers.written)
+  }
+}
+
+inline fn Recorder.visit(edit self, setup: Setup, rig: Rig, case: Case, draft: Draft) {
+  claim @has_living_of(old self) and @sites.get(rig.machine.at)?.is_visited == true
+  claim if (old self).is_at(setup, rig, case, draft, none)
+      and rig.machine.steps < setup.step_limit {
+    @is_at(setup, rig, case, draft, none)
+  }
+
+  edit site = @sites[rig.machine.at]
+  if not site.is_visited { @visited.push(rig.machine.at) }
+  site.is_visited = true
+}
+
+// Takes the riders that wouldn't do what the original does off its machine.
+inline fn Recorder.preview(edit self, setup: Setup, edit rig: Rig, case: Case, edit draft: Draft) {
+  spec state = (old rig).machine.state()
+  spec is_valid = (old self).is_at(setup, old rig, case, old draft, none)
+    and (old self).is_before_step(setup, old rig)
+  claim @has_living_of(old self)
+    and rig.machine.registers.layout() == (old rig).machine.registers.layout()
+  claim if is_valid {
+    @is_at(setup, rig, case, draft, none)
+      and @is_before_step(setup, rig)
+      and rig.machine.state() == state
+  }
+
+  claim if is_valid { all_agree(@sites[rig.machine.at].riders, setup, case, state) }
+
+  address = rig.machine.at
+  riders = @sites[address].riders
+  if riders == 0 { return }
+  visit = rig.code.add_visit(address)
+  prove if is_valid {
+    @is_at(setup, rig, case, draft, none) and @is_before_step(setup, rig)
+  }
+
+  if rig.code.is_quiet(address, rig.machine.registers) {
+    spec op = ops.plan_of(rig.code.ops)[address]
+    prove every rider, change in setup.mutants.changes_at(address) {
+      if is_valid and has(riders, rider) {
+        state.step(change.of(setup.code[address]), case) == state.step(setup.code[address], case)
+      }
+    } by {
+      rig.machine.quiet_steps_agree(op, change.of(setup.code[address]), setup.code[address], case)
+    }
+
+    return
+  }
+
+  original = setup.code[address]
+  dissent =
+    rig.machine.dissent(original, Change.unchanged(original), setup.mutants.at(address), riders)
+  prove state.step(Change.unchanged(original).of(original), case) == state.step(original, case) by {
+    unfold state.step(Change.unchanged(original).of(original), case)
+    unfold state.step(original, case)
+  }
+
+  prove if is_valid {
+    all_agree(riders & ~dissent.riders, setup, case, state)
+      and all_differ(dissent.riders, setup, case, state)
+  }
+
+  if dissent.riders == 0 { return }
+  @offer_checkpoint(setup, edit rig, case, edit draft)
+  @depart(setup, edit rig, case, edit draft, dissent, visit)
+}
+
+fn Recorder.depart(
+  edit self,
+  setup: Setup,
+  edit rig: Rig,
+  case: Case,
+  edit draft: Draft,
+  dissent: Dissent,
+  visit: Int,
+) {
+  spec at = old rig.machine.at
+  spec is_valid = (old self).is_at(setup, old rig, case, old draft, none)
+    and (old self).is_before_step(setup, old rig)
+    and dissent.riders & ~(old @sites)[at].riders == 0
+    and all_differ(dissent.riders, setup, case, (old rig).machine.state())
+  claim @has_living_of(old self) and identical(rig.machine, old rig.machine)
+  claim at < @sites.size and @sites[at].riders == (old @sites)[at].riders & ~dissent.riders
+  claim if is_valid {
+    @is_at(setup, rig, case, draft, none) and @is_before_step(setup, rig)
+  }
+
+  (address, steps) = (rig.machine.at, rig.machine.steps)
+  Dissent { riders, idle } = dissent
+  original = setup.code[address]
   stored_at = if original.opcode == :store {
     u32.of(rig.machine.value(original.first))
   } else {
@@ -223,26 +483,155 @@ fn Site.preview(edit self, setup: Setup, edit rig: Rig, edit draft: Draft) {
     steps,
   }
 
+  was = @sites[address].riders
+  prove every rider: Int {
+    has(was & ~riders, rider) == (has(was, rider) and not has(riders, rider))
+  }
+
+  prove if is_valid {
+    every rider in 0..16 { not has(riders, rider) or has(was, rider) }
+  }
+
+  proof if is_valid { riders_leave(@sites, setup, case, departure) }
+  prove if is_valid {
+    departure.has_riders(setup, case)
+      and departure.is_so_far(setup, case, draft.recording.checkpoints)
+  }
+
+  @sites[address].riders = was & ~riders
+  rig.set_riders(setup, address, @sites[address].riders)
+  draft.has_departures = true
   draft.recording.logs[group_of(address)].departures.push(departure)
+  prove every other: Address, rider: Int {
+    if has_departed(old draft.recording.logs, other, rider)
+        or (other == address and has(riders, rider)) {
+      has_departed(draft.recording.logs, other, rider)
+    }
+  }
+
+  prove if is_valid { @has_rig(setup, rig) }
+  prove if is_valid {
+    have_departures(@sites, draft.recording.logs, draft.recording.checkpoints, setup, case)
+  }
+}
+
+inline fn Recorder.step(
+  self,
+  setup: Setup,
+  edit rig: Rig,
+  case: Case,
+  edit draft: Draft,
+) -> Ending? {
+  spec start = old rig.machine
+  spec is_valid = @is_at(setup, old rig, case, old draft, none)
+    and @is_before_step(setup, old rig)
+    and all_agree(@sites[start.at].riders, setup, case, start.state())
+  claim rig.machine.is_like(start)
+  claim if is_valid {
+    @is_at(setup, rig, case, draft, result) and rig.machine.steps == start.steps + 1
+  }
+
+  address = rig.machine.at
+  instruction = setup.code[address]
+  if @sites[address].run_end == address { rig.code.set_ended_after(address, rig.machine.steps + 1) }
+  var touch = rig.code.ops[address].touch
+  ending = rig.machine.step(instruction, case)
+  if instruction.opcode is :add | :sub
+      and not is_modest(rig.machine.registers.get(instruction.destination)) {
+    touch |= touch_of(instruction.destination)
+  }
+
+  spec was = draft.touch
+  spec run = draft.recording.run
+  spec steps = start.steps
+  spec plan = ops.plan_of(rig.code.ops)
+  draft.touch |= touch
+  proof if is_valid {
+    prove run.after(steps + 1) == State { ..rig.machine.state(), ending }
+      and traces.instruction_of(run, steps) == instruction
+    prove @has_rig(setup, rig)
+    prove run.after(steps) == start.state() and start.state().at == address
+    prove all_agree(@sites[address].riders, setup, case, run.after(steps))
+    riders_step(@sites, setup, case, steps)
+    rig.machine.memory.notes_one_more(start.memory, run, draft.since(), steps)
+    prove every register: Register {
+      not has_touch(rig.code.ops[address].touch, register) or has_touch(touch, register)
+    }
+
+    prove every register: Register {
+      not ops.needs(instruction, register) or has_touch(touch, register)
+    } by {
+      prove ops.is_marked(plan[address], plan[address + 1], instruction, start.registers.layout())
+    }
+
+    prove not traces.is_immodest(instruction, run.after(steps + 1))
+      or has_touch(touch, instruction.destination)
+    prove has_touches(touch, run, steps, steps + 1)
+    has_more_touches(was, draft.touch, run, draft.since(), steps)
+    has_more_touches(touch, draft.touch, run, steps, steps + 1)
+    prove draft.is_true(rig.machine)
+    prove every banks: Banks {
+      banks & ~start.registers.written != 0 or banks & ~rig.machine.registers.written == 0
+    }
+
+    prove have_visits(@sites, ops.ends_of(rig.code.ops), run, steps + 1, setup.step_limit)
+  }
+
+  ending
 }
 
 fn Recorder.note_last_visits(self, code: Code, edit logs: [GroupLog]) {
+  claim @has_last_visits(logs, old logs, ops.ends_of(code.ops))
+
   for edit log in logs {
     for edit departure in log.departures {
       run_end = @sites[departure.address].run_end
-      departure.last_visit = code.ops[run_end].ended_after - Int(run_end - departure.address)
+      departure.last_visit = code.ops[run_end].ended_after - (Int(run_end) - departure.address)
     }
   }
 }
 
 // Also gets the sites ready for the next test.
 fn Recorder.log_stays(edit self, setup: Setup, edit rig: Rig, edit logs: [GroupLog]) {
-  for address in @visited {
+  spec is_valid = (old self).has_rig(setup, old rig)
+  claim identical(rig.machine, old rig.machine) and @has_living_of(old self)
+  claim if is_valid {
+    @is_ready(setup, rig) and (old self).has_stays(logs, old logs, (old @visited).size)
+  }
+
+  for done, address in @visited {
+    invariant identical(rig.machine, old rig.machine) and @has_living_of(old self)
+    invariant every at, site in @sites {
+      if any earlier in @visited[..done] { earlier == at } {
+        not site.is_visited
+      } else {
+        site == (old @sites)[at]
+      }
+    }
+
+    invariant if is_valid {
+      rig.is_made_of(setup)
+        and has_ops(
+          @sites,
+          setup,
+          ops.plan_of(rig.code.ops),
+          ops.ends_of(rig.code.ops),
+          rig.machine.registers.pool(),
+        )
+    }
+
+    invariant if is_valid { (old self).has_stays(logs, old logs, done) }
+
     Site { living, riders, .. } = @sites[address]
     visits = rig.code.take_visits(address)
-    rig.code.ops[address].ended_after = 0
+    rig.code.set_ended_after(address, 0)
+    spec before = logs
     if riders != 0 {
       logs[group_of(address)].stays.push(Stay { address, riders, visits })
+    }
+
+    prove every other: Address {
+      if has_stayed(before, other) or (other == address and riders != 0) { has_stayed(logs, other) }
     }
 
     if riders != living { rig.set_riders(setup, address, living) }
@@ -258,14 +647,89 @@ fn Draft.stretch(self) -> Stretch { Stretch(@recording.checkpoints.size - 1) }
 // memory. So they may only take this many words, and a fork replays the steps since the last one.
 fn word_budget(steps: Int) -> Int { 16_384 + 8 * steps }
 
-fn Draft.offer_checkpoint(edit self, edit machine: Machine) {
-  if @recording.checkpoints[@stretch()].steps == machine.steps { return }
-  if @recording.words.size + machine.snapshot_size() > word_budget(machine.steps) { return }
-  @end_stretch(edit machine)
-  @recording.checkpoints.push(machine.save(edit @recording.words))
+fn Recorder.offer_checkpoint(self, setup: Setup, edit rig: Rig, case: Case, edit draft: Draft) {
+  spec is_valid = @is_at(setup, old rig, case, old draft, none)
+  claim identical(rig.code, old rig.code)
+    and identical(rig.machine.registers, old rig.machine.registers)
+
+  // A checkpoint has the original's state, and leaves that as it was.
+  claim rig.machine.state() == (old rig).machine.state()
+  claim if is_valid { @is_at(setup, rig, case, draft, none) }
+
+  edit machine = rig.machine
+  if draft.recording.checkpoints[draft.stretch()].steps == machine.steps { return }
+  if draft.recording.words.size + machine.snapshot_size() > word_budget(machine.steps) { return }
+  draft.end_stretch(edit machine)
+  spec before = draft.recording
+  snapshot = machine.save(edit draft.recording.words)
+  draft.recording.checkpoints.push(snapshot)
+  proof if is_valid {
+    adds_checkpoint(
+      before.checkpoints,
+      before.words,
+      snapshot,
+      draft.recording.words,
+      draft.touches,
+      draft.history.past,
+      before.run,
+      machine.registers.layout(),
+    )
+    prove draft.is_true(machine)
+    prove have_departures(@sites, draft.recording.logs, draft.recording.checkpoints, setup, case)
+  }
 }
 
 inline fn Draft.end_stretch(edit self, edit machine: Machine) {
+  spec start = old machine
+  spec run = old @recording.run
+  spec is_valid =
+    (old self).is_true(start) and run.after(start.steps).memory == start.memory.contents()
+  claim identical(@recording, old @recording) and @touches.size == (old @touches).size + 1
+  claim identical(machine.registers, start.registers)
+    and machine.state() == start.state()
+    and machine.memory.has_no_notes()
+  claim if is_valid {
+    @has_checkpoints(machine.registers.layout(), machine.steps) and every location: Location {
+      @history.past.word(location, @touches.size) == run.after(machine.steps).word(location)
+    }
+  }
+
   machine.memory.end_stretch(edit @history)
+  proof if is_valid {
+    ends_stretch(
+      @recording.checkpoints,
+      @recording.words,
+      @touches,
+      @touch,
+      old @history.past,
+      @history.past,
+      run,
+      machine.registers.layout(),
+      start.memory,
+      machine.steps,
+    )
+  }
+
   @touches.push(replace(edit @touch, 0))
+}
+
+fn Draft.finish(take self, edit machine: Machine) -> Recording {
+  spec start = old machine
+  spec is_valid = (old self).is_true(start)
+    and (old @recording.run).after(start.steps).memory == start.memory.contents()
+    and detours.passes(old @recording.run, start.steps)
+  claim identical(machine.registers, start.registers) and result.steps == start.steps
+  claim result.run == @recording.run
+    and result.logs == @recording.logs
+    and result.checkpoints == @recording.checkpoints
+  claim if is_valid { result.is_true(machine.registers.layout()) }
+
+  @end_stretch(edit machine)
+  Draft { recording, history, touches, .. } = take self
+  Recording {
+    ..recording,
+    steps: machine.steps,
+    touches: Touches.of(touches),
+    history: Frozen.of(history.finish()),
+  }
 }

@@ -156,10 +156,17 @@ proof fn next_positions(layout: Layout, banks: Banks, done: Int, start: Int, end
   }
 }
 
+pub spec fn layout_for(count: Size) -> Layout {
+  Layout { bank_bits: min(bank_bits_for(count), 26) }
+}
+
+fn bank_bits_for(count: Size) -> Int { (max(count - 1, 0) / 64).bit_width() }
+
 pub fn Registers.new(count: Size) -> Registers {
+  claim result.layout() == layout_for(count)
   claim result.count() >= count and result.is_within(0) and result.constants().is_empty()
 
-  bank_bits = (max(count - 1, 0) / 64).bit_width()
+  bank_bits = bank_bits_for(count)
   values = List.filled(max(64 << bank_bits, slot_count), 0)
   Registers { values, bank_bits, next_constant: 64 << bank_bits }
 }

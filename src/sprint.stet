@@ -34,6 +34,7 @@ pub fn Machine.sprint_original(edit self, edit code: Code, case: Case, deadline:
       and @steps >= start.steps
       and ops.plan_of(code.ops) == plan
       and ops.are_paired(code.ops)
+      and start.keeps_together(plan, true, case, @steps)
       and ends_later(ops.ends_of(code.ops), ops.ends_of(old code.ops), @steps)
       and code.ops[@at].banks & ~@registers.written == 0
   }

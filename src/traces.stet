@@ -52,7 +52,7 @@ pub proof fn came_this_far(run: Run, steps: Int) {
   if steps > 0 { came_this_far(run, steps - 1) }
 }
 
-proof fn stays_ended(run: Run, steps: Int, limit: Int) {
+pub proof fn stays_ended(run: Run, steps: Int, limit: Int) {
   require 0 <= steps <= limit, run.next(run.after(steps)) == run.after(steps)
   claim run.after(limit) == run.after(steps)
 }
@@ -72,4 +72,21 @@ pub proof fn outcome_is_late(run: Run, state: State, limit: Int) {
   claim run.outcome(limit) == (Ending.out_of_steps, limit)
 
   came_this_far(run, state.steps)
+}
+
+// Whether the two have the same state after each of these numbers of steps.
+pub spec fn agree(run: Run, other: Run, first: Int, last: Int) -> Bool {
+  every steps in first..=last { run.after(steps) == other.after(steps) }
+}
+
+pub proof fn unstored_word_stays(run: Run, location: Int, first: Int, end: Int) {
+  require 0 <= first <= end, not stores_to(run, location, first, end)
+  claim run.after(end).word(location) == run.after(first).word(location)
+  decreases end - first
+
+  if first < end {
+    unstored_word_stays(run, location, first, end - 1)
+    prove stored(run, end - 1) != location
+    unfold run.after(end - 1).step(instruction_of(run, end - 1), run.case)
+  }
 }
