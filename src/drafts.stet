@@ -573,6 +573,7 @@ proof fn Recorder.logs_are_true(
 
   recording.is_in_order(layout)
   has_ended_since(run, steps)
+  traces.outcome_is_ending(run, run.after(steps), limit)
   prove every address, site in @sites {
     every step in 0..steps {
       if run.after(step).at == address {

@@ -68,7 +68,7 @@ pub fn Trial.run(
   riders: Lineup,
   edit findings: Findings,
 ) {
-  spec is_valid = @can_start(old rig, departure, none, riders)
+  spec is_valid = @can_run(old rig, departure, riders)
 
   // No rider is lost or doubled, however often they split.
   claim findings.adds_once(old findings, riders)

@@ -63,6 +63,7 @@ pub spec fn Lineup.times(self, rider: Int) -> Int {
 }
 
 pub fn Lineup.of_first(count: Int) -> Lineup {
+  claim count <= most_per_instruction
   claim every rider in 0..16 { has(result.members, rider) == (rider < count) }
 
   var lineup = Lineup {}

@@ -12,11 +12,14 @@ pub spec fn Rig.is_made_of(self, setup: Setup) -> Bool {
   @machine.is_sound() and @code.is_made_of(setup.code, @machine.registers)
 }
 
+// Whether it has the other's ops and constants.
+pub spec fn Rig.has_ops_of(self, other: Rig) -> Bool {
+  @code.is_like(other.code) and @machine.registers.pool() == other.machine.registers.pool()
+}
+
 // Whether its ops and constants are the other's, and its memory has the same history.
 pub spec fn Rig.is_like(self, other: Rig) -> Bool {
-  @code.is_like(other.code)
-    and @machine.registers.pool() == other.machine.registers.pool()
-    and identical(@machine.memory.history, other.machine.memory.history)
+  @has_ops_of(other) and identical(@machine.memory.history, other.machine.memory.history)
 }
 
 pub spec fn Setup.original(self, case: Case) -> Run { Run { code: @code, case } }
@@ -190,11 +193,18 @@ pub spec fn has_stayed(logs: [GroupLog], address: Address) -> Bool {
   logs.get(group_of(address)) is some(log) and any stay in log.stays { stay.address == address }
 }
 
+pub spec fn Recording.has_departed_from(self, address: Address, rider: Int) -> Bool {
+  has_departed(@logs, address, rider)
+}
+
+pub spec fn Recording.has_stayed_at(self, address: Address) -> Bool { has_stayed(@logs, address) }
+
 // Whether it's the original's run on this test, and all that its logs say is true.
 pub spec fn Recording.is_of(self, setup: Setup, case: Case, layout: Layout) -> Bool {
   @run == setup.original(case)
     and @is_true(layout)
     and @steps <= setup.step_limit
+    and @run.outcome(setup.step_limit).0 == :passed
     and every group, log in @logs {
       (every departure in log.departures {
         group_of(departure.address) == group

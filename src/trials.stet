@@ -76,6 +76,10 @@ spec fn Trial.can_leave(self, departure: Departure, start: read Saved?, layout: 
     and (start is not some(saved) or saved.is_true(self, departure.address, layout))
 }
 
+pub spec fn Trial.can_run(self, rig: Rig, departure: Departure, riders: Lineup) -> Bool {
+  @can_start(rig, departure, none, riders)
+}
+
 spec fn Trial.can_start(
   self,
   rig: Rig,
