@@ -2,7 +2,8 @@
 import cores
 import parallel
 import ./agenda { Agenda, Pace }
-import ./bytecode { Address, Program }
+import ./alone
+import ./bytecode { Program }
 import ./cases { Case }
 import ./forks { Work }
 import ./machine { StepLimit }
@@ -20,30 +21,35 @@ pub fn analyze(program: Program, cases: [Case], step_limit: StepLimit) -> Analys
   finished = parallel.work_through(
     Agenda.new(setup, cases.size, Pace {}),
     at_once: max(cores.count(), 1),
-    next: (edit agenda) => agenda.next(),
+    next: (edit agenda) => agenda.next(setup, cases),
     run: (take job) => job.run(setup, cases),
-    finish: (edit agenda, take done) => agenda.finish(done, setup),
+    finish: (edit agenda, take done) => agenda.finish(done, setup, cases),
   )
 
-  conclude(finished, setup)
+  conclude(finished, setup, cases)
 }
 
-fn conclude(take agenda: Agenda, setup: Setup) -> Analysis {
-  if agenda.failure is some(failure) { fail failure }
-  groups = agenda.take_groups()
-  for at in 0..setup.code.size {
-    address = Address(at)
-    if groups[recording.group_of(address)].was_reached(address) {
-      agenda.verdicts.note_reached(setup.mutants.first_id(at), setup.mutants.first_id(at + 1))
-    }
+fn conclude(take agenda: Agenda, setup: Setup, cases: [Case]) -> Analysis {
+  spec is_valid = (old agenda).is_true(setup, cases)
+
+  // Every mutant has the verdict that it gets alone, and each survivor is in the right class.
+  claim if is_valid and succeeds {
+    identical(result.mutants, setup.mutants) and result.verdicts.are_right(setup, cases)
   }
 
-  var work = Work { steps: agenda.original_steps }
+  // There are verdicts only if the unchanged program passes every test, and a failure is its own.
+  claim if is_valid and succeeds { alone.original_passes(setup, cases, cases.size) }
+  claim if is_valid and fails failure { failure.is_true(setup, cases) }
+
+  if agenda.failure is some(failure) { fail failure }
+  original_steps = agenda.original_steps
+  (verdicts, groups) = agenda.close(setup, cases)
+  var work = Work { steps: original_steps }
   for group in groups { work.add(group.work()) }
   Analysis {
     mutants: setup.mutants,
-    verdicts: take agenda.verdicts,
+    verdicts,
     work,
-    steps_alone: agenda.original_steps + groups.sum(group => group.steps_alone),
+    steps_alone: original_steps + groups.sum(group => group.steps_alone),
   }
 }

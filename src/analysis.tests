@@ -150,12 +150,12 @@ fn analyze_shuffled(program: Program, cases: [Case], step_limit: StepLimit, seed
   pace = Pace { bytes: rng.below(3) * 2000, waiting: rng.between(1, 6) }
   var agenda = Agenda.new(setup, cases.size, pace)
   loop {
-    if (jobs.is_empty() or rng.below(3) > 0) and agenda.next() is some(job) {
+    if (jobs.is_empty() or rng.below(3) > 0) and agenda.next(setup, cases) is some(job) {
       jobs.push(job)
     } else if jobs.is_empty() {
-      return conclude(agenda, setup)
+      return conclude(agenda, setup, cases)
     } else {
-      agenda.finish(jobs.swap_remove(rng.below(jobs.size)).run(setup, cases), setup)
+      agenda.finish(jobs.swap_remove(rng.below(jobs.size)).run(setup, cases), setup, cases)
     }
   }
 }

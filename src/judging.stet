@@ -11,6 +11,8 @@ pub spec fn News.verdict(self) -> Verdict {
 }
 
 pub spec fn latest(news: [News], address: Address, rider: Int) -> Verdict? {
+  claim result is none or any item in news { item.address == address }
+
   item = try news.last()
   if item.address == address and has(item.mutants, rider) { return item.verdict() }
   latest(news[..news.size - 1], address, rider)
@@ -65,6 +67,14 @@ pub spec fn Group.is_true(self, setup: Setup, cases: [Case], first: Size, news: 
           == as_news(alone.verdict(setup, cases, address, change, @judged))
       }
     }
+}
+
+pub proof fn Group.has_told(self, setup: Setup, cases: [Case], first: Size, news: [News]) {
+  require @is_true(setup, cases, first, news)
+  claim @is_true(setup, cases, @judged, [])
+  claim every address: Address, rider: Int {
+    group_of(address) == @number or latest(news, address, rider) is none
+  }
 }
 
 // Whether its sites agree with the news.

@@ -79,6 +79,23 @@ fn nudged(operand: Operand, nudge: Nudge) -> Operand {
 
 // `starts` has the id of each address's first mutant, and then the number of mutants.
 pub type Mutants { changes: List<Change>, starts: List<MutantId> }
+  claim every later in 0..@starts.size {
+    every address in 0..later { @starts[address] <= @starts[later] }
+  }
+  claim every start in @starts { start <= @changes.size }
+
+pub spec fn Mutants.id(self, address: Int, rider: Int) -> Int {
+  (@starts.get(address) else 0) + rider
+}
+
+// No two mutants have the same id.
+pub proof fn Mutants.ids_are_apart(self, address: Int, rider: Int) {
+  require 0 <= rider < @changes_at(address).size
+  claim @id(address, rider) < @count()
+  claim every other: Int {
+    (other == address) == (0 <= @id(address, rider) - @id(other, 0) < @changes_at(other).size)
+  }
+}
 
 pub spec fn Mutants.suit(self, code: [Instruction]) -> Bool {
   every address, original in code { all_suit(@changes_at(address), original) }
@@ -86,7 +103,11 @@ pub spec fn Mutants.suit(self, code: [Instruction]) -> Bool {
 
 pub fn Mutants.count(self) -> Size { @changes.size }
 
-pub inline fn Mutants.first_id(self, address: Int) -> MutantId { @starts[address] }
+pub inline fn Mutants.first_id(self, address: Int) -> MutantId {
+  claim result == @id(address, 0)
+
+  @starts[address]
+}
 
 pub spec fn Mutants.changes_at(self, address: Int) -> [Change] {
   start = @starts.get(address) else return []
@@ -118,6 +139,10 @@ pub fn invent(code: [Instruction]) -> Mutants {
   var changes = List<Change>(), starts: List<MutantId> = [0]
   for done, original in code {
     invariant starts.size == done + 1 and starts[done] == changes.size
+    invariant every later in 0..=done {
+      every address in 0..later { starts[address] <= starts[later] }
+    }
+
     invariant every address in 0..done {
       starts[address] <= starts[address + 1] <= changes.size
         and every id in starts[address]..starts[address + 1] { changes[id].suits(code[address]) }

@@ -1,0 +1,90 @@
+// What the agenda, its jobs and their results keep true, for claims to use. None of this is built.
+//
+// Each of these is true or false by itself, so it doesn't matter in what order the jobs finish.
+part of agenda
+
+// Whether the unchanged program really ends in that way.
+pub spec fn OriginalFails.is_true(self, setup: Setup, cases: [Case]) -> Bool {
+  @ending != :passed
+    and cases.get(@case) is some(case)
+    and setup.original(case).outcome(setup.step_limit).0 == @ending
+}
+
+spec fn Catch.is_true(self, setup: Setup, cases: [Case]) -> Bool {
+  every rider, change in setup.mutants.changes_at(@address) {
+    not has(@mutants, rider) or alone.is_caught(setup, cases, @address, change, @case + 1)
+  }
+}
+
+spec fn Batch.is_true(self, setup: Setup, cases: [Case]) -> Bool {
+  every at, recording in @recordings { is_recording(recording, setup, cases, @first_case + at) }
+}
+
+// Whether nothing is left over from its last job, and it has dropped only mutants that are caught.
+spec fn Worker.is_true(self, setup: Setup, cases: [Case]) -> Bool {
+  @recorder.is_ready(setup, @rig)
+    and @rig.machine.registers.layout() == setup.layout()
+    and every address: Address, rider: Int {
+      if address < setup.code.size
+          and setup.mutants.changes_at(address).get(rider) is some(change) {
+        @recorder.carries(address, rider)
+          or alone.is_caught(setup, cases, address, change, @first_case)
+      }
+    }
+}
+
+spec fn Task.is_true(self, setup: Setup, cases: [Case]) -> Bool {
+  match self {
+    :record(_, _, _, catches) => every each in catches { each.is_true(setup, cases) }
+    :judge(group, batches) => group.is_true(setup, cases, group.judged, [])
+      and every batch in batches { batch.is_true(setup, cases) }
+  }
+}
+
+spec fn Outcome.is_true(self, setup: Setup, cases: [Case]) -> Bool {
+  match self {
+    :recorded(_, some(failure)) => failure.is_true(setup, cases)
+    :recorded(batch, none) => batch.is_true(setup, cases)
+    :judged(group, first_case, _, news) => group.is_true(setup, cases, first_case, news)
+  }
+}
+
+pub spec fn Job.is_true(self, setup: Setup, cases: [Case]) -> Bool {
+  setup.mutants.suit(setup.code)
+    and @task.is_true(setup, cases)
+    and (@worker is not some(worker) or worker.is_true(setup, cases))
+}
+
+pub spec fn Done.is_true(self, setup: Setup, cases: [Case]) -> Bool {
+  @worker.is_true(setup, cases) and @outcome.is_true(setup, cases)
+}
+
+spec fn Turn.is_true(self, setup: Setup, cases: [Case], number: Int) -> Bool {
+  @group is not some(group)
+    or (group.number == number
+      and group.judged == @next_case
+      and group.is_true(setup, cases, @next_case, []))
+}
+
+// Whether each mutant has the verdict of the tests that its group has reported on.
+spec fn have_news(verdicts: Verdicts, turns: [Turn], setup: Setup, cases: [Case]) -> Bool {
+  every address: Address, rider: Int {
+    if address < setup.code.size and setup.mutants.changes_at(address).get(rider) is some(change) {
+      turns.get(group_of(address)) is some(turn)
+        and verdicts.of(setup.mutants.id(address, rider))
+          == as_news(alone.verdict(setup, cases, address, change, turn.next_case))
+    }
+  }
+}
+
+pub spec fn Agenda.is_true(self, setup: Setup, cases: [Case]) -> Bool {
+  setup.mutants.suit(setup.code)
+    and have_news(@verdicts, @turns, setup, cases)
+    and (every number, turn in @turns { turn.is_true(setup, cases, number) })
+    and (every waiting in @batches.items() {
+      waiting is not some(batch) or batch.is_true(setup, cases)
+    })
+    and (every worker in @idle { worker.is_true(setup, cases) })
+    and (every each in @catches { each.is_true(setup, cases) })
+    and (@failure is not some(failure) or failure.is_true(setup, cases))
+}
