@@ -1,12 +1,15 @@
 // Runs the tests, and gives each mutant its verdict.
+part schedules
+
 import cores
 import parallel
-import ./agenda { Agenda, Pace }
+import ./agenda { Agenda, Job, OriginalFails, Pace }
 import ./alone
 import ./bytecode { Program }
 import ./cases { Case }
 import ./forks { Work }
 import ./machine { StepLimit }
+import ./model { Run }
 import ./mutation { Mutants }
 import ./recording { Setup }
 import ./verdicts { Verdicts }

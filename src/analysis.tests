@@ -1,5 +1,4 @@
 import random
-import ./agenda { Job, OriginalFails }
 import ./audit
 import ./bytecode { Instruction }
 import ./generated
@@ -144,20 +143,11 @@ test "so is every verdict and count of a long program" (seed: u64) {
 
 // Does what several cores might: it takes jobs ahead, and runs and finishes them in any order.
 fn analyze_shuffled(program: Program, cases: [Case], step_limit: StepLimit, seed: u64) -> Analysis {
-  mutants = mutation.invent(program.code)
-  setup = Setup.new(program, mutants, step_limit)
-  var rng = random.new(seed), jobs = List<Job>()
+  var rng = random.new(seed)
   pace = Pace { bytes: rng.below(3) * 2000, waiting: rng.between(1, 6) }
-  var agenda = Agenda.new(setup, cases.size, pace)
-  loop {
-    if (jobs.is_empty() or rng.below(3) > 0) and agenda.next(setup, cases) is some(job) {
-      jobs.push(job)
-    } else if jobs.is_empty() {
-      return conclude(agenda, setup, cases)
-    } else {
-      agenda.finish(jobs.swap_remove(rng.below(jobs.size)).run(setup, cases), setup, cases)
-    }
-  }
+  choices: List<u8?> =
+    List.filled_by(1000, _ => if rng.below(3) > 0 { none } else { u8(rng.below(256)) })
+  analyze_in_order(program, cases, step_limit, pace, choices)
 }
 
 test "jobs that are under way together may finish in any order" (seed: u64) {

@@ -49,12 +49,30 @@ pub spec fn all_suit(changes: [Change], original: Instruction) -> Bool {
   every change in changes { change.suits(original) }
 }
 
-// The mutant's instruction, which is the one that the report shows.
+// The mutant's instruction.
 pub spec fn Change.of(self, original: Instruction) -> Instruction {
-  if @suits(original) { @apply(original) } else { original }
+  if not @suits(original) { return original }
+  Instruction { first, second, target, .. } = original
+  if @opcode == :nop { return Instruction { opcode: :nop } }
+  if @opcode == :jump { return Instruction { opcode: :jump, target } }
+  if @swaps {
+    return Instruction { ..original, first: second, second: first }
+  }
+
+  if @first != 0 {
+    return Instruction { ..original, first: Operand { constant: first.constant + @first } }
+  }
+
+  if @second != 0 {
+    return Instruction { ..original, second: Operand { constant: second.constant + @second } }
+  }
+
+  Instruction { ..original, opcode: @opcode }
 }
 
 pub fn Change.apply(self, original: Instruction) -> Instruction {
+  claim if @suits(original) { result == @of(original) }
+
   if @opcode == :nop { return Instruction { opcode: :nop } }
   if @opcode == :jump {
     return Instruction { opcode: :jump, target: original.target }

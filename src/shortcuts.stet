@@ -167,7 +167,11 @@ fn Seeker.find(self, recording: Recording, machine: Machine) -> Stretch? {
   claim if result is some(found) {
     found >= @target
       and recording.checkpoints.get(found) is some(snapshot)
-      and machine.is_in_place_of(snapshot, recording.words)
+      and every layout: Layout, state: State {
+        if snapshot.holds(recording.words, layout, state) {
+          detours.is_in_place(machine.state(), state)
+        }
+      }
   }
 
   var best: Stretch? = none, least_error = Int.max_value()
