@@ -78,14 +78,6 @@ pub fn Agenda.new(setup: Setup, case_count: Size, pace: Pace) -> Agenda {
   proved require setup.mutants.suit(setup.code)
   claim every cases: List<Case> { result.is_true(setup, cases) }
 
-  prove every address: Address, rider: Int {
-    if 0 <= rider < setup.mutants.changes_at(address).size {
-      0 <= setup.mutants.id(address, rider) < setup.mutants.count()
-    }
-  } by {
-    setup.mutants.ids_are_apart(address, rider)
-  }
-
   turns = List.filled_by(group_count, number => Turn { group: Group.new(setup, number) })
   Agenda {
     pace,
@@ -251,7 +243,6 @@ fn Worker.record(
   claim if is_valid { @is_true(setup, cases) and result.is_true(setup, cases) }
 
   for case in batch.first_case..batch.first_case + count {
-    invariant batch.first_case == first_case and @first_case == old @first_case
     invariant if is_valid {
       @is_true(setup, cases)
         and batch.is_true(setup, cases)
@@ -289,12 +280,7 @@ fn Worker.judge(
     }
 
     for at, recording in batch.recordings {
-      invariant if is_valid {
-        @is_true(setup, cases) and group.is_true(setup, cases, first_case, news)
-      }
-
       case = batch.first_case + at
-      prove if is_valid { is_recording(recording, setup, cases, case) }
       group.judge(Trial { setup, case: cases[case], recording }, case, edit @rig, edit news)
     }
   }
@@ -347,18 +333,6 @@ fn Agenda.take_back(
       }
     }
 
-    prove if is_valid { item.is_true(setup, cases) }
-    prove every address: Address, rider: Int {
-      id = setup.mutants.id(address, rider)
-      if is_valid and 0 <= rider < setup.mutants.changes_at(address).size {
-        0 <= id < setup.mutants.count()
-          and has(item.mutants, id - setup.mutants.id(item.address, 0))
-            == (address == item.address and has(item.mutants, rider))
-      }
-    } by {
-      setup.mutants.ids_are_apart(address, rider)
-    }
-
     @verdicts.note(setup.mutants, item)
     if item.ending != :passed {
       @catches.push(Catch { address: item.address, mutants: item.mutants, case: item.case })
@@ -375,8 +349,6 @@ fn Agenda.drop_batches(edit self, setup: Setup, cases: [Case]) {
   claim if (old self).is_true(setup, cases) { @is_true(setup, cases) }
 
   while @turns.all(turn => turn.next_batch > @batches_dropped) {
-    invariant if (old self).is_true(setup, cases) { @is_true(setup, cases) }
-
     _ = @batches.pop_front()
     @batches_dropped += 1
   }

@@ -87,11 +87,9 @@ proof fn repeats_step(fork: State, state: State, instruction: Instruction, case:
   require traces.location_in(state, instruction, :load) is not some(location)
     or fork.word(location) == state.word(location)
 
-  claim is_in_place(forked, next) by { cases instruction.opcode }
+  claim is_in_place(forked, next)
   claim every register: Register {
     lead_in(register, forked, next) == lead_in(register, fork, state)
-  } by {
-    cases instruction.opcode
   }
 
   claim every location: Location {
@@ -100,12 +98,9 @@ proof fn repeats_step(fork: State, state: State, instruction: Instruction, case:
     } else {
       forked.word(location) == fork.word(location) and next.word(location) == state.word(location)
     }
-  } by {
-    cases instruction.opcode
   }
 
-  unfold fork.step(instruction, case)
-  unfold state.step(instruction, case)
+  // Of the registers that it names, only a running total may differ.
   Instruction { destination, first, second, .. } = instruction
   prove lead_in(destination, fork, state) == 0 or ops.is_total(instruction, destination)
   prove lead_in(first.register, fork, state) == 0 or ops.is_total(instruction, first.register)
@@ -135,11 +130,6 @@ pub proof fn skipping_is_running(
     prove original.after(end) == state.step(instruction, original.case)
     prove mutant.after(fork.steps + end - first) == before.step(instruction, original.case)
     repeats_step(before, state, instruction, original.case)
-    prove every location: Location {
-      traces.stores_to(original, location, first, end)
-        == (traces.stores_to(original, location, first, end - 1)
-          or traces.stored(original, end - 1) == location)
-    }
   }
 }
 

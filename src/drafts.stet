@@ -243,20 +243,11 @@ proof fn ops_stand_for(
       machine.stands_for(plan, true, setup.alone(address, change, case).code, pool, spare)
     }
   }
-
-  prove every at, instruction in setup.code {
-    plan[at].is_safe_as(plan[at].original_kind, at, instruction, pool, spare)
-  } by {
-    plan[at].plain_is_safe(plan[at + 1], at, instruction, pool, spare)
-    prove sites[at].is_true(setup, at, plan[at], ends[at], pool)
-  }
 }
 
 proof fn has_more_touches(touch: Touch, more: Touch, run: Run, first: Int, end: Int) {
   require has_touches(touch, run, first, end), touch & ~more == 0
   claim has_touches(more, run, first, end)
-
-  prove every register: Register { not has_touch(touch, register) or has_touch(more, register) }
 }
 
 // A run that passes goes on from each instruction to the end of that instruction's run.
@@ -277,16 +268,13 @@ proof fn comes_to_run_end(run: Run, steps: Int, step: Int, end: Int) {
       unfold run.after(step).step(run.code[at], run.case)
     }
 
-    prove step + 1 < steps
     comes_to_run_end(run, steps, step + 1, end)
   }
 }
 
 proof fn has_ended_since(run: Run, steps: Int) {
   require detours.passes(run, steps)
-  claim every later: Int { later < steps or run.after(later) == run.after(steps) } by {
-    if later >= steps { traces.stays_ended(run, steps, later) }
-  }
+  claim every later: Int { later < steps or run.after(later) == run.after(steps) }
 }
 
 spec fn all_differ(riders: RiderSet, setup: Setup, case: Case, state: State) -> Bool {
@@ -343,16 +331,6 @@ proof fn riders_step(sites: [Site], setup: Setup, case: Case, steps: Int) {
   require sites.get(state.at) is some(site) and all_agree(site.riders, setup, case, state)
 
   claim have_riders(sites, setup, case, steps + 1)
-
-  prove every address: Address, rider: Int {
-    if sites.get(address) is some(site)
-        and has(site.riders, rider)
-        and setup.mutants.changes_at(address).get(rider) is some(change) {
-      setup.alone(address, change, case).after(steps) == state
-        and setup.alone(address, change, case).after(steps + 1)
-          == setup.original(case).after(steps + 1)
-    }
-  }
 }
 
 proof fn riders_leave(sites: [Site], setup: Setup, case: Case, departure: Departure) {
@@ -368,11 +346,6 @@ proof fn riders_leave(sites: [Site], setup: Setup, case: Case, departure: Depart
   claim departure.has_riders(setup, case)
 
   unfold have_riders(sites, setup, case, departure.steps)
-  prove every rider, change in setup.mutants.changes_at(departure.address) {
-    if has(departure.riders, rider) {
-      setup.alone(departure.address, change, case).after(departure.steps) == state
-    }
-  }
 }
 
 // A sprint passes no site that needs marking as visited, and gathers all that its steps touch.
@@ -397,18 +370,6 @@ proof fn sprint_is_noted(
     machine.has_passed(run, first, end, plan, ends, touch)
 
   claim have_visits(sites, ends, run, end, setup.step_limit) and has_touches(touch, run, first, end)
-
-  ops_stand_for(sites, setup, case, plan, before, pool, none)
-  prove every step in first..end {
-    at = run.after(step).at
-    0 <= at < sites.size
-      and (sites[at].is_visited or sites[at].living == 0)
-      and (not ops.ends_run(setup.code[at].opcode) or ends[at] > step)
-  }
-
-  prove every bits: Touch, register: Register {
-    bits & ~touch != 0 or not has_touch(bits, register) or has_touch(touch, register)
-  }
 }
 
 proof fn ends_stretch(
@@ -437,7 +398,6 @@ proof fn ends_stretch(
   claim every location: Location {
     past.word(location, now + 1) == run.after(end).word(location)
   } by {
-    prove memory.is_told_in(past.use(location / page_words, now), location / page_words)
     if past.use(location / page_words, now).written == 0 {
       traces.unstored_word_stays(run, location, since, end)
     }
@@ -445,10 +405,6 @@ proof fn ends_stretch(
 
   prove every number in 0..=now {
     every location: Location { past.word(location, number) == before.word(location, number) }
-  } by {
-    prove every page: PageNumber { past.page(page, number) == before.page(page, number) } by {
-      past.earlier_page_stays(before, now, page, number)
-    }
   }
 
   prove is_stretch(now, touch, past, run, since, end)
@@ -461,10 +417,6 @@ proof fn ends_stretch(
       checkpoints[number].steps,
       checkpoints[number + 1].steps,
     )
-  }
-
-  prove every number, snapshot in checkpoints {
-    is_checkpoint(snapshot, number, words, past, run, layout)
   }
 }
 
@@ -482,10 +434,6 @@ proof fn adds_checkpoint(
   require are_checkpoints(checkpoints, before, touches, past, run, layout, snapshot.steps)
   require is_checkpoint(snapshot, checkpoints.size, words, past, run, layout)
   claim are_checkpoints(checkpoints + [snapshot], words, touches, past, run, layout, snapshot.steps)
-
-  prove every number, earlier in checkpoints {
-    is_checkpoint(earlier, number, words, past, run, layout)
-  }
 }
 
 // Whether the logs differ from the others only in their last visits, which come from `ends`.
@@ -562,18 +510,13 @@ proof fn Recorder.logs_are_true(
     if has(@sites[address].riders, rider) {
       mutant = setup.alone(address, setup.mutants.changes_at(address)[rider], case)
       prove traces.agree(mutant, run, 0, steps)
-      has_ended_since(mutant, steps)
-      prove not mutant.differs_from(run, limit)
-      prove @sites[address].is_visited or not run.reaches(address, limit)
     } else {
       prove has_departed(logs, address, rider)
       prove has_departed(noted, address, rider)
     }
   }
 
-  recording.is_in_order(layout)
   has_ended_since(run, steps)
-  traces.outcome_is_ending(run, run.after(steps), limit)
   prove every address, site in @sites {
     every step in 0..steps {
       if run.after(step).at == address {

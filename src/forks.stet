@@ -287,7 +287,6 @@ fn Fork.run(edit self, trial: Trial, edit rig: Rig) -> (Ending, Int) {
   proof if is_valid { @goes_on(trial, start, rig.machine, ending) }
   if ending is none { @patch(trial, edit rig) }
   loop {
-    invariant @is_sequel_of(old self)
     invariant if is_valid { @is_true(trial, rig) and @can_undo(rig, old rig) }
     invariant if is_valid {
       @is_at(trial, rig.machine, ending) and (ending is not none or @is_ready(trial, rig))

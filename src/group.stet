@@ -85,12 +85,9 @@ pub fn Group.judge(edit self, trial: Trial, case: Size, edit rig: Rig, edit news
   log = recording.logs[@number]
   @steps_alone += @living_count * recording.steps
   @note_stays(log.stays)
-  spec noted = self
   if not log.departures.is_empty() { rig.machine.memory.inherit(recording.history) }
   for done, departure in log.departures {
-    invariant @has_reached_of(noted)
     invariant if is_valid { rig.is_made_of(setup) and rig.has_ops_of(old rig) }
-    invariant log.departures.is_empty() or not is_valid or trial.can_use(rig.machine)
     invariant every cases: List<Case>, first: Size {
       if is_valid
           and cases.get(case) == trial.case

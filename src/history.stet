@@ -215,8 +215,6 @@ pub fn Log.finish(take self) -> History {
     if uses[at].page == uses[at - 1].page {
       uses[at - 1].next_read = min(uses[at - 1].next_read, uses[at].next_read)
     }
-
-    prove has_next_read(uses[at - 1], past)
   }
 
   ranges = Ranges.of(uses)
@@ -244,8 +242,6 @@ proof fn neighbors(uses: [Use], past: Past, at: Int) {
   require are_in_order(uses), has_every_use(uses, past), 0 <= at < uses.size
   claim follows_on(uses, past, at)
 
-  nothing_between(uses, past, at)
-  nothing_between(uses, past, at + 1)
   page = uses[at].page
   start = if uses.get(at - 1) is some(last) and last.page == page { last.stretch + 1 } else { 0 }
   past.unwritten_page_stays(page, start, uses[at].stretch)
@@ -277,26 +273,8 @@ fn Ranges.of(uses: [Use]) -> Ranges {
 
   highest = Int(uses.last()?.page else return Ranges { starts: [], bits: 0 })
   var ranges = Ranges { starts: [], bits: (highest / (4 * uses.size)).bit_width() }
-  spec bits = ranges.bits
   for done, use in uses {
-    invariant ranges.bits == bits
     invariant every start in ranges.starts { start < done }
-    invariant if are_in_order(uses) {
-      (done == 0 or ranges.starts.size == (Int(uses[done - 1].page) >> bits) + 1)
-        and every at in 0..uses.size {
-          every other, start in ranges.starts {
-            (at < start) == (Int(uses[at].page) >> bits < other)
-          }
-        }
-    }
-
-    prove if are_in_order(uses) {
-      every at in 0..uses.size {
-        (at > done or Int(uses[at].page) >> bits <= Int(use.page) >> bits)
-          and (at < done or Int(uses[at].page) >> bits >= Int(use.page) >> bits)
-          and (at >= done or Int(uses[at].page) >> bits <= Int(uses[done - 1].page) >> bits)
-      }
-    }
 
     ranges.starts.grow_to((Int(use.page) >> ranges.bits) + 1, u32(done))
   }
@@ -323,7 +301,6 @@ pub fn History.page_before(self, page: PageNumber, stretch: Stretch) -> [Int] {
 
   at = @find(page, stretch)
   was_used = at > 0 and @uses[at - 1].page == page
-  proof nothing_between(@uses, @past, at)
   proof @past.unwritten_page_stays(
     page,
     if was_used { @uses[at - 1].stretch + 1 } else { 0 },
@@ -338,7 +315,6 @@ pub inline fn History.next_read(self, page: PageNumber, stretch: Stretch) -> Str
 
   if stretch >= @reads_end { return none }
   at = @find(page, stretch)
-  proof nothing_between(@uses, @past, at)
   use = try @uses.get(at)
   if use.page == page and use.next_read != never_read { use.next_read } else { none }
 }
@@ -384,17 +360,11 @@ pub fn History.replay_writes(
     invariant written == 0 or @versions.get(version) == @past.page(page, done)
 
     proof nothing_between(@uses, @past, at)
-    prove use.page == page and every stretch in done..use.stretch { not @past.has(page, stretch) }
-    prove every offset in 0..page_words {
-      has_word(written | use.written, offset)
-        == (has_word(written, offset) or has_word(use.written, offset))
-    }
 
     (written, version, at) = (written | use.written, use.version, at + 1)
     spec done = use.stretch + 1
   }
 
-  proof nothing_between(@uses, @past, at)
   prove every stretch in done..end { not @past.has(page, stretch) }
   if written == 0 { return }
   proof @past.unwritten_page_stays(page, done, end)

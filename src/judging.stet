@@ -217,11 +217,8 @@ proof fn stays_alike(
   }
 
   mutant = setup.alone(address, change, cases[case])
-  if mutant.differs_from(recording.run, setup.step_limit) {
-    prove after is :caught(_, _) | :unnoticed(_)
-  } else {
+  if mutant.differs_from(recording.run, setup.step_limit) {} else {
     runs_alike(mutant, recording.run, address, setup.step_limit)
-    prove not recording.has_departed_from(address, rider)
   }
 }
 
@@ -336,10 +333,6 @@ proof fn Group.has_one_more(
 
   claim @is_midway(setup, cases, first, news, case, done + [departure])
 
-  prove every item in news {
-    group_of(item.address) == @number and item.is_true(setup, cases)
-  }
-
   prove every address: Address, rider: Int, change: Change {
     verdict = heard(news, setup, cases, first, address, rider, change)
     if @has(setup, address, rider, change) {
@@ -356,7 +349,6 @@ proof fn Group.has_one_more(
     if address == departure.address and has(departure.riders, rider) {
       prove setup.alone(address, change, cases[case])
         .differs_from(setup.original(cases[case]), setup.step_limit)
-      unfold alone.verdict(setup, cases, address, change, case + 1)
     }
   }
 }
@@ -392,7 +384,6 @@ proof fn Group.has_them_all(
           or @has_reached(address) == (verdict == :never_changed))
     }
   } by {
-    prove before.has(setup, address, rider, change)
     stays_alike(recording, setup, cases, case, address, rider, change)
   }
 }

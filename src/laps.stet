@@ -255,8 +255,6 @@ proof fn stays_passed(
   require has_passed(run, first, end, plan, ends, touch), touch & ~more == 0
   require later.size == ends.size, every at, was in ends { was <= later[at] }
   claim has_passed(run, first, end, plan, later, more)
-
-  prove every bits: Touch { bits & ~touch != 0 or bits & ~more == 0 }
 }
 
 proof fn one_more_step(now: Lap, before: Lap, start: Machine, code: [Op], case: Case) {
@@ -336,6 +334,4 @@ pub proof fn Machine.quiet_steps_agree(self, op: Op, a: Instruction, b: Instruct
   }.slots_are_operands()
 
   prove op.is_right_in(@state(), a, pool) and op.is_right_in(@state(), b, pool)
-  unfold @state().step(a, case)
-  unfold @state().step(b, case)
 }

@@ -52,8 +52,6 @@ proof fn joined_orders(order: u64, size: Count, others: u64) {
   claim every at in 0..16 {
     rider_at(order | (others <<% (4 * size)), at)
       == if at < size { rider_at(order, at) } else { rider_at(others, at - size) }
-  } by {
-    cases size
   }
 }
 
@@ -92,7 +90,6 @@ pub inline fn Lineup.append(edit self, others: Lineup) {
   proved require @members & others.members == 0
   claim @members == old @members | others.members and @size == old @size + others.size
 
-  prove every rider in 0..16 { not (has(@members, rider) and has(others.members, rider)) }
   prove every mine in @riders { has(@members, mine) }
   prove every theirs in others.riders { has(others.members, theirs) and not has(@members, theirs) }
   @riders = proof_only(@riders + others.riders)
@@ -114,7 +111,6 @@ pub inline fn Lineup.pop_first(edit self) -> Rider {
     has(@members & ~only(rider), other) == (has(@members, other) and other != rider)
   }
 
-  prove every other in @riders[1..] { has(@members, other) and other != rider }
   @riders = proof_only(@riders[1..])
   @order >>= 4
   @members &= ~only(rider)

@@ -140,7 +140,6 @@ pub inline fn Machine.save(self, edit words: List<Int>) -> Snapshot {
   first_word = words.size
   for done, address in @returns {
     invariant words.size == first_word + done and (old words).is_prefix_of(words)
-    invariant every depth in 0..done { words[first_word + depth] == @returns[depth] }
 
     words.push(address)
   }
@@ -444,8 +443,6 @@ inline fn Machine.effect_of(
       and result.is_step(@state(), change.of(instruction))
       and traces.location_in(@state(), change.of(instruction), :store)
         == if result is :store(location, _) { location } else { none }
-  } by {
-    cases change.opcode
   }
 
   Instruction { destination, target, .. } = instruction

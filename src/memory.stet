@@ -377,7 +377,6 @@ pub fn Memory.next_read(self) -> Stretch? {
 
   var first: Stretch? = none
   for done, page in @held {
-    invariant @checkpoint <= (first else @checkpoint)
     invariant every other in @held[..done] {
       @history.past.is_unread(other, @checkpoint, first else no_end)
     }
@@ -411,7 +410,6 @@ pub fn Memory.skip_to(edit self, checkpoint: Stretch) {
   }
 
   for done, page in @held {
-    invariant every other in @held { @frames.has_room(other) }
     invariant every location: Location {
       was = before.word(location)
       if @marks[location / page_words] != 0 {
@@ -475,7 +473,6 @@ pub fn Memory.restore(edit self, saved: SavedMemory) {
 
   @rewind(saved.checkpoint)
   for done, (number, page) in saved.pages {
-    invariant identical(@history, old @history) and @checkpoint == saved.checkpoint
     invariant every location: Location {
       @word(location)
         == (saved_word(saved.pages[..done], location)

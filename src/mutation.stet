@@ -161,6 +161,7 @@ pub fn invent(code: [Instruction]) -> Mutants {
       every address in 0..later { starts[address] <= starts[later] }
     }
 
+    // The mutants of the instructions so far each make one small fault.
     invariant every address in 0..done {
       starts[address] <= starts[address + 1] <= changes.size
         and every id in starts[address]..starts[address + 1] { changes[id].suits(code[address]) }

@@ -42,7 +42,6 @@ pub fn Code.new(code: [Instruction], edit registers: Registers) -> Code {
   var made = Code { ops: List.filled(code.size + 1, Op {}), spare: registers.add_constant(0) }
   var constants = Map<Int, Slot>()
   for address, instruction in code {
-    invariant registers.has_values_of(old registers) and registers.written == old registers.written
     invariant made.ops.size == code.size + 1 and are_paired(made.ops)
     invariant every at, op in made.ops {
       op.is_plain() and (at < address or op.plain_kind == :slow)
@@ -103,15 +102,7 @@ fn Code.mark_runs(edit self, code: [Instruction], registers: Registers) {
 
     // A machine that runs off the end stops at the extra op, so that belongs to the last run.
     end = if address + 1 == code.size { code.size + 1 } else { address + 1 }
-    spec before = @ops
-    for at in start..end {
-      invariant @ops.size == before.size
-      invariant every other, op in @ops {
-        op == if start <= other < at { Op { ..before[other], banks, touch } } else { before[other] }
-      }
-
-      (@ops[at].banks, @ops[at].touch) = (banks, touch)
-    }
+    for at in start..end { (@ops[at].banks, @ops[at].touch) = (banks, touch) }
 
     (start, banks, touch) = (address + 1, 0, 0)
   }

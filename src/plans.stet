@@ -287,7 +287,6 @@ proof fn watch_is_right(
     (a, b) = (state.value(original.first), state.value(original.second))
     own = if swaps { b - a } else { a - b }
     comparisons.mirrored_is_right(alarms, a - b)
-    comparisons.mirrored_is_right(taken, a - b)
     comparisons.taken_at_is_right(change, a, b)
     prove includes(op.alarms, own) == includes(alarms, a - b)
       and includes(op.taken, own) == includes(taken, a - b)

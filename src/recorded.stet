@@ -144,15 +144,10 @@ pub proof fn Recording.has_stretches(self, layout: Layout, first: Int, end: Int,
 
   decreases end - first
 
-  @is_in_order(layout)
   if first < end {
     @has_stretches(layout, first, end - 1, wanted)
     touch = @touches.stretches()[end - 1]
     prove is_stretch(end - 1, touch, past, @run, @steps_at(end - 1), @steps_at(end))
-    prove @steps_at(first) <= @steps_at(end - 1) <= @steps_at(end)
-    prove every register: Register {
-      touch & wanted != 0 or not (has_touch(touch, register) and has_touch(wanted, register))
-    }
   }
 }
 

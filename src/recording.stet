@@ -146,7 +146,6 @@ pub fn Recorder.new(setup: Setup, edit rig: Rig) -> Recorder {
   var sites = List.filled(setup.code.size, Site { living: 0, riders: 0, run_end: 0 })
   var run_end = setup.code.size - 1
   for address in reverse 0..setup.code.size {
-    invariant sites.size == setup.code.size and identical(rig.machine, old rig.machine)
     invariant ops.ends_of(rig.code.ops) == ops.ends_of(old rig.code.ops)
     invariant if address == sites.size {
       run_end == address - 1
@@ -225,10 +224,6 @@ pub fn Recorder.record(edit self, setup: Setup, edit rig: Rig, case: Case) -> Re
   spec last = self
   spec ends = ops.ends_of(rig.code.ops)
   spec logs = draft.recording.logs
-  spec run = setup.original(case)
-  spec steps = rig.machine.steps
-  spec has_passed = is_valid and ending == :passed
-  prove if has_passed { detours.passes(run, steps) and steps <= setup.step_limit }
   @note_last_visits(rig.code, edit draft.recording.logs)
   spec noted = draft.recording.logs
   @log_stays(setup, edit rig, edit draft.recording.logs)
@@ -351,8 +346,6 @@ inline fn Recorder.sprint(self, setup: Setup, edit rig: Rig, case: Case, edit dr
   spec steps = rig.machine.steps
   spec ends = ops.ends_of(rig.code.ops)
   proof if is_valid {
-    prove run.has(rig.machine.state())
-      and machine.has_passed(run, start.steps, steps, plan, ends, touch)
     prove @has_rig(setup, rig)
     riders_follow(@sites, setup, case, start, plan, steps)
     sprint_is_noted(
@@ -373,8 +366,6 @@ inline fn Recorder.sprint(self, setup: Setup, edit rig: Rig, case: Case, edit dr
     prove every banks: Banks {
       banks & ~start.registers.written != 0 or banks & ~rig.machine.registers.written == 0
     }
-
-    prove machine.has_noted_banks(plan, ends, rig.machine.registers.written)
   }
 }
 
@@ -484,19 +475,12 @@ fn Recorder.depart(
   }
 
   was = @sites[address].riders
-  prove every rider: Int {
-    has(was & ~riders, rider) == (has(was, rider) and not has(riders, rider))
-  }
 
   prove if is_valid {
     every rider in 0..16 { not has(riders, rider) or has(was, rider) }
   }
 
   proof if is_valid { riders_leave(@sites, setup, case, departure) }
-  prove if is_valid {
-    departure.has_riders(setup, case)
-      and departure.is_so_far(setup, case, draft.recording.checkpoints)
-  }
 
   @sites[address].riders = was & ~riders
   rig.set_riders(setup, address, @sites[address].riders)
@@ -600,7 +584,6 @@ fn Recorder.log_stays(edit self, setup: Setup, edit rig: Rig, edit logs: [GroupL
   }
 
   for done, address in @visited {
-    invariant identical(rig.machine, old rig.machine) and @has_living_of(old self)
     invariant every at, site in @sites {
       if any earlier in @visited[..done] { earlier == at } {
         not site.is_visited
@@ -625,13 +608,8 @@ fn Recorder.log_stays(edit self, setup: Setup, edit rig: Rig, edit logs: [GroupL
     Site { living, riders, .. } = @sites[address]
     visits = rig.code.take_visits(address)
     rig.code.set_ended_after(address, 0)
-    spec before = logs
     if riders != 0 {
       logs[group_of(address)].stays.push(Stay { address, riders, visits })
-    }
-
-    prove every other: Address {
-      if has_stayed(before, other) or (other == address and riders != 0) { has_stayed(logs, other) }
     }
 
     if riders != living { rig.set_riders(setup, address, living) }

@@ -136,23 +136,12 @@ proof fn run_of_registers(layout: Layout, banks: Banks, rest: Banks, first: Int,
   require is_lowest_run(banks, rest, first, end)
   claim layout.is_next(banks, 0, first << layout.bank_bits, end << layout.bank_bits)
   claim layout.remains(rest, banks, end << layout.bank_bits)
-
-  bits = layout.bank_bits
-  prove every register in 0..layout.count() {
-    0 <= register >> bits < 64
-      and (register >> bits >= first) == (register >= first << bits)
-      and (register >> bits >= end) == (register >= end << bits)
-  }
 }
 
 proof fn next_positions(layout: Layout, banks: Banks, done: Int, start: Int, end: Int) {
   require layout.is_next(banks, done, start, end)
   claim every register in start..=end {
     layout.position(banks, register) == layout.position(banks, done) + register - start
-  }
-
-  prove every register in done..=end {
-    layout.position(banks, register) == layout.position(banks, done) + max(register - start, 0)
   }
 }
 

@@ -121,7 +121,6 @@ pub fn Seeker.try_to_skip(
 
   resumed = recording.checkpoints[there]
   if there > here {
-    spec before = machine
     proof if is_valid { recording.has_checkpoint(layout, there) }
     machine.skip_to(resumed, recording.words, @lead, differences)
     machine.memory.skip_to(there)
@@ -145,10 +144,6 @@ pub fn Seeker.try_to_skip(
       alone = mutant.after(machine.steps)
       prove every register: Register {
         alone.register(register) == machine.state().register(register)
-      }
-
-      prove every location: Location {
-        before.memory.word(location) == start.state().word(location)
       }
 
       prove every location: Location { alone.word(location) == machine.memory.word(location) }
@@ -245,7 +240,6 @@ fn first_touch(
   spec end = first else recording.checkpoints.size
   prove machine.memory.contents() == start.memory.contents()
   proof if is_valid and end <= recording.checkpoints.size {
-    recording.is_in_order(layout)
     recording.has_stretches(layout, here, end, different)
     prove touches.misses(recording.touches.stretches(), here, end, different)
     prove every register: Register {
@@ -305,9 +299,6 @@ proof fn stores_nearby(state: State, store: Instruction, change: Change, case: C
   claim every other: Location {
     location - 1 <= other <= location + 1 or fork.word(other) == next.word(other)
   }
-
-  unfold state.step(change.of(store), case)
-  unfold state.step(store, case)
 }
 
 pub spec fn is_dead(recording: Recording, departure: Departure) -> Bool {

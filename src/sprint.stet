@@ -76,7 +76,6 @@ pub fn Machine.sprint_original(edit self, edit code: Code, case: Case, deadline:
   }
 
   @registers.note_written(code.ops[@at].banks)  // It has stopped in each of the other runs before.
-  prove code.ops[@at].banks & ~@registers.written == 0 and code.ops[@at].banks == lap.op().banks
   prove if can_sprint { @is_like(start) and @is_sound() }
   touch
 }
@@ -200,7 +199,7 @@ inline fn Position.compute(
     @lap(code, machine).is_like(before) and @lap(code, machine).keeps_to_banks(before)
   }
 
-  claim if is_valid and result { @lap(code, machine).has_run(kind, before, case) } by { cases kind }
+  claim if is_valid and result { @lap(code, machine).has_run(kind, before, case) }
 
   op = code[@at]
   (a, b) = (machine.registers.get_slot(op.first), machine.registers.get_slot(op.second))
@@ -248,8 +247,6 @@ inline fn Position.transfer(edit self, kind: Kind, edit code: [Op], edit machine
   claim if is_valid and @has_left(before) { @lap(code, machine).has_ended_run(before) }
   claim every case: Case {
     if is_valid and @has_left(before) { @lap(code, machine).has_run(kind, before, case) }
-  } by {
-    cases kind
   }
 
   edit op = code[@at]

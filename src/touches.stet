@@ -42,13 +42,8 @@ pub spec fn Touches.stretches(self) -> [Touch] { @levels[0] }
 pub fn Touches.of(take stretches: List<Touch>) -> Touches {
   claim result.stretches() == stretches
 
-  spec first = stretches
   var levels: List<List<Touch>> = [stretches]
-  while levels.last() is some(top) and top.size > block_size {
-    invariant levels.size > 0 and levels[0] == first and are_stacked(levels)
-
-    levels.push(level_above(top))
-  }
+  while levels.last() is some(top) and top.size > block_size { levels.push(level_above(top)) }
 
   Touches { levels }
 }
@@ -65,15 +60,7 @@ fn joined(level: [Touch], start: Size) -> Touch {
   }
 
   var all: Touch = 0
-  for at in start..min(start + block_size, level.size) {
-    invariant every wanted: Touch { (all & wanted == 0) == misses(level, start, at, wanted) }
-
-    prove every wanted: Touch {
-      ((all | level[at]) & wanted == 0) == (all & wanted == 0 and level[at] & wanted == 0)
-    }
-
-    all |= level[at]
-  }
+  for at in start..min(start + block_size, level.size) { all |= level[at] }
 
   all
 }

@@ -180,7 +180,6 @@ proof fn Fork.goes_on(self, trial: Trial, before: State, machine: Machine, endin
 
   claim @is_at(trial, machine, ending)
 
-  prove @has(trial, after)
   @has_ended(trial, after)
 }
 
@@ -224,11 +223,7 @@ proof fn outcome_of_pass(run: Run, steps: Int, limit: Int) {
   claim run.outcome(limit)
     == if steps <= limit { (Ending.passed, steps) } else { (Ending.out_of_steps, limit) }
 
-  if steps <= limit {
-    traces.outcome_is_ending(run, run.after(steps), limit)
-  } else {
-    traces.outcome_is_late(run, run.after(steps), limit)
-  }
+  if steps <= limit {} else { traces.outcome_is_late(run, run.after(steps), limit) }
 }
 
 // One op's patch makes the whole plan stand for the mutant.
@@ -252,7 +247,5 @@ proof fn patch_stands_for(
 
   prove every at, instruction in code {
     base[at].is_safe_as(base[at].kind, at, instruction, pool, spare)
-  } by {
-    base[at].plain_is_safe(base[at + 1], at, instruction, pool, spare)
   }
 }
