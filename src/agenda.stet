@@ -2,9 +2,8 @@
 //
 // Jobs may finish in any order. The results are still the same, because each group sees the
 // recordings in the order of the tests, and ignores the mutants in them that it has caught since.
-part promises
+part proofs/promises
 
-import ./alone
 import ./bytecode { Address }
 import ./cases { Case }
 import ./forks { Trial }
@@ -12,6 +11,7 @@ import ./group { Group, News, as_news, is_recording, latest }
 import ./lineup { RiderSet, has }
 import ./machine { Ending }
 import ./mutation { Change }
+import ./proofs/alone
 import ./recording { Recorder, Recording, Rig, Setup, group_count, group_of }
 import ./verdicts { Verdict, Verdicts }
 

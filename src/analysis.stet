@@ -1,16 +1,16 @@
 // Runs the tests, and gives each mutant its verdict.
-part schedules
+part proofs/schedules
 
 import cores
 import parallel
 import ./agenda { Agenda, Job, OriginalFails, Pace }
-import ./alone
 import ./bytecode { Program }
 import ./cases { Case }
 import ./forks { Work }
 import ./machine { StepLimit }
-import ./model { Run }
 import ./mutation { Mutants }
+import ./proofs/alone
+import ./proofs/model { Run }
 import ./recording { Setup }
 import ./verdicts { Verdicts }
 

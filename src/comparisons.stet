@@ -1,7 +1,7 @@
 // Whether a branch or any of its mutants jumps depends only on the *gap* between its operands: less
 // than -1, -1, 0, 1 or more than 1. So one test of a bit previews all of a branch's riders.
-import ./model
 import ./mutation { Change }
+import ./proofs/model
 
 // A bit for each gap, with the lowest gap in the lowest bit.
 pub type Gaps = u8

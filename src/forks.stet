@@ -3,23 +3,23 @@
 // Those that left together share a machine, where one of them *leads* and the rest ride. The
 // machine starts just before the step where they left, so any that disagree with their new leader
 // leave again at once.
-part trials
+part proofs/trials
 
 import ./bytecode { Address, Instruction }
 import ./cases { Case }
-import ./detours
 import ./frames { Location }
 import ./history { word_count }
 import ./lineup { Lineup, RiderSet, has }
 import ./machine { Ending, Machine, Snapshot }
 import ./memory { SavedMemory }
-import ./model { Run, State }
 import ./mutation { Change }
 import ./ops { Code, Op }
+import ./proofs/detours
+import ./proofs/model { Run, State }
+import ./proofs/traces
 import ./recording { Departure, Recording, Rig, Setup }
 import ./registers { Layout, Pool }
 import ./shortcuts { Seeker }
-import ./traces
 
 // How a machine that split off ended. Its steps count from the start of the test.
 pub data Split { address: Address, mutants: Lineup, ending: Ending, steps: Int }

@@ -1,16 +1,16 @@
 // Judges the mutants of one group of addresses, by going through the recordings in order.
-part judging
+part proofs/judging
 
-import ./alone
 import ./bytecode { Address }
 import ./cases { Case }
 import ./forks { Findings, Split, Trial, Work }
 import ./lineup { Lineup, RiderSet, has }
 import ./machine { Ending }
-import ./model { Run }
 import ./mutation { Change }
+import ./proofs/alone
+import ./proofs/model { Run }
+import ./proofs/traces
 import ./recording { Departure, Recording, Rig, Setup, Stay, group_count, group_of }
-import ./traces
 import ./verdicts { Verdict }
 
 // `changed` has the mutants that have split off in some test.

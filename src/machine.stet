@@ -2,23 +2,23 @@
 //
 // A step has two halves. `effect_of` works out what an instruction would do, and `apply` does it.
 // That lets a caller compare what several mutants would do, before it forks anything.
-part effects, laps, sprint
+part proofs/effects, proofs/laps, sprint
 
 import ./bytecode { Address, Instruction, Operand, Register }
 import ./cases { Case }
 import ./comparisons
-import ./detours
+import ./proofs/detours
 import ./frames { Location }
 import ./kinds { Kind }
 import ./lineup { RiderSet }
 import ./memory { Memory }
-import ./model { Run, State }
+import ./proofs/model { Run, State }
 import ./mutation { Change }
 import ./ops { Code, Op }
 import ./registers {
   Banks, Difference, Layout, Pool, Registers, Slot, Touch, amount_of, is_modest, is_small,
 }
-import ./traces
+import ./proofs/traces
 
 pub const max_call_depth = 1 << 16
 

@@ -1,14 +1,14 @@
 // The program in the form that Machine.sprint runs. Each core has a copy, and patches it.
 //
 // A *run* is the instructions up to and including the next one that may jump or halt.
-part plans
+part proofs/plans
 
 import ./bytecode { Address, Instruction, Opcode, Operand, Register }
 import ./comparisons { Gaps, includes }
 import ./kinds { Kind }
 import ./lineup { RiderSet }
-import ./model { State }
 import ./mutation { Change }
+import ./proofs/model { State }
 import ./registers { Banks, Layout, Pool, Registers, Slot, Touch, has_touch, touch_of }
 
 // Constants have slots of their own here. bgt and bge become blt and ble, by swapping.

@@ -4,23 +4,24 @@
 // they'd run alone. Before it runs an instruction, it previews what each rider would do there.
 // Those that would do something else *depart*. The recording says where, and has checkpoints of
 // the machine for them to start from, once the original has ended.
-part drafts, recorded
+part proofs/drafts, proofs/recorded
 
 import ./bytecode { Address, Instruction, Program, Register }
 import ./cases { Case }
-import ./detours
+import ./comparisons
 import ./frames { Location }
 import ./history { History, Log, PageNumber, Stretch, page_words }
 import ./lineup { Lineup, RiderSet, has }
 import ./machine { Dissent, Ending, Machine, Snapshot, StepLimit }
 import ./memory { Memory }
-import ./model { Run, State }
 import ./mutation { Change, Mutants }
 import ./ops { Code, Op }
-import ./past { Past, has_word, no_end }
+import ./proofs/detours
+import ./proofs/model { Run, State }
+import ./proofs/past { Past, has_word, no_end }
+import ./proofs/traces
 import ./registers { Banks, Difference, Layout, Pool, Touch, has_touch, is_modest, touch_of }
 import ./touches { Touches }
-import ./traces
 
 pub data Setup {
   code: [Instruction],
@@ -274,12 +275,8 @@ fn Recorder.run(edit self, setup: Setup, edit rig: Rig, case: Case, edit draft: 
 
     @sprint(setup, edit rig, case, edit draft)
     if rig.machine.obstacle(setup.code, setup.step_limit) is some(ending) {
-      proof if is_valid and ending == :out_of_steps {
-        traces.outcome_is_late(draft.recording.run, rig.machine.state(), setup.step_limit)
-      }
-
-      proof if is_valid and ending != :out_of_steps {
-        traces.outcome_is_ending(draft.recording.run, rig.machine.state(), setup.step_limit)
+      proof if is_valid {
+        traces.outcome_is_known(draft.recording.run, rig.machine.state(), setup.step_limit)
       }
 
       return ending
@@ -290,12 +287,9 @@ fn Recorder.run(edit self, setup: Setup, edit rig: Rig, case: Case, edit draft: 
     address = rig.machine.at
     ends_new_run = @sites[address].run_end == address and rig.code.ops[address].ended_after == 0
     if @step(setup, edit rig, case, edit draft) is some(ending) {
+      spec last = State { ..rig.machine.state(), ending }
       proof if is_valid {
-        traces.outcome_is_ending(
-          draft.recording.run,
-          State { ..rig.machine.state(), ending },
-          setup.step_limit,
-        )
+        traces.outcome_is_known(draft.recording.run, last, setup.step_limit)
       }
 
       return ending
@@ -319,53 +313,14 @@ inline fn Recorder.sprint(self, setup: Setup, edit rig: Rig, case: Case, edit dr
     rig.code.ops.get(rig.machine.at) is some(op) and op.banks & ~rig.machine.registers.written == 0
   }
 
-  spec plan = ops.plan_of(rig.code.ops)
-  spec run = draft.recording.run
-  spec was = draft.touch
-  proof if is_valid {
-    ops_stand_for(
-      @sites,
-      setup,
-      case,
-      plan,
-      ops.ends_of(rig.code.ops),
-      start.registers.pool(),
-      start.registers.spare(),
-    )
-  }
-
-  prove if is_valid {
-    start.can_sprint(rig.code.ops, true) and start.follows(run, plan, true, case)
-  }
-
+  proof if is_valid { @may_sprint(setup, rig, case, draft) }
   seen = rig.machine.sprint_original(edit rig.code, case, setup.step_limit)
 
   // If a checkpoint comes in the middle of a run, both stretches get the whole run's registers.
   touch = seen | rig.code.ops[rig.machine.at].touch
   draft.touch |= touch
-  spec steps = rig.machine.steps
-  spec ends = ops.ends_of(rig.code.ops)
   proof if is_valid {
-    prove @has_rig(setup, rig)
-    riders_follow(@sites, setup, case, start, plan, steps)
-    sprint_is_noted(
-      @sites,
-      setup,
-      case,
-      plan,
-      ops.ends_of(old rig.code.ops),
-      ends,
-      start.registers.pool(),
-      touch,
-      start.steps,
-      steps,
-    )
-    has_more_touches(was, draft.touch, run, draft.since(), start.steps)
-    has_more_touches(touch, draft.touch, run, start.steps, steps)
-    prove draft.is_true(rig.machine)
-    prove every banks: Banks {
-      banks & ~start.registers.written != 0 or banks & ~rig.machine.registers.written == 0
-    }
+    @has_sprinted(setup, rig, old rig, case, draft, old draft, touch)
   }
 }
 
@@ -405,25 +360,14 @@ inline fn Recorder.preview(edit self, setup: Setup, edit rig: Rig, case: Case, e
   }
 
   if rig.code.is_quiet(address, rig.machine.registers) {
-    spec op = ops.plan_of(rig.code.ops)[address]
-    prove every rider, change in setup.mutants.changes_at(address) {
-      if is_valid and has(riders, rider) {
-        state.step(change.of(setup.code[address]), case) == state.step(setup.code[address], case)
-      }
-    } by {
-      rig.machine.quiet_steps_agree(op, change.of(setup.code[address]), setup.code[address], case)
-    }
-
+    proof if is_valid { @quiet_riders_agree(setup, rig, case) }
     return
   }
 
   original = setup.code[address]
   dissent =
     rig.machine.dissent(original, Change.unchanged(original), setup.mutants.at(address), riders)
-  prove state.step(Change.unchanged(original).of(original), case) == state.step(original, case) by {
-    unfold state.step(Change.unchanged(original).of(original), case)
-    unfold state.step(original, case)
-  }
+  proof unchanged_is_original(state, original, case)
 
   prove if is_valid {
     all_agree(riders & ~dissent.riders, setup, case, state)
@@ -525,40 +469,14 @@ inline fn Recorder.step(
     touch |= touch_of(instruction.destination)
   }
 
-  spec was = draft.touch
-  spec run = draft.recording.run
-  spec steps = start.steps
-  spec plan = ops.plan_of(rig.code.ops)
   draft.touch |= touch
   proof if is_valid {
-    prove run.after(steps + 1) == State { ..rig.machine.state(), ending }
-      and traces.instruction_of(run, steps) == instruction
-    prove @has_rig(setup, rig)
-    prove run.after(steps) == start.state() and start.state().at == address
-    prove all_agree(@sites[address].riders, setup, case, run.after(steps))
-    riders_step(@sites, setup, case, steps)
-    rig.machine.memory.notes_one_more(start.memory, run, draft.since(), steps)
     prove every register: Register {
       not has_touch(rig.code.ops[address].touch, register) or has_touch(touch, register)
     }
 
-    prove every register: Register {
-      not ops.needs(instruction, register) or has_touch(touch, register)
-    } by {
-      prove ops.is_marked(plan[address], plan[address + 1], instruction, start.registers.layout())
-    }
-
-    prove not traces.is_immodest(instruction, run.after(steps + 1))
-      or has_touch(touch, instruction.destination)
-    prove has_touches(touch, run, steps, steps + 1)
-    has_more_touches(was, draft.touch, run, draft.since(), steps)
-    has_more_touches(touch, draft.touch, run, steps, steps + 1)
-    prove draft.is_true(rig.machine)
-    prove every banks: Banks {
-      banks & ~start.registers.written != 0 or banks & ~rig.machine.registers.written == 0
-    }
-
-    prove have_visits(@sites, ops.ends_of(rig.code.ops), run, steps + 1, setup.step_limit)
+    prove @has_rig(setup, rig)
+    @has_stepped(setup, rig, old rig, case, draft, old draft, touch, ending)
   }
 
   ending

@@ -6,19 +6,21 @@
 // checkpoint before that, taking its differences along. If there's no such touch, it passes as the
 // original did. Nothing here has to guess right: a fork that misses a checkpoint simply runs its
 // steps.
+part proofs/skips
+
 import ./bytecode { Address, Instruction, Register }
 import ./cases { Case }
-import ./detours { is_variant, passes }
 import ./frames { Location }
 import ./history { Stretch, page_words, word_count }
 import ./machine { Machine }
-import ./model { Run, State }
 import ./mutation { Change }
-import ./past { no_end }
+import ./proofs/detours { is_variant, passes }
+import ./proofs/model { Run, State }
+import ./proofs/past { no_end }
+import ./proofs/traces
 import ./recording { Departure, Recording, Setup, are_in_order }
 import ./registers { Difference, Layout, amount_of, has_touch }
 import ./touches
-import ./traces
 
 // A fork that took a detour may be a few runs from a checkpoint, or a few checkpoints further on.
 const most_misses = 12
@@ -32,18 +34,6 @@ pub type Seeker {
   lead: Int = 0,  // How many more steps than the original the fork has taken.
   misses: Int = 0,
   patience: Int = 0,  // How many steps to run between tries. It grows while they gain little.
-}
-
-// Whether it looks only for checkpoints after the original's last visit to this address.
-pub spec fn Seeker.is_past(self, recording: Recording, address: Int) -> Bool {
-  detours.avoids(recording.run, address, recording.steps_at(@target), recording.steps)
-}
-
-// Whether the machine can start from the recording's checkpoints.
-pub spec fn can_use(machine: Machine, recording: Recording) -> Bool {
-  machine.is_sound()
-    and recording.is_true(machine.registers.layout())
-    and identical(machine.memory.history, recording.history)
 }
 
 pub inline fn Seeker.new(recording: Recording, departure: Departure) -> Seeker {
@@ -250,63 +240,6 @@ fn first_touch(
   }
 
   first
-}
-
-// A mutant of a store that nothing reads passes as the original does, after as many steps.
-pub proof fn dead_store_passes(
-  setup: Setup,
-  recording: Recording,
-  layout: Layout,
-  departure: Departure,
-  change: Change,
-) {
-  spec original = recording.run
-  spec mutant = setup.alone(departure.address, change, original.case)
-
-  require recording.is_true(layout),
-    original == setup.original(original.case),
-    departure.is_in(recording)
-  require is_dead(recording, departure),
-    mutant.after(departure.steps) == original.after(departure.steps)
-
-  claim passes(mutant, recording.steps)
-
-  (steps, address) = (departure.steps, departure.address)
-  (state, store) = (original.after(steps), setup.code[address])
-  location = state.value(store.first)
-  recording.is_in_order(layout)
-  traces.came_this_far(original, recording.steps)
-  (fork, next) = (mutant.after(steps + 1), original.after(steps + 1))
-  prove fork == state.step(mutant.code[address], original.case)
-    and next == state.step(store, original.case)
-  stores_nearby(state, store, change, original.case)
-  recording.has_stretches(layout, departure.checkpoint, recording.checkpoints.size, 0)
-  prove every step in steps + 1..recording.steps {
-    if traces.loaded(original, step) is some(read) { read < location - 1 or read > location + 1 }
-  }
-
-  detours.skipping_is_running(mutant, original, address, fork, steps + 1, recording.steps)
-}
-
-proof fn stores_nearby(state: State, store: Instruction, change: Change, case: Case) {
-  spec location = state.value(store.first)
-  spec fork = state.step(change.of(store), case)
-  spec next = state.step(store, case)
-
-  require store.opcode == :store, 0 < location < word_count - 1
-
-  claim detours.is_in_place(fork, next) and fork.registers == next.registers
-  claim every other: Location {
-    location - 1 <= other <= location + 1 or fork.word(other) == next.word(other)
-  }
-}
-
-pub spec fn is_dead(recording: Recording, departure: Departure) -> Bool {
-  departure.stored_at is some(location)
-    and 0 < location < word_count - 1
-    and departure.last_visit <= departure.steps + 1
-    and recording.history.past.is_unread((location - 1) / page_words, departure.checkpoint, no_end)
-    and recording.history.past.is_unread((location + 1) / page_words, departure.checkpoint, no_end)
 }
 
 // Whether the riders left at the last visit to a store, and nothing reads what any of them writes.

@@ -1,11 +1,11 @@
 // What became of each mutant.
-import ./alone
 import ./bytecode { Address }
 import ./cases { Case }
 import ./group { News }
 import ./lineup
 import ./machine { Ending }
 import ./mutation { MutantId, Mutants }
+import ./proofs/alone
 import ./recording { Setup }
 
 // A case is named by its position, and is the first one that caught the mutant or saw it differ.

@@ -1,10 +1,10 @@
 // What each step of a run reads and writes, and some facts about runs. None of this is built.
-import ./bytecode { Instruction, Opcode, Register }
-import ./history { word_count }
-import ./machine { Ending }
+import ../bytecode { Instruction, Opcode, Register }
+import ../history { word_count }
+import ../machine { Ending }
+import ../ops
+import ../registers { is_small }
 import ./model { Run, State }
-import ./ops
-import ./registers { is_small }
 
 // The word that the instruction would read or write, if it has this opcode.
 pub spec fn location_in(state: State, instruction: Instruction, opcode: Opcode) -> Int? {
@@ -89,4 +89,23 @@ pub proof fn unstored_word_stays(run: Run, location: Int, first: Int, end: Int) 
     prove stored(run, end - 1) != location
     unfold run.after(end - 1).step(instruction_of(run, end - 1), run.case)
   }
+}
+
+// Each of the ways in which a machine can tell how its run ends.
+pub spec fn tells_outcome(run: Run, state: State, limit: Int) -> Bool {
+  outcome = run.outcome(limit)
+  if state.ending is some(ending) {
+    return state.steps > limit or outcome == (ending, state.steps)
+  }
+
+  if state.steps >= limit { return outcome == (Ending.out_of_steps, limit) }
+  state.at < run.code.size or outcome == (Ending.crashed(:no_instruction), state.steps)
+}
+
+pub proof fn outcome_is_known(run: Run, state: State, limit: Int) {
+  require run.has(state), limit >= 0
+  claim tells_outcome(run, state, limit)
+
+  if state.steps <= limit { outcome_is_ending(run, state, limit) }
+  if state.ending is none and state.steps >= limit { outcome_is_late(run, state, limit) }
 }

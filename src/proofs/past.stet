@@ -1,5 +1,5 @@
 // What a history stands for, in words for claims to use. None of this is built.
-import ./history { PageNumber, Words, page_words }
+import ../history { PageNumber, Words, page_words }
 
 // No run has this many stretches.
 pub const no_end = 1 << 62

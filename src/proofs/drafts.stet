@@ -348,6 +348,163 @@ proof fn riders_leave(sites: [Site], setup: Setup, case: Case, departure: Depart
   unfold have_riders(sites, setup, case, departure.steps)
 }
 
+proof fn unchanged_is_original(state: State, original: Instruction, case: Case) {
+  spec unchanged = Change.unchanged(original).of(original)
+  claim state.step(unchanged, case) == state.step(original, case)
+
+  unfold state.step(unchanged, case)
+  unfold state.step(original, case)
+}
+
+proof fn Recorder.quiet_riders_agree(self, setup: Setup, rig: Rig, case: Case) {
+  spec address = rig.machine.at
+  spec state = rig.machine.state()
+  spec registers = rig.machine.registers
+
+  require @has_rig(setup, rig), address < @sites.size
+
+  spec op = ops.plan_of(rig.code.ops)[address]
+
+  require op.original_kind == :watch, @sites[address].riders != 0
+  require not comparisons.includes(op.alarms, registers.slot(op.first) - registers.slot(op.second))
+
+  claim all_agree(@sites[address].riders, setup, case, state)
+
+  original = setup.code[address]
+  prove every rider, change in setup.mutants.changes_at(address) {
+    if has(@sites[address].riders, rider) {
+      state.step(change.of(original), case) == state.step(original, case)
+    }
+  } by {
+    rig.machine.quiet_steps_agree(op, change.of(original), original, case)
+  }
+}
+
+proof fn Recorder.may_sprint(self, setup: Setup, rig: Rig, case: Case, draft: Draft) {
+  spec plan = ops.plan_of(rig.code.ops)
+
+  require @is_at(setup, rig, case, draft, none)
+
+  claim rig.machine.can_sprint(rig.code.ops, true)
+    and rig.machine.follows(draft.recording.run, plan, true, case)
+
+  registers = rig.machine.registers
+  ops_stand_for(
+    @sites,
+    setup,
+    case,
+    plan,
+    ops.ends_of(rig.code.ops),
+    registers.pool(),
+    registers.spare(),
+  )
+}
+
+// Whether it differs from the other only by having gathered these registers.
+spec fn Draft.adds_touch(self, other: Draft, touch: Touch) -> Bool {
+  identical(self, Draft { ..other, touch: other.touch | touch })
+}
+
+proof fn Recorder.has_sprinted(
+  self,
+  setup: Setup,
+  rig: Rig,
+  was: Rig,
+  case: Case,
+  draft: Draft,
+  before: Draft,
+  touch: Touch,
+) {
+  spec start = was.machine
+  spec steps = rig.machine.steps
+  spec run = before.recording.run
+  spec plan = ops.plan_of(was.code.ops)
+  spec ends = ops.ends_of(rig.code.ops)
+
+  require @is_at(setup, was, case, before, none), draft.adds_touch(before, touch)
+  require rig.machine.is_sound(),
+    rig.machine.is_like(start),
+    steps >= start.steps,
+    run.has(rig.machine.state())
+  require rig.code.spare == was.code.spare,
+    ops.plan_of(rig.code.ops) == plan,
+    ops.are_paired(rig.code.ops)
+  require machine.ends_later(ends, ops.ends_of(was.code.ops), steps),
+    start.keeps_together(plan, true, case, steps)
+  require machine.has_passed(run, start.steps, steps, plan, ends, touch),
+    rig.machine.memory.has_notes_of(run, before.since(), steps)
+
+  claim @is_at(setup, rig, case, draft, none)
+
+  (pool, earlier) = (start.registers.pool(), ops.ends_of(was.code.ops))
+  ops_stand_for(@sites, setup, case, plan, earlier, pool, start.registers.spare())
+  prove @has_rig(setup, rig)
+  riders_follow(@sites, setup, case, start, plan, steps)
+  sprint_is_noted(@sites, setup, case, plan, earlier, ends, pool, touch, start.steps, steps)
+  has_more_touches(before.touch, draft.touch, run, draft.since(), start.steps)
+  has_more_touches(touch, draft.touch, run, start.steps, steps)
+  prove draft.is_true(rig.machine)
+  prove every banks: Banks {
+    banks & ~start.registers.written != 0 or banks & ~rig.machine.registers.written == 0
+  }
+}
+
+proof fn Recorder.has_stepped(
+  self,
+  setup: Setup,
+  rig: Rig,
+  was: Rig,
+  case: Case,
+  draft: Draft,
+  before: Draft,
+  touch: Touch,
+  ending: Ending?,
+) {
+  spec start = was.machine
+  spec address = start.at
+  spec steps = start.steps
+  spec plan = ops.plan_of(was.code.ops)
+  spec ends = ops.ends_of(was.code.ops)
+
+  require @is_at(setup, was, case, before, none),
+    @is_before_step(setup, was),
+    draft.adds_touch(before, touch)
+
+  spec instruction = setup.code[address]
+
+  require all_agree(@sites[address].riders, setup, case, start.state())
+  require rig.machine.has_taken(instruction, start, case, ending), rig.machine.is_like(start)
+  require @has_rig(setup, rig), ops.plan_of(rig.code.ops) == plan
+  require ops.ends_of(rig.code.ops)
+    == if @sites[address].run_end == address { ends.with_item_at(address, steps + 1) } else { ends }
+  require every register: Register {
+    not has_touch(plan[address].touch, register) or has_touch(touch, register)
+  }
+
+  require not traces.is_immodest(instruction, rig.machine.state())
+    or has_touch(touch, instruction.destination)
+
+  claim @is_at(setup, rig, case, draft, ending) and rig.machine.steps == steps + 1
+
+  run = draft.recording.run
+  prove run.after(steps + 1) == State { ..rig.machine.state(), ending }
+    and traces.instruction_of(run, steps) == instruction
+  prove run.after(steps) == start.state() and start.state().at == address
+  prove all_agree(@sites[address].riders, setup, case, run.after(steps))
+  riders_step(@sites, setup, case, steps)
+  rig.machine.memory.notes_one_more(start.memory, run, draft.since(), steps)
+  prove ops.is_marked(plan[address], plan[address + 1], instruction, start.registers.layout())
+  prove has_touches(touch, run, steps, steps + 1)
+  has_more_touches(before.touch, draft.touch, run, draft.since(), steps)
+  has_more_touches(touch, draft.touch, run, steps, steps + 1)
+  prove draft.is_true(rig.machine)
+  prove every banks: Banks {
+    banks & ~start.registers.written != 0 or banks & ~rig.machine.registers.written == 0
+  }
+
+  prove have_visits(@sites, ops.ends_of(rig.code.ops), run, steps + 1, setup.step_limit)
+}
+
 // A sprint passes no site that needs marking as visited, and gathers all that its steps touch.
 proof fn sprint_is_noted(
   sites: [Site],

@@ -199,22 +199,9 @@ proof fn Fork.has_ended(self, trial: Trial, state: State) {
 
   prove every change: Change {
     run = trial.alone(@address, change)
-    if run.has(state) {
-      (state.ending is not some(ending)
-          or state.steps > limit
-          or run.outcome(limit) == (ending, state.steps))
-        and (state.ending is not none
-          or state.steps < limit
-          or run.outcome(limit) == (Ending.out_of_steps, limit))
-        and (state.ending is not none
-          or state.steps >= limit
-          or state.at < run.code.size
-          or run.outcome(limit) == (Ending.crashed(:no_instruction), state.steps))
-    }
+    if run.has(state) { traces.tells_outcome(run, state, limit) }
   } by {
-    run = trial.alone(@address, change)
-    if state.steps <= limit { traces.outcome_is_ending(run, state, limit) }
-    if state.ending is none and state.steps >= limit { traces.outcome_is_late(run, state, limit) }
+    traces.outcome_is_known(trial.alone(@address, change), state, limit)
   }
 }
 

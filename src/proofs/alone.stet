@@ -1,9 +1,9 @@
 // The verdict that the spec gives a mutant, from running it alone. None of this is built.
-import ./bytecode { Address }
-import ./cases { Case }
-import ./mutation { Change }
-import ./recording { Setup }
-import ./verdicts { Verdict }
+import ../bytecode { Address }
+import ../cases { Case }
+import ../mutation { Change }
+import ../recording { Setup }
+import ../verdicts { Verdict }
 
 // Its verdict after the first `count` tests.
 pub spec fn verdict(

@@ -1,10 +1,10 @@
 // Why a mutant that's back in the original's place may skip ahead. None of this is built.
-import ./bytecode { Instruction, Register }
-import ./cases { Case }
-import ./frames { Location }
+import ../bytecode { Instruction, Register }
+import ../cases { Case }
+import ../frames { Location }
+import ../ops
+import ../registers { is_small }
 import ./model { Run, State }
-import ./ops
-import ./registers { is_small }
 import ./traces
 
 // Whether the two could differ only in their registers, memory and steps.

@@ -1,8 +1,8 @@
 // What it means to run a program alone, for claims to use. It's README.md's table of instructions,
 // on a machine that has no pages, banks, previews or ops. None of this is built.
-import ./bytecode { Instruction, Opcode, Operand, Register }
-import ./cases { Case }
-import ./machine { Ending }
+import ../bytecode { Instruction, Opcode, Operand, Register }
+import ../cases { Case }
+import ../machine { Ending }
 
 pub const register_count = 1 << 32
 const word_count = 1_048_576
