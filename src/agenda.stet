@@ -25,8 +25,8 @@ pub data Pace { bytes: Int = 200_000, waiting: Int = 10 }
 // The recordings of some tests in a row. They stop short if the original fails one.
 type Batch { number: Size, first_case: Size, recordings: List<Recording> }
 
-// Some mutants that a test has caught.
-data Catch { address: Address, mutants: RiderSet, case: Size }
+// Some mutants that were caught by a test that has already been handed out.
+data Catch { address: Address, mutants: RiderSet }
 
 // What a job needs that's too costly to make each time. It has been told of `catches_known`, which
 // are all from the tests before `first_case`.
@@ -214,9 +214,9 @@ pub fn Job.run(take self, setup: Setup, cases: [Case]) -> Done {
 
 // Gets it ready to record the tests from `first_case` on, by dropping what earlier ones caught.
 fn Worker.retire(edit self, setup: Setup, cases: [Case], catches: [Catch], first_case: Size) {
-  require @first_case <= first_case and catches.all(each => each.case < first_case)
+  require @first_case <= first_case
   spec is_valid = (old self).is_true(setup, cases)
-    and every each in catches { each.is_true(setup, cases) }
+    and every each in catches { each.is_true(setup, cases, first_case) }
   claim @first_case == first_case and if is_valid { @is_true(setup, cases) }
 
   @first_case = first_case
@@ -316,14 +316,14 @@ fn Agenda.take_back(
   batches: Size,
   news: [News],
 ) {
-  require @turns[group.number].next_case == first_case
+  require @turns[group.number].next_case == first_case and news.all(item => item.case < @next_case)
   spec is_valid =
     (old self).is_true(setup, cases) and (old group).is_true(setup, cases, first_case, news)
   claim if is_valid { @is_true(setup, cases) }
 
   for done, item in news {
     invariant if is_valid {
-      every each in @catches { each.is_true(setup, cases) }
+      every each in @catches { each.is_true(setup, cases, @next_case) }
     }
 
     invariant every address: Address, rider: Int {
@@ -335,7 +335,7 @@ fn Agenda.take_back(
 
     @verdicts.note(setup.mutants, item)
     if item.ending != :passed {
-      @catches.push(Catch { address: item.address, mutants: item.mutants, case: item.case })
+      @catches.push(Catch { address: item.address, mutants: item.mutants })
     }
   }
 

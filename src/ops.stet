@@ -56,7 +56,9 @@ pub fn Code.new(code: [Instruction], edit registers: Registers) -> Code {
     }
 
     op = decode(instruction, edit registers, edit constants) else Op { target: instruction.target }
-    made.replace(address, Op { ..op, kind: op.plain_kind, original_kind: op.plain_kind })
+    made.set_fields(address, op)
+    made.set_kind(address, op.plain_kind)
+    made.set_original_kind(address, op.plain_kind)
   }
 
   made.mark_runs(code, registers)
@@ -149,22 +151,31 @@ fn slot_for(operand: Operand, edit registers: Registers, edit constants: Map<Int
   slot
 }
 
-// Pairs the new op with the next one, and the one before with it, where they make a pair.
-inline fn Code.replace(edit self, address: Int, op: Op) {
-  claim @replaces(old self, address, op)
+// Pairs the op with the next one, and the one before with it, where they make a pair.
+inline fn Code.set_kind(edit self, address: Int, kind: Kind) {
+  claim @replaces(old self, address, Op { ..(old @ops)[address], kind })
 
-  Op { kind, original_kind, .. } = op
-  @ops[address] = Op {
-    ..op,
-    kind: kind.before(@ops[address + 1].kind),
-    original_kind: original_kind.before(@ops[address + 1].original_kind),
-  }
+  @ops[address].kind = kind.before(@ops[address + 1].kind)
+  if address > 0 { @ops[address - 1].kind = @ops[address - 1].kind.before(kind) }
+}
 
+inline fn Code.set_original_kind(edit self, address: Int, kind: Kind) {
+  claim @replaces(old self, address, Op { ..(old @ops)[address], original_kind: kind })
+
+  @ops[address].original_kind = kind.before(@ops[address + 1].original_kind)
   if address > 0 {
-    edit last = @ops[address - 1]
-    (last.kind, last.original_kind) =
-      (last.kind.before(kind), last.original_kind.before(original_kind))
+    @ops[address - 1].original_kind = @ops[address - 1].original_kind.before(kind)
   }
+}
+
+// It keeps the old op's kinds, so its pairs are still right.
+inline fn Code.set_fields(edit self, address: Int, op: Op) {
+  spec was = (old @ops)[address]
+  claim if address < @ops.size - 1 {
+    @replaces(old self, address, Op { ..op, kind: was.kind, original_kind: was.original_kind })
+  }
+
+  @ops[address] = Op { ..op, kind: @ops[address].kind, original_kind: @ops[address].original_kind }
 }
 
 pub fn ends_run(opcode: Opcode) -> Bool {
@@ -305,14 +316,14 @@ pub fn Code.set_riders(
     }
   }
 
-  var op = copy @ops[address]
-  op.original_kind = if riders == 0 {
+  edit op = @ops[address]
+  kind = if riders == 0 {
     op.plain_kind
   } else {
     op.watch(original, Change.unchanged(original), changes, riders)
   }
 
-  @replace(address, op)
+  @set_original_kind(address, kind)
 }
 
 // Whether it's a watch at which all of the original's riders agree with it just now.
@@ -365,8 +376,8 @@ pub fn Code.mutate(
     }
   }
 
-  var op = copy @ops[address]
-  op.kind = if riders != 0 {
+  edit op = @ops[address]
+  kind: Kind = if riders != 0 {
     op.watch(original, leader, changes, riders)
   } else if leader.opcode == :nop and ends_run(original.opcode) {
     op.target = address + 1
@@ -378,7 +389,7 @@ pub fn Code.mutate(
     :slow
   }
 
-  @replace(address, op)
+  @set_kind(address, kind)
 }
 
 inline fn Op.change(
@@ -402,9 +413,13 @@ inline fn Op.change(
 }
 
 pub inline fn Code.unmutate(edit self, address: Address, original: Op) {
-  claim @replaces(old self, address, original)
+  claim @replaces(old self, address, Op {
+    ..original,
+    original_kind: (old @ops)[address].original_kind,
+  })
 
-  @replace(address, original)
+  @set_fields(address, original)
+  @set_kind(address, original.kind)
 }
 
 pub inline fn Code.add_visit(edit self, address: Address) -> Int {

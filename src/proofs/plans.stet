@@ -150,6 +150,7 @@ pub spec fn Op.is_patch_of(self, was: Op, original: Instruction) -> Bool {
   kind = @kind.first()
   (@banks, @touch, @destination, @ended_after)
       == (was.banks, was.touch, was.destination, was.ended_after)
+    and @original_kind.first() == was.original_kind.first()
     and (kind == :slow or kind.ends_run() == ends_run(original.opcode))
     and (not writes(kind)
       or (original.opcode.has_destination() and @destination == original.destination))

@@ -10,9 +10,9 @@ pub spec fn OriginalFails.is_true(self, setup: Setup, cases: [Case]) -> Bool {
     and setup.original(case).outcome(setup.step_limit).0 == @ending
 }
 
-spec fn Catch.is_true(self, setup: Setup, cases: [Case]) -> Bool {
+spec fn Catch.is_true(self, setup: Setup, cases: [Case], count: Size) -> Bool {
   every rider, change in setup.mutants.changes_at(@address) {
-    not has(@mutants, rider) or alone.is_caught(setup, cases, @address, change, @case + 1)
+    not has(@mutants, rider) or alone.is_caught(setup, cases, @address, change, count)
   }
 }
 
@@ -35,7 +35,9 @@ spec fn Worker.is_true(self, setup: Setup, cases: [Case]) -> Bool {
 
 spec fn Task.is_true(self, setup: Setup, cases: [Case]) -> Bool {
   match self {
-    :record(_, _, _, catches) => every each in catches { each.is_true(setup, cases) }
+    :record(_, first_case, _, catches) => every each in catches {
+      each.is_true(setup, cases, first_case)
+    }
     :judge(group, batches) => group.is_true(setup, cases, group.judged, [])
       and every batch in batches { batch.is_true(setup, cases) }
   }
@@ -85,6 +87,6 @@ pub spec fn Agenda.is_true(self, setup: Setup, cases: [Case]) -> Bool {
       waiting is not some(batch) or batch.is_true(setup, cases)
     })
     and (every worker in @idle { worker.is_true(setup, cases) })
-    and (every each in @catches { each.is_true(setup, cases) })
+    and (every each in @catches { each.is_true(setup, cases, @next_case) })
     and (@failure is not some(failure) or failure.is_true(setup, cases))
 }

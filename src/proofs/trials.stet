@@ -130,6 +130,7 @@ spec fn Fork.is_true(self, trial: Trial, rig: Rig) -> Bool {
     and ops.are_paired(rig.code.ops)
     and rig.code.has_spare(registers)
     and ops.is_plan_of(@unpatched(rig.code), trial.setup.code, registers.pool())
+    and ops.plan_of(rig.code.ops).get(@address)?.original_kind == @original.original_kind.first()
     and ops.ends_of(rig.code.ops).get(@address) == @original.ended_after
     and @seeker.is_past(trial.recording, @address)
     and every branching in @later { branching.is_true(trial, @address, registers.layout()) }
