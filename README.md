@@ -44,7 +44,7 @@ skipped. So the real saving is usually larger than the report says.
 |-|-|
 | `--steps N` | The most steps that the program or a mutant may take in one test. The default is 100,000. |
 | `--survivors` | Leaves out the list of mutants that were caught. |
-| `--verify` | Also runs each mutant alone, on a separate, simple machine. It checks which test catches it and how, each survivor's class, and the steps that running alone takes. |
+| `--verify` | Also runs each mutant alone, on a separate, simple machine. It checks each verdict, including a survivor's class, and the steps that running alone takes. |
 
 The exit code is 0 with a report, even if mutants survive. It's 1 if the unchanged program fails a
 test, 2 for bad input, 3 if the report couldn't be written, and 4 if `--verify` disagrees.
@@ -75,29 +75,53 @@ up or down by one, swaps the operands of `sub`, `div` or `rem`, always takes a b
 instruction.
 
 ## What's proved, and what's tested
-Proved:
-- After a machine's ordinary write, that word of its memory has the value written. The fast loop
-  writes by a path of its own, which is only tested.
-- The table that previews a mutant of a branch says that it jumps just when its comparison holds.
-  Combining those tables for a branch's riders, and using them in the fast loop, is only tested.
+The proofs compare the code that the command runs with a model: a plain machine
+(src/proofs/model.stet), and the verdict that a mutant gets by running alone on it
+(src/proofs/alone.stet). They hold for any program, tests and step limit.
 
-The language itself keeps a machine from changing the recording of the original's run, which is all
-that machines share.
+Proved:
+- **Every verdict is the one that the mutant gets alone:** the first test that catches it and how,
+  or else its class as a survivor, and the first test in which it changed a value. That holds in
+  whatever order the jobs finish (src/proofs/schedules.stet).
+- There are verdicts only if the unchanged program passes every test. If it's said to fail one, it
+  really ends in that way on that test.
+
+That rests on these, which are proved too:
+- A write changes its own word of memory and no other, in a slow step or in the fast loop, and a
+  read finds that word.
+- A fork starts in just the state that its parent had, whatever ran on its core before. Saving that
+  state leaves the parent as it was, and a fork leaves no patch in the ops for the next machine.
+- Two mutants of an instruction have the same preview just when their steps have the same result.
+  So a split takes just the riders that differ, and none is lost or doubled.
+- A slow step is the model's step, and the fast loop takes only the steps that the model would. It
+  never passes a branch at which one of its riders would go elsewhere.
+- Skipping ahead, carrying a running total and settling a dead store end as running every step
+  would, and after as many steps.
+- Each invented mutant makes one small fault, so it moves at most one operand, and only a constant.
+
+Where the proofs stop:
+- They begin with the parsed program and tests, and end with the list of verdicts.
+- They can't follow `parallel.work_through`, which spreads the jobs over the cores. So the claim
+  about a whole run is on a loop that makes the same calls in any order. That `analyze` makes just
+  those calls is only tested.
+- They cover the runs that finish. That the command doesn't panic or hang is only tested.
+
+Checked on every run, where a failure would be a panic: each group of mutants is judged on every
+test, once and in order; a recording leaves out only the mutants that earlier tests caught; a fork's
+memory never goes back to an earlier checkpoint as it skips; and the program names only its own
+registers. The proofs rely on these checks.
 
 Only tested:
-- That a write changes no other word, and that a fork starts in its parent's state, with nothing
-  left over from the last machine that ran on its core.
-- That two instructions have the same preview, which is what the machine expects them to do, just
-  when they have the same result. At a split, the mutants that leave are those whose preview differs
-  from the machine's own code, and none is lost or doubled.
-- That whole runs give each mutant the verdict that it gets alone, whatever steps it skips, that
-  survivors are in the right class, and that no counted step or fork is needless. Random programs
-  are compared with a separate, plain machine, which runs every mutant by itself and also shares
-  runs with no shortcuts. Every count has to match exactly.
-- That the report is the same in whatever order the cores finish their work.
-- What each instruction does, which mutants are invented, reading the files, and the report.
-
-Checked on every run: the unchanged program passes every test.
+- Every count in the report, and that no counted step or fork is needless. Small random programs are
+  compared with a separate, plain machine, which runs every mutant by itself and also shares runs
+  with no shortcuts. Every count has to match exactly, in whatever order the jobs finish.
+- That the model does what the table of instructions says. Those same tests, and examples of each
+  instruction, run the code that's proved to match it.
+- Which mutants are invented, reading the files, the report, and that the test which is named is the
+  first that the unchanged program fails.
+- `--verify`, whose machine shares no code with the one that it checks. It has the same parsed files
+  and list of mutants, and doesn't check the steps run, the previews or the forks.
+  test/random_programs.py runs it on programs with up to 90 tests of thousands of steps each.
 
 ## Speed
 These are for the full report, on four cores. `slow/timings.py` generates the loads and times them.

@@ -18,6 +18,7 @@ import ./verdicts { Verdicts }
 // on each test until one caught it.
 pub data Analysis { mutants: Mutants, verdicts: Verdicts, work: Work, steps_alone: Int }
 
+// `analyze_in_order` has the claims about its result. Keep the two in step.
 pub fn analyze(program: Program, cases: [Case], step_limit: StepLimit) -> Analysis {
   mutants = mutation.invent(program.code)
   setup = Setup.new(program, mutants, step_limit)

@@ -314,10 +314,6 @@ pub inline fn Machine.step_changed(
 
 // Says what an instruction would change, without running it. An instruction that would write what's
 // already there, or jump to where it would go anyway, changes no more than a nop does.
-pub inline fn Machine.preview(self, instruction: Instruction, change: Change) -> Effect {
-  @preview_with(instruction, @values(instruction), change)
-}
-
 inline fn Machine.preview_with(
   self,
   instruction: Instruction,

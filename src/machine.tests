@@ -110,6 +110,10 @@ fn after_step(
   (ending, state)
 }
 
+fn Machine.preview(self, instruction: Instruction, change: Change) -> Effect {
+  @preview_with(instruction, @values(instruction), change)
+}
+
 // Why a mutant may ride on another's machine, and why one that leaves has to.
 test "two instructions have the same preview just when they have the same result" (seed: u64) {
   var rng = random.new(seed)
