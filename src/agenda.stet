@@ -221,8 +221,6 @@ fn Worker.retire(edit self, setup: Setup, cases: [Case], catches: [Catch], first
 
   @first_case = first_case
   for each in catches {
-    invariant @first_case == first_case and if is_valid { @is_true(setup, cases) }
-
     @recorder.retire(setup, edit @rig, each.address, each.mutants)
   }
 

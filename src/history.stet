@@ -149,7 +149,6 @@ pub fn Log.finish(take self) -> History {
       if i + 1 >= at { has_next_read(use, past) } else { use.next_read == sorted[i].next_read }
     }
 
-    prove is_logged(sorted[at - 1], versions, past) and follows_on(sorted, past, at - 1)
     prove has_next_read(uses[at], past) and sorted[at - 1].key() < sorted[at].key()
     if uses[at].page == uses[at - 1].page {
       uses[at - 1].next_read = min(uses[at - 1].next_read, uses[at].next_read)

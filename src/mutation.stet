@@ -157,9 +157,6 @@ pub fn invent(code: [Instruction]) -> Mutants {
   var changes = List<Change>(), starts: List<MutantId> = [0]
   for done, original in code {
     invariant starts.size == done + 1 and starts[done] == changes.size
-    invariant every later in 0..=done {
-      every address in 0..later { starts[address] <= starts[later] }
-    }
 
     // The mutants of the instructions so far each make one small fault.
     invariant every address in 0..done {

@@ -147,7 +147,6 @@ pub fn Recorder.new(setup: Setup, edit rig: Rig) -> Recorder {
   var sites = List.filled(setup.code.size, Site { living: 0, riders: 0, run_end: 0 })
   var run_end = setup.code.size - 1
   for address in reverse 0..setup.code.size {
-    invariant ops.ends_of(rig.code.ops) == ops.ends_of(old rig.code.ops)
     invariant if address == sites.size {
       run_end == address - 1
     } else {
@@ -430,17 +429,6 @@ fn Recorder.depart(
   rig.set_riders(setup, address, @sites[address].riders)
   draft.has_departures = true
   draft.recording.logs[group_of(address)].departures.push(departure)
-  prove every other: Address, rider: Int {
-    if has_departed(old draft.recording.logs, other, rider)
-        or (other == address and has(riders, rider)) {
-      has_departed(draft.recording.logs, other, rider)
-    }
-  }
-
-  prove if is_valid { @has_rig(setup, rig) }
-  prove if is_valid {
-    have_departures(@sites, draft.recording.logs, draft.recording.checkpoints, setup, case)
-  }
 }
 
 inline fn Recorder.step(

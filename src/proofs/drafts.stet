@@ -351,9 +351,6 @@ proof fn riders_leave(sites: [Site], setup: Setup, case: Case, departure: Depart
 proof fn unchanged_is_original(state: State, original: Instruction, case: Case) {
   spec unchanged = Change.unchanged(original).of(original)
   claim state.step(unchanged, case) == state.step(original, case)
-
-  unfold state.step(unchanged, case)
-  unfold state.step(original, case)
 }
 
 proof fn Recorder.quiet_riders_agree(self, setup: Setup, rig: Rig, case: Case) {
@@ -490,13 +487,9 @@ proof fn Recorder.has_stepped(
   prove run.after(steps + 1) == State { ..rig.machine.state(), ending }
     and traces.instruction_of(run, steps) == instruction
   prove run.after(steps) == start.state() and start.state().at == address
-  prove all_agree(@sites[address].riders, setup, case, run.after(steps))
   riders_step(@sites, setup, case, steps)
   rig.machine.memory.notes_one_more(start.memory, run, draft.since(), steps)
   prove ops.is_marked(plan[address], plan[address + 1], instruction, start.registers.layout())
-  prove has_touches(touch, run, steps, steps + 1)
-  has_more_touches(before.touch, draft.touch, run, draft.since(), steps)
-  has_more_touches(touch, draft.touch, run, steps, steps + 1)
   prove draft.is_true(rig.machine)
   prove every banks: Banks {
     banks & ~start.registers.written != 0 or banks & ~rig.machine.registers.written == 0

@@ -232,8 +232,4 @@ proof fn patch_stands_for(
 
   claim machine.keeps_to_runs(plan, false, pool.layout)
   claim machine.stands_for(plan, false, code.with_item_at(address, mutant), pool, spare)
-
-  prove every at, instruction in code {
-    base[at].is_safe_as(base[at].kind, at, instruction, pool, spare)
-  }
 }
