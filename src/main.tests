@@ -99,3 +99,16 @@ test "bad input is refused" with scenarios {
     expect run_command("fee.asm fee.cases --steps 0").exit_code == 2
   })
 }
+
+test "a failing test isn't lost where lines end in CR, or two files were joined" with scenarios {
+  with_tool(() => {
+    write_file("mac.cases", "# Fees\rwrong: 1 1 -> 299\rright: 1 0 -> 0\r")
+    expect run_command("fee.asm mac.cases")
+      == refusal(1, "the unchanged program fails the test 'wrong': printed 300, not 299")
+
+    // The first file had no newline at its end.
+    write_file("joined.cases", "wrong: 1 1 -> 299" + "right: 1 0 -> 0\n")
+    expect run_command("fee.asm joined.cases")
+      == refusal(2, "joined.cases:1: there's more than one test on this line")
+  })
+}
