@@ -7,9 +7,44 @@ test "a case has a name, inputs and outputs" {
   ]
 }
 
+fn spaced(words: [Int]) -> Text { words.map(n => "{n}").join(" ") }
+
 test "any words read back the same" (inputs: List<Int>, outputs: List<Int>) {
-  line = "a: {inputs.map(n => "{n}").join(" ")} -> {outputs.map(n => "{n}").join(" ")}"
+  line = "a: {spaced(inputs)} -> {spaced(outputs)}"
   expect parse(line) == [Case { name: "a", inputs: Numbers.of(inputs), outputs }]
+}
+
+const names: [Str] = ["small", "7", "rule 4: refund", "fx: EUR -> USD", "1 -> 2"]
+const line_ends: [Str] = ["\n", "\r\n", "\r", "\r\r\n", " # was: 1 -> 2\n", "\r# Fees\r\r"]
+const seams: [Str] = ["", " ", "\t", "; ", "\u{c}", "\u{85}", "\u{2028}"]
+
+data Written { name: u8, inputs: List<i32>, outputs: List<i32>, separator: u8 }
+
+// Returns a file that has one of the separators after each test, and the tests.
+fn file_of(tests: [Written], separators: [Str]) -> (Text, List<Case>) {
+  var file = "", cases = List<Case>()
+  for at, test in tests {
+    name = "{names[Int(test.name) % names.size]} {at}"
+    (inputs, outputs) = (test.inputs.map(n => Int(n)), test.outputs.map(n => Int(n)))
+    file.add("{name}: {spaced(inputs)} -> {spaced(outputs)}")
+    file.add(separators[Int(test.separator) % separators.size])
+    cases.push(Case { name, inputs: Numbers.of(inputs), outputs })
+  }
+
+  (file, cases)
+}
+
+test "a file has just the tests that were written, however its lines end" (tests: List<Written>) {
+  (file, cases) = file_of(tests, line_ends)
+  expect parse(file) == cases
+}
+
+test "tests that share a line are refused, and never read as one" (
+  first: Written,
+  second: Written,
+  more: List<Written>,
+) {
+  expect parse(file_of([first, second] + more, seams).0) fails SyntaxError { line: 1, .. }
 }
 
 fn mistake_in(file: Str) -> Text {

@@ -38,6 +38,14 @@ test "a file from Windows reads the same" {
   expect parse("\u{feff}input n\r\nhalt\r\n") == parse("input n\nhalt")
 }
 
+test "a listing has the same instructions on the same lines, however those end" (ends: List<u8>) {
+  line_ends: List<Str> = ["\n", "\r\n", "\r", "\r\r\n"]
+  var file = ""
+  for at, line in every_shape.lines() { file.add("{line}{line_ends[(ends.get(at) else 0) % 4]}") }
+
+  expect parse(file) == parse(every_shape)
+}
+
 fn mistake_in(listing: Str) -> Text {
   _ = parse(listing) catch SyntaxError { line, message } { return "{line}: {message}" }
   "none"
