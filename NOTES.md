@@ -35,5 +35,7 @@
 - Percentages round down.
 - A listing that reads a register which no instruction writes is refused, and so are two tests with
   one name. A test may leave inputs unread, and can't expect a crash.
+- A test's name may have colons and arrows. But one like `tier: 1 -> 2`, which would be a test by
+  itself, is refused, since that's what two tests on one line look like.
 - With no tests, every mutant is never reached.
 - If the unchanged program fails several tests, only the first is named.

@@ -51,7 +51,8 @@ test, 2 for bad input, 3 if the report couldn't be written, and 4 if `--verify` 
 
 ## The files
 A test case is a line such as `foreign: 12000 1 -> 360`: a name, the inputs and the outputs. The
-program passes if it prints exactly those outputs and halts. In both files, `#` begins a comment.
+program passes if it prints exactly those outputs and halts. In both files, `#` begins a comment, and
+a line may end with LF, CR LF or CR.
 
 A listing has one instruction on each line, which may begin with `label:`. Below, `r` is a register,
 which can have any name, and `a` and `b` are registers or constants. Values are signed 64-bit

@@ -53,9 +53,18 @@ fn parse_case(line: Line) -> Case {
   (name, some(rest)) = line.text.cut_last(':') else fail line.error(usage)
   (inputs, some(outputs)) = rest.cut_text("->") else fail line.error(usage)
   if name.is_blank() { fail line.error(usage) }
+  if holds_a_test(name) { fail line.error("there's more than one test on this line") }
   Case {
     name: name.trim(),
     inputs: Numbers.of(inputs.words().map(word => line.integer(word))),
     outputs: outputs.words().map(word => line.integer(word)),
   }
+}
+
+// A name may have colons and arrows, but not a colon, some numbers and an arrow in a row.
+fn holds_a_test(name: Str) -> Bool {
+  name.split(':').list()[1..].any(part => {
+    part.cut_text("->") is (inputs, some(_))
+      and inputs.words().all(word => word.to_int() is not none)
+  })
 }

@@ -5,11 +5,15 @@ pub data SyntaxError { line: Int, message: Text }
 // A line that has more than a comment, which runs from # to the line's end.
 pub data Line { number: Int, text: Str }
 
+// A line ends with LF, with CR, or with any number of CRs and then LF.
 pub fn meaningful_lines(file: Str) -> List<Line> {
-  var lines = List<Line>()
-  for index, line in file.trim_prefix("\u{feff}").lines() {
-    text = line.cut('#').0.trim()
-    if not text.is_empty() { lines.push(Line { number: index + 1, text }) }
+  var lines = List<Line>(), number = 0
+  for up_to_lf in file.trim_prefix("\u{feff}").lines() {
+    for line in up_to_lf.trim_end().split('\r') {
+      number += 1
+      text = line.cut('#').0.trim()
+      if not text.is_empty() { lines.push(Line { number, text }) }
+    }
   }
 
   lines
