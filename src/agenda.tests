@@ -52,3 +52,14 @@ test "large tests take about as much memory after many small ones as before them
   (small, large, pace) = (List.filled(600, 0), List.filled(200, 100), Pace { bytes: 20_000 })
   expect peak_bytes(small + large, pace, 1) <= 3 * peak_bytes(large + small, pace, 1)
 }
+
+test "the memory depends on the pace and the largest test, and not on the order" (seed: u64) {
+  var rng = random.new(seed), page_counts = List<Int>()
+  for _ in 0..3 {
+    page_counts.grow_by(rng.below(400), [0, 0, 10, 100][rng.below(4)])
+  }
+
+  pace = Pace { bytes: 20_000, waiting: rng.between(1, 10) }
+  largest = peak_bytes([page_counts.max() else 0], pace, seed)
+  expect peak_bytes(page_counts, pace, seed) <= 2 * pace.waiting * (2 * pace.bytes + largest)
+}
