@@ -18,19 +18,24 @@ import ./verdicts { Verdict, Verdicts }
 pub data OriginalFails { case: Size, ending: Ending }
 
 // Larger batches need fewer jobs, but take more memory and carry more mutants that are already
-// caught. `bytes` is what a batch aims for, and `waiting` is how many may be under way. Half as
-// many will do if they're far larger than that, since each then keeps the cores busy for longer.
+// caught. `bytes` is what a batch aims for, and it's cut short once it passes twice that. `waiting`
+// is how many may be under way. Half as many will do if they're far larger, since each then keeps
+// the cores busy for longer.
 pub data Pace { bytes: Int = 200_000, waiting: Int = 10 }
 
-// The recordings of some tests in a row. They stop short if the original fails one.
-type Batch { number: Size, first_case: Size, recordings: List<Recording> }
+// The recordings of some tests in a row.
+type Batch { first_case: Size, recordings: List<Recording> }
 
-// Some mutants that were caught by a test that has already been handed out.
+// The tests from `first_case` up to `end`, which some group has yet to judge.
+type Span { first_case: Size, end: Size, progress: Progress }
+type Progress = unrecorded | under_way | recorded(Frozen<Batch>)
+
+// Some mutants that a test has caught.
 data Catch { address: Address, mutants: RiderSet }
 
 // What a job needs that's too costly to make each time. It has been told of `catches_known`, which
-// are all from the tests before `first_case`.
-type Worker { rig: Rig, recorder: Recorder, catches_known: Size = 0, first_case: Size = 0 }
+// are all from the tests before `caught_before`.
+type Worker { rig: Rig, recorder: Recorder, catches_known: Size = 0, caught_before: Size = 0 }
 
 fn Worker.new(setup: Setup) -> Worker {
   claim if setup.mutants.suit(setup.code) {
@@ -43,32 +48,27 @@ fn Worker.new(setup: Setup) -> Worker {
 }
 
 type Task =
-  | record(number: Size, first_case: Size, count: Size, catches: List<Catch>)
+  | record(first_case: Size, end: Size, most_bytes: Int, catches: List<Catch>, caught_before: Size)
   | judge(Group, List<Frozen<Batch>>)
 
 // The news is of the tests that the group has judged from `first_case` on.
-type Outcome =
-  | recorded(Batch, OriginalFails?)
-  | judged(Group, first_case: Size, batches: Size, List<News>)
+type Outcome = recorded(Batch, OriginalFails?) | judged(Group, first_case: Size, List<News>)
 
 pub type Job { worker: Worker?, task: Task }
 pub type Done { worker: Worker, outcome: Outcome }
 
 // A group is none while a job has it. The verdicts have its news of the tests before `next_case`.
-type Turn { group: Group?, next_batch: Size = 0, next_case: Size = 0 }
+type Turn { group: Group?, next_case: Size = 0 }
 
 pub type Agenda {
   pace: Pace,
-  case_count: Size,
-  next_case: Size = 0,
   batch_size: Size = 1,
   most_waiting: Int,
-  // From the oldest that some group still needs. A batch is none while it's being recorded.
-  batches: Deque<Frozen<Batch>?> = Deque(),
-  batches_dropped: Size = 0,
+  spans: List<Span>,  // In order. They stop at the first test that the original is known to fail.
   turns: List<Turn>,
   idle: List<Worker> = [],
   catches: List<Catch> = [],
+  caught_before: Size = 0,  // No group has reported on this test, or a later one.
   pub readonly failure: OriginalFails? = none,
   pub readonly original_steps: Int = 0,
   pub verdicts: Verdicts,
@@ -81,8 +81,12 @@ pub fn Agenda.new(setup: Setup, case_count: Size, pace: Pace) -> Agenda {
   turns = List.filled_by(group_count, number => Turn { group: Group.new(setup, number) })
   Agenda {
     pace,
-    case_count,
     most_waiting: pace.waiting.ceil_div(2),
+    spans: if case_count == 0 {
+      []
+    } else {
+      [Span { first_case: 0, end: case_count, progress: :unrecorded }]
+    },
     turns,
     verdicts: Verdicts.new(setup.mutants.count()),
   }
@@ -162,17 +166,23 @@ pub fn Agenda.next(edit self, setup: Setup, cases: [Case]) -> Job? {
     @is_true(setup, cases) and (result is not some(job) or job.is_true(setup, cases))
   }
 
-  if @failure is not none { return none }
   if @next_to_judge(setup, cases) is some(task) { return Job { worker: @idle.pop(), task } }
-  if @next_case == @case_count or @batches.size >= @most_waiting { return none }
+  at = try @spans.find_where(span => span.progress is :unrecorded)
+  if at >= @most_waiting { return none }
 
+  first_case = @spans[at].first_case
+  end = min(first_case + @batch_size, @spans[at].end)
+  split(edit @spans, at, end, :under_way)
   worker = @idle.pop()
   catches = copy @catches[worker?.catches_known else 0..]
-  (number, first_case) = (@batches_dropped + @batches.size, @next_case)
-  count = min(@batch_size, @case_count - first_case)
-  @next_case += count
-  @batches.push_back(none)
-  Job { worker, task: :record(number, first_case, count, catches) }
+  Job { worker, task: :record(first_case, end, 2 * @pace.bytes, catches, @caught_before) }
+}
+
+// Gives the span's tests before `end` this progress, and leaves the rest to be recorded.
+fn split(edit spans: List<Span>, at: Size, end: Size, take progress: Progress) {
+  rest = Span { first_case: end, end: spans[at].end, progress: :unrecorded }
+  (spans[at].end, spans[at].progress) = (end, progress)
+  if rest.first_case < rest.end { spans.insert(at + 1, rest) }
 }
 
 // Gives the group that's furthest behind all the batches that are ready for it.
@@ -182,15 +192,16 @@ fn Agenda.next_to_judge(edit self, setup: Setup, cases: [Case]) -> Task? {
   }
 
   spec is_valid = @is_true(setup, cases)
-  number = try @turns.find_min_by(turn => (turn.group is none, turn.next_batch))
+  number = try @turns.find_min_by(turn => (turn.group is none, turn.next_case))
   edit turn = @turns[number]
   var ready = List<Frozen<Batch>>()
-  for at in turn.next_batch - @batches_dropped..@batches.size {
+  for span in @spans {
     invariant if is_valid {
       every batch in ready { batch.is_true(setup, cases) }
     }
 
-    ready.push(@batches[at] else break)
+    :recorded(batch) = span.progress else break
+    if span.first_case >= turn.next_case { ready.push(batch) }
   }
 
   if ready.is_empty() { return none }
@@ -202,9 +213,9 @@ pub fn Job.run(take self, setup: Setup, cases: [Case]) -> Done {
 
   var worker = take @worker else Worker.new(setup)
   outcome = match take @task {
-    :record(number, first_case, count, catches) => {
-      worker.retire(setup, cases, catches, first_case)
-      worker.record(setup, cases, Batch { number, first_case, recordings: [] }, count)
+    :record(first_case, end, most_bytes, catches, caught_before) => {
+      worker.retire(setup, cases, catches, caught_before)
+      worker.record(setup, cases, first_case, end, most_bytes)
     }
     :judge(group, batches) => worker.judge(setup, cases, group, batches)
   }
@@ -212,14 +223,14 @@ pub fn Job.run(take self, setup: Setup, cases: [Case]) -> Done {
   Done { worker, outcome }
 }
 
-// Gets it ready to record the tests from `first_case` on, by dropping what earlier ones caught.
-fn Worker.retire(edit self, setup: Setup, cases: [Case], catches: [Catch], first_case: Size) {
-  require @first_case <= first_case
+// Drops the mutants that were caught, so that later recordings don't carry them.
+fn Worker.retire(edit self, setup: Setup, cases: [Case], catches: [Catch], caught_before: Size) {
+  require @caught_before <= caught_before
   spec is_valid = (old self).is_true(setup, cases)
-    and every each in catches { each.is_true(setup, cases, first_case) }
-  claim @first_case == first_case and if is_valid { @is_true(setup, cases) }
+    and every each in catches { each.is_true(setup, cases, caught_before) }
+  claim @caught_before == caught_before and if is_valid { @is_true(setup, cases) }
 
-  @first_case = first_case
+  @caught_before = caught_before
   for each in catches {
     @recorder.retire(setup, edit @rig, each.address, each.mutants)
   }
@@ -227,20 +238,21 @@ fn Worker.retire(edit self, setup: Setup, cases: [Case], catches: [Catch], first
   @catches_known += catches.size
 }
 
+// It stops short if the original fails a test, or the batch grows past `most_bytes`.
 fn Worker.record(
   edit self,
   setup: Setup,
   cases: [Case],
-  take batch: Batch,
-  count: Size,
+  first_case: Size,
+  end: Size,
+  most_bytes: Int,
 ) -> Outcome {
-  spec first_case = old batch.first_case
+  require @caught_before <= first_case
   spec is_valid = (old self).is_true(setup, cases)
-    and old @first_case == first_case
-    and (old batch).recordings.is_empty()
   claim if is_valid { @is_true(setup, cases) and result.is_true(setup, cases) }
 
-  for case in batch.first_case..batch.first_case + count {
+  var batch = Batch { first_case, recordings: [] }, bytes = 0
+  for case in first_case..end {
     invariant if is_valid {
       @is_true(setup, cases)
         and batch.is_true(setup, cases)
@@ -252,7 +264,9 @@ fn Worker.record(
     }
 
     prove if is_valid { is_recording(recording, setup, cases, case) }
+    bytes += recording.bytes()
     batch.recordings.push(recording)
+    if bytes > most_bytes { break }
   }
 
   :recorded(batch, none)
@@ -283,7 +297,7 @@ fn Worker.judge(
     }
   }
 
-  :judged(group, first_case, batches.size, news)
+  :judged(group, first_case, news)
 }
 
 pub fn Agenda.finish(edit self, take done: Done, setup: Setup, cases: [Case]) {
@@ -293,14 +307,19 @@ pub fn Agenda.finish(edit self, take done: Done, setup: Setup, cases: [Case]) {
 
   @idle.push(take done.worker)
   match take done.outcome {
-    // Every earlier test has been handed out by now, so the first failure will be among those seen.
-    :recorded(_, some(failure)) => if not (@failure is some(known) and known.case < failure.case) {
-      @failure = failure
+    :recorded(batch, _) if @failure is some(known) and known.case < batch.first_case => {}
+    :recorded(batch, failure) => {
+      if not batch.recordings.is_empty() { @add_batch(batch) }
+
+      // The tests before it go on, as one that's still unrecorded may fail too.
+      if failure is some(first) {
+        @failure = first
+        @spans.retain(span => span.first_case < first.case)
+      }
     }
-    :recorded(batch, none) => @add_batch(batch)
-    :judged(group, first_case, batches, news) => {
-      @take_back(setup, cases, group, first_case, batches, news)
-      @drop_batches(setup, cases)
+    :judged(group, first_case, news) => {
+      @take_back(setup, cases, group, first_case, news)
+      @spans.retain(span => @turns.any(turn => turn.next_case < span.end))
     }
   }
 }
@@ -311,17 +330,18 @@ fn Agenda.take_back(
   cases: [Case],
   take group: Group,
   first_case: Size,
-  batches: Size,
   news: [News],
 ) {
-  require @turns[group.number].next_case == first_case and news.all(item => item.case < @next_case)
+  require @turns[group.number].next_case == first_case
+    and news.all(item => item.case < group.judged)
   spec is_valid =
     (old self).is_true(setup, cases) and (old group).is_true(setup, cases, first_case, news)
   claim if is_valid { @is_true(setup, cases) }
 
+  @caught_before = max(@caught_before, group.judged)
   for done, item in news {
     invariant if is_valid {
-      every each in @catches { each.is_true(setup, cases, @next_case) }
+      every each in @catches { each.is_true(setup, cases, @caught_before) }
     }
 
     invariant every address: Address, rider: Int {
@@ -339,25 +359,17 @@ fn Agenda.take_back(
 
   proof if is_valid { group.has_told(setup, cases, first_case, news) }
   edit turn = @turns[group.number]
-  turn = Turn { next_batch: turn.next_batch + batches, next_case: group.judged, group }
+  turn = Turn { next_case: group.judged, group }
 }
 
-// Frees those that every group has judged.
-fn Agenda.drop_batches(edit self, setup: Setup, cases: [Case]) {
-  claim if (old self).is_true(setup, cases) { @is_true(setup, cases) }
-
-  while @turns.all(turn => turn.next_batch > @batches_dropped) {
-    _ = @batches.pop_front()
-    @batches_dropped += 1
-  }
-}
-
-// It grows slowly, as a few small tests don't show that the next are small too.
+// The next batch grows slowly, as a few small tests don't show that the next are small too.
 fn Agenda.add_batch(edit self, take batch: Batch) {
   @original_steps += batch.recordings.sum(recording => recording.steps)
   bytes = batch.recordings.sum(recording => recording.bytes())
   @batch_size = (@pace.bytes * batch.recordings.size / bytes).clamp(1, @batch_size + 1)
   @most_waiting = if bytes > 4 * @pace.bytes { @pace.waiting.ceil_div(2) } else { @pace.waiting }
-  at = batch.number - @batches_dropped
-  @batches[at] = Frozen.of(batch)
+  at = @spans.find_where(span => span.first_case == batch.first_case)
+    else panic("a batch has lost its span")
+  end = batch.first_case + batch.recordings.size
+  split(edit @spans, at, end, :recorded(Frozen.of(batch)))
 }

@@ -14,8 +14,8 @@ const filler = listing.parse("""
 
 fn Agenda.bytes_held(self) -> Int {
   var bytes = 0
-  for waiting in @batches {
-    if waiting is some(batch) {
+  for span in @spans {
+    if span.progress is :recorded(batch) {
       bytes += batch.recordings.sum(recording => recording.bytes())
     }
   }

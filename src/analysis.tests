@@ -163,6 +163,25 @@ test "the first test that the original fails is named, whichever job finds one f
   expect analyze_shuffled(program, tests, 9, seed) fails OriginalFails { case: 2, .. }
 }
 
+// A test that writes to many pages cuts its batch short, and the rest are handed out again.
+test "tests of mixed sizes get the plain counts, and the first that fails is named" (seed: u64) {
+  var rng = random.new(seed)
+  program =
+    listing.parse("input n\nagain: store at, n\nadd at, at, 32\nblt at, n, again\noutput n\nhalt")
+
+  inputs = List.filled_by(40, _ => if rng.below(4) == 0 { 1000 } else { rng.below(7) })
+  file = List.filled_by(40, at => "test {at}: {inputs[at]} -> {inputs[at]}\n")
+  tests = cases.parse(file.join(""))
+  expect totals(analyze_shuffled(program, tests, 150, seed))
+    == plain_sharing.analyze(program.code, plain_mutation.invent(program.code), tests, 150)
+
+  var failing = copy tests
+  wrong = List.filled_by(4, _ => rng.below(40))
+  for at in wrong { failing[at].outputs.clear() }
+  expect analyze_shuffled(program, failing, 150, seed) fails OriginalFails { case, .. }
+    and case == wrong.min()
+}
+
 test "a test that makes many forks gets the same verdicts" {
   program = listing.parse(
     "input a\n" + "store 600, a\nadd a, a, 1\n".repeat(35) + "load a, 600\noutput a\nhalt"

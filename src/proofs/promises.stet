@@ -28,15 +28,15 @@ spec fn Worker.is_true(self, setup: Setup, cases: [Case]) -> Bool {
       if address < setup.code.size
           and setup.mutants.changes_at(address).get(rider) is some(change) {
         @recorder.carries(address, rider)
-          or alone.is_caught(setup, cases, address, change, @first_case)
+          or alone.is_caught(setup, cases, address, change, @caught_before)
       }
     }
 }
 
 spec fn Task.is_true(self, setup: Setup, cases: [Case]) -> Bool {
   match self {
-    :record(_, first_case, _, catches) => every each in catches {
-      each.is_true(setup, cases, first_case)
+    :record(_, _, _, catches, caught_before) => every each in catches {
+      each.is_true(setup, cases, caught_before)
     }
     :judge(group, batches) => group.is_true(setup, cases, group.judged, [])
       and every batch in batches { batch.is_true(setup, cases) }
@@ -45,9 +45,9 @@ spec fn Task.is_true(self, setup: Setup, cases: [Case]) -> Bool {
 
 spec fn Outcome.is_true(self, setup: Setup, cases: [Case]) -> Bool {
   match self {
-    :recorded(_, some(failure)) => failure.is_true(setup, cases)
-    :recorded(batch, none) => batch.is_true(setup, cases)
-    :judged(group, first_case, _, news) => group.is_true(setup, cases, first_case, news)
+    :recorded(batch, failure) =>
+      batch.is_true(setup, cases) and (failure is not some(first) or first.is_true(setup, cases))
+    :judged(group, first_case, news) => group.is_true(setup, cases, first_case, news)
   }
 }
 
@@ -83,10 +83,10 @@ pub spec fn Agenda.is_true(self, setup: Setup, cases: [Case]) -> Bool {
   setup.mutants.suit(setup.code)
     and have_news(@verdicts, @turns, setup, cases)
     and (every number, turn in @turns { turn.is_true(setup, cases, number) })
-    and (every waiting in @batches.items() {
-      waiting is not some(batch) or batch.is_true(setup, cases)
+    and (every span in @spans {
+      span.progress is not :recorded(batch) or batch.is_true(setup, cases)
     })
     and (every worker in @idle { worker.is_true(setup, cases) })
-    and (every each in @catches { each.is_true(setup, cases, @next_case) })
+    and (every each in @catches { each.is_true(setup, cases, @caught_before) })
     and (@failure is not some(failure) or failure.is_true(setup, cases))
 }
