@@ -85,7 +85,7 @@ Proved:
   or else its class as a survivor, and the first test in which it changed a value. That holds in
   whatever order the jobs finish (src/proofs/schedules.stet).
 - There are verdicts only if the unchanged program passes every test. If it's said to fail one, it
-  really ends in that way on that test.
+  really ends in that way on that test, and passes every earlier one.
 
 That rests on these, which are proved too:
 - A write changes its own word of memory and no other, in a slow step or in the fast loop, and a
@@ -108,9 +108,9 @@ Where the proofs stop:
 - They cover the runs that finish. That the command doesn't panic or hang is only tested.
 
 Checked on every run, where a failure would be a panic: each group of mutants is judged on every
-test, once and in order; a recording leaves out only the mutants that earlier tests caught; a fork's
-memory never goes back to an earlier checkpoint as it skips; and the program names only its own
-registers. The proofs rely on these checks.
+test, once and in order, or up to the one that fails; a recording leaves out only the mutants that
+earlier tests caught; a fork's memory never goes back to an earlier checkpoint as it skips; and the
+program names only its own registers. The proofs rely on these checks.
 
 Only tested:
 - Every count in the report, and that no counted step or fork is needless. Small random programs are
@@ -118,8 +118,9 @@ Only tested:
   with no shortcuts. Every count has to match exactly, in whatever order the jobs finish.
 - That the model does what the table of instructions says. Those same tests, and examples of each
   instruction, run the code that's proved to match it.
-- Which mutants are invented, reading the files, the report, and that the test which is named is the
-  first that the unchanged program fails.
+- Which mutants are invented, reading the files and the report.
+- That the recordings which wait to be judged take bounded memory, in any order of small and large
+  tests.
 - `--verify`, whose machine shares no code with the one that it checks. It has the same parsed files
   and list of mutants, and doesn't check the steps run, the previews or the forks.
   test/random_programs.py runs it on programs with up to 90 tests of thousands of steps each.

@@ -69,7 +69,7 @@ pub type Agenda {
   idle: List<Worker> = [],
   catches: List<Catch> = [],
   caught_before: Size = 0,  // No group has reported on this test, or a later one.
-  pub readonly failure: OriginalFails? = none,
+  failure: OriginalFails? = none,
   pub readonly original_steps: Int = 0,
   pub verdicts: Verdicts,
 }
@@ -90,6 +90,17 @@ pub fn Agenda.new(setup: Setup, case_count: Size, pace: Pace) -> Agenda {
     turns,
     verdicts: Verdicts.new(setup.mutants.count()),
   }
+}
+
+// Call it when no job is under way. It returns the first test that the original fails, if any.
+pub fn Agenda.first_failure(self, setup: Setup, cases: [Case]) -> OriginalFails? {
+  claim if @is_true(setup, cases) and result is some(failure) {
+    failure.is_true(setup, cases) and alone.original_passes(setup, cases, failure.case)
+  }
+
+  failure = try @failure
+  if @turns[0].group?.judged != failure.case { panic("a group has missed a test") }
+  failure
 }
 
 // Call it when no job is under way. It returns the verdicts, and the groups that found them.

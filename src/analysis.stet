@@ -41,11 +41,13 @@ fn conclude(take agenda: Agenda, setup: Setup, cases: [Case]) -> Analysis {
     identical(result.mutants, setup.mutants) and result.verdicts.are_right(setup, cases)
   }
 
-  // There are verdicts only if the unchanged program passes every test, and a failure is its own.
+  // There are verdicts only if the unchanged program passes every test, and a failure is its first.
   claim if is_valid and succeeds { alone.original_passes(setup, cases, cases.size) }
-  claim if is_valid and fails failure { failure.is_true(setup, cases) }
+  claim if is_valid and fails failure {
+    failure.is_true(setup, cases) and alone.original_passes(setup, cases, failure.case)
+  }
 
-  if agenda.failure is some(failure) { fail failure }
+  if agenda.first_failure(setup, cases) is some(failure) { fail failure }
   original_steps = agenda.original_steps
   (verdicts, groups) = agenda.close(setup, cases)
   var work = Work { steps: original_steps }

@@ -33,11 +33,14 @@ pub fn analyze_in_order(
 ) -> Analysis {
   claim if succeeds { result.is_right(program, cases, step_limit) }
 
-  // There's a failure only if it really ends in that way on that test.
+  // There's a failure only if it really ends in that way on that test, and passes all before it.
   claim if fails OriginalFails { case, ending } {
     ending != :passed
       and cases.get(case) is some(test)
       and Run { code: program.code, case: test }.outcome(step_limit).0 == ending
+      and every index, earlier in cases {
+        index >= case or Run { code: program.code, case: earlier }.outcome(step_limit).0 == :passed
+      }
   }
 
   mutants = mutation.invent(program.code)
