@@ -15,7 +15,7 @@ def time_per_step(setup, turns):
         code += ["max w, v, 0", f"jump start{n}", f"start{n}: set i, 0"]
         code += [f"again{n}: add i, i, 1", f"blt i, {turns}, again{n}"]
     before = resource.getrusage(resource.RUSAGE_CHILDREN).ru_utime
-    totals = large.run("growth", code + ["halt"], ["quiet: ->"], "--survivors", "--steps=250000")
+    totals = large.run("growth", code + ["halt"], ["quiet: ->"], "--survivors", "--steps=270000")
     return (resource.getrusage(resource.RUSAGE_CHILDREN).ru_utime - before) / totals["Steps run"]
 
 
@@ -25,10 +25,29 @@ def table(is_large):
     return code + ["add row, row, 1", "blt row, 12000, fill"]
 
 
+def lookups(is_large):
+    """A fork reads 12,000 pages, or else one page as many times."""
+    code = ["look:"] + ["add v, v, 3"] * 12 + ["load word, at", f"add at, at, {32 * is_large}"]
+    return code + ["add row, row, 1", "blt row, 12000, look"]
+
+
+def registers(is_large):
+    """A fault reaches 3,000 registers, or else one register as many times."""
+    return ["add v, v, 3"] * 12 + [f"set r{n * is_large}, v" for n in range(3_000)]
+
+
+def calls(is_large):
+    """The rules run inside 3,000 calls, or else after as many jumps."""
+    code = ["add v, v, 3"] * 12 + ["deeper: bge depth, 3000, rules", "add depth, depth, 1"]
+    return code + [f"{'call' if is_large else 'jump'} deeper", "rules:"]
+
+
 def check(setup, turns):
     ratio = time_per_step(setup(True), turns) / time_per_step(setup(False), turns)
     assert ratio < 5, f"{setup.__name__}, {turns} turns: a step takes {ratio:.1f} times as long"
 
 
 if __name__ == "__main__":
-    check(table, 13)
+    for setup in [table, lookups, registers, calls]:
+        for turns in [13, 60]:
+            check(setup, turns)
