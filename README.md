@@ -120,7 +120,7 @@ Only tested:
   instruction, run the code that's proved to match it.
 - Which mutants are invented, reading the files and the report.
 - That the recordings which wait to be judged take bounded memory, in any order of small and large
-  tests.
+  tests, and that a step costs about the same with many pages, registers or calls (test/growth.py).
 - `--verify`, whose machine shares no code with the one that it checks. It has the same parsed files
   and list of mutants, and doesn't check the steps run, the previews or the forks.
   test/random_programs.py runs it on programs with up to 90 tests of thousands of steps each.

@@ -50,6 +50,8 @@ inline fn may_differ(mark: u8) -> Bool { mark & (was_written | was_recorded) != 
 
 pub fn Memory.new() -> Memory { Memory {} }
 
+pub fn Memory.pages_held(self) -> Size { @held.size }
+
 // Forgets everything, and starts at the history's first checkpoint, where every word is zero.
 pub fn Memory.inherit(edit self, take history: Frozen<History>) {
   claim identical(@history, history) and @has_no_notes()

@@ -26,8 +26,9 @@ import ./touches
 const most_misses = 12
 const search_width = 12
 
-// A try costs about as much as this many steps.
-const least_gain = 24
+// A try costs about as much as this many steps, and as much again for each page that the fork
+// holds.
+const try_cost = 24
 
 pub type Seeker {
   target: Size,   // The next checkpoint to look for. Past the last, the fork has stopped looking.
@@ -142,6 +143,7 @@ pub fn Seeker.try_to_skip(
     }
   }
 
+  least_gain = try_cost * (1 + machine.memory.pages_held())
   @patience = if resumed.steps - snapshot.steps < least_gain { 2 * @patience + 2 } else { 0 }
   @target = recording.checkpoint_from(there + 1, resumed.steps + @patience)
   none
