@@ -99,6 +99,7 @@ That rests on these, which are proved too:
 - Skipping ahead, carrying a running total and settling a dead store end as running every step
   would, and after as many steps.
 - Each invented mutant makes one small fault, so it moves at most one operand, and only a constant.
+  None is the same as the original, and every instruction but `nop` has at least one.
 
 Where the proofs stop:
 - They begin with the parsed program and tests, and end with the list of verdicts.

@@ -40,6 +40,11 @@ pub spec fn Change.suits(self, original: Instruction) -> Bool {
     and can_nudge(original.second, @second)
 }
 
+// Whether it makes one small fault, and so isn't the original over again.
+pub spec fn Change.is_fault_in(self, original: Instruction) -> Bool {
+  @suits(original) and @of(original) != original
+}
+
 spec fn can_nudge(operand: Operand, nudge: Nudge) -> Bool {
   nudge == 0
     or (operand.is_constant() and Int.min_value() <= operand.constant + nudge <= Int.max_value())
@@ -153,6 +158,14 @@ pub fn Mutants.list(self, code: [Instruction]) -> List<Mutant> {
 pub fn invent(code: [Instruction]) -> Mutants {
   // Each mutant makes one small fault, so it moves at most one operand, and only a constant.
   claim result.suit(code)
+  claim every address, original in code {
+    every change in result.changes_at(address) { change.is_fault_in(original) }
+  }
+
+  // No instruction is left out, apart from a nop, which has nothing to get wrong.
+  claim every address, original in code {
+    original.opcode == :nop or result.changes_at(address).size > 0
+  }
 
   var changes = List<Change>(), starts: List<MutantId> = [0]
   for done, original in code {
@@ -161,7 +174,10 @@ pub fn invent(code: [Instruction]) -> Mutants {
     // The mutants of the instructions so far each make one small fault.
     invariant every address in 0..done {
       starts[address] <= starts[address + 1] <= changes.size
-        and every id in starts[address]..starts[address + 1] { changes[id].suits(code[address]) }
+        and (code[address].opcode == :nop or starts[address] < starts[address + 1])
+        and every id in starts[address]..starts[address + 1] {
+          changes[id].is_fault_in(code[address])
+        }
     }
 
     add_wrong_operators(edit changes, original)
@@ -175,7 +191,8 @@ pub fn invent(code: [Instruction]) -> Mutants {
 }
 
 spec fn adds_to(before: [Change], after: [Change], original: Instruction) -> Bool {
-  before.is_prefix_of(after) and every id in before.size..after.size { after[id].suits(original) }
+  before.is_prefix_of(after)
+    and every id in before.size..after.size { after[id].is_fault_in(original) }
 }
 
 fn add_wrong_operators(edit changes: List<Change>, original: Instruction) {
