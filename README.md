@@ -119,7 +119,8 @@ Only tested:
   with no shortcuts. Every count has to match exactly, in whatever order the jobs finish.
 - That the model does what the table of instructions says. Those same tests, and examples of each
   instruction, run the code that's proved to match it.
-- Which mutants are invented, reading the files and the report.
+- Which mutants are invented, the report, and reading the files. Of that, only the trick that reads
+  up to seven digits at once is proved: any number that it gives is the one that they spell.
 - That the recordings which wait to be judged take bounded memory, in any order of small and large
   tests, and that a step costs about the same with many pages, registers or calls (test/growth.py).
 - `--verify`, whose machine shares no code with the one that it checks. It has the same parsed files

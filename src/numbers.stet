@@ -47,17 +47,84 @@ pub fn read_into(edit words: List<Int>, text: [u8]) -> Bool {
 
 const every_byte: u64 = 0x0101_0101_0101_0101
 
+// The lowest byte comes first in the text.
+spec fn byte_at(bytes: u64, at: Int) -> Int {
+  if 0 <= at < 8 { Int(u8.wrap(bytes >> (8 * at))) } else { 0 }
+}
+
+// The number that the first `size` bytes spell, a digit at a time.
+spec fn value_of(bytes: u64, size: Int) -> Int {
+  if size <= 0 {
+    0
+  } else {
+    10 * value_of(bytes, size - 1) + byte_at(bytes, size - 1) - '0'
+  }
+}
+
 // If these eight bytes begin with some digits and a space, returns their number and how many there
 // are. It has no branch on that count, which would be hard to predict.
 inline fn short_number(bytes: u64) -> (Int, Int)? {
+  claim if result is some((number, size)) {
+    1 <= size <= 7
+      and byte_at(bytes, size) == ' '
+      and (every at in 0..7 { at >= size or '0' <= byte_at(bytes, at) <= '9' })
+      and number == value_of(bytes, size)
+  }
+
   digits = bytes ^ (every_byte * '0')
   others = ((digits +% (every_byte * 0x76)) | digits) & (every_byte * 0x80)
   size = Int(others.trailing_zeros()) / 8
   if not 1 <= size <= 7 or u8.wrap(bytes >> (8 * size)) != ' ' { return none }
 
-  // With zeros in front, neighboring digits are joined into pairs, then fours, then all eight.
-  padded = digits <<% (64 - 8 * size)
-  pairs = ((padded *% 10) +% (padded >> 8)) & 0x00ff_00ff_00ff_00ff
+  padded = digits <<% (64 - 8 * size)  // With zeros in front, it has eight digits.
+  prove are_digits(padded) by bits
+  prove every at in 0..8 {
+    byte_at(padded, at) == if at + size < 8 { 0 } else { byte_at(bytes, at + size - 8) - '0' }
+  } by bits
+
+  prove in_decimal(padded) == value_of(bytes, size) by {
+    cases size
+    unfold value_of(bytes, size) 8
+  }
+
+  (join_digits(padded), size)
+}
+
+// Here each byte holds a digit's value, and not its character.
+spec fn are_digits(digits: u64) -> Bool {
+  every at in 0..8 { byte_at(digits, at) <= 9 }
+}
+
+spec fn in_decimal(digits: u64) -> Int {
+  10_000_000 * byte_at(digits, 0)
+    + 1_000_000 * byte_at(digits, 1)
+    + 100_000 * byte_at(digits, 2)
+    + 10_000 * byte_at(digits, 3)
+    + 1000 * byte_at(digits, 4)
+    + 100 * byte_at(digits, 5)
+    + 10 * byte_at(digits, 6)
+    + byte_at(digits, 7)
+}
+
+// Neighboring digits are joined into pairs, then fours, then all eight.
+inline fn join_digits(digits: u64) -> Int {
+  claim if are_digits(digits) { result == in_decimal(digits) }
+
+  pairs = ((digits *% 10) +% (digits >> 8)) & 0x00ff_00ff_00ff_00ff
+  prove if are_digits(digits) {
+    every at in 0..4 {
+      Int(u16.wrap(pairs >> (16 * at)))
+        == 10 * byte_at(digits, 2 * at) + byte_at(digits, 2 * at + 1)
+    }
+  } by bits
+
   fours = ((pairs *% 100) +% (pairs >> 16)) & 0x0000_ffff_0000_ffff
-  (Int(u32.wrap((fours *% 10_000) +% (fours >> 32))), size)
+  prove every at in 0..2 {
+    Int(u32.wrap(fours >> (32 * at)))
+      == 100 * Int(u16.wrap(pairs >> (32 * at))) + Int(u16.wrap(pairs >> (32 * at + 16)))
+  } by bits
+
+  all = Int(u32.wrap((fours *% 10_000) +% (fours >> 32)))
+  prove all == 10_000 * Int(u32.wrap(fours)) + Int(u32.wrap(fours >> 32)) by bits
+  all
 }
