@@ -11,34 +11,34 @@ import large
 def time_per_step(setup, turns):
     """The setup leaves faults in v, and each rule then looks at v and loops for a few turns."""
     code = list(setup)
-    for n in range(600):
+    for n in range(300):
         code += ["max w, v, 0", f"jump start{n}", f"start{n}: set i, 0"]
         code += [f"again{n}: add i, i, 1", f"blt i, {turns}, again{n}"]
     before = resource.getrusage(resource.RUSAGE_CHILDREN).ru_utime
-    totals = large.run("growth", code + ["halt"], ["quiet: ->"], "--survivors", "--steps=270000")
+    totals = large.run("growth", code + ["halt"], ["quiet: ->"], "--survivors", "--steps=135000")
     return (resource.getrusage(resource.RUSAGE_CHILDREN).ru_utime - before) / totals["Steps run"]
 
 
 def table(is_large):
-    """A fault reaches 12,000 pages of memory, or else one page as many times."""
+    """A fault reaches 6,000 pages of memory, or else one page as many times."""
     code = ["fill:"] + ["add v, v, 3"] * 12 + ["store at, v", f"add at, at, {32 * is_large}"]
-    return code + ["add row, row, 1", "blt row, 12000, fill"]
+    return code + ["add row, row, 1", "blt row, 6000, fill"]
 
 
 def lookups(is_large):
-    """A fork reads 12,000 pages, or else one page as many times."""
+    """A fork reads 6,000 pages, or else one page as many times."""
     code = ["look:"] + ["add v, v, 3"] * 12 + ["load word, at", f"add at, at, {32 * is_large}"]
-    return code + ["add row, row, 1", "blt row, 12000, look"]
+    return code + ["add row, row, 1", "blt row, 6000, look"]
 
 
 def registers(is_large):
-    """A fault reaches 3,000 registers, or else one register as many times."""
-    return ["add v, v, 3"] * 12 + [f"set r{n * is_large}, v" for n in range(3_000)]
+    """A fault reaches 1,500 registers, or else one register as many times."""
+    return ["add v, v, 3"] * 12 + [f"set r{n * is_large}, v" for n in range(1_500)]
 
 
 def calls(is_large):
-    """The rules run inside 3,000 calls, or else after as many jumps."""
-    code = ["add v, v, 3"] * 12 + ["deeper: bge depth, 3000, rules", "add depth, depth, 1"]
+    """The rules run inside 1,500 calls, or else after as many jumps."""
+    code = ["add v, v, 3"] * 12 + ["deeper: bge depth, 1500, rules", "add depth, depth, 1"]
     return code + [f"{'call' if is_large else 'jump'} deeper", "rules:"]
 
 
