@@ -48,6 +48,15 @@ def full_memory():
     assert totals["Machines split off"] > 5 * blocks, totals
 
 
+def mixed_sizes():
+    """Large tests cut short the batches that small ones have grown, on real cores."""
+    code = ["input end", "fill: store at, end", "add at, at, 32", "blt at, end, fill"]
+    code += ["load word, 0", "output word", "halt"]
+    ends = ([1] * 500 + [64_000] * 20) * 3
+    cases = [f"case {n}: {end} -> {end}" for n, end in enumerate(ends)]
+    run("mixed", code, cases, "--verify", "--steps=7000")
+
+
 if __name__ == "__main__":
     many_rules("verified", 200, 50, "--verify")
     totals = many_rules("rules", 5_000, 100)
@@ -56,3 +65,4 @@ if __name__ == "__main__":
     expect_counts(totals, 46_450, 1_256, 3_787, 649_068_090_586, 2_018_555_312, 36_700_376, 186_904)
     run("bank", *loads.bank(2, 24, own_registers=True), "--verify")
     full_memory()
+    mixed_sizes()
