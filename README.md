@@ -47,7 +47,8 @@ skipped. So the real saving is usually larger than the report says.
 | `--verify` | Also runs each mutant alone, on a separate, simple machine. It checks each verdict, including a survivor's class, and the steps that running alone takes. |
 
 The exit code is 0 with a report, even if mutants survive. It's 1 if the unchanged program fails a
-test, 2 for bad input, 3 if the report couldn't be written, and 4 if `--verify` disagrees.
+test, 2 for bad input, 3 if the report couldn't be written, and 4 if `--verify` disagrees. If
+its reader stops early, as `head` does, it ends quietly with 141.
 
 ## The files
 A test case is a line such as `foreign: 12000 1 -> 360`: a name, the inputs and the outputs. The

@@ -14,3 +14,8 @@ code=0
 "$PROGRAM" "$samples/fee.asm" "$samples/fee.cases" > /dev/full 2> errors || code=$?
 [ "$code" = 3 ]
 grep -q 'the report is incomplete' errors
+
+# The report is larger than a pipe holds, and nothing reads it.
+{ "$PROGRAM" "$samples/statement.asm" "$samples/statement.cases" || echo $? > code; } 2> errors | true
+[ "$(cat code)" = 141 ]
+[ ! -s errors ]
