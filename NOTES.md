@@ -1,6 +1,11 @@
 # Notes
 
 ## Open questions about the spec
+- **Do the steps that a fork replays count as run?** Here they don't, though they aren't really
+  saved. A fork only replays if the program has written thousands of registers, or is thousands of
+  calls deep. With 60,000 registers, one report gave a saving of 99.6%, which would be 95.3% with
+  them. Counting them could make the report differ from run to run, as the checkpoints depend on the
+  order of the jobs. Doing without them would take registers and calls that are copied on write.
 - **Which bytecode?** SPEC.md names none. The program has a small register machine of its own, and
   reads its bytecode as a text listing, so that the report can point to a line.
 - **Is a mutant that crashes or runs out of steps caught?** Here it is, and the report says how.
@@ -18,8 +23,8 @@
    test noticed.
 4. Each test runs once. A mutant splits off only when it computes something different, and mutants
    that agree stay together.
-5. The steps that the report says were saved really were saved. Making a fork's starting state
-   isn't counted as steps, even where it's rebuilt by replaying from a checkpoint, to save memory.
+5. The steps that the report says were saved really were saved, apart from those that a fork
+   replays from a checkpoint to get to its starting state. See the first question above.
 6. No mutant gets a verdict from a test that my unchanged program fails.
 
 ## Other rules

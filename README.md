@@ -38,7 +38,9 @@ usually needs a test at a boundary, and one that went unnoticed needs a test who
 the value. Some survivors do just what the original does, and no test can catch those.
 
 "Steps run" counts every step of each machine from where it split off, including those that it
-skipped. So the real saving is usually larger than the report says.
+skipped. So the real saving is usually larger than the report says. It can be smaller if a program
+has thousands of registers or nested calls, since a machine may then replay some of the original's
+steps to get to where it splits off, and those aren't counted.
 
 | Option | |
 |-|-|
