@@ -82,11 +82,7 @@ inline fn short_number(bytes: u64) -> (Int, Int)? {
     byte_at(padded, at) == if at + size < 8 { 0 } else { byte_at(bytes, at + size - 8) - '0' }
   } by bits
 
-  prove in_decimal(padded) == value_of(bytes, size) by {
-    cases size
-    unfold value_of(bytes, size) 8
-  }
-
+  prove in_decimal(padded) == value_of(bytes, size) by { unfold value_of(bytes, size) 8 }
   (join_digits(padded), size)
 }
 
@@ -111,19 +107,7 @@ inline fn join_digits(digits: u64) -> Int {
   claim if are_digits(digits) { result == in_decimal(digits) }
 
   pairs = ((digits *% 10) +% (digits >> 8)) & 0x00ff_00ff_00ff_00ff
-  prove if are_digits(digits) {
-    every at in 0..4 {
-      Int(u16.wrap(pairs >> (16 * at)))
-        == 10 * byte_at(digits, 2 * at) + byte_at(digits, 2 * at + 1)
-    }
-  } by bits
-
   fours = ((pairs *% 100) +% (pairs >> 16)) & 0x0000_ffff_0000_ffff
-  prove every at in 0..2 {
-    Int(u32.wrap(fours >> (32 * at)))
-      == 100 * Int(u16.wrap(pairs >> (32 * at))) + Int(u16.wrap(pairs >> (32 * at + 16)))
-  } by bits
-
   all = Int(u32.wrap((fours *% 10_000) +% (fours >> 32)))
   prove all == 10_000 * Int(u32.wrap(fours)) + Int(u32.wrap(fours >> 32)) by bits
   all
