@@ -54,8 +54,8 @@ its reader stops early, as `head` does, it ends quietly with 141.
 
 ## The files
 A test case is a line such as `foreign: 12000 1 -> 360`: a name, the inputs and the outputs. The
-program passes if it prints exactly those outputs and halts. In both files, `#` begins a comment, and
-a line may end with LF, CR LF or CR.
+program passes if it prints exactly those outputs and halts. In both files, `#` begins a comment,
+and a line may end with LF, CR LF or CR.
 
 A listing has one instruction on each line, which may begin with `label:`. Below, `r` is a register,
 which can have any name, and `a` and `b` are registers or constants. Values are signed 64-bit
@@ -124,8 +124,8 @@ Only tested:
   instruction, run the code that's proved to match it.
 - Which mutants are invented, the report, and reading the files. Of that, only the trick that reads
   up to seven digits at once is proved: any number that it gives is the one that they spell.
-- That the recordings which wait to be judged take bounded memory, in any order of small and large
-  tests, and that a step costs about the same with many pages, registers or calls (test/growth.py).
+- That memory depends on the largest test, and not on the order of small and large ones, and that a
+  step costs about the same with thousands of pages, registers or calls (test/growth.py).
 - `--verify`, whose machine shares no code with the one that it checks. It has the same parsed files
   and list of mutants, and doesn't check the steps run, the previews or the forks.
   test/random_programs.py runs it on programs with up to 90 tests of thousands of steps each.
