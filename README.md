@@ -55,7 +55,7 @@ its reader stops early, as `head` does, it ends quietly with 141.
 ## The files
 A test case is a line such as `foreign: 12000 1 -> 360`: a name, the inputs and the outputs. The
 program passes if it prints exactly those outputs and halts. In both files, `#` begins a comment,
-and a line may end with LF, CR LF or CR.
+and a line may end with LF, CR LF or CR. A file with no tests is refused as bad input.
 
 A listing has one instruction on each line, which may begin with `label:`. Below, `r` is a register,
 which can have any name, and `a` and `b` are registers or constants. Values are signed 64-bit

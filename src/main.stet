@@ -45,6 +45,10 @@ fn load<T: Owned>(file: cli.File, parse: fn(Str) -> T fails SyntaxError) -> T {
 fn run(options: Options) {
   program = load(options.program, text => listing.parse(text))
   tests = load(options.cases, text => cases.parse(text))
+  if tests.is_empty() {
+    fail Failure { problem: :bad_input, message: "{options.cases.path()}: there are no tests" }
+  }
+
   results = analysis.analyze(program, tests, options.steps) catch e {
     advice = if e.ending == :out_of_steps { " (--steps is {options.steps})" } else { "" }
     fail Failure {

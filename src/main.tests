@@ -69,14 +69,6 @@ test "a test at the boundary catches the wrong comparison in the fee sample" wit
   })
 }
 
-test "empty files make an empty report" with scenarios {
-  with_tool(() => {
-    write_file("empty", "")
-    result = run_command("empty empty")
-    expect result.exit_code == 0 and result.stdout.starts_with("Tests")
-  })
-}
-
 fn refusal(exit_code: u8, message: Str) -> CommandResult {
   CommandResult { exit_code, stderr: "mutants: {message}\n" }
 }
@@ -97,6 +89,27 @@ test "bad input is refused" with scenarios {
     expect run_command("fee.asm fee.asm")
       == refusal(2, "fee.asm:2: expected 'NAME: INPUTS -> OUTPUTS'")
     expect run_command("fee.asm fee.cases --steps 0").exit_code == 2
+  })
+}
+
+test "a file with no tests is refused, with any options" with scenarios {
+  with_tool(() => {
+    write_file(
+      "t.cases",
+      each("", "\u{feff}", "# NAME: a -> b\r\n\r\n   \n# typical: 12000 -> 60\n"),
+    )
+    write_file("empty.asm", "")
+    options = each("", " --survivors --verify", " --steps 1")
+    expect run_command("{each("fee.asm", "empty.asm")} t.cases{options}")
+      == refusal(2, "t.cases: there are no tests")
+  })
+}
+
+test "a mistake in the listing is reported before a lack of tests" with scenarios {
+  with_tool(() => {
+    write_file("p.asm", "input amount\nfrob amount\nhalt\n")
+    write_file("t.cases", "")
+    expect run_command("p.asm t.cases") == refusal(2, "p.asm:2: 'frob' isn't an instruction")
   })
 }
 
