@@ -125,3 +125,137 @@ test "a failing test isn't lost where lines end in CR, or two files were joined"
       == refusal(2, "joined.cases:1: there's more than one test on this line")
   })
 }
+
+const early_refusal_report = """
+  Caught
+  line  original           mutant              test     how
+     2  bgt amount, 0, go  beq amount, 0, go   refused  printed 25, not -1
+     2  bgt amount, 0, go  ble amount, 0, go   refused  printed 25, not -1
+     2  bgt amount, 0, go  bge amount, 0, go   refused  printed 25, not -1
+     2  bgt amount, 0, go  bgt amount, -1, go  refused  printed 25, not -1
+     2  bgt amount, 0, go  jump go             refused  printed 25, not -1
+     3  output -1          output -2           refused  printed -2, not -1
+     3  output -1          output 0            refused  printed 0, not -1
+     3  output -1          nop                 refused  halted before printing -1
+     4  halt               nop                 refused  printed an extra 25
+
+  Survived, changed a value unnoticed
+  line  original      mutant  first changed in
+     1  input amount  nop     refused
+
+  Survived, never changed a value
+  line  original           mutant
+     2  bgt amount, 0, go  bne amount, 0, go
+     2  bgt amount, 0, go  blt amount, 0, go
+     2  bgt amount, 0, go  bgt amount, 1, go
+     2  bgt amount, 0, go  nop
+
+  Survived, never reached
+  line  original     mutant
+     5  input rate   nop
+     6  output rate  nop
+     7  halt         nop
+
+  Tests                                 1
+  Mutants                              17
+  Caught                                9  52.9%
+  Survived, changed a value unnoticed   1   5.8%
+  Survived, never changed a value       4  23.5%
+  Survived, never reached               3  17.6%
+
+  Steps if each mutant ran alone      72
+  Steps run                           18
+  Steps saved                         54  75.0%
+  Previews of a mutant's instruction  21
+  Machines split off                   6
+
+  Verified by running each mutant alone.
+
+  """
+
+test "a test may leave inputs unread" with scenarios {
+  with_tool(() => {
+    write_file(
+      "p.asm",
+      "input amount\nbgt amount, 0, go\noutput -1\nhalt\ngo: input rate\noutput rate\nhalt\n",
+    )
+    write_file("t.cases", "refused: 0 25 -> -1\n")
+    expect run_command("p.asm t.cases --verify") == CommandResult { stdout: early_refusal_report }
+  })
+}
+
+const endless_report = """
+  Caught
+  line  original         mutant           test   how
+     1  add n, n, 1      sub n, n, 1      three  ran out of steps
+     1  add n, n, 1      mul n, n, 1      three  ran out of steps
+     1  add n, n, 1      div n, n, 1      three  ran out of steps
+     1  add n, n, 1      rem n, n, 1      three  ran out of steps
+     1  add n, n, 1      min n, n, 1      three  ran out of steps
+     1  add n, n, 1      max n, n, 1      three  ran out of steps
+     1  add n, n, 1      add n, n, 0      three  ran out of steps
+     1  add n, n, 1      add n, n, 2      three  printed 4, not 3
+     1  add n, n, 1      nop              three  ran out of steps
+     2  blt n, 3, again  beq n, 3, again  three  printed 1, not 3
+     2  blt n, 3, again  ble n, 3, again  three  printed 4, not 3
+     2  blt n, 3, again  bgt n, 3, again  three  printed 1, not 3
+     2  blt n, 3, again  bge n, 3, again  three  printed 1, not 3
+     2  blt n, 3, again  blt n, 2, again  three  printed 2, not 3
+     2  blt n, 3, again  blt n, 4, again  three  printed 4, not 3
+     2  blt n, 3, again  nop              three  printed 1, not 3
+     2  blt n, 3, again  jump again       three  ran out of steps
+     3  output n         nop              three  halted before printing 3
+     4  halt             nop              three  crashed: ran past the last instruction
+
+  Survived, never changed a value
+  line  original         mutant
+     2  blt n, 3, again  bne n, 3, again
+
+  Tests                                 1
+  Mutants                              20
+  Caught                               19  95.0%
+  Survived, changed a value unnoticed   0   0.0%
+  Survived, never changed a value       1   5.0%
+  Survived, never reached               0   0.0%
+
+  Steps if each mutant ran alone      522
+  Steps run                           215
+  Steps saved                         307  58.8%
+  Previews of a mutant's instruction  170
+  Machines split off                   10
+
+  """
+
+test "a mutant that loops forever is caught, and its whole limit counts as run" with scenarios {
+  with_tool(() => {
+    write_file("p.asm", "again: add n, n, 1\nblt n, 3, again\noutput n\nhalt\n")
+    write_file("t.cases", "three: -> 3\n")
+    expect run_command("p.asm t.cases --steps 50") == CommandResult { stdout: endless_report }
+  })
+}
+
+const twenty_registers_report = """
+  Tests                                 1
+  Mutants                              81
+  Caught                               81  100.0%
+  Survived, changed a value unnoticed   0    0.0%
+  Survived, never changed a value       0    0.0%
+  Survived, never reached               0    0.0%
+
+  Steps if each mutant ran alone      1,801
+  Steps run                             219
+  Steps saved                         1,582  87.8%
+  Previews of a mutant's instruction    140
+  Machines split off                     80
+
+  """
+
+test "a fork's steps count from where it splits off" with scenarios {
+  with_tool(() => {
+    numbers = List.filled_by(20, at => "{at + 1}")
+    write_file("p.asm", numbers.map(k => "set r{k}, {k}\noutput r{k}\n").join("") + "halt\n")
+    write_file("t.cases", "all: -> {numbers.join(" ")}\n")
+    expect run_command("p.asm t.cases --survivors")
+      == CommandResult { stdout: twenty_registers_report }
+  })
+}
