@@ -103,6 +103,9 @@ pub fn Agenda.first_failure(self, setup: Setup, cases: [Case]) -> OriginalFails?
   failure
 }
 
+// Call it when no job is under way. It reads the odometers of all the machines that were used.
+pub fn Agenda.steps_taken(self) -> Int { @idle.sum(worker => worker.rig.machine.odometer()) }
+
 // Call it when no job is under way. It returns the verdicts, and the groups that found them.
 pub fn Agenda.close(take self, setup: Setup, cases: [Case]) -> (Verdicts, List<Group>) {
   spec is_valid = (old self).is_true(setup, cases)

@@ -15,8 +15,15 @@ import ./recording { Setup }
 import ./verdicts { Verdicts }
 
 // `steps_alone` is what it would take to run the original on every test, and each mutant by itself
-// on each test until one caught it.
-pub data Analysis { mutants: Mutants, verdicts: Verdicts, work: Work, steps_alone: Int }
+// on each test until one caught it. `steps_taken` is what the machines really took. It depends on
+// the order of the jobs, so the report mustn't show it.
+pub data Analysis {
+  mutants: Mutants,
+  verdicts: Verdicts,
+  work: Work,
+  steps_alone: Int,
+  steps_taken: Int,
+}
 
 // `analyze_in_order` has the claims about its result. Keep the two in step.
 pub fn analyze(program: Program, cases: [Case], step_limit: StepLimit) -> Analysis {
@@ -48,7 +55,7 @@ fn conclude(take agenda: Agenda, setup: Setup, cases: [Case]) -> Analysis {
   }
 
   if agenda.first_failure(setup, cases) is some(failure) { fail failure }
-  original_steps = agenda.original_steps
+  (original_steps, steps_taken) = (agenda.original_steps, agenda.steps_taken())
   (verdicts, groups) = agenda.close(setup, cases)
   var work = Work { steps: original_steps }
   for group in groups { work.add(group.work()) }
@@ -57,5 +64,6 @@ fn conclude(take agenda: Agenda, setup: Setup, cases: [Case]) -> Analysis {
     verdicts,
     work,
     steps_alone: original_steps + groups.sum(group => group.steps_alone),
+    steps_taken,
   }
 }

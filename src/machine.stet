@@ -63,6 +63,16 @@ pub type Machine {
   returns: List<Address> = [],
   inputs_read: Size = 0,
   outputs_printed: Size = 0,
+  odometer_offset: Int = 0,
+}
+
+// All the steps that it has really taken, for whatever run. Unlike `steps`, it leaves out those
+// that were inherited or skipped, and it never goes back.
+pub inline fn Machine.odometer(self) -> Int { @steps + @odometer_offset }
+
+// Changes `steps` without taking any.
+inline fn Machine.set_steps(edit self, steps: Int) {
+  (@steps, @odometer_offset) = (steps, @odometer() - steps)
 }
 
 // The state of the model's machine that this one stands for.
@@ -166,7 +176,8 @@ pub fn Machine.restore(edit self, snapshot: Snapshot, words: [Int]) {
     }
   }
 
-  (@at, @steps) = (snapshot.at, snapshot.steps)
+  @at = snapshot.at
+  @set_steps(snapshot.steps)
   (@inputs_read, @outputs_printed) = (snapshot.inputs_read, snapshot.outputs_printed)
   saved = words[snapshot.first_word..]
   @returns.clear()
@@ -241,7 +252,7 @@ pub fn Machine.skip_to(
   }
 
   @restore(snapshot, words)
-  @steps += lead
+  @set_steps(@steps + lead)
   spec restored = @registers
   for done, difference in differences {
     invariant @registers.is_like(restored)
