@@ -335,3 +335,22 @@ test "a fork's calls nest 65,536 deep, and no deeper" {
   expect analyze(program, tests, 2 * 65_537).verdicts.get(0)
     == :caught(0, :crashed(:calls_too_deep))
 }
+
+// Each of the program's parts prints its own number, from 1 up to `count`.
+fn analyze_counting(count: Int, part: fn(Int) -> Text) -> Analysis {
+  program = listing.parse(List.filled_by(count, at => part(at + 1)).join("\n") + "\nhalt")
+  numbers = List.filled_by(count, at => "{at + 1}").join(" ")
+  analyze(program, cases.parse("all: -> {numbers}"), 100_000) catch _ { panic("it fails its test") }
+}
+
+test "many registers take no more steps than the report says" {
+  count = each(1000, 100)
+  analysis = analyze_counting(count, k => "set r{k}, {k}\noutput r{k}")
+  expect analysis.steps_taken <= analysis.work.steps
+  expect analysis.work.steps == 11 * count - 1
+}
+
+test "deep calls take no more steps than the report says" {
+  analysis = analyze_counting(1000, k => "call in{k}\nhalt\nin{k}: output {k}")
+  expect analysis.steps_taken <= analysis.work.steps
+}
