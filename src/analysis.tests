@@ -354,3 +354,13 @@ test "deep calls take no more steps than the report says" {
   analysis = analyze_counting(1000, k => "call in{k}\nhalt\nin{k}: output {k}")
   expect analysis.steps_taken <= analysis.work.steps
 }
+
+// A mutant that skips the jump has a long way to go, with no other jump on it.
+test "a mutant that runs out of steps takes no more than the report says" {
+  program = listing.parse("jump end\n" + "add a, a, 1\n".repeat(200) + "end: halt")
+  step_limit = StepLimit(each(2..8))
+  analysis = analyze(program, cases.parse("quiet: ->"), step_limit)
+  expect analysis.verdicts.get(0) == :caught(0, :out_of_steps)
+  expect analysis.steps_taken <= analysis.work.steps
+  expect analysis.work.steps == 2 + step_limit + 1
+}
