@@ -47,6 +47,8 @@ fn Worker.new(setup: Setup) -> Worker {
   Worker { rig, recorder }
 }
 
+fn Worker.odometer(self) -> Int { @rig.machine.odometer() }
+
 type Task =
   | record(first_case: Size, end: Size, most_bytes: Int, catches: List<Catch>, caught_before: Size)
   | judge(Group, List<Frozen<Batch>>)
@@ -104,7 +106,7 @@ pub fn Agenda.first_failure(self, setup: Setup, cases: [Case]) -> OriginalFails?
 }
 
 // Call it when no job is under way. It reads the odometers of all the machines that were used.
-pub fn Agenda.steps_taken(self) -> Int { @idle.sum(worker => worker.rig.machine.odometer()) }
+pub fn Agenda.steps_taken(self) -> Int { @idle.sum(worker => worker.odometer()) }
 
 // Call it when no job is under way. It returns the verdicts, and the groups that found them.
 pub fn Agenda.close(take self, setup: Setup, cases: [Case]) -> (Verdicts, List<Group>) {
@@ -224,6 +226,12 @@ fn Agenda.next_to_judge(edit self, setup: Setup, cases: [Case]) -> Task? {
 
 pub fn Job.run(take self, setup: Setup, cases: [Case]) -> Done {
   claim if @is_true(setup, cases) { result.is_true(setup, cases) }
+
+  // It counts every step that it takes, unless the original fails a test and there's no report.
+  claim if @is_true(setup, cases) and result.outcome is not :recorded(_, some(_)) {
+    result.worker.odometer() - (@worker?.odometer() else 0)
+      <= result.outcome.steps_counted() - @task.steps_counted()
+  }
 
   var worker = take @worker else Worker.new(setup)
   outcome = match take @task {

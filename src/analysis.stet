@@ -23,7 +23,7 @@ pub data Analysis {
   work: Work,
   steps_alone: Int,
   steps_taken: Int,
-}
+} where steps_taken <= work.steps
 
 // `analyze_in_order` has the claims about its result. Keep the two in step.
 pub fn analyze(program: Program, cases: [Case], step_limit: StepLimit) -> Analysis {

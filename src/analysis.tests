@@ -98,14 +98,16 @@ test "no step runs twice, no fork is needless, and the saving is real" (seed: u6
     == plain_cost(program.code, cases, step_limit)
 }
 
-fn long_example(seed: u64) -> Example {
+fn long_example(seed: u64, has_large_state: Bool = false) -> Example {
   var rng = random.new(seed)
+  prelude = if has_large_state { generated.large_prelude(edit rng) } else { "" }
   loop {
-    program = generated.long_program(edit rng)
+    program = generated.long_program(edit rng, prelude)
     var cases = List<Case>(), longest = 0
     for _ in 0..4 {
       var case = generated.unrecorded_case(edit rng)
-      longest = max(longest, plain.record_halting(program.code, edit case, 300) else continue)
+      steps = plain.record_halting(program.code, edit case, 300 + prelude.count("\n")) else continue
+      longest = max(longest, steps)
       cases.push(case)
     }
 
@@ -131,6 +133,7 @@ fn expect_plain_totals(example: Example) {
   expect totals(analysis)
     == plain_sharing.analyze(program.code, plain_mutation.invent(program.code), cases, step_limit)
   expect audit.check(program, cases, step_limit, analysis) succeeds
+  expect analysis.steps_taken <= analysis.work.steps
 }
 
 test "every verdict and count is that of sharing the plain way" (seed: u64) {
@@ -139,6 +142,10 @@ test "every verdict and count is that of sharing the plain way" (seed: u64) {
 
 test "so is every verdict and count of a long program" (seed: u64) {
   expect_plain_totals(long_example(seed))
+}
+
+test "so is every verdict and count with many registers or deep calls" (seed: u64) {
+  expect_plain_totals(long_example(seed, has_large_state: true))
 }
 
 // Does what several cores might: it takes jobs ahead, and runs and finishes them in any order.

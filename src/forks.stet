@@ -46,6 +46,11 @@ pub spec fn Findings.adds_once(self, before: Findings, riders: Lineup) -> Bool {
   }
 }
 
+// Whether the count has grown by at least the steps that the rig has taken since it was `was`.
+pub spec fn Findings.counts_steps(self, before: Findings, rig: Rig, was: Rig) -> Bool {
+  rig.machine.odometer() - was.machine.odometer() <= @work.steps - before.work.steps
+}
+
 pub data Trial { setup: read Setup, case: read Case, recording: read Recording }
 
 // The state in which riders left a fork.
@@ -77,6 +82,9 @@ pub fn Trial.run(
   claim if is_valid and @are_right(departure.address, old findings.splits) {
     @are_right(departure.address, findings.splits)
   }
+
+  // It counts every step that it takes.
+  claim if is_valid { findings.counts_steps(old findings, rig, old rig) }
 
   // The next machine finds no patch in its ops.
   claim if is_valid { rig.is_made_of(@setup) and rig.is_like(old rig) }
@@ -139,6 +147,7 @@ fn Trial.run_fork(
   claim findings.adds_once(old findings, riders)
   claim if is_valid and was_right { @are_right(departure.address, findings.splits) }
   claim if is_valid { rig.is_made_of(@setup) and rig.is_like(old rig) }
+  claim if is_valid { findings.counts_steps(old findings, rig, old rig) }
 
   seeker = @start_fork(edit rig.machine, departure, start)
   address = departure.address

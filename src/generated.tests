@@ -77,8 +77,8 @@ fn long_line(edit rng: Rng, label: Str) -> Text {
 }
 
 // Several stages, some of which loop, so that a fault in one may not matter until much later.
-pub fn long_program(edit rng: Rng) -> Program {
-  var lines: List<Text> = ["input a", "input b"]
+pub fn long_program(edit rng: Rng, prelude: Str = "") -> Program {
+  var lines: List<Text> = [prelude, "input a", "input b"]
   for stage in 0..rng.between(2, 5) {
     size = rng.between(1, 4)
     lines.push("set turn, 0")
@@ -100,6 +100,16 @@ pub fn long_program(edit rng: Rng) -> Program {
   }
 
   listing.parse(lines.join("\n"))
+}
+
+// Enough nested calls, or enough registers, that most departures after it get no checkpoint.
+pub fn large_prelude(edit rng: Rng) -> Text {
+  line = one_of(edit rng, "call set")
+  List
+    .filled_by(rng.between(130, 230), at => {
+      if line == "call" { "call in{at}\nin{at}:" } else { "set r{at}, 0" }
+    })
+    .join("\n")
 }
 
 pub fn unrecorded_case(edit rng: Rng) -> Case {

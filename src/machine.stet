@@ -55,7 +55,8 @@ pub type Effect =
   | halt
   | crash(Fault)
 
-pub type Machine {
+// It's unique, so that no step can be taken on a copy, whose odometer nobody would read.
+pub unique type Machine {
   pub readonly at: Address = 0,
   pub readonly steps: Int = 0,
   pub registers: Registers,

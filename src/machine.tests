@@ -108,6 +108,18 @@ test "the odometer has every step that was taken, and none that was inherited or
   expect (machine.steps, machine.odometer()) == (14, 12)
 }
 
+fn Machine.twin(self) -> Machine {
+  Machine {
+    at: @at,
+    steps: @steps,
+    registers: @registers,
+    memory: @memory,
+    returns: @returns,
+    inputs_read: @inputs_read,
+    outputs_printed: @outputs_printed,
+  }
+}
+
 fn after_step(
   take machine: Machine,
   instruction: Instruction,
@@ -146,7 +158,7 @@ test "two instructions have the same preview just when they have the same result
 
   instruction = program.code.get(state.at) else return
   changes = [Change.unchanged(instruction)] + mutation.invent([instruction]).at(0)
-  results = changes.map(change => after_step(machine, instruction, change, case))
+  results = changes.map(change => after_step(machine.twin(), instruction, change, case))
   plain_results = changes.map(change => {
     var alone = copy state
     alone.ending = alone.step(change.apply(instruction), case)

@@ -51,6 +51,18 @@ spec fn Outcome.is_true(self, setup: Setup, cases: [Case]) -> Bool {
   }
 }
 
+// The part of "Steps run" that it holds.
+spec fn Task.steps_counted(self) -> Int {
+  if self is :judge(group, _) { group.work().steps } else { 0 }
+}
+
+spec fn Outcome.steps_counted(self) -> Int {
+  match self {
+    :recorded(batch, _) => batch.recordings.sum(recording => recording.steps)
+    :judged(group, _, _) => group.work().steps
+  }
+}
+
 pub spec fn Job.is_true(self, setup: Setup, cases: [Case]) -> Bool {
   setup.mutants.suit(setup.code)
     and @task.is_true(setup, cases)
