@@ -301,7 +301,7 @@ fn Fork.run(edit self, trial: Trial, edit rig: Rig) -> (Ending, Int) {
       @is_at(trial, rig.machine, ending) and (ending is not none or @is_ready(trial, rig))
     }
 
-    if ending is some(last) { return (last, min(rig.machine.steps, limit)) }  // Sprints overshoot.
+    if ending is some(last) { return (last, min(rig.machine.steps, limit)) }  // A skip may pass it.
     due = min(@seeker.due(recording) else limit, limit)
     @sprint(trial, edit rig, due)
     if due <= rig.machine.steps < limit and @try_to_skip(trial, edit rig) is some(last) {
@@ -318,7 +318,7 @@ inline fn Fork.sprint(edit self, trial: Trial, edit rig: Rig, deadline: Int) {
   claim @is_sequel_of(old self)
   claim if is_valid { @can_go_on(trial, rig) and @can_undo(rig, old rig) }
 
-  rig.machine.sprint(edit rig.code, trial.case, deadline)
+  rig.machine.sprint(edit rig.code, trial.case, deadline, trial.setup.step_limit)
   prove if is_valid { @has(trial, rig.machine.state()) }
   @previews += @riders.size * rig.code.take_visits(@address)
 }

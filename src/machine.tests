@@ -95,7 +95,7 @@ test "the odometer has every step that was taken, and none that was inherited or
   case = cases.parse("quiet: ->")[0]
   var machine = Machine.new(program.register_names.size), words = List<Int>()
   var code = Code.new(program.code, edit machine.registers)
-  machine.sprint(edit code, case, 100)
+  machine.sprint(edit code, case, 100, 100)
   expect (machine.steps, machine.odometer()) == (10, 10)
 
   before_halt = machine.save(edit words)
@@ -106,6 +106,19 @@ test "the odometer has every step that was taken, and none that was inherited or
   machine.skip_to(before_halt, words, 3, [])
   expect machine.finish(program.code, case, 100) == :passed
   expect (machine.steps, machine.odometer()) == (14, 12)
+}
+
+test "a sprint never passes the limit, however far off its next jump is" {
+  body = "{each("add a, a, 1", "nop", "beq 0, 1, again")}\n".repeat(each(0, 1, 6))
+  program = listing.parse("again: {body}jump again")
+  (deadline, limit) = (each(0, 5, 100), StepLimit(each(1..30)))
+  var machine = Machine.new(program.register_names.size)
+  var code = Code.new(program.code, edit machine.registers)
+  for _ in 0..limit {
+    machine.sprint(edit code, cases.parse("quiet: ->")[0], deadline, limit)
+  }
+
+  expect limit - 1 <= machine.odometer() <= limit
 }
 
 fn Machine.twin(self) -> Machine {

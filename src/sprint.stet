@@ -3,8 +3,9 @@
 part of machine
 
 // Runs a fork until it comes to a step that it can't take, or jumps at or after the deadline.
-// So it may overshoot by up to the length of the code, but it never passes a watch that late.
-pub fn Machine.sprint(edit self, edit code: Code, case: Case, deadline: Int) {
+// So it may be late by up to the length of the code, but it never passes a watch that late, and it
+// never passes the limit.
+pub fn Machine.sprint(edit self, edit code: Code, case: Case, deadline: Int, limit: StepLimit) {
   spec can_sprint = (old self).can_sprint(old code.ops, false)
   claim if can_sprint {
     @is_sound() and @is_like(old self) and code.is_like(old code) and @steps >= old @steps
@@ -17,7 +18,14 @@ pub fn Machine.sprint(edit self, edit code: Code, case: Case, deadline: Int) {
     }
   }
 
-  banks = @sprint_as(false, edit code.ops, case, deadline)
+  // Checking the limit at every step is slower, and is only needed this close to it.
+  near = limit - code.ops.size
+  banks = if @steps < near {
+    @sprint_as(false, edit code.ops, case, min(deadline, near), none)
+  } else {
+    @sprint_as(false, edit code.ops, case, deadline, limit)
+  }
+
   @registers.note_written(banks | code.ops[@at].banks)
 }
 
@@ -59,7 +67,7 @@ pub fn Machine.sprint_original(edit self, edit code: Code, case: Case, deadline:
     }
   }
 
-  touch = @sprint_as(true, edit code.ops, case, deadline)
+  touch = @sprint_as(true, edit code.ops, case, deadline, none)
   spec lap = Lap {
     at: @at,
     steps: @steps,
@@ -109,6 +117,7 @@ inline fn Machine.sprint_as(
   edit code: [Op],
   case: Case,
   deadline: Int,
+  limit: StepLimit?,
 ) -> u64 {
   spec start = old self
   spec can_sprint = start.can_sprint(old code, is_original)
@@ -133,6 +142,8 @@ inline fn Machine.sprint_as(
     invariant now.is_original == is_original
     invariant if can_sprint { now.lap(code, self).comes_from(start, old code, case) }
 
+    // An op may be a pair of steps.
+    if limit is some(most) and now.at + now.offset >= most - 1 { break }
     kind = if is_original { code[now.at].original_kind } else { code[now.at].kind }
     if not kind.each_step(part => now.step(part, edit code, edit self, case, origin)) { break }
   }
