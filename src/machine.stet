@@ -2,7 +2,7 @@
 //
 // A step has two halves. `effect_of` works out what an instruction would do, and `apply` does it.
 // That lets a caller compare what several mutants would do, before it forks anything.
-part proofs/effects, proofs/laps, sprint
+part journal, proofs/effects, proofs/laps, sprint
 
 import ./bytecode { Address, Instruction, Operand, Register }
 import ./cases { Case }
