@@ -164,6 +164,14 @@ test "jobs that are under way together may finish in any order" (seed: u64) {
     == totals(analyze(program, many, step_limit))
 }
 
+// The order decides which mutants a recording still carries, and so where its checkpoints are.
+test "so may those of a program with many registers or deep calls" (seed: u64) {
+  Example { program, cases, step_limit } = long_example(seed, has_large_state: true)
+  many = cases.repeat(2)
+  expect totals(analyze_shuffled(program, many, step_limit, seed))
+    == totals(analyze(program, many, step_limit))
+}
+
 test "the first test that the original fails is named, whichever job finds one first" (seed: u64) {
   program = listing.parse("input a\noutput a\nhalt")
   tests = cases.parse("a: 1 -> 1\nb: 2 -> 2\nc: 3 -> 0\nd: 4 -> 0\ne: 5 -> 5\nf: 6 -> 0")

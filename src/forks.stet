@@ -239,13 +239,9 @@ inline fn Trial.start_fork(
   machine.restore(@recording.checkpoints[departure.checkpoint], @recording.words)
   machine.memory.rewind(departure.checkpoint)
   prove if is_valid { machine.memory.contents() == run.after(machine.steps).memory }
-  while machine.steps < departure.steps {
-    invariant machine.registers.is_like(old machine.registers)
-    invariant if is_valid {
-      @can_use(machine) and run.has(machine.state()) and machine.steps <= departure.steps
-    }
-
-    _ = machine.step(@setup.code[machine.at], @case)
+  if machine.steps < departure.steps {
+    journal = @recording.journals.get(departure.checkpoint) else panic("a stretch has no journal")
+    machine.look_up(journal, departure.steps, departure.address)
   }
 
   Seeker.new(@recording, departure)

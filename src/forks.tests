@@ -83,3 +83,18 @@ test "a fork's writes reach neither the original nor another fork" {
 
   expect splits == ["[0] wrong_output(9, 0)", "[1] wrong_output(9, 0)", "[2] passed"]
 }
+
+// The program has this many parts, and each has mutants that depart.
+fn bytes_recorded(count: Int, part: Str) -> Int {
+  program =
+    listing.parse(List.filled_by(count, at => part.replace("K", "{at + 1}")).join("\n") + "\nhalt")
+  mutants = mutation.invent(program.code)
+  setup = Setup.new(program, mutants, 100_000)
+  var rig = Rig.new(setup), recorder = Recorder.new(setup, edit rig)
+  recorder.record(setup, edit rig, cases.parse("quiet: ->")[0]).bytes()
+}
+
+test "a recording doesn't grow as its mutants times its registers or calls" {
+  part = each("set rK, K", "set rK, K\nstore K00, rK", "call inK\ninK: set a, K")
+  expect bytes_recorded(8000, part) <= 9 * bytes_recorded(1000, part)
+}

@@ -12,7 +12,7 @@ import ./comparisons
 import ./frames { Location }
 import ./history { History, Log, PageNumber, Stretch, page_words }
 import ./lineup { Lineup, RiderSet, has }
-import ./machine { Dissent, Ending, Machine, Snapshot, StepLimit }
+import ./machine { Dissent, Ending, Journal, Machine, Snapshot, StepLimit }
 import ./memory { Memory }
 import ./mutation { Change, Mutants }
 import ./ops { Code, Op }
@@ -41,7 +41,7 @@ pub const group_count = 7
 pub inline fn group_of(address: Address) -> Int { Int(address) % group_count }
 
 // The riders first differed at this visit to their instruction, counting from 1, and after this
-// many steps. The checkpoint is the last one up to then.
+// many steps. The checkpoint is the last one up to then. If it's earlier, it has a journal.
 pub data Departure {
   address: Address,
   riders: RiderSet,
@@ -64,6 +64,7 @@ pub data Recording {
   logs: List<GroupLog> = List.filled(group_count, GroupLog {}),
   checkpoints: List<Snapshot> = [],
   words: List<Int> = [],  // The checkpoints' returns and registers.
+  journals: Map<Stretch, Journal> = Map(),
   touches: Touches = Touches.of([]),
   history: Frozen<History> = Frozen.of(History.new()),
 }
@@ -90,7 +91,9 @@ pub fn Recording.checkpoint_from(self, start: Size, steps: Int) -> Size {
 // Roughly how much memory it takes.
 pub fn Recording.bytes(self) -> Int {
   logs = @logs.sum(log => 48 + 48 * log.departures.size + 16 * log.stays.size)
-  logs + 64 * @checkpoints.size + 8 * @words.size + @history.value.bytes()
+  var journals = 0
+  for _, journal in @journals { journals += journal.bytes() }
+  logs + journals + 64 * @checkpoints.size + 8 * @words.size + @history.value.bytes()
 }
 
 // What a core needs to run the original or a fork.
@@ -272,7 +275,12 @@ fn Recorder.run(edit self, setup: Setup, edit rig: Rig, case: Case, edit draft: 
       rig.machine.registers.layout() == layout and @has_living_of(old self)
     }
 
-    @sprint(setup, edit rig, case, edit draft)
+    if draft.spare_words(rig.machine.steps) >= 0 {
+      @sprint(setup, edit rig, case, edit draft)
+    } else {
+      rig.machine.registers.note_written(rig.code.ops[rig.machine.at].banks)  // As a sprint would.
+    }
+
     if rig.machine.obstacle(setup.code, setup.step_limit) is some(ending) {
       proof if is_valid {
         traces.outcome_is_known(draft.recording.run, rig.machine.state(), setup.step_limit)
@@ -294,9 +302,12 @@ fn Recorder.run(edit self, setup: Setup, edit rig: Rig, case: Case, edit draft: 
       return ending
     }
 
-    // New code often begins a new phase of the program, which a fork may be able to skip.
-    if ends_new_run and draft.has_departures {
-      @offer_checkpoint(setup, edit rig, case, edit draft)
+    spare_words = draft.spare_words(rig.machine.steps)
+    if spare_words < 0 {
+      draft.add_to_journal(rig.machine, setup.code[address])
+    } else if ends_new_run and draft.has_departures and rig.machine.snapshot_size() <= spare_words {
+      // New code often begins a new phase of the program, which a fork may be able to skip.
+      @add_checkpoint(setup, edit rig, case, edit draft)
     }
   }
 }
@@ -374,7 +385,10 @@ inline fn Recorder.preview(edit self, setup: Setup, edit rig: Rig, case: Case, e
   }
 
   if dissent.riders == 0 { return }
-  @offer_checkpoint(setup, edit rig, case, edit draft)
+  if draft.spare_words(rig.machine.steps) >= 0 {
+    @add_checkpoint(setup, edit rig, case, edit draft)
+  }
+
   @depart(setup, edit rig, case, edit draft, dissent, visit)
 }
 
@@ -527,11 +541,17 @@ fn Recorder.log_stays(edit self, setup: Setup, edit rig: Rig, edit logs: [GroupL
 
 fn Draft.stretch(self) -> Stretch { Stretch(@recording.checkpoints.size - 1) }
 
-// With thousands of registers or nested calls, a checkpoint at every departure would fill the
-// memory. So they may only take this many words, and a fork replays the steps since the last one.
-fn word_budget(steps: Int) -> Int { 16_384 + 8 * steps }
+// With many registers or nested calls, a checkpoint at every departure would fill the memory. So
+// their words have a budget, which grows with the steps. A departure may overdraw it, and the
+// original then takes slow steps and keeps a journal, until the budget has caught up.
+inline fn Draft.spare_words(self, steps: Int) -> Int { 16_384 + 8 * steps - @recording.words.size }
 
-fn Recorder.offer_checkpoint(self, setup: Setup, edit rig: Rig, case: Case, edit draft: Draft) {
+fn Draft.add_to_journal(edit self, machine: Machine, instruction: Instruction) {
+  since = @recording.checkpoints[@stretch()].steps
+  @recording.journals.get_or_insert(@stretch(), Journal.new(since)).add_step(machine, instruction)
+}
+
+fn Recorder.add_checkpoint(self, setup: Setup, edit rig: Rig, case: Case, edit draft: Draft) {
   spec is_valid = @is_at(setup, old rig, case, old draft, none)
   claim identical(rig.code, old rig.code)
     and identical(rig.machine.registers, old rig.machine.registers)
@@ -542,7 +562,6 @@ fn Recorder.offer_checkpoint(self, setup: Setup, edit rig: Rig, case: Case, edit
 
   edit machine = rig.machine
   if draft.recording.checkpoints[draft.stretch()].steps == machine.steps { return }
-  if draft.recording.words.size + machine.snapshot_size() > word_budget(machine.steps) { return }
   draft.end_stretch(edit machine)
   spec before = draft.recording
   snapshot = machine.save(edit draft.recording.words)

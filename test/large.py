@@ -7,12 +7,15 @@ import subprocess
 import loads
 
 
+def report_on(name, *options, **how):
+    command = [os.environ["PROGRAM"], f"{name}.asm", f"{name}.cases", *options]
+    return subprocess.run(command, check=True, stdout=subprocess.PIPE, text=True, **how).stdout
+
+
 def run(name, code, cases, *options):
     """Returns the numbers at the end of the report, by their titles."""
     loads.save(name, code, cases)
-    command = [os.environ["PROGRAM"], f"{name}.asm", f"{name}.cases", *options]
-    report = subprocess.run(command, check=True, stdout=subprocess.PIPE, text=True).stdout
-    rows = re.findall(r"^([A-Z].*?)  +([\d,]+)", report, re.MULTILINE)
+    rows = re.findall(r"^([A-Z].*?)  +([\d,]+)", report_on(name, *options), re.MULTILINE)
     return {title: int(number.replace(",", "")) for title, number in rows}
 
 
@@ -57,6 +60,28 @@ def mixed_sizes():
     run("mixed", code, cases, "--verify", "--steps=7000")
 
 
+def many_registers():
+    """Nearly every fork starts between checkpoints. The program panics if it takes more steps."""
+    numbers = range(1, 60_001)
+    code = [f"set r{n}, {n}\noutput r{n}" for n in numbers] + ["halt"]
+    totals = run("registers", code, [f"all: -> {loads.words(numbers)}"], "--steps=200000")
+    assert totals["Steps run"] == 659_999, totals
+
+
+def any_cores():
+    """Each test catches more mutants, so the order of the jobs decides where the checkpoints are."""
+    code = ["input a"]
+    for n in range(400):
+        code += [f"add r{n}, a, {n}", f"bne a, {n}, past{n}", f"output r{n}"]
+        code += [f"past{n}: call in{n}", "halt", f"in{n}:"]
+    loads.save("cores", code + ["halt"], [f"case {a}: {a} -> {2 * a}" for a in range(0, 400, 10)])
+    cores = sorted(os.sched_getaffinity(0))
+    verified = report_on("cores", "--verify")
+    for count in [1, 2, 3] + [len(cores)] * 3:
+        report = report_on("cores", preexec_fn=lambda: os.sched_setaffinity(0, cores[:count]))
+        assert verified == report + "\nVerified by running each mutant alone.\n", count
+
+
 if __name__ == "__main__":
     many_rules("verified", 200, 50, "--verify")
     totals = many_rules("rules", 5_000, 100)
@@ -66,3 +91,5 @@ if __name__ == "__main__":
     run("bank", *loads.bank(2, 24, own_registers=True), "--verify")
     full_memory()
     mixed_sizes()
+    many_registers()
+    any_cores()
