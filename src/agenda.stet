@@ -38,6 +38,7 @@ data Catch { address: Address, mutants: RiderSet }
 type Worker { rig: Rig, recorder: Recorder, catches_known: Size = 0, caught_before: Size = 0 }
 
 fn Worker.new(setup: Setup) -> Worker {
+  claim result.odometer() == 0
   claim if setup.mutants.suit(setup.code) {
     every cases: List<Case> { result.is_true(setup, cases) }
   }
@@ -272,6 +273,9 @@ fn Worker.record(
   require @caught_before <= first_case
   spec is_valid = (old self).is_true(setup, cases)
   claim if is_valid { @is_true(setup, cases) and result.is_true(setup, cases) }
+  claim if is_valid and result is not :recorded(_, some(_)) {
+    @odometer() - (old self).odometer() <= result.steps_counted()
+  }
 
   var batch = Batch { first_case, recordings: [] }, bytes = 0
   for case in first_case..end {
@@ -279,6 +283,7 @@ fn Worker.record(
       @is_true(setup, cases)
         and batch.is_true(setup, cases)
         and batch.recordings.size == case - first_case
+        and @odometer() - (old self).odometer() <= batch.recordings.sum(each => each.steps)
     }
 
     recording = @recorder.record(setup, edit @rig, cases[case]) catch ending {
@@ -305,12 +310,17 @@ fn Worker.judge(
     and (old group).is_true(setup, cases, old group.judged, [])
     and every batch in batches { batch.is_true(setup, cases) }
   claim if is_valid { @is_true(setup, cases) and result.is_true(setup, cases) }
+  claim if is_valid {
+    @odometer() - (old self).odometer() <= result.steps_counted() - (old group).work().steps
+  }
 
   first_case = group.judged
   var news = List<News>()
   for batch in batches {
     invariant if is_valid {
-      @is_true(setup, cases) and group.is_true(setup, cases, first_case, news)
+      @is_true(setup, cases)
+        and group.is_true(setup, cases, first_case, news)
+        and group.counts_steps(old group, @rig, old @rig)
     }
 
     for at, recording in batch.recordings {

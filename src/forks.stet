@@ -113,6 +113,7 @@ pub fn Trial.run(
 // mutants of a store only agree if neither changes anything.
 fn Trial.pass_dead_store(self, departure: Departure, take riders: Lineup, edit findings: Findings) {
   claim findings.adds_once(old findings, riders)
+  claim if departure.steps <= @recording.steps { findings.work.steps >= old findings.work.steps }
   claim if @all_end(departure.address, riders.members, (:passed, @recording.steps))
       and @are_right(departure.address, old findings.splits) {
     @are_right(departure.address, findings.splits)
@@ -189,6 +190,7 @@ fn Trial.run_fork(
 
     invariant if is_valid { rig.is_made_of(@setup) and rig.is_like(old rig) }
     invariant if is_valid and was_right { @are_right(address, findings.splits) }
+    invariant if is_valid { findings.counts_steps(old findings, rig, old rig) }
 
     prove if is_valid {
       @can_start(rig, departure, branching.saved, branching.riders)
@@ -210,6 +212,9 @@ inline fn Trial.start_fork(
   start: read Saved?,
 ) -> Seeker {
   claim machine.registers.is_like(old machine.registers)
+
+  // It takes no step to get there.
+  claim machine.odometer() == (old machine).odometer()
 
   // A fork starts in its parent's state, whatever last ran on the machine.
   claim if @can_use(old machine) and @can_leave(departure, start, machine.registers.layout()) {
@@ -286,6 +291,10 @@ fn Fork.run(edit self, trial: Trial, edit rig: Rig) -> (Ending, Int) {
     @is_true(trial, rig) and @can_undo(rig, old rig) and @ends(trial, result)
   }
 
+  claim if is_valid {
+    rig.machine.odometer() - (old rig).machine.odometer() <= result.1 - start.steps
+  }
+
   Trial { setup, case, recording } = trial
   limit = setup.step_limit
   var ending = rig.machine.step_changed(setup.code[@address], @leader, case)
@@ -295,6 +304,10 @@ fn Fork.run(edit self, trial: Trial, edit rig: Rig) -> (Ending, Int) {
     invariant if is_valid { @is_true(trial, rig) and @can_undo(rig, old rig) }
     invariant if is_valid {
       @is_at(trial, rig.machine, ending) and (ending is not none or @is_ready(trial, rig))
+    }
+
+    invariant if is_valid {
+      trial.has_counted(rig.machine, old rig.machine, rig.machine.steps)
     }
 
     if ending is some(last) { return (last, min(rig.machine.steps, limit)) }  // A skip may pass it.
@@ -313,6 +326,9 @@ inline fn Fork.sprint(edit self, trial: Trial, edit rig: Rig, deadline: Int) {
   spec is_valid = (old self).can_go_on(trial, old rig)
   claim @is_sequel_of(old self)
   claim if is_valid { @can_go_on(trial, rig) and @can_undo(rig, old rig) }
+  claim if is_valid {
+    trial.has_counted(rig.machine, old rig.machine, rig.machine.steps)
+  }
 
   rig.machine.sprint(edit rig.code, trial.case, deadline, trial.setup.step_limit)
   prove if is_valid { @has(trial, rig.machine.state()) }
@@ -326,6 +342,10 @@ inline fn Fork.try_to_skip(edit self, trial: Trial, edit rig: Rig) -> (Ending, I
   claim if is_valid { @is_true(trial, rig) and @can_undo(rig, old rig) }
   claim if is_valid {
     if result is some(outcome) { @ends(trial, outcome) } else { @can_go_on(trial, rig) }
+  }
+
+  claim if is_valid {
+    trial.has_counted(rig.machine, old rig.machine, result?.1 else rig.machine.steps)
   }
 
   steps = try @seeker.try_to_skip(trial.recording, edit rig.machine, edit rig.differences)
@@ -350,6 +370,9 @@ fn Fork.step(edit self, trial: Trial, edit rig: Rig) -> Ending? {
   }
 
   claim if is_valid { @is_at(trial, rig.machine, result) }
+  claim if is_valid {
+    trial.has_counted(rig.machine, old rig.machine, rig.machine.steps)
+  }
 
   instruction = trial.setup.code[rig.machine.at]
   ending = if rig.machine.at == @address {

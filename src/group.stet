@@ -54,6 +54,10 @@ pub fn Group.new(setup: Setup, number: Int) -> Group {
 
 pub fn Group.work(self) -> Work { @findings.work }
 
+pub spec fn Group.counts_steps(self, before: Group, rig: Rig, was: Rig) -> Bool {
+  @findings.counts_steps(before.findings, rig, was)
+}
+
 pub fn Group.was_reached(self, address: Address) -> Bool {
   claim result == @has_reached(address)
 
@@ -71,6 +75,7 @@ pub fn Group.judge(edit self, trial: Trial, case: Size, edit rig: Rig, edit news
     and trial.recording.is_of(setup, trial.case, setup.layout())
   claim @number == old @number and @judged == case + 1
   claim if is_valid { rig.is_made_of(setup) and rig.has_ops_of(old rig) }
+  claim if is_valid { @counts_steps(old self, rig, old rig) }
 
   // Each of its mutants then has the verdict that it would get alone.
   claim every cases: List<Case>, first: Size {
@@ -88,6 +93,7 @@ pub fn Group.judge(edit self, trial: Trial, case: Size, edit rig: Rig, edit news
   if not log.departures.is_empty() { rig.machine.memory.inherit(recording.history) }
   for done, departure in log.departures {
     invariant if is_valid { rig.is_made_of(setup) and rig.has_ops_of(old rig) }
+    invariant if is_valid { @counts_steps(old self, rig, old rig) }
     invariant every cases: List<Case>, first: Size {
       if is_valid
           and cases.get(case) == trial.case
@@ -176,6 +182,7 @@ inline fn Group.follow(
     and departure.has_riders(trial.setup, trial.case)
   claim @has_reached_of(old self)
   claim if is_valid { rig.is_made_of(trial.setup) and rig.is_like(old rig) }
+  claim if is_valid { @counts_steps(old self, rig, old rig) }
   claim if is_valid {
     @has_followed(old self, trial.setup, trial.case, departure, news, old news)
   }

@@ -2,7 +2,7 @@
 //
 // A step has two halves. `effect_of` works out what an instruction would do, and `apply` does it.
 // That lets a caller compare what several mutants would do, before it forks anything.
-part journal, proofs/effects, proofs/laps, sprint
+part journal, proofs/cells, proofs/effects, proofs/laps, sprint
 
 import ./bytecode { Address, Instruction, Operand, Register }
 import ./cases { Case }
@@ -169,6 +169,7 @@ pub inline fn Machine.save(self, edit words: List<Int>) -> Snapshot {
 
 pub fn Machine.restore(edit self, snapshot: Snapshot, words: [Int]) {
   claim identical(@memory, old @memory) and @registers.is_like(old @registers)
+  claim @odometer() == (old self).odometer()
 
   // It has just the state that was saved, whatever ran on it since.
   claim every state: State {
@@ -242,6 +243,7 @@ pub fn Machine.skip_to(
   claim identical(@memory, old @memory)
     and @registers.is_like(old @registers)
     and @steps == snapshot.steps + lead
+    and @odometer() == (old self).odometer()
   claim every state: State {
     if (old self).is_sound() and snapshot.holds(words, @registers.layout(), state) {
       detours.is_in_place(@state(), state)

@@ -216,6 +216,11 @@ pub fn Recorder.record(edit self, setup: Setup, edit rig: Rig, case: Case) -> Re
     result.is_of(setup, case, layout) and result.steps == outcome.1
   }
 
+  // It takes each of those steps once.
+  claim if is_valid and succeeds {
+    rig.machine.odometer() == (old rig).machine.odometer() + result.steps
+  }
+
   claim every address: Address, rider: Int {
     if is_valid and succeeds and @carries(address, rider) {
       result.accounts_for(setup, address, rider)
@@ -278,7 +283,7 @@ fn Recorder.run(edit self, setup: Setup, edit rig: Rig, case: Case, edit draft: 
     if draft.spare_words(rig.machine.steps) >= 0 {
       @sprint(setup, edit rig, case, edit draft)
     } else {
-      rig.machine.registers.note_written(rig.code.ops[rig.machine.at].banks)  // As a sprint would.
+      @note_banks(setup, edit rig, case, draft)
     }
 
     if rig.machine.obstacle(setup.code, setup.step_limit) is some(ending) {
@@ -304,7 +309,7 @@ fn Recorder.run(edit self, setup: Setup, edit rig: Rig, case: Case, edit draft: 
 
     spare_words = draft.spare_words(rig.machine.steps)
     if spare_words < 0 {
-      draft.add_to_journal(rig.machine, setup.code[address])
+      @add_to_journal(setup, rig, case, edit draft, address)
     } else if ends_new_run and draft.has_departures and rig.machine.snapshot_size() <= spare_words {
       // New code often begins a new phase of the program, which a fork may be able to skip.
       @add_checkpoint(setup, edit rig, case, edit draft)
@@ -331,6 +336,26 @@ inline fn Recorder.sprint(self, setup: Setup, edit rig: Rig, case: Case, edit dr
   draft.touch |= touch
   proof if is_valid {
     @has_sprinted(setup, rig, old rig, case, draft, old draft, touch)
+  }
+}
+
+// A slow step relies on this, which a sprint does wherever it stops.
+inline fn Recorder.note_banks(self, setup: Setup, edit rig: Rig, case: Case, draft: Draft) {
+  spec start = old rig.machine
+  claim if @is_at(setup, old rig, case, draft, none) {
+    @is_at(setup, rig, case, draft, none)
+      and rig.machine.is_like(start)
+      and rig.code.ops.get(rig.machine.at) is some(op)
+      and op.banks & ~rig.machine.registers.written == 0
+  }
+
+  rig.machine.registers.note_written(rig.code.ops[rig.machine.at].banks)
+  proof if start.is_sound() {
+    start.registers.within_more(start.registers.written, rig.machine.registers.written)
+  }
+
+  prove every banks: Banks {
+    banks & ~start.registers.written != 0 or banks & ~rig.machine.registers.written == 0
   }
 }
 
@@ -546,9 +571,25 @@ fn Draft.stretch(self) -> Stretch { Stretch(@recording.checkpoints.size - 1) }
 // original then takes slow steps and keeps a journal, until the budget has caught up.
 inline fn Draft.spare_words(self, steps: Int) -> Int { 16_384 + 8 * steps - @recording.words.size }
 
-fn Draft.add_to_journal(edit self, machine: Machine, instruction: Instruction) {
-  since = @recording.checkpoints[@stretch()].steps
-  @recording.journals.get_or_insert(@stretch(), Journal.new(since)).add_step(machine, instruction)
+// The original has just run the instruction at this address.
+fn Recorder.add_to_journal(
+  self,
+  setup: Setup,
+  rig: Rig,
+  case: Case,
+  edit draft: Draft,
+  address: Address,
+) {
+  claim if @is_at(setup, rig, case, old draft, none)
+      and rig.machine.steps > 0
+      and setup.original(case).after(rig.machine.steps - 1).at == address {
+    @is_at(setup, rig, case, draft, none)
+  }
+
+  stretch = draft.stretch()
+  since = draft.recording.checkpoints[stretch].steps
+  edit journal = draft.recording.journals.get_or_insert(stretch, Journal.new(since))
+  journal.add_step(rig.machine, setup.code[address])
 }
 
 fn Recorder.add_checkpoint(self, setup: Setup, edit rig: Rig, case: Case, edit draft: Draft) {

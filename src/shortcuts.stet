@@ -61,7 +61,11 @@ pub fn Seeker.try_to_skip(
   spec start = old machine
   spec is_valid = can_use(start, recording)
   claim machine.registers.is_like(start.registers)
-  claim if is_valid { can_use(machine, recording) }
+  claim machine.odometer() == start.odometer()
+  claim if is_valid {
+    can_use(machine, recording) and (result else machine.steps) >= start.steps
+  }
+
   claim every address: Address {
     if is_valid and (old self).is_past(recording, address) { @is_past(recording, address) }
   }

@@ -11,6 +11,8 @@ pub fn Machine.sprint(edit self, edit code: Code, case: Case, deadline: Int, lim
     @is_sound() and @is_like(old self) and code.is_like(old code) and @steps >= old @steps
   }
 
+  claim @steps <= max(limit, old @steps)
+
   // It takes just the steps of any program that the ops stand for.
   claim every run: Run {
     if can_sprint and (old self).follows(run, ops.plan_of(old code.ops), false, case) {
@@ -129,6 +131,11 @@ inline fn Machine.sprint_as(
     )
   }
 
+  // Within a run it gains at most a step for each op, and it begins no run past the deadline.
+  spec latest = max(deadline, start.steps + 1)
+  spec most_steps = if limit is some(most) { max(most, start.steps) } else { latest + code.size }
+  claim @steps <= most_steps
+
   origin: ProofOnly<(Machine, List<Op>)> = proof_only((self, code))
   var now = Position { at: @at, offset: @steps - @at, deadline, is_original }
   prove if can_sprint { now.lap(code, self).comes_from(start, code, case) } by {
@@ -139,7 +146,8 @@ inline fn Machine.sprint_as(
   }
 
   loop {
-    invariant now.is_original == is_original
+    invariant now.is_original == is_original and now.deadline == deadline
+    invariant now.offset < latest and now.at + now.offset <= most_steps
     invariant if can_sprint { now.lap(code, self).comes_from(start, old code, case) }
 
     // An op may be a pair of steps.
@@ -150,11 +158,7 @@ inline fn Machine.sprint_as(
 
   spec last = now.lap(code, self)
   (@at, @steps) = (Address(now.at), now.at + now.offset)
-  prove if can_sprint { now.lap(code, self).comes_from(start, old code, case) } by {
-    unfold last.comes_from(start, old code, case)
-    unfold now.lap(code, self).comes_from(start, old code, case)
-    prove now.lap(code, self).state() == last.state()
-  }
+  proof if can_sprint { same_lap(now.lap(code, self), last, start, old code, case) }
 
   now.seen
 }
@@ -172,7 +176,9 @@ inline fn Position.step(
   spec is_valid = start.0.can_sprint(start.1, old @is_original)
     and before.comes_from(start.0, start.1, case)
     and kind == before.kind()
-  claim @is_original == old @is_original
+  claim @is_original == old @is_original and @deadline == old @deadline
+  claim old @at < code.size and @at + @offset <= old @at + old @offset + 1
+  claim not result or @offset == old @offset or @offset < @deadline
   claim if is_valid {
     now = @lap(code, machine)
     now.comes_from(start.0, start.1, case)
@@ -251,7 +257,9 @@ inline fn Position.compute(
 inline fn Position.transfer(edit self, kind: Kind, edit code: [Op], edit machine: Machine) -> Bool {
   spec before = (old self).lap(old code, old machine)
   spec is_valid = before.can_step(kind)
-  claim @is_original == old @is_original
+  claim @is_original == old @is_original and @deadline == old @deadline
+  claim old @at < code.size and @at + @offset <= old @at + old @offset + 1
+  claim not result or @offset == old @offset or @offset < @deadline
   claim identical(machine.registers, old machine.registers)
   claim @has_left(before) or (not result and identical(@lap(code, machine), before))
   claim if is_valid and @has_left(before) { @lap(code, machine).is_like(before) }

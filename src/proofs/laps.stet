@@ -312,6 +312,16 @@ proof fn one_more_step(now: Lap, before: Lap, start: Machine, code: [Op], case: 
   }
 }
 
+// A lap has its own address and steps, so the machine's don't matter.
+proof fn same_lap(now: Lap, last: Lap, start: Machine, code: [Op], case: Case) {
+  require last.comes_from(start, code, case), now.state() == last.state()
+  require now.seen == last.seen, now.is_original == last.is_original, now.ops == last.ops
+  require identical(now.machine.registers, last.machine.registers),
+    identical(now.machine.memory, last.machine.memory)
+
+  claim now.comes_from(start, code, case)
+}
+
 // Where a watch is quiet, all of the instructions that it stands for take the same step.
 pub proof fn Machine.quiet_steps_agree(self, op: Op, a: Instruction, b: Instruction, case: Case) {
   spec pool = @registers.pool()

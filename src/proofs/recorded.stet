@@ -79,13 +79,18 @@ pub spec fn are_in_order(checkpoints: [Snapshot]) -> Bool {
   }
 }
 
-// Whether its checkpoints, touches and history are those of its run, which passes.
+pub spec fn are_of(journals: Map<Stretch, Journal>, run: Run) -> Bool {
+  every _, journal in journals { journal.is_of(run) }
+}
+
+// Whether its checkpoints, journals, touches and history are those of its run, which passes.
 pub spec fn Recording.is_true(self, layout: Layout) -> Bool {
   opaque
 
   detours.passes(@run, @steps)
     and are_in_order(@checkpoints)
     and @touches.stretches().size == @checkpoints.size
+    and are_of(@journals, @run)
     and every number, snapshot in @checkpoints {
       0 <= snapshot.steps < @steps
         and is_checkpoint(snapshot, number, @words, @history.past, @run, layout)
@@ -106,6 +111,7 @@ pub proof fn Recording.is_in_order(self, layout: Layout) {
     and are_in_order(@checkpoints)
     and @touches.stretches().size == @checkpoints.size
   claim every snapshot in @checkpoints { 0 <= snapshot.steps < @steps }
+  claim are_of(@journals, @run)
 }
 
 pub proof fn Recording.has_checkpoint(self, layout: Layout, number: Int) {

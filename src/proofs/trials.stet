@@ -50,6 +50,13 @@ pub spec fn Trial.are_right(self, address: Address, splits: [Split]) -> Bool {
   }
 }
 
+// Whether a fork that ended after these steps would count all that it has taken since it was `was`.
+// It counts none past the limit.
+spec fn Trial.has_counted(self, machine: Machine, was: Machine, steps: Int) -> Bool {
+  machine.odometer() - was.odometer()
+    <= min(steps, @setup.step_limit) - min(was.steps, @setup.step_limit)
+}
+
 // Whether a fork can start from it, just before the instruction where its riders left.
 spec fn Branching.is_true(self, trial: Trial, address: Address, layout: Layout) -> Bool {
   @saved.is_true(trial, address, layout) and trial.all_have(address, @riders.members, @saved.state)
