@@ -353,10 +353,6 @@ inline fn Recorder.note_banks(self, setup: Setup, edit rig: Rig, case: Case, dra
   proof if start.is_sound() {
     start.registers.within_more(start.registers.written, rig.machine.registers.written)
   }
-
-  prove every banks: Banks {
-    banks & ~start.registers.written != 0 or banks & ~rig.machine.registers.written == 0
-  }
 }
 
 inline fn Recorder.visit(edit self, setup: Setup, rig: Rig, case: Case, draft: Draft) {

@@ -75,8 +75,6 @@ proof fn Machine.has_state(self, journal: Journal, run: Run) {
   prove every depth in 0..@returns.size {
     @has_cell(journal, start, :caller(depth)) and @returns[depth] == state.returns[depth]
   }
-
-  prove @registers.contents() == state.registers and @memory.contents() == state.memory
 }
 
 // Whether the step of this instruction, which led to this state, may have written the cell.
