@@ -38,9 +38,9 @@ usually needs a test at a boundary, and one that went unnoticed needs a test who
 the value. Some survivors do just what the original does, and no test can catch those.
 
 "Steps run" counts every step of each machine from where it split off, including those that it
-skipped. So the real saving is usually larger than the report says. It can be smaller if a program
-has thousands of registers or nested calls, since a machine may then replay some of the original's
-steps to get to where it splits off, and those aren't counted.
+skipped. So it's never less than the steps that were really taken, apart from those of `--verify`.
+No step is replayed: a machine starts from a copy of the state in which it split off. Making that
+copy isn't a step, though it takes longer the more registers or nested calls are in use.
 
 | Option | |
 |-|-|
@@ -89,23 +89,28 @@ Proved:
   whatever order the jobs finish (src/proofs/schedules.stet).
 - There are verdicts only if the unchanged program passes every test. If it's said to fail one, it
   really ends in that way on that test, and passes every earlier one.
+- **Each job counts every step that its machine takes,** whether it runs the original or forks,
+  unless the original fails a test. A machine has an odometer for that, and can't be copied. Adding
+  up the jobs' counts is checked on every run.
 
-That rests on these, which are proved too:
+The verdicts rest on these, which are proved too:
 - A write changes its own word of memory and no other, in a slow step or in the fast loop, and a
   read finds that word.
-- A fork starts in just the state that its parent had, whatever ran on its core before. Saving that
-  state leaves the parent as it was, and a fork leaves no patch in the ops for the next machine.
+- A fork starts in just the state that its parent had, whatever ran on its core before, and takes
+  no step to get there. Saving that state leaves the parent as it was, and a fork leaves no patch in
+  the ops for the next machine.
 - Two mutants of an instruction have the same preview just when their steps have the same result.
   So a split takes just the riders that differ, and none is lost or doubled.
 - A slow step is the model's step, and the fast loop takes only the steps that the model would. It
-  never passes a branch at which one of its riders would go elsewhere.
+  never passes a branch at which one of its riders would go elsewhere, or takes a fork past the step
+  limit.
 - Skipping ahead, carrying a running total and settling a dead store end as running every step
   would, and after as many steps.
 - Each invented mutant makes one small fault, so it moves at most one operand, and only a constant.
   None is the same as the original, and every instruction but `nop` has at least one.
 
 Where the proofs stop:
-- They begin with the parsed program and tests, and end with the list of verdicts.
+- They begin with the parsed program and tests, and end with the verdicts and each job's count.
 - They can't follow `parallel.work_through`, which spreads the jobs over the cores. So the claim
   about a whole run is on a loop that makes the same calls in any order. That `analyze` makes just
   those calls is only tested.
@@ -113,19 +118,23 @@ Where the proofs stop:
 
 Checked on every run, where a failure would be a panic: each group of mutants is judged on every
 test, once and in order, or up to the one that fails; a recording leaves out only the mutants that
-earlier tests caught; a fork's memory never goes back to an earlier checkpoint as it skips; and the
-program names only its own registers. The proofs rely on these checks.
+earlier tests caught; a fork that starts between checkpoints has a journal that covers its start; a
+fork's memory never goes back to an earlier checkpoint as it skips; and the program names only its
+own registers. The proofs rely on these checks. Each run also checks that "Steps run" is at least
+the sum of the odometers.
 
 Only tested:
-- Every count in the report, and that no counted step or fork is needless. Small random programs are
-  compared with a separate, plain machine, which runs every mutant by itself and also shares runs
-  with no shortcuts. Every count has to match exactly, in whatever order the jobs finish.
+- The exact counts in the report, and that no counted step or fork is needless. Random programs,
+  some with many registers or deep calls, are compared with a separate, plain machine, which runs
+  every mutant by itself and also shares runs with no shortcuts. Every count has to match exactly,
+  in whatever order the jobs finish. test/large.py compares whole reports on one core and on more.
 - That the model does what the table of instructions says. Those same tests, and examples of each
   instruction, run the code that's proved to match it.
 - Which mutants are invented, the report, and reading the files. Of that, only the trick that reads
   up to seven digits at once is proved: any number that it gives is the one that they spell.
 - That memory depends on the largest test, and not on the order of small and large ones, and that a
-  step costs about the same with thousands of pages, registers or calls (test/growth.py).
+  test's recording grows with its steps, and not as mutants times registers or calls.
+- That a step costs about the same with thousands of pages, registers or calls (test/growth.py).
 - `--verify`, whose machine shares no code with the one that it checks. It has the same parsed files
   and list of mutants, and doesn't check the steps run, the previews or the forks.
   test/random_programs.py runs it on programs with up to 90 tests of thousands of steps each.
