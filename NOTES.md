@@ -15,6 +15,13 @@ None.
 6. No mutant gets a verdict from a test that my unchanged program fails.
 7. The same files and options always give the same report, with any number of cores.
 8. Memory doesn't grow as registers times mutants.
+9. If I append the output of `--suggest` to my cases file and use the same step limit, the file is
+   accepted, the unchanged program passes, and each listed mutant is reported as caught by the test
+   that it's listed under. No other survivor is caught.
+10. Removing any one suggested test lets some mutant survive again.
+11. The same files and options always give the same suggestions, with any number of cores.
+12. Memory doesn't grow with the number of variations tried, and a small N stays quick however many
+    there are.
 
 ## Other rules
 - The bytecode is the program's own, read as a text listing.
@@ -44,3 +51,10 @@ None.
 - Files have no size limit.
 - The report shows each control character in a name as U+FFFD, so two names may look the same.
 - If the unchanged program fails several tests, only the first is named.
+- The listing's constants, for `--suggest`, are the numbers written as operands, even in lines that
+  no test reaches. Inputs that a test leaves unread are varied too.
+- The N of `--suggest` has to fit in 64 bits, like that of `--steps`.
+- A suggested test passes over a name only if my file has exactly that name. Its number has no commas,
+  and nor do values, lines or the position of an input.
+- Rules 4 and 5 are about my tests and their report. A variation isn't one of my tests, and runs once
+  to find its outputs and again to judge the survivors. One that's kept runs a few more times.
