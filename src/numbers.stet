@@ -26,6 +26,13 @@ pub inline fn Numbers.get(self, at: Int) -> Int? {
   }
 }
 
+pub fn Numbers.list(self) -> List<Int> {
+  match self {
+    :narrow(words) => words.map(word => Int(word))
+    :wide(words) => words
+  }
+}
+
 // Replaces `words` with the numbers in the text, or returns false if it has anything but numbers
 // and spaces.
 pub fn read_into(edit words: List<Int>, text: [u8]) -> Bool {
