@@ -4,8 +4,9 @@ stet 55 sha384:26ddffcae810c9e652173bd82c143449b901fbec22662ef3d37be99e9c436ea6b
 limits src/main.stet
   may read args
 
-  // "Steps run" is checked against the workers' machines, so nothing else may run the program.
+  // "Steps run" is checked against the workers' machines, so nothing else may run the program
+  // for a report. A scribe only runs it for --suggest, which prints no count of steps.
   only src/recording may use src/machine.Machine.new
-  only src/agenda may use src/recording.Rig.new
+  only src/agenda, src/scribe may use src/recording.Rig.new
   only src/audit may use src/solo.stet
   only src/main may use src/audit.check
