@@ -8,5 +8,6 @@ limits src/main.stet
   // for a report. A scribe only runs it for --suggest, which prints no count of steps.
   only src/recording may use src/machine.Machine.new
   only src/agenda, src/scribe may use src/recording.Rig.new
+  only src/sieve may use src/scribe.Scribe.new
   only src/audit may use src/solo.stet
   only src/main may use src/audit.check
