@@ -9,5 +9,6 @@ limits src/main.stet
   only src/recording may use src/machine.Machine.new
   only src/agenda, src/scribe may use src/recording.Rig.new
   only src/sieve may use src/scribe.Scribe.new
+  only src/suggestions may use src/sieve.Sieve.new, src/sieve.Subject.scribe
   only src/audit may use src/solo.stet
   only src/main may use src/audit.check

@@ -88,3 +88,17 @@ pub fn first_catches(kept: [Kept]) -> List<Kept> {
     caught: kept[at].caught.filter(id => not kept[..at].any(earlier => earlier.caught.has(id))),
   })
 }
+
+pub fn without_needless(take kept: List<Kept>) -> List<Kept> {
+  var at = 0
+  while at < kept.size {
+    others = kept[..at] + kept[at + 1..]
+    if kept[at].caught.all(id => others.any(other => other.caught.has(id))) {
+      _ = kept.remove(at)
+    } else {
+      at += 1
+    }
+  }
+
+  kept
+}
