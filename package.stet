@@ -10,5 +10,6 @@ limits src/main.stet
   only src/agenda, src/scribe may use src/recording.Rig.new
   only src/sieve may use src/scribe.Scribe.new
   only src/suggestions may use src/sieve.Sieve.new, src/sieve.Subject.scribe
+  only src/main may use src/suggestions.find
   only src/audit may use src/solo.stet
   only src/main may use src/audit.check

@@ -5,23 +5,30 @@ import cli
 import io
 import system
 import ./analysis
+import ./appendix
 import ./audit
 import ./cases
 import ./listing
 import ./machine { StepLimit }
 import ./report { Report }
+import ./suggestions
 import ./syntax { SyntaxError }
+
+type VariationLimit = Int where it >= 1
 
 // Invents small faults in a bytecode program, and reports which of them its tests catch.
 data Options {
   program: cli.File,           // the bytecode listing
   cases: cli.File,             // the test cases, each a line such as "name: 1 2 -> 3"
   steps: StepLimit = 100_000,  // the most steps that a program may take in one test
+  suggest: VariationLimit?,    // print new tests in place of the report, after trying N variations
   survivors: Bool,             // don't list the mutants that were caught
   verify: Bool,                // check the result by also running each mutant alone, which is slow
 }
 
-Options is cli.Cli { program as "PROGRAM", cases as "CASES", steps as "--steps N" }
+Options is cli.Cli {
+  program as "PROGRAM", cases as "CASES", steps as "--steps N", suggest as "--suggest N"
+}
 
 table Problem    | exit_code: u8 {
   original_fails | 1
@@ -65,10 +72,19 @@ fn run(options: Options) {
     }
   }
 
-  io.with_stdout(print => {
-    findings.write(options.survivors, print)
-    if options.verify { print("\nVerified by running each mutant alone.\n") }
-  }) catch e {
+  if options.suggest is some(most_tried) {
+    found = suggestions.find(program, tests, options.steps, results, most_tried)
+    output(print => appendix.write(found, print))
+  } else {
+    output(print => {
+      findings.write(options.survivors, print)
+      if options.verify { print("\nVerified by running each mutant alone.\n") }
+    })
+  }
+}
+
+fn output(write: fn(fn([u8]) fails io.Error) fails io.Error) {
+  io.with_stdout(write) catch e {
     fail Failure { problem: :lost_output, message: "the report is incomplete: {e.text()}" }
   }
 }

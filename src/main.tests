@@ -259,3 +259,252 @@ test "a fork's steps count from where it splits off" with scenarios {
       == CommandResult { stdout: twenty_registers_report }
   })
 }
+
+fn suggest(code: [u8], cases: [u8], options: Str) -> CommandResult {
+  write_file("p.asm", code)
+  write_file("t.cases", cases)
+  run_command("p.asm t.cases --suggest {options}")
+}
+
+const fee_suggestions = """
+  # Suggested tests. Their outputs are what the program prints now, so check each one.
+
+  # From small, with input 2 changed from 0 to -1. It catches:
+  #   line 13: ble is_foreign, 0, done
+  suggested 1: 5000 -1 -> 300
+
+  # From typical, with input 1 changed from 12000 to 11999. It catches:
+  #   line 9: div fee, amount, 199
+  suggested 2: 11999 0 -> 59
+
+  # From typical, with input 1 changed from 12000 to 10000. It catches:
+  #   line 8: ble amount, 10000, surcharge
+  #   line 8: blt amount, 10001, surcharge
+  suggested 3: 10000 0 -> 50
+
+  # From typical, with input 1 changed from 12000 to 9999. It catches:
+  #   line 8: blt amount, 9999, surcharge
+  suggested 4: 9999 0 -> 0
+
+  # From small, with input 1 changed from 5000 to 1. It catches:
+  #   line 4: ble amount, 1, refuse
+  suggested 5: 1 0 -> 0
+
+  # From small, with input 1 changed from 5000 to 0. It catches:
+  #   line 4: blt amount, 0, refuse
+  #   line 4: ble amount, -1, refuse
+  #   line 4: nop
+  #   line 18: output -2
+  #   line 18: output 0
+  #   line 18: nop
+  #   line 19: nop
+  suggested 6: 0 0 -> -1
+
+  # From small, with input 1 changed from 5000 to -1. It catches:
+  #   line 4: beq amount, 0, refuse
+  suggested 7: -1 0 -> -1
+
+  # Variations tried: 133 of 133
+  # Variations skipped: 0
+  # Survivors caught: 14 of 15
+
+  """
+
+test "--suggest prints tests for the fee sample, with or without --survivors" with scenarios {
+  with_tool(() => {
+    expect suggest(fee_listing, fee_cases, each("1000", "133", "1000 --survivors"))
+      == CommandResult { stdout: fee_suggestions }
+  })
+}
+
+const division_suggestions = """
+  # Suggested tests. Their outputs are what the program prints now, so check each one.
+
+  # From one, with input 2 changed from 1 to 2. It catches:
+  #   line 3: mul each, total, parts
+  #   line 3: max each, total, parts
+  #   line 4: beq each, 5, small
+  #   line 4: blt each, 4, small
+  #   line 4: nop
+  suggested 1: 9 2 ->
+
+  # From one, with input 1 changed from 9 to 5. It catches:
+  #   line 4: ble each, 5, small
+  #   line 4: blt each, 6, small
+  suggested 2: 5 1 -> 5
+
+  # Variations tried: 7 of 10
+  # Variations skipped: 1
+  # Survivors caught: 7 of 7
+
+  """
+
+test "a variation that crashes is skipped, and a test may end at its arrow" with scenarios {
+  with_tool(() => {
+    code = "input total\ninput parts\ndiv each, total, parts\nblt each, 5, small\noutput each\nsmall: halt\n"
+    expect suggest(code, "one: 9 1 -> 9\n", "100") == CommandResult { stdout: division_suggestions }
+  })
+}
+
+const loop_suggestions = """
+  # Suggested tests. Their outputs are what the program prints now, so check each one.
+
+  # From none, with input 1 changed from 0 to -1. It catches:
+  #   line 2: beq n, 0, done
+  #   line 2: bge n, 0, done
+  suggested 1: -1 -> 0
+
+  # From none, with input 1 changed from 0 to 2. It catches:
+  #   line 1: nop
+  #   line 2: ble n, 1, done
+  #   line 2: jump done
+  #   line 3: sub sum, sum, 10
+  #   line 3: mul sum, sum, 10
+  #   line 3: div sum, sum, 10
+  #   line 3: rem sum, sum, 10
+  #   line 3: min sum, sum, 10
+  #   line 3: max sum, sum, 10
+  #   line 3: add sum, sum, 9
+  #   line 3: add sum, sum, 11
+  #   line 3: nop
+  #   line 4: add n, n, 1
+  #   line 4: mul n, n, 1
+  #   line 4: div n, n, 1
+  #   line 4: rem n, n, 1
+  #   line 4: min n, n, 1
+  #   line 4: max n, n, 1
+  #   line 4: sub n, n, 0
+  #   line 4: sub n, n, 2
+  #   line 4: sub n, 1, n
+  #   line 4: nop
+  #   line 5: nop
+  suggested 2: 2 -> 20
+
+  # Variations tried: 3 of 6
+  # Variations skipped: 0
+  # Survivors caught: 25 of 25
+
+  """
+
+test "a suggestion is dropped if a later one catches all that it does" with scenarios {
+  with_tool(() => {
+    code = "input n\nagain: ble n, 0, done\nadd sum, sum, 10\nsub n, n, 1\njump again\ndone: output sum\nhalt\n"
+    expect suggest(code, "none: 0 -> 0\n", "100 --steps 12")
+      == CommandResult { stdout: loop_suggestions }
+  })
+}
+
+const short_loop_suggestions = """
+  # Suggested tests. Their outputs are what the program prints now, so check each one.
+
+  # From none, with input 1 changed from 0 to -1. It catches:
+  #   line 2: beq n, 0, done
+  #   line 2: bge n, 0, done
+  suggested 1: -1 -> 0
+
+  # From none, with input 1 changed from 0 to 1. It catches:
+  #   line 1: nop
+  #   line 2: ble n, 1, done
+  #   line 2: jump done
+  #   line 3: sub sum, sum, 10
+  #   line 3: mul sum, sum, 10
+  #   line 3: div sum, sum, 10
+  #   line 3: rem sum, sum, 10
+  #   line 3: min sum, sum, 10
+  #   line 3: add sum, sum, 9
+  #   line 3: add sum, sum, 11
+  #   line 3: nop
+  #   line 4: add n, n, 1
+  #   line 4: mul n, n, 1
+  #   line 4: div n, n, 1
+  #   line 4: min n, n, 1
+  #   line 4: max n, n, 1
+  #   line 4: sub n, n, 0
+  #   line 4: nop
+  suggested 2: 1 -> 10
+
+  # Variations tried: 6 of 6
+  # Variations skipped: 4
+  # Survivors caught: 20 of 25
+
+  """
+
+test "a variation that runs out of steps is skipped" with scenarios {
+  with_tool(() => {
+    code = "input n\nagain: ble n, 0, done\nadd sum, sum, 10\nsub n, n, 1\njump again\ndone: output sum\nhalt\n"
+    expect suggest(code, "none: 0 -> 0\n", "100 --steps 8")
+      == CommandResult { stdout: short_loop_suggestions }
+  })
+}
+
+const highest_suggestions = """
+  # Suggested tests. Their outputs are what the program prints now, so check each one.
+
+  # From most, with input 1 changed from 9223372036854775807 to 9223372036854775806. It catches:
+  #   line 2: bge a, 9223372036854775806, top
+  #   line 2: bgt a, 9223372036854775805, top
+  #   line 2: jump top
+  #   line 3: output -1
+  #   line 3: output 1
+  #   line 3: nop
+  #   line 4: nop
+  suggested 1: 9223372036854775806 -> 0
+
+  # From most, with input 1 changed from 9223372036854775807 to 9223372036854775805. It catches:
+  #   line 2: bne a, 9223372036854775806, top
+  suggested 2: 9223372036854775805 -> 0
+
+  # Variations tried: 2 of 6
+  # Variations skipped: 0
+  # Survivors caught: 8 of 8
+
+  """
+
+test "no variation goes past the highest word" with scenarios {
+  with_tool(() => {
+    code = "input a\nbgt a, 9223372036854775806, top\noutput 0\nhalt\ntop: output 1\nhalt\n"
+    expect suggest(code, "most: 9223372036854775807 -> 1\n", "100")
+      == CommandResult { stdout: highest_suggestions }
+  })
+}
+
+const no_suggestions = """
+  # Suggested tests. Their outputs are what the program prints now, so check each one.
+
+  # Variations tried: 0 of 2
+  # Variations skipped: 0
+  # Survivors caught: 0 of 0
+
+  """
+
+test "nothing is tried if there are no survivors" with scenarios {
+  with_tool(() => {
+    code = "input a\noutput a\nhalt\n"
+    expect suggest(code, "same: 4 -> 4\n", "10") == CommandResult { stdout: no_suggestions }
+  })
+}
+
+test "--suggest refuses a bad number, bad files and a program that fails its tests" with scenarios {
+  with_tool(() => {
+    result = suggest(fee_listing, fee_cases, each("0", "-1", "1.5", "many", ""))
+    expect result.exit_code == 2 and result.stdout == "" and result.stderr.contains("--suggest")
+    expect suggest(fee_listing, "", "10") == refusal(2, "t.cases: there are no tests")
+    expect suggest("input a\noutput a\nhalt\n", "wrong: 4 -> 5\n", "10")
+      == refusal(1, "the unchanged program fails the test 'wrong': printed 4, not 5")
+  })
+}
+
+test "suggestions can be appended again and again, however the file ends" with scenarios {
+  with_tool(() => {
+    var file = "tier:\u{1b}[1m\tone: 5000 0 -> 0" + each("", "\r", " # no newline")
+    for most_tried in ["2", "9", "1000"] {
+      result = suggest(fee_listing, file, most_tried)
+      expect result.stdout.contains("\nsuggested ") and not result.stdout.contains("\u{1b}")
+      file += result.stdout
+    }
+
+    expect file.contains("# From tier:\u{fffd}[1m\u{fffd}one, with input 2 changed from 0 to -1.")
+    write_file("t.cases", file)
+    expect run_command("p.asm t.cases --verify").exit_code == 0
+  })
+}

@@ -155,6 +155,11 @@ pub fn Mutants.list(self, code: [Instruction]) -> List<Mutant> {
   mutants
 }
 
+pub fn Mutants.get(self, code: [Instruction], id: MutantId) -> Mutant {
+  address = Address(@starts.partition_point(start => start <= id) - 1)
+  Mutant { address, instruction: @changes[id].apply(code[address]) }
+}
+
 // Only these mutants, whose ids have to rise. Each one's new id is its position in the list.
 pub fn Mutants.only(self, ids: [MutantId]) -> Mutants {
   var changes = List<Change>(), starts = List<MutantId>()

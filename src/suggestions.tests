@@ -1,7 +1,6 @@
 import random
 import ./listing
 import ./plain_suggestions { Example, Kept }
-import ./verdicts { Verdict }
 
 fn expect_plain_suggestions(example: Example, most_tried: Int) {
   Example { program, cases, step_limit } = example

@@ -44,6 +44,8 @@ fn Name.new(name: Str) -> Name {
   Name { width: unicode.display_width(text), text }
 }
 
+pub fn shown_name(name: Str) -> Text { Name.new(name).text }
+
 // The number of a table's rows, and the widths of its columns, which start as the headings'.
 data Layout { rows: Int = 0, line: Int = 4, original: Int = 8, mutant: Int = 6, test: Int = 4 }
 
