@@ -12,4 +12,4 @@ limits src/main.stet
   only src/suggestions may use src/sieve.Sieve.new, src/sieve.Subject.scribe
   only src/main may use src/suggestions.find
   only src/audit may use src/solo.stet
-  only src/main may use src/audit.check
+  only src/main may use src/audit.check, src/audit.check_suggestions

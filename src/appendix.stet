@@ -46,7 +46,7 @@ fn comment(subject: Subject, suggestion: Suggestion) -> Text {
   text
 }
 
-fn origin(cases: [Case], variation: Variation) -> Text {
+pub fn origin(cases: [Case], variation: Variation) -> Text {
   case = cases[variation.case]
   "{tables.shown_name(case.name)}, with input {variation.input + 1} changed "
     + "from {case.inputs.list()[variation.input]} to {variation.value}"

@@ -6,6 +6,8 @@ import ./cases { Case }
 import ./machine { Ending, StepLimit }
 import ./mutation { Mutant, MutantId }
 import ./solo { Solo }
+import ./suggestions { Suggestions }
+import ./variations { Variation }
 import ./verdicts { Verdict }
 
 pub type Mismatch = original_fails(case: Size) | verdict(MutantId) | steps_alone(Int)
@@ -32,6 +34,55 @@ pub fn check(program: Program, cases: [Case], step_limit: StepLimit, analysis: A
 
   if steps != analysis.steps_alone { fail Mismatch.steps_alone(steps) }
 }
+
+pub table Flaw   | message: Str {
+  original_fails | "fails when the unchanged program runs alone"
+  wrong_list     | "catches other survivors than it lists, when each runs alone"
+  needless       | "is needless when each survivor runs alone"
+}
+
+pub data BadSuggestion { variation: Variation, flaw: Flaw }
+
+// It checks that the original passes each suggested test, that the test lists just the survivors
+// that it's the first to catch, and that it's the only one to catch some survivor.
+pub fn check_suggestions(analysis: Analysis, found: Suggestions) {
+  (program, step_limit) = (found.subject.program, found.subject.step_limit)
+  var survivors = List<Survivor>()
+  for id, mutant in analysis.mutants.list(program.code) {
+    if analysis.verdicts.get(id) is not :caught(_, _) { survivors.push(Survivor { id, mutant }) }
+  }
+
+  found.each_test((suggestion, test) => {
+    variation = suggestion.variation
+    var machine = Solo.new(program.register_names.size)
+    if machine.run_to(none, program.code, test, step_limit) != :passed {
+      fail BadSuggestion { variation, flaw: :original_fails }
+    }
+
+    tests: List<Case> = [test]
+    are_caught = parallel.map(survivors, survivor => {
+      survivor.catchers.size < 2
+        and judge(program, survivor.mutant, tests, step_limit).verdict is :caught(_, _)
+    })
+
+    var caught = List<MutantId>()
+    for at, edit survivor in survivors {
+      if not are_caught[at] { continue }
+      if survivor.catchers.is_empty() { caught.push(survivor.id) }
+      survivor.catchers.push(variation)
+    }
+
+    if caught != suggestion.caught { fail BadSuggestion { variation, flaw: :wrong_list } }
+  })
+
+  needed = Set.of(survivors.filter(each => each.catchers.size == 1).map(each => each.catchers[0]))
+  if found.tests.first_where(test => not needed.has(test.variation)) is some(test) {
+    fail BadSuggestion { variation: test.variation, flaw: :needless }
+  }
+}
+
+// `catchers` has the first two suggestions that catch it.
+data Survivor { id: MutantId, mutant: Mutant, catchers: List<Variation> = [] }
 
 fn judge(program: Program, mutant: Mutant, cases: [Case], step_limit: StepLimit) -> Judged {
   var judged = Judged {}

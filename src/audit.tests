@@ -1,4 +1,5 @@
 import ./listing
+import ./suggestions { Suggestion }
 
 const echo = listing.parse("input a\noutput a\nhalt\nret")
 const echo_cases = cases.parse("zero: 0 -> 0\nfive: 5 -> 5")
@@ -53,4 +54,34 @@ test "a wrong count of steps is found" {
   var results = analysis.analyze(echo, echo_cases, 9)
   results.steps_alone += 1
   expect check(echo, echo_cases, 9, results) fails :steps_alone(24)
+}
+
+const sharing = listing.parse("input a\ninput b\ndiv c, a, b\nblt c, 5, end\noutput c\nend: halt")
+const sharing_cases = cases.parse("one: 9 1 -> 9")
+
+test "true suggestions pass, and a list with a survivor too many or too few is found" {
+  results = analysis.analyze(sharing, sharing_cases, 9)
+  var found = suggestions.find(sharing, sharing_cases, 9, results, 100)
+  expect check_suggestions(results, found) succeeds
+
+  (first, second) = (copy found.tests[0].caught, copy found.tests[1].caught)
+  (at, caught) = each((0, copy first[1..]), (0, first + second), (1, first + second))
+  found.tests[at].caught = caught
+  expect check_suggestions(results, found) fails BadSuggestion { variation, flaw: :wrong_list }
+    and variation == found.tests[at].variation
+}
+
+test "a needless suggestion is found, though it's the first to catch what it lists" {
+  program = listing.parse(
+    "input n\nagain: ble n, 0, done\nadd sum, sum, 10\nsub n, n, 1\n"
+      + "jump again\ndone: output sum\nhalt"
+  )
+  tests = cases.parse("none: 0 -> 0")
+  results = analysis.analyze(program, tests, 12)
+  once = suggestions.find(program, tests, 12, results, 2).tests[1]
+  var found = suggestions.find(program, tests, 12, results, 3)
+  found.tests[1].caught.retain(id => not once.caught.has(id))
+  found.tests.insert(1, once)
+  expect check_suggestions(results, found) fails BadSuggestion { variation, flaw: :needless }
+    and variation == once.variation
 }

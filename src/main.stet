@@ -74,7 +74,17 @@ fn run(options: Options) {
 
   if options.suggest is some(most_tried) {
     found = suggestions.find(program, tests, options.steps, results, most_tried)
-    output(print => appendix.write(found, print))
+    if options.verify {
+      audit.check_suggestions(results, found) catch e {
+        origin = appendix.origin(tests, e.variation)
+        fail Failure { problem: :not_verified, message: "the test from {origin}, {e.flaw.message}" }
+      }
+    }
+
+    output(print => {
+      appendix.write(found, print)
+      if options.verify { print("# Verified by running each mutant alone.\n") }
+    })
   } else {
     output(print => {
       findings.write(options.survivors, print)

@@ -508,3 +508,39 @@ test "suggestions can be appended again and again, however the file ends" with s
     expect run_command("p.asm t.cases --verify").exit_code == 0
   })
 }
+
+const verified_suggestions = """
+  # Suggested tests. Their outputs are what the program prints now, so check each one.
+
+  # From suggested 2, with input 2 changed from 0 to -1. It catches:
+  #   line 13: ble is_foreign, 0, done
+  suggested 1: 5000 -1 -> 300
+
+  # From typical, with input 1 changed from 12000 to 11999. It catches:
+  #   line 9: div fee, amount, 199
+  suggested 3: 11999 0 -> 59
+
+  # From typical, with input 1 changed from 12000 to 10000. It catches:
+  #   line 8: ble amount, 10000, surcharge
+  #   line 8: blt amount, 10001, surcharge
+  suggested 4: 10000 0 -> 50
+
+  # From typical, with input 1 changed from 12000 to 9999. It catches:
+  #   line 8: blt amount, 9999, surcharge
+  suggested 5: 9999 0 -> 0
+
+  # Variations tried: 40 of 133
+  # Variations skipped: 0
+  # Survivors caught: 5 of 15
+  # Verified by running each mutant alone.
+
+  """
+
+test "suggestions stop after N variations, pass over my names, and are verified" with scenarios {
+  with_tool(() => {
+    file = "suggested 2: 5000 0 -> 0\ntypical: 12000 0 -> 60\ncapped:  900000 0 -> 2500\n"
+      + "foreign: 12000 1 -> 360"
+    expect suggest(fee_listing, file, "40 --verify --survivors")
+      == CommandResult { stdout: verified_suggestions }
+  })
+}

@@ -1,4 +1,5 @@
 import random
+import ./audit
 import ./listing
 import ./plain_suggestions { Example, Kept }
 
@@ -8,6 +9,7 @@ fn expect_plain_suggestions(example: Example, most_tried: Int) {
   found = find(program, cases, step_limit, results, most_tried)
   expected = example.search(most_tried)
   expect found.tally == Tally { tried: expected.tried, skipped: expected.skipped }
+  expect audit.check_suggestions(results, found) succeeds
   expect found.survivor_count == example.survivors().size
   expect found.tests.map(test => Kept { variation: test.variation, caught: test.caught })
     == plain_suggestions.first_catches(plain_suggestions.without_needless(expected.kept))
