@@ -112,8 +112,8 @@ The verdicts rest on these, which are proved too:
 Where the proofs stop:
 - They begin with the parsed program and tests, and end with the verdicts and each job's count.
 - They can't follow `parallel.work_through`, which spreads the jobs over the cores. So the claim
-  about a whole run is on a loop that makes the same calls in any order. That `analyze_mutants` makes
-  just those calls is only tested.
+  about a whole run is on a loop that makes the same calls in any order. That `analyze` makes just
+  those calls is only tested.
 - They cover the runs that finish. That the command doesn't panic or hang is only tested.
 
 Checked on every run, where a failure would be a panic: each group of mutants is judged on every

@@ -25,19 +25,9 @@ pub data Analysis {
   steps_taken: Int,
 } where steps_taken <= work.steps
 
-pub fn analyze(program: Program, cases: [Case], step_limit: StepLimit) -> Analysis {
-  analyze_mutants(program, mutation.invent(program.code), cases, step_limit)
-}
-
 // `analyze_in_order` has the claims about its result. Keep the two in step.
-pub fn analyze_mutants(
-  program: Program,
-  mutants: Mutants,
-  cases: [Case],
-  step_limit: StepLimit,
-) -> Analysis {
-  proved require mutants.suit(program.code)
-
+pub fn analyze(program: Program, cases: [Case], step_limit: StepLimit) -> Analysis {
+  mutants = mutation.invent(program.code)
   setup = Setup.new(program, mutants, step_limit)
   finished = parallel.work_through(
     Agenda.new(setup, cases.size, Pace {}),

@@ -91,18 +91,6 @@ test "every verdict is that of running the mutant alone" (seed: u64) {
   }
 }
 
-test "a mutant's verdict doesn't depend on which others are judged" (seed: u64) {
-  Example { program, cases, step_limit } = long_example(seed)
-  whole = analyze(program, cases, step_limit)
-  var rng = random.new(seed)
-  rarity = rng.between(1, 20)
-  ids = List.filled_by(whole.mutants.count(), id => Size(id)).filter(_ => rng.below(rarity) == 0)
-  some_only = analyze_mutants(program, mutation.invent(program.code).only(ids), cases, step_limit)
-  all = whole.mutants.list(program.code)
-  expect some_only.mutants.list(program.code) == ids.map(id => all[id])
-  expect some_only.verdicts.list() == ids.map(id => whole.verdicts.get(id))
-}
-
 test "no step runs twice, no fork is needless, and the saving is real" (seed: u64) {
   Example { program, cases, step_limit } = passing_example(seed)
   Analysis { work, steps_alone, .. } = analyze(program, cases, step_limit)
@@ -166,7 +154,7 @@ fn analyze_shuffled(program: Program, cases: [Case], step_limit: StepLimit, seed
   pace = Pace { bytes: rng.below(3) * 2000, waiting: rng.between(1, 6) }
   choices: List<u8?> =
     List.filled_by(1000, _ => if rng.below(3) > 0 { none } else { u8(rng.below(256)) })
-  analyze_in_order(program, mutation.invent(program.code), cases, step_limit, pace, choices)
+  analyze_in_order(program, cases, step_limit, pace, choices)
 }
 
 test "jobs that are under way together may finish in any order" (seed: u64) {

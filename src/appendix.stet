@@ -1,8 +1,8 @@
 // Writes the suggestions as text that can be appended to the cases file.
 import ./cases { Case }
 import ./mutation { Mutant }
-import ./sieve { Subject }
-import ./suggestions { Suggestion, Suggestions }
+import ./sieve { Catch, Subject }
+import ./suggestions { Suggestions }
 import ./tables
 import ./variations { Variation }
 
@@ -19,7 +19,7 @@ pub fn write<E>(found: Suggestions, print: fn([u8]) fails E) {
     print("{name_for(number)}:{spaced(test.inputs.list())} ->{spaced(test.outputs)}\n\n")
   })
 
-  caught = found.tests.sum(test => test.caught.size)
+  caught = found.tests.sum(test => test.mutants.size)
   print("# Variations tried: {share(found.tally.tried, found.variation_count)}\n")
   print("# Variations skipped: {found.tally.skipped.with_commas()}\n")
   print("# Survivors caught: {share(caught, found.survivor_count)}\n")
@@ -35,10 +35,10 @@ fn spaced(words: [Int]) -> Text {
   text
 }
 
-fn comment(subject: Subject, suggestion: Suggestion) -> Text {
+fn comment(subject: Subject, suggestion: Catch) -> Text {
   program = subject.program
   var text = "# From {origin(subject.cases, suggestion.variation)}. It catches:\n"
-  for id in suggestion.caught {
+  for id in suggestion.mutants {
     Mutant { address, instruction } = subject.mutants.get(program.code, id)
     text.add("#   line {program.sources[address].line}: {program.show(address, instruction)}\n")
   }

@@ -72,7 +72,7 @@ pub fn check_suggestions(analysis: Analysis, found: Suggestions) {
       survivor.catchers.push(variation)
     }
 
-    if caught != suggestion.caught { fail BadSuggestion { variation, flaw: :wrong_list } }
+    if caught != suggestion.mutants { fail BadSuggestion { variation, flaw: :wrong_list } }
   })
 
   needed = Set.of(survivors.filter(each => each.catchers.size == 1).map(each => each.catchers[0]))

@@ -1,5 +1,4 @@
 import ./listing
-import ./suggestions { Suggestion }
 
 const echo = listing.parse("input a\noutput a\nhalt\nret")
 const echo_cases = cases.parse("zero: 0 -> 0\nfive: 5 -> 5")
@@ -64,9 +63,9 @@ test "true suggestions pass, and a list with a survivor too many or too few is f
   var found = suggestions.find(sharing, sharing_cases, 9, results, 100)
   expect check_suggestions(results, found) succeeds
 
-  (first, second) = (copy found.tests[0].caught, copy found.tests[1].caught)
+  (first, second) = (copy found.tests[0].mutants, copy found.tests[1].mutants)
   (at, caught) = each((0, copy first[1..]), (0, first + second), (1, first + second))
-  found.tests[at].caught = caught
+  found.tests[at].mutants = caught
   expect check_suggestions(results, found) fails BadSuggestion { variation, flaw: :wrong_list }
     and variation == found.tests[at].variation
 }
@@ -80,7 +79,7 @@ test "a needless suggestion is found, though it's the first to catch what it lis
   results = analysis.analyze(program, tests, 12)
   once = suggestions.find(program, tests, 12, results, 2).tests[1]
   var found = suggestions.find(program, tests, 12, results, 3)
-  found.tests[1].caught.retain(id => not once.caught.has(id))
+  found.tests[1].mutants.retain(id => not once.mutants.has(id))
   found.tests.insert(1, once)
   expect check_suggestions(results, found) fails BadSuggestion { variation, flaw: :needless }
     and variation == once.variation

@@ -160,17 +160,6 @@ pub fn Mutants.get(self, code: [Instruction], id: MutantId) -> Mutant {
   Mutant { address, instruction: @changes[id].apply(code[address]) }
 }
 
-// Only these mutants, whose ids have to rise. Each one's new id is its position in the list.
-pub fn Mutants.only(self, ids: [MutantId]) -> Mutants {
-  var changes = List<Change>(), starts = List<MutantId>()
-  for start in @starts {
-    while ids.get(changes.size) is some(id) and id < start { changes.push(@changes[id]) }
-    starts.push(changes.size)
-  }
-
-  Mutants { changes, starts }
-}
-
 pub fn invent(code: [Instruction]) -> Mutants {
   // Each mutant makes one small fault, so it moves at most one operand, and only a constant.
   claim result.suit(code)

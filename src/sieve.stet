@@ -1,14 +1,15 @@
 // Finds the first of a series of variations that catches each of some mutants.
 //
-// The variations are judged in batches, by the same analysis as any tests. A batch is then dropped,
-// along with the mutants that it caught.
-import ./analysis
+// It takes them one at a time, on one core. Most of the work is in running the original, so more
+// cores would have to try variations ahead, and one of those might be needless and never halt.
 import ./bytecode { Program }
 import ./cases { Case }
+import ./lineup { RiderSet }
 import ./machine { StepLimit }
 import ./mutation { MutantId, Mutants }
 import ./recording { Setup }
 import ./scribe { Scribe }
+import ./tester { Tester }
 import ./variations { Variation }
 
 // `cases` are the tests that are varied, and `mutants` are all of the program's.
@@ -19,93 +20,61 @@ pub data Subject {
   step_limit: StepLimit,
 }
 
-pub fn Subject.scribe(self) -> Scribe { Scribe.new(Setup.new(@program, @mutants, @step_limit)) }
+fn Subject.setup(self) -> Setup { Setup.new(@program, @mutants, @step_limit) }
+
+pub fn Subject.scribe(self) -> Scribe { Scribe.new(@setup()) }
 
 pub data Tally { tried: Int = 0, skipped: Int = 0 }
 
-// A variation, the tally just after its turn, and the mutants that it was the first to catch.
-pub data Catch { variation: Variation, tally: Tally, mutants: List<MutantId> = [] }
-
-// A batch's weight is in steps. Its limit bounds the memory, and also the time that's wasted on
-// variations after the one that catches the last mutant.
-const most_weight = 1_000_000
-const word_weight = 16
-const words_per_case = 32
+// A variation was the first to catch these mutants, which are in rising order.
+pub data Catch { variation: Variation, mutants: List<MutantId> }
 
 pub type Sieve {
   subject: Subject,
   scribe: Scribe,
-  batch_weight: StepLimit,
-  // These two leave out what the batch may catch.
-  pub readonly living: List<MutantId>,  // In rising order.
+  tester: Tester,
+  pub readonly living: Set<MutantId>,
   pub readonly catches: List<Catch> = [],
   pub readonly tally: Tally = Tally {},
-  batch: List<Case> = [],
-  pending: List<Catch> = [],  // One for each of the batch's cases.
-  weight: Int = 0,
 }
 
-pub fn Sieve.new(
-  subject: Subject,
-  take living: List<MutantId>,
-  batch_weight: StepLimit = most_weight,
-) -> Sieve {
-  Sieve { subject, scribe: subject.scribe(), batch_weight, living }
+pub fn Sieve.new(subject: Subject, ids: [MutantId]) -> Sieve {
+  from subject
+
+  living = Set.of(ids)
+  var riders = List.filled(subject.program.code.size, RiderSet(0))
+  for address, edit set in riders {
+    for rider in 0..subject.mutants.at(address).size {
+      if living.has(subject.mutants.first_id(address) + rider) { set |= lineup.only(rider) }
+    }
+  }
+
+  Sieve { subject, scribe: subject.scribe(), tester: Tester.new(subject.setup(), riders), living }
 }
 
 // Gives a variation its turn. Once every mutant is caught, it's ignored and isn't counted.
 pub fn Sieve.add(edit self, variation: Variation) {
   if @living.is_empty() { return }
-
-  // The batch may catch every mutant, and then a long run would be for nothing.
-  step_limit = @subject.step_limit
-  limit = if @batch.is_empty() { step_limit } else { min(step_limit, @batch_weight) }
-  inputs = variation.inputs(@subject.cases)
-  odometer = @scribe.odometer()
-  test: Case? = @scribe.test_for(inputs, limit) catch ending {
-    if ending == :out_of_steps and limit < step_limit {
-      @judge()
-      return @add(variation)
-    }
-
-    none
-  }
-
-  words = words_per_case + inputs.size + (test?.outputs.size else 0)
-  @weight += @scribe.odometer() - odometer + word_weight * words
   @tally.tried += 1
-  if take test is some(case) {
-    @batch.push(case)
-    @pending.push(Catch { variation, tally: @tally })
-  } else {
+  test = @scribe.test_for(variation.inputs(@subject.cases), @subject.step_limit) catch _ {
     @tally.skipped += 1
+    return
   }
 
-  if @weight >= @batch_weight { @judge() }
-}
-
-// Judges the batch, which brings `living` and `catches` up to date.
-pub fn Sieve.judge(edit self) {
-  @weight = 0
-  if @batch.is_empty() { return }
-  Subject { program, mutants, step_limit, .. } = @subject
-  results = analysis.analyze_mutants(program, mutants.only(@living), @batch, step_limit) catch _ {
+  found = @tester.run(@subject.setup(), test) catch _ {
     panic("the unchanged program fails a variation's test")
   }
 
-  for at, id in replace(edit @living, []) {
-    if results.verdicts.get(at) is :caught(case, _) {
-      @pending[case].mutants.push(id)
-    } else {
-      @living.push(id)
+  var mutants = List<MutantId>()
+  for each in found {
+    var rest = each.mutants
+    while lineup.pop_lowest(edit rest) is some(rider) {
+      mutants.push(@subject.mutants.first_id(each.address) + rider)
     }
   }
 
-  for each in replace(edit @pending, []) {
-    if each.mutants.is_empty() { continue }
-    @catches.push(each)
-    if @living.is_empty() { @tally = each.tally }
+  for id in mutants { _ = @living.swap_remove(id) }
+  if not mutants.is_empty() {
+    @catches.push(Catch { variation, mutants: mutants.sorted() })
   }
-
-  @batch.clear()
 }

@@ -3,15 +3,14 @@ import ./listing
 import ./plain_suggestions { Example, Kept }
 import ./plain_variations
 
-test "it finds the first variation that catches each mutant, in batches of any size" (seed: u64) {
+test "it finds the first variation that catches each mutant" (seed: u64) {
   var rng = random.new(seed)
   example = Example.random(edit rng)
   Example { program, cases, step_limit } = example
   mutants = mutation.invent(program.code)
   subject = Subject { program, cases, mutants, step_limit }
-  var sieve = Sieve.new(subject, example.survivors(), batch_weight: 1 << rng.below(15))
+  var sieve = Sieve.new(subject, example.survivors())
   for variation in plain_variations.list(program, cases).first_items(40) { sieve.add(variation) }
-  sieve.judge()
 
   expected = example.search(40)
   expect sieve.tally == Tally { tried: expected.tried, skipped: expected.skipped }
@@ -29,13 +28,12 @@ const echo = listing.parse("input n\noutput n\nagain: blt n, 0, again\nhalt")
 fn tally_of(program: Program, step_limit: StepLimit, values: [Int]) -> Tally {
   tests = cases.parse("a: 0 ->")
   mutants = mutation.invent(program.code)
-  var sieve = Sieve.new(Subject { program, cases: tests, mutants, step_limit }, [0], 10_000)
+  var sieve = Sieve.new(Subject { program, cases: tests, mutants, step_limit }, [0])
   for value in values { sieve.add(Variation { case: 0, input: 0, value }) }
-  sieve.judge()
   sieve.tally
 }
 
-test "a variation that's too long for its batch still gets the whole step limit" {
+test "a variation gets the whole step limit" {
   expect tally_of(countdown, 20_003, [1, 10_000, 1, 10_001, 1]) == Tally { tried: 5, skipped: 1 }
 }
 

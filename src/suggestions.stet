@@ -7,12 +7,10 @@ import ./mutation { MutantId }
 import ./sieve { Catch, Sieve, Subject, Tally }
 import ./variations { Variation, Variations }
 
-// It lists the survivors that it catches and no earlier suggestion does, in rising order.
-pub data Suggestion { variation: Variation, caught: List<MutantId> }
-
+// Each of the tests lists the survivors that it catches and no earlier one does.
 pub data Suggestions {
   subject: Subject,
-  tests: List<Suggestion>,
+  tests: List<Catch>,
   tally: Tally,
   variation_count: Int,
   survivor_count: Int,
@@ -48,42 +46,33 @@ fn search(take sieve: Sieve, variations: Variations, most_tried: Int) -> (List<C
     sieve.tally.tried < most_tried and not sieve.living.is_empty()
   })
 
-  sieve.judge()
   (sieve.catches, sieve.tally)
 }
 
 // Goes from first to last, and drops a variation if others that haven't been dropped catch all that
 // it does. No later one has been dropped by then. So it stays just if it's the last to catch some
-// survivor that the earlier ones which stayed all miss, and nothing has to list all that it
-// catches.
-fn without_needless(subject: Subject, kept: [Catch]) -> List<Suggestion> {
-  caught = kept.flat_map(each => each.mutants).sorted()
-  var backward = Sieve.new(subject, caught), staying = Sieve.new(subject, caught)
-  for each in reverse kept { backward.add(each.variation) }
-  backward.judge()
-
-  for last in reverse backward.catches {
-    // If it's both the first and the last to catch a survivor, there's no need to wait for a batch.
-    first = kept[kept.size - last.tally.tried]
-    if not overlap(last.mutants, first.mutants) {
-      staying.judge()
-      if not overlap(last.mutants, staying.living) { continue }
-    }
-
-    staying.add(last.variation)
+// survivor that the earlier ones which stayed all miss. That needs no list of all that it catches.
+fn without_needless(subject: Subject, kept: [Catch]) -> List<Catch> {
+  caught = kept.flat_map(each => each.mutants)
+  last_catches = last_catches_of(subject, kept, caught)
+  var sieve = Sieve.new(subject, caught)
+  for last in reverse last_catches {
+    if last.mutants.any(id => sieve.living.has(id)) { sieve.add(last.variation) }
   }
 
-  staying.judge()
-  if not staying.living.is_empty() { panic("a survivor has lost the test that caught it") }
-  staying.catches.map(each => Suggestion { variation: each.variation, caught: each.mutants })
+  if not sieve.living.is_empty() { panic("a survivor has lost the test that caught it") }
+  sieve.catches
 }
 
-fn overlap(ids: [MutantId], rising: [MutantId]) -> Bool {
-  ids.any(id => rising.get(rising.partition_point(other => other < id)) == id)
+// Lists each mutant under the last variation that catches it. They come from last to first.
+fn last_catches_of(subject: Subject, kept: [Catch], ids: [MutantId]) -> List<Catch> {
+  var sieve = Sieve.new(subject, ids)
+  for each in reverse kept { sieve.add(each.variation) }
+  sieve.catches
 }
 
 // Visits each suggestion with its test. Tests may be large, so only one is in memory at a time.
-pub fn Suggestions.each_test<E>(self, visit: fn(Suggestion, Case) fails E) {
+pub fn Suggestions.each_test<E>(self, visit: fn(Catch, Case) fails E) {
   var scribe = @subject.scribe()
   for suggestion in @tests {
     inputs = suggestion.variation.inputs(@subject.cases)

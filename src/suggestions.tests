@@ -11,7 +11,7 @@ fn expect_plain_suggestions(example: Example, most_tried: Int) {
   expect found.tally == Tally { tried: expected.tried, skipped: expected.skipped }
   expect audit.check_suggestions(results, found) succeeds
   expect found.survivor_count == example.survivors().size
-  expect found.tests.map(test => Kept { variation: test.variation, caught: test.caught })
+  expect found.tests.map(test => Kept { variation: test.variation, caught: test.mutants })
     == plain_suggestions.first_catches(plain_suggestions.without_needless(expected.kept))
 }
 
@@ -48,7 +48,7 @@ test "the new tests catch just what they list, and each is needed" (seed: u64, h
   results = analysis.analyze(program, cases, step_limit)
   var expected = catchers(program, cases, step_limit), all = copy cases
   find(program, cases, step_limit, results, rng.between(1, 200)).each_test((suggestion, test) => {
-    for id in suggestion.caught { expected[id] = all.size }
+    for id in suggestion.mutants { expected[id] = all.size }
     all.push(test)
   })
 

@@ -1,5 +1,5 @@
 // Runs one test at a time on some of the mutants, and drops those that it catches. It shares each
-// run as an analysis does, but keeps to one core and one machine, and counts nothing.
+// run as an analysis does, but keeps to one machine, and counts nothing.
 import ./bytecode { Address }
 import ./cases { Case }
 import ./forks { Findings, Trial, Work }

@@ -1,7 +1,7 @@
 // The proof that a whole analysis is right. Only tests call this.
 //
-// A proof can't follow parallel.work_through, so this makes the same calls as `analyze_mutants`
-// does, in any order that work_through might choose.
+// A proof can't follow parallel.work_through, so this makes the same calls as `analyze` does, in
+// any order that work_through might choose.
 part of analysis
 
 // Every mutant has the verdict that it gets alone, each survivor is in the right class, and the
@@ -26,16 +26,12 @@ pub spec fn Analysis.is_right(
 // they run out, it takes and finishes one job at a time.
 pub fn analyze_in_order(
   program: Program,
-  mutants: Mutants,
   cases: [Case],
   step_limit: StepLimit,
   pace: Pace,
   choices: [u8?],
 ) -> Analysis {
-  proved require mutants.suit(program.code)
-  claim if succeeds {
-    identical(result.mutants, mutants) and result.is_right(program, cases, step_limit)
-  }
+  claim if succeeds { result.is_right(program, cases, step_limit) }
 
   // There's a failure only if it really ends in that way on that test, and passes all before it.
   claim if fails OriginalFails { case, ending } {
@@ -47,6 +43,7 @@ pub fn analyze_in_order(
       }
   }
 
+  mutants = mutation.invent(program.code)
   setup = Setup.new(program, mutants, step_limit)
   var agenda = Agenda.new(setup, cases.size, pace), jobs = List<Job>(), turn = 0
   loop {
