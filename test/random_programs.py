@@ -114,8 +114,9 @@ def check(seed):
     limit = longest + rng.choice([0, 1, 5, longest])
     loads.save("random", code, cases)
     command = [os.environ["PROGRAM"], "random.asm", "random.cases", f"--steps={limit}", "--verify"]
-    run = subprocess.run(command, capture_output=True, text=True)
-    assert (run.returncode, run.stderr) == (0, ""), f"seed {seed}: {run.stderr}"
+    for options in [[], ["--suggest=300"]] if seed % 4 == 0 else [[]]:
+        run = subprocess.run(command + options, capture_output=True, text=True)
+        assert (run.returncode, run.stderr) == (0, ""), f"seed {seed}: {run.stderr}"
 
 
 if __name__ == "__main__":

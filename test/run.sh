@@ -15,6 +15,11 @@ code=0
 [ "$code" = 3 ]
 grep -q 'the report is incomplete' errors
 
+code=0
+"$PROGRAM" "$samples/fee.asm" "$samples/fee.cases" --suggest 9 > /dev/full 2> errors || code=$?
+[ "$code" = 3 ]
+grep -q 'the report is incomplete' errors
+
 # The report is larger than a pipe holds, and nothing reads it.
 { "$PROGRAM" "$samples/statement.asm" "$samples/statement.cases" || echo $? > code; } 2> errors | true
 [ "$(cat code)" = 141 ]
