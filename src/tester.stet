@@ -1,9 +1,12 @@
 // Runs one test at a time on some of the mutants, and drops those that it catches. It shares each
 // run as an analysis does, but keeps to one machine, and counts nothing.
+part proofs/testing
+
 import ./bytecode { Address }
 import ./cases { Case }
 import ./forks { Findings, Trial, Work }
 import ./lineup { Lineup, RiderSet, has }
+import ./proofs/traces
 import ./recording { Departure, Recorder, Rig, Setup }
 
 // `living` has the mutants at each address that it has yet to catch.
@@ -18,25 +21,65 @@ pub type Tester {
 pub data Caught { address: Address, mutants: RiderSet }
 
 pub fn Tester.new(setup: Setup, take living: List<RiderSet>) -> Tester {
+  require living.size == setup.code.size
+  claim if setup.mutants.suit(setup.code) { result.is_ready(setup) }
+  claim every address: Address, rider: Int {
+    result.has(address, rider) == is_in(old living, address, rider)
+  }
+
   var rig = Rig.new(setup)
   var recorder = Recorder.new(setup, edit rig)
-  for address, mutants in living { recorder.retire(setup, edit rig, Address(address), ~mutants) }
+  for address, mutants in living {
+    invariant if setup.mutants.suit(setup.code) { are_ready(recorder, rig, living, setup) }
+
+    recorder.retire(setup, edit rig, Address(address), ~mutants)
+  }
+
   Tester { rig, recorder, living }
 }
 
 // It fails with the ending, unless the original passes.
 pub fn Tester.run(edit self, setup: Setup, case: Case) -> List<Caught> {
+  spec is_valid = (old self).is_ready(setup)
+  claim if is_valid { @is_ready(setup) }
+  claim if is_valid {
+    succeeds == (setup.original(case).outcome(setup.step_limit).0 == :passed)
+  }
+
+  // It catches just those of its mutants that fail the test alone, and keeps the rest.
+  claim every address: Address, rider: Int {
+    if is_valid and succeeds and exists(setup, address, rider) {
+      was_living = (old self).has(address, rider)
+      lists(result, address, rider) == (was_living and fails_alone(setup, case, address, rider))
+        and @has(address, rider) == (was_living and not lists(result, address, rider))
+    }
+  }
+
   recording = @recorder.record(setup, edit @rig, case)
   @rig.machine.memory.inherit(recording.history)
+  trial = Trial { setup, case, recording }
   var caught = List<Caught>()
-  for log in recording.logs {
-    for departure in log.departures {
-      mutants = @follow(Trial { setup, case, recording }, departure)
+  for done, log in recording.logs {
+    invariant if is_valid { @is_midway(trial, old self, caught) }
+    invariant if is_valid {
+      every earlier in recording.logs[..done] { @has_followed(trial, earlier.departures) }
+    }
+
+    for at, departure in log.departures {
+      invariant if is_valid { @is_midway(trial, old self, caught) }
+      invariant if is_valid {
+        @has_followed(trial, log.departures[..at])
+          and every earlier in recording.logs[..done] { @has_followed(trial, earlier.departures) }
+      }
+
+      mutants = @follow(trial, departure)
       if mutants != 0 { caught.push(Caught { address: departure.address, mutants }) }
     }
   }
 
   for each in caught {
+    invariant if is_valid { @is_ready(setup) }
+
     @recorder.retire(setup, edit @rig, each.address, each.mutants)
   }
 
@@ -45,6 +88,25 @@ pub fn Tester.run(edit self, setup: Setup, case: Case) -> List<Caught> {
 
 // Runs the departure's riders, and returns those that fail.
 fn Tester.follow(edit self, trial: Trial, departure: Departure) -> RiderSet {
+  spec is_valid = (old self).can_follow(trial)
+    and departure.is_in(trial.recording)
+    and departure.has_riders(trial.setup, trial.case)
+  claim if is_valid { @can_follow(trial) }
+  claim every address: Address, rider: Int {
+    @has(address, rider)
+      == ((old self).has(address, rider)
+        and not (address == departure.address and has(result, rider)))
+  }
+
+  claim every rider in 0..16 {
+    if is_valid {
+      has(result, rider)
+        == (has(departure.riders, rider)
+          and (old self).has(departure.address, rider)
+          and fails_alone(trial.setup, trial.case, departure.address, rider))
+    }
+  }
+
   address = departure.address
   var all = Lineup.of_first(trial.setup.mutants.at(address).size)
   riders = all.split_off(departure.riders & @living[address])
@@ -52,9 +114,24 @@ fn Tester.follow(edit self, trial: Trial, departure: Departure) -> RiderSet {
 
   @findings.splits.clear()
   @findings.work = Work {}
+  proof if is_valid {
+    trial.recording.is_in_order(@rig.machine.registers.layout())
+    traces.came_this_far(trial.recording.run, trial.recording.steps)
+    prove trial.can_run(@rig, departure, riders)
+  }
+
   trial.run(edit @rig, departure, riders, edit @findings)
   var failing: RiderSet = 0
-  for split in @findings.splits {
+  for done, split in @findings.splits {
+    invariant every rider in 0..16 {
+      forks.times_in(@findings.splits[..done], rider) >= 0
+        and if is_valid {
+          has(failing, rider)
+            == (forks.times_in(@findings.splits[..done], rider) > 0
+              and fails_alone(trial.setup, trial.case, address, rider))
+        }
+    }
+
     if split.ending != :passed { failing |= split.mutants.members }
   }
 
