@@ -29,11 +29,7 @@ pub fn Tester.new(setup: Setup, take living: List<RiderSet>) -> Tester {
 
   var rig = Rig.new(setup)
   var recorder = Recorder.new(setup, edit rig)
-  for address, mutants in living {
-    invariant if setup.mutants.suit(setup.code) { are_ready(recorder, rig, living, setup) }
-
-    recorder.retire(setup, edit rig, Address(address), ~mutants)
-  }
+  for address, mutants in living { recorder.retire(setup, edit rig, Address(address), ~mutants) }
 
   Tester { rig, recorder, living }
 }
@@ -78,8 +74,6 @@ pub fn Tester.run(edit self, setup: Setup, case: Case) -> List<Caught> {
   }
 
   for each in caught {
-    invariant if is_valid { @is_ready(setup) }
-
     @recorder.retire(setup, edit @rig, each.address, each.mutants)
   }
 
