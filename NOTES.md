@@ -54,7 +54,7 @@ None.
 - The listing's constants, for `--suggest`, are the numbers written as operands, even in lines that
   no test reaches. Inputs that a test leaves unread are varied too.
 - The N of `--suggest` has to fit in 64 bits, like that of `--steps`.
-- A suggested test passes over a name only if my file has exactly that name. Its number has no commas,
-  and nor do values, lines or the position of an input.
-- Rules 4 and 5 are about my tests and their report. A variation isn't one of my tests, and runs once
-  to find its outputs and again to judge the survivors. One that's kept runs a few more times.
+- A suggested test passes over a name only if my file has exactly that name. Its number has no
+  commas, and nor do values, lines or the position of an input.
+- Rules 4 and 5 are about my tests and their report. A variation isn't one of my tests, and runs
+  once to find its outputs and again to judge the survivors. One that's kept runs a few more times.

@@ -45,12 +45,44 @@ copy isn't a step, though it takes longer the more registers or nested calls are
 | Option | |
 |-|-|
 | `--steps N` | The most steps that the program or a mutant may take in one test. The default is 100,000. |
+| `--suggest N` | Prints new tests in place of the report, after trying up to N variations of yours. See below. |
 | `--survivors` | Leaves out the list of mutants that were caught. |
 | `--verify` | Also runs each mutant alone, on a separate, simple machine. It checks each verdict, including a survivor's class, and the steps that running alone takes. |
 
-The exit code is 0 with a report, even if mutants survive. It's 1 if the unchanged program fails a
-test, 2 for bad input, 3 if the report couldn't be written, and 4 if `--verify` disagrees. If
-its reader stops early, as `head` does, it ends quietly with 141.
+The exit code is 0 with a report or suggestions, even if mutants survive. It's 1 if the unchanged
+program fails a test, 2 for bad input, 3 if the output couldn't be written, and 4 if `--verify`
+disagrees. If its reader stops early, as `head` does, it ends quietly with 141.
+
+## Suggesting tests
+    tmp/mutants samples/fee.asm samples/fee.cases --suggest 1000
+
+That prints seven tests, which you can check and then append to the cases file. Here's one of them:
+
+    # Suggested tests. Their outputs are what the program prints now, so check each one.
+
+    # From typical, with input 1 changed from 12000 to 10000. It catches:
+    #   line 8: ble amount, 10000, surcharge
+    #   line 8: blt amount, 10001, surcharge
+    suggested 3: 10000 0 -> 50
+
+    # Variations tried: 133 of 133
+    # Variations skipped: 0
+    # Survivors caught: 14 of 15
+
+A variation is one of your tests with one input changed: to a constant in the listing, to a constant
+plus or minus one, or by one. Round 1 tries each input's nearest such value, test by test and left
+to right, round 2 its second nearest, and so on. The lower value comes first on a tie. The search
+stops after N variations, or once every survivor is caught. A variation is skipped if the unchanged
+program crashes or runs out of steps on it, though it counts as tried.
+
+With the same `--steps`, the report will name each suggested test for just the mutants listed above
+it. None is needless: without any one of them, some mutant would survive again.
+
+**The survivors that remain may still be catchable,** even when every variation has been tried. A
+test may need two inputs changed, more inputs, or a value that's nowhere in the listing.
+
+`--survivors` changes nothing here. `--verify` checks your tests' verdicts as usual, and then runs
+the survivors alone on each suggested test, to check its outputs, its list and that it's needed.
 
 ## The files
 A test case is a line such as `foreign: 12000 1 -> 360`: a name, the inputs and the outputs. The
@@ -92,6 +124,8 @@ Proved:
 - **Each job counts every step that its machine takes,** whether it runs the original or forks,
   unless the original fails a test. A machine has an odometer for that, and can't be copied. Adding
   up the jobs' counts is checked on every run.
+- When `--suggest` runs a variation's test, it finds just those of the survivors it's looking for
+  that fail the test alone (src/tester.stet). The rest of `--suggest` is only tested.
 
 The verdicts rest on these, which are proved too:
 - A write changes its own word of memory and no other, in a slow step or in the fast loop, and a
@@ -121,7 +155,8 @@ test, once and in order, or up to the one that fails; a recording leaves out onl
 earlier tests caught; a fork that starts between checkpoints has a journal that covers its start; a
 fork's memory never goes back to an earlier checkpoint as it skips; and the program names only its
 own registers. The proofs rely on these checks. Each run also checks that "Steps run" is at least
-the sum of the odometers.
+the sum of the odometers. `--suggest` checks that the unchanged program passes each variation that
+isn't skipped, and that dropping the needless ones leaves every caught survivor with a test.
 
 Only tested:
 - The exact counts in the report, and that no counted step or fork is needless. Random programs,
@@ -135,6 +170,10 @@ Only tested:
 - That memory depends on the largest test, and not on the order of small and large ones, and that a
   test's recording grows with its steps, and not as mutants times registers or calls.
 - That a step costs about the same with thousands of pages, registers or calls (test/growth.py).
+- Which variations `--suggest` tries, skips, keeps and drops, which survivors it looks for, and its
+  output. Random programs are compared with a plain search that follows the rules word for word.
+  Other tests append the suggestions and then remove each in turn. test/suggestions.py does that for
+  the statement sample, and checks that memory doesn't grow with the number tried.
 - `--verify`, whose machine shares no code with the one that it checks. It has the same parsed files
   and list of mutants, and doesn't check the steps run, the previews or the forks.
   test/random_programs.py runs it on programs with up to 90 tests of thousands of steps each.
@@ -149,3 +188,7 @@ These are for the full report, on four cores. `slow/timings.py` generates the lo
 
 A mutant that loops forever still runs for its whole step limit. `--verify` takes no shortcuts, so
 it's far too slow for loads of this size.
+
+`--suggest` does the same analysis, and then tries the variations on one core. The statement
+sample's 35,060 take 0.3 s. The bank's listing takes about 10 s for 100,000, and the chain 12 s for
+10,000, both in about the memory of their reports.
