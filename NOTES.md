@@ -1,7 +1,10 @@
 # Notes
 
 ## Open questions about the spec
-None.
+- Should a suggested test lose an unread input even if that changes what it catches? A survivor may
+  read more inputs than the unchanged program does, and it crashes if they've been cut off. Ending
+  every test at its last input read would then break rule 9 or 10. For now those rules win, so such
+  a test keeps the fewest unread inputs that they need.
 
 ## Rules that must always hold
 1. Every verdict is the one that I'd get by running that mutant alone, under the same step limit.
@@ -22,6 +25,8 @@ None.
 11. The same files and options always give the same suggestions, with any number of cores.
 12. Memory doesn't grow with the number of variations tried, and a small N stays quick however many
     there are.
+13. A suggested test's inputs are the first inputs of its variation, in order, and always include
+    the one that was changed.
 
 ## Other rules
 - The bytecode is the program's own, read as a text listing.
@@ -53,6 +58,10 @@ None.
 - If the unchanged program fails several tests, only the first is named.
 - The listing's constants, for `--suggest`, are the numbers written as operands, even in lines that
   no test reaches. Inputs that a test leaves unread are varied too.
+- A suggested test's inputs end at the last one that the unchanged program reads, or at the changed
+  one if that's later. They only go further where rule 9 or 10 needs it. The tests are chosen on
+  their whole inputs, and then shortened from first to last. So if either of two could be shortened
+  but not both, it's the earlier.
 - The N of `--suggest` has to fit in 64 bits, like that of `--steps`.
 - A suggested test passes over a name only if my file has exactly that name. Its number has no
   commas, and nor do values, lines or the position of an input.
