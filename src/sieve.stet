@@ -56,11 +56,19 @@ pub fn Sieve.new(subject: Subject, ids: [MutantId]) -> Sieve {
 pub fn Sieve.add(edit self, variation: Variation) {
   if @living.is_empty() { return }
   @tally.tried += 1
-  test = @scribe.test_for(variation.inputs(@subject.cases), @subject.step_limit) catch _ {
+  mutants = @caught_by(variation.inputs(@subject.cases)) catch _ {
     @tally.skipped += 1
     return
   }
 
+  @drop(mutants)
+  if not mutants.is_empty() { @catches.push(Catch { variation, mutants }) }
+}
+
+// The living mutants that a test with these inputs would catch, in rising order. They stay living.
+// It fails with the ending if the unchanged program crashes or runs out of steps.
+pub fn Sieve.caught_by(edit self, inputs: [Int]) -> List<MutantId> {
+  test = @scribe.test_for(inputs, @subject.step_limit)
   found = @tester.run(@subject.setup(), test) catch _ {
     panic("the unchanged program fails a variation's test")
   }
@@ -73,8 +81,15 @@ pub fn Sieve.add(edit self, variation: Variation) {
     }
   }
 
-  for id in mutants { _ = @living.swap_remove(id) }
-  if not mutants.is_empty() {
-    @catches.push(Catch { variation, mutants: mutants.sorted() })
+  mutants.sort()
+  mutants
+}
+
+// Stops looking for these mutants.
+pub fn Sieve.drop(edit self, ids: [MutantId]) {
+  for id in ids {
+    address = @subject.mutants.get(@subject.program.code, id).address
+    @tester.drop(@subject.setup(), address, lineup.only(id - @subject.mutants.first_id(address)))
+    _ = @living.swap_remove(id)
   }
 }

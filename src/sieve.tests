@@ -18,6 +18,20 @@ test "it finds the first variation that catches each mutant" (seed: u64) {
     == plain_suggestions.first_catches(expected.kept)
 }
 
+test "asking what some inputs would catch drops nothing, and isn't counted" {
+  program = listing.parse("input n\noutput n\nhalt")
+  mutants = mutation.invent(program.code)
+  tests = cases.parse("a: 0 -> 0")
+  var sieve = Sieve.new(Subject { program, cases: tests, mutants, step_limit: 9 }, [0, 1])
+  expect sieve.caught_by([5]) == [0, 1]
+  expect sieve.caught_by([0]) == [1]
+  expect sieve.caught_by([]) fails :crashed(:no_input)
+
+  sieve.drop([1])
+  expect sieve.caught_by([5]) == [0]
+  expect sieve.living.keys() == [0] and sieve.tally == Tally {}
+}
+
 // It takes 3 + 2 * n steps. Mutant 0 of each of these programs skips the input.
 const countdown =
   listing.parse("input n\nbeq n, 0, end\nagain: sub n, n, 1\nbne n, 0, again\nend: halt")

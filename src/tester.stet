@@ -1,4 +1,4 @@
-// Runs one test at a time on some of the mutants, and drops those that it catches. It shares each
+// Runs one test at a time on some of the mutants, and says which of them it catches. It shares each
 // run as an analysis does, but keeps to one machine, and counts nothing.
 part proofs/testing
 
@@ -9,7 +9,7 @@ import ./lineup { Lineup, RiderSet, has }
 import ./proofs/traces
 import ./recording { Departure, Recorder, Rig, Setup }
 
-// `living` has the mutants at each address that it has yet to catch.
+// `living` has the mutants at each address that it's still looking for.
 pub type Tester {
   rig: Rig,
   recorder: Recorder,
@@ -42,12 +42,12 @@ pub fn Tester.run(edit self, setup: Setup, case: Case) -> List<Caught> {
     succeeds == (setup.original(case).outcome(setup.step_limit).0 == :passed)
   }
 
-  // It catches just those of its mutants that fail the test alone, and keeps the rest.
+  // It catches just those of its mutants that fail the test alone, and drops none.
+  claim @living == old @living
   claim every address: Address, rider: Int {
     if is_valid and succeeds and exists(setup, address, rider) {
-      was_living = (old self).has(address, rider)
-      lists(result, address, rider) == (was_living and fails_alone(setup, case, address, rider))
-        and @has(address, rider) == (was_living and not lists(result, address, rider))
+      lists(result, address, rider)
+        == (@has(address, rider) and fails_alone(setup, case, address, rider))
     }
   }
 
@@ -56,16 +56,18 @@ pub fn Tester.run(edit self, setup: Setup, case: Case) -> List<Caught> {
   trial = Trial { setup, case, recording }
   var caught = List<Caught>()
   for done, log in recording.logs {
-    invariant if is_valid { @is_midway(trial, old self, caught) }
+    invariant if is_valid { @is_midway(trial, caught) }
     invariant if is_valid {
-      every earlier in recording.logs[..done] { @has_followed(trial, earlier.departures) }
+      every earlier in recording.logs[..done] { @has_followed(trial, earlier.departures, caught) }
     }
 
     for at, departure in log.departures {
-      invariant if is_valid { @is_midway(trial, old self, caught) }
+      invariant if is_valid { @is_midway(trial, caught) }
       invariant if is_valid {
-        @has_followed(trial, log.departures[..at])
-          and every earlier in recording.logs[..done] { @has_followed(trial, earlier.departures) }
+        @has_followed(trial, log.departures[..at], caught)
+          and every earlier in recording.logs[..done] {
+            @has_followed(trial, earlier.departures, caught)
+          }
       }
 
       mutants = @follow(trial, departure)
@@ -73,11 +75,18 @@ pub fn Tester.run(edit self, setup: Setup, case: Case) -> List<Caught> {
     }
   }
 
-  for each in caught {
-    @recorder.retire(setup, edit @rig, each.address, each.mutants)
+  caught
+}
+
+// Stops looking for these mutants.
+pub fn Tester.drop(edit self, setup: Setup, address: Address, mutants: RiderSet) {
+  claim if (old self).is_ready(setup) { @is_ready(setup) }
+  claim every at: Address, rider: Int {
+    @has(at, rider) == ((old self).has(at, rider) and not (at == address and has(mutants, rider)))
   }
 
-  caught
+  @living[address] &= ~mutants
+  @recorder.retire(setup, edit @rig, address, mutants)
 }
 
 // Runs the departure's riders, and returns those that fail.
@@ -86,12 +95,7 @@ fn Tester.follow(edit self, trial: Trial, departure: Departure) -> RiderSet {
     and departure.is_in(trial.recording)
     and departure.has_riders(trial.setup, trial.case)
   claim if is_valid { @can_follow(trial) }
-  claim every address: Address, rider: Int {
-    @has(address, rider)
-      == ((old self).has(address, rider)
-        and not (address == departure.address and has(result, rider)))
-  }
-
+  claim @living == old @living
   claim every rider in 0..16 {
     if is_valid {
       has(result, rider)
@@ -129,6 +133,5 @@ fn Tester.follow(edit self, trial: Trial, departure: Departure) -> RiderSet {
     if split.ending != :passed { failing |= split.mutants.members }
   }
 
-  @living[address] &= ~failing
   failing
 }

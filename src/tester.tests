@@ -22,7 +22,13 @@ test "each of its mutants is caught by the test that an analysis names" (seed: u
   var tester = Tester.new(setup, chosen)
   for index, case in tests {
     var found = List.filled(program.code.size, RiderSet(0))
-    for each in tester.run(setup, case) { found[each.address] ^= each.mutants }
+    caught = tester.run(setup, case)
+    expect tester.run(setup, case) == caught
+    for each in caught {
+      found[each.address] ^= each.mutants
+      tester.drop(setup, each.address, each.mutants)
+    }
+
     for address in 0..program.code.size {
       for rider in 0..mutants.at(address).size {
         verdict = verdicts.get(mutants.first_id(address) + rider)

@@ -42,23 +42,22 @@ spec fn Tester.can_follow(self, trial: Trial) -> Bool {
   @is_ready(trial.setup) and @rig.is_made_of(trial.setup) and trial.can_use(@rig.machine)
 }
 
-// Whether it has dropped just the mutants that it lists, and each of those fails alone.
-spec fn Tester.is_midway(self, trial: Trial, before: Tester, caught: [Caught]) -> Bool {
+// Whether each mutant that it lists is living, and fails alone.
+spec fn Tester.is_midway(self, trial: Trial, caught: [Caught]) -> Bool {
   @can_follow(trial) and every address: Address, rider: Int {
-    was_living = before.has(address, rider)
-    @has(address, rider) == (was_living and not lists(caught, address, rider))
-      and if lists(caught, address, rider) {
-        was_living and fails_alone(trial.setup, trial.case, address, rider)
-      }
+    if lists(caught, address, rider) {
+      @has(address, rider) and fails_alone(trial.setup, trial.case, address, rider)
+    }
   }
 }
 
-// Whether each of these departures' riders that's still living passes alone.
-spec fn Tester.has_followed(self, trial: Trial, departures: [Departure]) -> Bool {
+// Whether each of these departures' living riders is listed, or passes alone.
+spec fn Tester.has_followed(self, trial: Trial, departures: [Departure], caught: [Caught]) -> Bool {
   every departure in departures {
     every rider in 0..16 {
       if has(departure.riders, rider) and @has(departure.address, rider) {
-        not fails_alone(trial.setup, trial.case, departure.address, rider)
+        lists(caught, departure.address, rider)
+          or not fails_alone(trial.setup, trial.case, departure.address, rider)
       }
     }
   }
