@@ -62,7 +62,7 @@ pub unique type Machine {
   pub registers: Registers,
   pub memory: Memory = Memory.new(),
   returns: List<Address> = [],
-  inputs_read: Size = 0,
+  pub readonly inputs_read: Size = 0,
   outputs_printed: Size = 0,
   odometer_offset: Int = 0,
 }

@@ -29,6 +29,12 @@ pub fn Scribe.test_for(edit self, inputs: [Int], limit: StepLimit) -> Case {
   Case { ..blank, outputs }
 }
 
+// How many of the inputs the program reads. It fails as `test_for` does.
+pub fn Scribe.inputs_read(edit self, inputs: [Int], limit: StepLimit) -> Size {
+  @run(Case { name: "", inputs: Numbers.of(inputs), outputs: [] }, limit, _ => {})
+  @rig.machine.inputs_read
+}
+
 // The case expects no outputs, so the machine reports each one as extra, and can then go on.
 fn Scribe.run(edit self, blank: Case, limit: StepLimit, print: fn(Int)) {
   edit machine = @rig.machine

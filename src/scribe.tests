@@ -4,7 +4,7 @@ import ./listing
 import ./mutation
 import ./plain
 
-test "it finds what the plain machine prints, whatever it ran before" (seed: u64) {
+test "it finds what the plain machine prints and reads, whatever it ran before" (seed: u64) {
   var rng = random.new(seed)
   program = if seed % 2 == 0 {
     generated.program(edit rng)
@@ -26,6 +26,9 @@ test "it finds what the plain machine prints, whatever it ran before" (seed: u64
     }
 
     expect scribe.odometer() - before == history.size
+    if ending == :passed {
+      expect scribe.inputs_read(case.inputs.list(), limit) == history.last()?.inputs_read
+    }
   }
 }
 
