@@ -1,9 +1,10 @@
 // Writes the suggestions as text that can be appended to the cases file.
 import ./cases { Case }
 import ./mutation { Mutant }
-import ./sieve { Catch, Subject }
+import ./sieve { Subject }
 import ./suggestions { Suggestions }
 import ./tables
+import ./trimming { Suggestion }
 import ./variations { Variation }
 
 pub fn write<E>(found: Suggestions, print: fn([u8]) fails E) {
@@ -35,7 +36,7 @@ fn spaced(words: [Int]) -> Text {
   text
 }
 
-fn comment(subject: Subject, suggestion: Catch) -> Text {
+fn comment(subject: Subject, suggestion: Suggestion) -> Text {
   program = subject.program
   var text = "# From {origin(subject.cases, suggestion.variation)}. It catches:\n"
   for id in suggestion.mutants {

@@ -102,3 +102,30 @@ pub fn without_needless(take kept: List<Kept>) -> List<Kept> {
 
   kept
 }
+
+// The test with these inputs, and how many of them the unchanged program reads.
+fn Example.test_of(self, inputs: [Int]) -> (Case, Int) {
+  blank = Case { name: "", inputs: Numbers.of(inputs), outputs: [] }
+  case = plain.record(@program.code, blank, @step_limit)
+  (history, _) = plain.run(@program.code, case, @step_limit)
+  (case, history[history.size - 1].inputs_read)
+}
+
+// The inputs that each test is printed with. They end at the last one that's read or changed, and
+// get one more for as long as the lists would be wrong or some test would be needless.
+pub fn Example.printed_inputs(self, take kept: List<Kept>) -> List<List<Int>> {
+  survivors = @survivors()
+  lists = first_catches(kept)
+  List.filled_by(kept.size, at => {
+    variation = kept[at].variation
+    inputs = variation.inputs(@cases)
+    var count = max(@test_of(inputs).1, variation.input + 1)
+    loop {
+      kept[at].caught = @caught_by(@test_of(inputs[..count]).0, survivors)
+      if first_catches(kept) == lists and without_needless(kept) == kept { break }
+      count += 1
+    }
+
+    copy inputs[..count]
+  })
+}

@@ -5,12 +5,12 @@ import ./cases { Case }
 import ./machine { StepLimit }
 import ./mutation { MutantId }
 import ./sieve { Catch, Sieve, Subject, Tally }
+import ./trimming { Suggestion, Trimmer }
 import ./variations { Variation, Variations }
 
-// Each of the tests lists the survivors that it catches and no earlier one does.
 pub data Suggestions {
   subject: Subject,
-  tests: List<Catch>,
+  tests: List<Suggestion>,
   tally: Tally,
   variation_count: Int,
   survivor_count: Int,
@@ -33,7 +33,7 @@ pub fn find(
   (kept, tally) = search(Sieve.new(subject, survivors), variations, most_tried)
   Suggestions {
     subject,
-    tests: without_needless(subject, kept),
+    tests: trimmed(subject, survivors, without_needless(subject, kept)),
     tally,
     variation_count: variations.count(),
     survivor_count: survivors.size,
@@ -64,6 +64,17 @@ fn without_needless(subject: Subject, kept: [Catch]) -> List<Catch> {
   sieve.catches
 }
 
+// Shortens the tests from first to last. Each is needed, so it's both the first and the last to
+// catch some survivors, which are its witnesses.
+fn trimmed(subject: Subject, survivors: [MutantId], tests: [Catch]) -> List<Suggestion> {
+  last_catches = last_catches_of(subject, tests, tests.flat_map(test => test.mutants)).reversed()
+  var trimmer = Trimmer.new(subject.cases, Sieve.new(subject, survivors))
+  List.filled_by(tests.size, at => {
+    witnesses = Set.of(tests[at].mutants).intersection(Set.of(last_catches[at].mutants))
+    trimmer.trim(tests[at], witnesses)
+  })
+}
+
 // Lists each mutant under the last variation that catches it. They come from last to first.
 fn last_catches_of(subject: Subject, kept: [Catch], ids: [MutantId]) -> List<Catch> {
   var sieve = Sieve.new(subject, ids)
@@ -72,10 +83,10 @@ fn last_catches_of(subject: Subject, kept: [Catch], ids: [MutantId]) -> List<Cat
 }
 
 // Visits each suggestion with its test. Tests may be large, so only one is in memory at a time.
-pub fn Suggestions.each_test<E>(self, visit: fn(Catch, Case) fails E) {
+pub fn Suggestions.each_test<E>(self, visit: fn(Suggestion, Case) fails E) {
   var scribe = @subject.scribe()
   for suggestion in @tests {
-    inputs = suggestion.variation.inputs(@subject.cases)
+    inputs = suggestion.inputs(@subject.cases)
     test = scribe.test_for(inputs, @subject.step_limit) catch _ {
       panic("the unchanged program no longer halts on a variation")
     }

@@ -1,6 +1,9 @@
 import random
 import ./audit
 import ./listing
+import ./mutation
+import ./numbers { Numbers }
+import ./plain
 import ./plain_suggestions { Example, Kept }
 
 fn expect_plain_suggestions(example: Example, most_tried: Int) {
@@ -11,8 +14,14 @@ fn expect_plain_suggestions(example: Example, most_tried: Int) {
   expect found.tally == Tally { tried: expected.tried, skipped: expected.skipped }
   expect audit.check_suggestions(results, found) succeeds
   expect found.survivor_count == example.survivors().size
+
+  needed = plain_suggestions.without_needless(expected.kept)
   expect found.tests.map(test => Kept { variation: test.variation, caught: test.mutants })
-    == plain_suggestions.first_catches(plain_suggestions.without_needless(expected.kept))
+    == plain_suggestions.first_catches(needed)
+
+  var printed = List<List<Int>>()
+  found.each_test((_, test) => printed.push(test.inputs.list()))
+  expect printed == example.printed_inputs(needed)
 }
 
 test "the suggestions are the plain ones" (seed: u64) {
@@ -36,14 +45,47 @@ test "so are those of rules that overlap" (seed: u64, most_tried: u8) {
   expect_plain_suggestions(ranges(seed), 1 + most_tried % 30)
 }
 
+// It often stops reading early, so that its mutants may read further and still print the same.
+fn early_exits(seed: u64) -> Example {
+  var rng = random.new(seed)
+  size = rng.between(3, 8)
+  lines = List.filled_by(size, at => {
+    register = ["a", "a", "b"][rng.below(3)]
+    comparison = ["blt", "bgt", "beq"][rng.below(3)]
+    "l{at}: " + match rng.below(7) {
+      0..=2 => "{comparison} {register}, {rng.below(6)}, l{rng.between(at + 1, size)}"
+      3..=4 => "input b"
+      5 => "input spare\ninput spare"
+      else => "output {register}"
+    }
+  })
+
+  program = listing.parse("input a\ninput b\n{lines.join("\n")}\nl{size}: halt")
+  tests = List.filled_by(rng.between(1, 2), _ => {
+    inputs = Numbers.of(List.filled_by(2 + 2 * size, _ => rng.below(6)))
+    plain.record(program.code, Case { name: "", inputs, outputs: [] }, 100)
+  })
+
+  Example { program, cases: tests, step_limit: 100 }
+}
+
+test "so are those of programs that leave inputs unread" (seed: u64, most_tried: u8) {
+  expect_plain_suggestions(early_exits(seed), 1 + Int(most_tried))
+}
+
 fn catchers(program: Program, cases: [Case], step_limit: StepLimit) -> List<Size?> {
   verdicts = analysis.analyze(program, cases, step_limit).verdicts.list()
   verdicts.map(verdict => if verdict is :caught(case, _) { case } else { none })
 }
 
-test "the new tests catch just what they list, and each is needed" (seed: u64, has_ranges: Bool) {
+test "the new tests catch just what they list, and each is needed" (seed: u64, kind: u8) {
   var rng = random.new(seed)
-  example = if has_ranges { ranges(seed) } else { Example.random(edit rng) }
+  example = match kind % 3 {
+    0 => Example.random(edit rng)
+    1 => ranges(seed)
+    else => early_exits(seed)
+  }
+
   Example { program, cases, step_limit } = example
   results = analysis.analyze(program, cases, step_limit)
   var expected = catchers(program, cases, step_limit), all = copy cases
@@ -57,4 +99,64 @@ test "the new tests catch just what they list, and each is needed" (seed: u64, h
     without = catchers(program, all[..at] + all[at + 1..], step_limit)
     expect without.count(case => case is none) > expected.count(case => case is none)
   }
+}
+
+// Without line 3 or line 9, it prints if a is 0. If a is 1, it reads three more inputs without line
+// 3, and if a is 2, it reads one more without line 9.
+const detours = listing.parse("""
+  input a
+  beq a, 2, second
+  jump second
+  input spare
+  input spare
+  input spare
+  beq a, 0, print
+  second: beq a, 1, one
+  jump two
+  input spare
+  beq a, 0, print
+  two: bne a, 2, end
+  output 2
+  halt
+  one: output 1
+  halt
+  print: output 0
+  end: halt
+  """)
+
+// How many of its 9 inputs each test keeps. A test has a value of a, and the lines whose skipping
+// it lists. The only survivors are those, and the skipping of the `uncaught` lines.
+fn inputs_kept(tests: List<(Int, List<Int>)>, uncaught: List<Int>) -> List<Int> {
+  mutants = mutation.invent(detours.code)
+  skips = List.filled_by(detours.code.size, address => {
+    rider = mutants.at(address).find_where(change => change.opcode == :nop) else panic("no skip")
+    MutantId(mutants.first_id(address) + rider)
+  })
+
+  catches = tests.map(((value, lines)) => Catch {
+    variation: Variation { case: 0, input: 0, value },
+    mutants: lines.map(line => skips[line - 1]),
+  })
+
+  long = cases.parse("long: 3 0 0 0 0 0 0 0 0 ->")
+  subject = Subject { program: detours, cases: long, mutants, step_limit: 100 }
+  survivors = catches.flat_map(test => test.mutants) + uncaught.map(line => skips[line - 1])
+  trimmed(subject, survivors, catches).map(test => Int(test.input_count))
+}
+
+test "a test keeps just the inputs that an uncaught survivor reads, or one that's listed later" {
+  expect inputs_kept([(1, [15])], []) == [1]
+  expect inputs_kept([(1, [15])], [3]) == [4]
+  expect inputs_kept([(1, [15]), (2, [13])], [3, 9]) == [4, 2]
+  expect inputs_kept([(1, [15]), (0, [3, 9])], []) == [4, 1]
+}
+
+test "a shorter test may catch what an earlier one lists, unless that makes it needless" {
+  expect inputs_kept([(0, [3, 9]), (1, [15])], []) == [1, 1]
+  expect inputs_kept([(0, [3]), (1, [15])], []) == [1, 4]
+}
+
+test "if either of two tests could be shorter, but not both, it's the earlier" {
+  expect inputs_kept([(0, [3, 9]), (1, [15]), (2, [13])], []) == [1, 1, 2]
+  expect inputs_kept([(0, [3, 9]), (2, [13]), (1, [15])], []) == [1, 1, 4]
 }

@@ -1,0 +1,74 @@
+// Leaves out the inputs of suggested tests that the unchanged program never reads.
+//
+// A mutant may read further than the original, and it crashes if those inputs are gone. So a
+// shorter test catches all that the whole one does, and perhaps more. A test keeps enough inputs
+// that it catches no survivor that's listed later or not at all, and makes no other test needless.
+import ./cases { Case }
+import ./mutation { MutantId }
+import ./sieve { Catch, Sieve }
+import ./variations { Variation }
+
+// A test with the first inputs of a variation. It lists the survivors that it catches and no
+// earlier one does.
+pub data Suggestion { variation: Variation, input_count: Size, mutants: List<MutantId> }
+  where variation.input < input_count
+
+pub fn Suggestion.inputs(self, cases: [Case]) -> List<Int> {
+  copy @variation.inputs(cases)[..@input_count]
+}
+
+// A test is needed so long as it has a *witness*, which is a survivor that no other test catches.
+// The sieve looks for the witnesses of the tests so far, and the survivors that those don't catch.
+pub type Trimmer {
+  cases: [Case],
+  sieve: Sieve,
+  owners: Map<MutantId, Size> = Map(),  // The position of each witness's test.
+  witness_counts: List<Int> = [],
+}
+
+// The sieve has to be looking for every survivor.
+pub fn Trimmer.new(cases: [Case], take sieve: Sieve) -> Trimmer { Trimmer { cases, sieve } }
+
+// Shortens the next test. `witnesses` are those that it has while every test is whole.
+pub fn Trimmer.trim(edit self, test: Catch, witnesses: Set<MutantId>) -> Suggestion {
+  Catch { variation, mutants } = test
+  @sieve.drop(mutants.filter(id => not witnesses.has(id)))
+  inputs = variation.inputs(@cases)
+  fewest = max(@sieve.inputs_read(inputs), variation.input + 1)
+  (input_count, taken) = @shortest(inputs, fewest, witnesses)
+
+  @sieve.drop(taken)
+  for id in taken { @witness_counts[@owners[id]] -= 1 }
+  for id in witnesses { @owners[id] = @witness_counts.size }
+  @witness_counts.push(witnesses.size)
+  Suggestion { variation, input_count, mutants }
+}
+
+// Returns how many inputs the test has to keep, and the earlier tests' witnesses that it then
+// catches. It's a binary search that begins with the fewest, as that's nearly always enough.
+fn Trimmer.shortest(
+  edit self,
+  inputs: [Int],
+  fewest: Size,
+  witnesses: Set<MutantId>,
+) -> (Size, List<MutantId>) {
+  var low = fewest, high = inputs.size, count = fewest, taken = List<MutantId>()
+  while low < high {
+    caught = @sieve.caught_by(inputs[..count]) catch _ {
+      panic("the unchanged program needs an input that it never read")
+    }
+
+    others = caught.filter(id => not witnesses.has(id))
+    if @can_spare(others) { (high, taken) = (count, others) } else { low = count + 1 }
+    count = (low + high) / 2
+  }
+
+  (high, taken)
+}
+
+// Whether each is a witness of an earlier test, which has another one that's not among them.
+fn Trimmer.can_spare(self, ids: [MutantId]) -> Bool {
+  var losses = Map<Size, Int>()
+  for id in ids { losses.increment(@owners.get(id) else return false) }
+  losses.all((owner, loss) => loss < @witness_counts[owner])
+}
