@@ -84,3 +84,14 @@ test "a needless suggestion is found, though it's the first to catch what it lis
   expect check_suggestions(results, found) fails BadSuggestion { variation, flaw: :needless }
     and variation == once.variation
 }
+
+test "a suggestion is checked as it's printed, so one that's cut too short is found" {
+  program = listing.parse("input a\noutput a\nblt a, 0, end\ninput b\nend: halt")
+  tests = cases.parse("zero: 0 7 8 -> 0")
+  results = analysis.analyze(program, tests, 9)
+  var found = suggestions.find(program, tests, 9, results, 100)
+  expect check_suggestions(results, found) succeeds
+
+  found.tests[0].input_count = 1
+  expect check_suggestions(results, found) fails BadSuggestion { flaw: :wrong_list, .. }
+}

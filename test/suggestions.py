@@ -27,6 +27,19 @@ def cpu_seconds():
     return usage.ru_utime + usage.ru_stime
 
 
+def shortened(cases, output):
+    """Checks that each test has the first inputs of its variation, and counts those that lack some."""
+    mine = dict(re.findall(r"^([^#\n]*):(.*)->", "\n".join(cases), re.MULTILINE))
+    pattern = r"# From (.*?), with input (\d+) changed from \S+ to (\S+)\. .*?\nsuggested \d+:(.*?)->"
+    count = 0
+    for name, position, value, printed in re.findall(pattern, output, re.DOTALL):
+        whole, inputs = mine[name].split(), printed.split()
+        whole[int(position) - 1] = value
+        assert len(inputs) >= int(position) and inputs == whole[: len(inputs)], (name, printed)
+        count += len(inputs) < len(whole)
+    return count
+
+
 def statement():
     code = loads.STATEMENT.read_text().splitlines()
     cases = loads.STATEMENT.with_suffix(".cases").read_text().splitlines()
@@ -35,6 +48,9 @@ def statement():
     output = large.report_on("statement", "--suggest=100000")
     assert cpu_seconds() - start < 2
     assert output.endswith("35,060 of 35,060\n# Variations skipped: 935\n# Survivors caught: 112 of 166\n")
+    assert "\nsuggested 4: 0 42000 0 4 0 -> -4\n" in output
+    assert "\nsuggested 7: 2 9000000 0 0 -> 0 0 0 0 0 8170 9008170\n" in output
+    assert shortened(cases, output) == 7
 
     core = min(os.sched_getaffinity(0))
     options = ["--suggest=100000", "--verify"]
@@ -93,8 +109,17 @@ def many_kept():
     assert "\nsuggested 4000: " in output
 
 
+def many_unread():
+    """The program reads one of a million inputs, but a survivor reads 600,001, so those stay."""
+    code = ["input a", "output a", "jump end", "again: input b", "add n, n, 1", "blt n, 600000, again"]
+    loads.save("unread", code + ["end: halt"], [f"long: {'0 ' * 1_000_000}-> 0"])
+    output = large.report_on("unread", "--suggest=1", "--steps=2000000", "--verify")
+    assert f"\nsuggested 1: -1 {'0 ' * 600_000}-> -1\n" in output
+
+
 if __name__ == "__main__":
     statement()
     many_variations()
     endless_output()
     many_kept()
+    many_unread()
