@@ -14,6 +14,12 @@ pub data Suggestion { variation: Variation, input_count: Size, mutants: List<Mut
   where variation.input < input_count
 
 pub fn Suggestion.inputs(self, cases: [Case]) -> List<Int> {
+  // They're the first inputs of the variation, in order, and include the one that was changed.
+  claim result.size == @input_count and result.get(@variation.input) == @variation.value
+  claim every at, word in result {
+    at == @variation.input or cases[@variation.case].inputs.item(at) == word
+  }
+
   copy @variation.inputs(cases)[..@input_count]
 }
 
