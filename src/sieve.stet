@@ -85,13 +85,6 @@ pub fn Sieve.caught_by(edit self, inputs: [Int]) -> List<MutantId> {
   mutants
 }
 
-// How many of these inputs the unchanged program reads. It has to halt on them.
-pub fn Sieve.inputs_read(edit self, inputs: [Int]) -> Size {
-  @scribe.inputs_read(inputs, @subject.step_limit) catch _ {
-    panic("the unchanged program no longer halts on a variation")
-  }
-}
-
 // Stops looking for these mutants.
 pub fn Sieve.drop(edit self, ids: [MutantId]) {
   for id in ids {

@@ -64,14 +64,30 @@ fn without_needless(subject: Subject, kept: [Catch]) -> List<Catch> {
   sieve.catches
 }
 
-// Shortens the tests from first to last. Each is needed, so it's both the first and the last to
-// catch some survivors, which are its witnesses.
+// Shortens the tests from first to last.
 fn trimmed(subject: Subject, survivors: [MutantId], tests: [Catch]) -> List<Suggestion> {
+  cut = cut_short(subject, tests)
+  if cut.all(test => test.is_whole(subject.cases)) { return cut }
+
+  // Each test is needed, so it's both the first and the last to catch some survivors.
   last_catches = last_catches_of(subject, tests, tests.flat_map(test => test.mutants)).reversed()
   var trimmer = Trimmer.new(subject.cases, Sieve.new(subject, survivors))
   List.filled_by(tests.size, at => {
     witnesses = Set.of(tests[at].mutants).intersection(Set.of(last_catches[at].mutants))
-    trimmer.trim(tests[at], witnesses)
+    trimmer.settle(cut[at], witnesses)
+  })
+}
+
+// Ends each test at the last input that's read or changed, whatever it then catches.
+fn cut_short(subject: Subject, tests: [Catch]) -> List<Suggestion> {
+  var scribe = subject.scribe()
+  tests.map(test => {
+    Catch { variation, mutants } = test
+    read_count = scribe.inputs_read(variation.inputs(subject.cases), subject.step_limit) catch _ {
+      panic("the unchanged program no longer halts on a variation")
+    }
+
+    Suggestion { variation, input_count: max(read_count, variation.input + 1), mutants }
   })
 }
 

@@ -5,7 +5,7 @@
 // that it catches no survivor that's listed later or not at all, and makes no other test needless.
 import ./cases { Case }
 import ./mutation { MutantId }
-import ./sieve { Catch, Sieve }
+import ./sieve { Sieve }
 import ./variations { Variation }
 
 // A test with the first inputs of a variation. It lists the survivors that it catches and no
@@ -23,6 +23,10 @@ pub fn Suggestion.inputs(self, cases: [Case]) -> List<Int> {
   copy @variation.inputs(cases)[..@input_count]
 }
 
+pub fn Suggestion.is_whole(self, cases: [Case]) -> Bool {
+  cases[@variation.case].inputs.get(@input_count) is none
+}
+
 // A test is needed so long as it has a *witness*, which is a survivor that no other test catches.
 // The sieve looks for the witnesses of the tests so far, and the survivors that those don't catch.
 pub type Trimmer {
@@ -35,19 +39,17 @@ pub type Trimmer {
 // The sieve has to be looking for every survivor.
 pub fn Trimmer.new(cases: [Case], take sieve: Sieve) -> Trimmer { Trimmer { cases, sieve } }
 
-// Shortens the next test. `witnesses` are those that it has while every test is whole.
-pub fn Trimmer.trim(edit self, test: Catch, witnesses: Set<MutantId>) -> Suggestion {
-  Catch { variation, mutants } = test
-  @sieve.drop(mutants.filter(id => not witnesses.has(id)))
-  inputs = variation.inputs(@cases)
-  fewest = max(@sieve.inputs_read(inputs), variation.input + 1)
-  (input_count, taken) = @shortest(inputs, fewest, witnesses)
+// Gives the next test back any inputs that it can't do without. `witnesses` are those that it has
+// while every test is whole.
+pub fn Trimmer.settle(edit self, cut: Suggestion, witnesses: Set<MutantId>) -> Suggestion {
+  @sieve.drop(cut.mutants.filter(id => not witnesses.has(id)))
+  (input_count, taken) = @shortest(cut.variation.inputs(@cases), cut.input_count, witnesses)
 
   @sieve.drop(taken)
   for id in taken { @witness_counts[@owners[id]] -= 1 }
   for id in witnesses { @owners[id] = @witness_counts.size }
   @witness_counts.push(witnesses.size)
-  Suggestion { variation, input_count, mutants }
+  Suggestion { ..cut, input_count }
 }
 
 // Returns how many inputs the test has to keep, and the earlier tests' witnesses that it then
