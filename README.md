@@ -75,6 +75,10 @@ to right, round 2 its second nearest, and so on. The lower value comes first on 
 stops after N variations, or once every survivor is caught. A variation is skipped if the unchanged
 program crashes or runs out of steps on it, though it counts as tried.
 
+A suggested test's inputs end at the last one that the unchanged program reads, or at the changed
+one if that's later. It keeps more only where a survivor reads further, and crashing for lack of
+them would make the lists wrong or another test needless.
+
 With the same `--steps`, the report will name each suggested test for just the mutants listed above
 it. None is needless: without any one of them, some mutant would survive again.
 
@@ -125,7 +129,9 @@ Proved:
   unless the original fails a test. A machine has an odometer for that, and can't be copied. Adding
   up the jobs' counts is checked on every run.
 - When `--suggest` runs a variation's test, it finds just those of the survivors it's looking for
-  that fail the test alone (src/tester.stet). The rest of `--suggest` is only tested.
+  that fail the test alone (src/tester.stet).
+- The inputs that a suggested test is made from are the first ones of its variation, in order, and
+  include the changed one (src/trimming.stet). The rest of `--suggest` is only tested.
 
 The verdicts rest on these, which are proved too:
 - A write changes its own word of memory and no other, in a slow step or in the fast loop, and a
@@ -156,7 +162,8 @@ earlier tests caught; a fork that starts between checkpoints has a journal that 
 fork's memory never goes back to an earlier checkpoint as it skips; and the program names only its
 own registers. The proofs rely on these checks. Each run also checks that "Steps run" is at least
 the sum of the odometers. `--suggest` checks that the unchanged program passes each variation that
-isn't skipped, and that dropping the needless ones leaves every caught survivor with a test.
+isn't skipped, that dropping the needless ones leaves every caught survivor with a test, and that no
+test is cut off before its changed input.
 
 Only tested:
 - The exact counts in the report, and that no counted step or fork is needless. Random programs,
@@ -170,10 +177,11 @@ Only tested:
 - That memory depends on the largest test, and not on the order of small and large ones, and that a
   test's recording grows with its steps, and not as mutants times registers or calls.
 - That a step costs about the same with thousands of pages, registers or calls (test/growth.py).
-- Which variations `--suggest` tries, skips, keeps and drops, which survivors it looks for, and its
-  output. Random programs are compared with a plain search that follows the rules word for word.
-  Other tests append the suggestions and then remove each in turn. test/suggestions.py does that for
-  the statement sample, and checks that memory doesn't grow with the number tried.
+- Which variations `--suggest` tries, skips, keeps and drops, which survivors it looks for, where a
+  test's inputs end, and its output. Random programs are compared with a plain search that follows
+  the rules word for word. Other tests append the suggestions and then remove each in turn.
+  test/suggestions.py does that for the statement sample, and checks that memory doesn't grow with
+  the number tried.
 - `--verify`, whose machine shares no code with the one that it checks. It has the same parsed files
   and list of mutants, and doesn't check the steps run, the previews or the forks.
   test/random_programs.py runs it on programs with up to 90 tests of thousands of steps each.
