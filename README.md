@@ -117,7 +117,8 @@ instruction.
 ## What's proved, and what's tested
 The proofs compare the code that the command runs with a model: a plain machine
 (src/proofs/model.stet), and the verdict that a mutant gets by running alone on it
-(src/proofs/alone.stet). They hold for any program, tests and step limit.
+(src/proofs/alone.stet). They hold for any program, tests and step limit. Below, a *fork* is a
+machine that has split off, and a *job* is a piece of the work that's given to one core.
 
 Proved:
 - **Every verdict is the one that the mutant gets alone:** the first test that catches it and how,
@@ -125,45 +126,41 @@ Proved:
   whatever order the jobs finish (src/proofs/schedules.stet).
 - There are verdicts only if the unchanged program passes every test. If it's said to fail one, it
   really ends in that way on that test, and passes every earlier one.
-- **Each job counts every step that its machine takes,** whether it runs the original or forks,
-  unless the original fails a test. A machine has an odometer for that, and can't be copied. Adding
-  up the jobs' counts is checked on every run.
-- When `--suggest` runs a variation's test, it finds just those of the survivors it's looking for
-  that fail the test alone (src/tester.stet).
-- The inputs that a suggested test is made from are the first ones of its variation, in order, and
-  include the changed one (src/trimming.stet). The rest of `--suggest` is only tested.
+- **Each job counts every step that it takes** for a report. That "Steps run" is at least the total
+  taken is checked on every run. "Steps saved" also depends on the steps if each mutant ran alone,
+  and that count is only tested.
+- Given a test and some survivors, the part of `--suggest` that runs them finds just those that fail
+  the test alone (src/tester.stet). That the printed lists are right is only tested.
+- A suggested test takes its inputs from the start of its variation, in order (src/trimming.stet).
+  That they include the changed one is checked on every run. Printing them is only tested.
 
 The verdicts rest on these, which are proved too:
-- A write changes its own word of memory and no other, in a slow step or in the fast loop, and a
-  read finds that word.
+- A write changes its own word of memory and no other, and a read finds that word.
 - A fork starts in just the state that its parent had, whatever ran on its core before, and takes
-  no step to get there. Saving that state leaves the parent as it was, and a fork leaves no patch in
-  the ops for the next machine.
-- Two mutants of an instruction have the same preview just when their steps have the same result.
-  So a split takes just the riders that differ, and none is lost or doubled.
-- A slow step is the model's step, and the fast loop takes only the steps that the model would. It
-  never passes a branch at which one of its riders would go elsewhere, or takes a fork past the step
-  limit.
-- Skipping ahead, carrying a running total and settling a dead store end as running every step
-  would, and after as many steps.
+  no step to get there. Splitting leaves the parent as it was, and a fork's fault isn't left in the
+  program for the next machine.
+- Mutants of an instruction stay on one machine just when their steps have the same result. None is
+  lost or doubled in a split.
+- Each step is the model's step, even in the machine's fast loop. That loop never passes a branch at
+  which mutants on one machine would part, or takes a fork past the step limit.
+- A fork that skips steps ends as it would have by running them all, and after as many steps.
 - Each invented mutant makes one small fault, so it moves at most one operand, and only a constant.
   None is the same as the original, and every instruction but `nop` has at least one.
 
 Where the proofs stop:
-- They begin with the parsed program and tests, and end with the verdicts and each job's count.
-- They can't follow `parallel.work_through`, which spreads the jobs over the cores. So the claim
-  about a whole run is on a loop that makes the same calls in any order. That `analyze` makes just
-  those calls is only tested.
+- They begin after the files are read, and end before anything is printed.
+- They can't follow `parallel.work_through`, which spreads the jobs over the cores. So the proof
+  about a whole run is of a loop that does the same jobs in any order. That the command does just
+  what that loop does is only tested.
 - They cover the runs that finish. That the command doesn't panic or hang is only tested.
 
-Checked on every run, where a failure would be a panic: each group of mutants is judged on every
-test, once and in order, or up to the one that fails; a recording leaves out only the mutants that
-earlier tests caught; a fork that starts between checkpoints has a journal that covers its start; a
-fork's memory never goes back to an earlier checkpoint as it skips; and the program names only its
-own registers. The proofs rely on these checks. Each run also checks that "Steps run" is at least
-the sum of the odometers. `--suggest` checks that the unchanged program passes each variation that
-isn't skipped, that dropping the needless ones leaves every caught survivor with a test, and that no
-test is cut off before its changed input.
+Checked on every run, where a failure would be a panic:
+- The proofs rely on these. No test is missed, repeated or taken out of order. A mutant is left out
+  of a test only if an earlier one caught it. The original's record of a test covers the point at
+  which each fork starts, and a fork never skips backward in it. The program names only its own
+  registers.
+- `--suggest` checks that the unchanged program passes each variation that isn't skipped, and that
+  dropping the needless ones leaves every caught survivor with a test.
 
 Only tested:
 - The exact counts in the report, and that no counted step or fork is needless. Random programs,
@@ -174,8 +171,9 @@ Only tested:
   instruction, run the code that's proved to match it.
 - Which mutants are invented, the report, and reading the files. Of that, only the trick that reads
   up to seven digits at once is proved: any number that it gives is the one that they spell.
-- That memory depends on the largest test, and not on the order of small and large ones, and that a
-  test's recording grows with its steps, and not as mutants times registers or calls.
+- That memory depends on the largest test, and not on the order of small and large ones, and that it
+  doesn't grow as mutants times registers or calls. The last is only tested on short runs, and fails
+  in a test of millions of steps, which can take gigabytes (see REVIEWS.md).
 - That a step costs about the same with thousands of pages, registers or calls (test/growth.py).
 - Which variations `--suggest` tries, skips, keeps and drops, which survivors it looks for, where a
   test's inputs end, and its output. Random programs are compared with a plain search that follows
