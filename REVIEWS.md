@@ -56,3 +56,64 @@ It needs a test of millions of steps, and so a raised `--steps`. With a million 
 - Odd text: an empty listing, signs, separators, tabs, byte-order marks, Latin-1, control characters,
   colons and `#` in names, and two tests on a line. Also bad options, pipes as files, and full or
   closed output.
+
+## 2027-01-07, a second review, at aef8456
+I found one more bug, in speed, and no wrong verdict, count or suggestion. The code hasn't changed
+since the review above, so its bug is still open too.
+
+### Bug: a chain of fee rules takes minutes when every rule applies
+Each rule has a threshold, a rate and a cap, as in the ticket on tuning, and the amounts are above
+every threshold. It needs no options.
+
+    { echo 'input amount'
+      seq 19000 | sed 's/.*/blt amount, &0, s&\ndiv fee, amount, 200\nmin fee, fee, 25\nadd total, total, fee\ns&:/'
+      printf 'output total\nhalt\n'; } > p.asm
+    for k in $(seq 200001 200100); do echo "t$k: $k -> 475000"; done > t.cases
+    tmp/main p.asm t.cases --survivors
+
+**The right answer** is this report in about two seconds. README.md says that a machine which has
+split off "skips any stretch in which it would only repeat the original". The same tests take
+**2.2 s** on the same listing with a jump to the next line after every 100th rule, which does
+nothing, and leaves "Steps run" within 1%:
+
+    sed -E 's/^s([0-9]*00):$/& jump j\1\nj\1:/' p.asm > j.asm
+    tmp/main j.asm t.cases --survivors
+
+**What it did:** it took **381 s** on four cores, and printed nothing meanwhile.
+
+It shows at the ticket's own size too. These are for the rules of `chain` in test/loads.py, whose
+thresholds are random and below 1,000,000, with the `store` lines left out, and 100 tests:
+
+| Rules | 5,000 | 10,000 | 19,000 |
+|-|-|-|-|
+| Amounts from 900,000, so one rule in ten doesn't apply | 0.19 s | 0.41 s | 0.82 s |
+| Amounts from 1,000,000, so all apply | 7.5 s | 36 s | 158 s |
+
+On those 5,000 rules, `--suggest 100` takes 0.6 s and 28 s. With the rules sorted by threshold, as
+tiers would be, even the amounts from 900,000 take 4 s. With its `store` lines, the chain is quick
+for both sets of amounts, so README.md's timing of it doesn't show this.
+
+### For the owner to decide
+- **Each pass over a large table takes another copy of it.** A listing with 100 loops, one after
+  another, that each store to every 32nd word of 960,000, peaks at 888 MB on one test of 9 million
+  steps. With 25 loops it's 247 MB, though the machine's whole memory is 8 MB. No rule forbids it.
+- **Short tests pay for registers that they never use.** Take 20,000 routines of five lines, and
+  5,000 tests that each call the same 64, spread through the listing. That takes 0.4 s if the
+  routines share three registers, and 7.6 s if each has its own three. README.md only warns of the
+  registers that are "in use".
+- **A test can be left out with no warning but the count of tests.** Two tests on one line are
+  accepted if the first has a mistyped input: `a: 1,000 -> 2 b: 7 -> 7` is one test with a long
+  name. A test after a comment that ends in U+2028 or U+0085, which some editors show as a new
+  line, is part of the comment. Both follow the rules as written.
+
+### What I tried, and found right
+- 2,650 larger random programs against a new, separate model. It compared each row's line, test and
+  ending, the steps alone, and also "Steps run" and "Machines split off", which the first review
+  left out. It didn't check the previews. They had nested loops, up to 77,000 registers, about
+  32,768 constants, calls up to the depth limit, totals near 2^62 and 2^63, and tight step limits.
+  For 2,089 of them, I appended the output of `--suggest` and checked rule 9.
+- 150 files of up to 2,000 small and large tests, with none or several failing, on one to four
+  cores. The output never varied, and the first failing test was always the one named.
+- A cases file of 4.4 GB, a test with 20 million inputs, and the largest `--steps` and `--suggest`.
+- Swapped files, a folder, a link, a file name that isn't UTF-8, NULs, no-break spaces, a byte-order
+  mark in mid-file, names of no width, and piping the suggestions back in for more.
