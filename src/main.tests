@@ -126,6 +126,34 @@ test "a failing test isn't lost where lines end in CR, or two files were joined"
   })
 }
 
+const echo = "input a\noutput a\nhalt\n"
+
+test "a mistyped test isn't taken for part of the next one's name" with scenarios {
+  with_tool(() => {
+    write_file("p.asm", echo)
+    write_file("t.cases", "a: 1,000 -> 2 b: 7 -> 7\n")
+    expect run_command("p.asm t.cases")
+      == refusal(2, "t.cases:1: there's more than one test on this line")
+
+    write_file("t.cases", "tier: gold -> silver at 10:30: 7 -> 7\n")
+    expect run_command("p.asm t.cases --verify").stdout
+      .contains("   1  input a   nop     tier: gold -> silver at 10:30  printed 0, not 7\n")
+  })
+}
+
+test "a test or an instruction isn't lost in a comment that only seems to end" with scenarios {
+  with_tool(() => {
+    advice = "may look like the end of a line, but isn't one"
+    write_file("p.asm", echo)
+    write_file("t.cases", "ok: 1 -> 1\n# note\u{2028}bad: 1 -> 2\n")
+    expect run_command("p.asm t.cases") == refusal(2, "t.cases:2: U+2028 {advice}")
+
+    write_file("p.asm", "input a # the amount\u{85}min a, a, 5\noutput a\nhalt\n")
+    write_file("t.cases", "ok: 1 -> 1\n")
+    expect run_command("p.asm t.cases") == refusal(2, "p.asm:1: U+0085 {advice}")
+  })
+}
+
 const early_refusal_report = """
   Caught
   line  original           mutant              test     how
