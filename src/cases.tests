@@ -47,6 +47,32 @@ test "tests that share a line are refused, and never read as one" (
   expect parse(file_of([first, second] + more, seams).0) fails SyntaxError { line: 1, .. }
 }
 
+test "they're refused whatever is mistyped in the first one's inputs" (
+  before: Text,
+  digits: u16,
+  after: Text,
+) {
+  typed = "{before}{digits}{after}"
+  if typed.chars.any(char => char is '#' | '\n' | '\r') { return }  // It wouldn't be one line.
+  expect parse("a: {typed} -> 2 b: 7 -> 7") fails SyntaxError { line: 1, .. }
+}
+
+test "a name is refused just if it has a colon and a later arrow with a digit or blanks between" {
+  name = "a" + List.filled_by(5, _ => each(":", "->", "7", " \t", "x")).join("")
+  var is_refused = false
+  for colon in 0..name.size {
+    for arrow in colon + 1..name.size {
+      between = name[colon + 1..arrow]
+      if name[colon] == ':' and name[arrow..].starts_with("->") {
+        is_refused = is_refused or between.contains("7") or between.is_blank()
+      }
+    }
+  }
+
+  expect mistake_in("{name}: 1 -> 2")
+    == if is_refused { "1: there's more than one test on this line" } else { "none" }
+}
+
 fn mistake_in(file: Str) -> Text {
   _ = parse(file) catch SyntaxError { line, message } { return "{line}: {message}" }
   "none"
