@@ -49,8 +49,8 @@
 - A listing that reads a register which no instruction writes is refused, and so are two tests with
   one name. A test can't expect a crash.
 - A test may leave inputs unread, since a routine that refuses early rightly does so.
-- A test's name may have colons and arrows. But one like `tier: 1 -> 2`, which would be a test by
-  itself, is refused, since that's what two tests on one line look like.
+- The digits and blanks of the rule for a test's name are ASCII's. A false line ending is reported
+  before any other mistake in its file.
 - A cases file with no tests is refused, with any options, and so is one that has only comments and
   blank lines. A mistake in the listing is reported first.
 - Files have no size limit.

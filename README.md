@@ -91,7 +91,16 @@ the survivors alone on each suggested test, to check its outputs, its list and t
 ## The files
 A test case is a line such as `foreign: 12000 1 -> 360`: a name, the inputs and the outputs. The
 program passes if it prints exactly those outputs and halts. In both files, `#` begins a comment,
-and a line may end with LF, CR LF or CR. A file with no tests is refused as bad input.
+and a line may end with LF, CR LF or CR. Either file is refused if it has U+0085, U+2028 or U+2029
+anywhere, even in a comment, since some editors show those as new lines. A file with no tests is
+refused too.
+
+A test's name is all that comes before the last colon on its line. It's refused, as more than one
+test on a line, if it has a colon and a later arrow with a digit or only blanks between them. So
+`a: 1,000 -> 2 b: 7 -> 7` is refused, and `tier: gold -> silver` is a good name. Two joined lines
+still pass for one test with a long name if the first has lost its colon or its arrow, as in
+`a 1 -> 2 b: 7 -> 7` and `a: 1 > 2 b: 7 -> 7`, or has inputs without a digit, as in
+`a: one -> 2 b: 7 -> 7`. A line that's joined to the end of a comment is part of the comment.
 
 A listing has one instruction on each line, which may begin with `label:`. Below, `r` is a register,
 which can have any name, and `a` and `b` are registers or constants. Values are signed 64-bit

@@ -61,10 +61,10 @@ fn parse_case(line: Line) -> Case {
   }
 }
 
-// A name may have colons and arrows, but not a colon, some numbers and an arrow in a row.
+// A name may have colons and arrows, but not with what may be inputs between them, even mistyped.
 fn holds_a_test(name: Str) -> Bool {
-  name.split(':').list()[1..].any(part => {
-    part.cut_text("->") is (inputs, some(_))
-      and inputs.words().all(word => word.to_int() is not none)
-  })
+  (_, some(after_colon)) = name.cut(':') else return false
+  (between, some(_)) = after_colon.cut_last_text("->") else return false
+  between.bytes.any(byte => byte.is_digit())
+    or after_colon.split(':').any(part => part.trim_start().starts_with("->"))
 }

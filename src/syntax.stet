@@ -11,12 +11,31 @@ pub fn meaningful_lines(file: Str) -> List<Line> {
   for up_to_lf in file.trim_prefix("\u{feff}").lines() {
     for line in up_to_lf.trim_end().split('\r') {
       number += 1
+      if false_end_in(line) is some(name) {
+        fail SyntaxError {
+          line: number,
+          message: "{name} may look like the end of a line, but isn't one",
+        }
+      }
+
       text = line.cut('#').0.trim()
       if not text.is_empty() { lines.push(Line { number, text }) }
     }
   }
 
   lines
+}
+
+// Some editors show these as new lines, so a comment could hide what seems to come after it.
+const false_ends: [(Str, Str)] = [
+  ("\u{85}", "U+0085"),
+  ("\u{2028}", "U+2028"),
+  ("\u{2029}", "U+2029"),
+]
+
+fn false_end_in(line: Str) -> Str? {
+  if line.bytes.is_ascii() { return none }
+  false_ends.first_where(((end, _)) => line.contains(end))?.1
 }
 
 pub fn Line.error(self, message: Str) -> SyntaxError { SyntaxError { line: @number, message } }

@@ -1,7 +1,7 @@
 import ./cases
 import ./listing
 
-const false_ends: [Str] = ["\u{85}", "\u{2028}", "\u{2029}"]
+const hidden_ends: [Str] = ["\u{85}", "\u{2028}", "\u{2029}"]
 const line_ends: [Str] = ["\n", "\r\n", "\r", "\r\r\n"]
 
 // Most of these share some of their bytes with a false ending.
@@ -13,7 +13,8 @@ test "either file is refused just if it has a false line ending, in a comment or
   form = each("# TEXT", "nop #TEXT", "NAME: -> #TEXT", "TEXT NAME: ->")
   var file = "", first_bad: Int? = none
   for at, (choices, end) in lines {
-    text = choices.map(n => if n % 8 == 7 { false_ends[n / 8 % 3] } else { others[n % 8] }).join("")
+    text =
+      choices.map(n => if n % 8 == 7 { hidden_ends[n / 8 % 3] } else { others[n % 8] }).join("")
     if first_bad is none and choices.any(n => n % 8 == 7) { first_bad = at + 1 }
     file.add(form.replace("TEXT", text).replace("NAME", "test {at}") + line_ends[end % 4])
   }
