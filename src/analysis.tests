@@ -379,3 +379,21 @@ test "a mutant that runs out of steps takes no more than the report says" {
   expect analysis.steps_taken <= analysis.work.steps
   expect analysis.work.steps == 2 + step_limit + 1
 }
+
+// The steps that are really taken for a chain of these rules, where K is each one's number.
+fn steps_taken_by(count: Int, rule: Str) -> Int {
+  rules = List.filled_by(count, at => rule.replace("K", "{at + 1}")).join("\n")
+  program = listing.parse("input amount\n{rules}\njump end\nend: output total\nhalt")
+  analysis = analyze(program, cases.parse("large: 200001 -> {25 * count}"), 100_000) catch _ {
+    panic("it fails its test")
+  }
+
+  analysis.steps_taken
+}
+
+const capped_fee = "div fee, amount, 200\nmin fee, fee, 25\nadd total, total, fee"
+
+test "a chain of fee rules that all apply takes about as few steps as one with jumps in it" {
+  rule = "blt amount, K0, sK\n{capped_fee}\nsK:"
+  expect steps_taken_by(500, rule) <= 10 * steps_taken_by(500, "{rule} jump jK\njK:")
+}
