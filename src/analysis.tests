@@ -397,3 +397,16 @@ test "a chain of fee rules that all apply takes about as few steps as one with j
   rule = "blt amount, K0, sK\n{capped_fee}\nsK:"
   expect steps_taken_by(500, rule) <= 10 * steps_taken_by(500, "{rule} jump jK\njK:")
 }
+
+test "the steps that are taken grow with the rules and not their square, however they're joined" {
+  before = each(
+    "",
+    "blt amount, K, sK",
+    "bge amount, K, inK\njump sK\ninK:",
+    "jump inK\ninK:",
+    "set i, 0\nwaitK: add i, i, 1\nbeq i, 1, waitK",
+  )
+  after = each("", "store K, fee", "beq amount, 0, end")
+  rule = "{before}\n{capped_fee}\nsK: {after}"
+  expect steps_taken_by(1200, rule) <= 5 * steps_taken_by(300, rule)
+}
