@@ -10,7 +10,7 @@ import ./cases { Case }
 import ./frames { Location }
 import ./history { word_count }
 import ./lineup { Lineup, RiderSet, has }
-import ./machine { Ending, Machine, Snapshot }
+import ./machine { Ending, Machine, Snapshot, most_steps_late }
 import ./memory { SavedMemory }
 import ./mutation { Change }
 import ./ops { Code, Op }
@@ -322,7 +322,7 @@ fn Fork.run(edit self, trial: Trial, edit rig: Rig) -> (Ending, Int) {
   }
 }
 
-inline fn Fork.sprint(edit self, trial: Trial, edit rig: Rig, deadline: Int) {
+inline fn Fork.sprint(edit self, trial: Trial, edit rig: Rig, due: Int) {
   spec is_valid = (old self).can_go_on(trial, old rig)
   claim @is_sequel_of(old self)
   claim if is_valid { @can_go_on(trial, rig) and @can_undo(rig, old rig) }
@@ -330,7 +330,12 @@ inline fn Fork.sprint(edit self, trial: Trial, edit rig: Rig, deadline: Int) {
     trial.has_counted(rig.machine, old rig.machine, rig.machine.steps)
   }
 
-  rig.machine.sprint(edit rig.code, trial.case, deadline, trial.setup.step_limit)
+  // A sprint only looks at its deadline between runs, so in a long one that has to be its limit.
+  deadline = max(due, rig.machine.steps)
+  run_ends_after = rig.machine.steps + rig.code.ops[rig.machine.at].run_end - rig.machine.at
+  is_too_late = run_ends_after - deadline > most_steps_late
+  limit = if is_too_late { max(due, 1) } else { trial.setup.step_limit }
+  rig.machine.sprint(edit rig.code, trial.case, deadline, limit)
   prove if is_valid { @has(trial, rig.machine.state()) }
   @previews += @riders.size * rig.code.take_visits(@address)
 }

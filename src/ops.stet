@@ -22,6 +22,7 @@ pub data Op {
   first: Slot = 0,
   second: Slot = 0,
   target: Address = 0,
+  run_end: Address = 0,  // The last instruction of its run.
   banks: Banks = 0,      // Those that its run writes.
   touch: Touch = 0,      // The registers that its run reads or writes.
   visits: Int = 0,       // How often a sprint has passed a watch.
@@ -69,7 +70,7 @@ fn Code.mark_runs(edit self, code: [Instruction], registers: Registers) {
   require @ops.size == code.size + 1
   claim @spare == old @spare and @ops.size == code.size + 1
   claim every at, op in @ops {
-    op == Op { ..(old @ops)[at], banks: op.banks, touch: op.touch }
+    op == Op { ..(old @ops)[at], run_end: op.run_end, banks: op.banks, touch: op.touch }
   }
 
   claim every at in 0..code.size {
@@ -82,7 +83,7 @@ fn Code.mark_runs(edit self, code: [Instruction], registers: Registers) {
       and 0 <= start <= address
       and (address < code.size or start == address)
     invariant every at, op in @ops {
-      op == Op { ..(old @ops)[at], banks: op.banks, touch: op.touch }
+      op == Op { ..(old @ops)[at], run_end: op.run_end, banks: op.banks, touch: op.touch }
     }
 
     invariant every at in 0..start {
@@ -104,7 +105,9 @@ fn Code.mark_runs(edit self, code: [Instruction], registers: Registers) {
 
     // A machine that runs off the end stops at the extra op, so that belongs to the last run.
     end = if address + 1 == code.size { code.size + 1 } else { address + 1 }
-    for at in start..end { (@ops[at].banks, @ops[at].touch) = (banks, touch) }
+    for at in start..end {
+      (@ops[at].run_end, @ops[at].banks, @ops[at].touch) = (Address(address), banks, touch)
+    }
 
     (start, banks, touch) = (address + 1, 0, 0)
   }

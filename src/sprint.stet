@@ -2,9 +2,12 @@
 // ending and first use of a page to Machine.step.
 part of machine
 
-// Runs a fork until it comes to a step that it can't take, or jumps at or after the deadline.
-// So it may be late by up to the length of the code, but it never passes a watch that late, and it
-// never passes the limit.
+// A detour usually ends with a jump, so that's the best place to stop. But some code has none.
+pub const most_steps_late = 32
+
+// Runs a fork until it comes to a step that it can't take, jumps at or after the deadline, or ends
+// a run `most_steps_late` after it. So it may be later by the length of a run, but it never passes
+// a watch after the deadline, and it never passes the limit.
 pub fn Machine.sprint(edit self, edit code: Code, case: Case, deadline: Int, limit: StepLimit) {
   spec can_sprint = (old self).can_sprint(old code.ops, false)
   claim if can_sprint {
@@ -101,8 +104,8 @@ inline fn Position.end_run(edit self, edit op: Op, is_taken: Bool, target: Int) 
   @seen |= if @is_original { op.touch } else { op.banks }
   @at += 1
   if @is_original { op.ended_after = @at + @offset }
-  if not is_taken { return true }
   steps = @at + @offset
+  if not is_taken { return steps - most_steps_late < @deadline }
   (@at, @offset) = (target, steps - target)
   if steps >= @deadline { return false }
   true
