@@ -6,6 +6,13 @@ Each time is the CPU's, and is only compared with another from the same run of t
 import resource
 
 import large
+import loads
+
+
+def timed(code, cases, *options):
+    before = resource.getrusage(resource.RUSAGE_CHILDREN).ru_utime
+    totals = large.run("growth", code, cases, "--survivors", *options)
+    return resource.getrusage(resource.RUSAGE_CHILDREN).ru_utime - before, totals
 
 
 def time_per_step(setup, turns):
@@ -14,9 +21,8 @@ def time_per_step(setup, turns):
     for n in range(300):
         code += ["max w, v, 0", f"jump start{n}", f"start{n}: set i, 0"]
         code += [f"again{n}: add i, i, 1", f"blt i, {turns}, again{n}"]
-    before = resource.getrusage(resource.RUSAGE_CHILDREN).ru_utime
-    totals = large.run("growth", code + ["halt"], ["quiet: ->"], "--survivors", "--steps=135000")
-    return (resource.getrusage(resource.RUSAGE_CHILDREN).ru_utime - before) / totals["Steps run"]
+    seconds, totals = timed(code + ["halt"], ["quiet: ->"], "--steps=135000")
+    return seconds / totals["Steps run"]
 
 
 def table(is_large):
@@ -47,7 +53,13 @@ def check(setup, turns):
     assert ratio < 5, f"{setup.__name__}, {turns} turns: a step takes {ratio:.1f} times as long"
 
 
+def check_unused(load):
+    own, shared = (timed(*load(20_000, own_registers, 2_000))[0] for own_registers in [True, False])
+    assert own < 5 * shared, f"{load.__name__}: unused registers take {own / shared:.1f} times as long"
+
+
 if __name__ == "__main__":
+    check_unused(loads.routines)
     for setup in [table, lookups, registers, calls]:
         for turns in [13, 60]:
             check(setup, turns)

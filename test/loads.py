@@ -39,6 +39,16 @@ def chain(rule_count, case_count):
     return code, cases
 
 
+def routines(count, own_registers, case_count):
+    """Each test calls the same 64 of many small routines, which are spread through the listing."""
+    code = ["input x"] + [f"call f{count // 64 * n}" for n in range(64)] + ["output total", "halt"]
+    for n in range(count):
+        a, b, c = (f"{name}{n * own_registers}" for name in "abc")
+        code += [f"f{n}: div {a}, x, 200", f"min {b}, {a}, 25", f"max {c}, {b}, 1"]
+        code += [f"add total, total, {c}", "ret"]
+    return code, [f"case {x}: {x} -> 1600" for x in range(10_001, 10_001 + case_count)]
+
+
 def bank(product_count, case_count, own_registers=False):
     """Gives each product a copy of the statement sample, with other amounts and rates."""
     code = ["input product"] + [f"beq product, {n}, product{n}" for n in range(product_count)]
