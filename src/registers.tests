@@ -18,6 +18,19 @@ test "restoring undoes every later write" (
   expect List.filled_by(size, register => registers.get(Register(register))) == model
 }
 
+test "what's saved depends on how many registers were written, and not on how many there are" (
+  count: u16,
+  earlier: List<u16>,
+  chosen: List<u16>,
+) {
+  size = 2 * Int(count) + 1
+  var registers = Registers.new(size)
+  for choice in earlier { registers.set(Register(Int(choice) % size), 1) }
+  registers.restore(0, [])
+  for choice in chosen { registers.set(Register(Int(choice) % size), 1) }
+  expect registers.saved_size() <= 16 * chosen.size
+}
+
 test "the last bank is saved too" {
   var registers = Registers.new(63), saved = List<Int>()
   for register in 0..64 { registers.set(Register(register), register) }

@@ -53,6 +53,14 @@ def check(setup, turns):
     assert ratio < 5, f"{setup.__name__}, {turns} turns: a step takes {ratio:.1f} times as long"
 
 
+def used_once(count, own_registers, case_count):
+    """The first test writes a register of each routine, and the others mustn't pay for that."""
+    code, cases = loads.routines(count, own_registers, case_count)
+    once = [f"input a{n * own_registers}" for n in range(count)] + ["halt"]
+    code = ["input x", "beq x, 0, once"] + code[1:] + ["once:"] + once
+    return code, [f"all: {'0 ' * (count + 1)}->"] + cases
+
+
 def check_unused(load):
     own, shared = (timed(*load(20_000, own_registers, 2_000))[0] for own_registers in [True, False])
     assert own < 5 * shared, f"{load.__name__}: unused registers take {own / shared:.1f} times as long"
@@ -60,6 +68,7 @@ def check_unused(load):
 
 if __name__ == "__main__":
     check_unused(loads.routines)
+    check_unused(used_once)
     for setup in [table, lookups, registers, calls]:
         for turns in [13, 60]:
             check(setup, turns)
