@@ -10,7 +10,7 @@ import ./cases { Case }
 import ./frames { Location }
 import ./history { word_count }
 import ./lineup { Lineup, RiderSet, has }
-import ./machine { Ending, Machine, Snapshot, most_steps_late }
+import ./machine { Album, Ending, Machine, Snapshot, most_steps_late }
 import ./memory { SavedMemory }
 import ./mutation { Change }
 import ./ops { Code, Op }
@@ -56,7 +56,7 @@ pub data Trial { setup: read Setup, case: read Case, recording: read Recording }
 // The state in which riders left a fork.
 type Saved {
   snapshot: Snapshot,
-  words: List<Int>,
+  album: Album,
   memory: SavedMemory,
   seeker: Seeker,
   state: ProofOnly<State>,
@@ -228,7 +228,7 @@ inline fn Trial.start_fork(
   spec layout = machine.registers.layout()
   spec is_valid = @can_use(machine) and @can_leave(departure, start, layout)
   if start is some(saved) {
-    machine.restore(saved.snapshot, saved.words)
+    machine.restore(saved.snapshot, saved.album)
     machine.memory.restore(saved.memory)
     prove if is_valid { machine.memory.contents() == saved.state.memory }
     return saved.seeker
@@ -241,7 +241,7 @@ inline fn Trial.start_fork(
     traces.came_this_far(run, @recording.steps)
   }
 
-  machine.restore(@recording.checkpoints[departure.checkpoint], @recording.words)
+  machine.restore(@recording.checkpoints[departure.checkpoint], @recording.album)
   machine.memory.rewind(departure.checkpoint)
   prove if is_valid { machine.memory.contents() == run.after(machine.steps).memory }
   if machine.steps < departure.steps {
@@ -311,7 +311,7 @@ fn Fork.run(edit self, trial: Trial, edit rig: Rig) -> (Ending, Int) {
     }
 
     if ending is some(last) { return (last, min(rig.machine.steps, limit)) }  // A skip may pass it.
-    due = min(@seeker.due(recording) else limit, limit)
+    due = min(@seeker.due(recording, rig.machine) else limit, limit)
     @sprint(trial, edit rig, due)
     if due <= rig.machine.steps < limit and @try_to_skip(trial, edit rig) is some(last) {
       return last
@@ -332,7 +332,7 @@ inline fn Fork.sprint(edit self, trial: Trial, edit rig: Rig, due: Int) {
 
   // A sprint only looks at its deadline between runs, so in a long one that has to be its limit.
   deadline = max(due, rig.machine.steps)
-  run_ends_after = rig.machine.steps + rig.code.ops[rig.machine.at].run_end - rig.machine.at
+  run_ends_after = rig.machine.steps + rig.code.run_end(rig.machine.at) - rig.machine.at
   is_too_late = run_ends_after - deadline > most_steps_late
   limit = if is_too_late { max(due, 1) } else { trial.setup.step_limit }
   rig.machine.sprint(edit rig.code, trial.case, deadline, limit)
@@ -446,7 +446,7 @@ fn Fork.patch(self, trial: Trial, edit rig: Rig) {
 
   prove every change: Change {
     if is_valid and ops.is_aboard(change, @leader, changes, @riders.members) {
-      machine.keeps_to_runs(plan, false, registers.layout())
+      machine.keeps_to_runs(plan, false)
         and machine.stands_for(
           plan,
           false,
@@ -501,11 +501,11 @@ inline fn Fork.split_off(edit self, setup: Setup, machine: Machine) -> Lineup {
 }
 
 fn save(machine: Machine, seeker: Seeker) -> Saved {
-  var words = List<Int>()
-  snapshot = machine.save(edit words)
+  var album = Album.new()
+  snapshot = machine.save(edit album)
   Saved {
     snapshot,
-    words,
+    album,
     memory: machine.memory.save(),
     seeker,
     state: proof_only(machine.state()),

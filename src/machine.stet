@@ -16,7 +16,7 @@ import ./proofs/model { Run, State }
 import ./mutation { Change }
 import ./ops { Code, Op }
 import ./registers {
-  Banks, Difference, Layout, Pool, Registers, Slot, Touch, amount_of, is_modest, is_small,
+  Difference, Layout, Pool, Registers, SavedBank, Slot, Touch, amount_of, is_modest, is_small,
 }
 import ./proofs/traces
 
@@ -65,6 +65,7 @@ pub unique type Machine {
   pub readonly inputs_read: Size = 0,
   outputs_printed: Size = 0,
   odometer_offset: Int = 0,
+  places: List<u32> = [],  // Scratch space.
 }
 
 // All the steps that it has really taken, for whatever run. Unlike `steps`, it leaves out those
@@ -89,10 +90,8 @@ pub spec fn Machine.state(self) -> State {
   }
 }
 
-// Whether it knows which of its registers to save and clear, and the zero register holds zero.
-pub spec fn Machine.is_sound(self) -> Bool {
-  @registers.is_within(@registers.written) and @registers.slot(0) == 0
-}
+// Whether the zero register holds zero.
+pub spec fn Machine.is_sound(self) -> Bool { @registers.slot(0) == 0 }
 
 pub spec fn Machine.can_run(self, instruction: Instruction) -> Bool {
   @is_sound() and instruction.fits(@registers.count())
@@ -100,9 +99,15 @@ pub spec fn Machine.can_run(self, instruction: Instruction) -> Bool {
 
 // Whether it has the other's constants, and reads the same pages of the original's.
 pub spec fn Machine.is_like(self, other: Machine) -> Bool {
-  @registers.is_like(other.registers)
-    and other.registers.written & ~@registers.written == 0
-    and @memory.has_base_of(other.memory)
+  @registers.is_like(other.registers) and @memory.has_base_of(other.memory)
+}
+
+// Whether only its scratch space could differ.
+pub spec fn Machine.is_unchanged_from(self, other: Machine) -> Bool {
+  @state() == other.state()
+    and @odometer() == other.odometer()
+    and identical(@registers, other.registers)
+    and identical(@memory, other.memory)
 }
 
 pub fn Machine.new(register_count: Size) -> Machine {
@@ -112,68 +117,78 @@ pub fn Machine.new(register_count: Size) -> Machine {
   Machine { registers: Registers.new(register_count) }
 }
 
-// A machine's state, apart from its memory. Its returns and registers are in a list of words that
-// many snapshots share, from `first_word` on.
+// The returns and registers of many snapshots.
+pub type Album { returns: List<Address> = [], banks: List<SavedBank> = [] }
+
+pub fn Album.new() -> Album { Album {} }
+
+pub fn Album.bytes(self) -> Int { 4 * @returns.size + 72 * @banks.size }
+
+pub spec fn Album.is_prefix_of(self, other: Album) -> Bool {
+  @returns.is_prefix_of(other.returns) and @banks.is_prefix_of(other.banks)
+}
+
+// A machine's state, apart from its memory. Its returns and registers are in an album.
 pub type Snapshot {
   pub readonly at: Address = 0,
   pub readonly steps: Int = 0,
   inputs_read: Size = 0,
   outputs_printed: Size = 0,
   depth: u32 = 0,
-  written: Banks = 0,
-  first_word: Size = 0,
+  bank_count: u32 = 0,
+  first_return: Size = 0,
+  first_bank: Size = 0,
+}
+
+inline fn Album.returns_of(self, snapshot: Snapshot) -> [Address] {
+  @returns[snapshot.first_return..snapshot.first_return + snapshot.depth]
+}
+
+inline fn Album.banks_of(self, snapshot: Snapshot) -> [SavedBank] {
+  @banks[snapshot.first_bank..snapshot.first_bank + snapshot.bank_count]
 }
 
 // Whether it has all of the state but the memory.
-pub spec fn Snapshot.holds(self, words: [Int], layout: Layout, state: State) -> Bool {
+pub spec fn Snapshot.holds(self, album: Album, layout: Layout, state: State) -> Bool {
   (state.at, state.steps, state.inputs_read, state.outputs_printed)
       == (@at, @steps, @inputs_read, @outputs_printed)
     and state.ending is none
-    and state.returns.size == @depth
-    and (every depth, address in state.returns { words.get(@first_word + depth) == address })
-    and state.registers.size == model.register_count
+    and @first_return + @depth <= album.returns.size
+    and @first_bank + @bank_count <= album.banks.size
+    and state.returns == album.returns_of(self)
     and state.register(0) == 0
-    and every register, value in state.registers {
-      if layout.has(@written, register) {
-        words.get(@first_word + @depth + layout.position(@written, register)) == value
-      } else {
-        value == 0
-      }
-    }
+    and layout.holds(album.banks_of(self), state.registers)
 }
 
+// In words.
 pub fn Machine.snapshot_size(self) -> Int { @returns.size + @registers.saved_size() }
 
-pub inline fn Machine.save(self, edit words: List<Int>) -> Snapshot {
-  claim (old words).is_prefix_of(words) and result.steps == @steps
-  claim if @is_sound() { result.holds(words, @registers.layout(), @state()) }
+pub inline fn Machine.save(self, edit album: Album) -> Snapshot {
+  claim (old album).is_prefix_of(album) and result.steps == @steps
+  claim if @is_sound() { result.holds(album, @registers.layout(), @state()) }
 
-  first_word = words.size
-  for done, address in @returns {
-    invariant words.size == first_word + done and (old words).is_prefix_of(words)
-
-    words.push(address)
-  }
-
-  @registers.save(edit words)
+  (first_return, first_bank) = (album.returns.size, album.banks.size)
+  album.returns.extend(@returns)
+  @registers.save(edit album.banks)
   Snapshot {
     at: @at,
     steps: @steps,
     inputs_read: @inputs_read,
     outputs_printed: @outputs_printed,
     depth: u32(@returns.size),
-    written: @registers.written,
-    first_word,
+    bank_count: u32(album.banks.size - first_bank),
+    first_return,
+    first_bank,
   }
 }
 
-pub fn Machine.restore(edit self, snapshot: Snapshot, words: [Int]) {
+pub fn Machine.restore(edit self, snapshot: Snapshot, album: Album) {
   claim identical(@memory, old @memory) and @registers.is_like(old @registers)
   claim @odometer() == (old self).odometer()
 
   // It has just the state that was saved, whatever ran on it since.
   claim every state: State {
-    if (old self).is_sound() and snapshot.holds(words, @registers.layout(), state) {
+    if (old self).is_sound() and snapshot.holds(album, @registers.layout(), state) {
       @is_sound() and @state() == State { ..state, memory: @memory.contents() }
     }
   }
@@ -181,29 +196,21 @@ pub fn Machine.restore(edit self, snapshot: Snapshot, words: [Int]) {
   @at = snapshot.at
   @set_steps(snapshot.steps)
   (@inputs_read, @outputs_printed) = (snapshot.inputs_read, snapshot.outputs_printed)
-  saved = words[snapshot.first_word..]
   @returns.clear()
-  for done, address in saved[..snapshot.depth] {
-    invariant @returns.size == done and every depth in 0..done { @returns[depth] == saved[depth] }
-
-    @returns.push(Address(address))
-  }
-
-  @registers.restore(snapshot.written, saved[snapshot.depth..])
+  @returns.extend(album.returns_of(snapshot))
+  @registers.restore(album.banks_of(snapshot))
 }
 
 // Whether the two could differ only in their registers, memory and steps.
-pub inline fn Machine.is_in_place_of(self, snapshot: Snapshot, words: [Int]) -> Bool {
+pub inline fn Machine.is_in_place_of(self, snapshot: Snapshot, album: Album) -> Bool {
   claim every layout: Layout, state: State {
-    if result and snapshot.holds(words, layout, state) { detours.is_in_place(@state(), state) }
+    if result and snapshot.holds(album, layout, state) { detours.is_in_place(@state(), state) }
   }
 
-  if @at != snapshot.at or @returns.size != snapshot.depth { return false }
-  for depth, address in @returns {
-    if words[snapshot.first_word + depth] != address { return false }
-  }
-
-  @inputs_read == snapshot.inputs_read and @outputs_printed == snapshot.outputs_printed
+  @at == snapshot.at
+    and @inputs_read == snapshot.inputs_read
+    and @outputs_printed == snapshot.outputs_printed
+    and @returns == album.returns_of(snapshot)
 }
 
 pub spec fn Machine.differs_by(self, differences: [Difference], other: State) -> Bool {
@@ -214,29 +221,26 @@ pub spec fn Machine.differs_by(self, differences: [Difference], other: State) ->
 }
 
 pub fn Machine.compare_registers(
-  self,
+  edit self,
   snapshot: Snapshot,
-  words: [Int],
+  album: Album,
   edit differences: List<Difference>,
 ) -> Bool {
+  claim @is_unchanged_from(old self)
   claim every state: State {
-    if result and @is_sound() and snapshot.holds(words, @registers.layout(), state) {
+    if result and @is_sound() and snapshot.holds(album, @registers.layout(), state) {
       @differs_by(differences, state)
     }
   }
 
-  @registers.compare(
-    snapshot.written,
-    words[snapshot.first_word + snapshot.depth..],
-    edit differences,
-  )
+  @registers.compare(album.banks_of(snapshot), edit @places, edit differences)
 }
 
 // Takes the snapshot's state, but stays `lead` steps ahead of it, and keeps these differences.
 pub fn Machine.skip_to(
   edit self,
   snapshot: Snapshot,
-  words: [Int],
+  album: Album,
   lead: Int,
   differences: [Difference],
 ) {
@@ -245,7 +249,7 @@ pub fn Machine.skip_to(
     and @steps == snapshot.steps + lead
     and @odometer() == (old self).odometer()
   claim every state: State {
-    if (old self).is_sound() and snapshot.holds(words, @registers.layout(), state) {
+    if (old self).is_sound() and snapshot.holds(album, @registers.layout(), state) {
       detours.is_in_place(@state(), state)
         and (@is_sound() or amount_of(differences, 0) != 0)
         and every register: Register {
@@ -254,12 +258,11 @@ pub fn Machine.skip_to(
     }
   }
 
-  @restore(snapshot, words)
+  @restore(snapshot, album)
   @set_steps(@steps + lead)
   spec restored = @registers
   for done, difference in differences {
     invariant @registers.is_like(restored)
-      and (@registers.is_within(@registers.written) or not restored.is_within(restored.written))
     invariant every register: Register {
       @registers.value(register)
         == restored.value(register) + amount_of(differences[..done], register)
@@ -274,8 +277,8 @@ pub fn Machine.restart(edit self) {
   claim @registers.is_like(old @registers) and @memory.has_no_notes()
   claim if (old self).is_sound() { @is_sound() and @state() == model.start() }
 
-  prove Snapshot {}.holds([], @registers.layout(), model.start())
-  @restore(Snapshot {}, [])
+  prove Snapshot {}.holds(Album {}, @registers.layout(), model.start())
+  @restore(Snapshot {}, Album {})
   @memory.rewind(0)
 }
 

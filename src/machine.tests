@@ -94,17 +94,17 @@ test "a run ends as the plain machine's does, after as many steps" (seed: u64) {
 test "the odometer has every step that was taken, and none that was inherited or skipped" {
   program = listing.parse("again: add n, n, 1\nblt n, 5, again\nhalt")
   case = cases.parse("quiet: ->")[0]
-  var machine = Machine.new(program.register_names.size), words = List<Int>()
+  var machine = Machine.new(program.register_names.size), album = Album.new()
   var code = Code.new(program.code, edit machine.registers)
   machine.sprint(edit code, case, 100, 100)
   expect (machine.steps, machine.odometer()) == (10, 10)
 
-  before_halt = machine.save(edit words)
+  before_halt = machine.save(edit album)
   machine.restart()
   expect machine.step(program.code[0], case) is none
   expect (machine.steps, machine.odometer()) == (1, 11)
 
-  machine.skip_to(before_halt, words, 3, [])
+  machine.skip_to(before_halt, album, 3, [])
   expect machine.finish(program.code, case, 100) == :passed
   expect (machine.steps, machine.odometer()) == (14, 12)
 }

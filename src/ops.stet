@@ -9,7 +9,7 @@ import ./kinds { Kind }
 import ./lineup { RiderSet }
 import ./mutation { Change }
 import ./proofs/model { State }
-import ./registers { Banks, Layout, Pool, Registers, Slot, Touch, has_touch, touch_of }
+import ./registers { Layout, Pool, Registers, Slot, Touch, has_touch, touch_of }
 
 // Constants have slots of their own here. bgt and bge become blt and ble, by swapping.
 pub data Op {
@@ -22,25 +22,28 @@ pub data Op {
   first: Slot = 0,
   second: Slot = 0,
   target: Address = 0,
-  run_end: Address = 0,  // The last instruction of its run.
-  banks: Banks = 0,      // Those that its run writes.
   touch: Touch = 0,      // The registers that its run reads or writes.
   visits: Int = 0,       // How often a sprint has passed a watch.
   ended_after: Int = 0,  // The original's steps when it last ended a run here, or 0 if it hasn't.
 }
 
 // The ops end with an extra slow one. `spare` is a slot for a mutant's constant.
-pub type Code { pub ops: List<Op>, pub readonly spare: Slot? }
+pub type Code { pub ops: List<Op>, pub readonly spare: Slot?, run_ends: List<Address> }
 
 pub fn Code.new(code: [Instruction], edit registers: Registers) -> Code {
   spec is_valid = (old registers).constants().is_empty() and all_fit(code, (old registers).layout())
-  claim registers.has_values_of(old registers) and registers.written == old registers.written
+  claim registers.has_values_of(old registers)
   claim if is_valid { result.is_made_of(code, registers) }
   claim every op in result.ops {
     op.ended_after == 0 and op.original_kind.first() == op.plain_kind
   }
 
-  var made = Code { ops: List.filled(code.size + 1, Op {}), spare: registers.add_constant(0) }
+  var made = Code {
+    ops: List.filled(code.size + 1, Op {}),
+    spare: registers.add_constant(0),
+    run_ends: [],
+  }
+
   var constants = Map<Int, Slot>()
   for address, instruction in code {
     invariant made.ops.size == code.size + 1 and are_paired(made.ops)
@@ -62,54 +65,41 @@ pub fn Code.new(code: [Instruction], edit registers: Registers) -> Code {
     made.set_original_kind(address, op.plain_kind)
   }
 
-  made.mark_runs(code, registers)
+  made.mark_runs(code)
   made
 }
 
-fn Code.mark_runs(edit self, code: [Instruction], registers: Registers) {
+fn Code.mark_runs(edit self, code: [Instruction]) {
   require @ops.size == code.size + 1
   claim @spare == old @spare and @ops.size == code.size + 1
-  claim every at, op in @ops {
-    op == Op { ..(old @ops)[at], run_end: op.run_end, banks: op.banks, touch: op.touch }
-  }
+  claim every at, op in @ops { op == Op { ..(old @ops)[at], touch: op.touch } }
 
-  claim every at in 0..code.size {
-    is_marked(@ops[at], @ops[at + 1], code[at], registers.layout())
-  }
+  claim every at in 0..code.size { is_marked(@ops[at], @ops[at + 1], code[at]) }
 
-  var start = 0, banks: Banks = 0, touch: Touch = 0
+  var start = 0, touch: Touch = 0
   for address, instruction in code {
     invariant @ops.size == code.size + 1
       and 0 <= start <= address
       and (address < code.size or start == address)
-    invariant every at, op in @ops {
-      op == Op { ..(old @ops)[at], run_end: op.run_end, banks: op.banks, touch: op.touch }
-    }
+    invariant every at, op in @ops { op == Op { ..(old @ops)[at], touch: op.touch } }
 
-    invariant every at in 0..start {
-      is_marked(@ops[at], @ops[at + 1], code[at], registers.layout())
-    }
+    invariant every at in 0..start { is_marked(@ops[at], @ops[at + 1], code[at]) }
 
     invariant start == 0 or start == code.size or ends_run(code[start - 1].opcode)
     invariant every at in start..address {
-      not ends_run(code[at].opcode) and covers(banks, touch, code[at], registers.layout())
-    }
-
-    if instruction.destination != bytecode.zero_register {
-      banks |= registers.bank_of(instruction.destination)
+      not ends_run(code[at].opcode) and covers(touch, code[at])
     }
 
     touch |= touched_by(instruction)
-    prove every at in start..=address { covers(banks, touch, code[at], registers.layout()) }
+    prove every at in start..=address { covers(touch, code[at]) }
     if not ends_run(instruction.opcode) and address + 1 < code.size { continue }
 
     // A machine that runs off the end stops at the extra op, so that belongs to the last run.
     end = if address + 1 == code.size { code.size + 1 } else { address + 1 }
-    for at in start..end {
-      (@ops[at].run_end, @ops[at].banks, @ops[at].touch) = (Address(address), banks, touch)
-    }
+    for at in start..end { @ops[at].touch = touch }
 
-    (start, banks, touch) = (address + 1, 0, 0)
+    @run_ends.grow_to(end, Address(address))
+    (start, touch) = (address + 1, 0)
   }
 }
 
@@ -180,6 +170,9 @@ inline fn Code.set_fields(edit self, address: Int, op: Op) {
 
   @ops[address] = Op { ..op, kind: @ops[address].kind, original_kind: @ops[address].original_kind }
 }
+
+// The last instruction of the run that has this address.
+pub inline fn Code.run_end(self, address: Address) -> Address { @run_ends[address] }
 
 pub fn ends_run(opcode: Opcode) -> Bool {
   opcode.shape is :branch | :jump or opcode is :ret | :halt
@@ -356,7 +349,6 @@ pub fn Code.mutate(
   spec was = (old @ops)[address]
   spec pool = (old registers).pool()
   claim address < @ops.size - 1 and @replaces(old self, address, @ops[address])
-  claim registers.written == old registers.written
   claim if (old self).has_spare(old registers) {
     registers.has_values_of(old registers) and registers.pool() == pool and @has_spare(registers)
   }

@@ -12,7 +12,7 @@ import ./comparisons
 import ./frames { Location }
 import ./history { History, Log, PageNumber, Stretch, page_words }
 import ./lineup { Lineup, RiderSet, has }
-import ./machine { Dissent, Ending, Journal, Machine, Snapshot, StepLimit }
+import ./machine { Album, Dissent, Ending, Journal, Machine, Snapshot, StepLimit }
 import ./memory { Memory }
 import ./mutation { Change, Mutants }
 import ./ops { Code, Op }
@@ -20,7 +20,7 @@ import ./proofs/detours
 import ./proofs/model { Run, State }
 import ./proofs/past { Past, has_word, no_end }
 import ./proofs/traces
-import ./registers { Banks, Difference, Layout, Pool, Touch, has_touch, is_modest, touch_of }
+import ./registers { Difference, Layout, Pool, Touch, has_touch, is_modest, touch_of }
 import ./touches { Touches }
 
 pub data Setup {
@@ -63,7 +63,7 @@ pub data Recording {
   steps: Int = 0,
   logs: List<GroupLog> = List.filled(group_count, GroupLog {}),
   checkpoints: List<Snapshot> = [],
-  words: List<Int> = [],  // The checkpoints' returns and registers.
+  album: Album = Album.new(),  // The checkpoints' returns and registers.
   journals: Map<Stretch, Journal> = Map(),
   touches: Touches = Touches.of([]),
   history: Frozen<History> = Frozen.of(History.new()),
@@ -93,7 +93,7 @@ pub fn Recording.bytes(self) -> Int {
   logs = @logs.sum(log => 48 + 48 * log.departures.size + 16 * log.stays.size)
   var journals = 0
   for _, journal in @journals { journals += journal.bytes() }
-  logs + journals + 64 * @checkpoints.size + 8 * @words.size + @history.value.bytes()
+  logs + journals + 64 * @checkpoints.size + @album.bytes() + @history.value.bytes()
 }
 
 // What a core needs to run the original or a fork.
@@ -114,8 +114,7 @@ inline fn Rig.set_riders(edit self, setup: Setup, address: Address, riders: Ride
   claim identical(@machine, old @machine) and ops.ends_of(@code.ops) == ops.ends_of(old @code.ops)
   claim address < plan.size
   claim ops.plan_of(@code.ops) == plan.with_item_at(address, ops.plan_of(@code.ops)[address])
-  claim ops.plan_of(@code.ops)[address].banks == plan[address].banks
-    and ops.plan_of(@code.ops)[address].touch == plan[address].touch
+  claim ops.plan_of(@code.ops)[address].touch == plan[address].touch
   claim if (old self).is_made_of(setup) and setup.mutants.suit(setup.code) {
     @is_made_of(setup)
       and ops.plan_of(@code.ops)[address].carries(
@@ -252,7 +251,7 @@ fn Recorder.begin(self, setup: Setup, edit rig: Rig, case: Case) -> Draft {
   var draft = Draft { recording: Recording { run: proof_only(setup.original(case)) } }
   rig.machine.memory.inherit(draft.recording.history)
   rig.machine.restart()
-  draft.recording.checkpoints.push(rig.machine.save(edit draft.recording.words))
+  draft.recording.checkpoints.push(rig.machine.save(edit draft.recording.album))
   prove if @is_ready(setup, old rig) { draft.is_true(rig.machine) }
   draft
 }
@@ -280,11 +279,7 @@ fn Recorder.run(edit self, setup: Setup, edit rig: Rig, case: Case, edit draft: 
       rig.machine.registers.layout() == layout and @has_living_of(old self)
     }
 
-    if draft.spare_words(rig.machine.steps) >= 0 {
-      @sprint(setup, edit rig, case, edit draft)
-    } else {
-      @note_banks(setup, edit rig, case, draft)
-    }
+    if draft.spare_words(rig.machine.steps) >= 0 { @sprint(setup, edit rig, case, edit draft) }
 
     if rig.machine.obstacle(setup.code, setup.step_limit) is some(ending) {
       proof if is_valid {
@@ -324,10 +319,6 @@ inline fn Recorder.sprint(self, setup: Setup, edit rig: Rig, case: Case, edit dr
     @is_at(setup, rig, case, draft, none) and rig.machine.is_like(start)
   }
 
-  claim if is_valid {
-    rig.code.ops.get(rig.machine.at) is some(op) and op.banks & ~rig.machine.registers.written == 0
-  }
-
   proof if is_valid { @may_sprint(setup, rig, case, draft) }
   seen = rig.machine.sprint_original(edit rig.code, case, setup.step_limit)
 
@@ -336,22 +327,6 @@ inline fn Recorder.sprint(self, setup: Setup, edit rig: Rig, case: Case, edit dr
   draft.touch |= touch
   proof if is_valid {
     @has_sprinted(setup, rig, old rig, case, draft, old draft, touch)
-  }
-}
-
-// A slow step relies on this, which a sprint does wherever it stops.
-inline fn Recorder.note_banks(self, setup: Setup, edit rig: Rig, case: Case, draft: Draft) {
-  spec start = old rig.machine
-  claim if @is_at(setup, old rig, case, draft, none) {
-    @is_at(setup, rig, case, draft, none)
-      and rig.machine.is_like(start)
-      and rig.code.ops.get(rig.machine.at) is some(op)
-      and op.banks & ~rig.machine.registers.written == 0
-  }
-
-  rig.machine.registers.note_written(rig.code.ops[rig.machine.at].banks)
-  proof if start.is_sound() {
-    start.registers.within_more(start.registers.written, rig.machine.registers.written)
   }
 }
 
@@ -565,7 +540,9 @@ fn Draft.stretch(self) -> Stretch { Stretch(@recording.checkpoints.size - 1) }
 // With many registers or nested calls, a checkpoint at every departure would fill the memory. So
 // their words have a budget, which grows with the steps. A departure may overdraw it, and the
 // original then takes slow steps and keeps a journal, until the budget has caught up.
-inline fn Draft.spare_words(self, steps: Int) -> Int { 16_384 + 8 * steps - @recording.words.size }
+inline fn Draft.spare_words(self, steps: Int) -> Int {
+  16_384 + 8 * steps - @recording.album.bytes() / 8
+}
 
 // The original has just run the instruction at this address.
 fn Recorder.add_to_journal(
@@ -601,14 +578,14 @@ fn Recorder.add_checkpoint(self, setup: Setup, edit rig: Rig, case: Case, edit d
   if draft.recording.checkpoints[draft.stretch()].steps == machine.steps { return }
   draft.end_stretch(edit machine)
   spec before = draft.recording
-  snapshot = machine.save(edit draft.recording.words)
+  snapshot = machine.save(edit draft.recording.album)
   draft.recording.checkpoints.push(snapshot)
   proof if is_valid {
     adds_checkpoint(
       before.checkpoints,
-      before.words,
+      before.album,
       snapshot,
-      draft.recording.words,
+      draft.recording.album,
       draft.touches,
       draft.history.past,
       before.run,
@@ -638,7 +615,7 @@ inline fn Draft.end_stretch(edit self, edit machine: Machine) {
   proof if is_valid {
     ends_stretch(
       @recording.checkpoints,
-      @recording.words,
+      @recording.album,
       @touches,
       @touch,
       old @history.past,

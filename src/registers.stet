@@ -1,12 +1,15 @@
 // A machine's registers. A large program has many that any one test leaves at zero, so they're
-// divided into 64 banks, and only the banks that have been written are saved or cleared.
+// divided into small banks, and only the banks that have been written are saved or cleared.
 part proofs/banks
 
+import hint
 import ./bytecode { Register }
 import ./proofs/model
 
-// A bit for each bank.
-pub type Banks = u64
+const bank_size = 8
+
+// A bank's number, and what its registers held.
+pub data SavedBank { number: u32, values: [Int; bank_size] }
 
 // A set of registers. Those that are 64 apart share a bit, which can only cost a fork a shortcut.
 pub type Touch = u64
@@ -24,31 +27,37 @@ pub type Slot = u16
 const slot_count = 1 << 16
 
 pub type Registers {
-  values: List<Int>,                   // The system doesn't back the slots that are never used.
-  bank_bits: Int where 0 <= it <= 26,  // A bank has 1 << bank_bits registers.
+  values: List<Int>,  // The system doesn't back the slots that are never used.
+  bank_count: Int where 0 <= it <= model.register_count / bank_size,
   next_constant: Size,
-  pub readonly written: Banks = 0,
-} where values.size >= slot_count
-  claim 64 << @bank_bits <= @next_constant <= @values.size
-
-fn bank_bits_for(count: Size) -> Int { (max(count - 1, 0) / 64).bit_width() }
+  is_written: List<Bool>,   // For each bank.
+  written: List<u32> = [],  // Those banks, in the order of their first writes.
+} where values.size >= slot_count and is_written.size >= slot_count / bank_size
+  claim bank_size * @bank_count <= @next_constant <= @values.size
+    and @bank_count <= @is_written.size
+  claim are_distinct(@written) and every bank in @written { bank < @bank_count }
+  claim every bank, is_written in @is_written {
+    is_written == any each in @written { each == bank }
+  }
+  claim every register in 0..bank_size * @bank_count {
+    @is_written[register / bank_size] or @values[register] == 0
+  }
 
 pub fn Registers.new(count: Size) -> Registers {
   claim result.layout() == layout_for(count)
-  claim result.count() >= count and result.is_within(0) and result.constants().is_empty()
+  claim result.count() >= count and result.slot(0) == 0 and result.constants().is_empty()
 
-  bank_bits = bank_bits_for(count)
-  values = List.filled(max(64 << bank_bits, slot_count), 0)
-  Registers { values, bank_bits, next_constant: 64 << bank_bits }
+  bank_count = count.ceil_div(bank_size)
+  room = max(bank_count, slot_count / bank_size)
+  Registers {
+    values: List.filled(bank_size * room, 0),
+    bank_count,
+    next_constant: bank_size * bank_count,
+    is_written: List.filled(room, false),
+  }
 }
 
 pub inline fn Registers.get(self, register: Register) -> Int { @values[register] }
-
-pub inline fn Registers.bank_of(self, register: Register) -> Banks {
-  claim @layout().has(result, register)
-
-  u64(1) << (register >> @bank_bits)
-}
 
 pub inline fn Registers.set(edit self, register: Register, value: Int) {
   claim @contents() == (old self).contents().with_item_at(register, value)
@@ -56,11 +65,22 @@ pub inline fn Registers.set(edit self, register: Register, value: Int) {
     @slot(other) == if other == register { value } else { (old self).slot(other) }
   }
 
-  claim @is_like(old self) and register < @count() and old @written & ~@written == 0
-  claim if (old self).is_within(old @written) { @is_within(@written) }
+  claim @is_like(old self) and register < @count()
+
+  if not @is_written[register / bank_size] {
+    hint.cold_path()
+    @note_written(register / bank_size)
+  }
 
   @values[register] = value
-  @written |= @bank_of(register)
+}
+
+inline fn Registers.note_written(edit self, bank: u32) {
+  require bank < @bank_count
+  proved require not @is_written[bank]
+
+  @is_written[bank] = true
+  @written.push(bank)
 }
 
 pub inline fn Registers.get_slot(self, slot: Slot) -> Int {
@@ -72,31 +92,10 @@ pub inline fn Registers.get_slot(self, slot: Slot) -> Int {
   @values[slot]
 }
 
-// For a sprint, which then has to say which banks it may have written.
-pub inline fn Registers.set_slot(edit self, slot: Slot, value: Int) {
-  claim @written == old @written and @layout() == (old self).layout()
-  claim if slot < @count() {
-    @is_like(old self)
-      and @contents() == (old self).contents().with_item_at(slot, value)
-      and (slot == 0 or @slot(0) == (old self).slot(0))
-      and every banks: Banks {
-        if (old self).is_within(banks) and @layout().has(banks, slot) { @is_within(banks) }
-      }
-  }
-
-  @values[slot] = value
-}
-
-pub inline fn Registers.note_written(edit self, banks: Banks) {
-  claim @has_values_of(old self) and @is_like(old self) and @written == old @written | banks
-
-  @written |= banks
-}
-
 // Constants come after the banks, so they're never saved or restored.
 pub fn Registers.add_constant(edit self, value: Int) -> Slot? {
   spec before = (old self).constants()
-  claim @has_values_of(old self) and @written == old @written
+  claim @has_values_of(old self)
   claim (result is none) == (@count() + before.size >= slot_count)
   claim if result is some(slot) {
     slot == @count() + before.size and @constants() == before + [value]
@@ -111,7 +110,8 @@ pub fn Registers.add_constant(edit self, value: Int) -> Slot? {
 }
 
 pub inline fn Registers.set_spare(edit self, slot: Slot, value: Int) {
-  claim @written == old @written and @layout() == (old self).layout()
+  require slot >= bank_size * @bank_count
+  claim @layout() == (old self).layout()
   claim if slot == @count() and (old self).spare() is not none {
     @has_values_of(old self) and @pool() == (old self).pool() and @spare() == value
   }
@@ -119,182 +119,105 @@ pub inline fn Registers.set_spare(edit self, slot: Slot, value: Int) {
   @values[slot] = value
 }
 
-// Removes the lowest run of neighboring banks, and returns where its registers start and end.
-inline fn Registers.pop_range(self, edit banks: Banks) -> (Int, Int)? {
-  claim if result is none { old banks == 0 and banks == 0 }
-  claim if result is some((start, end)) {
-    @layout().is_next(old banks, 0, start, end) and @layout().remains(banks, old banks, end)
-  }
+pub fn Registers.saved_size(self) -> Int { bank_size * @written.size }
 
-  if banks == 0 { return none }
-  first = Int(banks.trailing_zeros())
-  carried = banks +% (banks & (0 -% banks))  // The carry clears the run, and sets the bit above.
-  spec end = Int(carried.trailing_zeros())
-  proof lowest_run(banks, carried, first, end)
-  proof run_of_registers(@layout(), banks, banks & carried, first, end)
-  banks &= carried
-  (first << @bank_bits, Int(carried.trailing_zeros()) << @bank_bits)
-}
+inline fn Registers.bank(self, number: u32) -> [Int] { @values.chunk(number, bank_size) }
 
-pub fn Registers.saved_size(self) -> Int { Int(@written.count_ones()) << @bank_bits }
-
-pub inline fn Registers.save(self, edit saved: List<Int>) {
-  spec first = old saved.size
+pub inline fn Registers.save(self, edit saved: List<SavedBank>) {
   claim (old saved).is_prefix_of(saved)
-  claim every register in 0..@count() {
-    if @layout().has(@written, register) {
-      saved.get(first + @layout().position(@written, register)) == @slot(register)
-    }
-  }
+  claim @layout().holds(saved[old saved.size..], @contents())
 
-  var banks = @written
-  spec var done = 0
-  while @pop_range(edit banks) is some((start, end)) {
-    invariant @layout().remains(banks, @written, done) and (old saved).is_prefix_of(saved)
-    invariant saved.size == first + @layout().position(@written, done)
-    invariant every register in 0..done {
-      if @layout().has(@written, register) {
-        saved.get(first + @layout().position(@written, register)) == @slot(register)
-      }
-    }
-
-    proof next_positions(@layout(), @written, done, start, end)
-    saved.extend(@values[start..end])
-    spec done = end
+  for number in @written {
+    var bank = SavedBank { number, values: [0; bank_size] }
+    bank.values[..].copy_from(@bank(number))
+    saved.push(bank)
   }
 }
 
-// `saved` begins with what `save` added when these banks had been written.
-pub inline fn Registers.restore(edit self, written: Banks, saved: [Int]) {
-  spec layout = (old self).layout()
-  spec was_tidy = (old self).is_within(old @written)
-  claim @is_like(old self) and @written == written
+pub inline fn Registers.restore(edit self, saved: [SavedBank]) {
+  claim @is_like(old self)
 
   // Nothing is left over from before.
-  claim if was_tidy {
-    every register in 0..@count() {
-      @slot(register) == layout.saved_value(written, saved, register)
-    }
+  claim every contents: List<Int> {
+    if @layout().holds(saved, contents) { @contents() == contents }
   }
 
-  var stale = @written & ~written, banks = written, at = 0
-  while @pop_range(edit stale) is some((start, end)) {
-    invariant @is_like(old self)
-    invariant if was_tidy {
-      every register in 0..@count() {
-        layout.has(stale, register) or layout.has(written, register) or @slot(register) == 0
-      }
-    }
-
-    @values[start..end].fill(0)
+  // Machines that have come the same way have written their banks in the same order.
+  var kept = 0
+  while saved.get(kept) is some(bank) and @written.get(kept) == bank.number {
+    @values.chunk(bank.number, bank_size).copy_from(bank.values)
+    kept += 1
   }
 
-  spec var done = 0
-  while @pop_range(edit banks) is some((start, end)) {
-    invariant @is_like(old self) and layout.remains(banks, written, done)
-    invariant at == layout.position(written, done)
-    invariant if was_tidy {
-      every register in 0..@count() {
-        layout.has(banks, register)
-          or @slot(register) == layout.saved_value(written, saved, register)
-      }
-    }
-
-    proof next_positions(layout, written, done, start, end)
-    @values[start..end].copy_from(saved[at..at + end - start])
-    at += end - start
-    spec done = end
+  for number in @written[kept..] {
+    @values.chunk(number, bank_size).fill(0)
+    @is_written[number] = false
   }
 
-  @written = written
+  @written.truncate(kept)
+  for bank in saved[kept..] {
+    if not @is_written[bank.number] { @note_written(bank.number) }
+    @values.chunk(bank.number, bank_size).copy_from(bank.values)
+  }
 }
 
 // Lists the differences from saved registers, or returns false if one is too large for that.
+// `places` is scratch space.
 pub inline fn Registers.compare(
   self,
-  written: Banks,
-  saved: [Int],
+  saved: [SavedBank],
+  edit places: List<u32>,
   edit differences: List<Difference>,
 ) -> Bool {
-  spec layout = @layout()
-  claim if result and @is_within(@written) {
-    every register: Register {
-      amount = amount_of(differences, register)
-      is_small(amount) and amount == @value(register) - layout.saved_value(written, saved, register)
+  claim every contents: List<Int> {
+    if result and @layout().holds(saved, contents) {
+      every register: Register {
+        amount = amount_of(differences, register)
+        is_small(amount) and amount == @value(register) - contents[register]
+      }
     }
   }
 
   differences.clear()
-  var only_mine = @written & ~written, banks = written, at = 0
-  while @pop_range(edit only_mine) is some((start, end)) {
-    invariant every register: Register {
-      not (layout.has(only_mine, register) and layout.has(written, register))
-    }
-
-    invariant if @is_within(@written) {
-      every register: Register {
-        amount = amount_of(differences, register)
-        is_small(amount)
-          and amount
-            == if layout.has(only_mine, register) or layout.has(written, register) {
-              0
-            } else {
-              @value(register)
-            }
-      }
-    }
-
-    if not @add_differences(start, end, _ => 0, edit differences) { return false }
+  places.grow_to(@bank_count, 0)
+  for at, bank in saved {
+    places[bank.number] = u32(at)
+    if not @add_differences(bank.number, bank.values, edit differences) { return false }
   }
 
-  spec var done = 0
-  while @pop_range(edit banks) is some((start, end)) {
-    invariant layout.remains(banks, written, done) and at == layout.position(written, done)
-    invariant if @is_within(@written) {
-      every register: Register {
-        amount = amount_of(differences, register)
-        is_small(amount)
-          and amount
-            == if layout.has(banks, register) {
-              0
-            } else {
-              @value(register) - layout.saved_value(written, saved, register)
-            }
-      }
-    }
-
-    proof next_positions(layout, written, done, start, end)
-    theirs = saved[at..at + end - start]
-    if not @add_differences(start, end, offset => theirs[offset], edit differences) { return false }
-    at += end - start
-    spec done = end
+  for number in @written {
+    if saved.get(places[number])?.number == number { continue }
+    if not @add_differences(number, [0; bank_size], edit differences) { return false }
   }
 
   true
 }
 
-// `theirs` gives the other value of each register from `start` up to `end`, by its offset.
 inline fn Registers.add_differences(
   self,
-  start: Int,
-  end: Int,
-  theirs: fn(Int) -> Int,
+  number: u32,
+  theirs: [Int; bank_size],
   edit differences: List<Difference>,
 ) -> Bool {
-  for offset, value in @values[start..end] {
+  var changed_bits = 0
+  for offset in 0..bank_size { changed_bits |= @bank(number)[offset] ^ theirs[offset] }
+  if changed_bits == 0 { return true }
+
+  start = bank_size * Int(number)
+  for offset, value in @bank(number) {
     invariant every register: Register {
       added = amount_of(differences, register) - amount_of(old differences, register)
       is_small(added)
         and added
           == if start <= register < start + offset {
-            @slot(register) - theirs(register - start)
+            @slot(register) - theirs[register - start]
           } else {
             0
           }
     }
 
-    if value != theirs(offset)
-        and not add_difference(edit differences, start + offset, value, theirs(offset)) {
+    if value != theirs[offset]
+        and not add_difference(edit differences, start + offset, value, theirs[offset]) {
       return false
     }
   }

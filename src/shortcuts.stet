@@ -27,7 +27,7 @@ const most_misses = 12
 const search_width = 12
 
 // A try costs about as much as this many steps, and as much again for each page that the fork
-// holds.
+// holds. Its registers and calls add a step for every two.
 const try_cost = 24
 
 pub type Seeker {
@@ -45,9 +45,11 @@ pub inline fn Seeker.new(recording: Recording, departure: Departure) -> Seeker {
   Seeker { target: recording.checkpoint_from(departure.checkpoint, departure.last_visit) }
 }
 
-// The steps after which the fork should try, if it ever should.
-pub inline fn Seeker.due(self, recording: Recording) -> Int? {
-  (try recording.checkpoints.get(@target)).steps + @lead
+// The steps after which the fork should try, if it ever should. Near the end, the steps that are
+// left may cost less than comparing its registers would.
+pub inline fn Seeker.due(self, recording: Recording, machine: Machine) -> Int? {
+  steps = (try recording.checkpoints.get(@target)).steps
+  if recording.steps - steps < machine.snapshot_size() { none } else { steps + @lead }
 }
 
 // Moves the machine ahead if it can. If it's sure to halt with the right outputs, given the time,
@@ -117,7 +119,7 @@ pub fn Seeker.try_to_skip(
   resumed = recording.checkpoints[there]
   if there > here {
     proof if is_valid { recording.has_checkpoint(layout, there) }
-    machine.skip_to(resumed, recording.words, @lead, differences)
+    machine.skip_to(resumed, recording.album, @lead, differences)
     machine.memory.skip_to(there)
     prove every mutant: Run, address: Address {
       if is_valid
@@ -147,7 +149,7 @@ pub fn Seeker.try_to_skip(
     }
   }
 
-  least_gain = try_cost * (1 + machine.memory.pages_held())
+  least_gain = try_cost * (1 + machine.memory.pages_held()) + machine.snapshot_size() / 2
   @patience = if resumed.steps - snapshot.steps < least_gain { 2 * @patience + 2 } else { 0 }
   @target = recording.checkpoint_from(there + 1, resumed.steps + @patience)
   none
@@ -159,7 +161,7 @@ fn Seeker.find(self, recording: Recording, machine: Machine) -> Stretch? {
     found >= @target
       and recording.checkpoints.get(found) is some(snapshot)
       and every layout: Layout, state: State {
-        if snapshot.holds(recording.words, layout, state) {
+        if snapshot.holds(recording.album, layout, state) {
           detours.is_in_place(machine.state(), state)
         }
       }
@@ -168,7 +170,7 @@ fn Seeker.find(self, recording: Recording, machine: Machine) -> Stretch? {
   var best: Stretch? = none, least_error = Int.max_value()
   expected = recording.checkpoint_from(@target, machine.steps - @lead)
   if recording.checkpoints.get(expected) is some(snapshot)
-      and machine.is_in_place_of(snapshot, recording.words) {
+      and machine.is_in_place_of(snapshot, recording.album) {
     return Stretch(expected)
   }
 
@@ -178,7 +180,7 @@ fn Seeker.find(self, recording: Recording, machine: Machine) -> Stretch? {
   ) {
     snapshot = recording.checkpoints[at]
     error = (machine.steps - @lead - snapshot.steps).abs()
-    if error < least_error and machine.is_in_place_of(snapshot, recording.words) {
+    if error < least_error and machine.is_in_place_of(snapshot, recording.album) {
       (best, least_error) = (Stretch(at), error)
     }
   }
@@ -212,7 +214,7 @@ fn first_touch(
 
   spec layout = machine.registers.layout()
   proof if is_valid and here < recording.checkpoints.size { recording.has_checkpoint(layout, here) }
-  if not machine.compare_registers(recording.checkpoints[here], recording.words, edit differences) {
+  if not machine.compare_registers(recording.checkpoints[here], recording.album, edit differences) {
     return here
   }
 

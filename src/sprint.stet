@@ -25,13 +25,11 @@ pub fn Machine.sprint(edit self, edit code: Code, case: Case, deadline: Int, lim
 
   // Checking the limit at every step is slower, and is only needed this close to it.
   near = limit - code.ops.size
-  banks = if @steps < near {
+  _ = if @steps < near {
     @sprint_as(false, edit code.ops, case, min(deadline, near), none)
   } else {
     @sprint_as(false, edit code.ops, case, deadline, limit)
   }
-
-  @registers.note_written(banks | code.ops[@at].banks)
 }
 
 // It also stops before it ends any run for the first time, or makes an immodest sum. It returns the
@@ -49,7 +47,6 @@ pub fn Machine.sprint_original(edit self, edit code: Code, case: Case, deadline:
       and ops.are_paired(code.ops)
       and start.keeps_together(plan, true, case, @steps)
       and ends_later(ops.ends_of(code.ops), ops.ends_of(old code.ops), @steps)
-      and code.ops[@at].banks & ~@registers.written == 0
   }
 
   // It takes just the steps of any program that the ops stand for, and notes what each one uses.
@@ -83,28 +80,26 @@ pub fn Machine.sprint_original(edit self, edit code: Code, case: Case, deadline:
   }
 
   prove if can_sprint {
-    lap.is_tidy()
+    lap.machine.is_sound()
       and lap.state() == @state()
       and ends_later(ops.ends_of(code.ops), ops.ends_of(old code.ops), @steps)
   }
 
-  @registers.note_written(code.ops[@at].banks)  // It has stopped in each of the other runs before.
   prove if can_sprint { @is_like(start) and @is_sound() }
   touch
 }
 
 // Within a run, only `at` changes, since the steps so far are `at + offset`. `seen` gathers the
-// original's Touch, or a fork's Banks.
-type Position { at: Int, offset: Int, seen: u64 = 0, deadline: Int, is_original: Bool }
+// registers of the runs that the original has ended.
+type Position { at: Int, offset: Int, seen: Touch = 0, deadline: Int, is_original: Bool }
 
 inline fn Position.is_new(self, op: Op) -> Bool { @is_original and op.ended_after == 0 }
 
 // Returns whether to go on.
 inline fn Position.end_run(edit self, edit op: Op, is_taken: Bool, target: Int) -> Bool {
-  @seen |= if @is_original { op.touch } else { op.banks }
   @at += 1
-  if @is_original { op.ended_after = @at + @offset }
   steps = @at + @offset
+  if @is_original { (@seen, op.ended_after) = (@seen | op.touch, steps) }
   if not is_taken { return steps - most_steps_late < @deadline }
   (@at, @offset) = (target, steps - target)
   if steps >= @deadline { return false }
@@ -123,7 +118,7 @@ inline fn Machine.sprint_as(
   case: Case,
   deadline: Int,
   limit: StepLimit?,
-) -> u64 {
+) -> Touch {
   spec start = old self
   spec can_sprint = start.can_sprint(old code, is_original)
   claim if can_sprint {
@@ -141,12 +136,7 @@ inline fn Machine.sprint_as(
 
   origin: ProofOnly<(Machine, List<Op>)> = proof_only((self, code))
   var now = Position { at: @at, offset: @steps - @at, deadline, is_original }
-  prove if can_sprint { now.lap(code, self).comes_from(start, code, case) } by {
-    @registers.within_more(
-      @registers.written,
-      @registers.written | (ops.plan_of(code).get(@at) else Op {}).banks,
-    )
-  }
+  prove if can_sprint { now.lap(code, self).comes_from(start, code, case) }
 
   loop {
     invariant now.is_original == is_original and now.deadline == deadline
@@ -215,37 +205,29 @@ inline fn Position.compute(
   spec is_valid = before.can_step(kind)
   claim self == Position { ..old self, at: old @at + if result { 1 } else { 0 } }
   claim if result { not kind.ends_run() and kind != :slow } else { identical(machine, old machine) }
-  claim if is_valid and result {
-    @lap(code, machine).is_like(before) and @lap(code, machine).keeps_to_banks(before)
-  }
+  claim if is_valid and result { @lap(code, machine).is_like(before) and machine.is_sound() }
 
   claim if is_valid and result { @lap(code, machine).has_run(kind, before, case) }
 
   op = code[@at]
   (a, b) = (machine.registers.get_slot(op.first), machine.registers.get_slot(op.second))
   prove before.op() == op.plan()
-  prove before.op().banks == op.banks and every banks: Banks {
-    if op.banks & ~banks == 0 and before.machine.registers.layout().has(op.banks, op.destination) {
-      before.machine.registers.layout().has(banks, op.destination)
-    }
-  }
-
   proof if before.can_step(kind) { before.slots_are_operands() }
   edit slots = machine.registers
   match kind {
     :nop => {}
-    :set => slots.set_slot(op.destination, a)
-    :add => slots.set_slot(op.destination, @allowed_sum(a.checked_add(b)) else return false)
-    :sub => slots.set_slot(op.destination, @allowed_sum(a.checked_sub(b)) else return false)
-    :mul => slots.set_slot(op.destination, a.checked_mul(b) else return false)
-    :div => slots.set_slot(op.destination, a.checked_div(b) else return false)
-    :rem if b is not -1..=0 => slots.set_slot(op.destination, a % b)
-    :min => slots.set_slot(op.destination, min(a, b))
-    :max => slots.set_slot(op.destination, max(a, b))
-    :load => slots.set_slot(op.destination, machine.memory.read_again(a) else return false)
+    :set => slots.set(op.destination, a)
+    :add => slots.set(op.destination, @allowed_sum(a.checked_add(b)) else return false)
+    :sub => slots.set(op.destination, @allowed_sum(a.checked_sub(b)) else return false)
+    :mul => slots.set(op.destination, a.checked_mul(b) else return false)
+    :div => slots.set(op.destination, a.checked_div(b) else return false)
+    :rem if b is not -1..=0 => slots.set(op.destination, a % b)
+    :min => slots.set(op.destination, min(a, b))
+    :max => slots.set(op.destination, max(a, b))
+    :load => slots.set(op.destination, machine.memory.read_again(a) else return false)
     :store => if not machine.memory.write_again(a, b, @is_original) { return false }
     :input => {
-      slots.set_slot(op.destination, case.inputs.get(machine.inputs_read) else return false)
+      slots.set(op.destination, case.inputs.get(machine.inputs_read) else return false)
       machine.inputs_read += 1
     }
     :output if case.outputs.get(machine.outputs_printed) == a => machine.outputs_printed += 1

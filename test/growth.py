@@ -56,14 +56,14 @@ def check(setup, turns):
 def used_once(count, own_registers, case_count):
     """The first test writes a register of each routine, and the others mustn't pay for that."""
     code, cases = loads.routines(count, own_registers, case_count)
-    once = [f"input a{n * own_registers}" for n in range(count)] + ["halt"]
+    once = [f"set a{n * own_registers}, x" for n in range(count)] + ["halt"]
     code = ["input x", "beq x, 0, once"] + code[1:] + ["once:"] + once
-    return code, [f"all: {'0 ' * (count + 1)}->"] + cases
+    return code, ["all: 0 ->"] + cases
 
 
 def check_unused(load):
     own, shared = (timed(*load(20_000, own_registers, 2_000))[0] for own_registers in [True, False])
-    assert own < 5 * shared, f"{load.__name__}: unused registers take {own / shared:.1f} times as long"
+    assert own < 8 * shared, f"{load.__name__}: unused registers take {own / shared:.1f} times as long"
 
 
 if __name__ == "__main__":

@@ -134,7 +134,7 @@ spec fn have_departures(
 // or else at `end`.
 spec fn are_checkpoints(
   checkpoints: [Snapshot],
-  words: [Int],
+  album: Album,
   touches: [Touch],
   past: Past,
   run: Run,
@@ -145,7 +145,7 @@ spec fn are_checkpoints(
 
   are_in_order(checkpoints) and every number, snapshot in checkpoints {
     0 <= snapshot.steps <= end
-      and is_checkpoint(snapshot, number, words, past, run, layout)
+      and is_checkpoint(snapshot, number, album, past, run, layout)
       and (touches.get(number) is not some(touch)
         or is_stretch(
           number,
@@ -164,7 +164,7 @@ spec fn Draft.since(self) -> Int { @recording.checkpoints.last()?.steps else 0 }
 spec fn Draft.has_checkpoints(self, layout: Layout, end: Int) -> Bool {
   @history.stretch() == @touches.size
     and are_checkpoints(
-      @recording.checkpoints, @recording.words, @touches, @history.past, @recording.run, layout,
+      @recording.checkpoints, @recording.album, @touches, @history.past, @recording.run, layout,
       end,
     )
 }
@@ -192,7 +192,6 @@ spec fn Recorder.is_at(
   run == setup.original(case)
     and run.has(State { ..rig.machine.state(), ending })
     and @has_rig(setup, rig)
-    and machine.has_noted_banks(ops.plan_of(rig.code.ops), ends, rig.machine.registers.written)
     and (every end in ends { 0 <= end <= steps })
     and have_riders(@sites, setup, case, steps)
     and have_visits(@sites, ends, run, steps, setup.step_limit)
@@ -205,8 +204,6 @@ spec fn Recorder.is_before_step(self, setup: Setup, rig: Rig) -> Bool {
   @sites.get(rig.machine.at) is some(site)
     and site.is_visited
     and rig.machine.steps < setup.step_limit
-    and ops.plan_of(rig.code.ops).get(rig.machine.at) is some(op)
-    and op.banks & ~rig.machine.registers.written == 0
 }
 
 // Whether each rider's step from this state has the same result as the original's.
@@ -231,7 +228,7 @@ proof fn ops_stand_for(
   spare: Int?,
 ) {
   require has_ops(sites, setup, plan, ends, pool)
-  claim machine.keeps_to_runs(plan, true, pool.layout)
+  claim machine.keeps_to_runs(plan, true)
     and machine.stands_for(plan, true, setup.code, pool, spare)
   claim every at, instruction in setup.code {
     plan[at].is_safe_as(plan[at].original_kind, at, instruction, pool, spare)
@@ -442,9 +439,6 @@ proof fn Recorder.has_sprinted(
   has_more_touches(before.touch, draft.touch, run, draft.since(), start.steps)
   has_more_touches(touch, draft.touch, run, start.steps, steps)
   prove draft.is_true(rig.machine)
-  prove every banks: Banks {
-    banks & ~start.registers.written != 0 or banks & ~rig.machine.registers.written == 0
-  }
 }
 
 proof fn Recorder.has_stepped(
@@ -490,11 +484,8 @@ proof fn Recorder.has_stepped(
   prove run.after(steps) == start.state() and start.state().at == address
   riders_step(@sites, setup, case, steps)
   rig.machine.memory.notes_one_more(start.memory, run, draft.since(), steps)
-  prove ops.is_marked(plan[address], plan[address + 1], instruction, start.registers.layout())
+  prove ops.is_marked(plan[address], plan[address + 1], instruction)
   prove draft.is_true(rig.machine)
-  prove every banks: Banks {
-    banks & ~start.registers.written != 0 or banks & ~rig.machine.registers.written == 0
-  }
 
   prove have_visits(@sites, ops.ends_of(rig.code.ops), run, steps + 1, setup.step_limit)
 }
@@ -525,7 +516,7 @@ proof fn sprint_is_noted(
 
 proof fn ends_stretch(
   checkpoints: [Snapshot],
-  words: [Int],
+  album: Album,
   touches: [Touch],
   touch: Touch,
   before: Past,
@@ -539,13 +530,13 @@ proof fn ends_stretch(
   spec since = checkpoints[now].steps
 
   require checkpoints.size == now + 1, now <= no_end, 0 <= since <= end, past.adds_to(before, now)
-  require are_checkpoints(checkpoints, words, touches, before, run, layout, since)
+  require are_checkpoints(checkpoints, album, touches, before, run, layout, since)
   require has_touches(touch, run, since, end),
     memory.has_notes_of(run, since, end),
     run.after(end).memory == memory.contents()
   require every page: PageNumber { memory.is_told_in(past.use(page, now), page) }
 
-  claim are_checkpoints(checkpoints, words, touches + [touch], past, run, layout, end)
+  claim are_checkpoints(checkpoints, album, touches + [touch], past, run, layout, end)
   claim every location: Location {
     past.word(location, now + 1) == run.after(end).word(location)
   } by {
@@ -573,18 +564,18 @@ proof fn ends_stretch(
 
 proof fn adds_checkpoint(
   checkpoints: [Snapshot],
-  before: [Int],
+  before: Album,
   snapshot: Snapshot,
-  words: [Int],
+  album: Album,
   touches: [Touch],
   past: Past,
   run: Run,
   layout: Layout,
 ) {
-  require touches.size == checkpoints.size, before.is_prefix_of(words), snapshot.steps >= 0
+  require touches.size == checkpoints.size, before.is_prefix_of(album), snapshot.steps >= 0
   require are_checkpoints(checkpoints, before, touches, past, run, layout, snapshot.steps)
-  require is_checkpoint(snapshot, checkpoints.size, words, past, run, layout)
-  claim are_checkpoints(checkpoints + [snapshot], words, touches, past, run, layout, snapshot.steps)
+  require is_checkpoint(snapshot, checkpoints.size, album, past, run, layout)
+  claim are_checkpoints(checkpoints + [snapshot], album, touches, past, run, layout, snapshot.steps)
 }
 
 // Whether the logs differ from the others only in their last visits, which come from `ends`.

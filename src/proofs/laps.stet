@@ -5,14 +5,12 @@ spec fn kind_for(op: Op, is_original: Bool) -> Kind {
   if is_original { op.original_kind } else { op.kind }
 }
 
-// Whether each op writes only to its run's banks, and only an op that ends its run can leave it.
-pub spec fn keeps_to_runs(plan: [Op], is_original: Bool, layout: Layout) -> Bool {
+// Whether no op writes to the zero register, and only an op that ends its run can leave it.
+pub spec fn keeps_to_runs(plan: [Op], is_original: Bool) -> Bool {
   every at, op in plan {
     kind = kind_for(op, is_original)
-    op.keeps_to_banks(kind, layout)
-      and (kind == :slow
-        or kind.ends_run()
-        or (plan.get(at + 1) is some(next) and next.banks == op.banks and next.touch == op.touch))
+    op.spares_zero(kind)
+      and (kind == :slow or kind.ends_run() or plan.get(at + 1)?.touch == op.touch)
   }
 }
 
@@ -33,19 +31,12 @@ pub spec fn stands_for(
     }
 }
 
-// Whether the registers know of the banks of each run that the original has ended.
-pub spec fn has_noted_banks(plan: [Op], ends: [Int], written: Banks) -> Bool {
-  every at, op in plan { ends.get(at) == 0 or op.banks & ~written == 0 }
-}
-
 pub spec fn Machine.can_sprint(self, code: [Op], is_original: Bool) -> Bool {
   @is_sound()
     and @steps >= 0
     and ops.are_paired(code)
-    and keeps_to_runs(ops.plan_of(code), is_original, @registers.layout())
-    and (not is_original
-      or (has_noted_banks(ops.plan_of(code), ops.ends_of(code), @registers.written)
-        and every end in ops.ends_of(code) { 0 <= end <= @steps }))
+    and keeps_to_runs(ops.plan_of(code), is_original)
+    and (not is_original or every end in ops.ends_of(code) { 0 <= end <= @steps })
 }
 
 // Whether it's in step with a run of a program that the ops stand for.
@@ -97,7 +88,14 @@ pub spec fn has_passed(
 }
 
 // A sprint that's under way.
-spec data Lap { at: Int, steps: Int, seen: u64, is_original: Bool, ops: List<Op>, machine: Machine }
+spec data Lap {
+  at: Int,
+  steps: Int,
+  seen: Touch,
+  is_original: Bool,
+  ops: List<Op>,
+  machine: Machine,
+}
 
 spec fn Position.lap(self, code: [Op], machine: Machine) -> Lap {
   Lap { at: @at, steps: @at + @offset, seen: @seen, is_original: @is_original, ops: code, machine }
@@ -114,23 +112,13 @@ spec fn Lap.kind(self) -> Kind { kind_for(@op(), @is_original) }
 spec fn Lap.is_like(self, other: Lap) -> Bool {
   @is_original == other.is_original
     and @machine.memory.has_base_of(other.machine.memory)
-    and @machine.registers.written == other.machine.registers.written
     and @machine.registers.is_like(other.machine.registers)
     and ops.plan_of(@ops) == ops.plan_of(other.ops)
     and ops.are_paired(@ops)
 }
 
 spec fn Lap.can_step(self, kind: Kind) -> Bool {
-  ops.are_paired(@ops)
-    and @machine.registers.slot(0) == 0
-    and @op().keeps_to_banks(kind, @machine.registers.layout())
-}
-
-spec fn Lap.keeps_to_banks(self, before: Lap) -> Bool {
-  (registers, was) = (@machine.registers, before.machine.registers)
-  registers.slot(0) == 0 and every banks: Banks {
-    if was.is_within(banks) and before.op().banks & ~banks == 0 { registers.is_within(banks) }
-  }
+  ops.are_paired(@ops) and @machine.is_sound() and @op().spares_zero(kind)
 }
 
 spec fn Lap.has_ended_run(self, before: Lap) -> Bool {
@@ -142,7 +130,7 @@ spec fn Lap.has_ended_run(self, before: Lap) -> Bool {
         and ends[before.at] != 0
         and ops.ends_of(@ops) == ends.with_item_at(before.at, @steps)
     } else {
-      @seen == before.seen | before.op().banks and ops.ends_of(@ops) == ends
+      ops.ends_of(@ops) == ends
     }
 }
 
@@ -160,7 +148,7 @@ spec fn Lap.has_run(self, kind: Kind, before: Lap, case: Case) -> Bool {
 spec fn Lap.is_step_from(self, before: Lap, kind: Kind, case: Case) -> Bool {
   @steps == before.steps + 1
     and kind != :slow
-    and @keeps_to_banks(before)
+    and @machine.is_sound()
     and @has_run(kind, before, case)
     and if kind.ends_run() {
       @has_ended_run(before)
@@ -194,24 +182,13 @@ spec fn Lap.has_taken(self, instruction: Instruction, before: Lap, case: Case) -
         and not traces.is_immodest(instruction, @state())))
 }
 
-// The banks that a fork has gathered. The original gathers its Touch instead.
-spec fn Lap.seen_banks(self) -> Banks {
-  if @is_original { 0 } else { @seen }
-}
-
-// Whether no register outside the banks that the sprint would report has been written.
-spec fn Lap.is_tidy(self) -> Bool {
-  registers = @machine.registers
-  registers.slot(0) == 0 and registers.is_within(registers.written | (@seen_banks() | @op().banks))
-}
-
 // The sprint's invariant.
 spec fn Lap.comes_from(self, start: Machine, code: [Op], case: Case) -> Bool {
   opaque
 
   (plan, ends, is_original) = (ops.plan_of(code), ops.ends_of(code), @is_original)
   @is_like(Lap { ..self, ops: code, machine: start })
-    and @is_tidy()
+    and @machine.is_sound()
     and @steps >= start.steps
     and start.keeps_together(plan, is_original, case, @steps)
     and (if is_original {
@@ -235,11 +212,11 @@ spec fn Lap.has_noted(self, run: Run, start: Machine) -> Bool {
     }
 }
 
-// A step either stays in its run or adds that run's bits, unless they were known already.
-proof fn keeps_bits(known: u64, seen: u64, own: u64, next_seen: u64, next_own: u64) {
-  require next_seen == seen | own or (next_seen == seen and (next_own == own or own & ~known == 0))
-  claim (known | (seen | own)) & ~(known | (next_seen | next_own)) == 0
-  claim own & ~(known | (next_seen | next_own)) == 0
+// A step either stays in its run or adds that run's bits.
+proof fn keeps_bits(seen: Touch, own: Touch, next_seen: Touch, next_own: Touch) {
+  require next_seen == seen | own or (next_seen == seen and next_own == own)
+  claim (seen | own) & ~(next_seen | next_own) == 0
+  claim own & ~(next_seen | next_own) == 0
 }
 
 proof fn stays_passed(
@@ -266,17 +243,8 @@ proof fn one_more_step(now: Lap, before: Lap, start: Machine, code: [Op], case: 
   claim now.comes_from(start, code, case)
 
   (plan, at, op) = (ops.plan_of(code), before.at, before.op())
-  (registers, written) = (before.machine.registers, start.registers.written)
-  prove before.is_tidy() and op == plan[at] and registers.written == written
-  prove before.kind().ends_run() or (now.op().banks == op.banks and now.op().touch == op.touch)
-  prove now.is_tidy() by {
-    keeps_bits(written, before.seen_banks(), op.banks, now.seen_banks(), now.op().banks)
-    registers.within_more(
-      written | (before.seen_banks() | op.banks),
-      written | (now.seen_banks() | now.op().banks),
-    )
-  }
-
+  registers = before.machine.registers
+  prove op == plan[at] and (before.kind().ends_run() or now.op().touch == op.touch)
   prove every run: Run {
     if start.follows(run, plan, is_original, case) {
       run.has(now.state()) and (not is_original or now.has_noted(run, start))
@@ -288,7 +256,7 @@ proof fn one_more_step(now: Lap, before: Lap, start: Machine, code: [Op], case: 
     if is_original {
       prove before.has_noted(run, start)
       (was, touch) = (before.seen | op.touch, now.seen | now.op().touch)
-      keeps_bits(0, before.seen, op.touch, now.seen, now.op().touch)
+      keeps_bits(before.seen, op.touch, now.seen, now.op().touch)
       prove was & ~touch == 0 and op.touch & ~touch == 0
       stays_passed(
         run,

@@ -148,8 +148,7 @@ pub spec fn Op.carries(
 // Whether a fork's op still belongs to the run of the one that it replaces.
 pub spec fn Op.is_patch_of(self, was: Op, original: Instruction) -> Bool {
   kind = @kind.first()
-  (@banks, @touch, @destination, @ended_after)
-      == (was.banks, was.touch, was.destination, was.ended_after)
+  (@touch, @destination, @ended_after) == (was.touch, was.destination, was.ended_after)
     and @original_kind.first() == was.original_kind.first()
     and (kind == :slow or kind.ends_run() == ends_run(original.opcode))
     and (not writes(kind)
@@ -160,9 +159,7 @@ pub spec fn writes(kind: Kind) -> Bool {
   kind is :set | :add | :sub | :mul | :div | :rem | :min | :max | :load | :input
 }
 
-pub spec fn Op.keeps_to_banks(self, kind: Kind, layout: Layout) -> Bool {
-  not writes(kind) or (@destination != 0 and layout.has(@banks, @destination))
-}
+pub spec fn Op.spares_zero(self, kind: Kind) -> Bool { not writes(kind) or @destination != 0 }
 
 // Whether the instruction adds to the register or subtracts from it, and has no other use for it.
 pub spec fn is_total(instruction: Instruction, register: Register) -> Bool {
@@ -180,17 +177,15 @@ pub spec fn needs(instruction: Instruction, register: Register) -> Bool {
     and not is_total(instruction, register)
 }
 
-spec fn covers(banks: Banks, touch: Touch, instruction: Instruction, layout: Layout) -> Bool {
-  (instruction.destination == 0 or layout.has(banks, instruction.destination))
-    and every register: Register {
-      if needs(instruction, register) { has_touch(touch, register) }
-    }
+spec fn covers(touch: Touch, instruction: Instruction) -> Bool {
+  every register: Register {
+    if needs(instruction, register) { has_touch(touch, register) }
+  }
 }
 
 // Whether it has the registers of its run.
-pub spec fn is_marked(op: Op, next: Op, instruction: Instruction, layout: Layout) -> Bool {
-  covers(op.banks, op.touch, instruction, layout)
-    and (ends_run(instruction.opcode) or (next.banks == op.banks and next.touch == op.touch))
+pub spec fn is_marked(op: Op, next: Op, instruction: Instruction) -> Bool {
+  covers(op.touch, instruction) and (ends_run(instruction.opcode) or next.touch == op.touch)
 }
 
 // Whether a step of this kind does what the instruction does, and keeps to the instruction's run.
@@ -203,7 +198,7 @@ pub spec fn Op.is_safe_as(
   spare: Int?,
 ) -> Bool {
   @runs(kind, address, instruction, pool, spare)
-    and @keeps_to_banks(kind, pool.layout)
+    and @spares_zero(kind)
     and (kind == :slow or kind.ends_run() == ends_run(instruction.opcode))
 }
 
@@ -215,7 +210,7 @@ pub proof fn Op.plain_is_safe(
   pool: Pool,
   spare: Int?,
 ) {
-  require @decodes(instruction, pool), is_marked(self, next, instruction, pool.layout)
+  require @decodes(instruction, pool), is_marked(self, next, instruction)
   claim @is_safe_as(@plain_kind, address, instruction, pool, spare)
 }
 
@@ -228,7 +223,7 @@ pub spec fn is_plan_of(plan: [Op], code: [Instruction], pool: Pool) -> Bool {
     and every at, instruction in code {
       plan[at].decodes(instruction, pool)
         and plan[at].kind == plan[at].plain_kind
-        and is_marked(plan[at], plan[at + 1], instruction, pool.layout)
+        and is_marked(plan[at], plan[at + 1], instruction)
     }
 }
 
@@ -257,7 +252,6 @@ spec fn adds_constants(
   now_known: Map<Int, Slot>,
 ) -> Bool {
   after.has_values_of(before)
-    and after.written == before.written
     and if are_pooled(known, before) {
       are_pooled(now_known, after)
         and after.spare() == before.spare()

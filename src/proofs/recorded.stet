@@ -41,13 +41,13 @@ pub spec fn Recording.steps_at(self, checkpoint: Int) -> Int {
 spec fn is_checkpoint(
   snapshot: Snapshot,
   number: Int,
-  words: [Int],
+  album: Album,
   past: Past,
   run: Run,
   layout: Layout,
 ) -> Bool {
   state = run.after(snapshot.steps)
-  snapshot.holds(words, layout, state)
+  snapshot.holds(album, layout, state)
     and every location: Location { past.word(location, number) == state.word(location) }
 }
 
@@ -93,7 +93,7 @@ pub spec fn Recording.is_true(self, layout: Layout) -> Bool {
     and are_of(@journals, @run)
     and every number, snapshot in @checkpoints {
       0 <= snapshot.steps < @steps
-        and is_checkpoint(snapshot, number, @words, @history.past, @run, layout)
+        and is_checkpoint(snapshot, number, @album, @history.past, @run, layout)
         and is_stretch(
           number,
           @touches.stretches()[number],
@@ -119,7 +119,7 @@ pub proof fn Recording.has_checkpoint(self, layout: Layout, number: Int) {
 
   require @is_true(layout), 0 <= number < @checkpoints.size
 
-  claim @checkpoints[number].holds(@words, layout, state)
+  claim @checkpoints[number].holds(@album, layout, state)
   claim every location: Location { @history.past.word(location, number) == state.word(location) }
 }
 

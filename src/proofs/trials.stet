@@ -63,7 +63,7 @@ spec fn Branching.is_true(self, trial: Trial, address: Address, layout: Layout) 
 }
 
 spec fn Saved.is_true(self, trial: Trial, address: Address, layout: Layout) -> Bool {
-  @snapshot.holds(@words, layout, @state)
+  @snapshot.holds(@album, layout, @state)
     and @state.memory.size == word_count
     and (every location: Location {
       @memory.word(trial.recording.history.past, location) == @state.word(location)
@@ -153,7 +153,7 @@ spec fn Fork.can_undo(self, rig: Rig, other: Rig) -> Bool {
 
 // Whether a sprint would take only the steps that the leader and all of its riders would.
 spec fn Fork.is_patched(self, trial: Trial, plan: [Op], pool: Pool, spare: Int?) -> Bool {
-  machine.keeps_to_runs(plan, false, pool.layout) and every change: Change {
+  machine.keeps_to_runs(plan, false) and every change: Change {
     if ops.is_aboard(change, @leader, trial.changes(@address), @riders.members) {
       machine.stands_for(plan, false, trial.alone(@address, change).code, pool, spare)
     }
@@ -237,6 +237,6 @@ proof fn patch_stands_for(
   require op.is_patch_of(base[address], code[address]),
     op.runs(op.kind, address, mutant, pool, spare)
 
-  claim machine.keeps_to_runs(plan, false, pool.layout)
+  claim machine.keeps_to_runs(plan, false)
   claim machine.stands_for(plan, false, code.with_item_at(address, mutant), pool, spare)
 }
