@@ -39,6 +39,12 @@ def chain(rule_count, case_count):
     return code, cases
 
 
+def after_loop(turns, code, outputs, case_count):
+    """Puts a loop of this many turns before the code, and a halt after it."""
+    code = ["input n", "again: add i, i, 1", "blt i, n, again"] + code + ["halt"]
+    return code, [f"case {n}: {turns} -> {words(outputs)}" for n in range(case_count)]
+
+
 def routines(count, own_registers, case_count):
     """Each test calls the same 64 of many small routines, which are spread through the listing."""
     code = ["input x"] + [f"call f{count // 64 * n}" for n in range(64)] + ["output total", "halt"]
