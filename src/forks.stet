@@ -244,11 +244,6 @@ inline fn Trial.start_fork(
   machine.restore(@recording.checkpoints[departure.checkpoint], @recording.album)
   machine.memory.rewind(departure.checkpoint)
   prove if is_valid { machine.memory.contents() == run.after(machine.steps).memory }
-  if machine.steps < departure.steps {
-    journal = @recording.journals.get(departure.checkpoint) else panic("a stretch has no journal")
-    machine.look_up(journal, departure.steps, departure.address)
-  }
-
   Seeker.new(@recording, departure)
 }
 

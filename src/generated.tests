@@ -102,7 +102,7 @@ pub fn long_program(edit rng: Rng, prelude: Str = "") -> Program {
   listing.parse(lines.join("\n"))
 }
 
-// Enough nested calls, or enough registers, that most departures after it get no checkpoint.
+// Enough nested calls, or enough registers, that most checkpoints after it are patches.
 pub fn large_prelude(edit rng: Rng) -> Text {
   line = one_of(edit rng, "call set")
   List

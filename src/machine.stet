@@ -2,7 +2,7 @@
 //
 // A step has two halves. `effect_of` works out what an instruction would do, and `apply` does it.
 // That lets a caller compare what several mutants would do, before it forks anything.
-part journal, proofs/cells, proofs/effects, proofs/laps, sprint
+part proofs/effects, proofs/laps, sprint
 
 import ./bytecode { Address, Instruction, Operand, Register }
 import ./cases { Case }
@@ -19,6 +19,7 @@ import ./registers {
   Difference, Layout, Pool, Registers, SavedBank, Slot, Touch, amount_of, is_modest, is_small,
 }
 import ./proofs/traces
+import ./stacks { Stack, Stacks }
 
 pub const max_call_depth = 1 << 16
 
@@ -117,15 +118,16 @@ pub fn Machine.new(register_count: Size) -> Machine {
   Machine { registers: Registers.new(register_count) }
 }
 
-// The returns and registers of many snapshots.
-pub type Album { returns: List<Address> = [], banks: List<SavedBank> = [] }
+// The returns and registers of many snapshots. What one has in common with the last takes no room.
+pub type Album { stacks: Stacks = Stacks.new(), banks: List<SavedBank> = [] }
 
 pub fn Album.new() -> Album { Album {} }
 
-pub fn Album.bytes(self) -> Int { 4 * @returns.size + 72 * @banks.size }
+// Roughly how much memory it takes.
+pub fn Album.bytes(self) -> Int { @stacks.bytes() + 72 * @banks.size }
 
 pub spec fn Album.is_prefix_of(self, other: Album) -> Bool {
-  @returns.is_prefix_of(other.returns) and @banks.is_prefix_of(other.banks)
+  @stacks.is_prefix_of(other.stacks) and @banks.is_prefix_of(other.banks)
 }
 
 // A machine's state, apart from its memory. Its returns and registers are in an album.
@@ -134,18 +136,15 @@ pub type Snapshot {
   pub readonly steps: Int = 0,
   inputs_read: Size = 0,
   outputs_printed: Size = 0,
-  depth: u32 = 0,
-  bank_count: u32 = 0,
-  first_return: Size = 0,
-  first_bank: Size = 0,
+  stack: Stack = 0,
+  first_bank: u32 = 0,
+  end_bank: u32 = 0,
 }
 
-inline fn Album.returns_of(self, snapshot: Snapshot) -> [Address] {
-  @returns[snapshot.first_return..snapshot.first_return + snapshot.depth]
-}
+pub fn Snapshot.start() -> Snapshot { Snapshot {} }
 
 inline fn Album.banks_of(self, snapshot: Snapshot) -> [SavedBank] {
-  @banks[snapshot.first_bank..snapshot.first_bank + snapshot.bank_count]
+  @banks[snapshot.first_bank..snapshot.end_bank]
 }
 
 // Whether it has all of the state but the memory.
@@ -153,10 +152,11 @@ pub spec fn Snapshot.holds(self, album: Album, layout: Layout, state: State) -> 
   (state.at, state.steps, state.inputs_read, state.outputs_printed)
       == (@at, @steps, @inputs_read, @outputs_printed)
     and state.ending is none
-    and @first_return + @depth <= album.returns.size
-    and @first_bank + @bank_count <= album.banks.size
-    and state.returns == album.returns_of(self)
+    and album.stacks.get(@stack) is some(callers)
+    and state.returns.size == callers.size
+    and (every depth, address in callers { state.returns[depth] == address })
     and state.register(0) == 0
+    and @first_bank <= @end_bank <= album.banks.size
     and layout.holds(album.banks_of(self), state.registers)
 }
 
@@ -167,18 +167,39 @@ pub inline fn Machine.save(self, edit album: Album) -> Snapshot {
   claim (old album).is_prefix_of(album) and result.steps == @steps
   claim if @is_sound() { result.holds(album, @registers.layout(), @state()) }
 
-  (first_return, first_bank) = (album.returns.size, album.banks.size)
-  album.returns.extend(@returns)
+  first_bank = album.banks.size
   @registers.save(edit album.banks)
+  @snapshot(edit album, first_bank)
+}
+
+// The same, where the album's last snapshot is from the last call, or the machine has restarted.
+pub inline fn Machine.save_changes(edit self, edit album: Album, last: Snapshot) -> Snapshot {
+  require last.end_bank == album.banks.size
+  claim (old album).is_prefix_of(album) and result.steps == @steps
+  claim @state() == (old self).state() and @odometer() == (old self).odometer()
+  claim identical(@memory, old @memory) and @registers.is_saved_from(old @registers)
+  claim if (old self).is_sound() and (old self).goes_on_from(last, old album) {
+    result.holds(album, @registers.layout(), @state())
+  }
+
+  first_bank = @registers.save_changes(edit album.banks, last.first_bank)
+  @snapshot(edit album, first_bank)
+}
+
+pub spec fn Machine.goes_on_from(self, last: Snapshot, album: Album) -> Bool {
+  last.first_bank <= last.end_bank <= album.banks.size
+    and @registers.goes_on_from(album.banks_of(last))
+}
+
+inline fn Machine.snapshot(self, edit album: Album, first_bank: Size) -> Snapshot {
   Snapshot {
     at: @at,
     steps: @steps,
     inputs_read: @inputs_read,
     outputs_printed: @outputs_printed,
-    depth: u32(@returns.size),
-    bank_count: u32(album.banks.size - first_bank),
-    first_return,
-    first_bank,
+    stack: album.stacks.add(@returns),
+    first_bank: u32(first_bank),
+    end_bank: u32(album.banks.size),
   }
 }
 
@@ -196,8 +217,7 @@ pub fn Machine.restore(edit self, snapshot: Snapshot, album: Album) {
   @at = snapshot.at
   @set_steps(snapshot.steps)
   (@inputs_read, @outputs_printed) = (snapshot.inputs_read, snapshot.outputs_printed)
-  @returns.clear()
-  @returns.extend(album.returns_of(snapshot))
+  album.stacks.copy_to(snapshot.stack, edit @returns)
   @registers.restore(album.banks_of(snapshot))
 }
 
@@ -210,7 +230,7 @@ pub inline fn Machine.is_in_place_of(self, snapshot: Snapshot, album: Album) -> 
   @at == snapshot.at
     and @inputs_read == snapshot.inputs_read
     and @outputs_printed == snapshot.outputs_printed
-    and @returns == album.returns_of(snapshot)
+    and album.stacks.matches(snapshot.stack, @returns)
 }
 
 pub spec fn Machine.differs_by(self, differences: [Difference], other: State) -> Bool {

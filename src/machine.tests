@@ -189,44 +189,40 @@ test "two instructions have the same preview just when they have the same result
   }
 }
 
-// The addresses are those that a generated program is likely to store to.
-fn Machine.contents(self) -> List<Int> {
+// All but its memory.
+fn Machine.contents(self, program: Program) -> List<Int> {
   var all: List<Int> = [@at, @steps, @inputs_read, @outputs_printed]
-  for register in 0..8 { all.push(@registers.get(Register(register))) }
-  for location in [0, 1, 2, 3, 4, 511, 512, 1_048_575] { all.push(@memory.read(location)) }
+  for register in 0..program.register_names.size { all.push(@registers.get(Register(register))) }
   for address in @returns { all.push(address) }
   all
 }
 
-// A journal begins after `first` steps, and has to give each later state without taking a step.
-fn expect_journal_states(program: Program, case: Case, first: Int) {
-  var machine = Machine.new(program.register_names.size)
-  for _ in 0..first {
-    if machine.step(program.code.get(machine.at) else return, case) is not none { return }
-  }
-
-  start = machine.twin()
-  var journal = Journal.new(first), states = List<List<Int>>()
-  while states.size < 40 and program.code.get(machine.at) is some(instruction) {
-    states.push(machine.contents())
+// One album has to give each state of the run, without a step, to a machine that has run on since.
+fn expect_album_states(program: Program, case: Case, most_steps: Int) {
+  var machine = Machine.new(program.register_names.size), album = Album.new()
+  var saved = List<(Snapshot, List<Int>)>()
+  while saved.size < most_steps and program.code.get(machine.at) is some(instruction) {
+    snapshot = machine.save_changes(edit album, saved.last()?.0 else Snapshot.start())
+    saved.push((snapshot, machine.contents(program)))
     if machine.step(instruction, case) is not none { break }
-    journal.add_step(machine, instruction)
   }
 
-  for later, state in states {
-    var fork = start.twin()
-    fork.look_up(journal, first + later, Address(state[0]))
-    expect fork.contents() == state and fork.odometer() == start.odometer()
+  odometer = machine.odometer()
+  for (snapshot, state) in saved.reversed() + saved {
+    machine.restore(snapshot, album)
+    expect machine.contents(program) == state and machine.odometer() == odometer
   }
 }
 
-test "a journal has each state that the machine had" (seed: u64) {
+test "an album has each state that the machine had" (seed: u64) {
   var rng = random.new(seed)
-  program = generated.program(edit rng)
-  expect_journal_states(program, generated.case(edit rng, program, 60), rng.below(12))
+  program = generated.long_program(edit rng, generated.large_prelude(edit rng))
+  expect_album_states(program, generated.unrecorded_case(edit rng), 300)
 }
 
-test "a journal has calls that return from below where it began, and go deeper again" {
-  program = listing.parse("call a\ncall b\ncall c\nhalt\na: call b\nret\nb: call c\nret\nc: ret")
-  expect_journal_states(program, cases.parse("quiet: ->")[0], each(0..12))
+test "an album has calls that return from below where they were, and go deeper again" {
+  deep = List.filled_by(each(0, 15, 40), at => "call in{at}\nin{at}:\n").join("")
+  program =
+    listing.parse("{deep}call a\ncall b\ncall c\nhalt\na: call b\nret\nb: call c\nret\nc: ret")
+  expect_album_states(program, cases.parse("quiet: ->")[0], 100)
 }

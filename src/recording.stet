@@ -12,7 +12,7 @@ import ./comparisons
 import ./frames { Location }
 import ./history { History, Log, PageNumber, Stretch, page_words }
 import ./lineup { Lineup, RiderSet, has }
-import ./machine { Album, Dissent, Ending, Journal, Machine, Snapshot, StepLimit }
+import ./machine { Album, Dissent, Ending, Machine, Snapshot, StepLimit }
 import ./memory { Memory }
 import ./mutation { Change, Mutants }
 import ./ops { Code, Op }
@@ -41,7 +41,7 @@ pub const group_count = 7
 pub inline fn group_of(address: Address) -> Int { Int(address) % group_count }
 
 // The riders first differed at this visit to their instruction, counting from 1, and after this
-// many steps. The checkpoint is the last one up to then. If it's earlier, it has a journal.
+// many steps. The checkpoint has the state that they left in.
 pub data Departure {
   address: Address,
   riders: RiderSet,
@@ -64,7 +64,6 @@ pub data Recording {
   logs: List<GroupLog> = List.filled(group_count, GroupLog {}),
   checkpoints: List<Snapshot> = [],
   album: Album = Album.new(),  // The checkpoints' returns and registers.
-  journals: Map<Stretch, Journal> = Map(),
   touches: Touches = Touches.of([]),
   history: Frozen<History> = Frozen.of(History.new()),
 }
@@ -91,9 +90,7 @@ pub fn Recording.checkpoint_from(self, start: Size, steps: Int) -> Size {
 // Roughly how much memory it takes.
 pub fn Recording.bytes(self) -> Int {
   logs = @logs.sum(log => 48 + 48 * log.departures.size + 16 * log.stays.size)
-  var journals = 0
-  for _, journal in @journals { journals += journal.bytes() }
-  logs + journals + 64 * @checkpoints.size + @album.bytes() + @history.value.bytes()
+  logs + 40 * @checkpoints.size + @album.bytes() + @history.value.bytes()
 }
 
 // What a core needs to run the original or a fork.
@@ -197,6 +194,7 @@ type Draft {
   touches: List<Touch> = [],
   touch: Touch = 0,  // That of the current stretch.
   has_departures: Bool = false,
+  words_paid: Int = 0,
 }
   claim @history.is_between_stretches()
 
@@ -251,7 +249,9 @@ fn Recorder.begin(self, setup: Setup, edit rig: Rig, case: Case) -> Draft {
   var draft = Draft { recording: Recording { run: proof_only(setup.original(case)) } }
   rig.machine.memory.inherit(draft.recording.history)
   rig.machine.restart()
-  draft.recording.checkpoints.push(rig.machine.save(edit draft.recording.album))
+  draft.recording.checkpoints.push(
+    rig.machine.save_changes(edit draft.recording.album, Snapshot.start())
+  )
   prove if @is_ready(setup, old rig) { draft.is_true(rig.machine) }
   draft
 }
@@ -279,8 +279,7 @@ fn Recorder.run(edit self, setup: Setup, edit rig: Rig, case: Case, edit draft: 
       rig.machine.registers.layout() == layout and @has_living_of(old self)
     }
 
-    if draft.spare_words(rig.machine.steps) >= 0 { @sprint(setup, edit rig, case, edit draft) }
-
+    @sprint(setup, edit rig, case, edit draft)
     if rig.machine.obstacle(setup.code, setup.step_limit) is some(ending) {
       proof if is_valid {
         traces.outcome_is_known(draft.recording.run, rig.machine.state(), setup.step_limit)
@@ -302,11 +301,8 @@ fn Recorder.run(edit self, setup: Setup, edit rig: Rig, case: Case, edit draft: 
       return ending
     }
 
-    spare_words = draft.spare_words(rig.machine.steps)
-    if spare_words < 0 {
-      @add_to_journal(setup, rig, case, edit draft, address)
-    } else if ends_new_run and draft.has_departures and rig.machine.snapshot_size() <= spare_words {
-      // New code often begins a new phase of the program, which a fork may be able to skip.
+    // New code often begins a new phase of the program, which a fork may be able to skip.
+    if ends_new_run and draft.has_departures and draft.pay_for_checkpoint(rig.machine) {
       @add_checkpoint(setup, edit rig, case, edit draft)
     }
   }
@@ -381,10 +377,7 @@ inline fn Recorder.preview(edit self, setup: Setup, edit rig: Rig, case: Case, e
   }
 
   if dissent.riders == 0 { return }
-  if draft.spare_words(rig.machine.steps) >= 0 {
-    @add_checkpoint(setup, edit rig, case, edit draft)
-  }
-
+  @add_checkpoint(setup, edit rig, case, edit draft)
   @depart(setup, edit rig, case, edit draft, dissent, visit)
 }
 
@@ -400,6 +393,7 @@ fn Recorder.depart(
   spec at = old rig.machine.at
   spec is_valid = (old self).is_at(setup, old rig, case, old draft, none)
     and (old self).is_before_step(setup, old rig)
+    and (old draft).since() == old rig.machine.steps
     and dissent.riders & ~(old @sites)[at].riders == 0
     and all_differ(dissent.riders, setup, case, (old rig).machine.state())
   claim @has_living_of(old self) and identical(rig.machine, old rig.machine)
@@ -537,32 +531,15 @@ fn Recorder.log_stays(edit self, setup: Setup, edit rig: Rig, edit logs: [GroupL
 
 fn Draft.stretch(self) -> Stretch { Stretch(@recording.checkpoints.size - 1) }
 
-// With many registers or nested calls, a checkpoint at every departure would fill the memory. So
-// their words have a budget, which grows with the steps. A departure may overdraw it, and the
-// original then takes slow steps and keeps a journal, until the budget has caught up.
-inline fn Draft.spare_words(self, steps: Int) -> Int {
-  16_384 + 8 * steps - @recording.album.bytes() / 8
-}
+// A checkpoint may take time for each register and nested call. So those that no departure needs
+// have a budget, which grows with the steps.
+inline fn Draft.pay_for_checkpoint(edit self, machine: Machine) -> Bool {
+  claim identical(self, Draft { ..old self, words_paid: @words_paid })
 
-// The original has just run the instruction at this address.
-fn Recorder.add_to_journal(
-  self,
-  setup: Setup,
-  rig: Rig,
-  case: Case,
-  edit draft: Draft,
-  address: Address,
-) {
-  claim if @is_at(setup, rig, case, old draft, none)
-      and rig.machine.steps > 0
-      and setup.original(case).after(rig.machine.steps - 1).at == address {
-    @is_at(setup, rig, case, draft, none)
-  }
-
-  stretch = draft.stretch()
-  since = draft.recording.checkpoints[stretch].steps
-  edit journal = draft.recording.journals.get_or_insert(stretch, Journal.new(since))
-  journal.add_step(rig.machine, setup.code[address])
+  words = @words_paid + machine.snapshot_size()
+  if words > 16_384 + 8 * machine.steps { return false }
+  @words_paid = words
+  true
 }
 
 fn Recorder.add_checkpoint(self, setup: Setup, edit rig: Rig, case: Case, edit draft: Draft) {
@@ -572,13 +549,16 @@ fn Recorder.add_checkpoint(self, setup: Setup, edit rig: Rig, case: Case, edit d
 
   // A checkpoint has the original's state, and leaves that as it was.
   claim rig.machine.state() == (old rig).machine.state()
-  claim if is_valid { @is_at(setup, rig, case, draft, none) }
+  claim if is_valid {
+    @is_at(setup, rig, case, draft, none) and draft.since() == rig.machine.steps
+  }
 
   edit machine = rig.machine
-  if draft.recording.checkpoints[draft.stretch()].steps == machine.steps { return }
+  last = draft.recording.checkpoints[draft.stretch()]
+  if last.steps == machine.steps { return }
   draft.end_stretch(edit machine)
   spec before = draft.recording
-  snapshot = machine.save(edit draft.recording.album)
+  snapshot = machine.save_changes(edit draft.recording.album, last)
   draft.recording.checkpoints.push(snapshot)
   proof if is_valid {
     adds_checkpoint(

@@ -8,7 +8,8 @@ import ./proofs/model
 
 const bank_size = 8
 
-// A bank's number, and what its registers held.
+// A bank's number, and what its registers held. In a list of these, a later one replaces an
+// earlier.
 pub data SavedBank { number: u32, values: [Int; bank_size] }
 
 // A set of registers. Those that are 64 apart share a bit, which can only cost a fork a shortcut.
@@ -26,21 +27,31 @@ pub inline fn is_modest(value: Int) -> Bool { value.checked_add(value) is not no
 pub type Slot = u16
 const slot_count = 1 << 16
 
+// A bank is `settled` if it has been written, but not since the last call of `save_changes`.
+type Mark = unwritten | settled | fresh
+
 pub type Registers {
   values: List<Int>,  // The system doesn't back the slots that are never used.
   bank_count: Int where 0 <= it <= model.register_count / bank_size,
   next_constant: Size,
-  is_written: List<Bool>,   // For each bank.
-  written: List<u32> = [],  // Those banks, in the order of their first writes.
-} where values.size >= slot_count and is_written.size >= slot_count / bank_size
-  claim bank_size * @bank_count <= @next_constant <= @values.size
-    and @bank_count <= @is_written.size
+  marks: List<Mark>,
+  written: List<u32> = [],  // The banks, in the order of their first writes.
+
+  // The fresh banks, which are all that has changed since `base`, unless it has been restored.
+  changed: List<u32> = [],
+  was_restored: Bool = true,
+  pub readonly base: ProofOnly<List<Int>> = proof_only([]),
+} where values.size >= slot_count and marks.size >= slot_count / bank_size
+  claim bank_size * @bank_count <= @next_constant <= @values.size and @bank_count <= @marks.size
   claim are_distinct(@written) and every bank in @written { bank < @bank_count }
-  claim every bank, is_written in @is_written {
-    is_written == any each in @written { each == bank }
-  }
+  claim every bank, mark in @marks { (mark != :unwritten) == lists(@written, bank) }
   claim every register in 0..bank_size * @bank_count {
-    @is_written[register / bank_size] or @values[register] == 0
+    @marks[register / bank_size] != :unwritten or @values[register] == 0
+  }
+  claim @was_restored or (every bank in @changed { lists(@written, bank) })
+  claim @was_restored or every bank, mark in @marks { mark != :fresh or lists(@changed, bank) }
+  claim @was_restored or every register in 0..bank_size * @bank_count {
+    @marks[register / bank_size] == :fresh or @base.get(register) == @values[register]
   }
 
 pub fn Registers.new(count: Size) -> Registers {
@@ -53,7 +64,7 @@ pub fn Registers.new(count: Size) -> Registers {
     values: List.filled(bank_size * room, 0),
     bank_count,
     next_constant: bank_size * bank_count,
-    is_written: List.filled(room, false),
+    marks: List.filled(room, :unwritten),
   }
 }
 
@@ -67,7 +78,7 @@ pub inline fn Registers.set(edit self, register: Register, value: Int) {
 
   claim @is_like(old self) and register < @count()
 
-  if not @is_written[register / bank_size] {
+  if @marks[register / bank_size] != :fresh {
     hint.cold_path()
     @note_written(register / bank_size)
   }
@@ -77,10 +88,11 @@ pub inline fn Registers.set(edit self, register: Register, value: Int) {
 
 inline fn Registers.note_written(edit self, bank: u32) {
   require bank < @bank_count
-  proved require not @is_written[bank]
+  claim @values == old @values and @marks == (old @marks).with_item_at(bank, :fresh)
 
-  @is_written[bank] = true
-  @written.push(bank)
+  if @marks[bank] == :unwritten { @written.push(bank) }
+  if not @was_restored { @changed.push(bank) }
+  @marks[bank] = :fresh
 }
 
 pub inline fn Registers.get_slot(self, slot: Slot) -> Int {
@@ -123,40 +135,73 @@ pub fn Registers.saved_size(self) -> Int { bank_size * @written.size }
 
 inline fn Registers.bank(self, number: u32) -> [Int] { @values.chunk(number, bank_size) }
 
-pub inline fn Registers.save(self, edit saved: List<SavedBank>) {
-  claim (old saved).is_prefix_of(saved)
-  claim @layout().holds(saved[old saved.size..], @contents())
+inline fn Registers.save_banks(self, numbers: [u32], edit saved: List<SavedBank>) {
+  proved require every number in numbers { number < @bank_count }
+  claim (old saved).is_prefix_of(saved) and saved.size == old saved.size + numbers.size
+  claim every at, number in numbers { @is_saved_as(saved[old saved.size + at], number) }
 
-  for number in @written {
+  for number in numbers {
     var bank = SavedBank { number, values: [0; bank_size] }
     bank.values[..].copy_from(@bank(number))
     saved.push(bank)
   }
 }
 
-pub inline fn Registers.restore(edit self, saved: [SavedBank]) {
+pub inline fn Registers.save(self, edit saved: List<SavedBank>) {
+  claim (old saved).is_prefix_of(saved)
+  claim @layout().holds(saved[old saved.size..], @contents())
+
+  @save_banks(@written, edit saved)
+}
+
+// The last call saved the banks from `first` on, and this adds those that have changed since. If
+// that would be slow to restore, it starts again with all of them. It returns where they start.
+pub inline fn Registers.save_changes(edit self, edit saved: List<SavedBank>, first: Size) -> Size {
+  require first <= saved.size
+  claim (old saved).is_prefix_of(saved) and result <= saved.size and @is_saved_from(old self)
+  claim if (old self).goes_on_from((old saved)[first..]) {
+    @layout().holds(saved[result..], @contents())
+  }
+
+  starts_again = @was_restored or saved.size + @changed.size - first > 3 * @written.size / 2
+  start = if starts_again { saved.size } else { first }
+  if starts_again {
+    @changed.clear()
+    @changed.extend(@written)
+  }
+
+  @save_banks(@changed, edit saved)
+  for number in @changed { @marks[number] = :settled }
+
+  @changed.clear()
+  (@was_restored, @base) = (false, proof_only(@contents()))
+  start
+}
+
+pub inline fn Registers.restore(edit self, banks: [SavedBank]) {
   claim @is_like(old self)
 
   // Nothing is left over from before.
   claim every contents: List<Int> {
-    if @layout().holds(saved, contents) { @contents() == contents }
+    if @layout().holds(banks, contents) { @contents() == contents }
   }
 
   // Machines that have come the same way have written their banks in the same order.
+  @was_restored = true
   var kept = 0
-  while saved.get(kept) is some(bank) and @written.get(kept) == bank.number {
+  while banks.get(kept) is some(bank) and @written.get(kept) == bank.number {
     @values.chunk(bank.number, bank_size).copy_from(bank.values)
     kept += 1
   }
 
   for number in @written[kept..] {
     @values.chunk(number, bank_size).fill(0)
-    @is_written[number] = false
+    @marks[number] = :unwritten
   }
 
   @written.truncate(kept)
-  for bank in saved[kept..] {
-    if not @is_written[bank.number] { @note_written(bank.number) }
+  for bank in banks[kept..] {
+    @note_written(bank.number)
     @values.chunk(bank.number, bank_size).copy_from(bank.values)
   }
 }
@@ -165,12 +210,12 @@ pub inline fn Registers.restore(edit self, saved: [SavedBank]) {
 // `places` is scratch space.
 pub inline fn Registers.compare(
   self,
-  saved: [SavedBank],
+  banks: [SavedBank],
   edit places: List<u32>,
   edit differences: List<Difference>,
 ) -> Bool {
   claim every contents: List<Int> {
-    if result and @layout().holds(saved, contents) {
+    if result and @layout().holds(banks, contents) {
       every register: Register {
         amount = amount_of(differences, register)
         is_small(amount) and amount == @value(register) - contents[register]
@@ -178,15 +223,17 @@ pub inline fn Registers.compare(
     }
   }
 
-  differences.clear()
   places.grow_to(@bank_count, 0)
-  for at, bank in saved {
-    places[bank.number] = u32(at)
+  for at, bank in banks { places[bank.number] = u32(at) }
+
+  differences.clear()
+  for at, bank in banks {
+    if places[bank.number] != at { continue }
     if not @add_differences(bank.number, bank.values, edit differences) { return false }
   }
 
   for number in @written {
-    if saved.get(places[number])?.number == number { continue }
+    if banks.get(places[number])?.number == number { continue }
     if not @add_differences(number, [0; bank_size], edit differences) { return false }
   }
 

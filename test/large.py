@@ -61,7 +61,7 @@ def mixed_sizes():
 
 
 def many_registers():
-    """Nearly every fork starts between checkpoints. The program panics if it takes more steps."""
+    """Nearly every fork starts from a patched checkpoint. The program panics if it takes more steps."""
     numbers = range(1, 60_001)
     code = [f"set r{n}, {n}\noutput r{n}" for n in numbers] + ["halt"]
     totals = run("registers", code, [f"all: -> {loads.words(numbers)}"], "--steps=200000")

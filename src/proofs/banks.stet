@@ -25,6 +25,10 @@ pub spec fn Registers.contents(self) -> [Int] {
   range_list(0, model.register_count).map(register => @value(register))
 }
 
+spec fn lists(banks: [u32], bank: Int) -> Bool {
+  any each in banks { each == bank }
+}
+
 spec fn are_distinct(banks: [u32]) -> Bool {
   every later in 0..banks.size {
     every at in 0..later { banks[at] != banks[later] }
@@ -42,7 +46,7 @@ pub spec fn Registers.spare(self) -> Int? { @constants().first() }
 
 // Whether only the registers' values could differ.
 pub spec fn Registers.is_like(self, other: Registers) -> Bool {
-  @layout() == other.layout() and @constants() == other.constants()
+  @layout() == other.layout() and @constants() == other.constants() and @base == other.base
 }
 
 pub spec data Pool { layout: Layout, constants: List<Int> }
@@ -54,17 +58,33 @@ pub spec data Layout { bank_count: Int where 0 <= it <= model.register_count / b
 
 pub spec fn Layout.count(self) -> Int { bank_size * @bank_count }
 
-// Whether each of these banks is there once, with these contents, and all of the others are zero.
-pub spec fn Layout.holds(self, saved: [SavedBank], contents: [Int]) -> Bool {
+// What the last of the banks that has this register says.
+spec fn saved_value(banks: [SavedBank], register: Register) -> Int? {
+  last = try banks.last()
+  if last.number == register / bank_size { return last.values[register % bank_size] }
+  saved_value(banks[..banks.size - 1], register)
+}
+
+// Whether the banks give these contents, where a register that they leave out is zero.
+pub spec fn Layout.holds(self, banks: [SavedBank], contents: [Int]) -> Bool {
   contents.size == model.register_count
-    and (every later, bank in saved {
-      bank.number < @bank_count and every at in 0..later { saved[at].number != bank.number }
-    })
-    and every register, value in contents {
-      (every bank in saved {
-        bank.number != register / bank_size or bank.values[register % bank_size] == value
-      }) and (value == 0 or any bank in saved { bank.number == register / bank_size })
-    }
+    and (every bank in banks { bank.number < @bank_count })
+    and every register: Register { contents[register] == (saved_value(banks, register) else 0) }
+}
+
+spec fn Registers.is_saved_as(self, bank: SavedBank, number: u32) -> Bool {
+  bank.number == number
+    and every offset in 0..bank_size { bank.values[offset] == @slot(bank_size * number + offset) }
+}
+
+// Whether it has the other's values and constants, and has just saved its changes.
+pub spec fn Registers.is_saved_from(self, other: Registers) -> Bool {
+  @has_values_of(other) and @constants() == other.constants() and @base == @contents()
+}
+
+// Whether `save_changes` may add to these banks.
+pub spec fn Registers.goes_on_from(self, banks: [SavedBank]) -> Bool {
+  @was_restored or @layout().holds(banks, @base)
 }
 
 pub spec fn layout_for(count: Size) -> Layout {

@@ -99,7 +99,7 @@ spec fn Departure.is_so_far(self, setup: Setup, case: Case, checkpoints: [Snapsh
     and state.ending is none
     and state.at == @address
     and checkpoints.get(@checkpoint) is some(snapshot)
-    and snapshot.steps <= @steps
+    and snapshot.steps == @steps
     and setup.code.get(@address) is some(instruction)
     and (@stored_at is not some(location)
       or (instruction.opcode == :store and state.value(instruction.first) == location))
@@ -174,7 +174,6 @@ spec fn Draft.is_true(self, machine: Machine) -> Bool {
   @recording.checkpoints.size == @touches.size + 1
     and 0 <= @since() <= machine.steps
     and @has_checkpoints(machine.registers.layout(), @since())
-    and are_of(@recording.journals, @recording.run)
     and has_touches(@touch, @recording.run, @since(), machine.steps)
     and machine.memory.has_notes_of(@recording.run, @since(), machine.steps)
 }

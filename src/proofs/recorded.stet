@@ -79,18 +79,13 @@ pub spec fn are_in_order(checkpoints: [Snapshot]) -> Bool {
   }
 }
 
-pub spec fn are_of(journals: Map<Stretch, Journal>, run: Run) -> Bool {
-  every _, journal in journals { journal.is_of(run) }
-}
-
-// Whether its checkpoints, journals, touches and history are those of its run, which passes.
+// Whether its checkpoints, touches and history are those of its run, which passes.
 pub spec fn Recording.is_true(self, layout: Layout) -> Bool {
   opaque
 
   detours.passes(@run, @steps)
     and are_in_order(@checkpoints)
     and @touches.stretches().size == @checkpoints.size
-    and are_of(@journals, @run)
     and every number, snapshot in @checkpoints {
       0 <= snapshot.steps < @steps
         and is_checkpoint(snapshot, number, @album, @history.past, @run, layout)
@@ -111,7 +106,6 @@ pub proof fn Recording.is_in_order(self, layout: Layout) {
     and are_in_order(@checkpoints)
     and @touches.stretches().size == @checkpoints.size
   claim every snapshot in @checkpoints { 0 <= snapshot.steps < @steps }
-  claim are_of(@journals, @run)
 }
 
 pub proof fn Recording.has_checkpoint(self, layout: Layout, number: Int) {
@@ -164,7 +158,7 @@ pub spec fn Departure.is_in(self, recording: Recording) -> Bool {
     and state.at == @address
     and @address < run.code.size
     and @checkpoint < recording.checkpoints.size
-    and recording.steps_at(@checkpoint) <= @steps
+    and recording.steps_at(@checkpoint) == @steps
     and detours.avoids(run, @address, @last_visit, recording.steps)
     and (@stored_at is not some(location)
       or (run.code.get(@address) is some(store)
