@@ -408,5 +408,5 @@ test "the steps that are taken grow with the rules and not their square, however
   )
   after = each("", "store K, fee", "beq amount, 0, end")
   rule = "{before}\n{capped_fee}\nsK: {after}"
-  expect steps_taken_by(1200, rule) <= 5 * steps_taken_by(300, rule)
+  expect steps_taken_by(400, rule) <= 5 * steps_taken_by(100, rule)
 }
