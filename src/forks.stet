@@ -329,7 +329,7 @@ inline fn Fork.sprint(edit self, trial: Trial, edit rig: Rig, due: Int) {
   deadline = max(due, rig.machine.steps)
   run_ends_after = rig.machine.steps + rig.code.run_end(rig.machine.at) - rig.machine.at
   is_too_late = run_ends_after - deadline > most_steps_late
-  limit = if is_too_late { max(due, 1) } else { trial.setup.step_limit }
+  limit = if is_too_late { due.clamp(1, trial.setup.step_limit) } else { trial.setup.step_limit }
   rig.machine.sprint(edit rig.code, trial.case, deadline, limit)
   prove if is_valid { @has(trial, rig.machine.state()) }
   @previews += @riders.size * rig.code.take_visits(@address)

@@ -205,7 +205,7 @@ inline fn Machine.snapshot(self, edit album: Album, first_bank: Size) -> Snapsho
 
 pub fn Machine.restore(edit self, snapshot: Snapshot, album: Album) {
   claim identical(@memory, old @memory) and @registers.is_like(old @registers)
-  claim @odometer() == (old self).odometer()
+  claim @odometer() == (old self).odometer() and @registers.was_restored
 
   // It has just the state that was saved, whatever ran on it since.
   claim every state: State {
@@ -294,7 +294,7 @@ pub fn Machine.skip_to(
 
 // Goes back to the start of a test.
 pub fn Machine.restart(edit self) {
-  claim @registers.is_like(old @registers) and @memory.has_no_notes()
+  claim @registers.is_like(old @registers) and @registers.was_restored and @memory.has_no_notes()
   claim if (old self).is_sound() { @is_sound() and @state() == model.start() }
 
   prove Snapshot {}.holds(Album {}, @registers.layout(), model.start())

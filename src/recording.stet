@@ -316,10 +316,7 @@ inline fn Recorder.sprint(self, setup: Setup, edit rig: Rig, case: Case, edit dr
   }
 
   proof if is_valid { @may_sprint(setup, rig, case, draft) }
-  seen = rig.machine.sprint_original(edit rig.code, case, setup.step_limit)
-
-  // If a checkpoint comes in the middle of a run, both stretches get the whole run's registers.
-  touch = seen | rig.code.ops[rig.machine.at].touch
+  touch = rig.machine.sprint_original(edit rig.code, case, setup.step_limit)
   draft.touch |= touch
   proof if is_valid {
     @has_sprinted(setup, rig, old rig, case, draft, old draft, touch)
@@ -545,7 +542,7 @@ inline fn Draft.pay_for_checkpoint(edit self, machine: Machine) -> Bool {
 fn Recorder.add_checkpoint(self, setup: Setup, edit rig: Rig, case: Case, edit draft: Draft) {
   spec is_valid = @is_at(setup, old rig, case, old draft, none)
   claim identical(rig.code, old rig.code)
-    and identical(rig.machine.registers, old rig.machine.registers)
+    and rig.machine.registers.has_values_of(old rig.machine.registers)
 
   // A checkpoint has the original's state, and leaves that as it was.
   claim rig.machine.state() == (old rig).machine.state()
@@ -558,6 +555,11 @@ fn Recorder.add_checkpoint(self, setup: Setup, edit rig: Rig, case: Case, edit d
   if last.steps == machine.steps { return }
   draft.end_stretch(edit machine)
   spec before = draft.recording
+  prove if is_valid {
+    last.holds(before.album, machine.registers.layout(), before.run.after(last.steps))
+      and machine.goes_on_from(last, before.album)
+  }
+
   snapshot = machine.save_changes(edit draft.recording.album, last)
   draft.recording.checkpoints.push(snapshot)
   proof if is_valid {

@@ -32,14 +32,14 @@ type Mark = unwritten | settled | fresh
 
 pub type Registers {
   values: List<Int>,  // The system doesn't back the slots that are never used.
-  bank_count: Int where 0 <= it <= model.register_count / bank_size,
+  bank_count: Int where 1 <= it <= model.register_count / bank_size,
   next_constant: Size,
   marks: List<Mark>,
   written: List<u32> = [],  // The banks, in the order of their first writes.
 
   // The fresh banks, which are all that has changed since `base`, unless it has been restored.
   changed: List<u32> = [],
-  was_restored: Bool = true,
+  pub readonly was_restored: Bool = true,
   pub readonly base: ProofOnly<List<Int>> = proof_only([]),
 } where values.size >= slot_count and marks.size >= slot_count / bank_size
   claim bank_size * @bank_count <= @next_constant <= @values.size and @bank_count <= @marks.size
@@ -58,7 +58,7 @@ pub fn Registers.new(count: Size) -> Registers {
   claim result.layout() == layout_for(count)
   claim result.count() >= count and result.slot(0) == 0 and result.constants().is_empty()
 
-  bank_count = count.ceil_div(bank_size)
+  bank_count = max(count, 1).ceil_div(bank_size)
   room = max(bank_count, slot_count / bank_size)
   Registers {
     values: List.filled(bank_size * room, 0),
@@ -152,6 +152,7 @@ pub inline fn Registers.save(self, edit saved: List<SavedBank>) {
   claim @layout().holds(saved[old saved.size..], @contents())
 
   @save_banks(@written, edit saved)
+  proof @adds_banks(saved[old saved.size..], [], @written)
 }
 
 // The last call saved the banks from `first` on, and this adds those that have changed since. If
@@ -163,23 +164,33 @@ pub inline fn Registers.save_changes(edit self, edit saved: List<SavedBank>, fir
     @layout().holds(saved[result..], @contents())
   }
 
-  starts_again = @was_restored or saved.size + @changed.size - first > 3 * @written.size / 2
-  start = if starts_again { saved.size } else { first }
-  if starts_again {
-    @changed.clear()
-    @changed.extend(@written)
+  spec contents = @contents()
+  var start = first
+  if @was_restored or saved.size + @changed.size - first > 3 * @written.size / 2 {
+    start = saved.size
+    @save(edit saved)
+    settle(edit @marks, @written)
+  } else {
+    @save_banks(@changed, edit saved)
+    proof @adds_banks(saved[first..], (old saved)[first..], @changed)
+    settle(edit @marks, @changed)
   }
 
-  @save_banks(@changed, edit saved)
-  for number in @changed { @marks[number] = :settled }
-
   @changed.clear()
-  (@was_restored, @base) = (false, proof_only(@contents()))
+  (@was_restored, @base) = (false, proof_only(contents))
   start
 }
 
+inline fn settle(edit marks: [Mark], banks: [u32]) {
+  claim every bank, mark in marks {
+    mark == if lists(banks, bank) { Mark.settled } else { (old marks)[bank] }
+  }
+
+  for number in banks { marks[number] = :settled }
+}
+
 pub inline fn Registers.restore(edit self, banks: [SavedBank]) {
-  claim @is_like(old self)
+  claim @is_like(old self) and @was_restored
 
   // Nothing is left over from before.
   claim every contents: List<Int> {
@@ -190,19 +201,49 @@ pub inline fn Registers.restore(edit self, banks: [SavedBank]) {
   @was_restored = true
   var kept = 0
   while banks.get(kept) is some(bank) and @written.get(kept) == bank.number {
+    invariant @is_like(old self) and 0 <= kept <= min(banks.size, @written.size)
+    invariant every at in 0..kept { @written[at] == banks[at].number }
+    invariant every register: Register {
+      saved_value(banks[..kept], register) is not some(value) or @value(register) == value
+    }
+
     @values.chunk(bank.number, bank_size).copy_from(bank.values)
     kept += 1
   }
 
-  for number in @written[kept..] {
-    @values.chunk(number, bank_size).fill(0)
-    @marks[number] = :unwritten
+  @keep_first(kept)
+  for at in kept..banks.size {
+    invariant @is_like(old self) and @was_restored
+    invariant every register: Register {
+      @value(register) == (saved_value(banks[..at], register) else 0)
+    }
+
+    @note_written(banks[at].number)
+    @values.chunk(banks[at].number, bank_size).copy_from(banks[at].values)
+  }
+}
+
+// Clears the banks that were written after the first few.
+inline fn Registers.keep_first(edit self, count: Size) {
+  proved require @was_restored and count <= @written.size
+  claim @is_like(old self) and @was_restored
+  claim every register: Register {
+    @value(register)
+      == if lists((old @written)[..count], register / bank_size) {
+        (old self).value(register)
+      } else {
+        0
+      }
   }
 
-  @written.truncate(kept)
-  for bank in banks[kept..] {
-    @note_written(bank.number)
-    @values.chunk(bank.number, bank_size).copy_from(bank.values)
+  while @written.size > count and @written.pop() is some(number) {
+    invariant @is_like(old self) and count <= @written.size and @written.is_prefix_of(old @written)
+    invariant every register: Register {
+      not lists(@written, register / bank_size) or @value(register) == (old self).value(register)
+    }
+
+    @values.chunk(number, bank_size).fill(0)
+    @marks[number] = :unwritten
   }
 }
 
@@ -224,15 +265,43 @@ pub inline fn Registers.compare(
   }
 
   places.grow_to(@bank_count, 0)
-  for at, bank in banks { places[bank.number] = u32(at) }
+  for at, bank in banks {
+    invariant are_last(places, banks, at)
+
+    places[bank.number] = u32(at)
+  }
 
   differences.clear()
   for at, bank in banks {
+    invariant every contents: List<Int>, register: Register {
+      if @layout().holds(banks, contents) {
+        is_done = saved_value(banks, register) is not none
+          and (places.get(register / bank_size) else 0) < at
+        @has_compared(contents, differences, register, is_done)
+      }
+    }
+
     if places[bank.number] != at { continue }
+    prove every register: Register {
+      if register / bank_size == bank.number {
+        saved_value(banks, register) == bank.values[register % bank_size]
+      }
+    } by {
+      last_counts(banks, register, at)
+    }
+
     if not @add_differences(bank.number, bank.values, edit differences) { return false }
   }
 
-  for number in @written {
+  for done, number in @written {
+    invariant every contents: List<Int>, register: Register {
+      if @layout().holds(banks, contents) {
+        is_done =
+          saved_value(banks, register) is not none or lists(@written[..done], register / bank_size)
+        @has_compared(contents, differences, register, is_done)
+      }
+    }
+
     if banks.get(places[number])?.number == number { continue }
     if not @add_differences(number, [0; bank_size], edit differences) { return false }
   }
@@ -246,10 +315,28 @@ inline fn Registers.add_differences(
   theirs: [Int; bank_size],
   edit differences: List<Difference>,
 ) -> Bool {
-  var changed_bits = 0
-  for offset in 0..bank_size { changed_bits |= @bank(number)[offset] ^ theirs[offset] }
-  if changed_bits == 0 { return true }
+  claim if result {
+    every register: Register {
+      added = amount_of(differences, register) - amount_of(old differences, register)
+      is_small(added)
+        and added
+          == if register / bank_size == number {
+            @slot(register) - theirs[register % bank_size]
+          } else {
+            0
+          }
+    }
+  }
 
+  // Most banks are the same, and this finds that with one branch.
+  var is_same = true
+  for offset in 0..bank_size {
+    invariant is_same == every done in 0..offset { @bank(number)[done] == theirs[done] }
+
+    is_same &= @bank(number)[offset] == theirs[offset]
+  }
+
+  if is_same { return true }
   start = bank_size * Int(number)
   for offset, value in @bank(number) {
     invariant every register: Register {

@@ -33,7 +33,7 @@ pub fn Machine.sprint(edit self, edit code: Code, case: Case, deadline: Int, lim
 }
 
 // It also stops before it ends any run for the first time, or makes an immodest sum. It returns the
-// registers of the runs that it ended.
+// registers of the runs that it ended or stopped in.
 pub fn Machine.sprint_original(edit self, edit code: Code, case: Case, deadline: Int) -> Touch {
   spec start = old self
   spec plan = ops.plan_of(old code.ops)
@@ -53,14 +53,7 @@ pub fn Machine.sprint_original(edit self, edit code: Code, case: Case, deadline:
   claim every run: Run {
     if can_sprint and start.follows(run, plan, true, case) {
       run.has(@state())
-        and has_passed(
-          run,
-          start.steps,
-          @steps,
-          plan,
-          ops.ends_of(code.ops),
-          result | code.ops[@at].touch,
-        )
+        and has_passed(run, start.steps, @steps, plan, ops.ends_of(code.ops), result)
         and every since in 0..=start.steps {
           if start.memory.has_notes_of(run, since, start.steps) {
             @memory.has_notes_of(run, since, @steps)
@@ -86,7 +79,9 @@ pub fn Machine.sprint_original(edit self, edit code: Code, case: Case, deadline:
   }
 
   prove if can_sprint { @is_like(start) and @is_sound() }
-  touch
+
+  // If a checkpoint comes in the middle of a run, both stretches get the whole run's registers.
+  touch | code.ops[@at].touch
 }
 
 // Within a run, only `at` changes, since the steps so far are `at + offset`. `seen` gathers the

@@ -60,9 +60,43 @@ pub spec fn Layout.count(self) -> Int { bank_size * @bank_count }
 
 // What the last of the banks that has this register says.
 spec fn saved_value(banks: [SavedBank], register: Register) -> Int? {
+  claim (result is none) == every bank in banks { bank.number != register / bank_size }
+
   last = try banks.last()
   if last.number == register / bank_size { return last.values[register % bank_size] }
   saved_value(banks[..banks.size - 1], register)
+}
+
+// The last bank that has the register is the one that counts.
+proof fn last_counts(banks: [SavedBank], register: Register, at: Int) {
+  require 0 <= at < banks.size, banks[at].number == register / bank_size
+  require every later in at + 1..banks.size { banks[later].number != register / bank_size }
+  claim saved_value(banks, register) == banks[at].values[register % bank_size]
+
+  if at < banks.size - 1 { last_counts(banks[..banks.size - 1], register, at) }
+}
+
+// Whether `places` has where each of the first banks comes last among them.
+spec fn are_last(places: [u32], banks: [SavedBank], count: Int) -> Bool {
+  every at, bank in banks {
+    at >= count
+      or (places.get(bank.number) is some(last)
+        and at <= last < count
+        and banks.get(last)?.number == bank.number)
+  }
+}
+
+// Whether the list has how the register differs from these contents, but only if it's done.
+spec fn Registers.has_compared(
+  self,
+  contents: [Int],
+  differences: [Difference],
+  register: Register,
+  is_done: Bool,
+) -> Bool {
+  amount = amount_of(differences, register)
+  is_small(amount)
+    and amount == if is_done { @value(register) - (contents.get(register) else 0) } else { 0 }
 }
 
 // Whether the banks give these contents, where a register that they leave out is zero.
@@ -77,6 +111,28 @@ spec fn Registers.is_saved_as(self, bank: SavedBank, number: u32) -> Bool {
     and every offset in 0..bank_size { bank.values[offset] == @slot(bank_size * number + offset) }
 }
 
+// Banks that are added to a list replace what it said of their registers.
+proof fn Registers.adds_banks(self, banks: [SavedBank], before: [SavedBank], numbers: [u32]) {
+  require before.is_prefix_of(banks), banks.size == before.size + numbers.size
+  require every at, number in numbers { @is_saved_as(banks[before.size + at], number) }
+  claim every register: Register {
+    saved_value(banks, register)
+      == if lists(numbers, register / bank_size) {
+        @slot(register)
+      } else {
+        saved_value(before, register)
+      }
+  }
+
+  decreases numbers.size
+
+  if numbers.is_empty() {
+    prove banks == before
+  } else {
+    @adds_banks(banks[..banks.size - 1], before, numbers[..numbers.size - 1])
+  }
+}
+
 // Whether it has the other's values and constants, and has just saved its changes.
 pub spec fn Registers.is_saved_from(self, other: Registers) -> Bool {
   @has_values_of(other) and @constants() == other.constants() and @base == @contents()
@@ -88,7 +144,7 @@ pub spec fn Registers.goes_on_from(self, banks: [SavedBank]) -> Bool {
 }
 
 pub spec fn layout_for(count: Size) -> Layout {
-  Layout { bank_count: min(count, model.register_count).ceil_div(bank_size) }
+  Layout { bank_count: count.clamp(1, model.register_count).ceil_div(bank_size) }
 }
 
 pub spec fn Registers.has_values_of(self, other: Registers) -> Bool {

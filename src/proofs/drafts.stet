@@ -174,6 +174,7 @@ spec fn Draft.is_true(self, machine: Machine) -> Bool {
   @recording.checkpoints.size == @touches.size + 1
     and 0 <= @since() <= machine.steps
     and @has_checkpoints(machine.registers.layout(), @since())
+    and machine.registers.base == @recording.run.after(@since()).registers
     and has_touches(@touch, @recording.run, @since(), machine.steps)
     and machine.memory.has_notes_of(@recording.run, @since(), machine.steps)
 }
