@@ -45,6 +45,16 @@ def after_loop(turns, code, outputs, case_count):
     return code, [f"case {n}: {turns} -> {words(outputs)}" for n in range(case_count)]
 
 
+def passes(count, stride, end, case_count):
+    """Each of many loops adds the input to some of the words of one table."""
+    code = ["input x"]
+    for n in range(count):
+        code += ["set a, 0", f"pass{n}: load v, a", "add v, v, x", "store a, v"]
+        code += [f"add a, a, {stride}", f"blt a, {end}, pass{n}"]
+    code += ["load v, 64", "output v", "halt"]
+    return code, [f"case {x}: {x} -> {count * x}" for x in range(1, case_count + 1)]
+
+
 def routines(count, own_registers, case_count):
     """Each test calls the same 64 of many small routines, which are spread through the listing."""
     code = ["input x"] + [f"call f{count // 64 * n}" for n in range(64)] + ["output total", "halt"]

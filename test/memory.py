@@ -31,5 +31,6 @@ def deep_calls():
 
 
 if __name__ == "__main__":
+    check("passes", 200, loads.passes(80, 32, 320_000, 8), 5_000_000)
     many_registers()
     deep_calls()
