@@ -6,16 +6,22 @@ import subprocess
 import loads
 
 
-def check(name, most_megabytes, load, steps):
+def peak(name, load, steps, *options):
+    """In megabytes."""
     loads.save(name, *load)
-    command = [os.environ["PROGRAM"], f"{name}.asm", f"{name}.cases", f"--steps={steps}"]
+    command = [os.environ["PROGRAM"], f"{name}.asm", f"{name}.cases", f"--steps={steps}", *options]
     four_cores = sorted(os.sched_getaffinity(0))[:4]  # Each core has a machine of its own.
     process = subprocess.Popen(
         command, stdout=subprocess.DEVNULL, preexec_fn=lambda: os.sched_setaffinity(0, four_cores)
     )
     _, status, usage = os.wait4(process.pid, 0)
     assert status == 0, f"{name}: status {status}"
-    assert usage.ru_maxrss / 1024 < most_megabytes, f"{name}: {usage.ru_maxrss // 1024} MB"
+    return usage.ru_maxrss // 1024
+
+
+def check(name, most_megabytes, load, steps, *options):
+    megabytes = peak(name, load, steps, *options)
+    assert megabytes < most_megabytes, f"{name}: {megabytes} MB"
 
 
 def many_registers():
@@ -30,7 +36,27 @@ def deep_calls():
     check("calls", 100, loads.after_loop(20_000_000, code, numbers, 1), 50_000_000)
 
 
+def rewritten_registers():
+    """Every register has a new value at each of 4,000 calls, and some mutants leave at each."""
+    count = 4_000
+    code = ["input turn"] + ["call next", "output sum"] * count + ["halt", "next: add turn, turn, 1"]
+    code += [f"set r{n}, turn\nadd sum, sum, r{n}" for n in range(count)] + ["ble turn, -1, next", "ret"]
+    sums = [count * turn * (turn + 1) // 2 for turn in range(1, count + 1)]
+    load = code, [f"all: 0 -> {loads.words(sums)}"]
+    check("rewritten", 60, load, 33_000_000, "--suggest=2")
+
+
+def any_passes():
+    """However much of each page a pass changes, more passes take no more memory."""
+    for count, stride, end in [(4, 1, 640_000), (8, 8, 320_000), (6, 64, 1_000_000)]:
+        steps = 15 * count * end // stride + 1_000
+        few = peak("passes", loads.passes(count, stride, end, 1), steps)
+        check("passes", few + 25, loads.passes(3 * count, stride, end, 1), steps)
+
+
 if __name__ == "__main__":
-    check("passes", 200, loads.passes(80, 32, 320_000, 8), 5_000_000)
     many_registers()
     deep_calls()
+    rewritten_registers()
+    check("passes", 200, loads.passes(80, 32, 320_000, 8), 5_000_000)
+    any_passes()
