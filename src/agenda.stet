@@ -12,7 +12,7 @@ import ./lineup { RiderSet, has }
 import ./machine { Ending }
 import ./mutation { Change }
 import ./proofs/alone
-import ./recording { Recorder, Recording, Rig, Setup, group_count, group_of }
+import ./recording { Draft, Piece, Recorder, Recording, Rig, Room, Setup, group_count, group_of }
 import ./verdicts { Verdict, Verdicts }
 
 pub data OriginalFails { case: Size, ending: Ending }
@@ -21,14 +21,22 @@ pub data OriginalFails { case: Size, ending: Ending }
 // caught. `bytes` is what a batch aims for, and it's cut short once it passes twice that. `waiting`
 // is how many may be under way. Half as many will do if they're far larger, since each then keeps
 // the cores busy for longer.
-pub data Pace { bytes: Int = 200_000, waiting: Int = 10 }
+pub data Pace { bytes: Int = 200_000, waiting: Int = 10, room: Room = Room {} }
 
 // The recordings of some tests in a row.
 type Batch { first_case: Size, recordings: List<Recording> }
 
 // The tests from `first_case` up to `end`, which some group has yet to judge.
 type Span { first_case: Size, end: Size, progress: Progress }
-type Progress = unrecorded | under_way | recorded(Frozen<Batch>)
+type Progress = unrecorded | under_way | paused(Pause, Worker) | recorded(Frozen<Batch>)
+
+// A test that's out of room. Its worker waits until it's the next for every group to judge.
+type Pause { part: Frozen<Recording>, rest: Draft }
+
+// The original of a paused test goes on while the groups run up to this many of its parts.
+const most_parts = 2
+
+type Part { case: Size, recording: Frozen<Recording> }
 
 // Some mutants that a test has caught.
 data Catch { address: Address, mutants: RiderSet }
@@ -51,23 +59,35 @@ fn Worker.new(setup: Setup) -> Worker {
 fn Worker.odometer(self) -> Int { @rig.machine.odometer() }
 
 type Task =
-  | record(first_case: Size, end: Size, most_bytes: Int, catches: List<Catch>, caught_before: Size)
+  | record(first_case: Size, end: Size, Pace, catches: List<Catch>, caught_before: Size)
+  | resume(case: Size, Pace, Draft)
   | judge(Group, List<Frozen<Batch>>)
+  | run_early(Group, Part)
 
-// The news is of the tests that the group has judged from `first_case` on.
-type Outcome = recorded(Batch, OriginalFails?) | judged(Group, first_case: Size, List<News>)
+// A pause is in the test after the batch. The news is of the tests that the group has judged from
+// `first_case` on.
+type Outcome =
+  | recorded(Batch, OriginalFails?)
+  | paused(Batch, Pause)
+  | judged(Group, first_case: Size, List<News>)
 
 pub type Job { worker: Worker?, task: Task }
 pub type Done { worker: Worker, outcome: Outcome }
 
 // A group is none while a job has it. The verdicts have its news of the tests before `next_case`.
-type Turn { group: Group?, next_case: Size = 0 }
+type Turn { group: Group?, next_case: Size = 0, run_early: Size = 0 }
+
+// Whether the part has departures that this turn's group has yet to run.
+fn Part.is_new_to(self, number: Int, turn: Turn) -> Bool {
+  turn.next_case == @case and turn.run_early < @recording.value.logs[number].departures.size
+}
 
 pub type Agenda {
   pace: Pace,
   batch_size: Size = 1,
   most_waiting: Int,
   spans: List<Span>,  // In order. They stop at the first test that the original is known to fail.
+  parts: List<Part> = [],  // In order. They're of the first span's test.
   turns: List<Turn>,
   idle: List<Worker> = [],
   catches: List<Catch> = [],
@@ -183,16 +203,21 @@ pub fn Agenda.next(edit self, setup: Setup, cases: [Case]) -> Job? {
     @is_true(setup, cases) and (result is not some(job) or job.is_true(setup, cases))
   }
 
-  if @next_to_judge(setup, cases) is some(task) { return Job { worker: @idle.pop(), task } }
-  at = try @spans.find_where(span => span.progress is :unrecorded)
-  if at >= @most_waiting { return none }
+  if @next_to_resume(setup, cases) is some(job) { return job }
+  if (@next_to_run_early(setup, cases) else @next_to_judge(setup, cases)) is some(task) {
+    return Job { worker: @idle.pop(), task }
+  }
+
+  // A paused test is as large as they get, so no later one begins.
+  at = try @spans.find_where(span => span.progress is :unrecorded | :paused(_, _))
+  if at >= @most_waiting or @spans[at].progress is :paused(_, _) { return none }
 
   first_case = @spans[at].first_case
   end = min(first_case + @batch_size, @spans[at].end)
   split(edit @spans, at, end, :under_way)
   worker = @idle.pop()
   catches = copy @catches[worker?.catches_known else 0..]
-  Job { worker, task: :record(first_case, end, 2 * @pace.bytes, catches, @caught_before) }
+  Job { worker, task: :record(first_case, end, @pace, catches, @caught_before) }
 }
 
 // Gives the span's tests before `end` this progress, and leaves the rest to be recorded.
@@ -225,22 +250,57 @@ fn Agenda.next_to_judge(edit self, setup: Setup, cases: [Case]) -> Task? {
   :judge(try turn.group.take(), ready)
 }
 
+// A group has to run every part of a test before it's given the whole.
+fn Agenda.next_to_run_early(edit self, setup: Setup, cases: [Case]) -> Task? {
+  claim if (old self).is_true(setup, cases) {
+    @is_true(setup, cases) and (result is not some(task) or task.is_true(setup, cases))
+  }
+
+  for part in @parts {
+    for number, edit turn in @turns {
+      if part.is_new_to(number, turn) and turn.group.take() is some(group) {
+        return :run_early(group, part)
+      }
+    }
+  }
+
+  none
+}
+
+fn Agenda.next_to_resume(edit self, setup: Setup, cases: [Case]) -> Job? {
+  claim if (old self).is_true(setup, cases) {
+    @is_true(setup, cases) and (result is not some(job) or job.is_true(setup, cases))
+  }
+
+  if @parts.size >= most_parts or @spans.first()?.progress is not some(:paused(_, _)) {
+    return none
+  }
+
+  case = @spans[0].first_case
+  :paused(Pause { part, rest }, worker) =
+    replace(edit @spans[0].progress, :under_way) else panic("the test isn't paused")
+  @parts.push(Part { case, recording: part })
+  Job { worker, task: :resume(case, @pace, rest) }
+}
+
 pub fn Job.run(take self, setup: Setup, cases: [Case]) -> Done {
   claim if @is_true(setup, cases) { result.is_true(setup, cases) }
 
   // It counts every step that it takes, unless the original fails a test and there's no report.
   claim if @is_true(setup, cases) and result.outcome is not :recorded(_, some(_)) {
     result.worker.odometer() - (@worker?.odometer() else 0)
-      <= result.outcome.steps_counted() - @task.steps_counted()
+      <= result.outcome.steps_counted() - @steps_counted()
   }
 
   var worker = take @worker else Worker.new(setup)
   outcome = match take @task {
-    :record(first_case, end, most_bytes, catches, caught_before) => {
+    :record(first_case, end, pace, catches, caught_before) => {
       worker.retire(setup, cases, catches, caught_before)
-      worker.record(setup, cases, first_case, end, most_bytes)
+      worker.record(setup, cases, first_case, end, pace, none)
     }
+    :resume(case, pace, rest) => worker.record(setup, cases, case, case + 1, pace, rest)
     :judge(group, batches) => worker.judge(setup, cases, group, batches)
+    :run_early(group, part) => worker.run_early(setup, cases, group, part)
   }
 
   Done { worker, outcome }
@@ -261,42 +321,87 @@ fn Worker.retire(edit self, setup: Setup, cases: [Case], catches: [Catch], caugh
   @catches_known += catches.size
 }
 
-// It stops short if the original fails a test, or the batch grows past `most_bytes`.
+// It stops short if the original fails a test or pauses, or the batch grows too large. `rest` is
+// that of the first test, if it was paused.
 fn Worker.record(
   edit self,
   setup: Setup,
   cases: [Case],
   first_case: Size,
   end: Size,
-  most_bytes: Int,
+  pace: Pace,
+  take rest: Draft?,
 ) -> Outcome {
-  require @caught_before <= first_case
-  spec is_valid = (old self).is_true(setup, cases)
-  claim if is_valid { @is_true(setup, cases) and result.is_true(setup, cases) }
-  claim if is_valid and result is not :recorded(_, some(_)) {
-    @odometer() - (old self).odometer() <= result.steps_counted()
+  require @caught_before <= first_case < end
+  spec is_valid = (old self).can_record(setup, cases, first_case, old rest)
+  spec counted = if (old rest) is none { 0 } else { old @rig.machine.steps }
+  claim if is_valid {
+    result.is_true(setup, cases) and result.leaves(self, setup, cases)
   }
 
-  var batch = Batch { first_case, recordings: [] }, bytes = 0
+  claim if is_valid and result is not :recorded(_, some(_)) {
+    @odometer() - (old self).odometer() <= result.steps_counted() - counted
+  }
+
+  var batch = Batch { first_case, recordings: [] }, bytes = 0, unfinished = take rest
   for case in first_case..end {
-    invariant if is_valid {
-      @is_true(setup, cases)
-        and batch.is_true(setup, cases)
-        and batch.recordings.size == case - first_case
-        and @odometer() - (old self).odometer() <= batch.recordings.sum(each => each.steps)
+    invariant if case == first_case {
+      identical(self, old self) and identical(unfinished, old rest)
+    } else {
+      unfinished is none
     }
 
-    recording = @recorder.record(setup, edit @rig, cases[case]) catch ending {
+    invariant if is_valid {
+      @can_record(setup, cases, case, unfinished)
+        and batch.is_true(setup, cases)
+        and batch.recordings.size == case - first_case
+        and (case == first_case
+          or @odometer() - (old self).odometer()
+            <= batch.recordings.sum(each => each.steps) - counted)
+    }
+
+    piece = @recorder.record(
+      setup,
+      edit @rig,
+      cases[case],
+      pace.room,
+      unfinished.take(),
+    ) catch ending {
       return :recorded(batch, OriginalFails { case, ending })
+    }
+
+    Piece { recording, rest: later } = take piece
+    if take later is some(draft) {
+      return :paused(batch, Pause { part: Frozen.of(recording), rest: draft })
     }
 
     prove if is_valid { is_recording(recording, setup, cases, case) }
     bytes += recording.bytes()
     batch.recordings.push(recording)
-    if bytes > most_bytes { break }
+    if bytes > 2 * pace.bytes { break }
   }
 
   :recorded(batch, none)
+}
+
+fn Worker.run_early(
+  edit self,
+  setup: Setup,
+  cases: [Case],
+  take group: Group,
+  part: Part,
+) -> Outcome {
+  spec is_valid = (old self).is_true(setup, cases)
+    and (old group).is_true(setup, cases, old group.judged, [])
+    and is_part(part.recording, setup, cases, part.case)
+  claim if is_valid { @is_true(setup, cases) and result.is_true(setup, cases) }
+  claim if is_valid {
+    @odometer() - (old self).odometer() <= result.steps_counted() - (old group).work().steps
+  }
+
+  trial = Trial { setup, case: cases[part.case], recording: part.recording.value }
+  group.run_early(trial, part.case, edit @rig)
+  :judged(group, part.case, [])
 }
 
 fn Worker.judge(
@@ -337,9 +442,16 @@ pub fn Agenda.finish(edit self, take done: Done, setup: Setup, cases: [Case]) {
     @is_true(setup, cases)
   }
 
-  @idle.push(take done.worker)
-  match take done.outcome {
-    :recorded(batch, _) if @failure is some(known) and known.case < batch.first_case => {}
+  Done { worker, outcome } = take done
+  match take outcome {
+    :recorded(batch, _) | :paused(batch, _)
+      if @failure is some(known) and known.case < batch.first_case => return
+    :paused(batch, pause) => {
+      case = batch.first_case + batch.recordings.size
+      if not batch.recordings.is_empty() { @add_batch(batch) }
+      split(edit @spans, span_at(@spans, case), case + 1, :paused(pause, worker))
+      return
+    }
     :recorded(batch, failure) => {
       if not batch.recordings.is_empty() { @add_batch(batch) }
 
@@ -347,13 +459,25 @@ pub fn Agenda.finish(edit self, take done: Done, setup: Setup, cases: [Case]) {
       if failure is some(first) {
         @failure = first
         @spans.retain(span => span.first_case < first.case)
+        @parts.retain(part => part.case < first.case)
       }
     }
     :judged(group, first_case, news) => {
       @take_back(setup, cases, group, first_case, news)
       @spans.retain(span => @turns.any(turn => turn.next_case < span.end))
+      @parts.retain(part => is_needed(part, @turns))
     }
   }
+
+  @idle.push(worker)
+}
+
+fn is_needed(part: Part, turns: [Turn]) -> Bool {
+  for number, turn in turns {
+    if part.is_new_to(number, turn) { return true }
+  }
+
+  false
 }
 
 fn Agenda.take_back(
@@ -391,7 +515,7 @@ fn Agenda.take_back(
 
   proof if is_valid { group.has_told(setup, cases, first_case, news) }
   edit turn = @turns[group.number]
-  turn = Turn { next_case: group.judged, group }
+  turn = Turn { next_case: group.judged, run_early: group.run_early_count(), group }
 }
 
 // The next batch grows slowly, as a few small tests don't show that the next are small too.
@@ -400,8 +524,10 @@ fn Agenda.add_batch(edit self, take batch: Batch) {
   bytes = batch.recordings.sum(recording => recording.bytes())
   @batch_size = (@pace.bytes * batch.recordings.size / bytes).clamp(1, @batch_size + 1)
   @most_waiting = if bytes > 4 * @pace.bytes { @pace.waiting.ceil_div(2) } else { @pace.waiting }
-  at = @spans.find_where(span => span.first_case == batch.first_case)
-    else panic("a batch has lost its span")
-  end = batch.first_case + batch.recordings.size
+  (at, end) = (span_at(@spans, batch.first_case), batch.first_case + batch.recordings.size)
   split(edit @spans, at, end, :recorded(Frozen.of(batch)))
+}
+
+fn span_at(spans: [Span], first_case: Size) -> Size {
+  spans.find_where(span => span.first_case == first_case) else panic("a test has lost its span")
 }

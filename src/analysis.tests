@@ -8,6 +8,7 @@ import ./numbers { Numbers }
 import ./plain { State }
 import ./plain_mutation
 import ./plain_sharing { Totals }
+import ./recording { Room }
 import ./verdicts { Verdict }
 
 fn patched(code: [Instruction], mutant: Mutant) -> List<Instruction> {
@@ -149,9 +150,15 @@ test "so is every verdict and count with many registers or deep calls" (seed: u6
 }
 
 // Does what several cores might: it takes jobs ahead, and runs and finishes them in any order.
-fn analyze_shuffled(program: Program, cases: [Case], step_limit: StepLimit, seed: u64) -> Analysis {
+fn analyze_shuffled(
+  program: Program,
+  cases: [Case],
+  step_limit: StepLimit,
+  seed: u64,
+  room: Room = Room {},
+) -> Analysis {
   var rng = random.new(seed)
-  pace = Pace { bytes: rng.below(3) * 2000, waiting: rng.between(1, 6) }
+  pace = Pace { bytes: rng.below(3) * 2000, waiting: rng.between(1, 6), room }
   choices: List<u8?> =
     List.filled_by(1000, _ => if rng.below(3) > 0 { none } else { u8(rng.below(256)) })
   analyze_in_order(program, cases, step_limit, pace, choices)
@@ -172,10 +179,27 @@ test "so may those of a program with many registers or deep calls" (seed: u64) {
     == totals(analyze(program, many, step_limit))
 }
 
+test "tests that are recorded in parts get the plain verdicts and counts" (seed: u64) {
+  var rng = random.new(seed)
+  Example { program, cases, step_limit } = long_example(seed, has_large_state: rng.below(8) == 0)
+  analysis = analyze_shuffled(program, cases, step_limit, seed, generated.small_room(edit rng))
+  expect totals(analysis)
+    == plain_sharing.analyze(program.code, plain_mutation.invent(program.code), cases, step_limit)
+}
+
 test "the first test that the original fails is named, whichever job finds one first" (seed: u64) {
   program = listing.parse("input a\noutput a\nhalt")
   tests = cases.parse("a: 1 -> 1\nb: 2 -> 2\nc: 3 -> 0\nd: 4 -> 0\ne: 5 -> 5\nf: 6 -> 0")
   expect analyze_shuffled(program, tests, 9, seed) fails OriginalFails { case: 2, .. }
+
+  var rng = random.new(seed)
+  expect analyze_shuffled(
+    program,
+    tests,
+    9,
+    seed,
+    generated.small_room(edit rng),
+  ) fails OriginalFails { case: 2, .. }
 }
 
 // A test that writes to many pages cuts its batch short, and the rest are handed out again.
@@ -187,13 +211,14 @@ test "tests of mixed sizes get the plain counts, and the first that fails is nam
   inputs = List.filled_by(40, _ => if rng.below(4) == 0 { 1000 } else { rng.below(7) })
   file = List.filled_by(40, at => "test {at}: {inputs[at]} -> {inputs[at]}\n")
   tests = cases.parse(file.join(""))
-  expect totals(analyze_shuffled(program, tests, 150, seed))
+  room = if rng.below(2) == 0 { Room {} } else { generated.small_room(edit rng) }
+  expect totals(analyze_shuffled(program, tests, 150, seed, room))
     == plain_sharing.analyze(program.code, plain_mutation.invent(program.code), tests, 150)
 
   var failing = copy tests
   wrong = List.filled_by(4, _ => rng.below(40))
   for at in wrong { failing[at].outputs.clear() }
-  expect analyze_shuffled(program, failing, 150, seed) fails OriginalFails { case, .. }
+  expect analyze_shuffled(program, failing, 150, seed, room) fails OriginalFails { case, .. }
     and case == wrong.min()
 }
 

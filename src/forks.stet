@@ -244,6 +244,7 @@ inline fn Trial.start_fork(
   machine.restore(@recording.checkpoints[departure.checkpoint], @recording.album)
   machine.memory.rewind(departure.checkpoint)
   prove if is_valid { machine.memory.contents() == run.after(machine.steps).memory }
+  if machine.steps != departure.steps { panic("a departure has lost its checkpoint") }
   Seeker.new(@recording, departure)
 }
 

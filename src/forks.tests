@@ -2,7 +2,7 @@ import ./cases
 import ./lineup
 import ./listing
 import ./mutation
-import ./recording { Recorder }
+import ./recording { Draft, Recorder, Room }
 
 // Runs a program with some of its mutants, and lists the machines that split off.
 fn splits_of(text: Str, replacements: [Str], test_case: Str) -> (List<Text>, Work) {
@@ -24,7 +24,7 @@ fn splits_of(text: Str, replacements: [Str], test_case: Str) -> (List<Text>, Wor
   }
 
   case = cases.parse("case: {test_case}")[0]
-  recording = recorder.record(setup, edit rig, case)
+  recording = recorder.record(setup, edit rig, case, Room {}, none).recording
   var findings = Findings { work: Work { steps: recording.steps } }
   rig.machine.memory.inherit(recording.history)
   for departure in recording.logs.flat_map(log => log.departures) {
@@ -91,7 +91,8 @@ fn bytes_recorded(count: Int, part: Str, before: Str = "") -> Int {
   mutants = mutation.invent(program.code)
   setup = Setup.new(program, mutants, 100_000_000)
   var rig = Rig.new(setup), recorder = Recorder.new(setup, edit rig)
-  recorder.record(setup, edit rig, cases.parse("quiet: ->")[0]).bytes()
+  room = Room { album: 1 << 40, history: 1 << 40 }
+  recorder.record(setup, edit rig, cases.parse("quiet: ->")[0], room, none).recording.bytes()
 }
 
 test "a recording doesn't grow as its mutants times its registers or calls" {
@@ -111,4 +112,41 @@ test "nor does it grow with the steps that are taken before or between its parts
   (first, between) = each((1_000_000, 3), (3, 300))
   expect bytes_recorded(1500, "{part}\n{wait("waitK", between)}", before: wait("first", first))
     <= 2 * short
+}
+
+// The most that any part of the program's recording takes. It prints nothing.
+fn largest_part(text: Str, room: Room) -> Int {
+  program = listing.parse(text)
+  mutants = mutation.invent(program.code)
+  setup = Setup.new(program, mutants, 100_000_000)
+  var rig = Rig.new(setup), recorder = Recorder.new(setup, edit rig)
+  var rest: Draft? = none, largest = 0
+  loop {
+    piece = recorder.record(setup, edit rig, cases.parse("quiet: ->")[0], room, rest.take())
+    largest = max(largest, piece.recording.bytes())
+    rest = piece.rest else return largest
+  }
+}
+
+// Mutants leave at each of the calls of `next`, and by then all of a large state is different.
+test "no part outgrows its room, whatever is rewritten between its mutants" {
+  next = each(
+    List.filled_by(1000, at => "set r{at}, turn").join("\n") + "\nret",
+    "set a, 0\nfill: store a, turn\nadd a, a, 32\nblt a, 1000, fill\nret",
+    "set a, 0\nrem odd, turn, 2\nbeq odd, 0, even\n"
+      + "again: add a, a, 1\nbge a, 2000, bottom\ncall again\nret\n"
+      + "even: add a, a, 1\nbge a, 2000, bottom\ncall even\nret\nbottom: "
+      + List.filled_by(200, at => "beq turn, {at}, done\n").join("")
+      + "nop\ndone: ret",
+  )
+  text = "call next\n".repeat(200) + "halt\nnext: add turn, turn, 1\n{next}"
+  room = Room {
+    album: 100_000,
+    album_per_instruction: 0,
+    history: 100_000,
+    history_per_page: 0,
+    history_per_departure: 0,
+  }
+
+  expect largest_part(text, Room {}) > 1_000_000 and largest_part(text, room) < 300_000
 }

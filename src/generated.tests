@@ -5,6 +5,7 @@ import ./cases { Case }
 import ./listing
 import ./numbers { Numbers }
 import ./plain
+import ./recording { Room }
 
 // Small numbers make mutants agree often. The others lie at the edges of a page, of memory and of a
 // word.
@@ -115,4 +116,15 @@ pub fn large_prelude(edit rng: Rng) -> Text {
 pub fn unrecorded_case(edit rng: Rng) -> Case {
   inputs = List.filled_by(rng.between(2, 5), _ => number(edit rng))
   Case { name: "{inputs}", inputs: Numbers.of(inputs), outputs: [] }
+}
+
+// So little that a small test has several parts, or even one for each departure.
+pub fn small_room(edit rng: Rng) -> Room {
+  Room {
+    album: rng.below(4) * rng.below(1000),
+    album_per_instruction: 0,
+    history: rng.below(8) * 600,
+    history_per_page: 0,
+    history_per_departure: 0,
+  }
 }

@@ -19,7 +19,7 @@ pub type Words = u32
 const never_read = Stretch.max_value()
 
 // One stretch's use of one page. `version` is the page after it, or 0 if it's never been written.
-data Use { page: u16, written: Words, stretch: Stretch, version: u32, next_read: Stretch }
+pub data Use { page: u16, written: Words, stretch: Stretch, version: u32, next_read: Stretch }
 
 inline fn key_of(page: u16, stretch: Stretch) -> Int { (Int(page) << 32) + stretch }
 
@@ -95,7 +95,7 @@ pub inline fn Log.end_stretch(edit self) {
 }
 
 pub type History {
-  uses: List<Use>,  // In order of page, and then of stretch.
+  pub readonly uses: List<Use>,  // In order of page, and then of stretch.
   versions: List<Page>,
   written_pages: List<u16>,
   stretch_starts: List<u32>,
@@ -113,7 +113,14 @@ pub type History {
 // The history of a run that uses no memory.
 pub fn History.new() -> History { Log.new().finish() }
 
-pub fn History.bytes(self) -> Int { 24 * @uses.size + 8 * page_words * @versions.size }
+// Roughly how much memory they take.
+inline fn bytes_of(uses: [Use], versions: [Page]) -> Int {
+  24 * uses.size + 8 * page_words * versions.size
+}
+
+pub inline fn Log.bytes(self) -> Int { bytes_of(@uses, @versions) }
+
+pub fn History.bytes(self) -> Int { bytes_of(@uses, @versions) }
 
 // Gets it ready for the lookups below.
 pub fn Log.finish(take self) -> History {

@@ -141,7 +141,13 @@ pub type Snapshot {
   end_bank: u32 = 0,
 }
 
-pub fn Snapshot.start() -> Snapshot { Snapshot {} }
+// That of a test's start, in any album.
+pub fn Snapshot.start() -> Snapshot {
+  claim result.steps == 0
+    and every album: Album, layout: Layout { result.holds(album, layout, model.start()) }
+
+  Snapshot {}
+}
 
 inline fn Album.banks_of(self, snapshot: Snapshot) -> [SavedBank] {
   @banks[snapshot.first_bank..snapshot.end_bank]
@@ -172,7 +178,7 @@ pub inline fn Machine.save(self, edit album: Album) -> Snapshot {
   @snapshot(edit album, first_bank)
 }
 
-// The same, where the album's last snapshot is from the last call, or the machine has restarted.
+// The same, where the album's last snapshot is from the last call, or has no registers.
 pub inline fn Machine.save_changes(edit self, edit album: Album, last: Snapshot) -> Snapshot {
   require last.end_bank == album.banks.size
   claim (old album).is_prefix_of(album) and result.steps == @steps
@@ -205,7 +211,7 @@ inline fn Machine.snapshot(self, edit album: Album, first_bank: Size) -> Snapsho
 
 pub fn Machine.restore(edit self, snapshot: Snapshot, album: Album) {
   claim identical(@memory, old @memory) and @registers.is_like(old @registers)
-  claim @odometer() == (old self).odometer() and @registers.was_restored
+  claim @odometer() == (old self).odometer()
 
   // It has just the state that was saved, whatever ran on it since.
   claim every state: State {
@@ -294,11 +300,10 @@ pub fn Machine.skip_to(
 
 // Goes back to the start of a test.
 pub fn Machine.restart(edit self) {
-  claim @registers.is_like(old @registers) and @registers.was_restored and @memory.has_no_notes()
+  claim @registers.is_like(old @registers) and @memory.has_no_notes()
   claim if (old self).is_sound() { @is_sound() and @state() == model.start() }
 
-  prove Snapshot {}.holds(Album {}, @registers.layout(), model.start())
-  @restore(Snapshot {}, Album {})
+  @restore(Snapshot.start(), Album.new())
   @memory.rewind(0)
 }
 

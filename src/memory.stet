@@ -206,6 +206,40 @@ pub fn Memory.end_stretch(edit self, edit log: Log) {
   log.end_stretch()
 }
 
+// Notes again all that the original did in the stretches before `end`, as if in the current one.
+pub fn Memory.recall(edit self, history: History, end: Stretch) {
+  claim @contents() == (old self).contents() and @has_base_of(old self)
+  claim every page: PageNumber { @has_read(page) or history.past.is_unread(page, 0, end) }
+  claim every location: Location {
+    @has_written(location)
+      == ((old self).has_written(location)
+        or history.past.wrote(location / page_words, location % page_words, 0, end))
+  }
+
+  for done, use in history.uses {
+    invariant @has_words_of(old self) and @has_base_of(old self)
+    invariant every earlier in history.uses[..done] {
+      earlier.stretch >= end or @has_read(Int(earlier.page))
+    }
+
+    invariant every location: Location {
+      @has_written(location)
+        == ((old self).has_written(location) or any earlier in history.uses[..done] {
+          earlier.stretch < end
+            and earlier.page == location / page_words
+            and has_word(earlier.written, location % page_words)
+        })
+    }
+
+    if use.stretch >= end { continue }
+    page = PageNumber(use.page)
+    @mark(page, was_read)
+    if use.written == 0 { continue }
+    @mark(page, was_written)
+    @written[page] |= use.written
+  }
+}
+
 // Moves on to a later checkpoint without changing a word. It then holds just the pages that differ
 // from the original's there.
 pub fn Memory.catch_up(edit self, checkpoint: Stretch) {

@@ -4,6 +4,9 @@
 // they'd run alone. Before it runs an instruction, it previews what each rider would do there.
 // Those that would do something else *depart*. The recording says where, and has checkpoints of
 // the machine for them to start from, once the original has ended.
+//
+// If the checkpoints outgrow their room, the original pauses, and the recording so far is a *part*.
+// Its riders are run early, with no shortcuts, so that the original can go on without them.
 part proofs/drafts, proofs/recorded
 
 import ./bytecode { Address, Instruction, Program, Register }
@@ -40,8 +43,10 @@ pub const group_count = 7
 
 pub inline fn group_of(address: Address) -> Int { Int(address) % group_count }
 
+const unknown = Int.max_value()
+
 // The riders first differed at this visit to their instruction, counting from 1, and after this
-// many steps. The checkpoint has the state that they left in.
+// many steps. The checkpoint has the state that they left in, unless that was in an earlier part.
 pub data Departure {
   address: Address,
   riders: RiderSet,
@@ -50,7 +55,8 @@ pub data Departure {
   checkpoint: Stretch,
   visit: Int,
   steps: Int,
-  last_visit: Int = 0,  // After this many steps, the original never ran the instruction again.
+  // After this many steps, the original never ran the instruction again.
+  last_visit: Int = unknown,
 }
 
 // The riders agreed with the original at every one of its visits to their instruction.
@@ -61,6 +67,7 @@ pub data GroupLog { departures: List<Departure> = [], stays: List<Stay> = [] }
 pub data Recording {
   run: ProofOnly<Run>,
   steps: Int = 0,
+  is_whole: Bool = false,  // A part has the departures of the parts before it too, but no stays.
   logs: List<GroupLog> = List.filled(group_count, GroupLog {}),
   checkpoints: List<Snapshot> = [],
   album: Album = Album.new(),  // The checkpoints' returns and registers.
@@ -187,45 +194,81 @@ pub fn Recorder.retire(edit self, setup: Setup, edit rig: Rig, address: Address,
   rig.set_riders(setup, address, site.living)
 }
 
+// The bytes that the checkpoints of one part may take. A part's forks have to run all of their
+// steps, so the more departures there are, the more memory it's worth to keep them for the end.
+pub data Room {
+  album: Int = 2_000_000,
+  album_per_instruction: Int = 500,
+  history: Int = 1_000_000,
+  history_per_page: Int = 560,  // Two copies of each that the original has used.
+  history_per_departure: Int = 32_000,
+}
+
 // A recording that's still being made.
-type Draft {
+pub type Draft {
   recording: Recording,
   history: Log = Log.new(),
   touches: List<Touch> = [],
-  touch: Touch = 0,  // That of the current stretch.
-  has_departures: Bool = false,
+  touch: Touch = 0,          // That of the current stretch.
+  departure_count: Int = 0,  // In this part.
   words_paid: Int = 0,
 }
   claim @history.is_between_stretches()
 
-// Fails with the ending, unless the original passes.
-pub fn Recorder.record(edit self, setup: Setup, edit rig: Rig, case: Case) -> Recording {
-  spec is_valid = (old self).is_ready(setup, old rig)
+fn Draft.new(setup: Setup, case: Case) -> Draft {
+  claim result.is_new(setup.original(case))
+
+  Draft {
+    recording: Recording { run: proof_only(setup.original(case)), checkpoints: [Snapshot.start()] },
+  }
+}
+
+// A whole recording, or else a part and the draft that goes on from it.
+pub data Piece { recording: Recording, rest: Draft? }
+
+// Starts the test, or goes on with the rest of it. The recorder and the rig can do nothing else
+// between its parts. It fails with the ending if the original fails the test.
+pub fn Recorder.record(
+  edit self,
+  setup: Setup,
+  edit rig: Rig,
+  case: Case,
+  room: Room,
+  take rest: Draft?,
+) -> Piece {
+  spec is_valid = (old self).can_record(setup, old rig, case, old rest)
   spec layout = (old rig).machine.registers.layout()
   spec outcome = setup.original(case).outcome(setup.step_limit)
   claim if is_valid {
-    @is_ready(setup, rig) and rig.machine.registers.layout() == layout and @has_living_of(old self)
+    rig.machine.registers.layout() == layout and @has_living_of(old self)
   }
 
-  claim if is_valid { succeeds == (outcome.0 == :passed) }
-  claim if is_valid and fails ending { ending == outcome.0 }
-  claim if is_valid and succeeds {
-    result.is_of(setup, case, layout) and result.steps == outcome.1
+  claim if is_valid and fails ending {
+    ending == outcome.0 and ending != :passed and @is_ready(setup, rig)
+  }
+
+  claim if is_valid and succeeds { @can_record(setup, rig, case, result.rest) }
+  claim if is_valid and succeeds { result.recording.is_part_of(setup, case, layout) }
+  claim if is_valid and succeeds and result.rest is none {
+    result.recording.is_of(setup, case, layout) and result.recording.steps == outcome.1
   }
 
   // It takes each of those steps once.
   claim if is_valid and succeeds {
-    rig.machine.odometer() == (old rig).machine.odometer() + result.steps
+    rig.machine.steps == result.recording.steps
+      and rig.machine.odometer() - (old rig).machine.odometer()
+        == result.recording.steps - if (old rest) is none { 0 } else { (old rig).machine.steps }
   }
 
   claim every address: Address, rider: Int {
-    if is_valid and succeeds and @carries(address, rider) {
-      result.accounts_for(setup, address, rider)
+    if is_valid and succeeds and result.rest is none and @carries(address, rider) {
+      result.recording.accounts_for(setup, address, rider)
     }
   }
 
-  var draft = @begin(setup, edit rig, case)
-  ending = @run(setup, edit rig, case, edit draft)
+  var draft = take rest else @begin(setup, edit rig, case)
+  ending =
+    @run(setup, edit rig, case, room, edit draft) else return @pause(setup, edit rig, case, draft)
   spec last = self
   spec ends = ops.ends_of(rig.code.ops)
   spec logs = draft.recording.logs
@@ -234,44 +277,91 @@ pub fn Recorder.record(edit self, setup: Setup, edit rig: Rig, case: Case) -> Re
   @log_stays(setup, edit rig, edit draft.recording.logs)
   if ending != :passed { fail ending }
 
-  recording = draft.finish(edit rig.machine)
+  recording = draft.finish(edit rig.machine, is_whole: true)
   proof if is_valid {
     last.logs_are_true(setup, case, ends, logs, noted, recording, layout)
   }
 
-  recording
+  Piece { recording, rest: none }
 }
 
 fn Recorder.begin(self, setup: Setup, edit rig: Rig, case: Case) -> Draft {
   claim rig.machine.registers.layout() == (old rig).machine.registers.layout()
+  claim rig.machine.steps == 0 and rig.machine.odometer() == (old rig).machine.odometer()
   claim if @is_ready(setup, old rig) { @is_at(setup, rig, case, result, none) }
 
-  var draft = Draft { recording: Recording { run: proof_only(setup.original(case)) } }
+  draft = Draft.new(setup, case)
   rig.machine.memory.inherit(draft.recording.history)
   rig.machine.restart()
-  draft.recording.checkpoints.push(
-    rig.machine.save_changes(edit draft.recording.album, Snapshot.start())
-  )
   prove if @is_ready(setup, old rig) { draft.is_true(rig.machine) }
   draft
 }
 
-// Runs the original to its end.
-fn Recorder.run(edit self, setup: Setup, edit rig: Rig, case: Case, edit draft: Draft) -> Ending {
+// Ends a part. The rest has one stretch for all of the steps so far, and no checkpoint in them.
+fn Recorder.pause(self, setup: Setup, edit rig: Rig, case: Case, take draft: Draft) -> Piece {
+  spec start = old rig.machine
+  spec is_valid = @is_at(setup, old rig, case, old draft, none)
+    and (old draft).since() < start.steps <= setup.step_limit
+  claim identical(rig.machine.registers, start.registers) and result.rest is not none
+  claim result.recording.steps == start.steps
+    and rig.machine.steps == start.steps
+    and rig.machine.odometer() == start.odometer()
+  claim if is_valid { @can_record(setup, rig, case, result.rest) }
+  claim if is_valid {
+    result.recording.is_part_of(setup, case, start.registers.layout())
+  }
+
+  var rest = Draft { ..Draft.new(setup, case), touch: ~Touch(0), words_paid: draft.words_paid }
+  recording = draft.finish(edit rig.machine, is_whole: false)
+  rig.machine.memory.recall(recording.history.value, Stretch(recording.checkpoints.size))
+  rest.recording.logs = without_checkpoints(recording.logs)
+  proof if is_valid {
+    layout = start.registers.layout()
+    part_is_true(recording, @sites, setup, case, layout)
+    goes_on_without(@sites, recording.logs, recording.checkpoints, rest.recording.logs, setup, case)
+    rest.sums_up(recording, rig.machine)
+  }
+
+  Piece { recording, rest }
+}
+
+fn without_checkpoints(take logs: List<GroupLog>) -> List<GroupLog> {
+  claim lack_checkpoints(result, logs)
+
+  for edit log in logs {
+    for edit departure in log.departures { departure.checkpoint = 0 }
+  }
+
+  logs
+}
+
+// Runs the original to its end, or returns none if it's out of room first.
+fn Recorder.run(
+  edit self,
+  setup: Setup,
+  edit rig: Rig,
+  case: Case,
+  room: Room,
+  edit draft: Draft,
+) -> Ending? {
   spec is_valid = (old self).is_at(setup, old rig, case, old draft, none)
   spec layout = (old rig).machine.registers.layout()
   claim if is_valid {
     @has_rig(setup, rig) and rig.machine.registers.layout() == layout and @has_living_of(old self)
   }
 
-  claim if is_valid {
+  claim if is_valid and result is some(ending) {
     setup.original(case).outcome(setup.step_limit)
-      == (result, min(rig.machine.steps, setup.step_limit))
+      == (ending, min(rig.machine.steps, setup.step_limit))
   }
 
-  claim if is_valid and result == :passed {
+  claim if is_valid and (result else :passed) == :passed {
     @is_at(setup, rig, case, draft, result) and rig.machine.steps <= setup.step_limit
   }
+
+  claim if is_valid and result is none { draft.since() < rig.machine.steps }
+  claim rig.machine.odometer() - rig.machine.steps
+    == (old rig).machine.odometer() - (old rig).machine.steps
 
   loop {
     invariant if is_valid { @is_at(setup, rig, case, draft, none) }
@@ -301,8 +391,10 @@ fn Recorder.run(edit self, setup: Setup, edit rig: Rig, case: Case, edit draft: 
       return ending
     }
 
+    if draft.is_full(setup, room, rig.machine) { return none }
+
     // New code often begins a new phase of the program, which a fork may be able to skip.
-    if ends_new_run and draft.has_departures and draft.pay_for_checkpoint(rig.machine) {
+    if ends_new_run and draft.departure_count > 0 and draft.pay_for_checkpoint(rig.machine) {
       @add_checkpoint(setup, edit rig, case, edit draft)
     }
   }
@@ -390,7 +482,6 @@ fn Recorder.depart(
   spec at = old rig.machine.at
   spec is_valid = (old self).is_at(setup, old rig, case, old draft, none)
     and (old self).is_before_step(setup, old rig)
-    and (old draft).since() == old rig.machine.steps
     and dissent.riders & ~(old @sites)[at].riders == 0
     and all_differ(dissent.riders, setup, case, (old rig).machine.state())
   claim @has_living_of(old self) and identical(rig.machine, old rig.machine)
@@ -428,7 +519,7 @@ fn Recorder.depart(
 
   @sites[address].riders = was & ~riders
   rig.set_riders(setup, address, @sites[address].riders)
-  draft.has_departures = true
+  draft.departure_count += 1
   draft.recording.logs[group_of(address)].departures.push(departure)
 }
 
@@ -528,6 +619,14 @@ fn Recorder.log_stays(edit self, setup: Setup, edit rig: Rig, edit logs: [GroupL
 
 fn Draft.stretch(self) -> Stretch { Stretch(@recording.checkpoints.size - 1) }
 
+inline fn Draft.is_full(self, setup: Setup, room: Room, machine: Machine) -> Bool {
+  for_album = room.album + room.album_per_instruction * setup.code.size
+  for_history = room.history
+    + room.history_per_page * machine.memory.pages_held()
+    + room.history_per_departure * @departure_count
+  @departure_count > 0 and (@recording.album.bytes() > for_album or @history.bytes() > for_history)
+}
+
 // A checkpoint may take time for each register and nested call. So those that no departure needs
 // have a budget, which grows with the steps.
 inline fn Draft.pay_for_checkpoint(edit self, machine: Machine) -> Bool {
@@ -546,9 +645,7 @@ fn Recorder.add_checkpoint(self, setup: Setup, edit rig: Rig, case: Case, edit d
 
   // A checkpoint has the original's state, and leaves that as it was.
   claim rig.machine.state() == (old rig).machine.state()
-  claim if is_valid {
-    @is_at(setup, rig, case, draft, none) and draft.since() == rig.machine.steps
-  }
+  claim if is_valid { @is_at(setup, rig, case, draft, none) }
 
   edit machine = rig.machine
   last = draft.recording.checkpoints[draft.stretch()]
@@ -612,12 +709,17 @@ inline fn Draft.end_stretch(edit self, edit machine: Machine) {
   @touches.push(replace(edit @touch, 0))
 }
 
-fn Draft.finish(take self, edit machine: Machine) -> Recording {
+fn Draft.finish(take self, edit machine: Machine, is_whole: Bool) -> Recording {
   spec start = old machine
+  spec last = (old @recording.run).after(start.steps)
   spec is_valid = (old self).is_true(start)
-    and (old @recording.run).after(start.steps).memory == start.memory.contents()
-    and detours.passes(old @recording.run, start.steps)
+    and last.memory == start.memory.contents()
+    and last.steps == start.steps
+    and if is_whole { last.ending == :passed } else { (old self).since() < start.steps }
   claim identical(machine.registers, start.registers) and result.steps == start.steps
+  claim machine.state() == start.state()
+    and machine.memory.has_no_notes()
+    and result.is_whole == is_whole
   claim result.run == @recording.run
     and result.logs == @recording.logs
     and result.checkpoints == @recording.checkpoints
@@ -628,6 +730,7 @@ fn Draft.finish(take self, edit machine: Machine) -> Recording {
   Recording {
     ..recording,
     steps: machine.steps,
+    is_whole,
     touches: Touches.of(touches),
     history: Frozen.of(history.finish()),
   }

@@ -39,7 +39,7 @@ pub type Registers {
 
   // The fresh banks, which are all that has changed since `base`, unless it has been restored.
   changed: List<u32> = [],
-  pub readonly was_restored: Bool = true,
+  was_restored: Bool = true,
   pub readonly base: ProofOnly<List<Int>> = proof_only([]),
 } where values.size >= slot_count and marks.size >= slot_count / bank_size
   claim bank_size * @bank_count <= @next_constant <= @values.size and @bank_count <= @marks.size
@@ -166,7 +166,7 @@ pub inline fn Registers.save_changes(edit self, edit saved: List<SavedBank>, fir
 
   spec contents = @contents()
   var start = first
-  if @was_restored or saved.size + @changed.size - first > 3 * @written.size / 2 {
+  if @was_restored or not 0 < saved.size - first <= 3 * @written.size / 2 - @changed.size {
     start = saved.size
     @save(edit saved)
     settle(edit @marks, @written)
@@ -190,7 +190,7 @@ inline fn settle(edit marks: [Mark], banks: [u32]) {
 }
 
 pub inline fn Registers.restore(edit self, banks: [SavedBank]) {
-  claim @is_like(old self) and @was_restored
+  claim @is_like(old self)
 
   // Nothing is left over from before.
   claim every contents: List<Int> {

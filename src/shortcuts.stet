@@ -60,6 +60,7 @@ pub fn Seeker.try_to_skip(
   edit machine: Machine,
   edit differences: List<Difference>,
 ) -> Int? {
+  require recording.is_whole
   spec start = old machine
   spec is_valid = can_use(start, recording)
   claim machine.registers.is_like(start.registers)
@@ -256,6 +257,7 @@ pub inline fn is_dead_store(recording: Recording, departure: Departure) -> Bool 
   claim if result { is_dead(recording, departure) }
 
   location = Int(departure.stored_at else return false)
+  if not recording.is_whole { return false }
   if departure.last_visit > departure.steps + 1 or not 0 < location < word_count - 1 {
     return false
   }

@@ -5,6 +5,10 @@ import ./listing
 import ./mutation
 import ./plain
 
+fn listed(caught: [Caught]) -> List<(Address, RiderSet)> {
+  caught.map(each => (each.address, each.mutants)).sorted()
+}
+
 test "each of its mutants is caught by the test that an analysis names" (seed: u64) {
   var rng = random.new(seed)
   prelude = if rng.below(8) == 0 { generated.large_prelude(edit rng) } else { "" }
@@ -24,6 +28,7 @@ test "each of its mutants is caught by the test that an analysis names" (seed: u
     var found = List.filled(program.code.size, RiderSet(0))
     caught = tester.run(setup, case)
     expect tester.run(setup, case) == caught
+    expect listed(tester.run(setup, case, generated.small_room(edit rng))) == listed(caught)
     for each in caught {
       found[each.address] ^= each.mutants
       tester.drop(setup, each.address, each.mutants)

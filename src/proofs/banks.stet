@@ -140,7 +140,7 @@ pub spec fn Registers.is_saved_from(self, other: Registers) -> Bool {
 
 // Whether `save_changes` may add to these banks.
 pub spec fn Registers.goes_on_from(self, banks: [SavedBank]) -> Bool {
-  @was_restored or @layout().holds(banks, @base)
+  banks.is_empty() or @layout().holds(banks, @base)
 }
 
 pub spec fn layout_for(count: Size) -> Layout {

@@ -99,7 +99,8 @@ spec fn Departure.is_so_far(self, setup: Setup, case: Case, checkpoints: [Snapsh
     and state.ending is none
     and state.at == @address
     and checkpoints.get(@checkpoint) is some(snapshot)
-    and snapshot.steps == @steps
+    and snapshot.steps <= @steps
+    and @last_visit == unknown
     and setup.code.get(@address) is some(instruction)
     and (@stored_at is not some(location)
       or (instruction.opcode == :store and state.value(instruction.first) == location))
@@ -172,9 +173,11 @@ spec fn Draft.has_checkpoints(self, layout: Layout, end: Int) -> Bool {
 // Whether it and the machine's memory have noted all of the steps so far.
 spec fn Draft.is_true(self, machine: Machine) -> Bool {
   @recording.checkpoints.size == @touches.size + 1
+    and @recording.checkpoints[0].steps == 0
     and 0 <= @since() <= machine.steps
     and @has_checkpoints(machine.registers.layout(), @since())
-    and machine.registers.base == @recording.run.after(@since()).registers
+    and (@recording.checkpoints == [Snapshot.start()]
+      or machine.registers.base == @recording.run.after(@since()).registers)
     and has_touches(@touch, @recording.run, @since(), machine.steps)
     and machine.memory.has_notes_of(@recording.run, @since(), machine.steps)
 }
@@ -197,6 +200,11 @@ spec fn Recorder.is_at(
     and have_visits(@sites, ends, run, steps, setup.step_limit)
     and have_departures(@sites, draft.recording.logs, draft.recording.checkpoints, setup, case)
     and draft.is_true(rig.machine)
+}
+
+// Whether it can go on with the rest of this test, or else begin one.
+pub spec fn Recorder.can_record(self, setup: Setup, rig: Rig, case: Case, rest: Draft?) -> Bool {
+  if rest is some(draft) { @is_at(setup, rig, case, draft, none) } else { @is_ready(setup, rig) }
 }
 
 // Whether it's about to take a slow step, at a site that it has marked as visited.
@@ -631,6 +639,7 @@ proof fn Recorder.logs_are_true(
 
   require recording.run == run,
     recording.is_true(layout),
+    recording.is_whole,
     steps <= limit,
     @sites.size == setup.code.size
   require every address, site in @sites {
@@ -677,4 +686,90 @@ proof fn Recorder.logs_are_true(
         and departure.has_riders(setup, case)
     }
   }
+}
+
+proof fn part_is_true(
+  recording: Recording,
+  sites: [Site],
+  setup: Setup,
+  case: Case,
+  layout: Layout,
+) {
+  require recording.run == setup.original(case),
+    recording.is_true(layout),
+    recording.steps <= setup.step_limit
+  require have_departures(sites, recording.logs, recording.checkpoints, setup, case)
+  claim recording.is_part_of(setup, case, layout)
+
+  recording.is_in_order(layout)
+  prove every log in recording.logs {
+    every departure in log.departures {
+      departure.is_so_far(setup, case, recording.checkpoints) and departure.is_in(recording)
+    }
+  }
+}
+
+// Whether the logs differ from the others only in having no checkpoint but the test's start.
+spec fn lack_checkpoints(logs: [GroupLog], before: [GroupLog]) -> Bool {
+  logs.size == before.size and every group, log in logs {
+    log.stays == before[group].stays
+      and log.departures.size == before[group].departures.size
+      and every at, departure in log.departures {
+        departure == Departure { ..before[group].departures[at], checkpoint: 0 }
+      }
+  }
+}
+
+proof fn goes_on_without(
+  sites: [Site],
+  before: [GroupLog],
+  checkpoints: [Snapshot],
+  logs: [GroupLog],
+  setup: Setup,
+  case: Case,
+) {
+  require have_departures(sites, before, checkpoints, setup, case), lack_checkpoints(logs, before)
+  claim have_departures(sites, logs, [Snapshot.start()], setup, case)
+
+  prove every group, log in logs {
+    every at, departure in log.departures {
+      before[group].departures[at].is_so_far(setup, case, checkpoints)
+        and departure.is_so_far(setup, case, [Snapshot.start()])
+    }
+  }
+
+  prove every address: Address, rider: Int {
+    not has_departed(before, address, rider) or has_departed(logs, address, rider)
+  }
+}
+
+// Whether it has no checkpoint but the test's start.
+spec fn Draft.is_new(self, run: Run) -> Bool {
+  @recording.run == run
+    and @recording.checkpoints == [Snapshot.start()]
+    and @touches.is_empty()
+    and @history.stretch() == 0
+}
+
+// The stretch that's under way can stand for all of those of a part.
+proof fn Draft.sums_up(self, part: Recording, machine: Machine) {
+  spec layout = machine.registers.layout()
+  spec end = part.checkpoints.size
+
+  require @is_new(part.run), @touch == ~Touch(0), machine.steps == part.steps >= 0
+  require part.is_true(layout), part.steps_at(0) == 0
+  require every page: PageNumber {
+    machine.memory.has_read(page) or part.history.past.is_unread(page, 0, end)
+  }
+
+  require every location: Location {
+    machine.memory.has_written(location)
+      == part.history.past.wrote(location / page_words, location % page_words, 0, end)
+  }
+
+  claim @is_true(machine)
+
+  part.has_stretches(layout, 0, end, 0)
+  prove machine.memory.has_notes_of(part.run, 0, machine.steps)
+  prove @has_checkpoints(layout, 0)
 }

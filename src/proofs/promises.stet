@@ -20,9 +20,23 @@ spec fn Batch.is_true(self, setup: Setup, cases: [Case]) -> Bool {
   every at, recording in @recordings { is_recording(recording, setup, cases, @first_case + at) }
 }
 
-// Whether nothing is left over from its last job, and it has dropped only mutants that are caught.
+spec fn is_part(part: Recording, setup: Setup, cases: [Case], case: Int) -> Bool {
+  cases.get(case) is some(test) and part.is_part_of(setup, test, setup.layout())
+}
+
+// Whether nothing is left over from its last job.
 spec fn Worker.is_true(self, setup: Setup, cases: [Case]) -> Bool {
-  @recorder.is_ready(setup, @rig)
+  @can_record(setup, cases, 0, none)
+}
+
+// Whether it's ready for any test or the rest of this one, and has dropped only mutants that are
+// caught.
+spec fn Worker.can_record(self, setup: Setup, cases: [Case], case: Int, rest: Draft?) -> Bool {
+  (if rest is none {
+    @recorder.is_ready(setup, @rig)
+  } else {
+    cases.get(case) is some(test) and @recorder.can_record(setup, @rig, test, rest)
+  })
     and @rig.machine.registers.layout() == setup.layout()
     and every address: Address, rider: Int {
       if address < setup.code.size
@@ -33,13 +47,20 @@ spec fn Worker.is_true(self, setup: Setup, cases: [Case]) -> Bool {
     }
 }
 
+spec fn Pause.is_true(self, setup: Setup, cases: [Case], case: Int, worker: Worker) -> Bool {
+  is_part(@part, setup, cases, case) and worker.can_record(setup, cases, case, @rest)
+}
+
 spec fn Task.is_true(self, setup: Setup, cases: [Case]) -> Bool {
   match self {
     :record(_, _, _, catches, caught_before) => every each in catches {
       each.is_true(setup, cases, caught_before)
     }
+    :resume(_, _, _) => true
     :judge(group, batches) => group.is_true(setup, cases, group.judged, [])
       and every batch in batches { batch.is_true(setup, cases) }
+    :run_early(group, part) => group.is_true(setup, cases, group.judged, [])
+      and is_part(part.recording, setup, cases, part.case)
   }
 }
 
@@ -47,18 +68,30 @@ spec fn Outcome.is_true(self, setup: Setup, cases: [Case]) -> Bool {
   match self {
     :recorded(batch, failure) =>
       batch.is_true(setup, cases) and (failure is not some(first) or first.is_true(setup, cases))
+    :paused(batch, _) => batch.is_true(setup, cases)
     :judged(group, first_case, news) => group.is_true(setup, cases, first_case, news)
   }
 }
 
+// Whether its worker is fit for what comes next.
+spec fn Outcome.leaves(self, worker: Worker, setup: Setup, cases: [Case]) -> Bool {
+  :paused(batch, pause) = self else return worker.is_true(setup, cases)
+  pause.is_true(setup, cases, batch.first_case + batch.recordings.size, worker)
+}
+
 // The part of "Steps run" that it holds.
-spec fn Task.steps_counted(self) -> Int {
-  if self is :judge(group, _) { group.work().steps } else { 0 }
+spec fn Job.steps_counted(self) -> Int {
+  match @task {
+    :record(_, _, _, _, _) => 0
+    :resume(_, _, _) => @worker?.rig.machine.steps else 0
+    :judge(group, _) | :run_early(group, _) => group.work().steps
+  }
 }
 
 spec fn Outcome.steps_counted(self) -> Int {
   match self {
     :recorded(batch, _) => batch.recordings.sum(recording => recording.steps)
+    :paused(batch, pause) => batch.recordings.sum(recording => recording.steps) + pause.part.steps
     :judged(group, _, _) => group.work().steps
   }
 }
@@ -66,11 +99,23 @@ spec fn Outcome.steps_counted(self) -> Int {
 pub spec fn Job.is_true(self, setup: Setup, cases: [Case]) -> Bool {
   setup.mutants.suit(setup.code)
     and @task.is_true(setup, cases)
-    and (@worker is not some(worker) or worker.is_true(setup, cases))
+    and if @task is :resume(case, _, rest) {
+      @worker is some(worker) and worker.can_record(setup, cases, case, rest)
+    } else {
+      @worker is not some(worker) or worker.is_true(setup, cases)
+    }
 }
 
 pub spec fn Done.is_true(self, setup: Setup, cases: [Case]) -> Bool {
-  @worker.is_true(setup, cases) and @outcome.is_true(setup, cases)
+  @outcome.is_true(setup, cases) and @outcome.leaves(@worker, setup, cases)
+}
+
+spec fn Span.is_true(self, setup: Setup, cases: [Case]) -> Bool {
+  match @progress {
+    :recorded(batch) => batch.is_true(setup, cases)
+    :paused(pause, worker) => pause.is_true(setup, cases, @first_case, worker)
+    :unrecorded | :under_way => true
+  }
 }
 
 spec fn Turn.is_true(self, setup: Setup, cases: [Case], number: Int) -> Bool {
@@ -95,9 +140,8 @@ pub spec fn Agenda.is_true(self, setup: Setup, cases: [Case]) -> Bool {
   setup.mutants.suit(setup.code)
     and have_news(@verdicts, @turns, setup, cases)
     and (every number, turn in @turns { turn.is_true(setup, cases, number) })
-    and (every span in @spans {
-      span.progress is not :recorded(batch) or batch.is_true(setup, cases)
-    })
+    and (every span in @spans { span.is_true(setup, cases) })
+    and (every part in @parts { is_part(part.recording, setup, cases, part.case) })
     and (every worker in @idle { worker.is_true(setup, cases) })
     and (every each in @catches { each.is_true(setup, cases, @caught_before) })
     and (@failure is not some(failure) or failure.is_true(setup, cases))

@@ -79,11 +79,16 @@ pub spec fn are_in_order(checkpoints: [Snapshot]) -> Bool {
   }
 }
 
-// Whether its checkpoints, touches and history are those of its run, which passes.
+// Whether its run takes all of its steps, and then passes if that's the whole of it.
+pub spec fn Recording.has_steps(self) -> Bool {
+  @run.after(@steps).steps == @steps and (not @is_whole or detours.passes(@run, @steps))
+}
+
+// Whether its checkpoints, touches and history are those of its run.
 pub spec fn Recording.is_true(self, layout: Layout) -> Bool {
   opaque
 
-  detours.passes(@run, @steps)
+  @has_steps()
     and are_in_order(@checkpoints)
     and @touches.stretches().size == @checkpoints.size
     and every number, snapshot in @checkpoints {
@@ -102,7 +107,7 @@ pub spec fn Recording.is_true(self, layout: Layout) -> Bool {
 
 pub proof fn Recording.is_in_order(self, layout: Layout) {
   require @is_true(layout)
-  claim detours.passes(@run, @steps)
+  claim @has_steps()
     and are_in_order(@checkpoints)
     and @touches.stretches().size == @checkpoints.size
   claim every snapshot in @checkpoints { 0 <= snapshot.steps < @steps }
@@ -158,7 +163,7 @@ pub spec fn Departure.is_in(self, recording: Recording) -> Bool {
     and state.at == @address
     and @address < run.code.size
     and @checkpoint < recording.checkpoints.size
-    and recording.steps_at(@checkpoint) == @steps
+    and recording.steps_at(@checkpoint) <= @steps
     and detours.avoids(run, @address, @last_visit, recording.steps)
     and (@stored_at is not some(location)
       or (run.code.get(@address) is some(store)
@@ -194,21 +199,28 @@ pub spec fn Recording.has_departed_from(self, address: Address, rider: Int) -> B
 
 pub spec fn Recording.has_stayed_at(self, address: Address) -> Bool { has_stayed(@logs, address) }
 
-// Whether it's the original's run on this test, and all that its logs say is true.
-pub spec fn Recording.is_of(self, setup: Setup, case: Case, layout: Layout) -> Bool {
+// Whether it's the original's run on this test so far, and its departures are true.
+pub spec fn Recording.is_part_of(self, setup: Setup, case: Case, layout: Layout) -> Bool {
   @run == setup.original(case)
     and @is_true(layout)
     and @steps <= setup.step_limit
-    and @run.outcome(setup.step_limit).0 == :passed
     and every group, log in @logs {
-      (every departure in log.departures {
+      every departure in log.departures {
         group_of(departure.address) == group
           and departure.is_in(self)
           and departure.has_riders(setup, case)
-      })
-        and every stay in log.stays {
-          group_of(stay.address) == group and @run.reaches(stay.address, setup.step_limit)
-        }
+      }
+    }
+}
+
+// Whether it's all of that run, which passes, and all that its logs say is true.
+pub spec fn Recording.is_of(self, setup: Setup, case: Case, layout: Layout) -> Bool {
+  @is_part_of(setup, case, layout)
+    and @run.outcome(setup.step_limit).0 == :passed
+    and every group, log in @logs {
+      every stay in log.stays {
+        group_of(stay.address) == group and @run.reaches(stay.address, setup.step_limit)
+      }
     }
 }
 

@@ -63,7 +63,8 @@ proof fn stores_nearby(state: State, store: Instruction, change: Change, case: C
 }
 
 pub spec fn is_dead(recording: Recording, departure: Departure) -> Bool {
-  departure.stored_at is some(location)
+  recording.is_whole
+    and departure.stored_at is some(location)
     and 0 < location < word_count - 1
     and departure.last_visit <= departure.steps + 1
     and recording.history.past.is_unread((location - 1) / page_words, departure.checkpoint, no_end)

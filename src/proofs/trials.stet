@@ -29,25 +29,39 @@ pub spec fn Trial.all_have(self, address: Address, riders: RiderSet, state: Stat
 }
 
 // Whether each of the riders would end in this way, after these steps, if it ran alone.
-pub spec fn Trial.all_end(
-  self,
+spec fn all_end(
+  setup: Setup,
+  case: Case,
   address: Address,
   riders: RiderSet,
   outcome: (Ending, Int),
 ) -> Bool {
   every rider in 0..16 {
     if has(riders, rider) {
-      @changes(address).get(rider) is some(change)
-        and @alone(address, change).outcome(@setup.step_limit) == outcome
+      setup.mutants.changes_at(address).get(rider) is some(change)
+        and setup.alone(address, change, case).outcome(setup.step_limit) == outcome
     }
   }
 }
 
-pub spec fn Trial.are_right(self, address: Address, splits: [Split]) -> Bool {
+pub spec fn Trial.all_end(
+  self,
+  address: Address,
+  riders: RiderSet,
+  outcome: (Ending, Int),
+) -> Bool {
+  all_end(@setup, @case, address, riders, outcome)
+}
+
+pub spec fn are_right(setup: Setup, case: Case, address: Address, splits: [Split]) -> Bool {
   every split in splits {
     split.address == address
-      and @all_end(address, split.mutants.members, (split.ending, split.steps))
+      and all_end(setup, case, address, split.mutants.members, (split.ending, split.steps))
   }
+}
+
+pub spec fn Trial.are_right(self, address: Address, splits: [Split]) -> Bool {
+  are_right(@setup, @case, address, splits)
 }
 
 // Whether a fork that ended after these steps would count all that it has taken since it was `was`.
