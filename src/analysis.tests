@@ -435,3 +435,19 @@ test "the steps that are taken grow with the rules and not their square, however
   rule = "{before}\n{capped_fee}\nsK: {after}"
   expect steps_taken_by(400, rule) <= 5 * steps_taken_by(100, rule)
 }
+
+test "a fork skips what it would only repeat, even if the test is recorded in parts" {
+  rules =
+    List.filled_by(30, at => "blt amount, {at}, s{at}\n{capped_fee}\nstore 9{at}00, fee\ns{at}:")
+  passes = List.filled_by(6, at => {
+    "set a, 0\npass{at}: store a, amount\nadd a, a, 1\nbne a, 500, pass{at}"
+  })
+
+  program = listing.parse("input amount\n{(rules + passes).join("\n")}\noutput total\nhalt")
+  tests = cases.parse(List.filled_by(8, at => "test {at}: {200_000 + at} -> 750").join("\n"))
+  room = Room { history: 8000, history_per_page: 0, history_per_departure: 0 }
+  whole = analyze_in_order(program, tests, 10_000, Pace {}, [])
+  in_parts = analyze_in_order(program, tests, 10_000, Pace { room }, [])
+  expect totals(in_parts) == totals(whole)
+  expect in_parts.steps_taken <= 2 * whole.steps_taken
+}
