@@ -62,7 +62,7 @@ type Task =
   | record(first_case: Size, end: Size, Pace, catches: List<Catch>, caught_before: Size)
   | resume(case: Size, Pace, Draft)
   | judge(Group, List<Frozen<Batch>>)
-  | run_early(Group, Part)
+  | run_part(Group, Part)
 
 // A pause is in the test after the batch. The news is of the tests that the group has judged from
 // `first_case` on.
@@ -75,11 +75,11 @@ pub type Job { worker: Worker?, task: Task }
 pub type Done { worker: Worker, outcome: Outcome }
 
 // A group is none while a job has it. The verdicts have its news of the tests before `next_case`.
-type Turn { group: Group?, next_case: Size = 0, run_early: Size = 0 }
+// It has been given the parts of that test up to `part_steps`.
+type Turn { group: Group?, next_case: Size = 0, part_steps: Int = 0 }
 
-// Whether the part has departures that this turn's group has yet to run.
-fn Part.is_new_to(self, number: Int, turn: Turn) -> Bool {
-  turn.next_case == @case and turn.run_early < @recording.value.logs[number].departures.size
+fn Part.is_new_to(self, turn: Turn) -> Bool {
+  turn.next_case == @case and turn.part_steps < @recording.steps
 }
 
 pub type Agenda {
@@ -204,7 +204,7 @@ pub fn Agenda.next(edit self, setup: Setup, cases: [Case]) -> Job? {
   }
 
   if @next_to_resume(setup, cases) is some(job) { return job }
-  if (@next_to_run_early(setup, cases) else @next_to_judge(setup, cases)) is some(task) {
+  if (@next_part(setup, cases) else @next_to_judge(setup, cases)) is some(task) {
     return Job { worker: @idle.pop(), task }
   }
 
@@ -251,15 +251,16 @@ fn Agenda.next_to_judge(edit self, setup: Setup, cases: [Case]) -> Task? {
 }
 
 // A group has to run every part of a test before it's given the whole.
-fn Agenda.next_to_run_early(edit self, setup: Setup, cases: [Case]) -> Task? {
+fn Agenda.next_part(edit self, setup: Setup, cases: [Case]) -> Task? {
   claim if (old self).is_true(setup, cases) {
     @is_true(setup, cases) and (result is not some(task) or task.is_true(setup, cases))
   }
 
   for part in @parts {
-    for number, edit turn in @turns {
-      if part.is_new_to(number, turn) and turn.group.take() is some(group) {
-        return :run_early(group, part)
+    for edit turn in @turns {
+      if part.is_new_to(turn) and turn.group.take() is some(group) {
+        turn.part_steps = part.recording.steps
+        return :run_part(group, part)
       }
     }
   }
@@ -300,7 +301,7 @@ pub fn Job.run(take self, setup: Setup, cases: [Case]) -> Done {
     }
     :resume(case, pace, rest) => worker.record(setup, cases, case, case + 1, pace, rest)
     :judge(group, batches) => worker.judge(setup, cases, group, batches)
-    :run_early(group, part) => worker.run_early(setup, cases, group, part)
+    :run_part(group, part) => worker.run_part(setup, cases, group, part)
   }
 
   Done { worker, outcome }
@@ -384,7 +385,7 @@ fn Worker.record(
   :recorded(batch, none)
 }
 
-fn Worker.run_early(
+fn Worker.run_part(
   edit self,
   setup: Setup,
   cases: [Case],
@@ -400,7 +401,7 @@ fn Worker.run_early(
   }
 
   trial = Trial { setup, case: cases[part.case], recording: part.recording.value }
-  group.run_early(trial, part.case, edit @rig)
+  group.run_part(trial, part.case, edit @rig)
   :judged(group, part.case, [])
 }
 
@@ -465,19 +466,11 @@ pub fn Agenda.finish(edit self, take done: Done, setup: Setup, cases: [Case]) {
     :judged(group, first_case, news) => {
       @take_back(setup, cases, group, first_case, news)
       @spans.retain(span => @turns.any(turn => turn.next_case < span.end))
-      @parts.retain(part => is_needed(part, @turns))
+      @parts.retain(part => @turns.any(turn => part.is_new_to(turn)))
     }
   }
 
   @idle.push(worker)
-}
-
-fn is_needed(part: Part, turns: [Turn]) -> Bool {
-  for number, turn in turns {
-    if part.is_new_to(number, turn) { return true }
-  }
-
-  false
 }
 
 fn Agenda.take_back(
@@ -515,7 +508,8 @@ fn Agenda.take_back(
 
   proof if is_valid { group.has_told(setup, cases, first_case, news) }
   edit turn = @turns[group.number]
-  turn = Turn { next_case: group.judged, run_early: group.run_early_count(), group }
+  part_steps = if group.judged == turn.next_case { turn.part_steps } else { 0 }
+  turn = Turn { next_case: group.judged, part_steps, group }
 }
 
 // The next batch grows slowly, as a few small tests don't show that the next are small too.

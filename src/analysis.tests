@@ -451,3 +451,13 @@ test "a fork skips what it would only repeat, even if the test is recorded in pa
   expect totals(in_parts) == totals(whole)
   expect in_parts.steps_taken <= 2 * whole.steps_taken
 }
+
+// Its patience grows in each part, and once overflowed.
+test "a fork that never skips may go through hundreds of parts" {
+  code = List.filled(300, "add total, total, a").join("\n")
+  program = listing.parse("input a\n{code}\noutput total\nhalt")
+  tests = cases.parse("one: 1 -> 300")
+  room = Room { album: 0, album_per_instruction: 0 }
+  expect totals(analyze_in_order(program, tests, 1000, Pace { room }, []))
+    == totals(analyze(program, tests, 1000))
+}

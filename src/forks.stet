@@ -3,14 +3,17 @@
 // Those that left together share a machine, where one of them *leads* and the rest ride. The
 // machine starts just before the step where they left, so any that disagree with their new leader
 // leave again at once.
+//
+// A fork that comes to the end of a part is *parked* there, if it differs little from the original.
+// It goes on in the next part, where it can take shortcuts again.
 part proofs/trials
 
 import ./bytecode { Address, Instruction }
 import ./cases { Case }
 import ./frames { Location }
 import ./history { word_count }
-import ./lineup { Lineup, RiderSet, has }
-import ./machine { Album, Ending, Machine, Snapshot, most_steps_late }
+import ./lineup { Lineup, Rider, RiderSet, has }
+import ./machine { Album, Ending, Machine, Offset, Snapshot, most_steps_late }
 import ./memory { SavedMemory }
 import ./mutation { Change }
 import ./ops { Code, Op }
@@ -21,8 +24,30 @@ import ./recording { Departure, Recording, Rig, Setup }
 import ./registers { Layout, Pool }
 import ./shortcuts { Seeker }
 
-// How a machine that split off ended. Its steps count from the start of the test.
-pub data Split { address: Address, mutants: Lineup, ending: Ending, steps: Int }
+// How a machine that split off ended. Its steps count from the start of the test. If it's parked,
+// it has only passed so far.
+pub data Split {
+  address: Address,
+  mutants: Lineup,
+  ending: Ending,
+  steps: Int,
+  parked: Frozen<Parked>? = none,
+}
+
+// How a fork differs from the original's state after `since` steps, where one part ends and the
+// next begins.
+pub type Parked {
+  leader: Rider,
+  since: Int,
+  seeker: Seeker,
+  offset: Offset,
+  memory: SavedMemory,
+  state: ProofOnly<State>,
+}
+
+// These keep a parked fork to a few kilobytes.
+const most_parked_words = 128
+const most_parked_pages = 8
 
 // The work of sharing a run. A preview is not a step, so it's counted apart.
 pub data Work { steps: Int = 0, previews: Int = 0, forks: Int = 0 }
@@ -140,12 +165,12 @@ fn Trial.run_fork(
   edit rig: Rig,
   departure: Departure,
   start: read Saved?,
-  take riders: Lineup,
+  mutants: Lineup,
   edit findings: Findings,
 ) {
-  spec is_valid = @can_start(old rig, departure, start, old riders)
+  spec is_valid = @can_start(old rig, departure, start, mutants)
   spec was_right = @are_right(departure.address, old findings.splits)
-  claim findings.adds_once(old findings, riders)
+  claim findings.adds_once(old findings, mutants)
   claim if is_valid and was_right { @are_right(departure.address, findings.splits) }
   claim if is_valid { rig.is_made_of(@setup) and rig.is_like(old rig) }
   claim if is_valid { findings.counts_steps(old findings, rig, old rig) }
@@ -153,8 +178,9 @@ fn Trial.run_fork(
   seeker = @start_fork(edit rig.machine, departure, start)
   address = departure.address
   (original, inherited_steps) = (rig.code.ops[address], rig.machine.steps)
+  var riders = mutants
   leader = riders.pop_first()
-  var fork = Fork { address, original, leader: @setup.mutants.at(address)[leader], riders, seeker }
+  var fork = Fork.new(self, address, original, leader, riders, seeker)
   prove if is_valid { fork.unpatched(rig.code) == ops.plan_of(rig.code.ops) }
   prove if is_valid {
     fork.is_true(self, rig) and fork.has(self, rig.machine.state())
@@ -180,12 +206,41 @@ fn Trial.run_fork(
     @run_fork(edit rig, departure, start, left_at_once, edit findings)
   }
 
+  @conclude(edit rig, departure, fork, ending, steps, edit findings)
+}
+
+// Runs the riders that left a fork on its way, and then adds its own split.
+inline fn Trial.conclude(
+  self,
+  edit rig: Rig,
+  departure: Departure,
+  fork: Fork,
+  ending: Ending,
+  steps: Int,
+  edit findings: Findings,
+) {
+  proved require fork.times(fork.rider) == 0
+  spec address = departure.address
+  spec is_valid = @can_use(old rig.machine)
+    and (old rig).is_made_of(@setup)
+    and departure.is_in(@recording)
+    and fork.is_done(self, address, (ending, steps))
+  spec was_right = @are_right(address, old findings.splits)
+  claim every rider in 0..16 {
+    times_in(findings.splits, rider)
+      == times_in(old findings.splits, rider)
+        + fork.times(rider)
+        + if rider == fork.rider { 1 } else { 0 }
+  }
+
+  claim if is_valid and was_right { @are_right(address, findings.splits) }
+  claim if is_valid { rig.is_made_of(@setup) and rig.is_like(old rig) }
+  claim if is_valid { findings.counts_steps(old findings, rig, old rig) }
+
   for done, branching in fork.later {
     invariant every rider in 0..16 {
       times_in(findings.splits, rider)
-        == times_in(old findings.splits, rider)
-          + left_at_once.times(rider)
-          + times_later(fork.later[..done], rider)
+        == times_in(old findings.splits, rider) + times_later(fork.later[..done], rider)
     }
 
     invariant if is_valid { rig.is_made_of(@setup) and rig.is_like(old rig) }
@@ -199,10 +254,111 @@ fn Trial.run_fork(
     @run_fork(edit rig, departure, branching.saved, branching.riders, edit findings)
   }
 
-  prove times_later(fork.later, leader) >= 0 and fork.times(leader) == 0
-  fork.riders.push(leader)
-  prove if is_valid { @all_end(address, fork.riders.members, (ending, steps)) }
-  findings.splits.push(Split { address, mutants: fork.riders, ending, steps })
+  prove times_later(fork.later, fork.rider) >= 0
+  var mutants = fork.riders
+  mutants.push(fork.rider)
+  split = Split { address: departure.address, mutants, ending, steps, parked: fork.parked }
+  prove if is_valid { @are_right(address, [split]) }
+  findings.splits.push(split)
+}
+
+// Adds these splits from the last part again, once those that are parked have gone on in this one.
+pub fn Trial.resume(
+  self,
+  edit rig: Rig,
+  departure: Departure,
+  splits: [Split],
+  edit findings: Findings,
+) {
+  spec address = departure.address
+  spec is_valid = @can_use(old rig.machine)
+    and (old rig).is_made_of(@setup)
+    and departure.is_in(@recording)
+    and are_true(@setup, @case, address, splits)
+  spec was_right = @are_right(address, old findings.splits)
+  claim every rider in 0..16 {
+    times_in(findings.splits, rider)
+      == times_in(old findings.splits, rider) + times_in(splits, rider)
+  }
+
+  claim if is_valid and was_right { @are_right(address, findings.splits) }
+  claim if is_valid { rig.is_made_of(@setup) and rig.is_like(old rig) }
+  claim if is_valid { findings.counts_steps(old findings, rig, old rig) }
+
+  for done, split in splits {
+    invariant every rider in 0..16 {
+      times_in(findings.splits, rider)
+        == times_in(old findings.splits, rider) + times_in(splits[..done], rider)
+    }
+
+    invariant if is_valid and was_right { @are_right(address, findings.splits) }
+    invariant if is_valid { rig.is_made_of(@setup) and rig.is_like(old rig) }
+    invariant if is_valid { findings.counts_steps(old findings, rig, old rig) }
+
+    if split.parked is some(parked) {
+      @resume_fork(edit rig, departure, parked.value, split.mutants, edit findings)
+    } else {
+      findings.splits.push(split)
+    }
+  }
+}
+
+fn Trial.resume_fork(
+  self,
+  edit rig: Rig,
+  departure: Departure,
+  parked: Parked,
+  mutants: Lineup,
+  edit findings: Findings,
+) {
+  require has(mutants.members, parked.leader)
+  spec is_valid = @can_use(old rig.machine)
+    and (old rig).is_made_of(@setup)
+    and departure.is_in(@recording)
+    and parked.is_true(@setup, @case, departure.address, mutants.members)
+  spec was_right = @are_right(departure.address, old findings.splits)
+  claim findings.adds_once(old findings, mutants)
+  claim if is_valid and was_right { @are_right(departure.address, findings.splits) }
+  claim if is_valid { rig.is_made_of(@setup) and rig.is_like(old rig) }
+  claim if is_valid { findings.counts_steps(old findings, rig, old rig) }
+
+  @unpark(edit rig.machine, parked)
+  proof if is_valid { @recording.is_in_order(rig.machine.registers.layout()) }
+  address = departure.address
+  (original, inherited_steps) = (rig.code.ops[address], rig.machine.steps)
+  var all = mutants
+  riders = all.split_off(~lineup.only(parked.leader))
+  seeker = parked.seeker.in_next_part(@recording, departure)
+  var fork = Fork.new(self, address, original, parked.leader, riders, seeker)
+  prove if is_valid { fork.unpatched(rig.code) == ops.plan_of(rig.code.ops) }
+  prove if is_valid {
+    fork.is_true(self, rig) and fork.has(self, rig.machine.state())
+  }
+
+  (ending, steps) = fork.go_on(self, edit rig, none)
+  rig.code.unmutate(address, original)
+  prove if is_valid {
+    rig.is_like(old rig) and rig.is_made_of(@setup) and @can_use(rig.machine)
+  }
+
+  findings.work.add(Work { steps: steps - inherited_steps, previews: fork.previews })
+  @conclude(edit rig, departure, fork, ending, steps, edit findings)
+}
+
+// A part's second checkpoint is the last of the part before it.
+fn Trial.unpark(self, edit machine: Machine, parked: Parked) {
+  require @recording.checkpoints[1].steps == parked.since
+  spec is_valid = @can_use(old machine) and parked.has_state(@recording.run)
+  claim machine.registers.is_like(old machine.registers)
+  claim machine.odometer() == (old machine).odometer()
+
+  // It has the state that it was parked in, whatever has run on the machine since.
+  claim if is_valid { @can_use(machine) and machine.state() == parked.state }
+
+  proof if is_valid { @recording.has_checkpoint(machine.registers.layout(), 1) }
+  machine.restore_offset(parked.offset, @recording.checkpoints[1], @recording.album)
+  machine.memory.restore(parked.memory.over(1))
+  prove if is_valid { machine.memory.contents() == parked.state.memory }
 }
 
 inline fn Trial.start_fork(
@@ -252,11 +408,26 @@ inline fn Trial.start_fork(
 type Fork {
   address: Address,
   original: Op,
+  rider: Rider,  // The leader's position.
   leader: Change,
   riders: Lineup,
   seeker: Seeker,
+  may_park: Bool,
+  parked: Frozen<Parked>? = none,
   previews: Int = 0,
   later: List<Branching> = [],
+}
+
+inline fn Fork.new(
+  trial: Trial,
+  address: Address,
+  original: Op,
+  rider: Rider,
+  riders: Lineup,
+  seeker: Seeker,
+) -> Fork {
+  leader = trial.setup.mutants.at(address)[rider]
+  Fork { address, original, rider, leader, riders, seeker, may_park: not trial.recording.is_whole }
 }
 
 spec fn times_later(later: [Branching], rider: Int) -> Int {
@@ -267,6 +438,7 @@ spec fn Fork.times(self, rider: Int) -> Int { @riders.times(rider) + times_later
 
 spec fn Fork.is_sequel_of(self, before: Fork) -> Bool {
   @address == before.address
+    and @rider == before.rider
     and @leader == before.leader
     and @original == before.original
     and every rider in 0..16 { @times(rider) == before.times(rider) }
@@ -274,7 +446,7 @@ spec fn Fork.is_sequel_of(self, before: Fork) -> Bool {
 
 // The machine starts at the leader's instruction, where its riders have already been previewed.
 // Returns how it ended, and after how many steps.
-fn Fork.run(edit self, trial: Trial, edit rig: Rig) -> (Ending, Int) {
+inline fn Fork.run(edit self, trial: Trial, edit rig: Rig) -> (Ending, Int) {
   spec start = (old rig).machine.state()
   spec is_valid = (old self).is_true(trial, old rig)
     and (old self).unpatched(old rig.code) == ops.plan_of(old rig.code.ops)
@@ -283,18 +455,30 @@ fn Fork.run(edit self, trial: Trial, edit rig: Rig) -> (Ending, Int) {
     and start.at == old @address
     and start.steps < trial.setup.step_limit
   claim @is_sequel_of(old self)
-  claim if is_valid {
-    @is_true(trial, rig) and @can_undo(rig, old rig) and @ends(trial, result)
-  }
+  claim if is_valid { @can_undo(rig, old rig) and @has_stopped(trial, rig, result) }
 
   claim if is_valid {
     rig.machine.odometer() - (old rig).machine.odometer() <= result.1 - start.steps
   }
 
-  Trial { setup, case, recording } = trial
-  limit = setup.step_limit
-  var ending = rig.machine.step_changed(setup.code[@address], @leader, case)
+  ending = rig.machine.step_changed(trial.setup.code[@address], @leader, trial.case)
   proof if is_valid { @goes_on(trial, start, rig.machine, ending) }
+  @go_on(trial, edit rig, ending)
+}
+
+// Runs it until it ends or is parked. `ending` is how its last step ended.
+fn Fork.go_on(edit self, trial: Trial, edit rig: Rig, take ending: Ending?) -> (Ending, Int) {
+  spec is_valid = (old self).is_true(trial, old rig)
+    and (old self).unpatched(old rig.code) == ops.plan_of(old rig.code.ops)
+    and (old self).is_at(trial, old rig.machine, old ending)
+  claim @is_sequel_of(old self)
+  claim if is_valid { @can_undo(rig, old rig) and @has_stopped(trial, rig, result) }
+  claim if is_valid {
+    trial.has_counted(rig.machine, old rig.machine, result.1) and result.1 <= trial.setup.step_limit
+  }
+
+  Trial { setup, recording, .. } = trial
+  limit = setup.step_limit
   if ending is none { @patch(trial, edit rig) }
   loop {
     invariant if is_valid { @is_true(trial, rig) and @can_undo(rig, old rig) }
@@ -307,10 +491,16 @@ fn Fork.run(edit self, trial: Trial, edit rig: Rig) -> (Ending, Int) {
     }
 
     if ending is some(last) { return (last, min(rig.machine.steps, limit)) }  // A skip may pass it.
-    due = min(@seeker.due(recording, rig.machine) else limit, limit)
-    @sprint(trial, edit rig, due)
-    if due <= rig.machine.steps < limit and @try_to_skip(trial, edit rig) is some(last) {
-      return last
+    part_end = @part_end(trial)
+    due = min(@seeker.due(recording, rig.machine) else part_end, part_end)
+    if rig.machine.steps != due { @sprint(trial, edit rig, due, is_exact: due == part_end) }
+    if due <= rig.machine.steps < limit {
+      if @try_to_skip(trial, edit rig) is some(last) { return last }
+      if @part_end(trial) <= rig.machine.steps < limit
+          and @try_to_park(trial, edit rig) is some(parked) {
+        @parked = Frozen.of(parked)
+        return (:passed, rig.machine.steps)
+      }
     }
 
     proof if is_valid { @has_ended(trial, rig.machine.state()) }
@@ -318,7 +508,53 @@ fn Fork.run(edit self, trial: Trial, edit rig: Rig) -> (Ending, Int) {
   }
 }
 
-inline fn Fork.sprint(edit self, trial: Trial, edit rig: Rig, due: Int) {
+// The steps after which it should be parked, or else the limit.
+inline fn Fork.part_end(self, trial: Trial) -> Int {
+  limit = trial.setup.step_limit
+  if @may_park { min(trial.recording.steps + @seeker.lead, limit) } else { limit }
+}
+
+// If it differs too much from the original, it has to run on to its end.
+fn Fork.try_to_park(edit self, trial: Trial, edit rig: Rig) -> Parked? {
+  spec start = old rig.machine
+  spec is_valid = (old self).can_go_on(trial, old rig)
+  require not trial.recording.is_whole
+  claim @is_sequel_of(old self)
+  claim rig.machine.steps == start.steps and rig.machine.odometer() == start.odometer()
+  claim if is_valid { @can_go_on(trial, rig) and @can_undo(rig, old rig) }
+  claim if is_valid and result is some(parked) {
+    parked.has_state(trial.recording.run) and parked.state == rig.machine.state()
+  }
+
+  recording = trial.recording
+  last = recording.last_checkpoint()
+  @may_park = false
+  @seeker.give_up(recording)
+  edit machine = rig.machine
+
+  // It costs time for each page to find out how it differs, so a fork that never skips runs on.
+  part_steps = recording.steps - (recording.checkpoints.get(1)?.steps else 0)
+  if machine.memory.pages_held() > most_parked_pages and @seeker.patience > part_steps {
+    return none
+  }
+
+  proof if is_valid { recording.has_checkpoint(machine.registers.layout(), last) }
+  snapshot = recording.checkpoints[last]
+  offset = try machine.offset_from(snapshot, recording.album, most_parked_words)
+  machine.memory.catch_up(last)
+  prove machine.memory.contents() == start.memory.contents()
+  if machine.memory.pages_held() > most_parked_pages { return none }
+  Parked {
+    leader: @rider,
+    since: snapshot.steps,
+    seeker: @seeker,
+    offset,
+    memory: machine.memory.save(),
+    state: proof_only(machine.state()),
+  }
+}
+
+inline fn Fork.sprint(edit self, trial: Trial, edit rig: Rig, due: Int, is_exact: Bool) {
   spec is_valid = (old self).can_go_on(trial, old rig)
   claim @is_sequel_of(old self)
   claim if is_valid { @can_go_on(trial, rig) and @can_undo(rig, old rig) }
@@ -329,7 +565,7 @@ inline fn Fork.sprint(edit self, trial: Trial, edit rig: Rig, due: Int) {
   // A sprint only looks at its deadline between runs, so in a long one that has to be its limit.
   deadline = max(due, rig.machine.steps)
   run_ends_after = rig.machine.steps + rig.code.run_end(rig.machine.at) - rig.machine.at
-  is_too_late = run_ends_after - deadline > most_steps_late
+  is_too_late = is_exact or run_ends_after - deadline > most_steps_late
   limit = if is_too_late { due.clamp(1, trial.setup.step_limit) } else { trial.setup.step_limit }
   rig.machine.sprint(edit rig.code, trial.case, deadline, limit)
   prove if is_valid { @has(trial, rig.machine.state()) }

@@ -3,13 +3,13 @@ part proofs/judging
 
 import ./bytecode { Address }
 import ./cases { Case }
+import ./early { Early }
 import ./forks { Findings, Split, Trial, Work }
 import ./lineup { Lineup, RiderSet, has }
 import ./machine { Ending }
 import ./mutation { Change }
 import ./proofs/alone
 import ./proofs/model { Run }
-import ./proofs/traces
 import ./recording { Departure, Recording, Rig, Setup, Stay, group_count, group_of }
 import ./verdicts { Verdict }
 
@@ -19,17 +19,13 @@ data Site { living: Lineup, changed: RiderSet = 0, was_reached: Bool = false }
 // A test caught these mutants, or if the ending is a pass, it was the first to see them differ.
 pub data News { address: Address, mutants: RiderSet, case: Size, ending: Ending }
 
-// How a departure's living riders ended, when they were run from a part of a test.
-type Early { address: Address, riders: Lineup, splits: List<Split> }
-  claim every rider in 0..16 { forks.times_in(@splits, rider) == @riders.times(rider) }
-
 pub type Group {
   pub readonly number: Int,
   pub readonly judged: Size = 0,  // How many tests it has been through.
   sites: List<Site>,
   living_count: Int,
   findings: Findings = Findings {},
-  early: List<Early> = [],  // For the first departures of the next test.
+  early: Early = Early.new(),  // The forks from the parts of the next test.
   // The steps that it would take to run each mutant by itself, on each test until one caught it.
   pub readonly steps_alone: Int = 0,
 }
@@ -69,61 +65,26 @@ pub fn Group.was_reached(self, address: Address) -> Bool {
   @sites[address / group_count].was_reached
 }
 
-// How many of the next test's departures it has run.
-pub fn Group.run_early_count(self) -> Size { @early.size }
-
-// Runs the new departures in a part of the next test. Their verdicts wait for the whole of it.
-pub fn Group.run_early(edit self, trial: Trial, case: Size, edit rig: Rig) {
+// Runs the forks in a part of the next test. Their verdicts wait for the whole of it.
+pub fn Group.run_part(edit self, trial: Trial, case: Size, edit rig: Rig) {
   require case == @judged
   spec setup = trial.setup
-  spec is_valid = (old rig).is_made_of(setup)
-    and (old rig).machine.registers.layout() == setup.layout()
-    and setup.is_valid(setup.layout())
+  spec is_valid = (old rig).is_fit_for(setup)
     and trial.recording.is_part_of(setup, trial.case, setup.layout())
+    and (old self).is_right_so_far(setup, trial.case)
   claim identical(self, Group { ..old self, findings: @findings, early: @early })
   claim if is_valid { rig.is_made_of(setup) and rig.has_ops_of(old rig) }
-  claim if is_valid { @counts_steps(old self, rig, old rig) }
-  claim if is_valid and are_right(old @early, setup, trial.case) {
-    are_right(@early, setup, trial.case)
+  claim if is_valid {
+    @counts_steps(old self, rig, old rig) and @is_right_so_far(setup, trial.case)
   }
 
-  rig.machine.memory.inherit(trial.recording.history)
-  for departure in trial.recording.logs[@number].departures[@early.size..] {
-    invariant if is_valid {
-      rig.is_made_of(setup) and rig.has_ops_of(old rig) and trial.can_use(rig.machine)
-    }
-
-    invariant if is_valid { @counts_steps(old self, rig, old rig) }
-    invariant if is_valid and are_right(old @early, setup, trial.case) {
-      are_right(@early, setup, trial.case)
-    }
-
-    var living = copy @sites[departure.address / group_count].living
-    riders = living.split_off(departure.riders)
-    if riders.size > 0 { run(trial, departure, riders, edit rig, edit @findings) }
-    splits = replace(edit @findings.splits, [])
-    @early.push(Early { address: departure.address, riders, splits })
-  }
-}
-
-inline fn run(
-  trial: Trial,
-  departure: Departure,
-  riders: Lineup,
-  edit rig: Rig,
-  edit findings: Findings,
-) {
-  proof if rig.is_made_of(trial.setup)
-      and trial.can_use(rig.machine)
-      and departure.is_in(trial.recording)
-      and departure.has_riders(trial.setup, trial.case)
-      and riders.members & ~departure.riders == 0 {
-    trial.recording.is_in_order(rig.machine.registers.layout())
-    traces.came_this_far(trial.recording.run, trial.recording.steps)
-    prove trial.can_run(rig, departure, riders)
-  }
-
-  trial.run(edit rig, departure, riders, edit findings)
+  @early.run_part(
+    trial,
+    @number,
+    address => @sites[address / group_count].living,
+    edit rig,
+    edit @findings,
+  )
 }
 
 // Judges the next test. The recording may have mutants that an earlier test has caught since it was
@@ -131,10 +92,9 @@ inline fn run(
 pub fn Group.judge(edit self, trial: Trial, case: Size, edit rig: Rig, edit news: List<News>) {
   require case == @judged
   spec setup = trial.setup
-  spec is_valid = (old rig).is_made_of(setup)
-    and (old rig).machine.registers.layout() == setup.layout()
-    and setup.is_valid(setup.layout())
+  spec is_valid = (old rig).is_fit_for(setup)
     and trial.recording.is_of(setup, trial.case, setup.layout())
+    and (old self).is_right_so_far(setup, trial.case)
   claim @number == old @number and @judged == case + 1
   claim if is_valid { rig.is_made_of(setup) and rig.has_ops_of(old rig) }
   claim if is_valid { @counts_steps(old self, rig, old rig) }
@@ -151,7 +111,7 @@ pub fn Group.judge(edit self, trial: Trial, case: Size, edit rig: Rig, edit news
   recording = trial.recording
   log = recording.logs[@number]
   @steps_alone += @living_count * recording.steps
-  early = replace(edit @early, [])
+  from_parts = replace(edit @early, Early.new())
   @note_stays(log.stays)
   if not log.departures.is_empty() { rig.machine.memory.inherit(recording.history) }
   for done, departure in log.departures {
@@ -167,11 +127,10 @@ pub fn Group.judge(edit self, trial: Trial, case: Size, edit rig: Rig, edit news
 
     spec before = self
     spec earlier = news
-    @follow(trial, departure, early.get(done), edit rig, edit news)
+    @follow(trial, from_parts, done, departure, edit rig, edit news)
     prove every cases: List<Case>, first: Size {
       if is_valid
           and cases.get(case) == trial.case
-          and are_right(early, setup, trial.case)
           and before.is_midway(setup, cases, first, earlier, case, log.departures[..done]) {
         @is_midway(setup, cases, first, news, case, log.departures[..done + 1])
       }
@@ -232,23 +191,23 @@ fn Group.note_stays(edit self, stays: [Stay]) {
   }
 }
 
-// Runs those of the departure's riders that are still living, unless that was done early.
+// Runs those of the departure's riders that are still living.
 inline fn Group.follow(
   edit self,
   trial: Trial,
+  from_parts: Early,
+  position: Size,
   departure: Departure,
-  early: read Early?,
   edit rig: Rig,
   edit news: List<News>,
 ) {
-  spec is_valid = (old rig).is_made_of(trial.setup)
-    and trial.can_use(old rig.machine)
-    and departure.is_in(trial.recording)
-    and departure.has_riders(trial.setup, trial.case)
+  spec is_valid = early.can_run(trial, old rig, departure)
+    and trial.recording.is_whole
+    and from_parts.is_right(trial.setup, trial.case)
   claim @has_reached_of(old self)
   claim if is_valid { rig.is_made_of(trial.setup) and rig.is_like(old rig) }
   claim if is_valid { @counts_steps(old self, rig, old rig) }
-  claim if is_valid and (early is not some(done) or done.is_right(trial.setup, trial.case)) {
+  claim if is_valid {
     @has_followed(old self, trial.setup, trial.case, departure, news, old news)
   }
 
@@ -261,23 +220,14 @@ inline fn Group.follow(
 
   if riders.size == 0 { return }
   @findings.work.previews += riders.size * departure.visit
-  if early is some(done) {
-    if (done.address, done.riders.members) != (departure.address, riders.members) {
-      panic("other riders were run early")
-    }
-
-    @findings.splits = done.splits
-  } else {
-    run(trial, departure, riders, edit rig, edit @findings)
-  }
-
+  from_parts.run(trial, position, departure, riders, edit rig, edit @findings)
   for split in @findings.splits {
     @steps_alone += split.mutants.size * (split.steps - trial.recording.steps)
     if split.ending != :passed { @living_count -= split.mutants.size }
   }
 
   site.take_back(departure.address, @findings.splits, @judged, edit news)
-  prove if is_valid and (early is not some(done) or done.is_right(trial.setup, trial.case)) {
+  prove if is_valid {
     every rider in 0..16 {
       ending_in(@findings.splits, rider) == was.ending_of(trial.setup, trial.case, departure, rider)
     }

@@ -298,6 +298,71 @@ pub fn Machine.skip_to(
   }
 }
 
+// A machine's state, apart from its memory, by how its registers differ from a snapshot's.
+pub type Offset {
+  at: Address,
+  pub readonly steps: Int,
+  inputs_read: Size,
+  outputs_printed: Size,
+  returns: List<Address>,
+  differences: List<Difference>,
+}
+
+// Whether it has all of the state but the memory, given the snapshot's.
+pub spec fn Offset.holds(self, base: State, state: State) -> Bool {
+  (state.at, state.steps, state.inputs_read, state.outputs_printed)
+      == (@at, @steps, @inputs_read, @outputs_printed)
+    and state.ending is none
+    and state.returns.size == @returns.size
+    and (every depth, address in @returns { state.returns[depth] == address })
+    and state.registers.size == model.register_count
+    and state.register(0) == 0
+    and every register: Register {
+      detours.lead_in(register, state, base) == amount_of(@differences, register)
+    }
+}
+
+// It's none if that would take more than so many returns and differences.
+pub fn Machine.offset_from(edit self, snapshot: Snapshot, album: Album, most: Size) -> Offset? {
+  claim @is_unchanged_from(old self)
+  claim every base: State {
+    if result is some(offset) and @is_sound() and snapshot.holds(album, @registers.layout(), base) {
+      offset.holds(base, @state())
+    }
+  }
+
+  var differences = List<Difference>()
+  if not @compare_registers(snapshot, album, edit differences) { return none }
+  if @returns.size + differences.size > most { return none }
+  Offset {
+    at: @at,
+    steps: @steps,
+    inputs_read: @inputs_read,
+    outputs_printed: @outputs_printed,
+    returns: @returns,
+    differences,
+  }
+}
+
+pub fn Machine.restore_offset(edit self, offset: Offset, snapshot: Snapshot, album: Album) {
+  claim identical(@memory, old @memory) and @registers.is_like(old @registers)
+  claim @odometer() == (old self).odometer()
+  claim every base: State, state: State {
+    if (old self).is_sound()
+        and snapshot.holds(album, @registers.layout(), base)
+        and offset.holds(base, state) {
+      @is_sound() and @state() == State { ..state, memory: @memory.contents() }
+    }
+  } by {
+    prove every register: Register { @state().register(register) == state.register(register) }
+    prove @state().registers == state.registers and @state().returns == state.returns
+  }
+
+  @skip_to(snapshot, album, offset.steps - snapshot.steps, offset.differences)
+  (@at, @returns) = (offset.at, offset.returns)
+  (@inputs_read, @outputs_printed) = (offset.inputs_read, offset.outputs_printed)
+}
+
 // Goes back to the start of a test.
 pub fn Machine.restart(edit self) {
   claim @registers.is_like(old @registers) and @memory.has_no_notes()

@@ -353,6 +353,14 @@ pub fn Memory.skip_to(edit self, checkpoint: Stretch) {
 // A fork's memory, as the pages that it has written since it left a checkpoint.
 pub type SavedMemory { pub readonly checkpoint: Stretch, pages: List<(PageNumber, Page)> }
 
+// The same pages, over another checkpoint or that of another history.
+pub fn SavedMemory.over(self, checkpoint: Stretch) -> SavedMemory {
+  claim result.checkpoint == checkpoint
+  claim every location: Location { result.own_word(location) == @own_word(location) }
+
+  SavedMemory { checkpoint, pages: @pages }
+}
+
 pub fn Memory.save(self) -> SavedMemory {
   claim result.checkpoint == @checkpoint
   claim every location: Location { result.word(@history.past, location) == @word(location) }

@@ -6,7 +6,7 @@
 // the machine for them to start from, once the original has ended.
 //
 // If the checkpoints outgrow their room, the original pauses, and the recording so far is a *part*.
-// Its riders are run early, with no shortcuts, so that the original can go on without them.
+// Its forks are run early, so that the original can go on without their checkpoints.
 part proofs/drafts, proofs/recorded
 
 import ./bytecode { Address, Instruction, Program, Register }
@@ -43,8 +43,6 @@ pub const group_count = 7
 
 pub inline fn group_of(address: Address) -> Int { Int(address) % group_count }
 
-const unknown = Int.max_value()
-
 // The riders first differed at this visit to their instruction, counting from 1, and after this
 // many steps. The checkpoint has the state that they left in, unless that was in an earlier part.
 pub data Departure {
@@ -56,7 +54,7 @@ pub data Departure {
   visit: Int,
   steps: Int,
   // After this many steps, the original never ran the instruction again.
-  last_visit: Int = unknown,
+  last_visit: Int = 0,
 }
 
 // The riders agreed with the original at every one of its visits to their instruction.
@@ -74,6 +72,8 @@ pub data Recording {
   touches: Touches = Touches.of([]),
   history: Frozen<History> = Frozen.of(History.new()),
 }
+
+pub inline fn Recording.last_checkpoint(self) -> Stretch { Stretch(@checkpoints.size - 1) }
 
 // Finds the first checkpoint from `start` on that has at least these steps. It's usually near.
 pub fn Recording.checkpoint_from(self, start: Size, steps: Int) -> Size {
@@ -194,14 +194,14 @@ pub fn Recorder.retire(edit self, setup: Setup, edit rig: Rig, address: Address,
   rig.set_riders(setup, address, site.living)
 }
 
-// The bytes that the checkpoints of one part may take. A part's forks have to run all of their
-// steps, so the more departures there are, the more memory it's worth to keep them for the end.
+// The bytes that the checkpoints of one part may take. Each part costs its forks some time, and a
+// fork that can't be parked has to run all of its steps. So the room grows with the departures.
 pub data Room {
   album: Int = 2_000_000,
-  album_per_instruction: Int = 500,
+  album_per_instruction: Int = 250,
   history: Int = 1_000_000,
   history_per_page: Int = 560,  // Two copies of each that the original has used.
-  history_per_departure: Int = 32_000,
+  history_per_departure: Int = 8_000,
 }
 
 // A recording that's still being made.
@@ -212,6 +212,8 @@ pub type Draft {
   touch: Touch = 0,          // That of the current stretch.
   departure_count: Int = 0,  // In this part.
   words_paid: Int = 0,
+  least_album: Int = 0,  // A part may grow to twice what it began with, whatever its room.
+  least_history: Int = 0,
 }
   claim @history.is_between_stretches()
 
@@ -272,7 +274,7 @@ pub fn Recorder.record(
   spec last = self
   spec ends = ops.ends_of(rig.code.ops)
   spec logs = draft.recording.logs
-  @note_last_visits(rig.code, edit draft.recording.logs)
+  @note_last_visits(rig, edit draft.recording.logs)
   spec noted = draft.recording.logs
   @log_stays(setup, edit rig, edit draft.recording.logs)
   if ending != :passed { fail ending }
@@ -297,31 +299,41 @@ fn Recorder.begin(self, setup: Setup, edit rig: Rig, case: Case) -> Draft {
   draft
 }
 
-// Ends a part. The rest has one stretch for all of the steps so far, and no checkpoint in them.
+// Ends a part with a checkpoint. The rest has one stretch for all of the steps so far, and then the
+// same checkpoint.
 fn Recorder.pause(self, setup: Setup, edit rig: Rig, case: Case, take draft: Draft) -> Piece {
   spec start = old rig.machine
+  spec layout = start.registers.layout()
   spec is_valid = @is_at(setup, old rig, case, old draft, none)
-    and (old draft).since() < start.steps <= setup.step_limit
-  claim identical(rig.machine.registers, start.registers) and result.rest is not none
+    and are_before((old draft).recording.logs, start.steps)
+    and start.steps <= setup.step_limit
+    and start.at < setup.code.size
+  claim rig.machine.registers.layout() == layout and result.rest is not none
   claim result.recording.steps == start.steps
     and rig.machine.steps == start.steps
     and rig.machine.odometer() == start.odometer()
   claim if is_valid { @can_record(setup, rig, case, result.rest) }
-  claim if is_valid {
-    result.recording.is_part_of(setup, case, start.registers.layout())
-  }
+  claim if is_valid { result.recording.is_part_of(setup, case, layout) }
 
+  @add_checkpoint(setup, edit rig, case, edit draft)
+  logs = without_checkpoints(draft.recording.logs)
   var rest = Draft { ..Draft.new(setup, case), touch: ~Touch(0), words_paid: draft.words_paid }
+  rest.recording.logs = logs
+  spec before = draft.recording.logs
+  @note_last_visits(rig, edit draft.recording.logs)
   recording = draft.finish(edit rig.machine, is_whole: false)
   rig.machine.memory.recall(recording.history.value, Stretch(recording.checkpoints.size))
-  rest.recording.logs = without_checkpoints(recording.logs)
   proof if is_valid {
-    layout = start.registers.layout()
-    part_is_true(recording, @sites, setup, case, layout)
-    goes_on_without(@sites, recording.logs, recording.checkpoints, rest.recording.logs, setup, case)
+    ends = ops.ends_of(rig.code.ops)
+    @departures_are_true(setup, case, ends, before, recording.logs, recording, layout)
+    goes_on_without(@sites, before, recording.checkpoints, rest.recording.logs, setup, case)
     rest.sums_up(recording, rig.machine)
   }
 
+  prove if is_valid { @is_at(setup, rig, case, rest, none) }
+  @add_checkpoint(setup, edit rig, case, edit rest)
+  (rest.least_album, rest.least_history) =
+    (2 * rest.recording.album.bytes(), 2 * rest.history.bytes())
   Piece { recording, rest }
 }
 
@@ -359,7 +371,10 @@ fn Recorder.run(
     @is_at(setup, rig, case, draft, result) and rig.machine.steps <= setup.step_limit
   }
 
-  claim if is_valid and result is none { draft.since() < rig.machine.steps }
+  claim if is_valid and result is none {
+    are_before(draft.recording.logs, rig.machine.steps) and rig.machine.at < setup.code.size
+  }
+
   claim rig.machine.odometer() - rig.machine.steps
     == (old rig).machine.odometer() - (old rig).machine.steps
 
@@ -391,10 +406,10 @@ fn Recorder.run(
       return ending
     }
 
-    if draft.is_full(setup, room, rig.machine) { return none }
+    if draft.is_full(setup, room, rig.machine) and rig.machine.at < setup.code.size { return none }
 
     // New code often begins a new phase of the program, which a fork may be able to skip.
-    if ends_new_run and draft.departure_count > 0 and draft.pay_for_checkpoint(rig.machine) {
+    if ends_new_run and draft.has_forks() and draft.pay_for_checkpoint(rig.machine) {
       @add_checkpoint(setup, edit rig, case, edit draft)
     }
   }
@@ -562,13 +577,23 @@ inline fn Recorder.step(
   ending
 }
 
-fn Recorder.note_last_visits(self, code: Code, edit logs: [GroupLog]) {
-  claim @has_last_visits(logs, old logs, ops.ends_of(code.ops))
+fn Recorder.note_last_visits(self, rig: Rig, edit logs: [GroupLog]) {
+  claim @has_last_visits(
+    logs,
+    old logs,
+    ops.ends_of(rig.code.ops),
+    rig.machine.at,
+    rig.machine.steps,
+  )
 
   for edit log in logs {
     for edit departure in log.departures {
       run_end = @sites[departure.address].run_end
-      departure.last_visit = code.ops[run_end].ended_after - (Int(run_end) - departure.address)
+      departure.last_visit = if departure.address < rig.machine.at <= run_end {
+        rig.machine.steps  // It's paused in that run.
+      } else {
+        rig.code.ops[run_end].ended_after - (Int(run_end) - departure.address)
+      }
     }
   }
 }
@@ -617,14 +642,19 @@ fn Recorder.log_stays(edit self, setup: Setup, edit rig: Rig, edit logs: [GroupL
   @visited.clear()
 }
 
-fn Draft.stretch(self) -> Stretch { Stretch(@recording.checkpoints.size - 1) }
+fn Draft.stretch(self) -> Stretch { @recording.last_checkpoint() }
+
+// Only a departure, in this part or an earlier one, leads to a second checkpoint.
+inline fn Draft.has_forks(self) -> Bool { @departure_count > 0 or @recording.checkpoints.size > 1 }
 
 inline fn Draft.is_full(self, setup: Setup, room: Room, machine: Machine) -> Bool {
   for_album = room.album + room.album_per_instruction * setup.code.size
   for_history = room.history
     + room.history_per_page * machine.memory.pages_held()
     + room.history_per_departure * @departure_count
-  @departure_count > 0 and (@recording.album.bytes() > for_album or @history.bytes() > for_history)
+  @has_forks()
+    and (@recording.album.bytes() > max(for_album, @least_album)
+      or @history.bytes() > max(for_history, @least_history))
 }
 
 // A checkpoint may take time for each register and nested call. So those that no departure needs
@@ -645,6 +675,8 @@ fn Recorder.add_checkpoint(self, setup: Setup, edit rig: Rig, case: Case, edit d
 
   // A checkpoint has the original's state, and leaves that as it was.
   claim rig.machine.state() == (old rig).machine.state()
+  claim rig.machine.odometer() == (old rig).machine.odometer()
+  claim draft.recording.logs == (old draft).recording.logs
   claim if is_valid { @is_at(setup, rig, case, draft, none) }
 
   edit machine = rig.machine
@@ -715,7 +747,7 @@ fn Draft.finish(take self, edit machine: Machine, is_whole: Bool) -> Recording {
   spec is_valid = (old self).is_true(start)
     and last.memory == start.memory.contents()
     and last.steps == start.steps
-    and if is_whole { last.ending == :passed } else { (old self).since() < start.steps }
+    and (not is_whole or last.ending == :passed)
   claim identical(machine.registers, start.registers) and result.steps == start.steps
   claim machine.state() == start.state()
     and machine.memory.has_no_notes()

@@ -31,10 +31,10 @@ const search_width = 12
 const try_cost = 24
 
 pub type Seeker {
-  target: Size,   // The next checkpoint to look for. Past the last, the fork has stopped looking.
-  lead: Int = 0,  // How many more steps than the original the fork has taken.
+  target: Size,  // The next checkpoint to look for. Past the last, the fork has stopped looking.
+  pub readonly lead: Int = 0,  // How many more steps than the original the fork has taken.
   misses: Int = 0,
-  patience: Int = 0,  // How many steps to run between tries. It grows while they gain little.
+  pub readonly patience: Int = 0,  // The steps between tries. It grows while they gain little.
 }
 
 pub inline fn Seeker.new(recording: Recording, departure: Departure) -> Seeker {
@@ -43,6 +43,21 @@ pub inline fn Seeker.new(recording: Recording, departure: Departure) -> Seeker {
   }
 
   Seeker { target: recording.checkpoint_from(departure.checkpoint, departure.last_visit) }
+}
+
+pub fn Seeker.in_next_part(self, recording: Recording, departure: Departure) -> Seeker {
+  claim if are_in_order(recording.checkpoints) and departure.is_in(recording) {
+    result.is_past(recording, departure.address)
+  }
+
+  Seeker { ..Seeker.new(recording, departure), lead: @lead, patience: @patience }
+}
+
+// It won't be due again.
+pub inline fn Seeker.give_up(edit self, recording: Recording) {
+  claim every address: Address { @is_past(recording, address) }
+
+  @target = recording.checkpoints.size
 }
 
 // The steps after which the fork should try, if it ever should. Near the end, the steps that are
@@ -60,7 +75,6 @@ pub fn Seeker.try_to_skip(
   edit machine: Machine,
   edit differences: List<Difference>,
 ) -> Int? {
-  require recording.is_whole
   spec start = old machine
   spec is_valid = can_use(start, recording)
   claim machine.registers.is_like(start.registers)
@@ -88,7 +102,7 @@ pub fn Seeker.try_to_skip(
   proof if is_valid { recording.is_in_order(layout) }
   here = @find(recording, machine) else {
     @misses += 1
-    if @misses == most_misses { @target = recording.checkpoints.size }
+    if @misses == most_misses { @give_up(recording) }
     return none
   }
 
@@ -151,7 +165,8 @@ pub fn Seeker.try_to_skip(
   }
 
   least_gain = try_cost * (1 + machine.memory.pages_held()) + machine.snapshot_size() / 2
-  @patience = if resumed.steps - snapshot.steps < least_gain { 2 * @patience + 2 } else { 0 }
+  gains_little = resumed.steps - snapshot.steps < least_gain
+  @patience = if gains_little { min(2 * @patience, resumed.steps) + 2 } else { 0 }
   @target = recording.checkpoint_from(there + 1, resumed.steps + @patience)
   none
 }
@@ -196,11 +211,13 @@ fn first_touch(
   edit machine: Machine,
   edit differences: List<Difference>,
 ) -> Stretch? {
+  require here < recording.checkpoints.size
   spec start = old machine
   spec is_valid = can_use(start, recording)
     and detours.is_in_place(start.state(), recording.run.after(recording.steps_at(here)))
   claim machine.state() == start.state() and identical(machine.registers, start.registers)
   claim identical(machine.memory.history, start.memory.history) and here <= (result else here)
+  claim result is not none or recording.is_whole
   claim result == here or (machine.memory.is_caught_up() and machine.memory.checkpoint == here)
   claim if is_valid and result != here and (result else 0) < recording.checkpoints.size {
     first = recording.steps_at(here)
@@ -230,12 +247,14 @@ fn first_touch(
   if by_register == here { return here }
 
   machine.memory.catch_up(here)
-  first: Stretch? = if machine.memory.next_read() is some(by_memory) {
+  var first: Stretch? = if machine.memory.next_read() is some(by_memory) {
     min(by_memory, by_register else by_memory)
   } else {
     by_register
   }
 
+  // There's no telling what comes after a part.
+  if first is none and not recording.is_whole { first = recording.last_checkpoint() }
   spec end = first else recording.checkpoints.size
   prove machine.memory.contents() == start.memory.contents()
   proof if is_valid and end <= recording.checkpoints.size {

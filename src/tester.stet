@@ -4,10 +4,10 @@ part proofs/testing
 
 import ./bytecode { Address }
 import ./cases { Case }
+import ./early { Early }
 import ./forks { Findings, Trial, Work }
 import ./lineup { Lineup, RiderSet, has }
-import ./proofs/traces
-import ./recording { Departure, Draft, Piece, Recorder, Rig, Room, Setup }
+import ./recording { Departure, Draft, Piece, Recorder, Recording, Rig, Room, Setup, group_count }
 
 // `living` has the mutants at each address that it's still looking for.
 pub type Tester {
@@ -51,29 +51,89 @@ pub fn Tester.run(edit self, setup: Setup, case: Case, room: Room = Room {}) -> 
     }
   }
 
-  var tally = Tally {}, rest: Draft? = none, spare: Rig? = none
+  (recording, from_parts) = @record(setup, case, room)
+  @rig.machine.memory.inherit(recording.history)
+  trial = Trial { setup, case, recording }
+  var caught = List<Caught>()
+  for done, log in recording.logs {
+    invariant if is_valid { @is_midway(trial, caught) }
+    invariant if is_valid {
+      every earlier in recording.logs[..done] { @has_followed(trial, earlier.departures, caught) }
+    }
+
+    for at, departure in log.departures {
+      invariant if is_valid { @is_midway(trial, caught) }
+      invariant if is_valid {
+        @has_followed(trial, log.departures[..at], caught)
+          and every earlier in recording.logs[..done] {
+            @has_followed(trial, earlier.departures, caught)
+          }
+      }
+
+      mutants = @follow(trial, from_parts[done], at, departure)
+      if mutants != 0 { caught.push(Caught { address: departure.address, mutants }) }
+    }
+  }
+
+  caught
+}
+
+// Records the whole test, and runs the forks in any parts of it, for each group's log.
+fn Tester.record(edit self, setup: Setup, case: Case, room: Room) -> (Recording, List<Early>) {
+  spec is_valid = (old self).is_ready(setup)
+  claim @living == old @living and if is_valid { @is_ready(setup) }
+  claim if is_valid {
+    succeeds == (setup.original(case).outcome(setup.step_limit).0 == :passed)
+  }
+
+  claim if is_valid and succeeds {
+    result.0.is_of(setup, case, setup.layout())
+      and every each in result.1 { each.is_right(setup, case) }
+  }
+
+  claim every address: Address, rider: Int {
+    if is_valid and succeeds and exists(setup, address, rider) and @has(address, rider) {
+      result.0.accounts_for(setup, address, rider)
+    }
+  }
+
+  // The original is paused on the tester's own rig, so the forks need another.
+  var from_parts = List.filled(group_count, Early.new()), spare: Rig? = none, rest: Draft? = none
   loop {
-    invariant @living == old @living
     invariant if is_valid {
       carries(@recorder, @living, setup)
         and @recorder.can_record(setup, @rig, case, rest)
-        and @rig.machine.registers.layout() == setup.layout()
-        and (spare is not some(rig) or is_fit(rig, setup))
-        and tally.is_true(setup, case, @living)
+        and @rig.is_fit_for(setup)
+        and (spare is not some(rig) or rig.is_fit_for(setup))
+        and every each in from_parts { each.is_right(setup, case) }
     }
 
     Piece { recording, rest: later } = @recorder.record(setup, edit @rig, case, room, rest.take())
+    if later is none { return (recording, from_parts) }
+    var rig = spare.take() else Rig.new(setup), findings = Findings {}
     trial = Trial { setup, case, recording }
-    if later is none {
-      tally.follow_all(trial, @living, edit @rig, edit @findings)
-      return tally.caught
+    for group in 0..from_parts.size {
+      invariant findings.splits.is_empty()
+      invariant if is_valid {
+        rig.is_fit_for(setup) and every each in from_parts { each.is_right(setup, case) }
+      }
+
+      from_parts[group].run_part(
+        trial,
+        group,
+        address => @lineup(setup, address),
+        edit rig,
+        edit findings,
+      )
     }
 
-    // The original is paused on the tester's own rig.
-    var rig = spare.take() else Rig.new(setup)
-    tally.follow_all(trial, @living, edit rig, edit @findings)
     (rest, spare) = (later, rig)
   }
+}
+
+inline fn Tester.lineup(self, setup: Setup, address: Address) -> Lineup {
+  var all = Lineup.of_first(setup.mutants.at(address).size)
+  all.split_off(@living[address])
 }
 
 // Stops looking for these mutants.
@@ -87,97 +147,43 @@ pub fn Tester.drop(edit self, setup: Setup, address: Address, mutants: RiderSet)
   @recorder.retire(setup, edit @rig, address, mutants)
 }
 
-// What one test has caught so far, and the riders that were run from its earlier parts.
-type Tally { caught: List<Caught> = [], followed: Map<Address, RiderSet> = Map() }
-
-fn Tally.follow_all(
+// Runs the departure's riders, and returns those that fail.
+fn Tester.follow(
   edit self,
   trial: Trial,
-  living: [RiderSet],
-  edit rig: Rig,
-  edit findings: Findings,
-) {
-  spec setup = trial.setup
-  spec is_valid = is_fit(old rig, setup)
-    and trial.recording.is_part_of(setup, trial.case, setup.layout())
-    and (old self).is_true(setup, trial.case, living)
-  claim if is_valid { is_fit(rig, setup) and rig.has_ops_of(old rig) }
-  claim if is_valid { @is_true(setup, trial.case, living) }
-  claim if is_valid {
-    every log in trial.recording.logs { @has_followed(trial, living, log.departures) }
-  }
-
-  recording = trial.recording
-  rig.machine.memory.inherit(recording.history)
-  for done, log in recording.logs {
-    invariant if is_valid { can_follow(rig, trial) and rig.has_ops_of(old rig) }
-    invariant if is_valid {
-      @is_true(setup, trial.case, living) and every earlier in recording.logs[..done] {
-        @has_followed(trial, living, earlier.departures)
-      }
-    }
-
-    for at, departure in log.departures {
-      invariant if is_valid { can_follow(rig, trial) and rig.has_ops_of(old rig) }
-      invariant if is_valid {
-        @is_true(setup, trial.case, living)
-          and @has_followed(trial, living, log.departures[..at])
-          and every earlier in recording.logs[..done] {
-            @has_followed(trial, living, earlier.departures)
-          }
-      }
-
-      address = departure.address
-      followed = @followed.get(address) else 0
-      mutants = follow(trial, departure, living[address] & ~followed, edit rig, edit findings)
-      if mutants != 0 { @caught.push(Caught { address, mutants }) }
-      if not recording.is_whole { @followed[address] = followed | departure.riders }
-    }
-  }
-}
-
-// Runs those of the departure's riders that are wanted, and returns those that fail.
-fn follow(
-  trial: Trial,
+  from_parts: Early,
+  position: Size,
   departure: Departure,
-  wanted: RiderSet,
-  edit rig: Rig,
-  edit findings: Findings,
 ) -> RiderSet {
-  spec is_valid = can_follow(old rig, trial)
-    and departure.is_in(trial.recording)
-    and departure.has_riders(trial.setup, trial.case)
-  claim if is_valid { can_follow(rig, trial) and rig.has_ops_of(old rig) }
+  spec is_valid = (old self).can_follow(trial)
+    and early.can_run(trial, old @rig, departure)
+    and from_parts.is_right(trial.setup, trial.case)
+  claim if is_valid { @can_follow(trial) }
+  claim @living == old @living
   claim every rider in 0..16 {
     if is_valid {
       has(result, rider)
         == (has(departure.riders, rider)
-          and has(wanted, rider)
+          and (old self).has(departure.address, rider)
           and fails_alone(trial.setup, trial.case, departure.address, rider))
     }
   }
 
   address = departure.address
-  var all = Lineup.of_first(trial.setup.mutants.at(address).size)
-  riders = all.split_off(departure.riders & wanted)
+  var living = @lineup(trial.setup, address)
+  riders = living.split_off(departure.riders)
   if riders.size == 0 { return 0 }
 
-  findings.splits.clear()
-  findings.work = Work {}
-  proof if is_valid {
-    trial.recording.is_in_order(rig.machine.registers.layout())
-    traces.came_this_far(trial.recording.run, trial.recording.steps)
-    prove trial.can_run(rig, departure, riders)
-  }
-
-  trial.run(edit rig, departure, riders, edit findings)
+  @findings.splits.clear()
+  @findings.work = Work {}
+  from_parts.run(trial, position, departure, riders, edit @rig, edit @findings)
   var failing: RiderSet = 0
-  for done, split in findings.splits {
+  for done, split in @findings.splits {
     invariant every rider in 0..16 {
-      forks.times_in(findings.splits[..done], rider) >= 0
+      forks.times_in(@findings.splits[..done], rider) >= 0
         and if is_valid {
           has(failing, rider)
-            == (forks.times_in(findings.splits[..done], rider) > 0
+            == (forks.times_in(@findings.splits[..done], rider) > 0
               and fails_alone(trial.setup, trial.case, address, rider))
         }
     }

@@ -48,7 +48,7 @@ def rewritten_registers():
 
 def any_passes():
     """However much of each page a pass changes, more passes take no more memory."""
-    for count, stride, end in [(4, 1, 640_000), (8, 8, 320_000), (6, 64, 1_000_000)]:
+    for count, stride, end in [(12, 1, 160_000), (8, 8, 320_000), (12, 64, 400_000)]:
         steps = 15 * count * end // stride + 1_000
         few = peak("passes", loads.passes(count, stride, end, 1), steps)
         check("passes", few + 25, loads.passes(3 * count, stride, end, 1), steps)

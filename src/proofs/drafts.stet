@@ -100,11 +100,16 @@ spec fn Departure.is_so_far(self, setup: Setup, case: Case, checkpoints: [Snapsh
     and state.at == @address
     and checkpoints.get(@checkpoint) is some(snapshot)
     and snapshot.steps <= @steps
-    and @last_visit == unknown
     and setup.code.get(@address) is some(instruction)
     and (@stored_at is not some(location)
       or (instruction.opcode == :store and state.value(instruction.first) == location))
     and @has_riders(setup, case)
+}
+
+spec fn are_before(logs: [GroupLog], steps: Int) -> Bool {
+  every log in logs {
+    every departure in log.departures { departure.steps < steps }
+  }
 }
 
 // Whether the logs have just the riders that have left, and no stays yet.
@@ -199,6 +204,7 @@ spec fn Recorder.is_at(
     and have_riders(@sites, setup, case, steps)
     and have_visits(@sites, ends, run, steps, setup.step_limit)
     and have_departures(@sites, draft.recording.logs, draft.recording.checkpoints, setup, case)
+    and are_before(draft.recording.logs, steps + 1)
     and draft.is_true(rig.machine)
 }
 
@@ -256,11 +262,14 @@ proof fn has_more_touches(touch: Touch, more: Touch, run: Run, first: Int, end: 
   claim has_touches(more, run, first, end)
 }
 
-// A run that passes goes on from each instruction to the end of that instruction's run.
+// A run goes on from each instruction to the end of that instruction's run, if it has the time.
 proof fn comes_to_run_end(run: Run, steps: Int, step: Int, end: Int) {
   spec at = run.after(step).at
 
-  require detours.passes(run, steps), 0 <= step < steps, is_run_end(run.code, at, end)
+  require run.after(steps).steps == steps, 0 <= step < steps, is_run_end(run.code, at, end)
+  require (run.after(steps).ending is none and run.after(steps).at < run.code.size)
+    or run.after(steps).ending == :passed
+  require run.after(steps).at <= at or run.after(steps).at > end
 
   claim step + end - at < steps
     and run.after(step + end - at).at == end
@@ -586,13 +595,21 @@ proof fn adds_checkpoint(
   claim are_checkpoints(checkpoints + [snapshot], album, touches, past, run, layout, snapshot.steps)
 }
 
-// Whether the logs differ from the others only in their last visits, which come from `ends`.
-spec fn Recorder.has_last_visits(self, logs: [GroupLog], before: [GroupLog], ends: [Int]) -> Bool {
+// Whether the logs differ from the others only in their last visits, which come from `ends`. The
+// original has stopped at this address, after these steps.
+spec fn Recorder.has_last_visits(
+  self,
+  logs: [GroupLog],
+  before: [GroupLog],
+  ends: [Int],
+  stop: Int,
+  steps: Int,
+) -> Bool {
   logs.size == before.size and every group, log in logs {
     log.stays == before[group].stays
       and log.departures.size == before[group].departures.size
       and every at, departure in log.departures {
-        @has_last_visit(departure, before[group].departures[at], ends)
+        @has_last_visit(departure, before[group].departures[at], ends, stop, steps)
       }
   }
 }
@@ -602,10 +619,16 @@ spec fn Recorder.has_last_visit(
   departure: Departure,
   before: Departure,
   ends: [Int],
+  stop: Int,
+  steps: Int,
 ) -> Bool {
   departure == Departure { ..before, last_visit: departure.last_visit }
     and @sites.get(departure.address) is some(site)
-    and ends.get(site.run_end) == departure.last_visit + site.run_end - departure.address
+    and if departure.address < stop <= site.run_end {
+      departure.last_visit == steps
+    } else {
+      ends.get(site.run_end) == departure.last_visit + site.run_end - departure.address
+    }
 }
 
 // Whether the logs have gained a stay for each of the first sites visited that still has riders.
@@ -652,7 +675,9 @@ proof fn Recorder.logs_are_true(
 
   require have_riders(@sites, setup, case, steps), have_visits(@sites, ends, run, steps, limit)
   require have_departures(@sites, logs, recording.checkpoints, setup, case)
-  require @has_last_visits(noted, logs, ends), @has_stays(recording.logs, noted, @visited.size)
+  require @has_last_visits(noted, logs, ends, run.after(steps).at, steps),
+    are_before(logs, steps + 1),
+    @has_stays(recording.logs, noted, @visited.size)
 
   claim recording.is_of(setup, case, layout)
   claim every address: Address, rider: Int {
@@ -668,17 +693,38 @@ proof fn Recorder.logs_are_true(
   }
 
   has_ended_since(run, steps)
-  prove every address, site in @sites {
-    every step in 0..steps {
-      if run.after(step).at == address {
-        (ends.get(site.run_end) else 0) > step + site.run_end - address
-      }
+  recording.is_in_order(layout)
+  prove every log in logs {
+    every departure in log.departures {
+      departure.is_so_far(setup, case, recording.checkpoints) and departure.steps < steps
     }
-  } by {
-    comes_to_run_end(run, steps, step, site.run_end)
   }
 
-  prove every group, log in noted {
+  @departures_are_true(setup, case, ends, logs, noted, recording, layout)
+}
+
+proof fn Recorder.departures_are_true(
+  self,
+  setup: Setup,
+  case: Case,
+  ends: [Int],
+  logs: [GroupLog],
+  noted: [GroupLog],
+  recording: Recording,
+  layout: Layout,
+) {
+  spec run = setup.original(case)
+  spec steps = recording.steps
+  spec last = run.after(steps)
+
+  require recording.run == run, recording.is_true(layout), @sites.size == setup.code.size
+  require (last.ending is none and last.at < setup.code.size) or last.ending == :passed
+  require every address, site in @sites { is_run_end(setup.code, address, site.run_end) }
+  require have_visits(@sites, ends, run, steps, setup.step_limit)
+  require have_departures(@sites, logs, recording.checkpoints, setup, case), are_before(logs, steps)
+  require @has_last_visits(noted, logs, ends, last.at, steps)
+
+  claim every group, log in noted {
     every at, departure in log.departures {
       logs[group].departures[at].is_so_far(setup, case, recording.checkpoints)
         and group_of(departure.address) == group
@@ -686,26 +732,16 @@ proof fn Recorder.logs_are_true(
         and departure.has_riders(setup, case)
     }
   }
-}
-
-proof fn part_is_true(
-  recording: Recording,
-  sites: [Site],
-  setup: Setup,
-  case: Case,
-  layout: Layout,
-) {
-  require recording.run == setup.original(case),
-    recording.is_true(layout),
-    recording.steps <= setup.step_limit
-  require have_departures(sites, recording.logs, recording.checkpoints, setup, case)
-  claim recording.is_part_of(setup, case, layout)
 
   recording.is_in_order(layout)
-  prove every log in recording.logs {
-    every departure in log.departures {
-      departure.is_so_far(setup, case, recording.checkpoints) and departure.is_in(recording)
+  prove every address, site in @sites {
+    every step in 0..steps {
+      if run.after(step).at == address and not address < last.at <= site.run_end {
+        (ends.get(site.run_end) else 0) > step + site.run_end - address
+      }
     }
+  } by {
+    comes_to_run_end(run, steps, step, site.run_end)
   }
 }
 

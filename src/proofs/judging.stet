@@ -55,20 +55,16 @@ pub spec fn Group.has(self, setup: Setup, address: Address, rider: Int, change: 
 
 spec fn Group.site(self, address: Address) -> Site? { @sites.get(address / group_count) }
 
-// Whether each of its riders ended as it would alone.
-spec fn Early.is_right(self, setup: Setup, case: Case) -> Bool {
-  forks.are_right(setup, case, @address, @splits)
-}
-
-spec fn are_right(early: [Early], setup: Setup, case: Case) -> Bool {
-  every each in early { each.is_right(setup, case) }
+// Whether the forks that it has run early are right, if this is the next test.
+pub spec fn Group.is_right_so_far(self, setup: Setup, case: Case) -> Bool {
+  @early.is_right(setup, case)
 }
 
 // Whether its sites have the verdicts of the tests that it has judged, and the news is all that has
 // happened to them since the first tests.
 pub spec fn Group.is_true(self, setup: Setup, cases: [Case], first: Size, news: [News]) -> Bool {
   @keeps_up(setup, cases, first, news)
-    and (cases.get(@judged) is not some(next) or are_right(@early, setup, next))
+    and (cases.get(@judged) is not some(next) or @is_right_so_far(setup, next))
     and alone.original_passes(setup, cases, @judged)
     and @knows_reached(setup, cases, @judged)
     and every address: Address, rider: Int, change: Change {
@@ -377,7 +373,7 @@ proof fn Group.has_them_all(
   require is_recording(recording, setup, cases, case), @judged == case + 1, @number == before.number
   require recording.logs.get(@number) is some(log)
     and @is_midway(setup, cases, first, news, case, log.departures)
-  require @early.is_empty()
+  require every next: Case { @is_right_so_far(setup, next) }
   require before.knows_reached(setup, cases, case), alone.original_passes(setup, cases, case)
   require every address: Address {
     if group_of(address) == @number {

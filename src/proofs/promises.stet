@@ -59,7 +59,7 @@ spec fn Task.is_true(self, setup: Setup, cases: [Case]) -> Bool {
     :resume(_, _, _) => true
     :judge(group, batches) => group.is_true(setup, cases, group.judged, [])
       and every batch in batches { batch.is_true(setup, cases) }
-    :run_early(group, part) => group.is_true(setup, cases, group.judged, [])
+    :run_part(group, part) => group.is_true(setup, cases, group.judged, [])
       and is_part(part.recording, setup, cases, part.case)
   }
 }
@@ -84,7 +84,7 @@ spec fn Job.steps_counted(self) -> Int {
   match @task {
     :record(_, _, _, _, _) => 0
     :resume(_, _, _) => @worker?.rig.machine.steps else 0
-    :judge(group, _) | :run_early(group, _) => group.work().steps
+    :judge(group, _) | :run_part(group, _) => group.work().steps
   }
 }
 

@@ -12,6 +12,13 @@ pub spec fn Rig.is_made_of(self, setup: Setup) -> Bool {
   @machine.is_sound() and @code.is_made_of(setup.code, @machine.registers)
 }
 
+// Whether it can also start from the checkpoints that any other such rig has made.
+pub spec fn Rig.is_fit_for(self, setup: Setup) -> Bool {
+  setup.is_valid(setup.layout())
+    and @is_made_of(setup)
+    and @machine.registers.layout() == setup.layout()
+}
+
 // Whether it has the other's ops and constants.
 pub spec fn Rig.has_ops_of(self, other: Rig) -> Bool {
   @code.is_like(other.code) and @machine.registers.pool() == other.machine.registers.pool()
@@ -92,7 +99,7 @@ pub spec fn Recording.is_true(self, layout: Layout) -> Bool {
     and are_in_order(@checkpoints)
     and @touches.stretches().size == @checkpoints.size
     and every number, snapshot in @checkpoints {
-      0 <= snapshot.steps < @steps
+      0 <= snapshot.steps <= @steps
         and is_checkpoint(snapshot, number, @album, @history.past, @run, layout)
         and is_stretch(
           number,
@@ -110,7 +117,7 @@ pub proof fn Recording.is_in_order(self, layout: Layout) {
   claim @has_steps()
     and are_in_order(@checkpoints)
     and @touches.stretches().size == @checkpoints.size
-  claim every snapshot in @checkpoints { 0 <= snapshot.steps < @steps }
+  claim every snapshot in @checkpoints { 0 <= snapshot.steps <= @steps }
 }
 
 pub proof fn Recording.has_checkpoint(self, layout: Layout, number: Int) {
@@ -216,6 +223,7 @@ pub spec fn Recording.is_part_of(self, setup: Setup, case: Case, layout: Layout)
 // Whether it's all of that run, which passes, and all that its logs say is true.
 pub spec fn Recording.is_of(self, setup: Setup, case: Case, layout: Layout) -> Bool {
   @is_part_of(setup, case, layout)
+    and @is_whole
     and @run.outcome(setup.step_limit).0 == :passed
     and every group, log in @logs {
       every stay in log.stays {

@@ -31,54 +31,32 @@ spec fn carries(recorder: Recorder, living: [RiderSet], setup: Setup) -> Bool {
   }
 }
 
-spec fn is_fit(rig: Rig, setup: Setup) -> Bool {
-  setup.is_valid(setup.layout())
-    and rig.is_made_of(setup)
-    and rig.machine.registers.layout() == setup.layout()
-}
-
 // Whether nothing is left over from the last test.
 pub spec fn Tester.is_ready(self, setup: Setup) -> Bool {
-  is_fit(@rig, setup) and @recorder.is_ready(setup, @rig) and carries(@recorder, @living, setup)
+  @rig.is_fit_for(setup) and @recorder.is_ready(setup, @rig) and carries(@recorder, @living, setup)
 }
 
-spec fn can_follow(rig: Rig, trial: Trial) -> Bool {
-  is_fit(rig, trial.setup) and trial.can_use(rig.machine)
+spec fn Tester.can_follow(self, trial: Trial) -> Bool {
+  @is_ready(trial.setup) and trial.can_use(@rig.machine) and trial.recording.is_whole
 }
 
-// Whether the mutant is listed, or else isn't living or passes alone.
-spec fn Tally.is_settled(
-  self,
-  setup: Setup,
-  case: Case,
-  living: [RiderSet],
-  address: Address,
-  rider: Int,
-) -> Bool {
-  lists(@caught, address, rider)
-    or not (is_in(living, address, rider) and fails_alone(setup, case, address, rider))
-}
-
-// Whether each mutant that it lists is living and fails alone, and it needn't run any again.
-spec fn Tally.is_true(self, setup: Setup, case: Case, living: [RiderSet]) -> Bool {
-  every address: Address, rider: Int {
-    (not lists(@caught, address, rider)
-        or (is_in(living, address, rider) and fails_alone(setup, case, address, rider)))
-      and (not has(@followed.get(address) else 0, rider)
-        or @is_settled(setup, case, living, address, rider))
+// Whether each mutant that it lists is living, and fails alone.
+spec fn Tester.is_midway(self, trial: Trial, caught: [Caught]) -> Bool {
+  @can_follow(trial) and every address: Address, rider: Int {
+    if lists(caught, address, rider) {
+      @has(address, rider) and fails_alone(trial.setup, trial.case, address, rider)
+    }
   }
 }
 
-spec fn Tally.has_followed(
-  self,
-  trial: Trial,
-  living: [RiderSet],
-  departures: [Departure],
-) -> Bool {
+// Whether each of these departures' living riders is listed, or passes alone.
+spec fn Tester.has_followed(self, trial: Trial, departures: [Departure], caught: [Caught]) -> Bool {
   every departure in departures {
     every rider in 0..16 {
-      not has(departure.riders, rider)
-        or @is_settled(trial.setup, trial.case, living, departure.address, rider)
+      if has(departure.riders, rider) and @has(departure.address, rider) {
+        lists(caught, departure.address, rider)
+          or not fails_alone(trial.setup, trial.case, departure.address, rider)
+      }
     }
   }
 }

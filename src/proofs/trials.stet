@@ -9,7 +9,8 @@ pub spec fn Trial.alone(self, address: Address, change: Change) -> Run {
 
 // Whether the recording is the original's, on this test and within the step limit.
 pub spec fn Trial.is_true(self, layout: Layout) -> Bool {
-  @setup.is_valid(layout)
+  layout == @setup.layout()
+    and @setup.is_valid(layout)
     and @recording.run == @setup.original(@case)
     and @recording.is_true(layout)
     and @recording.steps <= @setup.step_limit
@@ -20,12 +21,23 @@ pub spec fn Trial.can_use(self, machine: Machine) -> Bool {
 }
 
 // Whether each of the riders would come to this state if it ran alone.
-pub spec fn Trial.all_have(self, address: Address, riders: RiderSet, state: State) -> Bool {
+spec fn all_have(
+  setup: Setup,
+  case: Case,
+  address: Address,
+  riders: RiderSet,
+  state: State,
+) -> Bool {
   every rider in 0..16 {
     if has(riders, rider) {
-      @changes(address).get(rider) is some(change) and @alone(address, change).has(state)
+      setup.mutants.changes_at(address).get(rider) is some(change)
+        and setup.alone(address, change, case).has(state)
     }
   }
+}
+
+pub spec fn Trial.all_have(self, address: Address, riders: RiderSet, state: State) -> Bool {
+  all_have(@setup, @case, address, riders, state)
 }
 
 // Whether each of the riders would end in this way, after these steps, if it ran alone.
@@ -53,15 +65,36 @@ pub spec fn Trial.all_end(
   all_end(@setup, @case, address, riders, outcome)
 }
 
-pub spec fn are_right(setup: Setup, case: Case, address: Address, splits: [Split]) -> Bool {
-  every split in splits {
-    split.address == address
-      and all_end(setup, case, address, split.mutants.members, (split.ending, split.steps))
+// Whether its state is what it and the original's make up.
+spec fn Parked.has_state(self, original: Run) -> Bool {
+  base = original.after(@since)
+  @offset.holds(base, @state) and @state.memory.size == word_count and every location: Location {
+    (@memory.own_word(location) else base.word(location)) == @state.word(location)
   }
 }
 
+spec fn Parked.is_true(self, setup: Setup, case: Case, address: Address, riders: RiderSet) -> Bool {
+  @has_state(setup.original(case))
+    and @state.steps < setup.step_limit
+    and all_have(setup, case, address, riders, @state)
+}
+
+// Whether each split's mutants would end as it says if they ran alone, or be where it's parked.
+pub spec fn are_true(setup: Setup, case: Case, address: Address, splits: [Split]) -> Bool {
+  every split in splits {
+    split.address == address
+      and if split.parked is some(parked) {
+        parked.is_true(setup, case, address, split.mutants.members)
+      } else {
+        all_end(setup, case, address, split.mutants.members, (split.ending, split.steps))
+      }
+  }
+}
+
+// None is parked once the test is whole.
 pub spec fn Trial.are_right(self, address: Address, splits: [Split]) -> Bool {
-  are_right(@setup, @case, address, splits)
+  are_true(@setup, @case, address, splits)
+    and (not @recording.is_whole or every split in splits { split.parked is none })
 }
 
 // Whether a fork that ended after these steps would count all that it has taken since it was `was`.
@@ -142,12 +175,33 @@ spec fn Fork.unpatched(self, code: Code) -> [Op] {
   if @address < plan.size { plan.with_item_at(@address, @original.plan()) } else { plan }
 }
 
+// Whether it has ended with this outcome or is parked, and the riders that left it can be run.
+spec fn Fork.is_done(self, trial: Trial, address: Address, outcome: (Ending, Int)) -> Bool {
+  @address == address
+    and trial.changes(address).get(@rider) == @leader
+    and (every branching in @later { branching.is_true(trial, address, trial.setup.layout()) })
+    and if @parked is some(parked) {
+      not trial.recording.is_whole
+        and parked.has_state(trial.recording.run)
+        and parked.state.steps < trial.setup.step_limit
+        and @has(trial, parked.state)
+    } else {
+      @ends(trial, outcome)
+    }
+}
+
+spec fn Fork.has_stopped(self, trial: Trial, rig: Rig, outcome: (Ending, Int)) -> Bool {
+  Fork { ..self, parked: none }.is_true(trial, rig) and @is_done(trial, @address, outcome)
+}
+
 // Whether all is in order, apart from the machine's state and the op at the fork's address.
 spec fn Fork.is_true(self, trial: Trial, rig: Rig) -> Bool {
   registers = rig.machine.registers
   trial.can_use(rig.machine)
     and trial.setup.code.get(@address) is some(original)
     and @leader.suits(original)
+    and trial.changes(@address).get(@rider) == @leader
+    and @parked is none
     and ops.are_paired(rig.code.ops)
     and rig.code.has_spare(registers)
     and ops.is_plan_of(@unpatched(rig.code), trial.setup.code, registers.pool())

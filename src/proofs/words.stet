@@ -118,8 +118,10 @@ pub spec fn Memory.differs_unread(self, end: Int) -> Bool {
 }
 
 pub spec fn SavedMemory.word(self, past: Past, location: Location) -> Int {
-  saved_word(@pages, location) else past.word(location, @checkpoint)
+  @own_word(location) else past.word(location, @checkpoint)
 }
+
+pub spec fn SavedMemory.own_word(self, location: Location) -> Int? { saved_word(@pages, location) }
 
 spec fn saved_word(pages: [(PageNumber, Page)], location: Location) -> Int? {
   (number, page) = try pages.last()
