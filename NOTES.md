@@ -1,10 +1,7 @@
 # Notes
 
 ## Open questions about the spec
-- Should a suggested test lose an unread input even if that changes what it catches? A survivor may
-  read more inputs than the unchanged program does, and it crashes if they've been cut off. Ending
-  every test at its last input read would then break rule 9 or 10. For now those rules win, so such
-  a test keeps the fewest unread inputs that they need.
+None.
 
 ## Rules that must always hold
 1. Every verdict is the one that I'd get by running that mutant alone, under the same step limit.
@@ -17,7 +14,7 @@
    steps that were taken, on any machine and for any purpose, apart from those of `--verify`.
 6. No mutant gets a verdict from a test that my unchanged program fails.
 7. The same files and options always give the same report, with any number of cores.
-8. Memory doesn't grow as registers times mutants.
+8. Memory doesn't grow as registers or calls times mutants, however long a test runs.
 9. If I append the output of `--suggest` to my cases file and use the same step limit, the file is
    accepted, the unchanged program passes, and each listed mutant is reported as caught by the test
    that it's listed under. No other survivor is caught.
@@ -54,14 +51,18 @@
 - A cases file with no tests is refused, with any options, and so is one that has only comments and
   blank lines. A mistake in the listing is reported first.
 - Files have no size limit.
+- Memory levels off as a test makes more passes over a table.
+- A test doesn't take longer for registers that it never writes.
 - The report shows each control character in a name as U+FFFD, so two names may look the same.
-- If the unchanged program fails several tests, only the first is named.
+- If the unchanged program fails several tests, only the first is named. That news may wait for a
+  later test's step limit.
 - The listing's constants, for `--suggest`, are the numbers written as operands, even in lines that
   no test reaches. Inputs that a test leaves unread are varied too.
 - A suggested test's inputs end at the last one that the unchanged program reads, or at the changed
-  one if that's later. They only go further where rule 9 or 10 needs it. The tests are chosen on
-  their whole inputs, and then shortened from first to last. So if either of two could be shortened
-  but not both, it's the earlier.
+  one if that's later. It keeps the fewest further inputs that rules 9 and 10 need. The tests are
+  chosen on their whole inputs, and then shortened from first to last. So if either of two could be
+  shortened but not both, it's the earlier.
+- A suggestion may catch a mutant only by the step limit, and doesn't say so.
 - The N of `--suggest` has to fit in 64 bits, like that of `--steps`.
 - A suggested test passes over a name only if my file has exactly that name. Its number has no
   commas, and nor do values, lines or the position of an input.

@@ -40,7 +40,8 @@ the value. Some survivors do just what the original does, and no test can catch 
 "Steps run" counts every step of each machine from where it split off, including those that it
 skipped. So it's never less than the steps that were really taken, apart from those of `--verify`.
 No step is replayed: a machine starts from a copy of the state in which it split off. Making that
-copy isn't a step, though it takes longer the more registers or nested calls are in use.
+copy isn't a step, though it takes longer the more registers the test has written, and the deeper
+its calls are.
 
 | Option | |
 |-|-|
@@ -153,6 +154,8 @@ The verdicts rest on these, which are proved too:
 - Each step is the model's step, even in the machine's fast loop. That loop never passes a branch at
   which mutants on one machine would part, or takes a fork past the step limit.
 - A fork that skips steps ends as it would have by running them all, and after as many steps.
+- A test whose record would take too much memory is recorded in *parts*. A fork that waits from one
+  part to the next goes on in just the state that it had.
 - Each invented mutant makes one small fault, so it moves at most one operand, and only a constant.
   None is the same as the original, and every instruction but `nop` has at least one.
 
@@ -166,8 +169,8 @@ Where the proofs stop:
 Checked on every run, where a failure would be a panic:
 - The proofs rely on these. No test is missed, repeated or taken out of order. A mutant is left out
   of a test only if an earlier one caught it. The original's record of a test covers the point at
-  which each fork starts, and a fork never skips backward in it. The program names only its own
-  registers.
+  which each fork starts, and a fork never skips backward in it. A fork that waits goes on in the
+  very next part, with the same mutants. The program names only its own registers.
 - `--suggest` checks that the unchanged program passes each variation that isn't skipped, and that
   dropping the needless ones leaves every caught survivor with a test.
 
@@ -181,9 +184,12 @@ Only tested:
 - Which mutants are invented, the report, and reading the files. Of that, only the trick that reads
   up to seven digits at once is proved: any number that it gives is the one that they spell.
 - That memory depends on the largest test, and not on the order of small and large ones, and that it
-  doesn't grow as mutants times registers or calls. The last is only tested on short runs, and fails
-  in a test of millions of steps, which can take gigabytes (see REVIEWS.md).
-- That a step costs about the same with thousands of pages, registers or calls (test/growth.py).
+  doesn't grow as mutants times registers or calls. test/memory.py measures that on tests of
+  millions of steps, and checks that memory levels off as a test makes more passes over a table.
+- That a step costs about the same with thousands of pages, registers or calls, and that short tests
+  don't pay for registers that they never use (test/growth.py).
+- That the steps really taken on a chain of fee rules grow in step with the rules, with or without
+  jumps between them.
 - Which variations `--suggest` tries, skips, keeps and drops, which survivors it looks for, where a
   test's inputs end, and its output. Random programs are compared with a plain search that follows
   the rules word for word. Other tests append the suggestions and then remove each in turn.
