@@ -205,7 +205,7 @@ These are for the full report, on four cores. `slow/timings.py` generates the lo
 | Load | Mutants | Tests | Time | Memory |
 |-|-|-|-|-|
 | A bank's listing, with 40 routines like the statement sample | 52,685 | 5,000 | 0.4 s | 29 MB |
-| A chain of 5,000 fee rules | 190,003 | 100 | 0.14 s | 47 MB |
+| A chain of 5,000 fee rules | 190,003 | 100 | 0.14 s | 51 MB |
 
 A mutant that loops forever still runs for its whole step limit. `--verify` takes no shortcuts, so
 it's far too slow for loads of this size.
