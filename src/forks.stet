@@ -323,7 +323,6 @@ fn Trial.resume_fork(
   claim if is_valid { findings.counts_steps(old findings, rig, old rig) }
 
   @unpark(edit rig.machine, parked)
-  proof if is_valid { @recording.is_in_order(rig.machine.registers.layout()) }
   address = departure.address
   (original, inherited_steps) = (rig.code.ops[address], rig.machine.steps)
   var all = mutants
@@ -386,20 +385,13 @@ inline fn Trial.start_fork(
   if start is some(saved) {
     machine.restore(saved.snapshot, saved.album)
     machine.memory.restore(saved.memory)
-    prove if is_valid { machine.memory.contents() == saved.state.memory }
     return saved.seeker
   }
 
-  spec run = @recording.run
-  proof if is_valid {
-    @recording.is_in_order(layout)
-    @recording.has_checkpoint(layout, departure.checkpoint)
-    traces.came_this_far(run, @recording.steps)
-  }
+  proof if is_valid { @recording.has_checkpoint(layout, departure.checkpoint) }
 
   machine.restore(@recording.checkpoints[departure.checkpoint], @recording.album)
   machine.memory.rewind(departure.checkpoint)
-  prove if is_valid { machine.memory.contents() == run.after(machine.steps).memory }
   if machine.steps != departure.steps { panic("a departure has lost its checkpoint") }
   Seeker.new(@recording, departure)
 }
@@ -672,10 +664,6 @@ fn Fork.patch(self, trial: Trial, edit rig: Rig) {
   rig.code.mutate(@address, original, @leader, changes, @riders.members, edit rig.machine.registers)
   spec registers = rig.machine.registers
   spec plan = ops.plan_of(rig.code.ops)
-  prove if is_valid {
-    @unpatched(rig.code) == base and ops.ends_of(rig.code.ops) == ops.ends_of(old rig.code.ops)
-  }
-
   prove every change: Change {
     if is_valid and ops.is_aboard(change, @leader, changes, @riders.members) {
       machine.keeps_to_runs(plan, false)
@@ -698,8 +686,6 @@ fn Fork.patch(self, trial: Trial, edit rig: Rig) {
       change.of(original),
     )
   }
-
-  prove ops.is_aboard(@leader, @leader, changes, @riders.members)
 }
 
 // Removes and returns the riders that wouldn't do what the leader does.

@@ -40,12 +40,6 @@ pub fn Group.new(setup: Setup, number: Int) -> Group {
   var sites = List<Site>()
   for at in 0..count {
     invariant sites.size == at
-    invariant every done, site in sites {
-      not site.was_reached
-        and every rider in 0..setup.mutants.changes_at(done * group_count + number).size {
-          site.fits(rider, :never_reached)
-        }
-    }
 
     sites.push(Site { living: Lineup.of_first(setup.mutants.at(at * group_count + number).size) })
   }
@@ -173,18 +167,7 @@ fn Group.note_stays(edit self, stays: [Stay]) {
 
   claim every stay in stays { stay.address / group_count < @sites.size }
 
-  for done, stay in stays {
-    invariant @sites.size == (old @sites).size
-      and every earlier in stays[..done] { earlier.address / group_count < @sites.size }
-    invariant every at, site in @sites {
-      was = (old @sites)[at]
-      site.living.members == was.living.members
-        and site.changed == was.changed
-        and site.was_reached
-          == (was.was_reached
-            or any earlier in stays[..done] { earlier.address / group_count == at })
-    }
-
+  for stay in stays {
     edit site = @sites[stay.address / group_count]
     site.was_reached = true
     @findings.work.previews += Int((site.living.members & stay.riders).count_ones()) * stay.visits

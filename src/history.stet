@@ -135,7 +135,6 @@ pub fn Log.finish(take self) -> History {
   prove every at in 0..uses.size { follows_on(sorted, past, at) } by { neighbors(sorted, past, at) }
   for at in 1..uses.size {
     invariant have_same_keys(uses, sorted)
-    invariant every i, use in uses { use.next_read == sorted[i].next_read }
     invariant every i, use in uses {
       if i < at { has_version(use, versions, past) } else { use.version == sorted[i].version }
     }
@@ -150,8 +149,6 @@ pub fn Log.finish(take self) -> History {
   }
 
   for at in reverse 1..uses.size {
-    invariant have_same_keys(uses, sorted)
-    invariant every use in uses { has_version(use, versions, past) }
     invariant every i, use in uses {
       if i + 1 >= at { has_next_read(use, past) } else { use.next_read == sorted[i].next_read }
     }

@@ -288,7 +288,6 @@ pub fn Machine.skip_to(
   @set_steps(@steps + lead)
   spec restored = @registers
   for done, difference in differences {
-    invariant @registers.is_like(restored)
     invariant every register: Register {
       @registers.value(register)
         == restored.value(register) + amount_of(differences[..done], register)
@@ -354,7 +353,6 @@ pub fn Machine.restore_offset(edit self, offset: Offset, snapshot: Snapshot, alb
       @is_sound() and @state() == State { ..state, memory: @memory.contents() }
     }
   } by {
-    prove every register: Register { @state().register(register) == state.register(register) }
     prove @state().registers == state.registers and @state().returns == state.returns
   }
 

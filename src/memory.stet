@@ -217,7 +217,6 @@ pub fn Memory.recall(edit self, history: History, end: Stretch) {
   }
 
   for done, use in history.uses {
-    invariant @has_words_of(old self) and @has_base_of(old self)
     invariant every earlier in history.uses[..done] {
       earlier.stretch >= end or @has_read(Int(earlier.page))
     }

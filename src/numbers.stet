@@ -116,6 +116,8 @@ inline fn join_digits(digits: u64) -> Int {
   pairs = ((digits *% 10) +% (digits >> 8)) & 0x00ff_00ff_00ff_00ff
   fours = ((pairs *% 100) +% (pairs >> 16)) & 0x0000_ffff_0000_ffff
   all = Int(u32.wrap((fours *% 10_000) +% (fours >> 32)))
+
+  // The last step joins the two groups of four digits.
   prove all == 10_000 * Int(u32.wrap(fours)) + Int(u32.wrap(fours >> 32)) by bits
   all
 }

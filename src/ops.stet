@@ -81,7 +81,6 @@ fn Code.mark_runs(edit self, code: [Instruction]) {
     invariant @ops.size == code.size + 1
       and 0 <= start <= address
       and (address < code.size or start == address)
-    invariant every at, op in @ops { op == Op { ..(old @ops)[at], touch: op.touch } }
 
     invariant every at in 0..start { is_marked(@ops[at], @ops[at + 1], code[at]) }
 

@@ -566,11 +566,6 @@ inline fn Recorder.step(
 
   draft.touch |= touch
   proof if is_valid {
-    prove every register: Register {
-      not has_touch(rig.code.ops[address].touch, register) or has_touch(touch, register)
-    }
-
-    prove @has_rig(setup, rig)
     @has_stepped(setup, rig, old rig, case, draft, old draft, touch, ending)
   }
 

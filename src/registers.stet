@@ -152,7 +152,6 @@ pub inline fn Registers.save(self, edit saved: List<SavedBank>) {
   claim @layout().holds(saved[old saved.size..], @contents())
 
   @save_banks(@written, edit saved)
-  proof @adds_banks(saved[old saved.size..], [], @written)
 }
 
 // The last call saved the banks from `first` on, and this adds those that have changed since. If
@@ -201,7 +200,6 @@ pub inline fn Registers.restore(edit self, banks: [SavedBank]) {
   @was_restored = true
   var kept = 0
   while banks.get(kept) is some(bank) and @written.get(kept) == bank.number {
-    invariant @is_like(old self) and 0 <= kept <= min(banks.size, @written.size)
     invariant every at in 0..kept { @written[at] == banks[at].number }
     invariant every register: Register {
       saved_value(banks[..kept], register) is not some(value) or @value(register) == value
@@ -213,7 +211,6 @@ pub inline fn Registers.restore(edit self, banks: [SavedBank]) {
 
   @keep_first(kept)
   for at in kept..banks.size {
-    invariant @is_like(old self) and @was_restored
     invariant every register: Register {
       @value(register) == (saved_value(banks[..at], register) else 0)
     }
@@ -330,11 +327,7 @@ inline fn Registers.add_differences(
 
   // Most banks are the same, and this finds that with one branch.
   var is_same = true
-  for offset in 0..bank_size {
-    invariant is_same == every done in 0..offset { @bank(number)[done] == theirs[done] }
-
-    is_same &= @bank(number)[offset] == theirs[offset]
-  }
+  for offset in 0..bank_size { is_same &= @bank(number)[offset] == theirs[offset] }
 
   if is_same { return true }
   start = bank_size * Int(number)

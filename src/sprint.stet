@@ -63,22 +63,6 @@ pub fn Machine.sprint_original(edit self, edit code: Code, case: Case, deadline:
   }
 
   touch = @sprint_as(true, edit code.ops, case, deadline, none)
-  spec lap = Lap {
-    at: @at,
-    steps: @steps,
-    seen: touch,
-    is_original: true,
-    ops: code.ops,
-    machine: self,
-  }
-
-  prove if can_sprint {
-    lap.machine.is_sound()
-      and lap.state() == @state()
-      and ends_later(ops.ends_of(code.ops), ops.ends_of(old code.ops), @steps)
-  }
-
-  prove if can_sprint { @is_like(start) and @is_sound() }
 
   // If a checkpoint comes in the middle of a run, both stretches get the whole run's registers.
   touch | code.ops[@at].touch
@@ -131,10 +115,8 @@ inline fn Machine.sprint_as(
 
   origin: ProofOnly<(Machine, List<Op>)> = proof_only((self, code))
   var now = Position { at: @at, offset: @steps - @at, deadline, is_original }
-  prove if can_sprint { now.lap(code, self).comes_from(start, code, case) }
 
   loop {
-    invariant now.is_original == is_original and now.deadline == deadline
     invariant now.offset < latest and now.at + now.offset <= most_steps
     invariant if can_sprint { now.lap(code, self).comes_from(start, old code, case) }
 

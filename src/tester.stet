@@ -113,7 +113,6 @@ fn Tester.record(edit self, setup: Setup, case: Case, room: Room) -> (Recording,
     var rig = spare.take() else Rig.new(setup), findings = Findings {}
     trial = Trial { setup, case, recording }
     for group in 0..from_parts.size {
-      invariant findings.splits.is_empty()
       invariant if is_valid {
         rig.is_fit_for(setup) and every each in from_parts { each.is_right(setup, case) }
       }

@@ -126,9 +126,7 @@ proof fn Registers.adds_banks(self, banks: [SavedBank], before: [SavedBank], num
 
   decreases numbers.size
 
-  if numbers.is_empty() {
-    prove banks == before
-  } else {
+  if not numbers.is_empty() {
     @adds_banks(banks[..banks.size - 1], before, numbers[..numbers.size - 1])
   }
 }

@@ -455,7 +455,6 @@ proof fn Recorder.has_sprinted(
   sprint_is_noted(@sites, setup, case, plan, earlier, ends, pool, touch, start.steps, steps)
   has_more_touches(before.touch, draft.touch, run, draft.since(), start.steps)
   has_more_touches(touch, draft.touch, run, start.steps, steps)
-  prove draft.is_true(rig.machine)
 }
 
 proof fn Recorder.has_stepped(
@@ -694,11 +693,6 @@ proof fn Recorder.logs_are_true(
 
   has_ended_since(run, steps)
   recording.is_in_order(layout)
-  prove every log in logs {
-    every departure in log.departures {
-      departure.is_so_far(setup, case, recording.checkpoints) and departure.steps < steps
-    }
-  }
 
   @departures_are_true(setup, case, ends, logs, noted, recording, layout)
 }
@@ -733,7 +727,6 @@ proof fn Recorder.departures_are_true(
     }
   }
 
-  recording.is_in_order(layout)
   prove every address, site in @sites {
     every step in 0..steps {
       if run.after(step).at == address and not address < last.at <= site.run_end {
@@ -766,13 +759,6 @@ proof fn goes_on_without(
 ) {
   require have_departures(sites, before, checkpoints, setup, case), lack_checkpoints(logs, before)
   claim have_departures(sites, logs, [Snapshot.start()], setup, case)
-
-  prove every group, log in logs {
-    every at, departure in log.departures {
-      before[group].departures[at].is_so_far(setup, case, checkpoints)
-        and departure.is_so_far(setup, case, [Snapshot.start()])
-    }
-  }
 
   prove every address: Address, rider: Int {
     not has_departed(before, address, rider) or has_departed(logs, address, rider)
