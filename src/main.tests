@@ -4,12 +4,30 @@ import server/scenarios { CommandResult, run_command, write_file }
 const fee_listing: [u8] = embed "../samples/fee.asm"
 const fee_cases: [u8] = embed "../samples/fee.cases"
 
-fn with_tool(scene: fn()) {
-  scenarios.run(main, autostart: false, () => {
-    write_file("fee.asm", fee_listing)
-    write_file("fee.cases", fee_cases)
-    scene()
-  })
+const echo_listing = "input a\noutput a\nhalt\n"
+
+// It reads only the first of its three inputs if it refuses the amount.
+const refusal_listing = """
+  input amount
+  ble amount, 0, refuse
+  input rate
+  input extra
+  mul fee, amount, rate
+  add fee, fee, extra
+  output fee
+  halt
+  refuse: output -1
+  halt
+
+  """
+
+fn with_tool(scene: fn()) { scenarios.run(main, autostart: false, scene) }
+
+// Saves the listing as p.asm and the cases as t.cases, and runs the command on them.
+fn run_on(code: [u8], cases: [u8], options: Str = "") -> CommandResult {
+  write_file("p.asm", code)
+  write_file("t.cases", cases)
+  run_command("p.asm t.cases {options}".trim_end())
 }
 
 // Every row and number of this report was worked out by hand.
@@ -51,21 +69,21 @@ const small_report = """
 
 test "the report has every mutant, and the steps that were saved" with scenarios {
   with_tool(() => {
-    write_file("a.asm", "input a\nset b, 0\njump end\nret\nend: output a\nhalt\n")
-    write_file("a.cases", "zero: 0 -> 0\nfive: 5 -> 5\n")
-    expect run_command("a.asm a.cases") == CommandResult { stdout: small_report }
-    expect run_command("a.asm a.cases --survivors").stdout
+    code = "input a\nset b, 0\njump end\nret\nend: output a\nhalt\n"
+    tests = "zero: 0 -> 0\nfive: 5 -> 5\n"
+    expect run_on(code, tests) == CommandResult { stdout: small_report }
+    expect run_on(code, tests, "--survivors").stdout
       == small_report[small_report.find_bytes("Survived") else 0..]
-    expect run_command("a.asm a.cases --verify")
+    expect run_on(code, tests, "--verify")
       == CommandResult { stdout: small_report + "\nVerified by running each mutant alone.\n" }
   })
 }
 
 test "a test at the boundary catches the wrong comparison in the fee sample" with scenarios {
   with_tool(() => {
-    expect run_command("fee.asm fee.cases --survivors").stdout.contains("ble amount, 10000,")
-    write_file("fee.cases", concat([fee_cases, "boundary: 10000 0 -> 50\n"]))
-    expect not run_command("fee.asm fee.cases --survivors").stdout.contains("ble amount, 10000,")
+    expect run_on(fee_listing, fee_cases, "--survivors").stdout.contains("ble amount, 10000,")
+    tests = concat([fee_cases, "boundary: 10000 0 -> 50\n"])
+    expect not run_on(fee_listing, tests, "--survivors").stdout.contains("ble amount, 10000,")
   })
 }
 
@@ -75,68 +93,54 @@ fn refusal(exit_code: u8, message: Str) -> CommandResult {
 
 test "a program that fails its own tests gets no report" with scenarios {
   with_tool(() => {
-    write_file("wrong.cases", "right: 1 0 -> 0\nwrong: 1 1 -> 299\n")
-    expect run_command("fee.asm wrong.cases")
+    expect run_on(fee_listing, "right: 1 0 -> 0\nwrong: 1 1 -> 299\n")
       == refusal(1, "the unchanged program fails the test 'wrong': printed 300, not 299")
-    expect run_command("fee.asm fee.cases --steps 7")
+    expect run_on(fee_listing, fee_cases, "--steps 7")
       == refusal(1, "the unchanged program fails the test 'small': ran out of steps (--steps is 7)")
   })
 }
 
 test "bad input is refused" with scenarios {
   with_tool(() => {
-    expect run_command("x fee.cases") == refusal(2, "x: no such file or folder")
-    expect run_command("fee.asm fee.asm")
-      == refusal(2, "fee.asm:2: expected 'NAME: INPUTS -> OUTPUTS'")
-    expect run_command("fee.asm fee.cases --steps 0").exit_code == 2
+    expect run_on(fee_listing, fee_cases, "--steps 0").exit_code == 2
+    expect run_command("x t.cases") == refusal(2, "x: no such file or folder")
+    expect run_command("p.asm p.asm") == refusal(2, "p.asm:2: expected 'NAME: INPUTS -> OUTPUTS'")
   })
 }
 
 test "a file with no tests is refused, with any options" with scenarios {
   with_tool(() => {
-    write_file(
-      "t.cases",
-      each("", "\u{feff}", "# NAME: a -> b\r\n\r\n   \n# typical: 12000 -> 60\n"),
-    )
-    write_file("empty.asm", "")
-    options = each("", " --survivors --verify", " --steps 1")
-    expect run_command("{each("fee.asm", "empty.asm")} t.cases{options}")
+    tests = each("", "\u{feff}", "# NAME: a -> b\r\n\r\n   \n# typical: 12000 -> 60\n")
+    options = each("", "--survivors --verify", "--steps 1")
+    expect run_on(each(fee_listing, "".bytes), tests, options)
       == refusal(2, "t.cases: there are no tests")
   })
 }
 
 test "a mistake in the listing is reported before a lack of tests" with scenarios {
   with_tool(() => {
-    write_file("p.asm", "input amount\nfrob amount\nhalt\n")
-    write_file("t.cases", "")
-    expect run_command("p.asm t.cases") == refusal(2, "p.asm:2: 'frob' isn't an instruction")
+    expect run_on("input amount\nfrob amount\nhalt\n", "")
+      == refusal(2, "p.asm:2: 'frob' isn't an instruction")
   })
 }
 
 test "a failing test isn't lost where lines end in CR, or two files were joined" with scenarios {
   with_tool(() => {
-    write_file("mac.cases", "# Fees\rwrong: 1 1 -> 299\rright: 1 0 -> 0\r")
-    expect run_command("fee.asm mac.cases")
+    expect run_on(fee_listing, "# Fees\rwrong: 1 1 -> 299\rright: 1 0 -> 0\r")
       == refusal(1, "the unchanged program fails the test 'wrong': printed 300, not 299")
 
     // The first file had no newline at its end.
-    write_file("joined.cases", "wrong: 1 1 -> 299" + "right: 1 0 -> 0\n")
-    expect run_command("fee.asm joined.cases")
-      == refusal(2, "joined.cases:1: there's more than one test on this line")
+    expect run_on(fee_listing, "wrong: 1 1 -> 299" + "right: 1 0 -> 0\n")
+      == refusal(2, "t.cases:1: there's more than one test on this line")
   })
 }
 
-const echo = "input a\noutput a\nhalt\n"
-
 test "a mistyped test isn't taken for part of the next one's name" with scenarios {
   with_tool(() => {
-    write_file("p.asm", echo)
-    write_file("t.cases", "a: 1,000 -> 2 b: 7 -> 7\n")
-    expect run_command("p.asm t.cases")
+    expect run_on(echo_listing, "a: 1,000 -> 2 b: 7 -> 7\n")
       == refusal(2, "t.cases:1: there's more than one test on this line")
 
-    write_file("t.cases", "tier: gold -> silver at 10:30: 7 -> 7\n")
-    expect run_command("p.asm t.cases --verify").stdout
+    expect run_on(echo_listing, "tier: gold -> silver at 10:30: 7 -> 7\n", "--verify").stdout
       .contains("   1  input a   nop     tier: gold -> silver at 10:30  printed 0, not 7\n")
   })
 }
@@ -144,13 +148,11 @@ test "a mistyped test isn't taken for part of the next one's name" with scenario
 test "a test or an instruction isn't lost in a comment that only seems to end" with scenarios {
   with_tool(() => {
     advice = "may look like the end of a line, but isn't one"
-    write_file("p.asm", echo)
-    write_file("t.cases", "ok: 1 -> 1\n# note\u{2028}bad: 1 -> 2\n")
-    expect run_command("p.asm t.cases") == refusal(2, "t.cases:2: U+2028 {advice}")
+    expect run_on(echo_listing, "ok: 1 -> 1\n# note\u{2028}bad: 1 -> 2\n")
+      == refusal(2, "t.cases:2: U+2028 {advice}")
 
-    write_file("p.asm", "input a # the amount\u{85}min a, a, 5\noutput a\nhalt\n")
-    write_file("t.cases", "ok: 1 -> 1\n")
-    expect run_command("p.asm t.cases") == refusal(2, "p.asm:1: U+0085 {advice}")
+    expect run_on("input a # the amount\u{85}min a, a, 5\noutput a\nhalt\n", "ok: 1 -> 1\n")
+      == refusal(2, "p.asm:1: U+0085 {advice}")
   })
 }
 
@@ -203,12 +205,9 @@ const early_refusal_report = """
 
 test "a test may leave inputs unread" with scenarios {
   with_tool(() => {
-    write_file(
-      "p.asm",
-      "input amount\nbgt amount, 0, go\noutput -1\nhalt\ngo: input rate\noutput rate\nhalt\n",
-    )
-    write_file("t.cases", "refused: 0 25 -> -1\n")
-    expect run_command("p.asm t.cases --verify") == CommandResult { stdout: early_refusal_report }
+    code = "input amount\nbgt amount, 0, go\noutput -1\nhalt\ngo: input rate\noutput rate\nhalt\n"
+    expect run_on(code, "refused: 0 25 -> -1\n", "--verify")
+      == CommandResult { stdout: early_refusal_report }
   })
 }
 
@@ -256,9 +255,8 @@ const endless_report = """
 
 test "a mutant that loops forever is caught, and its whole limit counts as run" with scenarios {
   with_tool(() => {
-    write_file("p.asm", "again: add n, n, 1\nblt n, 3, again\noutput n\nhalt\n")
-    write_file("t.cases", "three: -> 3\n")
-    expect run_command("p.asm t.cases --steps 50") == CommandResult { stdout: endless_report }
+    code = "again: add n, n, 1\nblt n, 3, again\noutput n\nhalt\n"
+    expect run_on(code, "three: -> 3\n", "--steps 50") == CommandResult { stdout: endless_report }
   })
 }
 
@@ -281,17 +279,10 @@ const twenty_registers_report = """
 test "a fork's steps count from where it splits off" with scenarios {
   with_tool(() => {
     numbers = List.filled_by(20, at => "{at + 1}")
-    write_file("p.asm", numbers.map(k => "set r{k}, {k}\noutput r{k}\n").join("") + "halt\n")
-    write_file("t.cases", "all: -> {numbers.join(" ")}\n")
-    expect run_command("p.asm t.cases --survivors")
+    code = numbers.map(k => "set r{k}, {k}\noutput r{k}\n").join("") + "halt\n"
+    expect run_on(code, "all: -> {numbers.join(" ")}\n", "--survivors")
       == CommandResult { stdout: twenty_registers_report }
   })
-}
-
-fn suggest(code: [u8], cases: [u8], options: Str) -> CommandResult {
-  write_file("p.asm", code)
-  write_file("t.cases", cases)
-  run_command("p.asm t.cases --suggest {options}")
 }
 
 const fee_suggestions = """
@@ -340,7 +331,7 @@ const fee_suggestions = """
 
 test "--suggest prints tests for the fee sample, with or without --survivors" with scenarios {
   with_tool(() => {
-    expect suggest(fee_listing, fee_cases, each("1000", "133", "1000 --survivors"))
+    expect run_on(fee_listing, fee_cases, "--suggest {each("1000", "133", "1000 --survivors")}")
       == CommandResult { stdout: fee_suggestions }
   })
 }
@@ -370,9 +361,21 @@ const division_suggestions = """
 test "a variation that crashes is skipped, and a test may end at its arrow" with scenarios {
   with_tool(() => {
     code = "input total\ninput parts\ndiv each, total, parts\nblt each, 5, small\noutput each\nsmall: halt\n"
-    expect suggest(code, "one: 9 1 -> 9\n", "100") == CommandResult { stdout: division_suggestions }
+    expect run_on(code, "one: 9 1 -> 9\n", "--suggest 100")
+      == CommandResult { stdout: division_suggestions }
   })
 }
+
+const loop_listing = """
+  input n
+  again: ble n, 0, done
+  add sum, sum, 10
+  sub n, n, 1
+  jump again
+  done: output sum
+  halt
+
+  """
 
 const loop_suggestions = """
   # Suggested tests. Their outputs are what the program prints now, so check each one.
@@ -416,8 +419,7 @@ const loop_suggestions = """
 
 test "a suggestion is dropped if a later one catches all that it does" with scenarios {
   with_tool(() => {
-    code = "input n\nagain: ble n, 0, done\nadd sum, sum, 10\nsub n, n, 1\njump again\ndone: output sum\nhalt\n"
-    expect suggest(code, "none: 0 -> 0\n", "100 --steps 12")
+    expect run_on(loop_listing, "none: 0 -> 0\n", "--suggest 100 --steps 12")
       == CommandResult { stdout: loop_suggestions }
   })
 }
@@ -459,8 +461,7 @@ const short_loop_suggestions = """
 
 test "a variation that runs out of steps is skipped" with scenarios {
   with_tool(() => {
-    code = "input n\nagain: ble n, 0, done\nadd sum, sum, 10\nsub n, n, 1\njump again\ndone: output sum\nhalt\n"
-    expect suggest(code, "none: 0 -> 0\n", "100 --steps 8")
+    expect run_on(loop_listing, "none: 0 -> 0\n", "--suggest 100 --steps 8")
       == CommandResult { stdout: short_loop_suggestions }
   })
 }
@@ -491,7 +492,7 @@ const highest_suggestions = """
 test "no variation goes past the highest word" with scenarios {
   with_tool(() => {
     code = "input a\nbgt a, 9223372036854775806, top\noutput 0\nhalt\ntop: output 1\nhalt\n"
-    expect suggest(code, "most: 9223372036854775807 -> 1\n", "100")
+    expect run_on(code, "most: 9223372036854775807 -> 1\n", "--suggest 100")
       == CommandResult { stdout: highest_suggestions }
   })
 }
@@ -507,17 +508,17 @@ const no_suggestions = """
 
 test "nothing is tried if there are no survivors" with scenarios {
   with_tool(() => {
-    code = "input a\noutput a\nhalt\n"
-    expect suggest(code, "same: 4 -> 4\n", "10") == CommandResult { stdout: no_suggestions }
+    expect run_on(echo_listing, "same: 4 -> 4\n", "--suggest 10")
+      == CommandResult { stdout: no_suggestions }
   })
 }
 
 test "--suggest refuses a bad number, bad files and a program that fails its tests" with scenarios {
   with_tool(() => {
-    result = suggest(fee_listing, fee_cases, each("0", "-1", "1.5", "many", ""))
+    result = run_on(fee_listing, fee_cases, "--suggest {each("0", "-1", "1.5", "many", "")}")
     expect result.exit_code == 2 and result.stdout == "" and result.stderr.contains("--suggest")
-    expect suggest(fee_listing, "", "10") == refusal(2, "t.cases: there are no tests")
-    expect suggest("input a\noutput a\nhalt\n", "wrong: 4 -> 5\n", "10")
+    expect run_on(fee_listing, "", "--suggest 10") == refusal(2, "t.cases: there are no tests")
+    expect run_on(echo_listing, "wrong: 4 -> 5\n", "--suggest 10")
       == refusal(1, "the unchanged program fails the test 'wrong': printed 4, not 5")
   })
 }
@@ -526,14 +527,13 @@ test "suggestions can be appended again and again, however the file ends" with s
   with_tool(() => {
     var file = "tier:\u{1b}[1m\tone: 5000 0 -> 0" + each("", "\r", " # no newline")
     for most_tried in ["2", "9", "1000"] {
-      result = suggest(fee_listing, file, most_tried)
+      result = run_on(fee_listing, file, "--suggest {most_tried}")
       expect result.stdout.contains("\nsuggested ") and not result.stdout.contains("\u{1b}")
       file += result.stdout
     }
 
     expect file.contains("# From tier:\u{fffd}[1m\u{fffd}one, with input 2 changed from 0 to -1.")
-    write_file("t.cases", file)
-    expect run_command("p.asm t.cases --verify").exit_code == 0
+    expect run_on(fee_listing, file, "--verify").exit_code == 0
   })
 }
 
@@ -568,7 +568,7 @@ test "suggestions stop after N variations, pass over my names, and are verified"
   with_tool(() => {
     file = "suggested 2: 5000 0 -> 0\ntypical: 12000 0 -> 60\ncapped:  900000 0 -> 2500\n"
       + "foreign: 12000 1 -> 360"
-    expect suggest(fee_listing, file, "40 --verify --survivors")
+    expect run_on(fee_listing, file, "--suggest 40 --verify --survivors")
       == CommandResult { stdout: verified_suggestions }
   })
 }
@@ -602,20 +602,7 @@ const refusal_suggestions = """
 
 test "a suggested test ends at the last input that's read" with scenarios {
   with_tool(() => {
-    code = """
-      input amount
-      ble amount, 0, refuse
-      input rate
-      input extra
-      mul fee, amount, rate
-      add fee, fee, extra
-      output fee
-      halt
-      refuse: output -1
-      halt
-
-      """
-    expect suggest(code, "wire: 20 3 7 -> 67\n", "100")
+    expect run_on(refusal_listing, "wire: 20 3 7 -> 67\n", "--suggest 100")
       == CommandResult { stdout: refusal_suggestions }
   })
 }
@@ -660,7 +647,7 @@ test "a count decides where the inputs end, and the shorter tests are verified" 
       halt
 
       """
-    expect suggest(code, "three items: 3 40 50 60 -> 150\n", "100 --verify")
+    expect run_on(code, "three items: 3 40 50 60 -> 150\n", "--suggest 100 --verify")
       == CommandResult { stdout: items_suggestions }
   })
 }
@@ -683,7 +670,7 @@ const spare_suggestions = """
 test "inputs that my own test left unread are dropped too" with scenarios {
   with_tool(() => {
     code = "input amount\nmin fee, amount, 25\noutput fee\nhalt\n"
-    expect suggest(code, "small: 10 7 8 -> 10\n", "100")
+    expect run_on(code, "small: 10 7 8 -> 10\n", "--suggest 100")
       == CommandResult { stdout: spare_suggestions }
   })
 }
@@ -710,7 +697,7 @@ const member_suggestions = """
 test "the changed input is kept, though it's never read" with scenarios {
   with_tool(() => {
     code = "input member\nbeq member, 1, free\ninput fee\nfree: output fee\nhalt\n"
-    expect suggest(code, "member: 1 0 7 -> 0\n", "100 --verify")
+    expect run_on(code, "member: 1 0 7 -> 0\n", "--suggest 100 --verify")
       == CommandResult { stdout: member_suggestions }
   })
 }
@@ -738,7 +725,7 @@ const quiet_suggestions = """
 test "a shorter test with no outputs ends at its arrow" with scenarios {
   with_tool(() => {
     code = "input amount\nblt amount, 100, quiet\ninput code\noutput code\nquiet: halt\n"
-    expect suggest(code, "large: 500 9 -> 9\n", "100")
+    expect run_on(code, "large: 500 9 -> 9\n", "--suggest 100")
       == CommandResult { stdout: quiet_suggestions }
   })
 }
@@ -764,24 +751,10 @@ const unread_report = """
 
   """
 
-test "my own tests may leave inputs unread, and their report is as before" with scenarios {
+test "one test may leave unread the inputs that another reads" with scenarios {
   with_tool(() => {
-    code = """
-      input amount
-      ble amount, 0, refuse
-      input rate
-      input extra
-      mul fee, amount, rate
-      add fee, fee, extra
-      output fee
-      halt
-      refuse: output -1
-      halt
-
-      """
-    write_file("p.asm", code)
-    write_file("t.cases", "wire: 20 3 7 -> 67\nrefused: 0 3 7 -> -1\n")
-    expect run_command("p.asm t.cases --survivors") == CommandResult { stdout: unread_report }
+    tests = "wire: 20 3 7 -> 67\nrefused: 0 3 7 -> -1\n"
+    expect run_on(refusal_listing, tests, "--survivors") == CommandResult { stdout: unread_report }
   })
 }
 
@@ -803,15 +776,9 @@ const further_suggestions = """
 test "an unread input stays if a survivor would be caught without it" with scenarios {
   with_tool(() => {
     code = "input amount\noutput amount\nblt amount, 0, done\ninput code\ndone: halt\n"
-    expect suggest(code, "zero: 0 7 8 -> 0\n", "100 --verify")
+    expect run_on(code, "zero: 0 7 8 -> 0\n", "--suggest 100 --verify")
       == CommandResult { stdout: further_suggestions }
   })
-}
-
-fn survivors(code: Str, tests: Str, options: Str = "") -> CommandResult {
-  write_file("p.asm", code)
-  write_file("t.cases", tests)
-  run_command("p.asm t.cases --survivors --verify{options}")
 }
 
 const long_loop_report = """
@@ -852,7 +819,8 @@ test "the report on many registers after a long loop" with scenarios {
     outputs = numbers.map(n => "set r{n}, {n}\noutput r{n}\n").join("")
     code = "input n\nagain: add i, i, 1\nblt i, n, again\n{outputs}halt\n"
     tests = "long: 20000 -> {numbers.join(" ")}\n"
-    expect survivors(code, tests, " --steps 50000") == CommandResult { stdout: long_loop_report }
+    expect run_on(code, tests, "--survivors --verify --steps 50000")
+      == CommandResult { stdout: long_loop_report }
   })
 }
 
@@ -936,7 +904,8 @@ test "the report on fee rules that all apply" with scenarios {
   with_tool(() => {
     fee = "div fee, amount, 200\nmin fee, fee, 25\nadd total, total, fee"
     rules = [1, 2, 3, 4].map(n => "blt amount, {n}0, s{n}\n{fee}\ns{n}:\n").join("")
-    expect survivors("input amount\n{rules}output total\nhalt\n", "all apply: 200001 -> 100\n")
+    code = "input amount\n{rules}output total\nhalt\n"
+    expect run_on(code, "all apply: 200001 -> 100\n", "--survivors --verify")
       == CommandResult { stdout: fee_rules_report }
   })
 }
@@ -985,7 +954,7 @@ test "the report on several passes over a table" with scenarios {
     body = "load v, a\nadd v, v, x\nstore a, v\nadd a, a, 32"
     passes = [0, 1, 2].map(n => "set a, 0\nl{n}: {body}\nblt a, 3200, l{n}\n").join("")
     code = "input x\n{passes}load v, 64\noutput v\nhalt\n"
-    expect survivors(code, "three passes: 5 -> 15\n", " --steps 5000")
+    expect run_on(code, "three passes: 5 -> 15\n", "--survivors --verify --steps 5000")
       == CommandResult { stdout: passes_report }
   })
 }
@@ -1086,7 +1055,7 @@ test "the report on routines with registers of their own" with scenarios {
     })
 
     code = "input x\ncall f0\ncall f2\noutput total\nhalt\n{routines.join("")}"
-    expect survivors(code, "two of three: 10001 -> 50\n")
+    expect run_on(code, "two of three: 10001 -> 50\n", "--survivors --verify")
       == CommandResult { stdout: routines_report }
   })
 }
