@@ -1,5 +1,4 @@
-// The reports on small versions of the loads that test/ measures, each of which has its own savings
-// in time or memory. None of those may change a verdict or a count.
+// The reports on small versions of the loads that the scripts in test/ measure.
 import server/scenarios { CommandResult }
 import ./main { run_on, with_tool }
 

@@ -15,11 +15,27 @@ test "a program that fails its own tests gets no report" with scenarios {
   })
 }
 
+const count_listing = "input n\nagain: add i, i, 1\nblt i, n, again\noutput i\nhalt\n"
+
+test "only the first test that it fails is named" with scenarios {
+  with_tool(() => {
+    expect run_on(count_listing, "fits: 3 -> 3\nslow: 4 -> 4\nwrong: 1 -> 2\n", "--steps 9")
+      == refusal(1, "the unchanged program fails the test 'slow': ran out of steps (--steps is 9)")
+  })
+}
+
 test "bad input is refused" with scenarios {
   with_tool(() => {
     expect run_on(fee_listing, fee_cases, "--steps 0").exit_code == 2
     expect run_command("x t.cases") == refusal(2, "x: no such file or folder")
     expect run_command("p.asm p.asm") == refusal(2, "p.asm:2: expected 'NAME: INPUTS -> OUTPUTS'")
+  })
+}
+
+test "a register that nothing writes is refused" with scenarios {
+  with_tool(() => {
+    expect run_on("input amount\nmin fee, amuont, 25\noutput fee\nhalt\n", "a: 1 -> 1\n")
+      == refusal(2, "p.asm:2: no instruction writes the register 'amuont'")
   })
 }
 
@@ -36,6 +52,13 @@ test "a file with no tests is refused, with any options" with scenarios {
     options = each("", "--survivors --verify", "--steps 1")
     expect run_on(each(fee_listing, "".bytes), tests, options)
       == refusal(2, "t.cases: there are no tests")
+  })
+}
+
+test "two tests with one name are refused, whatever blanks are around it" with scenarios {
+  with_tool(() => {
+    expect run_on(count_listing, "one: 1 -> 1\n\n one : 2 -> 2\n")
+      == refusal(2, "t.cases:3: there's already a test named 'one'")
   })
 }
 

@@ -190,3 +190,125 @@ test "one test may leave unread the inputs that another reads" with scenarios {
     expect run_on(refusal_listing, tests, "--survivors") == CommandResult { stdout: unread_report }
   })
 }
+
+const crashes_listing = """
+  input a
+  div b, a, 1
+  store 0, b
+  call top
+  done: halt
+  input a
+  top: output 9223372036854775807
+  add c, a, 9223372036854775802
+  jump back
+  again: call again
+  back: ret
+
+  """
+
+const crashes_report = """
+  Caught
+  line  original                       mutant                         test   how
+     2  div b, a, 1                    div b, a, 0                    edges  crashed: division by zero
+     3  store 0, b                     store -1, b                    edges  crashed: address out of range
+     4  call top                       nop                            edges  halted before printing 9223372036854775807
+     5  halt                           nop                            edges  crashed: no input left
+     7  output 9223372036854775807     output 9223372036854775806     edges  printed 9223372036854775806, not 9223372036854775807
+     7  output 9223372036854775807     nop                            edges  halted before printing 9223372036854775807
+     8  add c, a, 9223372036854775802  mul c, a, 9223372036854775802  edges  crashed: overflow
+     8  add c, a, 9223372036854775802  add c, a, 9223372036854775803  edges  crashed: overflow
+     9  jump back                      nop                            edges  crashed: calls nested too deeply
+    11  ret                            nop                            edges  crashed: ran past the last instruction
+
+  Survived, changed a value unnoticed
+  line  original                       mutant                         first changed in
+     1  input a                        nop                            edges
+     2  div b, a, 1                    add b, a, 1                    edges
+     2  div b, a, 1                    sub b, a, 1                    edges
+     2  div b, a, 1                    rem b, a, 1                    edges
+     2  div b, a, 1                    min b, a, 1                    edges
+     2  div b, a, 1                    div b, a, 2                    edges
+     2  div b, a, 1                    div b, 1, a                    edges
+     2  div b, a, 1                    nop                            edges
+     3  store 0, b                     store 1, b                     edges
+     3  store 0, b                     nop                            edges
+     8  add c, a, 9223372036854775802  sub c, a, 9223372036854775802  edges
+     8  add c, a, 9223372036854775802  div c, a, 9223372036854775802  edges
+     8  add c, a, 9223372036854775802  rem c, a, 9223372036854775802  edges
+     8  add c, a, 9223372036854775802  min c, a, 9223372036854775802  edges
+     8  add c, a, 9223372036854775802  max c, a, 9223372036854775802  edges
+     8  add c, a, 9223372036854775802  add c, a, 9223372036854775801  edges
+     8  add c, a, 9223372036854775802  nop                            edges
+
+  Survived, never changed a value
+  line  original     mutant
+     2  div b, a, 1  mul b, a, 1
+     2  div b, a, 1  max b, a, 1
+
+  Survived, never reached
+  line  original    mutant
+     6  input a     nop
+    10  call again  nop
+
+  Tests                                 1
+  Mutants                              31
+  Caught                               10  32.2%
+  Survived, changed a value unnoticed  17  54.8%
+  Survived, never changed a value       2   6.4%
+  Survived, never reached               2   6.4%
+
+  Steps if each mutant ran alone      65,795
+  Steps run                           65,643
+  Steps saved                            152  0.2%
+  Previews of a mutant's instruction      78
+  Machines split off                      22
+
+  Verified by running each mutant alone.
+
+  """
+
+test "the report says how each mutant crashed" with scenarios {
+  with_tool(() => {
+    expect run_on(crashes_listing, "edges: 5 -> 9223372036854775807\n", "--verify")
+      == CommandResult { stdout: crashes_report }
+  })
+}
+
+const capped_report = """
+  Caught
+  line  original             mutant               test            how
+     2  input amount         nop                  rule 4: capped  printed 0, not 25
+     4  min fee, amount, 25  add fee, amount, 25  rule 4: capped  printed 115, not 25
+     4  min fee, amount, 25  sub fee, amount, 25  rule 4: capped  printed 65, not 25
+     4  min fee, amount, 25  mul fee, amount, 25  rule 4: capped  printed 2250, not 25
+     4  min fee, amount, 25  div fee, amount, 25  rule 4: capped  printed 3, not 25
+     4  min fee, amount, 25  rem fee, amount, 25  rule 4: capped  printed 15, not 25
+     4  min fee, amount, 25  max fee, amount, 25  rule 4: capped  printed 90, not 25
+     4  min fee, amount, 25  min fee, amount, 24  rule 4: capped  printed 24, not 25
+     4  min fee, amount, 25  min fee, amount, 26  rule 4: capped  printed 26, not 25
+     4  min fee, amount, 25  nop                  rule 4: capped  printed 0, not 25
+     5  output fee           nop                  rule 4: capped  halted before printing 25
+     6  halt                 nop                  rule 4: capped  crashed: ran past the last instruction
+
+  Tests                                 1
+  Mutants                              12
+  Caught                               12  100.0%
+  Survived, changed a value unnoticed   0    0.0%
+  Survived, never changed a value       0    0.0%
+  Survived, never reached               0    0.0%
+
+  Steps if each mutant ran alone      42
+  Steps run                           28
+  Steps saved                         14  33.3%
+  Previews of a mutant's instruction  48
+  Machines split off                  12
+
+  """
+
+test "lines are counted rightly after a byte-order mark, and where they end in CR" with scenarios {
+  with_tool(() => {
+    code = "\u{feff}# A capped fee\rinput amount\r\rmin fee, amount, 25\routput fee\rhalt\r"
+    expect run_on(code, "\u{feff}# Fees\r\nrule 4: capped: 90 -> 25\r\n")
+      == CommandResult { stdout: capped_report }
+  })
+}

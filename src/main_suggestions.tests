@@ -119,6 +119,22 @@ test "nothing is tried if there are no survivors" with scenarios {
   })
 }
 
+const no_variations = """
+  # Suggested tests. Their outputs are what the program prints now, so check each one.
+
+  # Variations tried: 0 of 0
+  # Variations skipped: 0
+  # Survivors caught: 0 of 5
+
+  """
+
+test "a test with no inputs has no variations" with scenarios {
+  with_tool(() => {
+    code = "min fee, 90, 25\nset spare, 1\noutput fee\nhalt\n"
+    expect run_on(code, "fixed: -> 25\n", "--suggest 10") == CommandResult { stdout: no_variations }
+  })
+}
+
 const division_suggestions = """
   # Suggested tests. Their outputs are what the program prints now, so check each one.
 
