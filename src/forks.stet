@@ -24,14 +24,16 @@ import ./recording { Departure, Recording, Rig, Setup }
 import ./registers { Layout, Pool }
 import ./shortcuts { Seeker }
 
-// How a machine that split off ended. Its steps count from the start of the test. If it's parked,
-// it has only passed so far.
-pub data Split {
-  address: Address,
-  mutants: Lineup,
-  ending: Ending,
-  steps: Int,
-  parked: Frozen<Parked>? = none,
+// Why a fork stopped running.
+pub type Fate = ended(Ending) | parked(Frozen<Parked>)
+
+// What became of a machine that split off. Its steps count from the start of the test.
+pub data Split { address: Address, mutants: Lineup, fate: Fate, steps: Int }
+
+// Call it only once the test is whole, when no fork is parked.
+pub inline fn Split.ending(self) -> Ending {
+  :ended(ending) = @fate else panic("a fork is still parked")
+  ending
 }
 
 // How a fork differs from the original's state after `since` steps, where one part ends and the
@@ -154,7 +156,7 @@ fn Trial.pass_dead_store(self, departure: Departure, take riders: Lineup, edit f
   findings.splits.push(Split {
     address: departure.address,
     mutants: riders,
-    ending: :passed,
+    fate: :ended(:passed),
     steps,
   })
 }
@@ -195,7 +197,7 @@ fn Trial.run_fork(
     fork.is_true(self, rig) and fork.has(self, rig.machine.state())
   }
 
-  (ending, steps) = fork.run(self, edit rig)
+  (fate, steps) = fork.run(self, edit rig)
   rig.code.unmutate(address, original)
   prove if is_valid {
     rig.is_like(old rig) and rig.is_made_of(@setup) and @can_use(rig.machine)
@@ -206,7 +208,7 @@ fn Trial.run_fork(
     @run_fork(edit rig, departure, start, left_at_once, edit findings)
   }
 
-  @conclude(edit rig, departure, fork, ending, steps, edit findings)
+  @conclude(edit rig, departure, fork, fate, steps, edit findings)
 }
 
 // Runs the riders that left a fork on its way, and then adds its own split.
@@ -215,7 +217,7 @@ inline fn Trial.conclude(
   edit rig: Rig,
   departure: Departure,
   fork: Fork,
-  ending: Ending,
+  take fate: Fate,
   steps: Int,
   edit findings: Findings,
 ) {
@@ -224,7 +226,7 @@ inline fn Trial.conclude(
   spec is_valid = @can_use(old rig.machine)
     and (old rig).is_made_of(@setup)
     and departure.is_in(@recording)
-    and fork.is_done(self, address, (ending, steps))
+    and fork.is_done(self, address, old fate, steps)
   spec was_right = @are_right(address, old findings.splits)
   claim every rider in 0..16 {
     times_in(findings.splits, rider)
@@ -257,7 +259,7 @@ inline fn Trial.conclude(
   prove times_later(fork.later, fork.rider) >= 0
   var mutants = fork.riders
   mutants.push(fork.rider)
-  split = Split { address: departure.address, mutants, ending, steps, parked: fork.parked }
+  split = Split { address: departure.address, mutants, fate, steps }
   prove if is_valid { @are_right(address, [split]) }
   findings.splits.push(split)
 }
@@ -295,7 +297,7 @@ pub fn Trial.resume(
     invariant if is_valid { rig.is_made_of(@setup) and rig.is_like(old rig) }
     invariant if is_valid { findings.counts_steps(old findings, rig, old rig) }
 
-    if split.parked is some(parked) {
+    if split.fate is :parked(parked) {
       @resume_fork(edit rig, departure, parked.value, split.mutants, edit findings)
     } else {
       findings.splits.push(split)
@@ -334,14 +336,14 @@ fn Trial.resume_fork(
     fork.is_true(self, rig) and fork.has(self, rig.machine.state())
   }
 
-  (ending, steps) = fork.go_on(self, edit rig, none)
+  (fate, steps) = fork.go_on(self, edit rig, none)
   rig.code.unmutate(address, original)
   prove if is_valid {
     rig.is_like(old rig) and rig.is_made_of(@setup) and @can_use(rig.machine)
   }
 
   findings.work.add(Work { steps: steps - inherited_steps, previews: fork.previews })
-  @conclude(edit rig, departure, fork, ending, steps, edit findings)
+  @conclude(edit rig, departure, fork, fate, steps, edit findings)
 }
 
 // A part's second checkpoint is the last of the part before it.
@@ -405,7 +407,6 @@ type Fork {
   riders: Lineup,
   seeker: Seeker,
   may_park: Bool,
-  parked: Frozen<Parked>? = none,
   previews: Int = 0,
   later: List<Branching> = [],
 }
@@ -437,8 +438,8 @@ spec fn Fork.is_sequel_of(self, before: Fork) -> Bool {
 }
 
 // The machine starts at the leader's instruction, where its riders have already been previewed.
-// Returns how it ended, and after how many steps.
-inline fn Fork.run(edit self, trial: Trial, edit rig: Rig) -> (Ending, Int) {
+// Returns why it stopped, and after how many steps.
+inline fn Fork.run(edit self, trial: Trial, edit rig: Rig) -> (Fate, Int) {
   spec start = (old rig).machine.state()
   spec is_valid = (old self).is_true(trial, old rig)
     and (old self).unpatched(old rig.code) == ops.plan_of(old rig.code.ops)
@@ -447,7 +448,11 @@ inline fn Fork.run(edit self, trial: Trial, edit rig: Rig) -> (Ending, Int) {
     and start.at == old @address
     and start.steps < trial.setup.step_limit
   claim @is_sequel_of(old self)
-  claim if is_valid { @can_undo(rig, old rig) and @has_stopped(trial, rig, result) }
+  claim if is_valid {
+    @can_undo(rig, old rig)
+      and @is_true(trial, rig)
+      and @is_done(trial, @address, result.0, result.1)
+  }
 
   claim if is_valid {
     rig.machine.odometer() - (old rig).machine.odometer() <= result.1 - start.steps
@@ -459,12 +464,17 @@ inline fn Fork.run(edit self, trial: Trial, edit rig: Rig) -> (Ending, Int) {
 }
 
 // Runs it until it ends or is parked. `ending` is how its last step ended.
-fn Fork.go_on(edit self, trial: Trial, edit rig: Rig, take ending: Ending?) -> (Ending, Int) {
+fn Fork.go_on(edit self, trial: Trial, edit rig: Rig, take ending: Ending?) -> (Fate, Int) {
   spec is_valid = (old self).is_true(trial, old rig)
     and (old self).unpatched(old rig.code) == ops.plan_of(old rig.code.ops)
     and (old self).is_at(trial, old rig.machine, old ending)
   claim @is_sequel_of(old self)
-  claim if is_valid { @can_undo(rig, old rig) and @has_stopped(trial, rig, result) }
+  claim if is_valid {
+    @can_undo(rig, old rig)
+      and @is_true(trial, rig)
+      and @is_done(trial, @address, result.0, result.1)
+  }
+
   claim if is_valid {
     trial.has_counted(rig.machine, old rig.machine, result.1) and result.1 <= trial.setup.step_limit
   }
@@ -482,16 +492,16 @@ fn Fork.go_on(edit self, trial: Trial, edit rig: Rig, take ending: Ending?) -> (
       trial.has_counted(rig.machine, old rig.machine, rig.machine.steps)
     }
 
-    if ending is some(last) { return (last, min(rig.machine.steps, limit)) }  // A skip may pass it.
+    // A skip may have taken it past the limit.
+    if ending is some(last) { return (:ended(last), min(rig.machine.steps, limit)) }
     part_end = @part_end(trial)
     due = min(@seeker.due(recording, rig.machine) else part_end, part_end)
     if rig.machine.steps != due { @sprint(trial, edit rig, due, is_exact: due == part_end) }
     if due <= rig.machine.steps < limit {
-      if @try_to_skip(trial, edit rig) is some(last) { return last }
+      if @try_to_skip(trial, edit rig) is some((last, steps)) { return (:ended(last), steps) }
       if @part_end(trial) <= rig.machine.steps < limit
           and @try_to_park(trial, edit rig) is some(parked) {
-        @parked = Frozen.of(parked)
-        return (:passed, rig.machine.steps)
+        return (:parked(Frozen.of(parked)), rig.machine.steps)
       }
     }
 

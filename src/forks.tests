@@ -40,7 +40,7 @@ fn splits_of(text: Str, replacements: [Str], test_case: Str) -> (List<Text>, Wor
           != 0
     })
 
-    "{positions} {split.ending}"
+    "{positions} {split.ending()}"
   })
 
   (splits.sorted(), findings.work)

@@ -206,7 +206,7 @@ inline fn Group.follow(
   from_parts.run(trial, position, departure, riders, edit rig, edit @findings)
   for split in @findings.splits {
     @steps_alone += split.mutants.size * (split.steps - trial.recording.steps)
-    if split.ending != :passed { @living_count -= split.mutants.size }
+    if split.ending() != :passed { @living_count -= split.mutants.size }
   }
 
   site.take_back(departure.address, @findings.splits, @judged, edit news)
@@ -244,13 +244,13 @@ inline fn Site.take_back(
     }
 
     var mutants = split.mutants.members
-    if split.ending == :passed {
+    if split.ending() == :passed {
       @living.append(split.mutants)
       mutants &= ~replace(edit @changed, @changed | mutants)
     }
 
     if mutants != 0 {
-      news.push(News { address, mutants, case, ending: split.ending })
+      news.push(News { address, mutants, case, ending: split.ending() })
     }
   }
 }

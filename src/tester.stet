@@ -187,7 +187,7 @@ fn Tester.follow(
         }
     }
 
-    if split.ending != :passed { failing |= split.mutants.members }
+    if split.ending() != :passed { failing |= split.mutants.members }
   }
 
   failing

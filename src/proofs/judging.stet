@@ -152,12 +152,14 @@ spec fn ending_in(splits: [Split], rider: Int) -> Ending? {
   claim (result is none) == (forks.times_in(splits, rider) == 0)
     and forks.times_in(splits, rider) >= 0
   claim if result is some(ending) {
-    any split in splits { has(split.mutants.members, rider) and split.ending == ending }
+    any split in splits {
+      has(split.mutants.members, rider) and split.ending() == ending
+    }
   }
 
   split = try splits.last()
   if has(split.mutants.members, rider) {
-    split.ending
+    split.ending()
   } else {
     ending_in(splits[..splits.size - 1], rider)
   }

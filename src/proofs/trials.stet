@@ -82,19 +82,17 @@ spec fn Parked.is_true(self, setup: Setup, case: Case, address: Address, riders:
 // Whether each split's mutants would end as it says if they ran alone, or be where it's parked.
 pub spec fn are_true(setup: Setup, case: Case, address: Address, splits: [Split]) -> Bool {
   every split in splits {
-    split.address == address
-      and if split.parked is some(parked) {
-        parked.is_true(setup, case, address, split.mutants.members)
-      } else {
-        all_end(setup, case, address, split.mutants.members, (split.ending, split.steps))
-      }
+    split.address == address and match split.fate {
+      :ended(ending) => all_end(setup, case, address, split.mutants.members, (ending, split.steps))
+      :parked(parked) => parked.is_true(setup, case, address, split.mutants.members)
+    }
   }
 }
 
 // None is parked once the test is whole.
 pub spec fn Trial.are_right(self, address: Address, splits: [Split]) -> Bool {
   are_true(@setup, @case, address, splits)
-    and (not @recording.is_whole or every split in splits { split.parked is none })
+    and (not @recording.is_whole or every split in splits { split.fate is :ended(_) })
 }
 
 // Whether a fork that ended after these steps would count all that it has taken since it was `was`.
@@ -175,23 +173,18 @@ spec fn Fork.unpatched(self, code: Code) -> [Op] {
   if @address < plan.size { plan.with_item_at(@address, @original.plan()) } else { plan }
 }
 
-// Whether it has ended with this outcome or is parked, and the riders that left it can be run.
-spec fn Fork.is_done(self, trial: Trial, address: Address, outcome: (Ending, Int)) -> Bool {
+// Whether that's its fate after these steps, and the riders that left it can be run.
+spec fn Fork.is_done(self, trial: Trial, address: Address, fate: Fate, steps: Int) -> Bool {
   @address == address
     and trial.changes(address).get(@rider) == @leader
     and (every branching in @later { branching.is_true(trial, address, trial.setup.layout()) })
-    and if @parked is some(parked) {
-      not trial.recording.is_whole
+    and match fate {
+      :ended(ending) => @ends(trial, (ending, steps))
+      :parked(parked) => not trial.recording.is_whole
         and parked.has_state(trial.recording.run)
         and parked.state.steps < trial.setup.step_limit
         and @has(trial, parked.state)
-    } else {
-      @ends(trial, outcome)
     }
-}
-
-spec fn Fork.has_stopped(self, trial: Trial, rig: Rig, outcome: (Ending, Int)) -> Bool {
-  Fork { ..self, parked: none }.is_true(trial, rig) and @is_done(trial, @address, outcome)
 }
 
 // Whether all is in order, apart from the machine's state and the op at the fork's address.
@@ -201,7 +194,6 @@ spec fn Fork.is_true(self, trial: Trial, rig: Rig) -> Bool {
     and trial.setup.code.get(@address) is some(original)
     and @leader.suits(original)
     and trial.changes(@address).get(@rider) == @leader
-    and @parked is none
     and ops.are_paired(rig.code.ops)
     and rig.code.has_spare(registers)
     and ops.is_plan_of(@unpatched(rig.code), trial.setup.code, registers.pool())
