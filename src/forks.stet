@@ -20,7 +20,7 @@ import ./ops { Code, Op }
 import ./proofs/detours
 import ./proofs/model { Run, State }
 import ./proofs/traces
-import ./recording { Departure, Recording, Rig, Setup }
+import ./recording { Departure, Recording, Rig, Setup, resume_checkpoint }
 import ./registers { Layout, Pool }
 import ./shortcuts { Seeker }
 
@@ -91,6 +91,9 @@ type Saved {
 
 type Branching { riders: Lineup, saved: Saved }
 
+// A fork starts where its mutants left the original or another fork, or where it was parked.
+type Start = departure | branching(read Saved) | parked(read Parked)
+
 // Runs the riders, and the forks that split off from theirs. A fork's split comes after those of
 // its own forks. The machine's memory has to have inherited the recording's history.
 pub fn Trial.run(
@@ -132,7 +135,7 @@ pub fn Trial.run(
 
     @pass_dead_store(departure, riders, edit findings)
   } else {
-    @run_fork(edit rig, departure, none, riders, edit findings)
+    @run_fork(edit rig, departure, :departure, riders, edit findings)
   }
 }
 
@@ -161,12 +164,13 @@ fn Trial.pass_dead_store(self, departure: Departure, take riders: Lineup, edit f
   })
 }
 
-// Each level of the recursion has fewer of the instruction's dozen or so mutants.
+// The first of the mutants leads. Each level of the recursion has fewer of the instruction's dozen
+// or so mutants.
 fn Trial.run_fork(
   self,
   edit rig: Rig,
   departure: Departure,
-  start: read Saved?,
+  start: Start,
   mutants: Lineup,
   edit findings: Findings,
 ) {
@@ -188,22 +192,29 @@ fn Trial.run_fork(
     fork.is_true(self, rig) and fork.has(self, rig.machine.state())
   }
 
-  left_at_once = fork.split_off(@setup, rig.machine)
+  // A fork that was parked has already taken its first step, and has been counted.
+  var left_at_once = Lineup.empty(), ending: Ending? = none
+  if start is not :parked(_) {
+    findings.work.forks += 1
+    left_at_once = fork.split_off(@setup, rig.machine)
+    prove if is_valid {
+      fork.is_true(self, rig) and fork.has(self, rig.machine.state())
+    }
+
+    ending = fork.take_first_step(self, edit rig)
+  }
+
   prove if is_valid {
     @all_have(address, left_at_once.members, @starting_state(departure, start))
   }
 
-  prove if is_valid {
-    fork.is_true(self, rig) and fork.has(self, rig.machine.state())
-  }
-
-  (fate, steps) = fork.run(self, edit rig)
+  (fate, steps) = fork.run(self, edit rig, ending)
   rig.code.unmutate(address, original)
   prove if is_valid {
     rig.is_like(old rig) and rig.is_made_of(@setup) and @can_use(rig.machine)
   }
 
-  findings.work.add(Work { steps: steps - inherited_steps, previews: fork.previews, forks: 1 })
+  findings.work.add(Work { steps: steps - inherited_steps, previews: fork.previews })
   if left_at_once.size > 0 {
     @run_fork(edit rig, departure, start, left_at_once, edit findings)
   }
@@ -250,10 +261,10 @@ inline fn Trial.conclude(
     invariant if is_valid { findings.counts_steps(old findings, rig, old rig) }
 
     prove if is_valid {
-      @can_start(rig, departure, branching.saved, branching.riders)
+      @can_start(rig, departure, :branching(branching.saved), branching.riders)
     }
 
-    @run_fork(edit rig, departure, branching.saved, branching.riders, edit findings)
+    @run_fork(edit rig, departure, :branching(branching.saved), branching.riders, edit findings)
   }
 
   prove times_later(fork.later, fork.rider) >= 0
@@ -298,57 +309,61 @@ pub fn Trial.resume(
     invariant if is_valid { findings.counts_steps(old findings, rig, old rig) }
 
     if split.fate is :parked(parked) {
-      @resume_fork(edit rig, departure, parked.value, split.mutants, edit findings)
+      var mutants = split.mutants
+      mutants.move_to_front(parked.leader)
+      @run_fork(edit rig, departure, :parked(parked.value), mutants, edit findings)
     } else {
       findings.splits.push(split)
     }
   }
 }
 
-fn Trial.resume_fork(
+inline fn Trial.start_fork(
   self,
-  edit rig: Rig,
+  edit machine: Machine,
   departure: Departure,
-  parked: Parked,
-  mutants: Lineup,
-  edit findings: Findings,
-) {
-  require has(mutants.members, parked.leader)
-  spec is_valid = @can_use(old rig.machine)
-    and (old rig).is_made_of(@setup)
-    and departure.is_in(@recording)
-    and parked.is_true(@setup, @case, departure.address, mutants.members)
-  spec was_right = @are_right(departure.address, old findings.splits)
-  claim findings.adds_once(old findings, mutants)
-  claim if is_valid and was_right { @are_right(departure.address, findings.splits) }
-  claim if is_valid { rig.is_made_of(@setup) and rig.is_like(old rig) }
-  claim if is_valid { findings.counts_steps(old findings, rig, old rig) }
+  start: Start,
+) -> Seeker {
+  claim machine.registers.is_like(old machine.registers)
 
-  @unpark(edit rig.machine, parked)
-  address = departure.address
-  (original, inherited_steps) = (rig.code.ops[address], rig.machine.steps)
-  var all = mutants
-  riders = all.split_off(~lineup.only(parked.leader))
-  seeker = parked.seeker.in_next_part(@recording, departure)
-  var fork = Fork.new(self, address, original, parked.leader, riders, seeker)
-  prove if is_valid { fork.unpatched(rig.code) == ops.plan_of(rig.code.ops) }
-  prove if is_valid {
-    fork.is_true(self, rig) and fork.has(self, rig.machine.state())
+  // It takes no step to get there.
+  claim machine.odometer() == (old machine).odometer()
+
+  // A fork starts in its parent's state, or the one that it was parked in, whatever last ran on the
+  // machine.
+  claim if @can_use(old machine) and @can_leave(departure, start, machine.registers.layout()) {
+    @can_use(machine)
+      and machine.state() == @starting_state(departure, start)
+      and (start is :parked(_) or machine.at == departure.address)
+      and machine.steps < @setup.step_limit
+      and result.is_past(@recording, departure.address)
   }
 
-  (fate, steps) = fork.go_on(self, edit rig, none)
-  rig.code.unmutate(address, original)
-  prove if is_valid {
-    rig.is_like(old rig) and rig.is_made_of(@setup) and @can_use(rig.machine)
+  spec layout = machine.registers.layout()
+  spec is_valid = @can_use(machine) and @can_leave(departure, start, layout)
+  proof if is_valid { @recording.is_in_order(layout) }
+  match start {
+    :departure => {
+      proof if is_valid { @recording.has_checkpoint(layout, departure.checkpoint) }
+      machine.restore(@recording.checkpoints[departure.checkpoint], @recording.album)
+      machine.memory.rewind(departure.checkpoint)
+      if machine.steps != departure.steps { panic("a departure has lost its checkpoint") }
+      Seeker.new(@recording, departure)
+    }
+    :branching(saved) => {
+      machine.restore(saved.snapshot, saved.album)
+      machine.memory.restore(saved.memory)
+      saved.seeker
+    }
+    :parked(parked) => {
+      @unpark(edit machine, parked)
+      parked.seeker.in_next_part(@recording, departure)
+    }
   }
-
-  findings.work.add(Work { steps: steps - inherited_steps, previews: fork.previews })
-  @conclude(edit rig, departure, fork, fate, steps, edit findings)
 }
 
-// A part's second checkpoint is the last of the part before it.
 fn Trial.unpark(self, edit machine: Machine, parked: Parked) {
-  require @recording.checkpoints[1].steps == parked.since
+  require @recording.checkpoints[resume_checkpoint].steps == parked.since
   spec is_valid = @can_use(old machine) and parked.has_state(@recording.run)
   claim machine.registers.is_like(old machine.registers)
   claim machine.odometer() == (old machine).odometer()
@@ -356,46 +371,13 @@ fn Trial.unpark(self, edit machine: Machine, parked: Parked) {
   // It has the state that it was parked in, whatever has run on the machine since.
   claim if is_valid { @can_use(machine) and machine.state() == parked.state }
 
-  proof if is_valid { @recording.has_checkpoint(machine.registers.layout(), 1) }
-  machine.restore_offset(parked.offset, @recording.checkpoints[1], @recording.album)
-  machine.memory.restore(parked.memory.over(1))
+  proof if is_valid {
+    @recording.has_checkpoint(machine.registers.layout(), resume_checkpoint)
+  }
+
+  machine.restore_offset(parked.offset, @recording.checkpoints[resume_checkpoint], @recording.album)
+  machine.memory.restore(parked.memory.over(resume_checkpoint))
   prove if is_valid { machine.memory.contents() == parked.state.memory }
-}
-
-inline fn Trial.start_fork(
-  self,
-  edit machine: Machine,
-  departure: Departure,
-  start: read Saved?,
-) -> Seeker {
-  claim machine.registers.is_like(old machine.registers)
-
-  // It takes no step to get there.
-  claim machine.odometer() == (old machine).odometer()
-
-  // A fork starts in its parent's state, whatever last ran on the machine.
-  claim if @can_use(old machine) and @can_leave(departure, start, machine.registers.layout()) {
-    @can_use(machine)
-      and machine.state() == @starting_state(departure, start)
-      and machine.at == departure.address
-      and machine.steps < @setup.step_limit
-      and result.is_past(@recording, departure.address)
-  }
-
-  spec layout = machine.registers.layout()
-  spec is_valid = @can_use(machine) and @can_leave(departure, start, layout)
-  if start is some(saved) {
-    machine.restore(saved.snapshot, saved.album)
-    machine.memory.restore(saved.memory)
-    return saved.seeker
-  }
-
-  proof if is_valid { @recording.has_checkpoint(layout, departure.checkpoint) }
-
-  machine.restore(@recording.checkpoints[departure.checkpoint], @recording.album)
-  machine.memory.rewind(departure.checkpoint)
-  if machine.steps != departure.steps { panic("a departure has lost its checkpoint") }
-  Seeker.new(@recording, departure)
 }
 
 // All of a fork's mutants replace the same instruction, so it runs at full speed everywhere else.
@@ -437,34 +419,31 @@ spec fn Fork.is_sequel_of(self, before: Fork) -> Bool {
     and every rider in 0..16 { @times(rider) == before.times(rider) }
 }
 
-// The machine starts at the leader's instruction, where its riders have already been previewed.
-// Returns why it stopped, and after how many steps.
-inline fn Fork.run(edit self, trial: Trial, edit rig: Rig) -> (Fate, Int) {
+// The machine is at the leader's instruction, where its riders have already been previewed.
+inline fn Fork.take_first_step(self, trial: Trial, edit rig: Rig) -> Ending? {
   spec start = (old rig).machine.state()
-  spec is_valid = (old self).is_true(trial, old rig)
-    and (old self).unpatched(old rig.code) == ops.plan_of(old rig.code.ops)
-    and (old self).has(trial, start)
-    and (old self).agrees(trial.setup, start)
-    and start.at == old @address
+  spec is_valid = @is_true(trial, old rig)
+    and @has(trial, start)
+    and @agrees(trial.setup, start)
+    and start.at == @address
     and start.steps < trial.setup.step_limit
-  claim @is_sequel_of(old self)
+  claim identical(rig.code, old rig.code)
   claim if is_valid {
-    @can_undo(rig, old rig)
-      and @is_true(trial, rig)
-      and @is_done(trial, @address, result.0, result.1)
+    @is_true(trial, rig) and @can_undo(rig, old rig) and @is_at(trial, rig.machine, result)
   }
 
   claim if is_valid {
-    rig.machine.odometer() - (old rig).machine.odometer() <= result.1 - start.steps
+    trial.has_counted(rig.machine, old rig.machine, rig.machine.steps)
   }
 
   ending = rig.machine.step_changed(trial.setup.code[@address], @leader, trial.case)
   proof if is_valid { @goes_on(trial, start, rig.machine, ending) }
-  @go_on(trial, edit rig, ending)
+  ending
 }
 
-// Runs it until it ends or is parked. `ending` is how its last step ended.
-fn Fork.go_on(edit self, trial: Trial, edit rig: Rig, take ending: Ending?) -> (Fate, Int) {
+// Runs it until it ends or is parked, and returns that with its steps so far. `ending` is how its
+// last step ended.
+fn Fork.run(edit self, trial: Trial, edit rig: Rig, take ending: Ending?) -> (Fate, Int) {
   spec is_valid = (old self).is_true(trial, old rig)
     and (old self).unpatched(old rig.code) == ops.plan_of(old rig.code.ops)
     and (old self).is_at(trial, old rig.machine, old ending)
@@ -535,7 +514,7 @@ fn Fork.try_to_park(edit self, trial: Trial, edit rig: Rig) -> Parked? {
   edit machine = rig.machine
 
   // It costs time for each page to find out how it differs, so a fork that never skips runs on.
-  part_steps = recording.steps - (recording.checkpoints.get(1)?.steps else 0)
+  part_steps = recording.steps - (recording.checkpoints.get(resume_checkpoint)?.steps else 0)
   if machine.memory.pages_held() > most_parked_pages and @seeker.patience > part_steps {
     return none
   }

@@ -142,3 +142,12 @@ pub inline fn Lineup.split_off(edit self, set: RiderSet) -> Lineup {
 
   leaving
 }
+
+// The others keep their order.
+pub fn Lineup.move_to_front(edit self, rider: Rider) {
+  require has(@members, rider)
+  claim @members == old @members
+
+  others = @split_off(~only(rider))
+  @append(others)
+}

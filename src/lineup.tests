@@ -14,6 +14,12 @@ test "a lineup keeps the order that a list would" (count: Count, sets: List<Ride
   expect listed(lineup) == model
 }
 
+test "moving a rider to the front keeps the others in order" {
+  var lineup = Lineup.of_first(4)
+  lineup.move_to_front(2)
+  expect listed(lineup) == [2, 0, 1, 3]
+}
+
 test "a set gives up its riders from the lowest" {
   var set = only(11) | only(0)
   expect pop_lowest(edit set) == 0 and pop_lowest(edit set) == 11 and pop_lowest(edit set) is none

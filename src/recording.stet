@@ -73,6 +73,10 @@ pub data Recording {
   history: Frozen<History> = Frozen.of(History.new()),
 }
 
+// Every recording's first checkpoint is the start of the test. In one that follows a part, the
+// second is where that part ended, and one stretch between the two stands for all the steps before.
+pub const resume_checkpoint: Stretch = 1
+
 pub inline fn Recording.last_checkpoint(self) -> Stretch { Stretch(@checkpoints.size - 1) }
 
 // Finds the first checkpoint from `start` on that has at least these steps. It's usually near.

@@ -118,25 +118,32 @@ spec fn Saved.is_true(self, trial: Trial, address: Address, layout: Layout) -> B
     and @seeker.is_past(trial.recording, address)
 }
 
-// The state of the machine that the riders left, which is the original's or else a fork's.
-spec fn Trial.starting_state(self, departure: Departure, start: read Saved?) -> State {
-  if start is some(saved) { saved.state } else { @recording.run.after(departure.steps) }
+// The state of the machine that the riders left, or else the one that they were parked in.
+spec fn Trial.starting_state(self, departure: Departure, start: Start) -> State {
+  match start {
+    :departure => @recording.run.after(departure.steps)
+    :branching(saved) => saved.state
+    :parked(parked) => parked.state
+  }
 }
 
-spec fn Trial.can_leave(self, departure: Departure, start: read Saved?, layout: Layout) -> Bool {
-  departure.is_in(@recording)
-    and (start is not some(saved) or saved.is_true(self, departure.address, layout))
+spec fn Trial.can_leave(self, departure: Departure, start: Start, layout: Layout) -> Bool {
+  departure.is_in(@recording) and match start {
+    :departure => true
+    :branching(saved) => saved.is_true(self, departure.address, layout)
+    :parked(parked) => parked.has_state(@recording.run) and parked.state.steps < @setup.step_limit
+  }
 }
 
 pub spec fn Trial.can_run(self, rig: Rig, departure: Departure, riders: Lineup) -> Bool {
-  @can_start(rig, departure, none, riders)
+  @can_start(rig, departure, :departure, riders)
 }
 
 spec fn Trial.can_start(
   self,
   rig: Rig,
   departure: Departure,
-  start: read Saved?,
+  start: Start,
   riders: Lineup,
 ) -> Bool {
   @can_use(rig.machine)
