@@ -78,6 +78,17 @@ pub spec fn Findings.counts_steps(self, before: Findings, rig: Rig, was: Rig) ->
   rig.machine.odometer() - was.machine.odometer() <= @work.steps - before.work.steps
 }
 
+// How far a departure's riders got in the earlier parts of a test. The splits that have ended are
+// kept in order with those that are parked, since that order decides who leads in the next test.
+pub type Headway { address: Address, riders: Lineup, splits: List<Split> }
+  claim every rider in 0..16 { times_in(@splits, rider) == @riders.times(rider) }
+
+pub fn Headway.new(address: Address, riders: Lineup, take splits: List<Split>) -> Headway {
+  proved require every rider in 0..16 { times_in(splits, rider) == riders.times(rider) }
+
+  Headway { address, riders, splits }
+}
+
 pub data Trial { setup: read Setup, case: read Case, recording: read Recording }
 
 // The state in which riders left a fork.
@@ -94,16 +105,18 @@ type Branching { riders: Lineup, saved: Saved }
 // A fork starts where its mutants left the original or another fork, or where it was parked.
 type Start = departure | branching(read Saved) | parked(read Parked)
 
-// Runs the riders, and the forks that split off from theirs. A fork's split comes after those of
-// its own forks. The machine's memory has to have inherited the recording's history.
-pub fn Trial.run(
+// Runs the riders, and the forks that split off from theirs. If they left in an earlier part, they
+// go on from their headway. A fork's split comes after those of its own forks. The machine's memory
+// has to have inherited the recording's history.
+pub inline fn Trial.run(
   self,
   edit rig: Rig,
   departure: Departure,
   riders: Lineup,
+  headway: read Headway?,
   edit findings: Findings,
 ) {
-  spec is_valid = @can_run(old rig, departure, riders)
+  spec is_valid = @can_run(old rig, departure, headway) and riders.members & ~departure.riders == 0
 
   // No rider is lost or doubled, however often they split.
   claim findings.adds_once(old findings, riders)
@@ -117,6 +130,38 @@ pub fn Trial.run(
   claim if is_valid { findings.counts_steps(old findings, rig, old rig) }
 
   // The next machine finds no patch in its ops.
+  claim if is_valid { rig.is_made_of(@setup) and rig.is_like(old rig) }
+
+  if headway is some(so_far) {
+    if (so_far.address, so_far.riders.members) != (departure.address, riders.members) {
+      panic("other riders were run in the last part")
+    }
+
+    @resume(edit rig, departure, so_far.splits, edit findings)
+  } else {
+    proof if is_valid {
+      @recording.is_in_order(rig.machine.registers.layout())
+      traces.came_this_far(@recording.run, @recording.steps)
+      prove @can_start(rig, departure, :departure, riders)
+    }
+
+    @depart(edit rig, departure, riders, edit findings)
+  }
+}
+
+// Runs riders that left in this recording.
+fn Trial.depart(
+  self,
+  edit rig: Rig,
+  departure: Departure,
+  riders: Lineup,
+  edit findings: Findings,
+) {
+  spec is_valid = @can_start(old rig, departure, :departure, riders)
+  spec was_right = @are_right(departure.address, old findings.splits)
+  claim findings.adds_once(old findings, riders)
+  claim if is_valid and was_right { @are_right(departure.address, findings.splits) }
+  claim if is_valid { findings.counts_steps(old findings, rig, old rig) }
   claim if is_valid { rig.is_made_of(@setup) and rig.is_like(old rig) }
 
   if shortcuts.is_dead_store(@recording, departure) {
@@ -276,7 +321,7 @@ inline fn Trial.conclude(
 }
 
 // Adds these splits from the last part again, once those that are parked have gone on in this one.
-pub fn Trial.resume(
+fn Trial.resume(
   self,
   edit rig: Rig,
   departure: Departure,

@@ -30,7 +30,7 @@ fn splits_of(text: Str, replacements: [Str], test_case: Str) -> (List<Text>, Wor
   for departure in recording.logs.flat_map(log => log.departures) {
     var everyone = Lineup.of_first(mutants.at(departure.address).size)
     riders = everyone.split_off(departure.riders)
-    Trial { setup, case, recording }.run(edit rig, departure, riders, edit findings)
+    Trial { setup, case, recording }.run(edit rig, departure, riders, none, edit findings)
   }
 
   splits = findings.splits.map(split => {

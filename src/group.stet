@@ -2,9 +2,9 @@
 part proofs/judging
 
 import ./bytecode { Address }
+import ./carryover { Carryover }
 import ./cases { Case }
-import ./early { Early }
-import ./forks { Findings, Split, Trial, Work }
+import ./forks { Findings, Headway, Split, Trial, Work }
 import ./lineup { Lineup, RiderSet, has }
 import ./machine { Ending }
 import ./mutation { Change }
@@ -25,7 +25,7 @@ pub type Group {
   sites: List<Site>,
   living_count: Int,
   findings: Findings = Findings {},
-  early: Early = Early.new(),  // The forks from the parts of the next test.
+  carryover: Carryover = Carryover.new(),  // The forks from the parts of the next test.
   // The steps that it would take to run each mutant by itself, on each test until one caught it.
   pub readonly steps_alone: Int = 0,
 }
@@ -66,13 +66,13 @@ pub fn Group.run_part(edit self, trial: Trial, case: Size, edit rig: Rig) {
   spec is_valid = (old rig).is_fit_for(setup)
     and trial.recording.is_part_of(setup, trial.case, setup.layout())
     and (old self).is_right_so_far(setup, trial.case)
-  claim identical(self, Group { ..old self, findings: @findings, early: @early })
+  claim identical(self, Group { ..old self, findings: @findings, carryover: @carryover })
   claim if is_valid { rig.is_made_of(setup) and rig.has_ops_of(old rig) }
   claim if is_valid {
     @counts_steps(old self, rig, old rig) and @is_right_so_far(setup, trial.case)
   }
 
-  @early.run_part(
+  @carryover.run_part(
     trial,
     @number,
     address => @sites[address / group_count].living,
@@ -105,7 +105,7 @@ pub fn Group.judge(edit self, trial: Trial, case: Size, edit rig: Rig, edit news
   recording = trial.recording
   log = recording.logs[@number]
   @steps_alone += @living_count * recording.steps
-  from_parts = replace(edit @early, Early.new())
+  carryover = replace(edit @carryover, Carryover.new())
   @note_stays(log.stays)
   if not log.departures.is_empty() { rig.machine.memory.inherit(recording.history) }
   for done, departure in log.departures {
@@ -121,7 +121,7 @@ pub fn Group.judge(edit self, trial: Trial, case: Size, edit rig: Rig, edit news
 
     spec before = self
     spec earlier = news
-    @follow(trial, from_parts, done, departure, edit rig, edit news)
+    @follow(trial, departure, carryover.headway(done), edit rig, edit news)
     prove every cases: List<Case>, first: Size {
       if is_valid
           and cases.get(case) == trial.case
@@ -178,15 +178,12 @@ fn Group.note_stays(edit self, stays: [Stay]) {
 inline fn Group.follow(
   edit self,
   trial: Trial,
-  from_parts: Early,
-  position: Size,
   departure: Departure,
+  headway: read Headway?,
   edit rig: Rig,
   edit news: List<News>,
 ) {
-  spec is_valid = early.can_run(trial, old rig, departure)
-    and trial.recording.is_whole
-    and from_parts.is_right(trial.setup, trial.case)
+  spec is_valid = trial.can_run(old rig, departure, headway) and trial.recording.is_whole
   claim @has_reached_of(old self)
   claim if is_valid { rig.is_made_of(trial.setup) and rig.is_like(old rig) }
   claim if is_valid { @counts_steps(old self, rig, old rig) }
@@ -203,7 +200,7 @@ inline fn Group.follow(
 
   if riders.size == 0 { return }
   @findings.work.previews += riders.size * departure.visit
-  from_parts.run(trial, position, departure, riders, edit rig, edit @findings)
+  trial.run(edit rig, departure, riders, headway, edit @findings)
   for split in @findings.splits {
     @steps_alone += split.mutants.size * (split.steps - trial.recording.steps)
     if split.ending() != :passed { @living_count -= split.mutants.size }

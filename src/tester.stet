@@ -3,9 +3,9 @@
 part proofs/testing
 
 import ./bytecode { Address }
+import ./carryover { Carryover }
 import ./cases { Case }
-import ./early { Early }
-import ./forks { Findings, Trial, Work }
+import ./forks { Findings, Headway, Trial, Work }
 import ./lineup { Lineup, RiderSet, has }
 import ./recording { Departure, Draft, Piece, Recorder, Recording, Rig, Room, Setup, group_count }
 
@@ -51,7 +51,7 @@ pub fn Tester.run(edit self, setup: Setup, case: Case, room: Room = Room {}) -> 
     }
   }
 
-  (recording, from_parts) = @record(setup, case, room)
+  (recording, carryovers) = @record(setup, case, room)
   @rig.machine.memory.inherit(recording.history)
   trial = Trial { setup, case, recording }
   var caught = List<Caught>()
@@ -70,7 +70,7 @@ pub fn Tester.run(edit self, setup: Setup, case: Case, room: Room = Room {}) -> 
           }
       }
 
-      mutants = @follow(trial, from_parts[done], at, departure)
+      mutants = @follow(trial, departure, carryovers[done].headway(at))
       if mutants != 0 { caught.push(Caught { address: departure.address, mutants }) }
     }
   }
@@ -79,7 +79,7 @@ pub fn Tester.run(edit self, setup: Setup, case: Case, room: Room = Room {}) -> 
 }
 
 // Records the whole test, and runs the forks in any parts of it, for each group's log.
-fn Tester.record(edit self, setup: Setup, case: Case, room: Room) -> (Recording, List<Early>) {
+fn Tester.record(edit self, setup: Setup, case: Case, room: Room) -> (Recording, List<Carryover>) {
   spec is_valid = (old self).is_ready(setup)
   claim @living == old @living and if is_valid { @is_ready(setup) }
   claim if is_valid {
@@ -98,26 +98,28 @@ fn Tester.record(edit self, setup: Setup, case: Case, room: Room) -> (Recording,
   }
 
   // The original is paused on the tester's own rig, so the forks need another.
-  var from_parts = List.filled(group_count, Early.new()), spare: Rig? = none, rest: Draft? = none
+  var carryovers = List.filled(group_count, Carryover.new())
+  var spare: Rig? = none
+  var rest: Draft? = none
   loop {
     invariant if is_valid {
       carries(@recorder, @living, setup)
         and @recorder.can_record(setup, @rig, case, rest)
         and @rig.is_fit_for(setup)
         and (spare is not some(rig) or rig.is_fit_for(setup))
-        and every each in from_parts { each.is_right(setup, case) }
+        and every each in carryovers { each.is_right(setup, case) }
     }
 
     Piece { recording, rest: later } = @recorder.record(setup, edit @rig, case, room, rest.take())
-    if later is none { return (recording, from_parts) }
+    if later is none { return (recording, carryovers) }
     var rig = spare.take() else Rig.new(setup), findings = Findings {}
     trial = Trial { setup, case, recording }
-    for group in 0..from_parts.size {
+    for group in 0..carryovers.size {
       invariant if is_valid {
-        rig.is_fit_for(setup) and every each in from_parts { each.is_right(setup, case) }
+        rig.is_fit_for(setup) and every each in carryovers { each.is_right(setup, case) }
       }
 
-      from_parts[group].run_part(
+      carryovers[group].run_part(
         trial,
         group,
         address => @lineup(setup, address),
@@ -150,13 +152,10 @@ pub fn Tester.drop(edit self, setup: Setup, address: Address, mutants: RiderSet)
 fn Tester.follow(
   edit self,
   trial: Trial,
-  from_parts: Early,
-  position: Size,
   departure: Departure,
+  headway: read Headway?,
 ) -> RiderSet {
-  spec is_valid = (old self).can_follow(trial)
-    and early.can_run(trial, old @rig, departure)
-    and from_parts.is_right(trial.setup, trial.case)
+  spec is_valid = (old self).can_follow(trial) and trial.can_run(old @rig, departure, headway)
   claim if is_valid { @can_follow(trial) }
   claim @living == old @living
   claim every rider in 0..16 {
@@ -175,7 +174,7 @@ fn Tester.follow(
 
   @findings.splits.clear()
   @findings.work = Work {}
-  from_parts.run(trial, position, departure, riders, edit @rig, edit @findings)
+  trial.run(edit @rig, departure, riders, headway, edit @findings)
   var failing: RiderSet = 0
   for done, split in @findings.splits {
     invariant every rider in 0..16 {

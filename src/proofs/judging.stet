@@ -55,9 +55,9 @@ pub spec fn Group.has(self, setup: Setup, address: Address, rider: Int, change: 
 
 spec fn Group.site(self, address: Address) -> Site? { @sites.get(address / group_count) }
 
-// Whether the forks that it has run early are right, if this is the next test.
+// Whether the forks that it has run in parts are right, if this is the next test.
 pub spec fn Group.is_right_so_far(self, setup: Setup, case: Case) -> Bool {
-  @early.is_right(setup, case)
+  @carryover.is_right(setup, case)
 }
 
 // Whether its sites have the verdicts of the tests that it has judged, and the news is all that has

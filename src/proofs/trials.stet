@@ -80,13 +80,17 @@ spec fn Parked.is_true(self, setup: Setup, case: Case, address: Address, riders:
 }
 
 // Whether each split's mutants would end as it says if they ran alone, or be where it's parked.
-pub spec fn are_true(setup: Setup, case: Case, address: Address, splits: [Split]) -> Bool {
+spec fn are_true(setup: Setup, case: Case, address: Address, splits: [Split]) -> Bool {
   every split in splits {
     split.address == address and match split.fate {
       :ended(ending) => all_end(setup, case, address, split.mutants.members, (ending, split.steps))
       :parked(parked) => parked.is_true(setup, case, address, split.mutants.members)
     }
   }
+}
+
+pub spec fn Headway.is_right(self, setup: Setup, case: Case) -> Bool {
+  are_true(setup, case, @address, @splits)
 }
 
 // None is parked once the test is whole.
@@ -135,8 +139,12 @@ spec fn Trial.can_leave(self, departure: Departure, start: Start, layout: Layout
   }
 }
 
-pub spec fn Trial.can_run(self, rig: Rig, departure: Departure, riders: Lineup) -> Bool {
-  @can_start(rig, departure, :departure, riders)
+pub spec fn Trial.can_run(self, rig: Rig, departure: Departure, headway: read Headway?) -> Bool {
+  rig.is_made_of(@setup)
+    and @can_use(rig.machine)
+    and departure.is_in(@recording)
+    and departure.has_riders(@setup, @case)
+    and (headway is not some(so_far) or so_far.is_right(@setup, @case))
 }
 
 spec fn Trial.can_start(
