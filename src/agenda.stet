@@ -12,7 +12,9 @@ import ./lineup { RiderSet, has }
 import ./machine { Ending }
 import ./mutation { Change }
 import ./proofs/alone
-import ./recording { Draft, Piece, Recorder, Recording, Rig, Room, Setup, group_count, group_of }
+import ./recording { Draft, Piece, Recorder, Recording, Room, group_count, group_of }
+import ./rig { Rig }
+import ./setup { Setup }
 import ./verdicts { Verdict, Verdicts }
 
 pub data OriginalFails { case: Size, ending: Ending }

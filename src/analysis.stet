@@ -11,7 +11,7 @@ import ./machine { StepLimit }
 import ./mutation { Mutants }
 import ./proofs/alone
 import ./proofs/model { Run }
-import ./recording { Setup }
+import ./setup { Setup }
 import ./verdicts { Verdicts }
 
 // `steps_alone` is what it would take to run the original on every test, and each mutant by itself

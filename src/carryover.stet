@@ -3,7 +3,8 @@ import ./bytecode { Address }
 import ./cases { Case }
 import ./forks { Findings, Headway, Trial }
 import ./lineup { Lineup }
-import ./recording { Setup, Rig }
+import ./rig { Rig }
+import ./setup { Setup }
 
 // It's for one group's log, and has an item for each departure that was there in the last part.
 // It stays empty if the test has no parts.

@@ -20,8 +20,10 @@ import ./ops { Code, Op }
 import ./proofs/detours
 import ./proofs/model { Run, State }
 import ./proofs/traces
-import ./recording { Departure, Recording, Rig, Setup, resume_checkpoint }
+import ./recording { Departure, Recording, resume_checkpoint }
 import ./registers { Layout, Pool }
+import ./rig { Rig }
+import ./setup { Setup }
 import ./shortcuts { Seeker }
 
 // Why a fork stopped running.

@@ -10,7 +10,9 @@ import ./machine { Ending }
 import ./mutation { Change }
 import ./proofs/alone
 import ./proofs/model { Run }
-import ./recording { Departure, Recording, Rig, Setup, Stay, group_count, group_of }
+import ./recording { Departure, Recording, Stay, group_count, group_of }
+import ./rig { Rig }
+import ./setup { Setup }
 import ./verdicts { Verdict }
 
 // `changed` has the mutants that have split off in some test.

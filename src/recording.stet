@@ -9,33 +9,24 @@
 // Its forks are run early, so that the original can go on without their checkpoints.
 part proofs/drafts, proofs/recorded
 
-import ./bytecode { Address, Instruction, Program, Register }
+import ./bytecode { Address, Instruction, Register }
 import ./cases { Case }
 import ./comparisons
 import ./frames { Location }
 import ./history { History, Log, PageNumber, Stretch, page_words }
 import ./lineup { Lineup, RiderSet, has }
-import ./machine { Album, Dissent, Ending, Machine, Snapshot, StepLimit }
+import ./machine { Album, Dissent, Ending, Machine, Snapshot }
 import ./memory { Memory }
-import ./mutation { Change, Mutants }
-import ./ops { Code, Op }
+import ./mutation { Change }
+import ./ops { Op }
 import ./proofs/detours
 import ./proofs/model { Run, State }
 import ./proofs/past { Past, has_word, no_end }
 import ./proofs/traces
-import ./registers { Difference, Layout, Pool, Touch, has_touch, is_modest, touch_of }
+import ./registers { Layout, Pool, Touch, has_touch, is_modest, touch_of }
+import ./rig { Rig }
+import ./setup { Setup }
 import ./touches { Touches }
-
-pub data Setup {
-  code: [Instruction],
-  mutants: read Mutants,
-  register_count: Size,
-  step_limit: StepLimit,
-}
-
-pub fn Setup.new(program: Program, mutants: Mutants, step_limit: StepLimit) -> Setup {
-  Setup { code: program.code, mutants, register_count: program.register_names.size, step_limit }
-}
 
 // Mutants of different instructions never meet, so the addresses are dealt into groups that can be
 // judged apart. The count is prime, so that code which repeats itself is still spread evenly.
@@ -102,38 +93,6 @@ pub fn Recording.checkpoint_from(self, start: Size, steps: Int) -> Size {
 pub fn Recording.bytes(self) -> Int {
   logs = @logs.sum(log => 48 + 48 * log.departures.size + 16 * log.stays.size)
   logs + 40 * @checkpoints.size + @album.bytes() + @history.value.bytes()
-}
-
-// What a core needs to run the original or a fork.
-pub data Rig { machine: Machine, code: Code, differences: List<Difference> = [] }
-
-pub fn Rig.new(setup: Setup) -> Rig {
-  require setup.code.all(instruction => instruction.fits(setup.register_count))
-  claim result.is_made_of(setup) and result.machine.registers.layout() == setup.layout()
-  claim every op in result.code.ops { op.ended_after == 0 }
-
-  var machine = Machine.new(setup.register_count)
-  code = Code.new(setup.code, edit machine.registers)
-  Rig { machine, code }
-}
-
-inline fn Rig.set_riders(edit self, setup: Setup, address: Address, riders: RiderSet) {
-  spec plan = ops.plan_of(old @code.ops)
-  claim identical(@machine, old @machine) and ops.ends_of(@code.ops) == ops.ends_of(old @code.ops)
-  claim address < plan.size
-  claim ops.plan_of(@code.ops) == plan.with_item_at(address, ops.plan_of(@code.ops)[address])
-  claim ops.plan_of(@code.ops)[address].touch == plan[address].touch
-  claim if (old self).is_made_of(setup) and setup.mutants.suit(setup.code) {
-    @is_made_of(setup)
-      and ops.plan_of(@code.ops)[address].carries(
-        setup.code[address],
-        setup.mutants.changes_at(address),
-        riders,
-        @machine.registers.pool(),
-      )
-  }
-
-  @code.set_riders(address, setup.code[address], setup.mutants.at(address), riders)
 }
 
 // `riders` are those of the living that are still on the original's machine in this test.

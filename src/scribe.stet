@@ -1,9 +1,10 @@
 // Finds out what the unchanged program prints, for inputs that have no expected outputs yet.
 import ./bytecode { Instruction }
 import ./cases { Case }
-import ./machine { Ending, StepLimit }
+import ./machine { StepLimit }
 import ./numbers { Numbers }
-import ./recording { Rig, Setup }
+import ./rig { Rig }
+import ./setup { Setup }
 
 // A run may print until it's out of steps. So past this many outputs, it first has to halt once.
 const most_unsure_outputs = 65_536

@@ -18,8 +18,9 @@ import ./proofs/detours { is_variant, passes }
 import ./proofs/model { Run, State }
 import ./proofs/past { no_end }
 import ./proofs/traces
-import ./recording { Departure, Recording, Setup, are_in_order }
+import ./recording { Departure, Recording, are_in_order }
 import ./registers { Difference, Layout, amount_of, has_touch }
+import ./setup { Setup }
 import ./touches
 
 // A fork that took a detour may be a few runs from a checkpoint, or a few checkpoints further on.

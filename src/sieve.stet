@@ -7,8 +7,8 @@ import ./cases { Case }
 import ./lineup { RiderSet }
 import ./machine { StepLimit }
 import ./mutation { MutantId, Mutants }
-import ./recording { Setup }
 import ./scribe { Scribe }
+import ./setup { Setup }
 import ./tester { Tester }
 import ./variations { Variation }
 

@@ -7,7 +7,9 @@ import ./carryover { Carryover }
 import ./cases { Case }
 import ./forks { Findings, Headway, Trial, Work }
 import ./lineup { Lineup, RiderSet, has }
-import ./recording { Departure, Draft, Piece, Recorder, Recording, Rig, Room, Setup, group_count }
+import ./recording { Departure, Draft, Piece, Recorder, Recording, Room, group_count }
+import ./rig { Rig }
+import ./setup { Setup }
 
 // `living` has the mutants at each address that it's still looking for.
 pub type Tester {

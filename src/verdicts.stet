@@ -6,7 +6,7 @@ import ./lineup
 import ./machine { Ending }
 import ./mutation { MutantId, Mutants }
 import ./proofs/alone
-import ./recording { Setup }
+import ./setup { Setup }
 
 // A case is named by its position, and is the first one that caught the mutant or saw it differ.
 pub type Verdict =

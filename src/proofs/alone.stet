@@ -2,7 +2,7 @@
 import ../bytecode { Address }
 import ../cases { Case }
 import ../mutation { Change }
-import ../recording { Setup }
+import ../setup { Setup }
 import ../verdicts { Verdict }
 
 // Its verdict after the first `count` tests.

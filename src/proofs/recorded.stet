@@ -1,44 +1,6 @@
 // What it means for a recording to be true, for claims to use. None of this is built.
 part of recording
 
-pub spec fn Setup.layout(self) -> Layout { registers.layout_for(@register_count) }
-
-pub spec fn Setup.is_valid(self, layout: Layout) -> Bool {
-  ops.all_fit(@code, layout) and @mutants.suit(@code)
-}
-
-// Whether it has the program's own ops, and nothing that a machine left could outlast a restore.
-pub spec fn Rig.is_made_of(self, setup: Setup) -> Bool {
-  @machine.is_sound() and @code.is_made_of(setup.code, @machine.registers)
-}
-
-// Whether it can also start from the checkpoints that any other such rig has made.
-pub spec fn Rig.is_fit_for(self, setup: Setup) -> Bool {
-  setup.is_valid(setup.layout())
-    and @is_made_of(setup)
-    and @machine.registers.layout() == setup.layout()
-}
-
-// Whether it has the other's ops and constants.
-pub spec fn Rig.has_ops_of(self, other: Rig) -> Bool {
-  @code.is_like(other.code) and @machine.registers.pool() == other.machine.registers.pool()
-}
-
-// Whether its ops and constants are the other's, and its memory has the same history.
-pub spec fn Rig.is_like(self, other: Rig) -> Bool {
-  @has_ops_of(other) and identical(@machine.memory.history, other.machine.memory.history)
-}
-
-pub spec fn Setup.original(self, case: Case) -> Run { Run { code: @code, case } }
-
-// The run of the program with one instruction changed.
-pub spec fn Setup.alone(self, address: Address, change: Change, case: Case) -> Run {
-  claim detours.is_variant(result, @original(case), address)
-
-  original = @code.get(address) else return @original(case)
-  Run { code: @code.with_item_at(address, change.of(original)), case }
-}
-
 // The steps before the checkpoint. The last stretch ends with the run.
 pub spec fn Recording.steps_at(self, checkpoint: Int) -> Int {
   @checkpoints.get(checkpoint)?.steps else @steps
