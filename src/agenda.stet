@@ -12,7 +12,8 @@ import ./lineup { RiderSet, has }
 import ./machine { Ending }
 import ./mutation { Change }
 import ./proofs/alone
-import ./recording { Draft, Piece, Recorder, Recording, Room, group_count, group_of }
+import ./recorder { Draft, Piece, Recorder, Room }
+import ./recording { Recording, group_count, group_of }
 import ./rig { Rig }
 import ./setup { Setup }
 import ./verdicts { Verdict, Verdicts }

@@ -8,7 +8,7 @@ import ./numbers { Numbers }
 import ./plain { State }
 import ./plain_mutation
 import ./plain_sharing { Totals }
-import ./recording { Room }
+import ./recorder { Room }
 import ./verdicts { Verdict }
 
 fn patched(code: [Instruction], mutant: Mutant) -> List<Instruction> {

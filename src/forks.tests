@@ -2,7 +2,7 @@ import ./cases
 import ./lineup
 import ./listing
 import ./mutation
-import ./recording { Draft, Recorder, Room }
+import ./recorder { Draft, Recorder, Room }
 
 // Runs a program with some of its mutants, and lists the machines that split off.
 fn splits_of(text: Str, replacements: [Str], test_case: Str) -> (List<Text>, Work) {

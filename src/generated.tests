@@ -5,7 +5,7 @@ import ./cases { Case }
 import ./listing
 import ./numbers { Numbers }
 import ./plain
-import ./recording { Room }
+import ./recorder { Room }
 
 // Small numbers make mutants agree often. The others lie at the edges of a page, of memory and of a
 // word.

@@ -7,7 +7,8 @@ import ./carryover { Carryover }
 import ./cases { Case }
 import ./forks { Findings, Headway, Trial, Work }
 import ./lineup { Lineup, RiderSet, has }
-import ./recording { Departure, Draft, Piece, Recorder, Recording, Room, group_count }
+import ./recorder { Draft, Piece, Recorder, Room }
+import ./recording { Departure, Recording, group_count }
 import ./rig { Rig }
 import ./setup { Setup }
 

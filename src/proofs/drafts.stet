@@ -1,5 +1,5 @@
 // What the recorder keeps true as the original runs, for claims to use. None of this is built.
-part of recording
+part of recorder
 
 spec fn is_run_end(code: [Instruction], address: Int, end: Int) -> Bool {
   0 <= address <= end < code.size
@@ -91,19 +91,6 @@ spec fn have_visits(sites: [Site], ends: [Int], run: Run, steps: Int, limit: Int
         and (not ops.ends_run(traces.instruction_of(run, step).opcode)
           or (ends.get(at) else 0) > step)
     }
-}
-
-spec fn Departure.is_so_far(self, setup: Setup, case: Case, checkpoints: [Snapshot]) -> Bool {
-  state = setup.original(case).after(@steps)
-  0 <= @steps
-    and state.ending is none
-    and state.at == @address
-    and checkpoints.get(@checkpoint) is some(snapshot)
-    and snapshot.steps <= @steps
-    and setup.code.get(@address) is some(instruction)
-    and (@stored_at is not some(location)
-      or (instruction.opcode == :store and state.value(instruction.first) == location))
-    and @has_riders(setup, case)
 }
 
 spec fn are_before(logs: [GroupLog], steps: Int) -> Bool {

@@ -7,7 +7,7 @@ pub spec fn Recording.steps_at(self, checkpoint: Int) -> Int {
 }
 
 // Whether the checkpoint has the state that the run had.
-spec fn is_checkpoint(
+pub spec fn is_checkpoint(
   snapshot: Snapshot,
   number: Int,
   album: Album,
@@ -21,7 +21,14 @@ spec fn is_checkpoint(
 }
 
 // Whether the stretch's notes have every read of these steps, and just their writes.
-spec fn is_stretch(number: Int, touch: Touch, past: Past, run: Run, first: Int, end: Int) -> Bool {
+pub spec fn is_stretch(
+  number: Int,
+  touch: Touch,
+  past: Past,
+  run: Run,
+  first: Int,
+  end: Int,
+) -> Bool {
   has_touches(touch, run, first, end)
     and (every step in first..end {
       if traces.loaded(run, step) is some(location) {
@@ -34,7 +41,7 @@ spec fn is_stretch(number: Int, touch: Touch, past: Past, run: Run, first: Int, 
     }
 }
 
-spec fn has_touches(touch: Touch, run: Run, first: Int, end: Int) -> Bool {
+pub spec fn has_touches(touch: Touch, run: Run, first: Int, end: Int) -> Bool {
   every step in first..end {
     every register: Register {
       if traces.touches(run, step, register) { has_touch(touch, register) }
@@ -138,6 +145,20 @@ pub spec fn Departure.is_in(self, recording: Recording) -> Bool {
       or (run.code.get(@address) is some(store)
         and store.opcode == :store
         and state.value(store.first) == location))
+}
+
+// Whether it's right as far as a recording that's still being made can tell.
+pub spec fn Departure.is_so_far(self, setup: Setup, case: Case, checkpoints: [Snapshot]) -> Bool {
+  state = setup.original(case).after(@steps)
+  0 <= @steps
+    and state.ending is none
+    and state.at == @address
+    and checkpoints.get(@checkpoint) is some(snapshot)
+    and snapshot.steps <= @steps
+    and setup.code.get(@address) is some(instruction)
+    and (@stored_at is not some(location)
+      or (instruction.opcode == :store and state.value(instruction.first) == location))
+    and @has_riders(setup, case)
 }
 
 // Whether its riders were in the original's state up to here, and then took another step.
