@@ -4,6 +4,7 @@
 // recordings in the order of the tests, and ignores the mutants in them that it has caught since.
 part proofs/promises
 
+import ./budgets { Room }
 import ./bytecode { Address }
 import ./cases { Case }
 import ./forks { Trial }
@@ -12,7 +13,7 @@ import ./lineup { RiderSet, has }
 import ./machine { Ending }
 import ./mutation { Change }
 import ./proofs/alone
-import ./recorder { Draft, Piece, Recorder, Room }
+import ./recorder { Draft, Piece, Recorder }
 import ./recording { Recording, group_count, group_of }
 import ./rig { Rig }
 import ./setup { Setup }

@@ -1,5 +1,6 @@
 import random
 import ./audit
+import ./budgets { Room }
 import ./bytecode { Instruction }
 import ./generated
 import ./listing
@@ -8,7 +9,6 @@ import ./numbers { Numbers }
 import ./plain { State }
 import ./plain_mutation
 import ./plain_sharing { Totals }
-import ./recorder { Room }
 import ./verdicts { Verdict }
 
 fn patched(code: [Instruction], mutant: Mutant) -> List<Instruction> {

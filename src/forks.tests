@@ -1,8 +1,9 @@
+import ./budgets { Room }
 import ./cases
 import ./lineup
 import ./listing
 import ./mutation
-import ./recorder { Draft, Recorder, Room }
+import ./recorder { Draft, Recorder }
 
 // Runs a program with some of its mutants, and lists the machines that split off.
 fn splits_of(text: Str, replacements: [Str], test_case: Str) -> (List<Text>, Work) {

@@ -1,11 +1,11 @@
 // Random programs, with loops, calls and memory, for other tests to run.
 import random { Rng }
+import ./budgets { Room }
 import ./bytecode { Program }
 import ./cases { Case }
 import ./listing
 import ./numbers { Numbers }
 import ./plain
-import ./recorder { Room }
 
 // Small numbers make mutants agree often. The others lie at the edges of a page, of memory and of a
 // word.

@@ -9,6 +9,7 @@
 // Its forks are run first, so that the original can go on without their checkpoints.
 part proofs/drafts
 
+import ./budgets { Allowance, Footprint, Room }
 import ./bytecode { Address, Instruction, Register }
 import ./cases { Case }
 import ./comparisons
@@ -94,16 +95,6 @@ pub fn Recorder.retire(edit self, setup: Setup, edit rig: Rig, address: Address,
   rig.set_riders(setup, address, site.living)
 }
 
-// The bytes that the checkpoints of one part may take. Each part costs its forks some time, and a
-// fork that can't be parked has to run all of its steps. So the room grows with the departures.
-pub data Room {
-  album: Int = 2_000_000,
-  album_per_instruction: Int = 250,
-  history: Int = 1_000_000,
-  history_per_page: Int = 560,  // Two copies of each that the original has used.
-  history_per_departure: Int = 8_000,
-}
-
 // A recording that's still being made.
 pub type Draft {
   recording: Recording,
@@ -111,9 +102,8 @@ pub type Draft {
   touches: List<Touch> = [],
   touch: Touch = 0,          // That of the current stretch.
   departure_count: Int = 0,  // In this part.
-  words_paid: Int = 0,
-  least_album: Int = 0,  // A part may grow to twice what it began with, whatever its room.
-  least_history: Int = 0,
+  allowance: Allowance = Allowance.new(),
+  start: Footprint = Footprint {},  // What this part began with.
 }
   claim @history.is_between_stretches()
 
@@ -217,7 +207,7 @@ fn Recorder.pause(self, setup: Setup, edit rig: Rig, case: Case, take draft: Dra
 
   @add_checkpoint(setup, edit rig, case, edit draft)
   logs = without_checkpoints(draft.recording.logs)
-  var rest = Draft { ..Draft.new(setup, case), touch: ~Touch(0), words_paid: draft.words_paid }
+  var rest = Draft { ..Draft.new(setup, case), touch: ~Touch(0), allowance: draft.allowance }
   rest.recording.logs = logs
   spec before = draft.recording.logs
   @note_last_visits(rig, edit draft.recording.logs)
@@ -232,8 +222,7 @@ fn Recorder.pause(self, setup: Setup, edit rig: Rig, case: Case, take draft: Dra
 
   prove if is_valid { @is_at(setup, rig, case, rest, none) }
   @add_checkpoint(setup, edit rig, case, edit rest)
-  (rest.least_album, rest.least_history) =
-    (2 * rest.recording.album.bytes(), 2 * rest.history.bytes())
+  rest.start = rest.footprint()
   Piece { recording, rest }
 }
 
@@ -309,7 +298,9 @@ fn Recorder.run(
     if draft.is_full(setup, room, rig.machine) and rig.machine.at < setup.code.size { return none }
 
     // New code often begins a new phase of the program, which a fork may be able to skip.
-    if ends_new_run and draft.has_forks() and draft.pay_for_checkpoint(rig.machine) {
+    if ends_new_run
+        and draft.has_forks()
+        and draft.allowance.spend(rig.machine.snapshot_size(), rig.machine.steps) {
       @add_checkpoint(setup, edit rig, case, edit draft)
     }
   }
@@ -542,25 +533,13 @@ fn Draft.stretch(self) -> Stretch { @recording.last_checkpoint() }
 // Only a departure, in this part or an earlier one, leads to a second checkpoint.
 inline fn Draft.has_forks(self) -> Bool { @departure_count > 0 or @recording.checkpoints.size > 1 }
 
-inline fn Draft.is_full(self, setup: Setup, room: Room, machine: Machine) -> Bool {
-  for_album = room.album + room.album_per_instruction * setup.code.size
-  for_history = room.history
-    + room.history_per_page * machine.memory.pages_held()
-    + room.history_per_departure * @departure_count
-  @has_forks()
-    and (@recording.album.bytes() > max(for_album, @least_album)
-      or @history.bytes() > max(for_history, @least_history))
+inline fn Draft.footprint(self) -> Footprint {
+  Footprint { album: @recording.album.bytes(), history: @history.bytes() }
 }
 
-// A checkpoint may take time for each register and nested call. So those that no departure needs
-// have a budget, which grows with the steps.
-inline fn Draft.pay_for_checkpoint(edit self, machine: Machine) -> Bool {
-  claim identical(self, Draft { ..old self, words_paid: @words_paid })
-
-  words = @words_paid + machine.snapshot_size()
-  if words > 16_384 + 8 * machine.steps { return false }
-  @words_paid = words
-  true
+inline fn Draft.is_full(self, setup: Setup, room: Room, machine: Machine) -> Bool {
+  limit = room.limit(@start, setup.code.size, machine.memory.pages_held(), @departure_count)
+  @has_forks() and @footprint().exceeds(limit)
 }
 
 fn Recorder.add_checkpoint(self, setup: Setup, edit rig: Rig, case: Case, edit draft: Draft) {

@@ -2,12 +2,13 @@
 // run as an analysis does, but keeps to one machine, and counts nothing.
 part proofs/testing
 
+import ./budgets { Room }
 import ./bytecode { Address }
 import ./carryover { Carryover }
 import ./cases { Case }
 import ./forks { Findings, Headway, Trial, Work }
 import ./lineup { Lineup, RiderSet, has }
-import ./recorder { Draft, Piece, Recorder, Room }
+import ./recorder { Draft, Piece, Recorder }
 import ./recording { Departure, Recording, group_count }
 import ./rig { Rig }
 import ./setup { Setup }
