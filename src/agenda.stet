@@ -13,7 +13,7 @@ import ./lineup { RiderSet, has }
 import ./machine { Ending }
 import ./mutation { Change }
 import ./proofs/alone
-import ./recorder { Draft, Piece, Recorder }
+import ./recorder { Recorder }
 import ./recording { Recording, group_count, group_of }
 import ./rig { Rig }
 import ./setup { Setup }
@@ -32,10 +32,10 @@ type Batch { first_case: Size, recordings: List<Recording> }
 
 // The tests from `first_case` up to `end`, which some group has yet to judge.
 type Span { first_case: Size, end: Size, progress: Progress }
-type Progress = unrecorded | under_way | paused(Pause, Worker) | recorded(Frozen<Batch>)
 
-// A test that's out of room. Its worker waits until it's the next for every group to judge.
-type Pause { part: Frozen<Recording>, rest: Draft }
+// A test is paused when it's out of room. Its worker waits until it's the next for every group to
+// judge.
+type Progress = unrecorded | under_way | paused(Part, Worker) | recorded(Frozen<Batch>)
 
 // The original of a paused test goes on while the groups run up to this many of its parts.
 const most_parts = 2
@@ -64,15 +64,15 @@ fn Worker.odometer(self) -> Int { @rig.machine.odometer() }
 
 type Task =
   | record(first_case: Size, end: Size, Pace, catches: List<Catch>, caught_before: Size)
-  | resume(case: Size, Pace, Draft)
+  | resume(case: Size, Pace)
   | judge(Group, List<Frozen<Batch>>)
   | run_part(Group, Part)
 
-// A pause is in the test after the batch. The news is of the tests that the group has judged from
+// A part is of the test after the batch. The news is of the tests that the group has judged from
 // `first_case` on.
 type Outcome =
   | recorded(Batch, OriginalFails?)
-  | paused(Batch, Pause)
+  | paused(Batch, Part)
   | judged(Group, first_case: Size, List<News>)
 
 pub type Job { worker: Worker?, task: Task }
@@ -281,11 +281,10 @@ fn Agenda.next_to_resume(edit self, setup: Setup, cases: [Case]) -> Job? {
     return none
   }
 
-  case = @spans[0].first_case
-  :paused(Pause { part, rest }, worker) =
+  :paused(part, worker) =
     replace(edit @spans[0].progress, :under_way) else panic("the test isn't paused")
-  @parts.push(Part { case, recording: part })
-  Job { worker, task: :resume(case, @pace, rest) }
+  @parts.push(part)
+  Job { worker, task: :resume(part.case, @pace) }
 }
 
 pub fn Job.run(take self, setup: Setup, cases: [Case]) -> Done {
@@ -301,9 +300,9 @@ pub fn Job.run(take self, setup: Setup, cases: [Case]) -> Done {
   outcome = match take @task {
     :record(first_case, end, pace, catches, caught_before) => {
       worker.retire(setup, cases, catches, caught_before)
-      worker.record(setup, cases, first_case, end, pace, none)
+      worker.record(setup, cases, first_case, end, pace)
     }
-    :resume(case, pace, rest) => worker.record(setup, cases, case, case + 1, pace, rest)
+    :resume(case, pace) => worker.record(setup, cases, case, case + 1, pace)
     :judge(group, batches) => worker.judge(setup, cases, group, batches)
     :run_part(group, part) => worker.run_part(setup, cases, group, part)
   }
@@ -326,8 +325,8 @@ fn Worker.retire(edit self, setup: Setup, cases: [Case], catches: [Catch], caugh
   @catches_known += catches.size
 }
 
-// It stops short if the original fails a test or pauses, or the batch grows too large. `rest` is
-// that of the first test, if it was paused.
+// It stops short if the original fails a test or pauses, or the batch grows too large. If the
+// first test was paused, it goes on with that.
 fn Worker.record(
   edit self,
   setup: Setup,
@@ -335,11 +334,10 @@ fn Worker.record(
   first_case: Size,
   end: Size,
   pace: Pace,
-  take rest: Draft?,
 ) -> Outcome {
   require @caught_before <= first_case < end
-  spec is_valid = (old self).can_record(setup, cases, first_case, old rest)
-  spec counted = if (old rest) is none { 0 } else { old @rig.machine.steps }
+  spec is_valid = (old self).can_record(setup, cases, first_case)
+  spec counted = if (old @recorder).is_paused() { old @rig.machine.steps } else { 0 }
   claim if is_valid {
     result.is_true(setup, cases) and result.leaves(self, setup, cases)
   }
@@ -348,16 +346,12 @@ fn Worker.record(
     @odometer() - (old self).odometer() <= result.steps_counted() - counted
   }
 
-  var batch = Batch { first_case, recordings: [] }, bytes = 0, unfinished = take rest
+  var batch = Batch { first_case, recordings: [] }, bytes = 0
   for case in first_case..end {
-    invariant if case == first_case {
-      identical(self, old self) and identical(unfinished, old rest)
-    } else {
-      unfinished is none
-    }
-
+    invariant case > first_case or identical(self, old self)
     invariant if is_valid {
-      @can_record(setup, cases, case, unfinished)
+      @can_record(setup, cases, case)
+        and (case == first_case or not @recorder.is_paused())
         and batch.is_true(setup, cases)
         and batch.recordings.size == case - first_case
         and (case == first_case
@@ -365,19 +359,12 @@ fn Worker.record(
             <= batch.recordings.sum(each => each.steps) - counted)
     }
 
-    piece = @recorder.record(
-      setup,
-      edit @rig,
-      cases[case],
-      pace.room,
-      unfinished.take(),
-    ) catch ending {
+    recording = @recorder.record(setup, edit @rig, cases[case], pace.room) catch ending {
       return :recorded(batch, OriginalFails { case, ending })
     }
 
-    Piece { recording, rest: later } = take piece
-    if take later is some(draft) {
-      return :paused(batch, Pause { part: Frozen.of(recording), rest: draft })
+    if not recording.is_whole {
+      return :paused(batch, Part { case, recording: Frozen.of(recording) })
     }
 
     prove if is_valid { is_recording(recording, setup, cases, case) }
@@ -398,7 +385,7 @@ fn Worker.run_part(
 ) -> Outcome {
   spec is_valid = (old self).is_true(setup, cases)
     and (old group).is_true(setup, cases, old group.judged, [])
-    and is_part(part.recording, setup, cases, part.case)
+    and part.is_true(setup, cases)
   claim if is_valid { @is_true(setup, cases) and result.is_true(setup, cases) }
   claim if is_valid {
     @odometer() - (old self).odometer() <= result.steps_counted() - (old group).work().steps
@@ -451,10 +438,9 @@ pub fn Agenda.finish(edit self, take done: Done, setup: Setup, cases: [Case]) {
   match take outcome {
     :recorded(batch, _) | :paused(batch, _)
       if @failure is some(known) and known.case < batch.first_case => return
-    :paused(batch, pause) => {
-      case = batch.first_case + batch.recordings.size
+    :paused(batch, part) => {
       if not batch.recordings.is_empty() { @add_batch(batch) }
-      split(edit @spans, span_at(@spans, case), case + 1, :paused(pause, worker))
+      split(edit @spans, span_at(@spans, part.case), part.case + 1, :paused(part, worker))
       return
     }
     :recorded(batch, failure) => {

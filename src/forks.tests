@@ -3,7 +3,7 @@ import ./cases
 import ./lineup
 import ./listing
 import ./mutation
-import ./recorder { Draft, Recorder }
+import ./recorder { Recorder }
 
 // Runs a program with some of its mutants, and lists the machines that split off.
 fn splits_of(text: Str, replacements: [Str], test_case: Str) -> (List<Text>, Work) {
@@ -25,7 +25,7 @@ fn splits_of(text: Str, replacements: [Str], test_case: Str) -> (List<Text>, Wor
   }
 
   case = cases.parse("case: {test_case}")[0]
-  recording = recorder.record(setup, edit rig, case, Room {}, none).recording
+  recording = recorder.record(setup, edit rig, case, Room {})
   var findings = Findings { work: Work { steps: recording.steps } }
   rig.machine.memory.inherit(recording.history)
   for departure in recording.logs.flat_map(log => log.departures) {
@@ -93,7 +93,7 @@ fn bytes_recorded(count: Int, part: Str, before: Str = "") -> Int {
   setup = Setup.new(program, mutants, 100_000_000)
   var rig = Rig.new(setup), recorder = Recorder.new(setup, edit rig)
   room = Room { album: 1 << 40, history: 1 << 40 }
-  recorder.record(setup, edit rig, cases.parse("quiet: ->")[0], room, none).recording.bytes()
+  recorder.record(setup, edit rig, cases.parse("quiet: ->")[0], room).bytes()
 }
 
 test "a recording doesn't grow as its mutants times its registers or calls" {
@@ -121,11 +121,11 @@ fn largest_part(text: Str, room: Room) -> Int {
   mutants = mutation.invent(program.code)
   setup = Setup.new(program, mutants, 100_000_000)
   var rig = Rig.new(setup), recorder = Recorder.new(setup, edit rig)
-  var rest: Draft? = none, largest = 0
+  var largest = 0
   loop {
-    piece = recorder.record(setup, edit rig, cases.parse("quiet: ->")[0], room, rest.take())
-    largest = max(largest, piece.recording.bytes())
-    rest = piece.rest else return largest
+    recording = recorder.record(setup, edit rig, cases.parse("quiet: ->")[0], room)
+    largest = max(largest, recording.bytes())
+    if recording.is_whole { return largest }
   }
 }
 

@@ -37,7 +37,11 @@ import ./touches { Touches }
 // `run_end` is the last instruction of its run.
 data Site { living: RiderSet, riders: RiderSet, run_end: Address, is_visited: Bool = false }
 
-pub type Recorder { sites: List<Site>, visited: List<Address> = [] }
+pub type Recorder {
+  sites: List<Site>,
+  visited: List<Address> = [],
+  paused: Draft? = none,  // What it will go on from, while it's between two parts of a test.
+}
 
 pub fn Recorder.new(setup: Setup, edit rig: Rig) -> Recorder {
   spec is_valid = (old rig).is_made_of(setup)
@@ -96,7 +100,7 @@ pub fn Recorder.retire(edit self, setup: Setup, edit rig: Rig, address: Address,
 }
 
 // A recording that's still being made.
-pub type Draft {
+type Draft {
   recording: Recording,
   history: Log = Log.new(),
   touches: List<Touch> = [],
@@ -115,20 +119,16 @@ fn Draft.new(setup: Setup, case: Case) -> Draft {
   }
 }
 
-// A whole recording, or else a part and the draft that goes on from it.
-pub data Piece { recording: Recording, rest: Draft? }
-
-// Starts the test, or goes on with the rest of it. The recorder and the rig can do nothing else
-// between its parts. It fails with the ending if the original fails the test.
+// Records the test. If the result isn't whole, call it again for more of the same test, and use the
+// recorder and the rig for nothing else until then. It fails with the ending if the original fails.
 pub fn Recorder.record(
   edit self,
   setup: Setup,
   edit rig: Rig,
   case: Case,
   room: Room,
-  take rest: Draft?,
-) -> Piece {
-  spec is_valid = (old self).can_record(setup, old rig, case, old rest)
+) -> Recording {
+  spec is_valid = (old self).can_record(setup, old rig, case)
   spec layout = (old rig).machine.registers.layout()
   spec outcome = setup.original(case).outcome(setup.step_limit)
   claim if is_valid {
@@ -139,26 +139,29 @@ pub fn Recorder.record(
     ending == outcome.0 and ending != :passed and @is_ready(setup, rig)
   }
 
-  claim if is_valid and succeeds { @can_record(setup, rig, case, result.rest) }
-  claim if is_valid and succeeds { result.recording.is_part_of(setup, case, layout) }
-  claim if is_valid and succeeds and result.rest is none {
-    result.recording.is_of(setup, case, layout) and result.recording.steps == outcome.1
+  claim if is_valid and succeeds {
+    @can_record(setup, rig, case) and @is_paused() != result.is_whole
+  }
+
+  claim if is_valid and succeeds { result.is_part_of(setup, case, layout) }
+  claim if is_valid and succeeds and result.is_whole {
+    result.is_of(setup, case, layout) and result.steps == outcome.1
   }
 
   // It takes each of those steps once.
   claim if is_valid and succeeds {
-    rig.machine.steps == result.recording.steps
+    rig.machine.steps == result.steps
       and rig.machine.odometer() - (old rig).machine.odometer()
-        == result.recording.steps - if (old rest) is none { 0 } else { (old rig).machine.steps }
+        == result.steps - if (old self).is_paused() { (old rig).machine.steps } else { 0 }
   }
 
   claim every address: Address, rider: Int {
-    if is_valid and succeeds and result.rest is none and @carries(address, rider) {
-      result.recording.accounts_for(setup, address, rider)
+    if is_valid and succeeds and result.is_whole and @carries(address, rider) {
+      result.accounts_for(setup, address, rider)
     }
   }
 
-  var draft = take rest else @begin(setup, edit rig, case)
+  var draft = @paused.take() else @begin(setup, edit rig, case)
   ending =
     @run(setup, edit rig, case, room, edit draft) else return @pause(setup, edit rig, case, draft)
   spec last = self
@@ -174,7 +177,7 @@ pub fn Recorder.record(
     last.logs_are_true(setup, case, ends, logs, noted, recording, layout)
   }
 
-  Piece { recording, rest: none }
+  recording
 }
 
 fn Recorder.begin(self, setup: Setup, edit rig: Rig, case: Case) -> Draft {
@@ -190,20 +193,27 @@ fn Recorder.begin(self, setup: Setup, edit rig: Rig, case: Case) -> Draft {
 }
 
 // Ends a part with a checkpoint. The rest has one stretch for all of the steps so far, and then the
-// same checkpoint.
-fn Recorder.pause(self, setup: Setup, edit rig: Rig, case: Case, take draft: Draft) -> Piece {
+// same checkpoint, which is its `resume_checkpoint`.
+fn Recorder.pause(
+  edit self,
+  setup: Setup,
+  edit rig: Rig,
+  case: Case,
+  take draft: Draft,
+) -> Recording {
   spec start = old rig.machine
   spec layout = start.registers.layout()
-  spec is_valid = @is_at(setup, old rig, case, old draft, none)
+  spec is_valid = (old self).is_at(setup, old rig, case, old draft, none)
     and are_before((old draft).recording.logs, start.steps)
     and start.steps <= setup.step_limit
     and start.at < setup.code.size
-  claim rig.machine.registers.layout() == layout and result.rest is not none
-  claim result.recording.steps == start.steps
+  claim rig.machine.registers.layout() == layout and @has_living_of(old self)
+  claim @is_paused() and not result.is_whole
+  claim result.steps == start.steps
     and rig.machine.steps == start.steps
     and rig.machine.odometer() == start.odometer()
-  claim if is_valid { @can_record(setup, rig, case, result.rest) }
-  claim if is_valid { result.recording.is_part_of(setup, case, layout) }
+  claim if is_valid { @can_record(setup, rig, case) }
+  claim if is_valid { result.is_part_of(setup, case, layout) }
 
   @add_checkpoint(setup, edit rig, case, edit draft)
   logs = without_checkpoints(draft.recording.logs)
@@ -223,7 +233,8 @@ fn Recorder.pause(self, setup: Setup, edit rig: Rig, case: Case, take draft: Dra
   prove if is_valid { @is_at(setup, rig, case, rest, none) }
   @add_checkpoint(setup, edit rig, case, edit rest)
   rest.start = rest.footprint()
-  Piece { recording, rest }
+  @paused = rest
+  recording
 }
 
 fn without_checkpoints(take logs: List<GroupLog>) -> List<GroupLog> {
@@ -486,7 +497,7 @@ fn Recorder.note_last_visits(self, rig: Rig, edit logs: [GroupLog]) {
 
 // Also gets the sites ready for the next test.
 fn Recorder.log_stays(edit self, setup: Setup, edit rig: Rig, edit logs: [GroupLog]) {
-  spec is_valid = (old self).has_rig(setup, old rig)
+  spec is_valid = (old self).has_rig(setup, old rig) and not (old self).is_paused()
   claim identical(rig.machine, old rig.machine) and @has_living_of(old self)
   claim if is_valid {
     @is_ready(setup, rig) and (old self).has_stays(logs, old logs, (old @visited).size)

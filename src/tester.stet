@@ -8,7 +8,7 @@ import ./carryover { Carryover }
 import ./cases { Case }
 import ./forks { Findings, Headway, Trial, Work }
 import ./lineup { Lineup, RiderSet, has }
-import ./recorder { Draft, Piece, Recorder }
+import ./recorder { Recorder }
 import ./recording { Departure, Recording, group_count }
 import ./rig { Rig }
 import ./setup { Setup }
@@ -104,18 +104,17 @@ fn Tester.record(edit self, setup: Setup, case: Case, room: Room) -> (Recording,
   // The original is paused on the tester's own rig, so the forks need another.
   var carryovers = List.filled(group_count, Carryover.new())
   var spare: Rig? = none
-  var rest: Draft? = none
   loop {
     invariant if is_valid {
       carries(@recorder, @living, setup)
-        and @recorder.can_record(setup, @rig, case, rest)
+        and @recorder.can_record(setup, @rig, case)
         and @rig.is_fit_for(setup)
         and (spare is not some(rig) or rig.is_fit_for(setup))
         and every each in carryovers { each.is_right(setup, case) }
     }
 
-    Piece { recording, rest: later } = @recorder.record(setup, edit @rig, case, room, rest.take())
-    if later is none { return (recording, carryovers) }
+    recording = @recorder.record(setup, edit @rig, case, room)
+    if recording.is_whole { return (recording, carryovers) }
     var rig = spare.take() else Rig.new(setup), findings = Findings {}
     trial = Trial { setup, case, recording }
     for group in 0..carryovers.size {
@@ -132,7 +131,7 @@ fn Tester.record(edit self, setup: Setup, case: Case, room: Room) -> (Recording,
       )
     }
 
-    (rest, spare) = (later, rig)
+    spare = rig
   }
 }
 

@@ -51,9 +51,11 @@ spec fn Recorder.has_rig(self, setup: Setup, rig: Rig) -> Bool {
     }
 }
 
+pub spec fn Recorder.is_paused(self) -> Bool { @paused is not none }
+
 // Whether nothing is left over from the last test.
 pub spec fn Recorder.is_ready(self, setup: Setup, rig: Rig) -> Bool {
-  @has_rig(setup, rig) and @visited.is_empty()
+  @has_rig(setup, rig) and @visited.is_empty() and not @is_paused()
 }
 
 // Whether later recordings will have this mutant.
@@ -196,8 +198,8 @@ spec fn Recorder.is_at(
 }
 
 // Whether it can go on with the rest of this test, or else begin one.
-pub spec fn Recorder.can_record(self, setup: Setup, rig: Rig, case: Case, rest: Draft?) -> Bool {
-  if rest is some(draft) { @is_at(setup, rig, case, draft, none) } else { @is_ready(setup, rig) }
+pub spec fn Recorder.can_record(self, setup: Setup, rig: Rig, case: Case) -> Bool {
+  if @paused is some(draft) { @is_at(setup, rig, case, draft, none) } else { @is_ready(setup, rig) }
 }
 
 // Whether it's about to take a slow step, at a site that it has marked as visited.

@@ -20,22 +20,22 @@ spec fn Batch.is_true(self, setup: Setup, cases: [Case]) -> Bool {
   every at, recording in @recordings { is_recording(recording, setup, cases, @first_case + at) }
 }
 
-spec fn is_part(part: Recording, setup: Setup, cases: [Case], case: Int) -> Bool {
-  cases.get(case) is some(test) and part.is_part_of(setup, test, setup.layout())
+spec fn Part.is_true(self, setup: Setup, cases: [Case]) -> Bool {
+  cases.get(@case) is some(test) and @recording.is_part_of(setup, test, setup.layout())
 }
 
 // Whether nothing is left over from its last job.
 spec fn Worker.is_true(self, setup: Setup, cases: [Case]) -> Bool {
-  @can_record(setup, cases, 0, none)
+  not @recorder.is_paused() and @can_record(setup, cases, 0)
 }
 
 // Whether it's ready for any test or the rest of this one, and has dropped only mutants that are
 // caught.
-spec fn Worker.can_record(self, setup: Setup, cases: [Case], case: Int, rest: Draft?) -> Bool {
-  (if rest is none {
-    @recorder.is_ready(setup, @rig)
+spec fn Worker.can_record(self, setup: Setup, cases: [Case], case: Int) -> Bool {
+  (if @recorder.is_paused() {
+    cases.get(case) is some(test) and @recorder.can_record(setup, @rig, test)
   } else {
-    cases.get(case) is some(test) and @recorder.can_record(setup, @rig, test, rest)
+    @recorder.is_ready(setup, @rig)
   })
     and @rig.machine.registers.layout() == setup.layout()
     and every address: Address, rider: Int {
@@ -47,8 +47,8 @@ spec fn Worker.can_record(self, setup: Setup, cases: [Case], case: Int, rest: Dr
     }
 }
 
-spec fn Pause.is_true(self, setup: Setup, cases: [Case], case: Int, worker: Worker) -> Bool {
-  is_part(@part, setup, cases, case) and worker.can_record(setup, cases, case, @rest)
+spec fn Worker.can_resume(self, setup: Setup, cases: [Case], case: Int) -> Bool {
+  @recorder.is_paused() and @can_record(setup, cases, case)
 }
 
 spec fn Task.is_true(self, setup: Setup, cases: [Case]) -> Bool {
@@ -56,11 +56,11 @@ spec fn Task.is_true(self, setup: Setup, cases: [Case]) -> Bool {
     :record(_, _, _, catches, caught_before) => every each in catches {
       each.is_true(setup, cases, caught_before)
     }
-    :resume(_, _, _) => true
+    :resume(_, _) => true
     :judge(group, batches) => group.is_true(setup, cases, group.judged, [])
       and every batch in batches { batch.is_true(setup, cases) }
-    :run_part(group, part) => group.is_true(setup, cases, group.judged, [])
-      and is_part(part.recording, setup, cases, part.case)
+    :run_part(group, part) =>
+      group.is_true(setup, cases, group.judged, []) and part.is_true(setup, cases)
   }
 }
 
@@ -68,22 +68,22 @@ spec fn Outcome.is_true(self, setup: Setup, cases: [Case]) -> Bool {
   match self {
     :recorded(batch, failure) =>
       batch.is_true(setup, cases) and (failure is not some(first) or first.is_true(setup, cases))
-    :paused(batch, _) => batch.is_true(setup, cases)
+    :paused(batch, part) => batch.is_true(setup, cases) and part.is_true(setup, cases)
     :judged(group, first_case, news) => group.is_true(setup, cases, first_case, news)
   }
 }
 
 // Whether its worker is fit for what comes next.
 spec fn Outcome.leaves(self, worker: Worker, setup: Setup, cases: [Case]) -> Bool {
-  :paused(batch, pause) = self else return worker.is_true(setup, cases)
-  pause.is_true(setup, cases, batch.first_case + batch.recordings.size, worker)
+  :paused(_, part) = self else return worker.is_true(setup, cases)
+  worker.can_resume(setup, cases, part.case)
 }
 
 // The part of "Steps run" that it holds.
 spec fn Job.steps_counted(self) -> Int {
   match @task {
     :record(_, _, _, _, _) => 0
-    :resume(_, _, _) => @worker?.rig.machine.steps else 0
+    :resume(_, _) => @worker?.rig.machine.steps else 0
     :judge(group, _) | :run_part(group, _) => group.work().steps
   }
 }
@@ -91,7 +91,8 @@ spec fn Job.steps_counted(self) -> Int {
 spec fn Outcome.steps_counted(self) -> Int {
   match self {
     :recorded(batch, _) => batch.recordings.sum(recording => recording.steps)
-    :paused(batch, pause) => batch.recordings.sum(recording => recording.steps) + pause.part.steps
+    :paused(batch, part) =>
+      batch.recordings.sum(recording => recording.steps) + part.recording.steps
     :judged(group, _, _) => group.work().steps
   }
 }
@@ -99,8 +100,8 @@ spec fn Outcome.steps_counted(self) -> Int {
 pub spec fn Job.is_true(self, setup: Setup, cases: [Case]) -> Bool {
   setup.mutants.suit(setup.code)
     and @task.is_true(setup, cases)
-    and if @task is :resume(case, _, rest) {
-      @worker is some(worker) and worker.can_record(setup, cases, case, rest)
+    and if @task is :resume(case, _) {
+      @worker is some(worker) and worker.can_resume(setup, cases, case)
     } else {
       @worker is not some(worker) or worker.is_true(setup, cases)
     }
@@ -113,7 +114,8 @@ pub spec fn Done.is_true(self, setup: Setup, cases: [Case]) -> Bool {
 spec fn Span.is_true(self, setup: Setup, cases: [Case]) -> Bool {
   match @progress {
     :recorded(batch) => batch.is_true(setup, cases)
-    :paused(pause, worker) => pause.is_true(setup, cases, @first_case, worker)
+    :paused(part, worker) =>
+      part.is_true(setup, cases) and worker.can_resume(setup, cases, part.case)
     :unrecorded | :under_way => true
   }
 }
@@ -141,7 +143,7 @@ pub spec fn Agenda.is_true(self, setup: Setup, cases: [Case]) -> Bool {
     and have_news(@verdicts, @turns, setup, cases)
     and (every number, turn in @turns { turn.is_true(setup, cases, number) })
     and (every span in @spans { span.is_true(setup, cases) })
-    and (every part in @parts { is_part(part.recording, setup, cases, part.case) })
+    and (every part in @parts { part.is_true(setup, cases) })
     and (every worker in @idle { worker.is_true(setup, cases) })
     and (every each in @catches { each.is_true(setup, cases, @caught_before) })
     and (@failure is not some(failure) or failure.is_true(setup, cases))
