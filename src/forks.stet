@@ -391,9 +391,10 @@ inline fn Trial.start_fork(
   proof if is_valid { @recording.is_in_order(layout) }
   match start {
     :departure => {
-      proof if is_valid { @recording.has_checkpoint(layout, departure.checkpoint) }
-      machine.restore(@recording.checkpoints[departure.checkpoint], @recording.album)
-      machine.memory.rewind(departure.checkpoint)
+      checkpoint = departure.checkpoint else panic("a departure was missed in its own part")
+      proof if is_valid { @recording.has_checkpoint(layout, checkpoint) }
+      machine.restore(@recording.checkpoints[checkpoint], @recording.album)
+      machine.memory.rewind(checkpoint)
       if machine.steps != departure.steps { panic("a departure has lost its checkpoint") }
       Seeker.new(@recording, departure)
     }

@@ -192,6 +192,10 @@ fn Recorder.begin(self, setup: Setup, edit rig: Rig, case: Case) -> Draft {
   draft
 }
 
+// The stretch that stands for the earlier parts is said to touch all of the registers. That can't
+// be too few, and it costs no shortcut, since every fork starts after that stretch.
+const every_register = ~Touch(0)
+
 // Ends a part with a checkpoint. The rest has one stretch for all of the steps so far, and then the
 // same checkpoint, which is its `resume_checkpoint`.
 fn Recorder.pause(
@@ -217,7 +221,7 @@ fn Recorder.pause(
 
   @add_checkpoint(setup, edit rig, case, edit draft)
   logs = without_checkpoints(draft.recording.logs)
-  var rest = Draft { ..Draft.new(setup, case), touch: ~Touch(0), allowance: draft.allowance }
+  var rest = Draft { ..Draft.new(setup, case), touch: every_register, allowance: draft.allowance }
   rest.recording.logs = logs
   spec before = draft.recording.logs
   @note_last_visits(rig, edit draft.recording.logs)
@@ -237,11 +241,12 @@ fn Recorder.pause(
   recording
 }
 
+// The next part has these departures too, but their checkpoints end with this one.
 fn without_checkpoints(take logs: List<GroupLog>) -> List<GroupLog> {
   claim lack_checkpoints(result, logs)
 
   for edit log in logs {
-    for edit departure in log.departures { departure.checkpoint = 0 }
+    for edit departure in log.departures { departure.checkpoint = none }
   }
 
   logs

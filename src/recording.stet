@@ -23,13 +23,14 @@ pub const group_count = 7
 pub inline fn group_of(address: Address) -> Int { Int(address) % group_count }
 
 // The riders first differed at this visit to their instruction, counting from 1, and after this
-// many steps. The checkpoint has the state that they left in, unless that was in an earlier part.
+// many steps. The checkpoint has the state that they left in, and is none if that was in an
+// earlier part.
 pub data Departure {
   address: Address,
   riders: RiderSet,
   idle: RiderSet,   // Those of them that would change nothing.
   stored_at: u32?,  // Where the original stores, if that's what it does.
-  checkpoint: Stretch,
+  checkpoint: Stretch?,
   visit: Int,
   steps: Int,
   // After this many steps, the original never ran the instruction again.

@@ -18,7 +18,7 @@ import ./proofs/detours { is_variant, passes }
 import ./proofs/model { Run, State }
 import ./proofs/past { no_end }
 import ./proofs/traces
-import ./recording { Departure, Recording, are_in_order }
+import ./recording { Departure, Recording, are_in_order, resume_checkpoint }
 import ./registers { Difference, Layout, amount_of, has_touch }
 import ./setup { Setup }
 import ./touches
@@ -43,7 +43,8 @@ pub inline fn Seeker.new(recording: Recording, departure: Departure) -> Seeker {
     result.is_past(recording, departure.address)
   }
 
-  Seeker { target: recording.checkpoint_from(departure.checkpoint, departure.last_visit) }
+  start = departure.checkpoint else resume_checkpoint
+  Seeker { target: recording.checkpoint_from(start, departure.last_visit) }
 }
 
 pub fn Seeker.in_next_part(self, recording: Recording, departure: Departure) -> Seeker {
@@ -277,6 +278,7 @@ pub inline fn is_dead_store(recording: Recording, departure: Departure) -> Bool 
   claim if result { is_dead(recording, departure) }
 
   location = Int(departure.stored_at else return false)
+  checkpoint = departure.checkpoint else return false
   if not recording.is_whole { return false }
   if departure.last_visit > departure.steps + 1 or not 0 < location < word_count - 1 {
     return false
@@ -284,6 +286,5 @@ pub inline fn is_dead_store(recording: Recording, departure: Departure) -> Bool 
 
   (below, above) = ((location - 1) / page_words, (location + 1) / page_words)
   history = recording.history.value
-  history.next_read(below, departure.checkpoint) is none
-    and history.next_read(above, departure.checkpoint) is none
+  history.next_read(below, checkpoint) is none and history.next_read(above, checkpoint) is none
 }

@@ -727,13 +727,13 @@ proof fn Recorder.departures_are_true(
   }
 }
 
-// Whether the logs differ from the others only in having no checkpoint but the test's start.
+// Whether the logs differ from the others only in having no checkpoints.
 spec fn lack_checkpoints(logs: [GroupLog], before: [GroupLog]) -> Bool {
   logs.size == before.size and every group, log in logs {
     log.stays == before[group].stays
       and log.departures.size == before[group].departures.size
       and every at, departure in log.departures {
-        departure == Departure { ..before[group].departures[at], checkpoint: 0 }
+        departure == Departure { ..before[group].departures[at], checkpoint: none }
       }
   }
 }
@@ -767,7 +767,7 @@ proof fn Draft.sums_up(self, part: Recording, machine: Machine) {
   spec layout = machine.registers.layout()
   spec end = part.checkpoints.size
 
-  require @is_new(part.run), @touch == ~Touch(0), machine.steps == part.steps >= 0
+  require @is_new(part.run), @touch == every_register, machine.steps == part.steps >= 0
   require part.is_true(layout), part.steps_at(0) == 0
   require every page: PageNumber {
     machine.memory.has_read(page) or part.history.past.is_unread(page, 0, end)

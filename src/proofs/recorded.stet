@@ -132,14 +132,18 @@ pub proof fn Recording.has_stretches(self, layout: Layout, first: Int, end: Int,
   }
 }
 
+spec fn Departure.is_after_checkpoint(self, checkpoints: [Snapshot]) -> Bool {
+  number = @checkpoint else return true
+  checkpoints.get(number) is some(snapshot) and snapshot.steps <= @steps
+}
+
 // Whether it's right about the original, whoever its riders are.
 pub spec fn Departure.is_in(self, recording: Recording) -> Bool {
   (run, state) = (recording.run, recording.run.after(@steps))
   0 <= @steps < recording.steps
     and state.at == @address
     and @address < run.code.size
-    and @checkpoint < recording.checkpoints.size
-    and recording.steps_at(@checkpoint) <= @steps
+    and @is_after_checkpoint(recording.checkpoints)
     and detours.avoids(run, @address, @last_visit, recording.steps)
     and (@stored_at is not some(location)
       or (run.code.get(@address) is some(store)
@@ -153,8 +157,7 @@ pub spec fn Departure.is_so_far(self, setup: Setup, case: Case, checkpoints: [Sn
   0 <= @steps
     and state.ending is none
     and state.at == @address
-    and checkpoints.get(@checkpoint) is some(snapshot)
-    and snapshot.steps <= @steps
+    and @is_after_checkpoint(checkpoints)
     and setup.code.get(@address) is some(instruction)
     and (@stored_at is not some(location)
       or (instruction.opcode == :store and state.value(instruction.first) == location))

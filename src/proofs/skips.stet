@@ -41,7 +41,7 @@ pub proof fn dead_store_passes(
   prove fork == state.step(mutant.code[address], original.case)
     and next == state.step(store, original.case)
   stores_nearby(state, store, change, original.case)
-  recording.has_stretches(layout, departure.checkpoint, recording.checkpoints.size, 0)
+  recording.has_stretches(layout, departure.checkpoint else 0, recording.checkpoints.size, 0)
   prove every step in steps + 1..recording.steps {
     if traces.loaded(original, step) is some(read) { read < location - 1 or read > location + 1 }
   }
@@ -64,9 +64,10 @@ proof fn stores_nearby(state: State, store: Instruction, change: Change, case: C
 
 pub spec fn is_dead(recording: Recording, departure: Departure) -> Bool {
   recording.is_whole
+    and departure.checkpoint is some(checkpoint)
     and departure.stored_at is some(location)
     and 0 < location < word_count - 1
     and departure.last_visit <= departure.steps + 1
-    and recording.history.past.is_unread((location - 1) / page_words, departure.checkpoint, no_end)
-    and recording.history.past.is_unread((location + 1) / page_words, departure.checkpoint, no_end)
+    and recording.history.past.is_unread((location - 1) / page_words, checkpoint, no_end)
+    and recording.history.past.is_unread((location + 1) / page_words, checkpoint, no_end)
 }
