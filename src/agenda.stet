@@ -9,7 +9,7 @@ import ./bytecode { Address }
 import ./cases { Case }
 import ./forks { Trial }
 import ./group { Group, News, as_news, is_recording, latest }
-import ./lineup { RiderSet, has }
+import ./lineup { has }
 import ./machine { Ending }
 import ./mutation { Change }
 import ./proofs/alone
@@ -17,7 +17,7 @@ import ./recorder { Recorder }
 import ./recording { Recording, group_count, group_of }
 import ./rig { Rig }
 import ./setup { Setup }
-import ./verdicts { Verdict, Verdicts }
+import ./verdicts { Caught, Verdict, Verdicts }
 
 pub data OriginalFails { case: Size, ending: Ending }
 
@@ -42,9 +42,6 @@ const most_parts = 2
 
 type Part { case: Size, recording: Frozen<Recording> }
 
-// Some mutants that a test has caught.
-data Catch { address: Address, mutants: RiderSet }
-
 // What a job needs that's too costly to make each time. It has been told of `catches_known`, which
 // are all from the tests before `caught_before`.
 type Worker { rig: Rig, recorder: Recorder, catches_known: Size = 0, caught_before: Size = 0 }
@@ -63,7 +60,7 @@ fn Worker.new(setup: Setup) -> Worker {
 fn Worker.odometer(self) -> Int { @rig.machine.odometer() }
 
 type Task =
-  | record(first_case: Size, end: Size, Pace, catches: List<Catch>, caught_before: Size)
+  | record(first_case: Size, end: Size, Pace, catches: List<Caught>, caught_before: Size)
   | resume(case: Size, Pace)
   | judge(Group, List<Frozen<Batch>>)
   | run_part(Group, Part)
@@ -94,7 +91,7 @@ pub type Agenda {
   parts: List<Part> = [],  // In order. They're of the first span's test.
   turns: List<Turn>,
   idle: List<Worker> = [],
-  catches: List<Catch> = [],
+  catches: List<Caught> = [],
   caught_before: Size = 0,  // No group has reported on this test, or a later one.
   failure: OriginalFails? = none,
   pub readonly original_steps: Int = 0,
@@ -311,7 +308,7 @@ pub fn Job.run(take self, setup: Setup, cases: [Case]) -> Done {
 }
 
 // Drops the mutants that were caught, so that later recordings don't carry them.
-fn Worker.retire(edit self, setup: Setup, cases: [Case], catches: [Catch], caught_before: Size) {
+fn Worker.retire(edit self, setup: Setup, cases: [Case], catches: [Caught], caught_before: Size) {
   require @caught_before <= caught_before
   spec is_valid = (old self).is_true(setup, cases)
     and every each in catches { each.is_true(setup, cases, caught_before) }
@@ -492,7 +489,7 @@ fn Agenda.take_back(
 
     @verdicts.note(setup.mutants, item)
     if item.ending != :passed {
-      @catches.push(Catch { address: item.address, mutants: item.mutants })
+      @catches.push(Caught { address: item.address, mutants: item.mutants })
     }
   }
 

@@ -26,15 +26,15 @@ pub fn Subject.scribe(self) -> Scribe { Scribe.new(@setup()) }
 
 pub data Tally { tried: Int = 0, skipped: Int = 0 }
 
-// A variation was the first to catch these mutants, which are in rising order.
-pub data Catch { variation: Variation, mutants: List<MutantId> }
+// A variation that was the first to catch these mutants, which are in rising order.
+pub data Catcher { variation: Variation, mutants: List<MutantId> }
 
 pub type Sieve {
   subject: Subject,
   scribe: Scribe,
   tester: Tester,
   pub readonly living: Set<MutantId>,
-  pub readonly catches: List<Catch> = [],
+  pub readonly catchers: List<Catcher> = [],
   pub readonly tally: Tally = Tally {},
 }
 
@@ -62,7 +62,7 @@ pub fn Sieve.add(edit self, variation: Variation) {
   }
 
   @drop(mutants)
-  if not mutants.is_empty() { @catches.push(Catch { variation, mutants }) }
+  if not mutants.is_empty() { @catchers.push(Catcher { variation, mutants }) }
 }
 
 // The living mutants that a test with these inputs would catch, in rising order. They stay living.

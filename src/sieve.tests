@@ -14,7 +14,7 @@ test "it finds the first variation that catches each mutant" (seed: u64) {
 
   expected = example.search(40)
   expect sieve.tally == Tally { tried: expected.tried, skipped: expected.skipped }
-  expect sieve.catches.map(each => Kept { variation: each.variation, caught: each.mutants })
+  expect sieve.catchers.map(each => Kept { variation: each.variation, caught: each.mutants })
     == plain_suggestions.first_catches(expected.kept)
 }
 

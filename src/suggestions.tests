@@ -133,7 +133,7 @@ fn inputs_kept(tests: List<(Int, List<Int>)>, uncaught: List<Int>) -> List<Int> 
     MutantId(mutants.first_id(address) + rider)
   })
 
-  catches = tests.map(((value, lines)) => Catch {
+  catches = tests.map(((value, lines)) => Catcher {
     variation: Variation { case: 0, input: 0, value },
     mutants: lines.map(line => skips[line - 1]),
   })

@@ -12,6 +12,7 @@ import ./recorder { Recorder }
 import ./recording { Departure, Recording, group_count }
 import ./rig { Rig }
 import ./setup { Setup }
+import ./verdicts { Caught }
 
 // `living` has the mutants at each address that it's still looking for.
 pub type Tester {
@@ -20,9 +21,6 @@ pub type Tester {
   living: List<RiderSet>,
   findings: Findings = Findings {},
 }
-
-// Some mutants that a test has caught.
-pub data Caught { address: Address, mutants: RiderSet }
 
 pub fn Tester.new(setup: Setup, take living: List<RiderSet>) -> Tester {
   require living.size == setup.code.size

@@ -2,7 +2,7 @@
 import ./bytecode { Address }
 import ./cases { Case }
 import ./group { News }
-import ./lineup
+import ./lineup { RiderSet, has }
 import ./machine { Ending }
 import ./mutation { MutantId, Mutants }
 import ./proofs/alone
@@ -14,6 +14,16 @@ pub type Verdict =
   | unnoticed(case: Size)
   | never_changed
   | never_reached
+
+// Some mutants that a test has caught.
+pub data Caught { address: Address, mutants: RiderSet }
+
+// Whether each of them fails one of the first `count` tests.
+pub spec fn Caught.is_true(self, setup: Setup, cases: [Case], count: Size) -> Bool {
+  every rider, change in setup.mutants.changes_at(@address) {
+    not has(@mutants, rider) or alone.is_caught(setup, cases, @address, change, count)
+  }
+}
 
 // A Verdict takes 40 bytes, so the common ones are kept in 16. The rest are in a list of their own.
 type Entry =
@@ -93,7 +103,7 @@ inline fn short_entry(verdict: Verdict) -> Entry? {
 pub fn Verdicts.note(edit self, mutants: Mutants, news: News) {
   spec first = mutants.id(news.address, 0)
   claim every id: Size {
-    @of(id) == if lineup.has(news.mutants, id - first) { news.verdict() } else { (old self).of(id) }
+    @of(id) == if has(news.mutants, id - first) { news.verdict() } else { (old self).of(id) }
   }
 
   News { address, case, ending, .. } = news
@@ -103,7 +113,7 @@ pub fn Verdicts.note(edit self, mutants: Mutants, news: News) {
     invariant rest & ~news.mutants == 0
     invariant every id: Size {
       @of(id)
-        == if lineup.has(news.mutants, id - first) and not lineup.has(rest, id - first) {
+        == if has(news.mutants, id - first) and not has(rest, id - first) {
           verdict
         } else {
           (old self).of(id)

@@ -10,12 +10,6 @@ pub spec fn OriginalFails.is_true(self, setup: Setup, cases: [Case]) -> Bool {
     and setup.original(case).outcome(setup.step_limit).0 == @ending
 }
 
-spec fn Catch.is_true(self, setup: Setup, cases: [Case], count: Size) -> Bool {
-  every rider, change in setup.mutants.changes_at(@address) {
-    not has(@mutants, rider) or alone.is_caught(setup, cases, @address, change, count)
-  }
-}
-
 spec fn Batch.is_true(self, setup: Setup, cases: [Case]) -> Bool {
   every at, recording in @recordings { is_recording(recording, setup, cases, @first_case + at) }
 }
