@@ -7,7 +7,7 @@ limits src/main.stet
   // "Steps run" is checked against the workers' machines, so nothing else may run the program
   // for a report. Scribes and testers only run it for --suggest, which prints no count of steps.
   only src/rig may use src/machine.Machine.new
-  only src/agenda, src/scribe, src/tester may use src/rig.Rig.new
+  only src/jobs, src/scribe, src/tester may use src/rig.Rig.new
   only src/sieve may use src/scribe.Scribe.new, src/tester.Tester.new
   only src/suggestions may use src/sieve.Sieve.new, src/sieve.Subject.scribe
   only src/main may use src/suggestions.find

@@ -1,34 +1,20 @@
-// Keeps every core busy, by recording the next tests while the groups judge the earlier ones.
+// Chooses the jobs, which src/jobs.stet does, and gathers their results. It keeps every core busy
+// by recording the next tests while the groups judge the earlier ones.
 //
 // Jobs may finish in any order. The results are still the same, because each group sees the
 // recordings in the order of the tests, and ignores the mutants in them that it has caught since.
-part proofs/promises
+part proofs/turns
 
-import ./budgets { Room }
 import ./bytecode { Address }
 import ./cases { Case }
-import ./forks { Trial }
-import ./group { Group, News, as_news, is_recording, latest }
+import ./group { Group, News, as_news, latest }
+import ./jobs { Batch, Done, Job, OriginalFails, Pace, Part, Task, Worker }
 import ./lineup { has }
-import ./machine { Ending }
 import ./mutation { Change }
 import ./proofs/alone
-import ./recorder { Recorder }
-import ./recording { Recording, group_count, group_of }
-import ./rig { Rig }
+import ./recording { group_count, group_of }
 import ./setup { Setup }
 import ./verdicts { Caught, Verdict, Verdicts }
-
-pub data OriginalFails { case: Size, ending: Ending }
-
-// Larger batches need fewer jobs, but take more memory and carry more mutants that are already
-// caught. `bytes` is what a batch aims for, and it's cut short once it passes twice that. `waiting`
-// is how many may be under way. Half as many will do if they're far larger, since each then keeps
-// the cores busy for longer.
-pub data Pace { bytes: Int = 200_000, waiting: Int = 10, room: Room = Room {} }
-
-// The recordings of some tests in a row.
-type Batch { first_case: Size, recordings: List<Recording> }
 
 // The tests from `first_case` up to `end`, which some group has yet to judge.
 type Span { first_case: Size, end: Size, progress: Progress }
@@ -40,47 +26,12 @@ type Progress = unrecorded | under_way | paused(Part, Worker) | recorded(Frozen<
 // The original of a paused test goes on while the groups run up to this many of its parts.
 const most_parts = 2
 
-type Part { case: Size, recording: Frozen<Recording> }
-
-// What a job needs that's too costly to make each time. It has been told of `catches_known`, which
-// are all from the tests before `caught_before`.
-type Worker { rig: Rig, recorder: Recorder, catches_known: Size = 0, caught_before: Size = 0 }
-
-fn Worker.new(setup: Setup) -> Worker {
-  claim result.odometer() == 0
-  claim if setup.mutants.suit(setup.code) {
-    every cases: List<Case> { result.is_true(setup, cases) }
-  }
-
-  var rig = Rig.new(setup)
-  recorder = Recorder.new(setup, edit rig)
-  Worker { rig, recorder }
-}
-
-fn Worker.odometer(self) -> Int { @rig.machine.odometer() }
-
-type Task =
-  | record(first_case: Size, end: Size, Pace, catches: List<Caught>, caught_before: Size)
-  | resume(case: Size, Pace)
-  | judge(Group, List<Frozen<Batch>>)
-  | run_part(Group, Part)
-
-// A part is of the test after the batch. The news is of the tests that the group has judged from
-// `first_case` on.
-type Outcome =
-  | recorded(Batch, OriginalFails?)
-  | paused(Batch, Part)
-  | judged(Group, first_case: Size, List<News>)
-
-pub type Job { worker: Worker?, task: Task }
-pub type Done { worker: Worker, outcome: Outcome }
-
 // A group is none while a job has it. The verdicts have its news of the tests before `next_case`.
 // It has been given the parts of that test up to `part_steps`.
 type Turn { group: Group?, next_case: Size = 0, part_steps: Int = 0 }
 
-fn Part.is_new_to(self, turn: Turn) -> Bool {
-  turn.next_case == @case and turn.part_steps < @recording.steps
+fn Turn.awaits(self, part: Part) -> Bool {
+  @next_case == part.case and @part_steps < part.recording.steps
 }
 
 pub type Agenda {
@@ -259,7 +210,7 @@ fn Agenda.next_part(edit self, setup: Setup, cases: [Case]) -> Task? {
 
   for part in @parts {
     for edit turn in @turns {
-      if part.is_new_to(turn) and turn.group.take() is some(group) {
+      if turn.awaits(part) and turn.group.take() is some(group) {
         turn.part_steps = part.recording.steps
         return :run_part(group, part)
       }
@@ -282,148 +233,6 @@ fn Agenda.next_to_resume(edit self, setup: Setup, cases: [Case]) -> Job? {
     replace(edit @spans[0].progress, :under_way) else panic("the test isn't paused")
   @parts.push(part)
   Job { worker, task: :resume(part.case, @pace) }
-}
-
-pub fn Job.run(take self, setup: Setup, cases: [Case]) -> Done {
-  claim if @is_true(setup, cases) { result.is_true(setup, cases) }
-
-  // It counts every step that it takes, unless the original fails a test and there's no report.
-  claim if @is_true(setup, cases) and result.outcome is not :recorded(_, some(_)) {
-    result.worker.odometer() - (@worker?.odometer() else 0)
-      <= result.outcome.steps_counted() - @steps_counted()
-  }
-
-  var worker = take @worker else Worker.new(setup)
-  outcome = match take @task {
-    :record(first_case, end, pace, catches, caught_before) => {
-      worker.retire(setup, cases, catches, caught_before)
-      worker.record(setup, cases, first_case, end, pace)
-    }
-    :resume(case, pace) => worker.record(setup, cases, case, case + 1, pace)
-    :judge(group, batches) => worker.judge(setup, cases, group, batches)
-    :run_part(group, part) => worker.run_part(setup, cases, group, part)
-  }
-
-  Done { worker, outcome }
-}
-
-// Drops the mutants that were caught, so that later recordings don't carry them.
-fn Worker.retire(edit self, setup: Setup, cases: [Case], catches: [Caught], caught_before: Size) {
-  require @caught_before <= caught_before
-  spec is_valid = (old self).is_true(setup, cases)
-    and every each in catches { each.is_true(setup, cases, caught_before) }
-  claim @caught_before == caught_before and if is_valid { @is_true(setup, cases) }
-
-  @caught_before = caught_before
-  for each in catches {
-    @recorder.retire(setup, edit @rig, each.address, each.mutants)
-  }
-
-  @catches_known += catches.size
-}
-
-// It stops short if the original fails a test or pauses, or the batch grows too large. If the
-// first test was paused, it goes on with that.
-fn Worker.record(
-  edit self,
-  setup: Setup,
-  cases: [Case],
-  first_case: Size,
-  end: Size,
-  pace: Pace,
-) -> Outcome {
-  require @caught_before <= first_case < end
-  spec is_valid = (old self).can_record(setup, cases, first_case)
-  spec counted = if (old @recorder).is_paused() { old @rig.machine.steps } else { 0 }
-  claim if is_valid {
-    result.is_true(setup, cases) and result.leaves(self, setup, cases)
-  }
-
-  claim if is_valid and result is not :recorded(_, some(_)) {
-    @odometer() - (old self).odometer() <= result.steps_counted() - counted
-  }
-
-  var batch = Batch { first_case, recordings: [] }, bytes = 0
-  for case in first_case..end {
-    invariant case > first_case or identical(self, old self)
-    invariant if is_valid {
-      @can_record(setup, cases, case)
-        and (case == first_case or not @recorder.is_paused())
-        and batch.is_true(setup, cases)
-        and batch.recordings.size == case - first_case
-        and (case == first_case
-          or @odometer() - (old self).odometer()
-            <= batch.recordings.sum(each => each.steps) - counted)
-    }
-
-    recording = @recorder.record(setup, edit @rig, cases[case], pace.room) catch ending {
-      return :recorded(batch, OriginalFails { case, ending })
-    }
-
-    if not recording.is_whole {
-      return :paused(batch, Part { case, recording: Frozen.of(recording) })
-    }
-
-    prove if is_valid { is_recording(recording, setup, cases, case) }
-    bytes += recording.bytes()
-    batch.recordings.push(recording)
-    if bytes > 2 * pace.bytes { break }
-  }
-
-  :recorded(batch, none)
-}
-
-fn Worker.run_part(
-  edit self,
-  setup: Setup,
-  cases: [Case],
-  take group: Group,
-  part: Part,
-) -> Outcome {
-  spec is_valid = (old self).is_true(setup, cases)
-    and (old group).is_true(setup, cases, old group.judged, [])
-    and part.is_true(setup, cases)
-  claim if is_valid { @is_true(setup, cases) and result.is_true(setup, cases) }
-  claim if is_valid {
-    @odometer() - (old self).odometer() <= result.steps_counted() - (old group).work().steps
-  }
-
-  trial = Trial { setup, case: cases[part.case], recording: part.recording.value }
-  group.run_part(trial, part.case, edit @rig)
-  :judged(group, part.case, [])
-}
-
-fn Worker.judge(
-  edit self,
-  setup: Setup,
-  cases: [Case],
-  take group: Group,
-  batches: [Frozen<Batch>],
-) -> Outcome {
-  spec is_valid = (old self).is_true(setup, cases)
-    and (old group).is_true(setup, cases, old group.judged, [])
-    and every batch in batches { batch.is_true(setup, cases) }
-  claim if is_valid { @is_true(setup, cases) and result.is_true(setup, cases) }
-  claim if is_valid {
-    @odometer() - (old self).odometer() <= result.steps_counted() - (old group).work().steps
-  }
-
-  first_case = group.judged
-  var news = List<News>()
-  for batch in batches {
-    invariant if is_valid {
-      @is_true(setup, cases)
-        and group.is_true(setup, cases, first_case, news)
-        and group.counts_steps(old group, @rig, old @rig)
-    }
-
-    for at, recording in batch.recordings {
-      case = batch.first_case + at
-      group.judge(Trial { setup, case: cases[case], recording }, case, edit @rig, edit news)
-    }
-  }
-
-  :judged(group, first_case, news)
 }
 
 pub fn Agenda.finish(edit self, take done: Done, setup: Setup, cases: [Case]) {
@@ -453,7 +262,7 @@ pub fn Agenda.finish(edit self, take done: Done, setup: Setup, cases: [Case]) {
     :judged(group, first_case, news) => {
       @take_back(setup, cases, group, first_case, news)
       @spans.retain(span => @turns.any(turn => turn.next_case < span.end))
-      @parts.retain(part => @turns.any(turn => part.is_new_to(turn)))
+      @parts.retain(part => @turns.any(turn => turn.awaits(part)))
     }
   }
 

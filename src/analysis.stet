@@ -3,10 +3,11 @@ part proofs/schedules
 
 import cores
 import parallel
-import ./agenda { Agenda, Job, OriginalFails, Pace }
+import ./agenda { Agenda }
 import ./bytecode { Program }
 import ./cases { Case }
 import ./forks { Work }
+import ./jobs { Job, OriginalFails, Pace }
 import ./machine { StepLimit }
 import ./mutation { Mutants }
 import ./proofs/alone

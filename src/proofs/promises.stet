@@ -1,7 +1,7 @@
-// What the agenda, its jobs and their results keep true, for claims to use. None of this is built.
+// What jobs and their results keep true, for claims to use. None of this is built.
 //
 // Each of these is true or false by itself, so it doesn't matter in what order the jobs finish.
-part of agenda
+part of jobs
 
 // Whether the unchanged program really ends in that way.
 pub spec fn OriginalFails.is_true(self, setup: Setup, cases: [Case]) -> Bool {
@@ -10,16 +10,16 @@ pub spec fn OriginalFails.is_true(self, setup: Setup, cases: [Case]) -> Bool {
     and setup.original(case).outcome(setup.step_limit).0 == @ending
 }
 
-spec fn Batch.is_true(self, setup: Setup, cases: [Case]) -> Bool {
+pub spec fn Batch.is_true(self, setup: Setup, cases: [Case]) -> Bool {
   every at, recording in @recordings { is_recording(recording, setup, cases, @first_case + at) }
 }
 
-spec fn Part.is_true(self, setup: Setup, cases: [Case]) -> Bool {
+pub spec fn Part.is_true(self, setup: Setup, cases: [Case]) -> Bool {
   cases.get(@case) is some(test) and @recording.is_part_of(setup, test, setup.layout())
 }
 
 // Whether nothing is left over from its last job.
-spec fn Worker.is_true(self, setup: Setup, cases: [Case]) -> Bool {
+pub spec fn Worker.is_true(self, setup: Setup, cases: [Case]) -> Bool {
   not @recorder.is_paused() and @can_record(setup, cases, 0)
 }
 
@@ -41,11 +41,11 @@ spec fn Worker.can_record(self, setup: Setup, cases: [Case], case: Int) -> Bool 
     }
 }
 
-spec fn Worker.can_resume(self, setup: Setup, cases: [Case], case: Int) -> Bool {
+pub spec fn Worker.can_resume(self, setup: Setup, cases: [Case], case: Int) -> Bool {
   @recorder.is_paused() and @can_record(setup, cases, case)
 }
 
-spec fn Task.is_true(self, setup: Setup, cases: [Case]) -> Bool {
+pub spec fn Task.is_true(self, setup: Setup, cases: [Case]) -> Bool {
   match self {
     :record(_, _, _, catches, caught_before) => every each in catches {
       each.is_true(setup, cases, caught_before)
@@ -103,42 +103,4 @@ pub spec fn Job.is_true(self, setup: Setup, cases: [Case]) -> Bool {
 
 pub spec fn Done.is_true(self, setup: Setup, cases: [Case]) -> Bool {
   @outcome.is_true(setup, cases) and @outcome.leaves(@worker, setup, cases)
-}
-
-spec fn Span.is_true(self, setup: Setup, cases: [Case]) -> Bool {
-  match @progress {
-    :recorded(batch) => batch.is_true(setup, cases)
-    :paused(part, worker) =>
-      part.is_true(setup, cases) and worker.can_resume(setup, cases, part.case)
-    :unrecorded | :under_way => true
-  }
-}
-
-spec fn Turn.is_true(self, setup: Setup, cases: [Case], number: Int) -> Bool {
-  @group is not some(group)
-    or (group.number == number
-      and group.judged == @next_case
-      and group.is_true(setup, cases, @next_case, []))
-}
-
-// Whether each mutant has the verdict of the tests that its group has reported on.
-spec fn have_news(verdicts: Verdicts, turns: [Turn], setup: Setup, cases: [Case]) -> Bool {
-  every address: Address, rider: Int {
-    if address < setup.code.size and setup.mutants.changes_at(address).get(rider) is some(change) {
-      turns.get(group_of(address)) is some(turn)
-        and verdicts.of(setup.mutants.id(address, rider))
-          == as_news(alone.verdict(setup, cases, address, change, turn.next_case))
-    }
-  }
-}
-
-pub spec fn Agenda.is_true(self, setup: Setup, cases: [Case]) -> Bool {
-  setup.mutants.suit(setup.code)
-    and have_news(@verdicts, @turns, setup, cases)
-    and (every number, turn in @turns { turn.is_true(setup, cases, number) })
-    and (every span in @spans { span.is_true(setup, cases) })
-    and (every part in @parts { part.is_true(setup, cases) })
-    and (every worker in @idle { worker.is_true(setup, cases) })
-    and (every each in @catches { each.is_true(setup, cases, @caught_before) })
-    and (@failure is not some(failure) or failure.is_true(setup, cases))
 }
