@@ -242,34 +242,59 @@ pub fn Agenda.finish(edit self, take done: Done, setup: Setup, cases: [Case]) {
 
   Done { worker, outcome } = take done
   match take outcome {
-    :recorded(batch, _) | :paused(batch, _)
-      if @failure is some(known) and known.case < batch.first_case => return
-    :paused(batch, part) => {
-      if not batch.recordings.is_empty() { @add_batch(batch) }
-      split(edit @spans, span_at(@spans, part.case), part.case + 1, :paused(part, worker))
-      return
-    }
+    // These tests aren't wanted any more. The worker is dropped, since it may be paused in one of
+    // them, and there will be no report to count its steps.
+    :recorded(batch, _) | :paused(batch, _) if @has_failure_before(batch.first_case) => {}
     :recorded(batch, failure) => {
-      if not batch.recordings.is_empty() { @add_batch(batch) }
-
-      // The tests before it go on, as one that's still unrecorded may fail too.
-      if failure is some(first) {
-        @failure = first
-        @spans.retain(span => span.first_case < first.case)
-        @parts.retain(part => part.case < first.case)
-      }
+      @add_batch(batch)
+      if failure is some(first) { @stop_at(first) }
+      @idle.push(worker)
+    }
+    // The worker's machine is in the middle of the test, so it stays with the span and isn't idle.
+    :paused(batch, part) => {
+      @add_batch(batch)
+      split(edit @spans, span_at(@spans, part.case), part.case + 1, :paused(part, worker))
+    }
+    :ran_part(group) => {
+      @take_back(group)
+      @free_used()
+      @idle.push(worker)
     }
     :judged(group, first_case, news) => {
-      @take_back(setup, cases, group, first_case, news)
-      @spans.retain(span => @turns.any(turn => turn.next_case < span.end))
-      @parts.retain(part => @turns.any(turn => turn.awaits(part)))
+      @take_news(setup, cases, group, first_case, news)
+      @free_used()
+      @idle.push(worker)
     }
   }
-
-  @idle.push(worker)
 }
 
-fn Agenda.take_back(
+fn Agenda.has_failure_before(self, case: Size) -> Bool {
+  @failure is some(known) and known.case < case
+}
+
+// The tests before the failure go on, as one that's still unrecorded may fail too.
+fn Agenda.stop_at(edit self, failure: OriginalFails) {
+  @failure = failure
+  @spans.retain(span => span.first_case < failure.case)
+  @parts.retain(part => part.case < failure.case)
+}
+
+// Frees the recordings that no group is waiting for.
+fn Agenda.free_used(edit self) {
+  @spans.retain(span => @turns.any(turn => turn.next_case < span.end))
+  @parts.retain(part => @turns.any(turn => turn.awaits(part)))
+}
+
+// Takes back a group that has judged no more tests.
+fn Agenda.take_back(edit self, take group: Group) {
+  require @turns[group.number].next_case == group.judged
+
+  number = group.number
+  @turns[number].group = group
+}
+
+// Takes back a group that has judged the tests from `first_case` on.
+fn Agenda.take_news(
   edit self,
   setup: Setup,
   cases: [Case],
@@ -304,12 +329,12 @@ fn Agenda.take_back(
 
   proof if is_valid { group.has_told(setup, cases, first_case, news) }
   edit turn = @turns[group.number]
-  part_steps = if group.judged == turn.next_case { turn.part_steps } else { 0 }
-  turn = Turn { next_case: group.judged, part_steps, group }
+  turn = Turn { next_case: group.judged, group }
 }
 
 // The next batch grows slowly, as a few small tests don't show that the next are small too.
 fn Agenda.add_batch(edit self, take batch: Batch) {
+  if batch.recordings.is_empty() { return }
   @original_steps += batch.recordings.sum(recording => recording.steps)
   bytes = batch.recordings.sum(recording => recording.bytes())
   @batch_size = (@pace.bytes * batch.recordings.size / bytes).clamp(1, @batch_size + 1)

@@ -40,6 +40,7 @@ pub type Task =
 pub type Outcome =
   | recorded(Batch, OriginalFails?)
   | paused(Batch, Part)
+  | ran_part(Group)
   | judged(Group, first_case: Size, List<News>)
 
 // A job that has no worker makes one.
@@ -174,7 +175,7 @@ fn Worker.run_part(
 
   trial = Trial { setup, case: cases[part.case], recording: part.recording.value }
   group.run_part(trial, part.case, edit @rig)
-  :judged(group, part.case, [])
+  :ran_part(group)
 }
 
 fn Worker.judge(

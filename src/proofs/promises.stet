@@ -63,6 +63,7 @@ spec fn Outcome.is_true(self, setup: Setup, cases: [Case]) -> Bool {
     :recorded(batch, failure) =>
       batch.is_true(setup, cases) and (failure is not some(first) or first.is_true(setup, cases))
     :paused(batch, part) => batch.is_true(setup, cases) and part.is_true(setup, cases)
+    :ran_part(group) => group.is_true(setup, cases, group.judged, [])
     :judged(group, first_case, news) => group.is_true(setup, cases, first_case, news)
   }
 }
@@ -87,7 +88,7 @@ spec fn Outcome.steps_counted(self) -> Int {
     :recorded(batch, _) => batch.recordings.sum(recording => recording.steps)
     :paused(batch, part) =>
       batch.recordings.sum(recording => recording.steps) + part.recording.steps
-    :judged(group, _, _) => group.work().steps
+    :ran_part(group) | :judged(group, _, _) => group.work().steps
   }
 }
 
