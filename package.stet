@@ -9,7 +9,9 @@ limits src/main.stet
   only src/rig may use src/machine.Machine.new
   only src/jobs, src/scribe, src/tester may use src/rig.Rig.new
   only src/sieve may use src/scribe.Scribe.new, src/tester.Tester.new
-  only src/suggestions may use src/sieve.Sieve.new, src/sieve.Subject.scribe
+  only src/suggestions, src/trimming may use src/sieve.Sieve.new, src/sieve.Subject.scribe
+  only src/suggestions, src/trimming may use src/sieve.Subject.last_catchers
+  only src/suggestions may use src/trimming.trimmed
   only src/main may use src/suggestions.find
   only src/audit may use src/solo.stet
   only src/main may use src/audit.check, src/audit.check_suggestions

@@ -93,3 +93,10 @@ pub fn Sieve.drop(edit self, ids: [MutantId]) {
     _ = @living.swap_remove(id)
   }
 }
+
+// Lists each mutant under the last variation that catches it. They come from last to first.
+pub fn Subject.last_catchers(self, kept: [Catcher], ids: [MutantId]) -> List<Catcher> {
+  var sieve = Sieve.new(self, ids)
+  for each in reverse kept { sieve.add(each.variation) }
+  sieve.catchers
+}

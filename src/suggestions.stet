@@ -5,8 +5,8 @@ import ./cases { Case }
 import ./machine { StepLimit }
 import ./mutation { MutantId }
 import ./sieve { Catcher, Sieve, Subject, Tally }
-import ./trimming { Suggestion, Trimmer }
-import ./variations { Variation, Variations }
+import ./trimming { Suggestion }
+import ./variations { Variations }
 
 pub data Suggestions {
   subject: Subject,
@@ -33,7 +33,7 @@ pub fn find(
   (kept, tally) = search(Sieve.new(subject, survivors), variations, most_tried)
   Suggestions {
     subject,
-    tests: trimmed(subject, survivors, without_needless(subject, kept)),
+    tests: trimming.trimmed(subject, survivors, without_needless(subject, kept)),
     tally,
     variation_count: variations.count(),
     survivor_count: survivors.size,
@@ -54,47 +54,13 @@ fn search(take sieve: Sieve, variations: Variations, most_tried: Int) -> (List<C
 // survivor that the earlier ones which stayed all miss. That needs no list of all that it catches.
 fn without_needless(subject: Subject, kept: [Catcher]) -> List<Catcher> {
   caught = kept.flat_map(each => each.mutants)
-  last_catchers = last_catchers_of(subject, kept, caught)
+  last_catchers = subject.last_catchers(kept, caught)
   var sieve = Sieve.new(subject, caught)
   for last in reverse last_catchers {
     if last.mutants.any(id => sieve.living.has(id)) { sieve.add(last.variation) }
   }
 
   if not sieve.living.is_empty() { panic("a survivor has lost the test that caught it") }
-  sieve.catchers
-}
-
-// Shortens the tests from first to last.
-fn trimmed(subject: Subject, survivors: [MutantId], tests: [Catcher]) -> List<Suggestion> {
-  cut = cut_short(subject, tests)
-  if cut.all(test => test.is_whole(subject.cases)) { return cut }
-
-  // Each test is needed, so it's both the first and the last to catch some survivors.
-  last_catchers = last_catchers_of(subject, tests, tests.flat_map(test => test.mutants)).reversed()
-  var trimmer = Trimmer.new(subject.cases, Sieve.new(subject, survivors))
-  List.filled_by(tests.size, at => {
-    witnesses = Set.of(tests[at].mutants).intersection(Set.of(last_catchers[at].mutants))
-    trimmer.settle(cut[at], witnesses)
-  })
-}
-
-// Ends each test at the last input that's read or changed, whatever it then catches.
-fn cut_short(subject: Subject, tests: [Catcher]) -> List<Suggestion> {
-  var scribe = subject.scribe()
-  tests.map(test => {
-    Catcher { variation, mutants } = test
-    read_count = scribe.inputs_read(variation.inputs(subject.cases), subject.step_limit) catch _ {
-      panic("the unchanged program no longer halts on a variation")
-    }
-
-    Suggestion { variation, input_count: max(read_count, variation.input + 1), mutants }
-  })
-}
-
-// Lists each mutant under the last variation that catches it. They come from last to first.
-fn last_catchers_of(subject: Subject, kept: [Catcher], ids: [MutantId]) -> List<Catcher> {
-  var sieve = Sieve.new(subject, ids)
-  for each in reverse kept { sieve.add(each.variation) }
   sieve.catchers
 }
 

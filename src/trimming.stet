@@ -5,7 +5,7 @@
 // that it catches no survivor that's listed later or not at all, and makes no other test needless.
 import ./cases { Case }
 import ./mutation { MutantId }
-import ./sieve { Sieve }
+import ./sieve { Catcher, Sieve, Subject }
 import ./variations { Variation }
 
 // A test with the first inputs of a variation. It lists the survivors that it catches and no
@@ -23,13 +23,40 @@ pub fn Suggestion.inputs(self, cases: [Case]) -> List<Int> {
   copy @variation.inputs(cases)[..@input_count]
 }
 
-pub fn Suggestion.is_whole(self, cases: [Case]) -> Bool {
+fn Suggestion.is_whole(self, cases: [Case]) -> Bool {
   cases[@variation.case].inputs.get(@input_count) is none
+}
+
+// Shortens the tests from first to last.
+pub fn trimmed(subject: Subject, survivors: [MutantId], tests: [Catcher]) -> List<Suggestion> {
+  cut = cut_short(subject, tests)
+  if cut.all(test => test.is_whole(subject.cases)) { return cut }
+
+  // Each test is needed, so it's both the first and the last to catch some survivors.
+  last_catchers = subject.last_catchers(tests, tests.flat_map(test => test.mutants)).reversed()
+  var trimmer = Trimmer.new(subject.cases, Sieve.new(subject, survivors))
+  List.filled_by(tests.size, at => {
+    witnesses = Set.of(tests[at].mutants).intersection(Set.of(last_catchers[at].mutants))
+    trimmer.settle(cut[at], witnesses)
+  })
+}
+
+// Ends each test at the last input that's read or changed, whatever it then catches.
+fn cut_short(subject: Subject, tests: [Catcher]) -> List<Suggestion> {
+  var scribe = subject.scribe()
+  tests.map(test => {
+    Catcher { variation, mutants } = test
+    read_count = scribe.inputs_read(variation.inputs(subject.cases), subject.step_limit) catch _ {
+      panic("the unchanged program no longer halts on a variation")
+    }
+
+    Suggestion { variation, input_count: max(read_count, variation.input + 1), mutants }
+  })
 }
 
 // A test is needed so long as it has a *witness*, which is a survivor that no other test catches.
 // The sieve looks for the witnesses of the tests so far, and the survivors that those don't catch.
-pub type Trimmer {
+type Trimmer {
   cases: [Case],
   sieve: Sieve,
   owners: Map<MutantId, Size> = Map(),  // The position of each witness's test.
@@ -37,11 +64,11 @@ pub type Trimmer {
 }
 
 // The sieve has to be looking for every survivor.
-pub fn Trimmer.new(cases: [Case], take sieve: Sieve) -> Trimmer { Trimmer { cases, sieve } }
+fn Trimmer.new(cases: [Case], take sieve: Sieve) -> Trimmer { Trimmer { cases, sieve } }
 
 // Gives the next test back any inputs that it can't do without. `witnesses` are those that it has
 // while every test is whole.
-pub fn Trimmer.settle(edit self, cut: Suggestion, witnesses: Set<MutantId>) -> Suggestion {
+fn Trimmer.settle(edit self, cut: Suggestion, witnesses: Set<MutantId>) -> Suggestion {
   @sieve.drop(cut.mutants.filter(id => not witnesses.has(id)))
   (input_count, taken) = @shortest(cut.variation.inputs(@cases), cut.input_count, witnesses)
 
