@@ -376,9 +376,9 @@ test "a fork's calls nest 65,536 deep, and no deeper" {
     == :caught(0, :crashed(:calls_too_deep))
 }
 
-// Each of the program's parts prints its own number, from 1 up to `count`.
-fn analyze_counting(count: Int, part: fn(Int) -> Text) -> Analysis {
-  program = listing.parse(List.filled_by(count, at => part(at + 1)).join("\n") + "\nhalt")
+// Each of the program's blocks prints its own number, from 1 up to `count`.
+fn analyze_counting(count: Int, block: fn(Int) -> Text) -> Analysis {
+  program = listing.parse(List.filled_by(count, at => block(at + 1)).join("\n") + "\nhalt")
   numbers = List.filled_by(count, at => "{at + 1}").join(" ")
   analyze(program, cases.parse("all: -> {numbers}"), 100_000) catch _ { panic("it fails its test") }
 }

@@ -85,10 +85,10 @@ test "a fork's writes reach neither the original nor another fork" {
   expect splits == ["[0] wrong_output(9, 0)", "[1] wrong_output(9, 0)", "[2] passed"]
 }
 
-// The program has this many parts, and each has mutants that depart. It prints nothing.
-fn bytes_recorded(count: Int, part: Str, before: Str = "") -> Int {
-  parts = List.filled_by(count, at => part.replace("K", "{at + 1}")).join("\n")
-  program = listing.parse("{before}\n{parts}\nhalt")
+// The program has this many blocks, and each has mutants that depart. It prints nothing.
+fn bytes_recorded(count: Int, block: Str, before: Str = "") -> Int {
+  blocks = List.filled_by(count, at => block.replace("K", "{at + 1}")).join("\n")
+  program = listing.parse("{before}\n{blocks}\nhalt")
   mutants = mutation.invent(program.code)
   setup = Setup.new(program, mutants, 100_000_000)
   var rig = Rig.new(setup), recorder = Recorder.new(setup, edit rig)
@@ -97,21 +97,21 @@ fn bytes_recorded(count: Int, part: Str, before: Str = "") -> Int {
 }
 
 test "a recording doesn't grow as its mutants times its registers or calls" {
-  part = each("set rK, K", "set rK, K\nstore K00, rK", "call inK\ninK: set a, K")
-  expect bytes_recorded(8000, part) <= 9 * bytes_recorded(1000, part)
+  block = each("set rK, K", "set rK, K\nstore K00, rK", "call inK\ninK: set a, K")
+  expect bytes_recorded(8000, block) <= 9 * bytes_recorded(1000, block)
 }
 
 fn wait(name: Str, turns: Int) -> Text { "set i, 0\n{name}: add i, i, 1\nblt i, {turns}, {name}" }
 
-test "nor does it grow with the steps that are taken before or between its parts" {
-  part = each(
+test "nor does it grow with the steps that are taken before or between its blocks" {
+  block = each(
     "set rK, K",
     "call inK\ninK: set a, K",
     "call inK\ninK: call leafK\njump pastK\nleafK: set rK, K\nret\npastK:",
   )
-  short = bytes_recorded(1500, "{part}\n{wait("waitK", 3)}", before: wait("first", 3))
+  short = bytes_recorded(1500, "{block}\n{wait("waitK", 3)}", before: wait("first", 3))
   (first, between) = each((1_000_000, 3), (3, 300))
-  expect bytes_recorded(1500, "{part}\n{wait("waitK", between)}", before: wait("first", first))
+  expect bytes_recorded(1500, "{block}\n{wait("waitK", between)}", before: wait("first", first))
     <= 2 * short
 }
 

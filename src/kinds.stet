@@ -176,10 +176,10 @@ pub fn Kind.ends_run(self) -> Bool {
 // Whether it may come before an op of that kind.
 pub fn Kind.leads_to(self, next: Kind) -> Bool { @second() is none or @second() == next.first() }
 
-fn parts(kind: Kind) -> List<Kind> {
+fn steps_of(kind: Kind) -> List<Kind> {
   var found = List<Kind>()
-  _ = kind.each_step(part => {
-    found.push(part)
+  _ = kind.each_step(step => {
+    found.push(step)
     true
   })
 
@@ -187,7 +187,7 @@ fn parts(kind: Kind) -> List<Kind> {
 }
 
 fn tabulate_pairs() -> List<Kind> {
-  all = Kind.all.map(kind => parts(kind))
+  all = Kind.all.map(kind => steps_of(kind))
   all.flat_map(first => all.map(second => {
     if all.find([first[0], second[0]]) is some(pair) { Kind.all[pair] } else { first[0] }
   }))

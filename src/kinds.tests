@@ -1,6 +1,6 @@
 test "a kind takes the steps that it's named for" {
   for kind in Kind.all {
-    expect parts(kind).map(part => part.name).join("_") == kind.name
+    expect steps_of(kind).map(step => step.name).join("_") == kind.name
   }
 }
 

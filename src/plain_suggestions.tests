@@ -1,4 +1,5 @@
-// The plain way to suggest tests, from the ticket's words, for other tests to compare with.
+// The plain way to suggest tests, by the rules in README.md and NOTES.md, for other tests to
+// compare with.
 import random { Rng }
 import ./bytecode { Instruction, Program }
 import ./cases { Case }

@@ -68,7 +68,7 @@ test "odd names line up as in a plain table" {
   )
 }
 
-test "so does a table of many parts" {
+test "so does a table of many chunks" {
   program = listing.parse("#\n".repeat(9000) + "ret\n".repeat(1100) + "output -1000000")
   expect_plain_tables(program, ["a"], [(0, 0, :out_of_steps), (3, 0, :passed), (0, 0, :passed)])
 }

@@ -123,7 +123,7 @@ inline fn Machine.sprint_as(
     // An op may be a pair of steps.
     if limit is some(most) and now.at + now.offset >= most - 1 { break }
     kind = if is_original { code[now.at].original_kind } else { code[now.at].kind }
-    if not kind.each_step(part => now.step(part, edit code, edit self, case, origin)) { break }
+    if not kind.each_step(single => now.step(single, edit code, edit self, case, origin)) { break }
   }
 
   spec last = now.lap(code, self)

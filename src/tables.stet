@@ -1,5 +1,5 @@
 // The report's tables, which list the mutants of each class. They can take many megabytes, so
-// they're measured first, and then written a part at a time.
+// they're measured first, and then written a chunk at a time.
 import parallel
 import unicode
 import ./analysis { Analysis }
@@ -59,9 +59,9 @@ fn Layout.join(self, other: Layout) -> Layout {
   }
 }
 
-// A part has the rows of this many instructions.
-const part_size = 128
-const parts_at_once = 8
+// A chunk has the rows of this many instructions.
+const chunk_size = 128
+const chunks_at_once = 8
 
 pub type Tables {
   program: read Program,
@@ -72,8 +72,8 @@ pub type Tables {
 
 pub fn Tables.new(program: Program, cases: [Case], analysis: Analysis) -> Tables {
   var tables = Tables { program, analysis, names: cases.map(case => Name.new(case.name)) }
-  parts = parallel.filled_by(tables.part_count(), number => tables.measure(number))
-  for layouts in parts {
+  chunks = parallel.filled_by(tables.chunk_count(), number => tables.measure(number))
+  for layouts in chunks {
     for class, layout in layouts { tables.layouts[class] = tables.layouts[class].join(layout) }
   }
 
@@ -82,18 +82,18 @@ pub fn Tables.new(program: Program, cases: [Case], analysis: Analysis) -> Tables
 
 pub fn Tables.count(self, class: Class) -> Int { @layouts[Int(class)].rows }
 
-fn Tables.part_count(self) -> Int { @program.code.size.ceil_div(part_size) }
+fn Tables.chunk_count(self) -> Int { @program.code.size.ceil_div(chunk_size) }
 
 // The cells that the mutants of one instruction share.
 data Shared { address: Address = 0, line: Text = "", opcode: Str = "", fields: Text = "" }
 
 fn Shared.original_size(self) -> Int { @opcode.size + @fields.size }
 
-// Calls `visit` for each of a part's mutants that's in this class, or in any if that's none.
+// Calls `visit` for each of a chunk's mutants that's in this class, or in any if that's none.
 inline fn Tables.each_row(self, number: Int, class: Class?, visit: fn(Shared, Change, Verdict)) {
   mutants = @analysis.mutants
   var cells = Shared {}
-  for address in number * part_size..min((number + 1) * part_size, @program.code.size) {
+  for address in number * chunk_size..min((number + 1) * chunk_size, @program.code.size) {
     first_id = mutants.first_id(address)
     var is_ready = false
     for rider, change in mutants.at(address) {
@@ -147,14 +147,14 @@ pub fn Tables.write<E>(self, class: Class, print: fn([u8]) fails E) {
   layout = @layouts[Int(class)]
   print("{class.title}\n{heading(class, layout)}\n")
   blanks = " ".repeat(max(max(layout.line, layout.original), max(layout.mutant, layout.test)) + 2)
-  var parts = List<Text>.filled(parts_at_once, "")
-  for first in 0..@part_count() by parts_at_once {
-    parts.parallel_each((number, edit text) => {
+  var chunks = List<Text>.filled(chunks_at_once, "")
+  for first in 0..@chunk_count() by chunks_at_once {
+    chunks.parallel_each((number, edit text) => {
       text.clear()
       @add_rows(edit text, first + number, class, blanks)
     })
 
-    for text in parts { print(text) }
+    for text in chunks { print(text) }
   }
 
   print("\n")
