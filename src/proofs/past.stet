@@ -1,5 +1,5 @@
 // What a history stands for, in words for claims to use. None of this is built.
-import ../history { PageNumber, Words, page_words }
+import ../history { Words, page_words }
 
 // No run has this many stretches.
 pub const no_end = 1 << 62
@@ -59,15 +59,4 @@ pub spec fn Past.adds_to(self, other: Past, added: Int) -> Bool {
   every page: Int, stretch: Int {
     stretch == added or @use(page, stretch) == other.use(page, stretch)
   }
-}
-
-pub proof fn Past.earlier_page_stays(
-  self,
-  other: Past,
-  added: Int,
-  page: PageNumber,
-  stretch: Int,
-) {
-  require @adds_to(other, added), stretch <= added <= no_end
-  claim @page(page, stretch) == other.page(page, stretch)
 }

@@ -202,18 +202,6 @@ pub spec fn Op.is_safe_as(
     and (kind == :slow or kind.ends_run() == ends_run(instruction.opcode))
 }
 
-pub proof fn Op.plain_is_safe(
-  self,
-  next: Op,
-  address: Int,
-  instruction: Instruction,
-  pool: Pool,
-  spare: Int?,
-) {
-  require @decodes(instruction, pool), is_marked(self, next, instruction)
-  claim @is_safe_as(@plain_kind, address, instruction, pool, spare)
-}
-
 // Whether these are the program's own ops, with no fork's patch among them.
 pub spec fn is_plan_of(plan: [Op], code: [Instruction], pool: Pool) -> Bool {
   plan.size == code.size + 1
