@@ -128,13 +128,17 @@ fn totals(analysis: Analysis) -> Totals {
   }
 }
 
+// Analysis has this as its `where`, so a run that broke it would already have panicked. It's here
+// too so that these tests would still check it if that were ever removed.
+fn expect_steps_counted(analysis: Analysis) { expect analysis.steps_taken <= analysis.work.steps }
+
 fn expect_plain_totals(example: Example) {
   Example { program, cases, step_limit } = example
   analysis = analyze(program, cases, step_limit)
   expect totals(analysis)
     == plain_sharing.analyze(program.code, plain_mutation.invent(program.code), cases, step_limit)
   expect audit.check(program, cases, step_limit, analysis) succeeds
-  expect analysis.steps_taken <= analysis.work.steps
+  expect_steps_counted(analysis)
 }
 
 test "every verdict and count is that of sharing the plain way" (seed: u64) {
@@ -386,13 +390,13 @@ fn analyze_counting(count: Int, block: fn(Int) -> Text) -> Analysis {
 test "many registers take no more steps than the report says" {
   count = each(1000, 100)
   analysis = analyze_counting(count, k => "set r{k}, {k}\noutput r{k}")
-  expect analysis.steps_taken <= analysis.work.steps
+  expect_steps_counted(analysis)
   expect analysis.work.steps == 11 * count - 1
 }
 
 test "deep calls take no more steps than the report says" {
   analysis = analyze_counting(1000, k => "call in{k}\nhalt\nin{k}: output {k}")
-  expect analysis.steps_taken <= analysis.work.steps
+  expect_steps_counted(analysis)
 }
 
 // A mutant that skips the jump has a long way to go, with no other jump on it.
@@ -401,7 +405,7 @@ test "a mutant that runs out of steps takes no more than the report says" {
   step_limit = StepLimit(each(2..8))
   analysis = analyze(program, cases.parse("quiet: ->"), step_limit)
   expect analysis.verdicts.get(0) == :caught(0, :out_of_steps)
-  expect analysis.steps_taken <= analysis.work.steps
+  expect_steps_counted(analysis)
   expect analysis.work.steps == 2 + step_limit + 1
 }
 
