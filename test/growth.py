@@ -3,16 +3,8 @@
 
 Each time is the CPU's, and is only compared with another from the same run of this script.
 """
-import resource
-
-import large
+import command
 import loads
-
-
-def timed(code, cases, *options):
-    before = resource.getrusage(resource.RUSAGE_CHILDREN).ru_utime
-    totals = large.run("growth", code, cases, "--survivors", *options)
-    return resource.getrusage(resource.RUSAGE_CHILDREN).ru_utime - before, totals
 
 
 def time_per_step(setup, turns):
@@ -21,8 +13,8 @@ def time_per_step(setup, turns):
     for n in range(300):
         code += ["max w, v, 0", f"jump start{n}", f"start{n}: set i, 0"]
         code += [f"again{n}: add i, i, 1", f"blt i, {turns}, again{n}"]
-    seconds, totals = timed(code + ["halt"], ["quiet: ->"], "--steps=135000")
-    return seconds / totals["Steps run"]
+    run = command.run("growth", (code + ["halt"], ["quiet: ->"]), "--survivors", "--steps=135000")
+    return run.cpu_seconds / run.totals()["Steps run"]
 
 
 def table(is_large):
@@ -62,7 +54,10 @@ def used_once(count, own_registers, case_count):
 
 
 def check_unused(load):
-    own, shared = (timed(*load(20_000, own_registers, 2_000))[0] for own_registers in [True, False])
+    own, shared = (
+        command.run("growth", load(20_000, own_registers, 2_000), "--survivors").cpu_seconds
+        for own_registers in [True, False]
+    )
     assert own < 8 * shared, f"{load.__name__}: unused registers take {own / shared:.1f} times as long"
 
 

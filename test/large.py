@@ -1,27 +1,12 @@
 #!/usr/bin/env python3
 """Runs the built program, $PROGRAM, on large generated programs."""
-import os
-import re
-import subprocess
-
+import command
 import loads
-
-
-def report_on(name, *options, **how):
-    command = [os.environ["PROGRAM"], f"{name}.asm", f"{name}.cases", *options]
-    return subprocess.run(command, check=True, stdout=subprocess.PIPE, text=True, **how).stdout
-
-
-def run(name, code, cases, *options):
-    """Returns the numbers at the end of the report, by their titles."""
-    loads.save(name, code, cases)
-    rows = re.findall(r"^([A-Z].*?)  +([\d,]+)", report_on(name, *options), re.MULTILINE)
-    return {title: int(number.replace(",", "")) for title, number in rows}
 
 
 def many_rules(name, rule_count, case_count, *options):
     code, cases = loads.chain(rule_count, case_count)
-    totals = run(name, code, cases, *options)
+    totals = command.run(name, (code, cases), *options).totals()
     assert totals["Mutants"] == 38 * rule_count + 3, totals
     highest = max(int(case.split()[2]) for case in cases)
     unreached = sum(int(line.split(",")[1]) > highest for line in code if line.startswith("blt"))
@@ -47,7 +32,7 @@ def full_memory():
         code += [f"store {n + 1}, 7", f"load word, {n + 1}", "output word"]
         code += ["set word, 0"]
     code += ["halt"]
-    totals = run("memory", code, ["sevens: -> " + "7 " * blocks])
+    totals = command.run("memory", (code, ["sevens: -> " + "7 " * blocks])).totals()
     assert totals["Machines split off"] > 5 * blocks, totals
 
 
@@ -57,14 +42,15 @@ def mixed_sizes():
     code += ["load word, 0", "output word", "halt"]
     ends = ([1] * 500 + [64_000] * 20) * 3
     cases = [f"case {n}: {end} -> {end}" for n, end in enumerate(ends)]
-    run("mixed", code, cases, "--verify", "--steps=7000")
+    command.run("mixed", (code, cases), "--verify", "--steps=7000")
 
 
 def many_registers():
     """Nearly every fork starts from a patched checkpoint. The program panics if it takes more steps."""
     numbers = range(1, 60_001)
     code = [f"set r{n}, {n}\noutput r{n}" for n in numbers] + ["halt"]
-    totals = run("registers", code, [f"all: -> {loads.words(numbers)}"], "--steps=200000")
+    load = code, [f"all: -> {loads.words(numbers)}"]
+    totals = command.run("registers", load, "--steps=200000").totals()
     assert totals["Steps run"] == 659_999, totals
 
 
@@ -74,11 +60,10 @@ def any_cores():
     for n in range(400):
         code += [f"add r{n}, a, {n}", f"bne a, {n}, past{n}", f"output r{n}"]
         code += [f"past{n}: call in{n}", "halt", f"in{n}:"]
-    loads.save("cores", code + ["halt"], [f"case {a}: {a} -> {2 * a}" for a in range(0, 400, 10)])
-    cores = sorted(os.sched_getaffinity(0))
-    verified = report_on("cores", "--verify")
-    for count in [1, 2, 3] + [len(cores)] * 3:
-        report = report_on("cores", preexec_fn=lambda: os.sched_setaffinity(0, cores[:count]))
+    load = code + ["halt"], [f"case {a}: {a} -> {2 * a}" for a in range(0, 400, 10)]
+    verified = command.run("cores", load, "--verify").output
+    for count in [1, 2, 3, None, None, None]:
+        report = command.run("cores", load, most_cores=count).output
         assert verified == report + "\nVerified by running each mutant alone.\n", count
 
 
@@ -86,9 +71,9 @@ if __name__ == "__main__":
     many_rules("verified", 200, 50, "--verify")
     totals = many_rules("rules", 5_000, 100)
     expect_counts(totals, 128_355, 18_287, 28_484, 95_528_207_209, 9_182_528_815, 5_073_695, 1_034_959)
-    totals = run("products", *loads.bank(40, 5_000))
+    totals = command.run("products", loads.bank(40, 5_000)).totals()
     expect_counts(totals, 46_450, 1_256, 3_787, 649_068_090_586, 2_018_555_312, 36_700_376, 186_904)
-    run("bank", *loads.bank(2, 24, own_registers=True), "--verify")
+    command.run("bank", loads.bank(2, 24, own_registers=True), "--verify")
     full_memory()
     mixed_sizes()
     many_registers()

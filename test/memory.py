@@ -1,27 +1,17 @@
 #!/usr/bin/env python3
 """Checks the peak memory of the built program, $PROGRAM, on long tests."""
-import os
-import subprocess
-
+import command
 import loads
 
 
 def peak(name, load, steps, *options):
-    """In megabytes."""
-    loads.save(name, *load)
-    command = [os.environ["PROGRAM"], f"{name}.asm", f"{name}.cases", f"--steps={steps}", *options]
-    four_cores = sorted(os.sched_getaffinity(0))[:4]  # Each core has a machine of its own.
-    process = subprocess.Popen(
-        command, stdout=subprocess.DEVNULL, preexec_fn=lambda: os.sched_setaffinity(0, four_cores)
-    )
-    _, status, usage = os.wait4(process.pid, 0)
-    assert status == 0, f"{name}: status {status}"
-    return usage.ru_maxrss // 1024
+    """In megabytes. Each core has a machine of its own, so it's for at most four."""
+    return command.run(name, load, f"--steps={steps}", *options, most_cores=4).megabytes
 
 
 def check(name, most_megabytes, load, steps, *options):
     megabytes = peak(name, load, steps, *options)
-    assert megabytes < most_megabytes, f"{name}: {megabytes} MB"
+    assert megabytes < most_megabytes, f"{name}: {megabytes:.0f} MB"
 
 
 def many_registers():

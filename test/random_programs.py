@@ -6,11 +6,10 @@
 The programs in src/generated.tests are too small to fill a batch, use up the checkpoints' budget
 or give a search many stretches to pass over. These always halt, and never crash.
 """
-import os
 import random
-import subprocess
 import sys
 
+import command
 import loads
 
 REGISTERS = ["a", "b", "c", "fee", "rate"]
@@ -112,11 +111,8 @@ def check(seed):
 
     # The limit is at or a little above what the longest test needs, so many mutants end near it.
     limit = longest + rng.choice([0, 1, 5, longest])
-    loads.save("random", code, cases)
-    command = [os.environ["PROGRAM"], "random.asm", "random.cases", f"--steps={limit}", "--verify"]
     for options in [[], ["--suggest=300"]] if seed % 4 == 0 else [[]]:
-        run = subprocess.run(command + options, capture_output=True, text=True)
-        assert (run.returncode, run.stderr) == (0, ""), f"seed {seed}: {run.stderr}"
+        command.run(f"seed{seed}", (code, cases), f"--steps={limit}", "--verify", *options)
 
 
 if __name__ == "__main__":
