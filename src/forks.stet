@@ -262,6 +262,9 @@ fn Trial.run_fork(
   }
 
   findings.work.add(Work { steps: steps - inherited_steps, previews: fork.previews })
+
+  // That covers its own steps, including the first, and the forks below count theirs.
+  prove if is_valid { findings.counts_steps(old findings, rig, old rig) }
   if left_at_once.size > 0 {
     @run_fork(edit rig, departure, start, left_at_once, edit findings)
   }

@@ -149,20 +149,18 @@ pub spec fn is_recording(recording: Recording, setup: Setup, cases: [Case], case
 }
 
 spec fn ending_in(splits: [Split], rider: Int) -> Ending? {
-  claim (result is none) == (forks.times_in(splits, rider) == 0)
-    and forks.times_in(splits, rider) >= 0
+  claim forks.times_in(splits, rider) >= 0
+  claim if forks.times_in(splits, rider) == 0 { result is none }
+  claim if result is none and forks.have_ended(splits) { forks.times_in(splits, rider) == 0 }
   claim if result is some(ending) {
     any split in splits {
-      has(split.mutants.members, rider) and split.ending() == ending
+      has(split.mutants.members, rider) and split.fate is :ended(its) and its == ending
     }
   }
 
   split = try splits.last()
-  if has(split.mutants.members, rider) {
-    split.ending()
-  } else {
-    ending_in(splits[..splits.size - 1], rider)
-  }
+  if not has(split.mutants.members, rider) { return ending_in(splits[..splits.size - 1], rider) }
+  if split.fate is :ended(ending) { ending } else { none }
 }
 
 // Whether it has taken the rider back as the splits say, and the news has any change in its

@@ -93,10 +93,13 @@ pub spec fn Headway.is_right(self, setup: Setup, case: Case) -> Bool {
   are_true(setup, case, @address, @splits)
 }
 
+pub spec fn have_ended(splits: [Split]) -> Bool {
+  every split in splits { split.fate is :ended(_) }
+}
+
 // None is parked once the test is whole.
 pub spec fn Trial.are_right(self, address: Address, splits: [Split]) -> Bool {
-  are_true(@setup, @case, address, splits)
-    and (not @recording.is_whole or every split in splits { split.fate is :ended(_) })
+  are_true(@setup, @case, address, splits) and (not @recording.is_whole or have_ended(splits))
 }
 
 // Whether a fork that ended after these steps would count all that it has taken since it was `was`.
