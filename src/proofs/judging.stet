@@ -224,6 +224,7 @@ proof fn stays_alike(
 
   mutant = setup.alone(address, change, cases[case])
   if mutant.differs_from(recording.run, setup.step_limit) {} else {
+    // This is why a mutant that stays keeps its verdict.
     runs_alike(mutant, recording.run, address, setup.step_limit)
   }
 }

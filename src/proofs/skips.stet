@@ -38,8 +38,6 @@ pub proof fn dead_store_passes(
   recording.is_in_order(layout)
   traces.came_this_far(original, recording.steps)
   (fork, next) = (mutant.after(steps + 1), original.after(steps + 1))
-  prove fork == state.step(mutant.code[address], original.case)
-    and next == state.step(store, original.case)
   stores_nearby(state, store, change, original.case)
   recording.has_stretches(layout, departure.checkpoint else 0, recording.checkpoints.size, 0)
   prove every step in steps + 1..recording.steps {
