@@ -152,7 +152,7 @@ pub inline fn Trial.run(
 }
 
 // Runs riders that left in this recording.
-fn Trial.depart(
+inline fn Trial.depart(
   self,
   edit rig: Rig,
   departure: Departure,
@@ -494,7 +494,7 @@ inline fn Fork.take_first_step(self, trial: Trial, edit rig: Rig) -> Ending? {
 
 // Runs it until it ends or is parked, and returns that with its steps so far. `ending` is how its
 // last step ended.
-fn Fork.run(edit self, trial: Trial, edit rig: Rig, take ending: Ending?) -> (Fate, Int) {
+inline fn Fork.run(edit self, trial: Trial, edit rig: Rig, take ending: Ending?) -> (Fate, Int) {
   spec is_valid = (old self).is_true(trial, old rig)
     and (old self).unpatched(old rig.code) == ops.plan_of(old rig.code.ops)
     and (old self).is_at(trial, old rig.machine, old ending)
